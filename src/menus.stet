@@ -1,0 +1,149 @@
+// Finds the options in a catch log's menus and questions.
+import unicode
+
+// `key` is what a keyboard user would type for the option.
+pub data Option { key: Text, label: Text }
+
+// Reads a line such as "1) Cod   2) Ling". Returns nothing unless it begins with an option.
+pub fn options_in_line(line: Str) -> List<Option> {
+  var options = List<Option>()
+  for cell in cells(line) {
+    // A key by itself takes the next cell as its label. If that's an option, the key was a tally.
+    option = option_at_start(cell)
+    is_label = option is none or is_digits(cell)
+    if is_label and edit options.last() is some(last) and last.label.is_empty() {
+      last.label = cell
+    } else if option is some(found) {
+      options.push(found)
+    } else if options.is_empty() {
+      return []
+    }
+  }
+
+  options.filter(option => not option.label.is_empty()).flat_map(split_run)
+}
+
+// Columns are set apart by two spaces or a border.
+fn cells(line: Str) -> List<Text> {
+  var spaced: Text = line
+  for border in ["|", "│", "┃", "║"] { spaced = spaced.replace(border, "  ") }
+  while spaced.contains("  - ") { spaced = spaced.replace("  - ", " - ") }
+  spaced.split_text("  ").map(cell => copy cell.trim()).filter(cell => not cell.is_empty())
+}
+
+// The ways to mark a key. Some are too common in prose to be trusted with a code, as in "GPS:
+// lost".
+table Marker  | opening: Str | closing: Str | allows_code: Bool {
+  parentheses | "("          | ")"          | true
+  brackets    | "["          | "]"          | true
+  parenthesis | ""           | ")"          | true
+  dash        | ""           | " - "        | true
+  spaced_sign | ""           | " = "        | true
+  equals_sign | ""           | "="          | true
+  period      | ""           | ". "         | false
+  colon       | ""           | ": "         | false
+}
+
+fn option_at_start(cell: Str) -> Option? {
+  if is_digits(cell) { return Option { key: cell, label: "" } }
+  padded = "{cell} "
+  for marker in Marker.all {
+    inside = padded.strip_prefix(marker.opening) else continue
+    (key, some(rest)) = inside.cut_text(marker.closing) else continue
+    if not (is_short_key(key.trim()) or (marker.allows_code and is_code(key))) { continue }
+
+    // In "[A]dd", the key is part of the label.
+    is_joined = not is_digits(key) and rest.get(0) is some('a'..='z') and marker.opening != ""
+    return Option {
+      key: key.trim(),
+      label: if is_joined { key + rest.trim() } else { rest.trim() },
+    }
+  }
+
+  none
+}
+
+fn is_digits(text: Str) -> Bool {
+  not text.is_empty() and text.bytes.all(byte => byte.is_digit())
+}
+
+fn is_short_key(text: Str) -> Bool {
+  is_digits(text) or (text.char_count() == 1 and (has_letter(text) or "?*+#".contains(text)))
+}
+
+// Such as a species' code, COD.
+fn is_code(text: Str) -> Bool {
+  2 <= text.size <= 4 and text.bytes.all(byte => byte is 'A'..='Z' | '0'..='9')
+}
+
+pub fn has_letter(text: Str) -> Bool { text.chars.any(char => unicode.is_letter(char)) }
+
+// Splits "1) Cod 2) Ling", where only the next number shows that another option begins.
+fn split_run(first: Option) -> List<Option> {
+  var options: List<Option> = [first]
+  while edit options.last() is some(last) and last.key.to_int()?.checked_add(1) is some(next) {
+    (label, some(rest)) = last.label.cut_text(" {next}) ") else break
+    if label.count("(") > label.count(")") { break }
+    option = Option { key: "{next}", label: rest }
+    last.label = copy label
+    options.push(option)
+  }
+
+  options
+}
+
+// Reads the options that a question lists itself.
+pub fn options_in_question(question: Str) -> List<Option> {
+  for aside in reverse asides(question) {
+    listed = listed_options(aside)
+    if listed.size >= 2 { return listed }
+  }
+
+  hotkeys = question.words()
+    .filter(word => word.starts_with("(") or word.starts_with("["))
+    .filter_map(word => option_at_start(word.trim_chars(punctuation)))
+    .filter(option => has_letter(option.label))
+  if hotkeys.size >= 2 { hotkeys } else { [] }
+}
+
+const punctuation = ascii_set(",.?:>")
+const separators = ascii_set("/|,")
+
+// Reads "y/n", "A, B, C" or "1=large, 2=small".
+fn listed_options(aside: Str) -> List<Option> {
+  var options = List<Option>()
+  for part in aside.split_in(separators) {
+    word = part.trim()
+    is_key =
+      is_short_key(word) or is_code(word) or (not aside.has(',') and word.words().count() == 1)
+    if is_key {
+      options.push(Option { key: word, label: word })
+    } else {
+      options.push(option_at_start(word) else return [])
+    }
+  }
+
+  options
+}
+
+// Returns what's inside each pair of parentheses or brackets.
+pub fn asides(text: Str) -> List<Text> { separate_asides(text).1 }
+
+pub fn without_asides(text: Str) -> Text { separate_asides(text).0.words().list().join(" ") }
+
+fn separate_asides(text: Str) -> (Text, List<Text>) {
+  var outside = "", found = List<Text>(), open: Text? = none
+  for char in text.chars {
+    if char is '(' | '[' {
+      open = ""
+    } else if char is ')' | ']' {
+      if open.take() is some(aside) { found.push(aside) }
+    } else if edit open is some(aside) {
+      aside.push_char(char)
+    } else {
+      outside.push_char(char)
+    }
+  }
+
+  (outside, found)
+}
