@@ -1,0 +1,132 @@
+// Works out what a catch log is asking, from the text that it has printed.
+import unicode
+import ./menus { Option }
+import ./numbers { Range }
+
+pub type Kind =
+  | menu(List<Option>)
+  | number(Range)
+  | pause    // It only waits for Enter.
+  | open     // It doesn't say what it accepts.
+  | unclear  // It may not be a question at all.
+
+// `heading` is the line above a menu, without any clock that ticks there.
+pub data Prompt { heading: Text = "", question: Text, kind: Kind }
+
+// `above` is what was printed between the previous question and this one.
+pub fn parse(above: [Text], question: Str) -> Prompt {
+  (heading, options) = menu_in(above)
+  stated = stated_kind(question)
+  if not options.is_empty() and refers_to_menu(stated, options) {
+    extras = menus.options_in_question(question).filter(extra => not has_key(options, extra.key))
+    return Prompt { heading: without_clocks(heading), question, kind: :menu(options + extras) }
+  }
+
+  // A bare "> " asks the question on the line above it.
+  if not menus.has_letter(question) and above.last() is some(line) and menus.has_letter(line) {
+    return parse([], "{line} {question}")
+  }
+
+  Prompt { question, kind: stated else implied_kind(question) }
+}
+
+// Names the question without the parts that vary, so that "Fish 12 weight [3.4]:" and "Fish 13
+// weight [5.0]:" are learned together.
+pub fn Prompt.topic(self) -> Text {
+  words = menus.without_asides(@question).words().filter(menus.has_letter).join(" ")
+  unicode.lower(words.split_in(digits).list().join(""))
+}
+
+const digits = ascii_set("0123456789")
+
+fn has_key(options: [Option], key: Str) -> Bool {
+  options.any(option => option.key.equals_no_case_ascii(key))
+}
+
+// This many lines of prose, such as a section's title or a warning, may interrupt a menu.
+const max_gap = 2
+
+// Returns the heading and options of the last menu in the lines. It works upward a block at a time,
+// and stops at one that repeats a key, which belongs to a report or an earlier menu.
+fn menu_in(lines: [Text]) -> (Text, List<Option>) {
+  rows = lines.map(line => menus.options_in_line(line))
+  var options = List<Option>(), keys = Set<Text>(), top = lines.size, end = lines.size, gap = 0
+  while end > 0 and gap <= max_gap {
+    if rows[end - 1].is_empty() {
+      if menus.has_letter(lines[end - 1]) { gap += 1 }
+      end -= 1
+      continue
+    }
+
+    start = (rows[..end].find_last_where(row => row.is_empty()) else -1) + 1
+    block = rows[start..end].flat_map(row => row)
+    if block.any(option => keys.has(option.key)) { break }
+    keys.extend(block.map(option => option.key))
+    options.extend(block.reversed())
+    top = start
+    end = start
+    gap = 0
+  }
+
+  (copy (lines[..top].last_where(line => menus.has_letter(line)) else ""), options.reversed())
+}
+
+fn without_clocks(line: Str) -> Text { line.words().filter(word => not has_time(word)).join(" ") }
+
+fn has_time(word: Str) -> Bool {
+  any at in 2..word.size {
+    word[at - 2].is_digit() and word[at - 1] == ':' and word[at].is_digit()
+  }
+}
+
+// What the question says that it accepts, in parentheses or brackets.
+fn stated_kind(question: Str) -> Kind? {
+  for aside in reverse menus.asides(question) {
+    if range_in(aside) is some(range) { return :number(range) }
+    if not menus.options_in_question("({aside})").is_empty() { break }
+  }
+
+  options = menus.options_in_question(question)
+  if options.is_empty() { none } else { :menu(options) }
+}
+
+// "Species (1-12):" is about the menu above it, but "Save? (y/n)" below a numbered report isn't.
+fn refers_to_menu(stated: Kind?, options: [Option]) -> Bool {
+  match stated {
+    some(:number(range)) =>
+      has_key(options, range.text_at(0)) and has_key(options, range.text_at(range.count() - 1))
+    some(:menu(listed)) => listed.any(option => has_key(options, option.key))
+    else => true
+  }
+}
+
+fn implied_kind(question: Str) -> Kind {
+  lower = question.lower_ascii()
+  if ["press enter", "press return", "any key"].any(words => lower.contains(words)) {
+    return :pause
+  }
+
+  if question.bytes.last() is not some('?' | ':' | '>' | ')' | ']' | '=') { return :unclear }
+  if range_in(question) is some(range) { :number(range) } else { :open }
+}
+
+const number_bytes = ascii_set("0123456789.")
+
+// Finds a range such as "1-99", "0.5..60", "-2 to 12" or "between 1 and 5".
+fn range_in(text: Str) -> Range? {
+  var line: Text = text
+  for link in ["..", "–", " - ", " to ", " and "] { line = line.replace(link, "-") }
+  line.words().filter_map(word => range_of(word.trim_chars(punctuation))).last()
+}
+
+const punctuation = ascii_set("()[],;:?>=")
+
+fn range_of(word: Str) -> Range? {
+  low_end = word.skip(if word.starts_with("-") { 1 } else { 0 }, number_bytes)
+  rest = try word[low_end..].strip_prefix("-")
+  high_end = rest.skip(if rest.starts_with("-") { 1 } else { 0 }, number_bytes)
+
+  // A unit may follow, but not the rest of a date.
+  if rest[high_end..].find_in(digits) is not none { return none }
+  Range.between(try numbers.parse(word[..low_end]), try numbers.parse(rest[..high_end]))
+}

@@ -1,0 +1,51 @@
+fn from_screen(screen: Str) -> Prompt {
+  lines = screen.lines().map(line => copy line)
+  parse(lines[..lines.size - 1], lines[lines.size - 1])
+}
+
+fn kind_of(screen: Str) -> Text {
+  match from_screen(screen).kind {
+    :menu(options) => options.map(option => option.label).join(",")
+    :number(range) => "{range.text_at(0)} to {range.text_at(range.count() - 1)}"
+    :pause => "pause"
+    :open => "open"
+    :unclear => "unclear"
+  }
+}
+
+test "menus" {
+  expect kind_of("Species\n1) Cod\n2) Ling\n\n>") == "Cod,Ling"
+  expect kind_of("1) Cod\n2) Ling\nSpecies (1-2):") == "Cod,Ling"
+  expect kind_of("Round:\n1) Cod\n\nFlat:\n-----\n2) Halibut\nChoice:") == "Cod,Halibut"
+  expect kind_of("a) Cod\nb) Ling\nChoice (a/b/q):") == "Cod,Ling,q"
+  expect kind_of("Grade for cod (2-4 kg) [A/B]:") == "A,B"
+}
+
+test "a numbered report isn't a menu" {
+  report = "1. Cod 3.4\n2. Cod 5.0\n3. Ling 9.1\n"
+  expect kind_of(report + "Menu\n1) Add\n2) End\n>") == "Add,End"
+  expect kind_of(report + "Save? (y/n)") == "y,n"
+  expect kind_of(report + "Boxes (1-60):") == "1 to 60"
+}
+
+test "ranges" {
+  expect kind_of("Weight (0.5-60 kg) [3.4]:") == "0.5 to 60.0"
+  expect kind_of("Weight (0.5–60kg, b=back):") == "0.5 to 60.0"
+  expect kind_of("Hold [-30..-2]:") == "-30 to -2"
+  expect kind_of("Boxes, between 1 and 5?") == "1 to 5"
+  expect kind_of("How many hooks (0 - 99)?\n>") == "0 to 99"
+  expect kind_of("Date [01-08-2027]:") == "open"
+}
+
+test "other lines" {
+  expect kind_of("Press Enter to continue...") == "pause"
+  expect kind_of("Tag:") == "open"
+  expect kind_of(each("Saving...", "Sending records 1-40")) == "unclear"
+}
+
+expect from_screen("Fish #12 weight [3.4]:").topic() == "fish weight"
+expect from_screen("Grade, fish 7  04:15:09\n1) A\n>").heading == "Grade, fish 7"
+
+test "any text can be read" (above: List<Text>, question: Text) {
+  _ = parse(above, question).topic()
+}
