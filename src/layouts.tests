@@ -1,0 +1,48 @@
+fn after_haul(prompt: Prompt, answers: [Str]) -> Layout {
+  var known = Memory()
+  known.note(:started(1))
+  for answer in answers { known.record(prompt.topic(), answer) }
+  known.note(:ended(1))
+  Layout(prompt, edit known)
+}
+
+fn first_buttons(layout: Layout, page: Page = :top) -> List<Text> {
+  sheet = layout.sheet(page)
+  sheet.tree.split(sheet.tree.root()).map(part => sheet.labels(part).join(","))
+}
+
+test "a menu puts the usual answers first" {
+  species = prompts.parse(["1) Tusk  2) Ling  3) Saithe  4) Cod (7 so far)"], "Species:")
+  expect first_buttons(after_haul(species, [])) == ["Cod (7 so far)", "Ling", "Saithe,Tusk,Other…"]
+  expect first_buttons(after_haul(species, ["tusk", "cod", "tusk"]))
+    == ["Cod (7 so far)", "Tusk", "Ling,Saithe,Other…"]
+}
+
+test "options with the same label are both offered" {
+  boxes = prompts.parse(["1) Box (25 kg)  2) Box (50 kg)"], "Into:")
+  expect first_buttons(after_haul(boxes, [])) == ["Box (25 kg)", "Box (50 kg)", "Other…"]
+}
+
+test "a range closes in on the usual number" {
+  hooks = prompts.parse([], "Hooks (1-999):")
+  expect first_buttons(after_haul(hooks, ["420", "420", "420"]))
+    == ["1 to 419", "420", "421 to 999,Other…"]
+}
+
+test "an open question offers what was entered there before" {
+  note = prompts.parse([], "Note:")
+  expect first_buttons(after_haul(note, [])) == ["Spell…", "Enter"]
+  expect first_buttons(after_haul(note, ["seal", "x", "seal"])) == ["seal", "Spell…", "Enter"]
+  expect first_buttons(after_haul(note, ["8", "8"])) == ["0 to 7", "8", "9 to 80,Other…"]
+  expect first_buttons(after_haul(note, ["aaaaaaaa"]), :spelling)[0] == "Done"
+  expect first_buttons(after_haul(note, []), :keys)[0] == "Enter"
+}
+
+test "an option that comes or goes in mid-haul moves no other" {
+  var known = Memory()
+  _ = Layout(prompts.parse(["1) Cod  2) Ling  3) Tusk"], "Species:"), edit known)
+  changed = Layout(prompts.parse(["1) Angler  2) Ling  3) Tusk"], "Species:"), edit known)
+  expect first_buttons(changed) == ["", "Ling", "Tusk,Other…"]
+  expect first_buttons(changed, :other) == ["Spell…", "Keys…", "New this haul…"]
+  expect first_buttons(changed, :late) == ["Angler", "", ""]
+}

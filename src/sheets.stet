@@ -1,0 +1,85 @@
+// A sheet is one tree together with what its leaves do.
+import extra/tui
+import ./numbers { Range }
+import ./ranking
+import ./tree { Band, Span, Tree }
+
+// What to type, and for a line, what to learn from it.
+pub type Answer = line(text: Text, habit: Text?) | key(tui.Key)
+
+// Every prompt starts at `top`. The other pages reach what that doesn't list.
+pub type Page = top | other | spelling | keys | late
+
+pub type Action =
+  | send(Answer)
+  | open(Page)
+  | spell(Char)
+  | send_spelling
+  | vacant  // It holds the place of an option that isn't on offer.
+
+pub data Leaf { label: Text, action: Action }
+
+pub const vacancy: Leaf = Leaf { label: "", action: :vacant }
+
+// The tree's leaves are the range's numbers, then `leaves`, and then any vacancies.
+pub data Sheet { tree: Tree, range: Range? = none, leaves: List<Leaf> }
+
+pub fn Sheet.ranked(leaves: [Leaf], tallies: [Size]) -> Sheet {
+  require leaves.size == tallies.size, leaves.size > 0
+  claim result.range is none and result.tree.leaf_count == result.leaves.size
+  claim every leaf in leaves { result.leaves.has(leaf) }
+
+  ranked = ranking.rank(leaves, tallies)
+  Sheet { tree: Tree { leaf_count: leaves.size, bands: ranked.bands }, leaves: ranked.items }
+}
+
+pub fn Sheet.of_numbers(range: Range, habits: [Text], last: Leaf) -> Sheet {
+  claim result.range == range and result.tree.leaf_count == range.count() + 1
+
+  Sheet {
+    tree: Tree { leaf_count: range.count() + 1, bands: range.bands(habits) },
+    range,
+    leaves: [last],
+  }
+}
+
+// Gives more places than any list in memory could fill.
+const growing_levels = 25
+
+// For a list that grows. The tree is the same however long the list is, so no leaf ever moves.
+pub fn Sheet.growing(take leaves: List<Leaf>) -> Sheet {
+  var bands = List<Band>()
+  for level in 0..growing_levels {
+    span = Span { start: 3.pow(level) - 1, end: 3.pow(level + 1) - 1 }
+    bands.push(Band { span, weight: 9.0.powi(-level) })
+  }
+
+  Sheet { tree: Tree { leaf_count: 3.pow(growing_levels) - 1, bands }, leaves }
+}
+
+fn Sheet.number_count(self) -> Size { @range?.count() else 0 }
+
+pub fn Sheet.action(self, at: Size) -> Action {
+  if @range is some(range) and at < range.count() {
+    text = range.text_at(at)
+    return :send(:line(text, text))
+  }
+
+  (@leaves.get(at - @number_count()) else return :vacant).action
+}
+
+// Says what's on offer within a span. Its numbers take one label between them.
+pub fn Sheet.labels(self, span: Span) -> List<Text> {
+  var labels = List<Text>()
+  if @range is some(range) and span.start < range.count() {
+    low = range.text_at(span.start)
+    high = range.text_at(min(span.end, range.count()) - 1)
+    labels.push(if low == high { low } else { "{low} to {high}" })
+  }
+
+  for at, leaf in @leaves {
+    if span.has(@number_count() + at) and leaf.action is not :vacant { labels.push(leaf.label) }
+  }
+
+  labels
+}
