@@ -1,4 +1,5 @@
 // Helpers that several modules' tests share.
+import ./choices { Button }
 import ./tree { Tree }
 
 pub fn depth_of(tree: Tree, leaf: Int) -> Int {
@@ -9,4 +10,15 @@ pub fn depth_of(tree: Tree, leaf: Int) -> Int {
   }
 
   depth
+}
+
+// Returns the button that someone would press who wants this label, or this number.
+pub fn button_for(labels: [List<Text>], wanted: Str) -> Button? {
+  Button.all[try labels.find_where(shown => shown.any(label => leads_to(label, wanted)))]
+}
+
+fn leads_to(label: Str, wanted: Str) -> Bool {
+  (low, some(high)) = label.cut_text(" to ") else return label == wanted
+  number = wanted.to_float() else return false
+  low.to_float() is some(from) and high.to_float() is some(to) and from <= number <= to
 }

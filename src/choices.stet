@@ -1,0 +1,80 @@
+// A choice in the making: where the crew's presses have led so far, and the way back.
+import ./layouts { Layout }
+import ./sheets { Answer, Page }
+import ./tree { Span }
+
+pub type Button = first | second | third | back
+
+pub data Position { page: Page, span: Span, spelled: Text = "" }
+
+pub type Choice {
+  layout: Layout,
+  pub readonly here: Position,
+  pub readonly trail: List<Position> = [],
+}
+
+pub fn Choice.new(take layout: Layout) -> Choice {
+  here = start_of(layout, :top)
+  Choice { layout, here }
+}
+
+fn start_of(layout: Layout, page: Page) -> Position {
+  Position { page, span: layout.sheet(page).tree.root() }
+}
+
+pub fn Choice.is_half_made(self) -> Bool { not @trail.is_empty() }
+
+// What lies behind each of the choosing buttons. There may be fewer than three.
+pub fn Choice.labels(self) -> List<List<Text>> {
+  sheet = @layout.sheet(@here.page)
+  sheet.tree.split(@here.span).map(part => sheet.labels(part))
+}
+
+// Returns the answer if this press finishes it.
+pub fn Choice.press(edit self, button: Button) -> Answer? {
+  claim if button is :back { result is none }
+
+  if button is :back {
+    if @trail.pop() is some(previous) { @here = previous }
+    return none
+  }
+
+  match @step(Int(button)) {
+    :finished(answer) => return answer
+    :moved(next) => @trail.push(replace(edit @here, next))
+    :blank => {}
+  }
+
+  none
+}
+
+type Step = finished(Answer) | moved(Position) | blank
+
+fn Choice.step(self, part: Size) -> Step {
+  sheet = @layout.sheet(@here.page)
+  span = sheet.tree.split(@here.span).get(part) else return :blank
+  if sheet.labels(span).is_empty() { return :blank }
+  if span.size() > 1 { return :moved(Position { ..@here, span }) }
+
+  match sheet.action(span.start) {
+    :send(answer) => :finished(answer)
+    :send_spelling => :finished(:line(@here.spelled, @here.spelled))
+    :spell(char) =>
+      :moved(Position { ..@here, span: sheet.tree.root(), spelled: "{@here.spelled}{char}" })
+    :open(page) => :moved(start_of(@layout, page))
+    :vacant => :blank
+  }
+}
+
+// Never called. It states a rule about two presses in a row, which a claim on one can't.
+pub fn back_undoes_any_press(before: Choice, button: Button) -> Bool {
+  require button is not :back
+  claim result
+
+  var choice = copy before
+  _ = choice.press(button)
+  if choice.here == before.here and choice.trail == before.trail { return true }
+
+  _ = choice.press(:back)
+  choice.here == before.here and choice.trail == before.trail
+}
