@@ -46,14 +46,14 @@ test "every option keeps one path all haul, and types its own key" (
   habits: List<Species>,
   events: List<Event>,
 ) {
-  var known = having_learned("species:", habits.map(species => "fish {species}"))
+  var known = having_learned("species", habits.map(species => "fish {species}"))
   var paths = Map<Text, List<Button>>()
 
   // Fish 0 to 11 may come and go, and the rest keep it the same menu.
   var labels = List.filled_by(20, at => "Fish {at + 6}")
   for event in [Event.reorders] + events.first_items(12) {
     match event {
-      :catches(species) => known.record("species:", "fish {species}")
+      :catches(species) => known.record("species", "fish {species}")
       :toggles(species) => match labels.find("Fish {species}") {
         some(at) => _ = labels.remove(at)
         none => labels.insert(0, "Fish {species}")

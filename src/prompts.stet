@@ -33,11 +33,13 @@ pub fn parse(above: [Text], question: Str) -> Prompt {
 // Names the question without the parts that vary, so that "Fish 12 weight [3.4]:" and "Fish 13
 // weight [5.0]:" are learned together.
 pub fn Prompt.topic(self) -> Text {
-  words = menus.without_asides(@question).words().filter(menus.has_letter).join(" ")
-  unicode.lower(words.split_in(digits).list().join(""))
-}
+  var letters = ""
+  for char in unicode.lower(menus.without_asides(@question)).chars {
+    letters.push_char(if unicode.is_letter(char) { char } else { ' ' })
+  }
 
-const digits = ascii_set("0123456789")
+  letters.words().list().join(" ")
+}
 
 fn has_key(options: [Option], key: Str) -> Bool {
   options.any(option => option.key.equals_no_case_ascii(key))
@@ -110,6 +112,7 @@ fn implied_kind(question: Str) -> Kind {
   if range_in(question) is some(range) { :number(range) } else { :open }
 }
 
+const digits = ascii_set("0123456789")
 const number_bytes = ascii_set("0123456789.")
 
 // Finds a range such as "1-99", "0.5..60", "-2 to 12" or "between 1 and 5".
