@@ -1,0 +1,166 @@
+// The catch log's screen, as a keyboard user would see it. Prompts are read from here and not from
+// the raw output, which may be colored, wrapped, erased or drawn in any order.
+import extra/tui { Dimension }
+import ./hauls { Marker, Phrases }
+import ./prompts { Prompt }
+
+// A menu may be taller than the screen. This holds the FAO's whole list of species, one to a row.
+const scrollback_rows = 20_000
+
+// A prompt and where it stands, so that the same question asked again lower down is a new one.
+// Rows are counted from the first that the log printed.
+pub data Sighting { prompt: Prompt, line: Line, cursor_row: Int }
+
+// A line as it was printed, and the first of the rows that it wraps onto.
+pub data Line { text: Text, row: Int }
+
+// Whether this is the same line, perhaps with an answer typed after it.
+pub fn Line.continues(self, earlier: Line) -> Bool {
+  @row == earlier.row and @text.starts_with(earlier.text)
+}
+
+pub type Screen {
+  terminal: tui.HeadlessTerminal,
+  phrases: Phrases,
+  visible_markers: List<Marker> = [],
+
+  // The latest two questions. What's above an earlier question isn't part of the current one.
+  asked: List<Sighting> = [],
+  is_answered: Bool = false,
+  top_when_answered: Int = 0,
+}
+
+pub fn Screen.new(columns: Dimension, rows: Dimension, take phrases: Phrases) -> Screen {
+  var terminal = tui.HeadlessTerminal.new(columns, rows, tui.PauseOptions {})
+  terminal.pane = tui.Pane.new(columns, rows, scrollback_rows)
+  Screen { terminal, phrases }
+}
+
+pub fn Screen.frame(self) -> tui.Frame { @terminal.pane.frame(0) }
+
+pub fn Screen.encode(self, keys: [tui.Key]) -> List<u8> {
+  keys.flat_map(key => @terminal.pane.encode_event(:key(key, :plain), 0, 0))
+}
+
+// `replies` answer the log's queries about its terminal.
+pub data Printed { replies: Text, markers: List<Marker> }
+
+pub fn Screen.print(edit self, bytes: [u8], now: MonotonicTime) -> Printed {
+  replies = @terminal.push(bytes, now)
+  var markers = @terminal.take_lines().lines().filter_map(line => @phrases.marker_in(line))
+
+  // A full-screen log prints no lines, so its markers count when they come into view.
+  before = replace(edit @visible_markers, @markers_in_view())
+  if markers.is_empty() {
+    markers = @visible_markers.filter(marker => not before.has(marker))
+  }
+
+  Printed { replies, markers }
+}
+
+fn Screen.markers_in_view(self) -> List<Marker> {
+  frame = @frame()
+  var markers = List<Marker>()
+  for row, line in frame.text().lines() {
+    is_unfinished = frame.cursor is some((_, cursor_row)) and cursor_row == row
+    if not is_unfinished and @phrases.marker_in(line) is some(marker) { markers.push(marker) }
+  }
+
+  markers
+}
+
+pub fn Screen.resize(edit self, columns: Dimension, rows: Dimension) {
+  before = @cursor().row
+  @terminal.pane.resize(columns, rows)
+  @visible_markers = @markers_in_view()
+
+  // Lines that wrap differently now have moved all that's below them.
+  shift = @cursor().row - before
+  for edit earlier in @asked {
+    earlier.line.row += shift
+    earlier.cursor_row += shift
+  }
+}
+
+pub fn Screen.note_asked(edit self, sighting: Sighting) {
+  if sighting.prompt.kind is :unclear { return }
+  @asked = @asked.filter(earlier => earlier.line.row < sighting.line.row).last_items(1) + [sighting]
+  @is_answered = false
+}
+
+pub fn Screen.note_answered(edit self) {
+  @is_answered = true
+  @top_when_answered = @terminal.pane.lines_scrolled
+}
+
+pub fn Screen.sighting(self) -> Sighting {
+  cursor = @cursor()
+  line = @question_line(cursor)
+  if @is_answered and @asked.last() is some(last) and line.continues(last.line) {
+    is_echo = line != last.line or cursor.row != last.cursor_row
+    prompt = Prompt { question: line.text, kind: :unclear }
+    if is_echo { return Sighting { prompt, line, cursor_row: cursor.row } }
+  }
+
+  Sighting { prompt: @prompt_at(line), line, cursor_row: cursor.row }
+}
+
+fn Screen.prompt_at(self, line: Line) -> Prompt {
+  previous = @asked.last_where(
+    earlier => earlier.line.row < line.row and @is_standing(earlier.line)
+  ) else return prompts.parse(@lines(@top_when_answered, line.row), line.text)
+
+  // After a mistake or an interruption, a log may ask again without repeating its menu.
+  prompt = prompts.parse(@lines(previous.line.row, line.row)[1..], line.text)
+  is_repeat = prompt.question == previous.prompt.question and prompt.kind is not :menu(_)
+  if is_repeat { previous.prompt } else { prompt }
+}
+
+fn Screen.is_standing(self, line: Line) -> Bool {
+  var end = line.row + 1
+  while @wraps(end - 1) { end += 1 }
+  @lines(line.row, end).first() is some(text) and text.starts_with(line.text)
+}
+
+data Cursor { column: Int, row: Int }
+
+// A hidden cursor is taken to be after everything on the screen.
+fn Screen.cursor(self) -> Cursor {
+  pane = @terminal.pane
+  (column, row) = @frame().cursor else (pane.columns, pane.rows - 1)
+  Cursor { column, row: pane.lines_scrolled + row }
+}
+
+// The text before the cursor, or if there's none, the nearest line above it.
+fn Screen.question_line(self, cursor: Cursor) -> Line {
+  var row = cursor.row, text = ""
+  is_at_edge = cursor.column >= @terminal.pane.columns - 1
+  for at, char in @row_text(row).char_list() {
+    if at < cursor.column or is_at_edge { text.push_char(char) }
+  }
+
+  while @wraps(row - 1) or (text.is_blank() and row > @oldest_row()) {
+    row -= 1
+    text = @row_text(row) + text
+  }
+
+  Line { text: text.trim(), row }
+}
+
+fn Screen.lines(self, start: Int, end: Int) -> List<Text> {
+  var text = ""
+  for row in max(start, @oldest_row())..end { text.add(@row_text(row)) }
+  text.lines().map(line => copy line.trim())
+}
+
+fn Screen.oldest_row(self) -> Int {
+  @terminal.pane.lines_scrolled - @terminal.pane.scrollback_size()
+}
+
+fn Screen.wraps(self, row: Int) -> Bool {
+  row >= 0 and @row_text(row).bytes.last() is some(last) and last != '\n'
+}
+
+fn Screen.row_text(self, row: Size) -> Text {
+  @terminal.pane.row(row).map(run => run.text).join("")
+}
