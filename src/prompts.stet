@@ -15,19 +15,29 @@ pub data Prompt { heading: Text = "", question: Text, kind: Kind }
 
 // `above` is what was printed between the previous question and this one.
 pub fn parse(above: [Text], question: Str) -> Prompt {
+  // A menu may end with no question. But "2. Weight:" is a question, though it looks like an
+  // option.
+  listed = menus.options_in_line(question).size
+  if listed > 1 or (listed == 1 and question.bytes.last() is not some('?' | ':' | '>')) {
+    return parse(above + [question], "")
+  }
+
   (heading, options) = menu_in(above)
-  stated = stated_kind(question)
-  if not options.is_empty() and refers_to_menu(stated, options) {
+  if not options.is_empty() and refers_to_menu(stated_kind(question), options) {
     extras = menus.options_in_question(question).filter(extra => not has_key(options, extra.key))
     return Prompt { heading: without_clocks(heading), question, kind: :menu(options + extras) }
   }
 
   // A bare "> " asks the question on the line above it.
   if not menus.has_letter(question) and above.last() is some(line) and menus.has_letter(line) {
-    return parse([], "{line} {question}")
+    return without_menu("{line} {question}")
   }
 
-  Prompt { question, kind: stated else implied_kind(question) }
+  without_menu(question)
+}
+
+fn without_menu(question: Str) -> Prompt {
+  Prompt { question, kind: stated_kind(question) else implied_kind(question) }
 }
 
 // Names the question without the parts that vary, so that "Fish 12 weight [3.4]:" and "Fish 13

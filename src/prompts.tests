@@ -21,6 +21,12 @@ test "menus" {
   expect kind_of("Grade for cod (2-4 kg) [A/B]:") == "A,B"
 }
 
+test "a menu needs no question" {
+  expect kind_of(each("1) Cod\n2) Ling", "1) Cod  2) Ling")) == "Cod,Ling"
+  expect kind_of("2. Weight (1-60):") == "1 to 60"
+  expect kind_of("(K)eep or (r)elease?") == "Keep,release"
+}
+
 test "a numbered report isn't a menu" {
   report = "1. Cod 3.4\n2. Cod 5.0\n3. Ling 9.1\n"
   expect kind_of(report + "Menu\n1) Add\n2) End\n>") == "Add,End"
