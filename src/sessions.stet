@@ -1,0 +1,125 @@
+// Decides when a prompt is offered, when a choice is discarded and what is typed. It's told the
+// time and what has happened, and returns the keys to type.
+import extra/tui { Dimension, Key }
+import ./choices { Button, Choice }
+import ./layouts { Layout }
+import ./memory { Memory }
+import ./screens { Screen, Sighting }
+import ./sheets { Answer }
+
+// How the log is reading its terminal.
+pub type Reading = lines | hidden_lines
+
+pub type Phase =
+  // The log is printing or working. What's on its screen will be offered if it stays until then.
+  | waiting(until: MonotonicTime)
+  // The same, after a choice was discarded. The rest of its presses may still be on their way.
+  | discarded(until: MonotonicTime)
+  | choosing(Choice)
+
+const settling_time = 150ms
+const discard_pause = 1s
+
+// How long the log may be silent before it's taken to be waiting, though it hasn't asked anything.
+const silence_limit = 3s
+
+pub type Session {
+  pub readonly screen: Screen,
+  pub readonly memory: Memory,
+  pub readonly seen: Sighting,
+  pub readonly phase: Phase,
+}
+  // No choice outlives the prompt that it was begun for.
+  claim every method {
+    if @phase is :choosing(_) { @seen == old @seen }
+  }
+
+pub fn Session.new(take screen: Screen, take known: Memory, now: MonotonicTime) -> Session {
+  seen = screen.sighting()
+  Session { screen, memory: known, seen, phase: :waiting(now + silence_limit) }
+}
+
+// Takes the log's output, and returns the terminal's replies to any queries in it.
+pub fn Session.print(edit self, bytes: [u8], now: MonotonicTime) -> Text {
+  printed = @screen.print(bytes, now)
+  for marker in printed.markers {
+    was_hauling = @memory.tracker.current is not none
+    @memory.note(marker)
+
+    // Old paths mustn't stay on offer into the next haul.
+    if was_hauling and @memory.tracker.current is none { @withdraw(now) }
+  }
+
+  @look(now)
+  printed.replies
+}
+
+pub fn Session.resize(edit self, columns: Dimension, rows: Dimension, now: MonotonicTime) {
+  @screen.resize(columns, rows)
+  if @screen.sighting() != @seen { @look(now) }
+}
+
+fn Session.look(edit self, now: MonotonicTime) {
+  sighting = @screen.sighting()
+  if sighting != @seen {
+    @seen = sighting
+    @withdraw(now)
+  } else if @phase is :waiting(until) {
+    // The log may have taken an answer and drawn the very same prompt again.
+    @phase = :waiting(min(until, now + @patience()))
+  }
+}
+
+fn Session.patience(self) -> Duration {
+  if @seen.prompt.kind is :unclear { silence_limit } else { settling_time }
+}
+
+fn Session.withdraw(edit self, now: MonotonicTime) {
+  settled = now + @patience()
+  @phase = match @phase {
+    :choosing(choice) if choice.is_half_made() => :discarded(max(now + discard_pause, settled))
+    :discarded(until) => :discarded(max(until, settled))
+    :choosing(_) | :waiting(_) => :waiting(settled)
+  }
+}
+
+// When `tick` next has something to do.
+pub fn Session.deadline(self) -> MonotonicTime? {
+  match @phase {
+    :waiting(until) | :discarded(until) => until
+    :choosing(_) => none
+  }
+}
+
+pub fn Session.tick(edit self, now: MonotonicTime) {
+  if @deadline() is some(due) and now >= due { @offer() }
+}
+
+fn Session.offer(edit self) {
+  @screen.note_asked(@seen)
+  @phase = :choosing(Choice(Layout(@seen.prompt, edit @memory)))
+}
+
+// Returns the keys to type. A press is dropped, and not kept for later, if nothing is on offer.
+pub fn Session.press(edit self, button: Button, reading: Reading, now: MonotonicTime) -> List<Key> {
+  claim if button is :back { result.is_empty() }
+  claim if not result.is_empty() { old @phase is :choosing(_) and @phase is not :choosing(_) }
+
+  :choosing(choice) = edit @phase else return []
+  answer = choice.press(button) else return []
+  @send(answer, reading, now)
+}
+
+fn Session.send(edit self, answer: Answer, reading: Reading, now: MonotonicTime) -> List<Key> {
+  @screen.note_answered()
+  @phase = :waiting(now + silence_limit)
+  @memory.record(@seen.prompt.topic(), habit_of(answer, reading))
+  match answer {
+    :key(key) => [key]
+    :line(text, _) => text.chars.map(char => Key.char(char)) + [:enter]
+  }
+}
+
+fn habit_of(answer: Answer, reading: Reading) -> Text? {
+  if answer is :line(_, habit) and reading is not :hidden_lines { habit } else { none }
+}

@@ -1,0 +1,118 @@
+import ./hauls { Phrases }
+
+// A session, its clock, and all that it has typed.
+type Deck { session: Session, now: MonotonicTime, reading: Reading = :lines, typed: Text = "" }
+
+fn Deck.showing(text: Str) -> Deck {
+  now = Clock.monotonic()
+  var deck = Deck { session: Session(Screen(40, 12, Phrases {}), Memory(), now), now }
+  deck.print(text)
+  deck.wait(150ms)
+  deck
+}
+
+fn Deck.print(edit self, text: Str) { _ = @session.print(text.replace("\n", "\r\n"), @now) }
+
+fn Deck.wait(edit self, time: Duration) {
+  @now = @now + time
+  @session.tick(@now)
+}
+
+// The buttons are 1, 2 and 3, and 4 for Back.
+fn Deck.press(edit self, buttons: Str) {
+  for byte in buttons.bytes {
+    @enter(@session.press(Button.all[byte - '1'], @reading, @now))
+  }
+}
+
+fn Deck.enter(edit self, keys: [Key]) { @typed.add(@session.screen.encode(keys).utf8_lossy()) }
+
+// Before anything is learned, Cod is 1, Ling is 2, Saithe is 31 and Tusk is 32.
+const species = "Fish 1\nc) Cod  l) Ling  s) Saithe  t) Tusk\nSpecies: "
+const clear = "\u{1b}[H\u{1b}[2J"
+
+test "a finished answer is typed once, however many presses follow" {
+  var deck = Deck.showing(species)
+  deck.press("3444")
+  expect deck.typed == ""
+  deck.press("32111")
+  deck.print("t\nSave? (y/n) ")
+  deck.press("1")
+  deck.wait(150ms)
+  expect deck.typed == "t\r"
+}
+
+test "a changed prompt discards a half-made choice, and the presses that were to finish it" {
+  var deck = Deck.showing(species)
+  deck.press("3")
+  deck.print(
+    each(
+      "\nDelete the haul? (y/n) ",
+      "\nSpecies: ",
+      clear + species.replace("t) Tusk", "u) Tusk"),
+      clear + species.replace("Fish 1", "Fish 2"),
+    )
+  )
+  deck.wait(900ms)
+  deck.press("2")
+  deck.wait(100ms)
+  expect deck.typed == ""
+  expect deck.session.phase is :choosing(choice) and not choice.is_half_made()
+}
+
+test "a clock or a redraw leaves a choice alone" {
+  var deck = Deck.showing(species)
+  deck.press("3")
+  deck.print(each("\u{1b}7\u{1b}[1;30H04:15:09\u{1b}8", clear + species))
+  deck.press("2")
+  expect deck.typed == "t\r"
+}
+
+test "impatient presses don't reach a log that's busy" {
+  var deck = Deck.showing(species)
+  deck.press("1")
+  deck.print(each("c\n", "c\nSaving..."))
+  deck.wait(2s)
+  deck.press("1231")
+  deck.wait(1s)
+  deck.press(each("1", "2", "3"))
+  expect deck.typed == "c\r"
+}
+
+test "a prompt is offered again if the log ignores its answer" {
+  var deck = Deck.showing(species)
+  deck.press("1")
+  deck.wait(3s)
+  deck.press("2")
+  expect deck.typed == "c\rl\r"
+}
+
+test "paths hold through a haul, and shorten after it" {
+  var deck = Deck.showing("Haul 1 started\n" + species)
+  for next in ["", "", "Haul 1 ended\nHaul 2 started\n"] {
+    deck.press("32")
+    deck.print("t\n{next}{species}")
+    deck.wait(150ms)
+  }
+
+  deck.press("2")  // Tusk has taken Ling's button.
+  expect deck.typed == "t\rt\rt\rt\r"
+}
+
+test "a password isn't learned" {
+  var deck = Deck.showing("Haul 1 started\nPIN (0-1): ")
+  deck.reading = :hidden_lines
+  deck.press("1")
+  deck.print("\nHaul 1 ended\n")
+  expect deck.typed == "0\r" and deck.session.memory.learned.is_empty()
+}
+
+test "a prompt that stays up from one haul to the next gets the new paths" {
+  var deck = Deck.showing("Haul 1 started\n" + species)
+  deck.press("32")
+  deck.wait(3s)
+  deck.print("{clear}Haul 1 ended\n{species}")
+  deck.wait(150ms)
+  deck.press("2")  // Tusk has taken Ling's button.
+  expect deck.typed == "t\rt\r"
+}
