@@ -1,0 +1,93 @@
+// Draws the catch log's own screen, with a panel below it that says what each button does.
+import extra/tui { Frame, Style }
+import ./choices { Choice }
+import ./sessions { Reading, Session }
+
+const back_columns = 10
+const colors: List<tui.Color> = [:green, :yellow, :cyan]
+const bold: Style = Style { bold: true }
+
+// How many of the terminal's rows the catch log gets.
+pub fn log_rows(rows: tui.Dimension) -> tui.Dimension { rows - rows * 3 / 8 }
+
+pub fn draw(session: Session, reading: Reading, size: (Int, Int)) -> Frame {
+  var frame = Frame.new(size)
+  top = log_rows(size.1)
+  frame.put_frame(0, 0, session.screen.frame())
+  frame.put(0, top, status(session, reading).pad_end(frame.columns), Style { reverse: true })
+
+  :choosing(choice) = session.phase else return frame
+  columns = max(frame.columns - back_columns, 0) / 3
+  rows = frame.rows - top - 1
+  if columns < 4 or rows < 2 { return frame }
+
+  labels = choice.labels()
+  for at, color in colors {
+    shown = copy (labels.get(at) else [])
+    frame.put_frame(at * columns, top + 1, button("{at + 1}", color, shown, columns - 1, rows))
+  }
+
+  back: List<Text> = if choice.is_half_made() { ["Back"] } else { [] }
+  frame.put_frame(3 * columns, top + 1, button("4", :red, back, back_columns, rows))
+  frame
+}
+
+fn status(session: Session, reading: Reading) -> Text {
+  haul = match session.memory.tracker.haul() {
+    some(current) => if current.number is some(number) { "Haul {number}" } else { "Hauling" }
+    none => "Between hauls"
+  }
+
+  doing: Text = match session.phase {
+    :waiting(_) => "Waiting for the log…"
+    :discarded(_) => "THE PROMPT CHANGED. Your choice was not sent."
+    :choosing(choice) => "{session.seen.prompt.question} {spelled(choice, reading)}"
+  }
+
+  " {haul} | {doing}"
+}
+
+fn spelled(choice: Choice, reading: Reading) -> Text {
+  if choice.here.page is not :spelling { return "" }
+  text = choice.here.spelled
+  if reading is :hidden_lines { "{"*".repeat(text.char_count())}_" } else { "{text}_" }
+}
+
+fn button(name: Str, color: tui.Color, labels: [Text], columns: Size, rows: Size) -> Frame {
+  var frame = Frame.new((columns, rows))
+  style = if labels.is_empty() { Style { dim: true } } else { Style { color, reverse: true } }
+  frame.put(0, 0, " [{name}]".pad_end(columns), style)
+  for at, row in fit(labels, columns - 1, rows - 1) { frame.put(1, at + 1, row, bold) }
+  frame
+}
+
+// Gives each label a row if there's room, and otherwise packs them. A list that's still too long
+// shows its two ends, which is enough to steer by since rare options are in alphabetical order.
+fn fit(labels: [Text], columns: Size, rows: Size) -> List<Text> {
+  if labels.size <= rows {
+    roomy = labels.flat_map(label => wrapped(label, columns))
+    return if roomy.size <= rows {
+      roomy
+    } else {
+      labels.map(label => tui.truncate(label, columns))
+    }
+  }
+
+  var packed = List<Text>()
+  for label in labels {
+    gap = if label.char_count() == 1 { " " } else { ", " }
+    if edit packed.last() is some(row) and tui.display_width(row + gap + label) <= columns {
+      row.add(gap + label)
+    } else {
+      packed.push(tui.truncate(label, columns))
+    }
+
+    if packed.size > rows { return packed[..rows - 1] + ["… {labels[labels.size - 1]}"] }
+  }
+
+  packed
+}
+
+fn wrapped(label: Str, columns: Size) -> List<Text> {
+  tui.wrap([tui.Run { text: label }], columns).map(row => row.map(run => run.text).join(""))
+}
