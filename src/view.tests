@@ -26,5 +26,6 @@ expect fit(["Cod", "Ling", "a", "b"], 9, 2) == ["Cod, Ling", "a b"]
 expect fit(["Cod", "Ling", "Saithe", "Skate", "Tusk"], 9, 2) == ["Cod, Ling", "… Tusk"]
 
 test "any size of terminal can be drawn" {
-  _ = draw(choosing_species(), :lines, (each(1, 10, 21, 22, 300), each(1, 2, 6, 8, 90)))
+  size = (each(1, 10, 21, 22, 300), each(1, 2, 6, 8, 90))
+  expect draw(choosing_species(), :lines, size).text().starts_with("H")
 }

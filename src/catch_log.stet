@@ -1,0 +1,91 @@
+// The catch log as a child process, on a pseudo-terminal of its own.
+import error
+import exec
+import net
+import tasks
+import ./sessions { Reading }
+
+const chunk_bytes = 4096
+
+// Output with no longer gap than this is read as one piece, so a redraw isn't seen half done.
+const burst_gap = 10ms
+const burst_limit = 100ms
+
+pub type CatchLog { child: exec.Child, terminal: net.ConnId }
+
+pub fn CatchLog.start(command: Command, columns: Int, rows: Int) -> CatchLog {
+  options = exec.Start {
+    input: :terminal,
+    output: :terminal,
+    error: :terminal,
+    rows,
+    columns,
+    settings: [
+      exec.EnvVar { name: "TERM", value: "xterm-256color" },
+      exec.unset("LINES"),
+      exec.unset("COLUMNS"),
+    ],
+    parent_death_signal: :hup,
+  }
+
+  child = match exec.start(command, options) {
+    :started(started) => started
+    :not_runnable => fail error.other("the catch log isn't a program that can be run")
+    :failed(cause) => fail error.other("the catch log didn't start: {cause}")
+  }
+
+  terminal = Exec.stream(child, :input) else panic("its input is a terminal")
+  CatchLog { child, terminal }
+}
+
+// Waits for output, and returns nothing if it's canceled first.
+pub fn CatchLog.read(self) -> List<u8> {
+  var bytes = List<u8>()
+
+  // A closed terminal has nothing more to say, and `wait_for_exit` reports the rest.
+  if Net.read(@terminal, edit bytes, chunk_bytes) is :closed | :malformed {
+    _ = tasks.sleep(forever)
+  }
+
+  bytes
+}
+
+// Adds any output that has already arrived, and the rest of its burst.
+pub fn CatchLog.drain(self, edit bytes: List<u8>) {
+  _ = Net.read_some(@terminal, edit bytes, chunk_bytes)
+  deadline = Clock.monotonic() + burst_limit
+  while not bytes.is_empty() and Clock.monotonic() < deadline {
+    more = tasks.limit_waits(burst_gap, () => @read())
+    if more.is_empty() { return }
+    bytes.extend(more)
+  }
+}
+
+pub fn CatchLog.write(self, bytes: [u8]) {
+  if bytes.is_empty() { return }
+
+  // Any other failure means that the log or this program is ending, which the next wait finds.
+  if tasks.limit_waits(1m, () => Net.write(@terminal, bytes)) is :timed_out {
+    fail error.other("the catch log has stopped reading its terminal")
+  }
+}
+
+// Asks the kernel how the log has set up its terminal. One that has closed reads nothing anyway.
+pub fn CatchLog.reading(self) -> Reading {
+  :ok(modes) = Exec.modes(@terminal) else return :lines
+  if modes.hides_lines() { :hidden_lines } else { :lines }
+}
+
+pub fn CatchLog.resize(self, columns: Int, rows: Int) { _ = Exec.resize(@terminal, rows, columns) }
+
+// Returns the exit code as a shell would report it, or none if the wait is canceled.
+pub fn CatchLog.wait_for_exit(self) -> u8? {
+  match exec.wait_for_end(@child) {
+    :exited(code) => u8(code)
+    :killed(signal) => u8(128 + signal)
+    :gone | :timed_out => none
+  }
+}
+
+// Ends the log as closing its terminal would, and gives it time to save.
+pub fn CatchLog.hang_up(self) { _ = exec.stop(@child, :hup, 5s) }

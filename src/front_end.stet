@@ -1,0 +1,99 @@
+// The event loop, which joins the pad, the catch log and the display to a Session.
+import tasks
+import terminal
+import extra/tui
+import ./catch_log { CatchLog }
+import ./hauls { Phrases }
+import ./memory { Memory }
+import ./pads { Pad }
+import ./screens
+import ./sessions { Session }
+import ./view
+
+pub data Setup { command: Command, pad: Pad, phrases: Phrases }
+
+const interrupted: u8 = 130
+
+pub type FrontEnd { log: CatchLog, pad: Pad, session: Session, display: tui.Display }
+
+pub fn FrontEnd.start(setup: Setup, size: (Int, Int)) -> FrontEnd {
+  (columns, rows) = (size.0, view.log_rows(size.1))
+  FrontEnd {
+    log: CatchLog.start(setup.command, columns, rows),
+    pad: setup.pad,
+    session: Session(screens.Screen(columns, rows, setup.phrases), Memory(), Clock.monotonic()),
+    display: tui.Display.new(tui.Modes { palette: terminal.palette(:output) }),
+  }
+}
+
+// Runs until the log exits or someone stops it, and returns the exit code.
+pub fn FrontEnd.run(edit self, window: terminal.Screen) -> u8 {
+  while not tasks.is_canceled() {
+    @draw(window)
+    events = @wait(window)
+    if events.is_resized { @resize(window.size()) }
+
+    // Output goes first, so that no press is applied to a prompt that the log has already left.
+    if not events.output.is_empty() { @log.write(@session.print(events.output, Clock.monotonic())) }
+    if events.exit_code is some(code) { return code }
+
+    now = Clock.monotonic()
+    for input in @pad.feed(events.keys else return interrupted, now) {
+      :press(button) = input else return interrupted
+      @type_keys(@session.press(button, @log.reading(), now))
+    }
+
+    // This goes last, so that no press is applied to a prompt that hasn't been drawn.
+    @session.tick(now)
+  }
+
+  interrupted
+}
+
+// Stops the log if it's still running, and returns what its screen last showed.
+pub fn FrontEnd.finish(edit self) -> Text {
+  @log.hang_up()
+  Stdout.write(@display.restore())
+  @session.screen.frame().text().trim_end()
+}
+
+// `keys` is none once the pad's terminal has closed.
+data Events { output: List<u8>, keys: List<u8>?, is_resized: Bool, exit_code: u8? }
+
+fn FrontEnd.wait(self, window: terminal.Screen) -> Events {
+  deadline = [@session.deadline(), @pad.deadline].filter_map(time => time).min()
+  patience = deadline.map(time => max(time - Clock.monotonic(), 1ms)) else forever
+  (first_output, keys, is_resized, exit_code, _) = tasks.race(
+    () => @log.read(),
+    read_keys,
+    () => window.wait_for_resize(),
+    () => @log.wait_for_exit(),
+    () => tasks.sleep(patience),
+  )
+
+  var output = first_output
+  @log.drain(edit output)
+  Events { output, keys, is_resized, exit_code }
+}
+
+fn read_keys() -> List<u8>? {
+  match Stdin.read(4096) {
+    :ok(bytes) => bytes
+    :timed_out | :canceled => List<u8>()
+    :closed | :failed(_) | :malformed => none
+  }
+}
+
+fn FrontEnd.type_keys(self, keys: [tui.Key]) { @log.write(@session.screen.encode(keys)) }
+
+fn FrontEnd.resize(edit self, size: (Int, Int)) {
+  (columns, rows) = (size.0, view.log_rows(size.1))
+  @session.resize(columns, rows, Clock.monotonic())
+  @log.resize(columns, rows)
+  @display.invalidate()
+}
+
+fn FrontEnd.draw(edit self, window: terminal.Screen) {
+  Stdout.write(@display.draw(view.draw(@session, @log.reading(), window.size())))
+  _ = Stdout.flush()  // If the terminal has gone, the next read says so.
+}
