@@ -4,24 +4,35 @@ import terminal
 import extra/tui
 import ./catch_log { CatchLog }
 import ./hauls { Phrases }
-import ./memory { Memory }
 import ./pads { Pad }
 import ./screens
 import ./sessions { Session }
+import ./storage { Storage }
 import ./view
 
 pub data Setup { command: Command, pad: Pad, phrases: Phrases }
 
 const interrupted: u8 = 130
 
-pub type FrontEnd { log: CatchLog, pad: Pad, session: Session, display: tui.Display }
+pub type FrontEnd {
+  log: CatchLog,
+  pad: Pad,
+  session: Session,
+  storage: Storage,
+  display: tui.Display,
+}
 
-pub fn FrontEnd.start(setup: Setup, size: (Int, Int)) -> FrontEnd {
+pub fn FrontEnd.start(setup: Setup, take store: Storage, size: (Int, Int)) -> FrontEnd {
   (columns, rows) = (size.0, view.log_rows(size.1))
   FrontEnd {
     log: CatchLog.start(setup.command, columns, rows),
     pad: setup.pad,
-    session: Session(screens.Screen(columns, rows, setup.phrases), Memory(), Clock.monotonic()),
+    session: Session(
+      screens.Screen(columns, rows, setup.phrases),
+      store.resume(),
+      Clock.monotonic(),
+    ),
+    storage: store,
     display: tui.Display.new(tui.Modes { palette: terminal.palette(:output) }),
   }
 }
@@ -29,6 +40,7 @@ pub fn FrontEnd.start(setup: Setup, size: (Int, Int)) -> FrontEnd {
 // Runs until the log exits or someone stops it, and returns the exit code.
 pub fn FrontEnd.run(edit self, window: terminal.Screen) -> u8 {
   while not tasks.is_canceled() {
+    @storage.save_if_changed(@session.memory)
     @draw(window)
     events = @wait(window)
     if events.is_resized { @resize(window.size()) }
@@ -52,6 +64,7 @@ pub fn FrontEnd.run(edit self, window: terminal.Screen) -> u8 {
 
 // Stops the log if it's still running, and returns what its screen last showed.
 pub fn FrontEnd.finish(edit self) -> Text {
+  as_cleanup(() => @storage.save_if_changed(@session.memory))
   @log.hang_up()
   Stdout.write(@display.restore())
   @session.screen.frame().text().trim_end()
@@ -94,6 +107,8 @@ fn FrontEnd.resize(edit self, size: (Int, Int)) {
 }
 
 fn FrontEnd.draw(edit self, window: terminal.Screen) {
-  Stdout.write(@display.draw(view.draw(@session, @log.reading(), window.size())))
+  var frame = view.draw(@session, @log.reading(), window.size())
+  if @storage.is_failing { view.warn(edit frame, "CAN'T SAVE HABITS") }
+  Stdout.write(@display.draw(frame))
   _ = Stdout.flush()  // If the terminal has gone, the next read says so.
 }

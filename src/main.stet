@@ -1,30 +1,42 @@
 import cli
 import exec
 import io
+import settings
 import terminal
 import ./front_end { FrontEnd, Setup }
 import ./hauls { Phrases }
 import ./menus
 import ./pads { Pad, PadKeys }
+import ./storage { Storage }
 
 type Phrase = Text where menus.has_letter(it), "needs at least one word"
 
 // Runs a keyboard-driven catch log, and lets the crew answer it with four buttons.
 data Options {
-  keys: Text = "1,2,3,4",                  // the keys that the pad sends, with Back last
-  debounce: Duration = 60ms,               // ignore a key this soon after another
+  keys: Text = "1,2,3,4",  // the keys that the pad sends, with Back last
+  debounce: Duration = 60ms,  // ignore a key this soon after another
   haul_starts: Phrase = "haul # started",  // how the log's line at the start of a haul begins
-  haul_ends: Phrase = "haul # ended",      // the same for its end, where # is the haul's number
+  haul_ends: Phrase = "haul # ended",  // the same for its end, where # is the haul's number
+  state: cli.File?,  // the folder for what is learned, in place of ~/.local/state/gloves
   program: cli.Setting,
   arguments: cli.Rest,
 }
 
-Options is cli.Cli { program as "PROGRAM", arguments as "ARGUMENT" }
+Options is cli.Cli {
+  state as "--state FOLDER", program as "PROGRAM", arguments as "ARGUMENT"
+}
 
-fn run(setup: Setup) -> u8 {
+fn default_state_folder() -> Path {
+  settings.path("XDG_STATE_HOME/gloves")
+    else settings.path("HOME/.local/state/gloves")
+    else fail settings.invalid("HOME", "it isn't set, so pass --state")
+}
+
+fn run(setup: Setup, state_folder: Path?) -> u8 {
+  folder = state_folder else default_state_folder()
   var last_screen = ""
   (exit_code, signal) = terminal.full_screen(10s, window => {
-    var front = FrontEnd.start(setup, window.size())
+    var front = FrontEnd.start(setup, Storage.open(folder), window.size())
     code = front.run(window)
     last_screen = front.finish()
     code
@@ -48,5 +60,5 @@ fn main() -> u8 {
     phrases: Phrases { starts: options.haul_starts, ends: options.haul_ends },
   }
 
-  run(setup) catch e { io.report(2, "gloves: {e}") }
+  run(setup, options.state?.path()) catch e { io.report(2, "gloves: {e}") }
 }

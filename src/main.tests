@@ -3,7 +3,9 @@ import exec { Script, ScriptStep }
 import sim
 import tasks
 import extra/tui
-import server/scenarios { HostProcess, becomes_true, run_command, start_command }
+import server/scenarios {
+  HostProcess, becomes_true, main_host, read_file, run_command, start_command, write_file,
+}
 
 with scenarios
 
@@ -13,7 +15,7 @@ fn with_machine(scene: fn()) { scenarios.run(main, autostart: false, scene) }
 
 fn start(take steps: List<ScriptStep>, options: Str = "") -> HostProcess {
   Exec.register_once("log", Script { steps, code: 7 })
-  start_command("{options} log", has_terminal: true)
+  start_command("--state state {options} log", has_terminal: true)
 }
 
 fn shows(app: HostProcess, text: Str) -> Bool {
@@ -45,12 +47,19 @@ test "an answer reaches the log, whose last words and exit code are passed on" {
 test "an alarm in mid-choice isn't answered, even by a press at the same instant" {
   sim.set_max_delay(0ms)  // With a delay, the press could come before the alarm is printed.
   with_machine(() => {
-    app = start([:stdout(species), :sleep(5s), :stdout("\r\nDelete? (y/n) "), :read_to_end])
-    _ = tasks.sleep(4700ms)
-    press(app, "32")
+    app = start([
+      :stdout("Press Enter"),
+      :read_until("\r"),
+      :stdout("\r\n{species}"),
+      :sleep(900ms),
+      :stdout("\r\nDelete? (y/n) "),
+      :read_to_end,
+    ])
+    expect shows(app, "| Press Enter")
+    press(app, "1432")  // The last comes 900 ms after the first.
     expect shows(app, "Your choice was not sent")
     expect shows(app, "| Delete?")
-    expect Exec.stdin_of(0) == ""
+    expect Exec.stdin_of(0) == "\r"
   })
 }
 
@@ -68,11 +77,59 @@ test "Ctrl-C and signals hang up the log" {
 test "it says why it can't start" {
   with_machine(() => {
     expect run_command("--keys 1,2 log").stderr.contains("four different keys")
-    expect run_command("log").stderr.contains("terminal")
+    expect run_command("--state state log").stderr.contains("terminal")
 
     Exec.only_scripts = true
-    app = start_command("missing", has_terminal: true)
+    app = start_command("--state state missing", has_terminal: true)
     expect app.wait_for_exit(1s) == 2
     expect shows(app, "the catch log didn't start")
+  })
+}
+
+// Runs a log that prints `before`, takes one species and prints `after`, and then cuts the power.
+fn log_one_fish(before: Str, buttons: Str, after: Str) {
+  app = start([:stdout(before + species), :read_until("\r"), :stdout(after), :read_to_end])
+  expect shows(app, "| Species:")
+  press(app, buttons)
+  main_host().power_loss()
+  expect app.wait_for_exit(1s) is not none
+}
+
+test "a power cut in mid-haul changes no path, and loses no answer" {
+  with_machine(() => {
+    log_one_fish("Haul 1 started\r\n", "32", "")
+    log_one_fish("", "31", "\r\nHaul 1 ended\r\n")
+    log_one_fish("Haul 2 started\r\n", "2", "")
+    expect [0, 1, 2].map(run => Exec.stdin_of(run)) == ["4\r", "3\r", "4\r"]
+  })
+}
+
+test "a second copy can't share the folder" {
+  with_machine(() => {
+    expect shows(start([:stdout(species), :read_to_end]), "| Species:")
+    second = start([])
+    expect second.wait_for_exit(1s) == 2
+    expect shows(second, "another copy is using")
+  })
+}
+
+test "a damaged file is reported and left alone" {
+  with_machine(() => {
+    write_file("state/memory.json", "oops")
+    app = start([])
+    expect app.wait_for_exit(1s) == 2
+    expect shows(app, "is damaged")
+    expect read_file("state/memory.json") == "oops"
+  })
+}
+
+test "the crew can go on logging with a full disk" {
+  with_machine(() => {
+    app = start([:stdout(species), :read_to_end])
+    expect shows(app, "| Species:")
+    main_host().edit_disk(disk => disk.free_bytes = 0)
+    press(app, "1")
+    expect Exec.stdin_of(0) == "1\r"
+    expect shows(app, "CAN'T SAVE HABITS")
   })
 }

@@ -1,5 +1,6 @@
 // What the crew usually enters. Button paths come from `learned` and `pins` alone. Until a haul
 // ends, the first is frozen and the second only grows.
+import json { Json }
 import ./hauls { Marker, Tracker }
 
 // Few enough that the buttons follow a change of ground.
@@ -21,6 +22,8 @@ pub type Memory {
 }
   claim every method except [note] { keeps_paths(old self, self) }
 
+pub Memory is Json { is_saved = true }
+
 pub spec fn keeps_paths(before: Memory, after: Memory) -> Bool {
   identical(after.learned, before.learned)
     and after.pins.size >= before.pins.size
@@ -33,6 +36,8 @@ pub spec fn keeps_paths(before: Memory, after: Memory) -> Bool {
 }
 
 pub fn Memory.new() -> Memory { Memory {} }
+
+pub fn Memory.note_restart(edit self) { @tracker.is_resumed = @tracker.current is not none }
 
 pub fn Memory.habits(self, topic: Str) -> List<Text> { copy (@learned.get(topic) else return []) }
 

@@ -32,6 +32,12 @@ pub fn draw(session: Session, reading: Reading, size: (Int, Int)) -> Frame {
   frame
 }
 
+// Puts a warning at the end of the status line.
+pub fn warn(edit frame: Frame, warning: Str) {
+  style = Style { color: :red, reverse: true }
+  frame.put(frame.columns - warning.size - 2, log_rows(frame.rows), " {warning} ", style)
+}
+
 fn status(session: Session, reading: Reading) -> Text {
   haul = match session.memory.tracker.haul() {
     some(current) => if current.number is some(number) { "Haul {number}" } else { "Hauling" }
