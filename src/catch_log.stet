@@ -11,9 +11,12 @@ const chunk_bytes = 4096
 const burst_gap = 10ms
 const burst_limit = 100ms
 
-pub type CatchLog { child: exec.Child, terminal: net.ConnId }
+// Whether Enter follows an answer, if the log sees each key at once.
+pub type EnterRule = auto | always | skip
 
-pub fn CatchLog.start(command: Command, columns: Int, rows: Int) -> CatchLog {
+pub type CatchLog { child: exec.Child, terminal: net.ConnId, enter: EnterRule }
+
+pub fn CatchLog.start(command: Command, enter: EnterRule, columns: Int, rows: Int) -> CatchLog {
   options = exec.Start {
     input: :terminal,
     output: :terminal,
@@ -35,7 +38,7 @@ pub fn CatchLog.start(command: Command, columns: Int, rows: Int) -> CatchLog {
   }
 
   terminal = Exec.stream(child, :input) else panic("its input is a terminal")
-  CatchLog { child, terminal }
+  CatchLog { child, terminal, enter }
 }
 
 // Waits for output, and returns nothing if it's canceled first.
@@ -73,7 +76,13 @@ pub fn CatchLog.write(self, bytes: [u8]) {
 // Asks the kernel how the log has set up its terminal. One that has closed reads nothing anyway.
 pub fn CatchLog.reading(self) -> Reading {
   :ok(modes) = Exec.modes(@terminal) else return :lines
-  if modes.hides_lines() { :hidden_lines } else { :lines }
+  if modes.hides_lines() { return :hidden_lines }
+  if modes.has(:icanon) { return :lines }
+  match @enter {
+    :auto => :keys
+    :always => :lines
+    :skip => :hotkeys
+  }
 }
 
 pub fn CatchLog.resize(self, columns: Int, rows: Int) { _ = Exec.resize(@terminal, rows, columns) }

@@ -2,7 +2,7 @@
 import tasks
 import terminal
 import extra/tui
-import ./catch_log { CatchLog }
+import ./catch_log { CatchLog, EnterRule }
 import ./hauls { Phrases }
 import ./pads { Pad }
 import ./screens
@@ -10,7 +10,7 @@ import ./sessions { Session }
 import ./storage { Storage }
 import ./view
 
-pub data Setup { command: Command, pad: Pad, phrases: Phrases }
+pub data Setup { command: Command, enter: EnterRule, pad: Pad, phrases: Phrases }
 
 const interrupted: u8 = 130
 
@@ -25,7 +25,7 @@ pub type FrontEnd {
 pub fn FrontEnd.start(setup: Setup, take store: Storage, size: (Int, Int)) -> FrontEnd {
   (columns, rows) = (size.0, view.log_rows(size.1))
   FrontEnd {
-    log: CatchLog.start(setup.command, columns, rows),
+    log: CatchLog.start(setup.command, setup.enter, columns, rows),
     pad: setup.pad,
     session: Session(
       screens.Screen(columns, rows, setup.phrases),
@@ -56,7 +56,7 @@ pub fn FrontEnd.run(edit self, window: terminal.Screen) -> u8 {
     }
 
     // This goes last, so that no press is applied to a prompt that hasn't been drawn.
-    @session.tick(now)
+    @type_keys(@session.tick(@log.reading(), now))
   }
 
   interrupted

@@ -3,6 +3,7 @@ import exec
 import io
 import settings
 import terminal
+import ./catch_log { EnterRule }
 import ./front_end { FrontEnd, Setup }
 import ./hauls { Phrases }
 import ./menus
@@ -15,6 +16,7 @@ type Phrase = Text where menus.has_letter(it), "needs at least one word"
 data Options {
   keys: Text = "1,2,3,4",  // the keys that the pad sends, with Back last
   debounce: Duration = 60ms,  // ignore a key this soon after another
+  enter: EnterRule = :auto,  // press Enter for a log that reads single keys
   haul_starts: Phrase = "haul # started",  // how the log's line at the start of a haul begins
   haul_ends: Phrase = "haul # ended",  // the same for its end, where # is the haul's number
   state: cli.File?,  // the folder for what is learned, in place of ~/.local/state/gloves
@@ -23,7 +25,7 @@ data Options {
 }
 
 Options is cli.Cli {
-  state as "--state FOLDER", program as "PROGRAM", arguments as "ARGUMENT"
+  enter as "--enter", state as "--state FOLDER", program as "PROGRAM", arguments as "ARGUMENT"
 }
 
 fn default_state_folder() -> Path {
@@ -56,6 +58,7 @@ fn main() -> u8 {
 
   setup = Setup {
     command: exec.any_program(options.program.setting(), options.arguments.texts()),
+    enter: options.enter,
     pad: Pad(keys, options.debounce),
     phrases: Phrases { starts: options.haul_starts, ends: options.haul_ends },
   }

@@ -8,8 +8,9 @@ import ./prompts { Prompt }
 const scrollback_rows = 20_000
 
 // A prompt and where it stands, so that the same question asked again lower down is a new one.
-// Rows are counted from the first that the log printed.
-pub data Sighting { prompt: Prompt, line: Line, cursor_row: Int }
+// Rows are counted from the first that the log printed. `blank_row` is the cursor's, if it stands
+// below the line and not at its end.
+pub data Sighting { prompt: Prompt, line: Line, blank_row: Int? }
 
 // A line as it was printed, and the first of the rows that it wraps onto.
 pub data Line { text: Text, row: Int }
@@ -78,7 +79,7 @@ pub fn Screen.resize(edit self, columns: Dimension, rows: Dimension) {
   shift = @cursor().row - before
   for edit earlier in @asked {
     earlier.line.row += shift
-    earlier.cursor_row += shift
+    earlier.blank_row = earlier.blank_row.map(row => row + shift)
   }
 }
 
@@ -96,13 +97,15 @@ pub fn Screen.note_answered(edit self) {
 pub fn Screen.sighting(self) -> Sighting {
   cursor = @cursor()
   line = @question_line(cursor)
+  is_below = @text_before(cursor).is_blank() and not @wraps(cursor.row - 1)
+  blank_row: Int? = if is_below { cursor.row } else { none }
   if @is_answered and @asked.last() is some(last) and line.continues(last.line) {
-    is_echo = line != last.line or cursor.row != last.cursor_row
+    is_echo = line != last.line or blank_row != last.blank_row
     prompt = Prompt { question: line.text, kind: :unclear }
-    if is_echo { return Sighting { prompt, line, cursor_row: cursor.row } }
+    if is_echo { return Sighting { prompt, line, blank_row } }
   }
 
-  Sighting { prompt: @prompt_at(line), line, cursor_row: cursor.row }
+  Sighting { prompt: @prompt_at(line), line, blank_row }
 }
 
 fn Screen.prompt_at(self, line: Line) -> Prompt {
@@ -133,18 +136,23 @@ fn Screen.cursor(self) -> Cursor {
 
 // The text before the cursor, or if there's none, the nearest line above it.
 fn Screen.question_line(self, cursor: Cursor) -> Line {
-  var row = cursor.row, text = ""
-  is_at_edge = cursor.column >= @terminal.pane.columns - 1
-  for at, char in @row_text(row).char_list() {
-    if at < cursor.column or is_at_edge { text.push_char(char) }
-  }
-
+  var row = cursor.row, text = @text_before(cursor)
   while @wraps(row - 1) or (text.is_blank() and row > @oldest_row()) {
     row -= 1
     text = @row_text(row) + text
   }
 
   Line { text: text.trim(), row }
+}
+
+fn Screen.text_before(self, cursor: Cursor) -> Text {
+  var text = ""
+  is_at_edge = cursor.column >= @terminal.pane.columns - 1
+  for at, char in @row_text(cursor.row).char_list() {
+    if at < cursor.column or is_at_edge { text.push_char(char) }
+  }
+
+  text
 }
 
 fn Screen.lines(self, start: Int, end: Int) -> List<Text> {

@@ -6,9 +6,11 @@ import ./layouts { Layout }
 import ./memory { Memory }
 import ./screens { Screen, Sighting }
 import ./sheets { Answer }
+import ./typists { Typist }
 
-// How the log is reading its terminal.
-pub type Reading = lines | hidden_lines
+// How the log is reading its terminal. With `keys`, it sees each key at once and may or may not
+// wait for Enter. With `hotkeys`, it's known not to.
+pub type Reading = lines | hidden_lines | keys | hotkeys
 
 pub type Phase =
   // The log is printing or working. What's on its screen will be offered if it stays until then.
@@ -16,6 +18,7 @@ pub type Phase =
   // The same, after a choice was discarded. The rest of its presses may still be on their way.
   | discarded(until: MonotonicTime)
   | choosing(Choice)
+  | typing(Typist)
 
 const settling_time = 150ms
 const discard_pause = 1s
@@ -50,6 +53,7 @@ pub fn Session.print(edit self, bytes: [u8], now: MonotonicTime) -> Text {
     if was_hauling and @memory.tracker.current is none { @withdraw(now) }
   }
 
+  if edit @phase is :typing(typist) { typist.has_seen_output = true }
   @look(now)
   printed.replies
 }
@@ -79,7 +83,8 @@ fn Session.withdraw(edit self, now: MonotonicTime) {
   @phase = match @phase {
     :choosing(choice) if choice.is_half_made() => :discarded(max(now + discard_pause, settled))
     :discarded(until) => :discarded(max(until, settled))
-    :choosing(_) | :waiting(_) => :waiting(settled)
+    :typing(typist) if typist.is_still_asked(@seen) => return
+    :choosing(_) | :typing(_) | :waiting(_) => :waiting(settled)
   }
 }
 
@@ -87,12 +92,31 @@ fn Session.withdraw(edit self, now: MonotonicTime) {
 pub fn Session.deadline(self) -> MonotonicTime? {
   match @phase {
     :waiting(until) | :discarded(until) => until
+    :typing(typist) => typist.deadline
     :choosing(_) => none
   }
 }
 
-pub fn Session.tick(edit self, now: MonotonicTime) {
-  if @deadline() is some(due) and now >= due { @offer() }
+// Returns the next key of an answer that's being typed, if one is due.
+pub fn Session.tick(edit self, reading: Reading, now: MonotonicTime) -> List<Key> {
+  claim if not result.is_empty() {
+    old @phase is :typing(typist) and typist.is_still_asked(@seen)
+  }
+
+  if now < (@deadline() else return []) { return [] }
+  :typing(typist) = edit @phase else {
+    @offer()
+    return []
+  }
+
+  // A log that has gone back to reading lines has taken its answer.
+  key = if reading is :keys | :hotkeys { typist.next(@seen, now) } else { none }
+  if key is none or typist.is_done() {
+    has_responded = key is none and typist.has_seen_output
+    @phase = :waiting(now + if has_responded { @patience() } else { silence_limit })
+  }
+
+  [key else return []]
 }
 
 fn Session.offer(edit self) {
@@ -116,8 +140,15 @@ fn Session.send(edit self, answer: Answer, reading: Reading, now: MonotonicTime)
   @memory.record(@seen.prompt.topic(), habit_of(answer, reading))
   match answer {
     :key(key) => [key]
-    :line(text, _) => text.chars.map(char => Key.char(char)) + [:enter]
+    :line(text, _) => @start_typing(text.chars.map(char => Key.char(char)), reading, now)
   }
+}
+
+fn Session.start_typing(edit self, text: [Key], reading: Reading, now: MonotonicTime) -> List<Key> {
+  keys = if reading is :hotkeys and not text.is_empty() { copy text } else { text + [:enter] }
+  if reading is :lines | :hidden_lines or keys.size == 1 { return keys }
+  @phase = :typing(Typist(@seen, keys[1..], now))
+  [keys[0]]
 }
 
 fn habit_of(answer: Answer, reading: Reading) -> Text? {

@@ -15,7 +15,7 @@ fn Deck.print(edit self, text: Str) { _ = @session.print(text.replace("\n", "\r\
 
 fn Deck.wait(edit self, time: Duration) {
   @now = @now + time
-  @session.tick(@now)
+  @enter(@session.tick(@reading, @now))
 }
 
 // The buttons are 1, 2 and 3, and 4 for Back.
@@ -115,4 +115,41 @@ test "a prompt that stays up from one haul to the next gets the new paths" {
   deck.wait(150ms)
   deck.press("2")  // Tusk has taken Ling's button.
   expect deck.typed == "t\rt\r"
+}
+
+fn Deck.reading_keys(text: Str) -> Deck { Deck { ..Deck.showing(text), reading: :keys } }
+
+test "a hotkey gets no Enter, whether the log is quick or slow" {
+  var deck = Deck.reading_keys(species)
+  deck.press("1")
+  deck.print(each("", "c\n", "c\nSave? [Y/n] ", clear + species.replace("Fish 1", "Fish 2")))
+  for _ in 0..20 { deck.wait(300ms) }
+  expect deck.typed == "c"
+}
+
+test "a line editor gets each key, and then Enter" {
+  var deck = Deck.reading_keys("Hooks (10-11):" + each(" ", "\n"))
+  deck.press("1")
+  for echo in ["1", "0"] {
+    deck.print(echo)
+    deck.wait(300ms)
+  }
+
+  expect deck.typed == "10\r"
+}
+
+test "typing stops if the log moves on" {
+  var deck = Deck.reading_keys("Hooks (10-11): ")
+  deck.press("1")
+  if each(true, false) { deck.print("1\nDelete which? ") } else { deck.reading = :lines }
+  for _ in 0..20 { deck.wait(300ms) }
+  expect deck.typed == "1"
+}
+
+test "a log that's known to need no Enter gets none" {
+  var deck = Deck { ..Deck.showing(species), reading: :hotkeys }
+  deck.press("1")
+  deck.print("c")
+  deck.wait(300ms)
+  expect deck.typed == "c"
 }

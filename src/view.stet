@@ -45,7 +45,7 @@ fn status(session: Session, reading: Reading) -> Text {
   }
 
   doing: Text = match session.phase {
-    :waiting(_) => "Waiting for the log…"
+    :waiting(_) | :typing(_) => "Waiting for the log…"
     :discarded(_) => "THE PROMPT CHANGED. Your choice was not sent."
     :choosing(choice) => "{session.seen.prompt.question} {spelled(choice, reading)}"
   }

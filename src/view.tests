@@ -6,7 +6,7 @@ fn choosing_species() -> Session {
   now = Clock.monotonic()
   var session = Session(Screen(46, 8, Phrases {}), Memory(), now)
   _ = session.print("Haul 2 started\r\n1) Cod  2) Ling  3) Saithe  4) Tusk\r\nSpecies: ", now)
-  session.tick(now + 1s)
+  _ = session.tick(:lines, now + 1s)
   session
 }
 
