@@ -20,8 +20,7 @@ pub fn rank<T: Copy + Equal>(items: [T], tallies: [Size]) -> Ranking<T> {
 
 data Node { weight: Int, id: Size }
 
-// Of two equal weights, the later item sinks deeper.
-fn is_lighter(a: Node, b: Node) -> Bool { (a.weight, b.id) < (b.weight, a.id) }
+fn is_lighter(a: Node, b: Node) -> Bool { (a.weight, a.id) < (b.weight, b.id) }
 
 fn huffman_depths(weights: [Int]) -> List<Int> {
   var heap = Heap<Node>(), parents = List.filled(weights.size, 0)
@@ -45,6 +44,11 @@ fn huffman_depths(weights: [Int]) -> List<Int> {
   var depths = List.filled(parents.size, 0)
   for id in reverse 0..parents.size - 1 { depths[id] = depths[parents[id]] + 1 }
   depths.truncate(weights.size)
+
+  // Among equal weights, earlier items get the shorter paths, so that they all stay in order.
+  shortest_first = depths.sorted()
+  heaviest_first = List.filled_by(weights.size, id => id).sorted_by(id => -weights[id])
+  for place, id in heaviest_first { depths[id] = shortest_first[place] }
   depths
 }
 

@@ -30,6 +30,11 @@ expect presses([0, 0, 0, 0]) == [1, 1, 2, 2]
 expect presses(List.filled(243, 0)).all(count => count == 5)
 expect rank(['a', 'b', 'c'], [1, 50, 7]).items == ['a', 'b', 'c']
 
+test "items that were never chosen stay in order" {
+  items = List.filled_by(each(1..100), at => at)
+  expect rank(items, items.map(_ => Size(0))).items == items
+}
+
 type FewUses = List<u8> where 2 <= it.size <= 6
 
 test "no other tree takes fewer presses" (counts: FewUses) {
