@@ -43,13 +43,15 @@ pub fn FrontEnd.run(edit self, window: terminal.Screen) -> u8 {
     @storage.save_if_changed(@session.memory)
     @draw(window)
     events = @wait(window)
+
+    // One time serves the whole round, so that a slow round isn't taken for the log's silence.
+    now = Clock.monotonic()
     if events.is_resized { @resize(window.size()) }
 
     // Output goes first, so that no press is applied to a prompt that the log has already left.
-    if not events.output.is_empty() { @log.write(@session.print(events.output, Clock.monotonic())) }
+    if not events.output.is_empty() { @log.write(@session.print(events.output, now)) }
     if events.exit_code is some(code) { return code }
 
-    now = Clock.monotonic()
     for input in @pad.feed(events.keys else return interrupted, now) {
       :press(button) = input else return interrupted
       @type_keys(@session.press(button, @log.reading(), now))

@@ -1,0 +1,183 @@
+// Plays the crew against the built program and real catch logs, on real pseudo-terminals.
+import error
+import exec
+import io
+import net
+import tasks
+import extra/tui
+
+const demo_log: [u8] = embed "../demo/catch-log"
+
+// Where the program draws on a terminal of 80 by 24.
+const status_row = 15
+const button_columns = 23
+
+type Deck { child: exec.Child, terminal: net.ConnId, pane: tui.Pane }
+
+fn Deck.start(name: Str, script: [u8]) -> Deck {
+  io.save("log.sh", script)
+  program = Env.get("PROGRAM") else fail error.other("PROGRAM isn't set")
+  command: Command = "{program} --state={exec.any_argument(name)} --debounce 0s bash log.sh records"
+  options = exec.Start {
+    input: :terminal,
+    output: :terminal,
+    error: :inherit,  // A development build's notes would be drawn over the buttons.
+    rows: 24,
+    columns: 80,
+    input_permit: exec.any_input(),
+  }
+
+  :started(child) = exec.start(command, options) else fail error.other("the program didn't start")
+  terminal = Exec.stream(child, :input) else panic("its input is a terminal")
+  Deck { child, terminal, pane: tui.Pane.new(80, 24, 0) }
+}
+
+fn Deck.failure(self, message: LogLine) -> error.Error {
+  Console.print(@pane.frame(0).text())
+  error.other(message)
+}
+
+fn Deck.wait_until(edit self, is_ready: fn(Str) -> Bool) {
+  while @pane.is_updating() or not is_ready(@pane.frame(0).text()) {
+    var bytes = List<u8>()
+    if tasks.limit_waits(30s, () => Net.read(@terminal, edit bytes, 4096)) is not :ok(_) {
+      fail @failure("the screen never showed what was expected")
+    }
+
+    _ = @pane.push(bytes)
+  }
+}
+
+fn Deck.wait_for(edit self, text: Str) { @wait_until(screen => screen.contains(text)) }
+
+// Presses whichever button shows the way to `wanted`, and returns the presses that it took.
+fn Deck.answer(edit self, question: Str, wanted: Str) -> Text {
+  @wait_for("| {question}")
+  var presses = ""
+  loop {
+    before = @pane.frame(0).text()
+    button = [0, 1, 2].first_where(
+      at => labels(before, at).any(label => is_or_spans(label, wanted))
+    )
+      else [0, 1, 2].first_where(at => may_hide(labels(before, at), wanted))
+      else fail @failure("no button leads to {wanted}")
+    presses.add("{button + 1}")
+    @terminal.add("{button + 1}")
+    @wait_until(screen => screen != before)
+    if labels(before, button) == [wanted] { return presses }
+  }
+}
+
+fn labels(screen: Str, button: Int) -> List<Text> {
+  var rows = List<Text>()
+  for line in screen.lines()[status_row + 2..] {
+    var text = ""
+    for at, char in line.char_list() {
+      if at / button_columns == button { text.push_char(char) }
+    }
+
+    if not text.is_blank() { rows.push(text.trim()) }
+  }
+
+  // A long range wraps after its "to".
+  joined = rows.join(",").replace(" to,", " to ")
+  joined.split(',').map(label => copy label.trim())
+}
+
+fn is_or_spans(label: Str, wanted: Str) -> Bool {
+  (low, some(high)) = label.cut_text(" to ") else return label == wanted
+  number = wanted.to_float() else return false
+  low.to_float() is some(from) and high.to_float() is some(to) and from <= number <= to
+}
+
+fn may_hide(shown: [Text], wanted: Str) -> Bool {
+  shown.last()?.strip_prefix("… ") is some(last) and (wanted <= last or last == "Other…")
+}
+
+// Returns the presses for the species and for the weight.
+fn Deck.log_fish(edit self, species: Str, grade: Str, weight: Str) -> (Text, Text) {
+  _ = @answer("Choice", "Add fish")
+  for_species = @answer("Species", species)
+  _ = @answer("Grade", grade)
+  (for_species, @answer("Weight", weight))
+}
+
+fn fish_two_hauls() {
+  var deck = Deck.start("demo", demo_log)
+  _ = deck.answer("Choice", "Begin haul")
+  first = deck.log_fish("Tusk", "B", "3.4")
+  error.check(deck.log_fish("Tusk", "C", "3.4") == first, "a path changed in mid-haul")
+  _ = deck.answer("Choice", "End haul")
+  _ = deck.answer("End this haul?", "y")
+
+  _ = deck.answer("Choice", "Begin haul")
+  (species, weight) = deck.log_fish("Tusk", "B", "3.4")
+  error.check(species.size == 1 and weight.size == 1, "the usual fish isn't quickest")
+  _ = deck.log_fish("Greenland shark", "A", "99.9")
+  deck.wait_for("Logged Greenland shark")
+  error.check(
+    io.read_text("records")
+      == "1,Tusk,B,3.4\n1,Tusk,C,3.4\n2,Tusk,B,3.4\n2,Greenland shark,A,99.9\n",
+    "the log has the wrong records",
+  )
+}
+
+// The log changes its prompt once the file `alarm` exists, and then prints the first line it gets.
+fn change_prompt_in_mid_choice() {
+  var deck = Deck.start(
+    "alarming",
+    """
+      printf 'Hooks (1-99): '
+      until [ -e alarm ]; do sleep 0.05; done
+      echo; read -p 'Delete? (y/n) ' sure; echo "got <$sure>"; read
+      """,
+  )
+  deck.wait_for("| Hooks")
+  deck.terminal.add("1")
+  deck.wait_for("1 to 11")
+  io.save("alarm", "")
+  deck.wait_for("Your choice was not sent")
+  _ = deck.answer("Delete?", "n")
+  deck.wait_for("got <n>")
+}
+
+fn reach_the_far_ends() {
+  var deck = Deck.start(
+    "huge",
+    """
+      for at in $(seq 20000); do printf '%d) Fish %05d\\n' $at $at; done
+      read -p 'Species: ' species
+      read -p 'Tag (0-999999999999999): ' tag; echo "got <$species $tag>"; read
+      """,
+  )
+  error.check(deck.answer("Species", "Fish 00001").size <= 10, "a long menu took too many presses")
+  error.check(
+    deck.answer("Tag", "123456789012345").size <= 32,
+    "a wide range took too many presses",
+  )
+  deck.wait_for("got <1 123456789012345>")
+}
+
+fn resize_and_quit() {
+  var deck = Deck.start(
+    "resized",
+    """
+      trap 'echo "size $(stty size)"' WINCH
+      trap 'echo saved > hung-up; exit' HUP
+      echo ready; while true; do sleep 0.05; done
+      """,
+  )
+  deck.wait_for("ready")
+  _ = Exec.resize(deck.terminal, 16, 60)
+  deck.wait_for("size 10 60")
+  deck.terminal.add("\u{3}")
+  error.check(exec.wait_for_end(deck.child) is :exited(130), "Ctrl-C gave the wrong exit code")
+  error.check(io.exists("hung-up"), "the log had no chance to save")
+}
+
+fn main() {
+  fish_two_hauls()
+  change_prompt_in_mid_choice()
+  reach_the_far_ends()
+  resize_and_quit()
+}
