@@ -85,7 +85,8 @@ pub fn Screen.resize(edit self, columns: Dimension, rows: Dimension) {
 
 pub fn Screen.note_asked(edit self, sighting: Sighting) {
   if sighting.prompt.kind is :unclear { return }
-  @asked = @asked.filter(earlier => earlier.line.row < sighting.line.row).last_items(1) + [sighting]
+  above = @finished().filter(earlier => earlier.line.row < sighting.line.row)
+  @asked = above.last_items(1) + [sighting]
   @is_answered = false
 }
 
@@ -108,10 +109,16 @@ pub fn Screen.sighting(self) -> Sighting {
   Sighting { prompt: @prompt_at(line), line, blank_row }
 }
 
+// An unanswered menu with no question may only be the part that has been printed so far.
+fn Screen.finished(self) -> [Sighting] {
+  is_unfinished = not @is_answered and @asked.last() is some(last) and last.prompt.question == ""
+  if is_unfinished { @asked[..@asked.size - 1] } else { @asked[..] }
+}
+
 fn Screen.prompt_at(self, line: Line) -> Prompt {
-  previous = @asked.last_where(
-    earlier => earlier.line.row < line.row and @is_standing(earlier.line)
-  ) else return prompts.parse(@lines(@top_when_answered, line.row), line.text)
+  previous = @finished()
+      .last_where(earlier => earlier.line.row < line.row and @is_standing(earlier.line))
+    else return prompts.parse(@lines(@top_when_answered, line.row), line.text)
 
   // After a mistake or an interruption, a log may ask again without repeating its menu.
   prompt = prompts.parse(@lines(previous.line.row, line.row)[1..], line.text)
@@ -136,13 +143,13 @@ fn Screen.cursor(self) -> Cursor {
 
 // The text before the cursor, or if there's none, the nearest line above it.
 fn Screen.question_line(self, cursor: Cursor) -> Line {
-  var row = cursor.row, text = @text_before(cursor)
-  while @wraps(row - 1) or (text.is_blank() and row > @oldest_row()) {
+  var row = cursor.row, pieces: List<Text> = [@text_before(cursor)]
+  while @wraps(row - 1) or (pieces[pieces.size - 1].is_blank() and row > @oldest_row()) {
     row -= 1
-    text = @row_text(row) + text
+    pieces.push(@row_text(row))
   }
 
-  Line { text: text.trim(), row }
+  Line { text: pieces.reversed().join("").trim(), row }
 }
 
 fn Screen.text_before(self, cursor: Cursor) -> Text {
@@ -169,6 +176,14 @@ fn Screen.wraps(self, row: Int) -> Bool {
   row >= 0 and @row_text(row).bytes.last() is some(last) and last != '\n'
 }
 
+// A box's lines are read as spaces.
 fn Screen.row_text(self, row: Size) -> Text {
-  @terminal.pane.row(row).map(run => run.text).join("")
+  var text = ""
+  for run in @terminal.pane.row(row) {
+    for char in run.text.chars {
+      text.push_char(if char is '─'..='╿' { ' ' } else { char })
+    }
+  }
+
+  text
 }

@@ -42,6 +42,18 @@ test "a menu belongs to its own question, however often that's asked" {
   expect screen.ask("") == "open"
 }
 
+test "a menu that's printed slowly is read whole" {
+  var screen = small_screen()
+  expect screen.ask("1) Cod\n") == "Cod"
+  expect screen.ask("2) Ling\n") == "Cod,Ling"
+  expect screen.ask("3) Tusk\nSpecies: ") == "Cod,Ling,Tusk"
+}
+
+test "a question is found in a box, with the cursor hidden" {
+  var screen = small_screen()
+  expect screen.ask("\u{1b}[?25l│ Save? (y/n) │\n└─────────────┘") == "y,n"
+}
+
 test "an answer's echo isn't a question" {
   var screen = small_screen()
   _ = screen.ask("Save? (y/n) ")
