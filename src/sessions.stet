@@ -23,6 +23,9 @@ pub type Phase =
 const settling_time = 150ms
 const discard_pause = 1s
 
+// Once a press is dropped, the rest of its path would lead somewhere else. So that's dropped too.
+const path_gap = 500ms
+
 // How long the log may be silent before it's taken to be waiting, though it hasn't asked anything.
 const silence_limit = 3s
 
@@ -31,6 +34,9 @@ pub type Session {
   pub readonly memory: Memory,
   pub readonly seen: Sighting,
   pub readonly phase: Phase,
+
+  // Nothing is offered before this, however soon the log is ready.
+  held_until: MonotonicTime,
 }
   // No choice outlives the prompt that it was begun for.
   claim every method {
@@ -39,7 +45,7 @@ pub type Session {
 
 pub fn Session.new(take screen: Screen, take known: Memory, now: MonotonicTime) -> Session {
   seen = screen.sighting()
-  Session { screen, memory: known, seen, phase: :waiting(now + silence_limit) }
+  Session { screen, memory: known, seen, phase: :waiting(now + silence_limit), held_until: now }
 }
 
 // Takes the log's output, and returns the terminal's replies to any queries in it.
@@ -91,7 +97,7 @@ fn Session.withdraw(edit self, now: MonotonicTime) {
 // When `tick` next has something to do.
 pub fn Session.deadline(self) -> MonotonicTime? {
   match @phase {
-    :waiting(until) | :discarded(until) => until
+    :waiting(until) | :discarded(until) => max(until, @held_until)
     :typing(typist) => typist.deadline
     :choosing(_) => none
   }
@@ -129,7 +135,11 @@ pub fn Session.press(edit self, button: Button, reading: Reading, now: Monotonic
   claim if button is :back { result.is_empty() }
   claim if not result.is_empty() { old @phase is :choosing(_) and @phase is not :choosing(_) }
 
-  :choosing(choice) = edit @phase else return []
+  :choosing(choice) = edit @phase else {
+    if button is not :back { @held_until = now + path_gap }
+    return []
+  }
+
   answer = choice.press(button) else return []
   @send(answer, reading, now)
 }

@@ -55,9 +55,20 @@ test "a changed prompt discards a half-made choice, and the presses that were to
   )
   deck.wait(900ms)
   deck.press("2")
-  deck.wait(100ms)
+  deck.wait(500ms)
   expect deck.typed == ""
   expect deck.session.phase is :choosing(choice) and not choice.is_half_made()
+}
+
+test "a path that's begun too early is dropped whole" {
+  var deck = Deck.showing("")
+  deck.print(species)
+  deck.press("3")
+  deck.wait(300ms)
+  deck.press("2")  // By itself, this would be Ling.
+  deck.wait(500ms)
+  deck.press("32")
+  expect deck.typed == "t\r"
 }
 
 test "a clock or a redraw leaves a choice alone" {
