@@ -1,7 +1,7 @@
 // Lays out the pages for a prompt, by what the crew has entered there in earlier hauls.
 import unicode
 import extra/tui
-import ./memory { Memory, Pin }
+import ./memory { Memory }
 import ./menus { Option }
 import ./numbers { Range }
 import ./prompts { Prompt }
@@ -16,10 +16,7 @@ const enter: Leaf = Leaf { label: "Enter", action: :send(:line("", "")) }
 pub fn Layout.new(prompt: Prompt, edit known: Memory) -> Layout {
   habits = known.habits(prompt.topic())
   top = match prompt.kind {
-    :menu(options) => {
-      named = by_name(options)
-      return menu_layout(named, known.pin(prompt.topic(), named.keys()), habits)
-    }
+    :menu(options) => return menu_layout(by_name(options), prompt.topic(), edit known)
     :number(range) => Sheet.of_numbers(range, habits, other)
     :pause => evenly([enter, other])
     :open => open_sheet(habits)
@@ -68,7 +65,19 @@ fn name_of(label: Str) -> Text {
   unicode.lower(if has_only_totals { menus.without_asides(label) } else { label })
 }
 
-fn menu_layout(named: Map<Text, Option>, pin: Pin, habits: [Text]) -> Layout {
+spec fn types(leaf: Leaf, option: Option) -> Bool {
+  leaf.label == option.label and leaf.action is :send(:line(text, _)) and text == option.key
+}
+
+fn menu_layout(named: Map<Text, Option>, topic: Str, edit known: Memory) -> Layout {
+  // However rare an option is, a leaf shows its label and types its key.
+  claim every name, option in named {
+    types(option_leaf(named, name), option)
+      and (result.top.leaves + result.late).has(option_leaf(named, name))
+  }
+
+  habits = known.habits(topic)
+  pin = known.pin(topic, named.keys())
   names = pin.first.sorted()
   leaves = names.map(name => option_leaf(named, name))
   tallies = names.map(name => tally(habits, name))
