@@ -118,7 +118,9 @@ fn implied_kind(question: Str) -> Kind {
     return :pause
   }
 
-  if question.bytes.last() is not some('?' | ':' | '>' | ')' | ']' | '=') { return :unclear }
+  is_question = question.bytes.last() is some('?' | ':' | '>' | ')' | ']' | '=')
+    or lower.words().first() is some("enter" | "type" | "choose" | "select")
+  if not is_question { return :unclear }
   if range_in(question) is some(range) { :number(range) } else { :open }
 }
 

@@ -37,6 +37,7 @@ test "a numbered report isn't a menu" {
 test "ranges" {
   expect kind_of("Weight (0.5-60 kg) [3.4]:") == "0.5 to 60.0"
   expect kind_of("Weight (0.5–60kg, b=back):") == "0.5 to 60.0"
+  expect kind_of("Enter boxes 1-5") == "1 to 5"
   expect kind_of("Hold [-30..-2]:") == "-30 to -2"
   expect kind_of("Boxes, between 1 and 5?") == "1 to 5"
   expect kind_of("How many hooks (0 - 99)?\n>") == "0 to 99"
