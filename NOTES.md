@@ -1,13 +1,31 @@
 # Notes
 
 ## Open questions
-- SPEC.md doesn't say which catch log this is, so its prompts are read by their usual shapes.
-- SPEC.md doesn't say what marks a haul. The catch log's own "Haul 3 started" and "Haul 3 ended" lines are used.
+- **Which catch log is it?** SPEC.md doesn't say, so prompts are read by their usual shapes. Try it on the real log before a trip. A menu that's steered by a highlight can only be worked through "Other…" and "Keys…".
+- **What marks a haul?** The log's own "Haul 3 started" and "Haul 3 ended" lines are used, in words that can be set. With a log that prints no such lines, nothing is ever learned.
+- **What counts as the same question?** Its words do, apart from digits and anything in brackets. So "Grade for cod" and "Grade for ling" each have their own paths. So does a question whose range has changed, or a menu in which half of the options or more were replaced.
+- **Should Back reach into the log?** It doesn't. At the top of a prompt it does nothing, and an answer that has been sent is corrected through the log's own menus.
 
 ## Rules that must always hold
 1. We can enter every option and every number that the catch log allows, however rare it is.
 2. The presses for an answer stay the same for the whole haul, even if the computer restarts.
 3. A choice that we began for one prompt is never typed into another.
-4. Back always undoes our last press, and never types anything.
+4. Back undoes our last press, until the answer is sent, and never types anything.
 5. The catch log gets just what we chose, once, as if we'd typed it on a keyboard.
 6. What we enter most takes the fewest presses.
+
+## Other rules
+- The last press sends the answer, with no confirmation.
+- A prompt is offered once it has stood for 150 ms. A line that doesn't look like a question is offered after 3 s, and only through "Other…".
+- A press is dropped while nothing is on offer, and so are those that follow until the crew pauses for half a second.
+- A prompt has changed if its question, its options, its menu's heading or its row has. A clock in the heading doesn't count. A discarded choice is announced for at least a second.
+- The log's output is read before each press is applied. A change that the log prints only after that can't be seen, as it couldn't by a keyboard user.
+- Options are learned by label, so renumbering or a running total doesn't move them. Those that take equally many presses are in alphabetical order.
+- An option that leaves a menu in mid-haul leaves a blank place. One that joins goes under "Other…" and "New this haul…".
+- A range steps by the last decimal place of its bounds. A finer number, one of over 15 digits, or an option that has scrolled over 20,000 rows away has to be spelled.
+- Spelling offers ASCII and the Latin-1 letters.
+- Each question's last 500 answers are kept, including any that the log refused. A line that the log reads with its echo off, as for a password, is neither shown nor kept.
+- A haul line doesn't count if it has a question mark or is a menu's option. Nor does the end of a haul with another number, or of one in which nothing was answered.
+- A held button counts twice at most: for its press, and for the keyboard's first repeat.
+- If habits can't be saved, a warning shows and logging goes on, but a restart then goes back to the last save.
+- It exits with 2 if it can't start, as when its saved file is damaged or another copy is using the folder. It leaves that file alone.
