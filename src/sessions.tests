@@ -164,3 +164,66 @@ test "a log that's known to need no Enter gets none" {
   deck.wait(300ms)
   expect deck.typed == "c"
 }
+
+// The log echoes its last answer, and prints `text`.
+fn Deck.ask(edit self, text: Str) {
+  @print("x\n{text}")
+  @wait(150ms)
+}
+
+// The five species, each in `form` with its total in place of the #.
+fn with_totals(form: Str, totals: [Int]) -> Text {
+  var menu = ""
+  for at, name in ["Cod", "Haddock", "Ling", "Tusk", "Wolffish"] {
+    menu.add("{at + 1}) {name}{form.replace("#", "{totals[at]}")}\n")
+  }
+
+  menu + "Species: "
+}
+
+test "the press that logged one cod logs the next" {
+  form = each(": #", " - # kg", " [total #]")
+  var deck = Deck.showing("Haul 1 started\n")
+  for total in 0..2 {
+    deck.ask(with_totals(form, [total, 0, 0, 0, 0]))
+    deck.press("1")
+  }
+
+  expect deck.typed == "1\r1\r"
+}
+
+test "a running total doesn't move its option" {
+  var deck = Deck.showing("Haul 1 started\n"), totals = [0; 5]
+  for (at, presses) in [(0, "1"), (4, "31"), (3, "23"), (2, "22"), (0, "1"), (4, "31")] {
+    deck.ask(with_totals(": #", totals))
+    deck.press(presses)
+    totals[at] += 1
+  }
+
+  expect deck.typed == "1\r5\r4\r3\r1\r5\r"
+}
+
+test "an option is learned without its total" {
+  form = each(" - #2.5 kg", " [total #]", " ...... #")
+  var deck = Deck.showing("Haul 1 started\n")
+  for total in 1..=3 {
+    deck.ask(with_totals(form, [0, 0, 0, 0, total]))
+    deck.press("31")
+  }
+
+  deck.ask("Haul 1 ended\nHaul 2 started\n" + with_totals(form, [0; 5]))
+  deck.press("1")
+  expect deck.typed == "5\r5\r5\r5\r"
+}
+
+test "other numbers are part of an option's name" {
+  var deck = Deck.showing("Haul 1 started\n")
+  for _ in 0..3 {
+    deck.ask("1) Cod 1-2 kg\n2) Cod 2-4 kg\n3) Cod 4-7 kg\nSize: ")
+    deck.press("31")
+  }
+
+  deck.ask("Haul 1 ended\nHaul 2 started\n1) Cod 4-7 kg\n2) Cod 1-2 kg\n3) Cod 2-4 kg\nSize: ")
+  deck.press("2")
+  expect deck.typed == "3\r3\r3\r1\r"
+}
