@@ -99,3 +99,93 @@ test "a blank button does nothing" {
   expect choice.press(:third) is none
   expect not choice.is_half_made()
 }
+
+// How a log may write a total, with # for the number. A wide one is padded on the left.
+table Setting | form: Str {
+  parentheses | " (#)"
+  brackets    | " [#]"
+  bracketed   | " [total #]"
+  so_far      | " (# kg so far)"
+  colon       | ": #"
+  tight       | ":#"
+  boxes       | ": # boxes"
+  dash        | " - # kg"
+  joined_unit | " - #kg"
+  long_dash   | " – #"
+  dots        | " ...... #"
+  tight_dots  | "....#"
+  spaced_dots | " . . . #"
+  column      | "     #"
+  two_columns | "     #  kg"
+  both        | ": # (# kg)"
+}
+
+table Total | text: Str {
+  zero      | "0"
+  two       | "2"
+  wide      | "  7"
+  decimal   | "12.5"
+  comma     | "12,5"
+  thousands | "1,204"
+  negative  | "-1"
+}
+
+const names: List<Text> = ["Cod", "Cod 2-4 kg", "Cod (4-7 kg)", "Ling (gutted)", "Size 1", "Size 2"]
+
+type Row = Int where 0 <= it < 6
+
+// The presses that type each key, found by trying every path of the prompt's first page.
+fn paths_by_key(prompt: Prompt, edit known: Memory) -> Map<Text, List<Button>> {
+  var paths = Map<Text, List<Button>>()
+  var open = List<(Choice, List<Button>)>()
+  open.push((Choice(Layout(prompt, edit known)), []))
+  while open.pop() is some((from, presses)) {
+    for button in Button.all[..3] {
+      var choice = copy from
+      if choice.press(button) is some(:line(key, _)) {
+        paths[key] = presses + [button]
+      } else if choice.trail.size > from.trail.size and choice.here.page is :top {
+        open.push((choice, presses + [button]))
+      }
+    }
+  }
+
+  paths
+}
+
+test "a menu with running totals has the paths of one without them, in every haul" (
+  setting: Setting,
+  is_one_row: Bool,
+  catches: List<(Row, Total?, Bool)>,
+) {
+  var plain = having_learned("species", []), totaled = having_learned("species", [])
+  var labels = names, haul = 2
+  for (row, total, ends_haul) in catches.first_items(10) {
+    labels[row] = names[row] + (total.map(it => setting.form.replace("#", it.text)) else "")
+    rows = List.filled_by(labels.size, at => "{at + 1}) {labels[at]}")
+    prompt = prompts.parse(if is_one_row { [rows.join("   ")] } else { rows }, "Species:")
+    expect paths_by_key(prompt, edit totaled) == paths_by_key(menu_of(names), edit plain)
+
+    catch_fish(prompt, edit totaled, "{row + 1}")
+    catch_fish(menu_of(names), edit plain, "{row + 1}")
+    if ends_haul {
+      next_haul(edit totaled, haul)
+      next_haul(edit plain, haul)
+      haul += 1
+    }
+  }
+}
+
+// Chooses the option with this key, and learns from that as a Session does.
+fn catch_fish(prompt: Prompt, edit known: Memory, key: Str) {
+  paths = paths_by_key(prompt, edit known)
+  var choice = Choice(Layout(prompt, edit known))
+  for button in paths.get(key) else panic("the option has no path") {
+    if choice.press(button) is some(:line(_, habit)) { known.record(prompt.topic(), habit) }
+  }
+}
+
+fn next_haul(edit known: Memory, haul: Int) {
+  known.note(:ended(haul))
+  known.note(:started(haul + 1))
+}
