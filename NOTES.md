@@ -8,7 +8,7 @@
 
 ## Rules that must always hold
 1. We can enter every option and every number that the catch log allows, however rare it is.
-2. The presses for an answer stay the same for the whole haul, even if the computer restarts.
+2. The presses for an answer stay the same for the whole haul, whatever its running total does, and even if the computer restarts.
 3. A choice that we began for one prompt is never typed into another.
 4. Back undoes our last press, until the answer is sent, and never types anything.
 5. The catch log gets just what we chose, once, as if we'd typed it on a keyboard.
@@ -20,7 +20,8 @@
 - A press is dropped while nothing is on offer, and so are those that follow until the crew pauses for half a second.
 - A prompt has changed if its question, its options, its menu's heading or its row has. A clock in the heading doesn't count. A discarded choice is announced for at least a second.
 - The log's output is read before each press is applied. A change that the log prints only after that can't be seen, as it couldn't by a keyboard user.
-- Options are learned by label, so renumbering or a running total doesn't move them. Those that take equally many presses are in alphabetical order.
+- Options are known by name, whatever its case, so renumbering doesn't move them. Those that take equally many presses are in alphabetical order.
+- A total may have a sign, commas or a unit joined to it. `7+ kg`, `< 2 kg`, `2..4 kg` and a label that's just a time, as `06:30` is, aren't totals.
 - An option that leaves a menu in mid-haul leaves a blank place. One that joins goes under "Other…" and "New this haul…".
 - A range steps by the last decimal place of its bounds. A finer number, one of over 15 digits, or an option that has scrolled over 20,000 rows away has to be spelled.
 - Spelling offers ASCII and the Latin-1 letters.

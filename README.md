@@ -35,6 +35,15 @@ It reads menus (`1) Cod`, `a. Ling`, `[A]dd`, `HAD - Haddock`, in rows or column
 question (`[y/N]`, `(A/B/C)`), ranges (`(0.5-60)`, `[-30..-2]`, `between 1 and 5`) and "Press Enter".
 Any other question is spelled at first, and later offers the numbers or words that were usual there.
 
+## What keeps its presses
+
+**An option is known by its name,** which is its label without any running total. A total is one plain
+number, with or without words beside it, that stands in brackets or parentheses, or that ends the
+label after a colon, a spaced dash, a row of dots or a gap between columns. Other numbers, as in
+`Cod 2-4 kg` or `Cod 12`, are part of the name, so an option moves if they change. Options whose names
+match, as `Box (25 kg)` and `Box (50 kg)` do, are both offered, but are known by their keys, so
+renumbering them moves them.
+
 ## How sure it is
 
 **Proved**

@@ -6,6 +6,7 @@ import ./menus { Option }
 import ./numbers { Range }
 import ./prompts { Prompt }
 import ./sheets { Leaf, Page, Sheet }
+import ./totals { name_of }
 
 pub type Layout { top: Sheet, late: List<Leaf> = [], habits: List<Text> }
 
@@ -59,12 +60,6 @@ fn by_name(options: [Option]) -> Map<Text, Option> {
   })
 }
 
-// Leaves out a running total, as in "Cod (12 so far)".
-fn name_of(label: Str) -> Text {
-  has_only_totals = menus.asides(label).all(aside => numbers.parse(aside.cut(' ').0) is not none)
-  unicode.lower(if has_only_totals { menus.without_asides(label) } else { label })
-}
-
 spec fn types(leaf: Leaf, option: Option) -> Bool {
   leaf.label == option.label and leaf.action is :send(:line(text, _)) and text == option.key
 }
@@ -80,7 +75,10 @@ fn menu_layout(named: Map<Text, Option>, topic: Str, edit known: Memory) -> Layo
   pin = known.pin(topic, named.keys())
   names = pin.first.sorted()
   leaves = names.map(name => option_leaf(named, name))
-  tallies = names.map(name => tally(habits, name))
+
+  // An older file's habits may have totals in them.
+  chosen = habits.map(habit => if pin.first.has(habit) { habit } else { name_of(habit) })
+  tallies = names.map(name => tally(chosen, name))
   Layout {
     top: Sheet.ranked(leaves + [other], tallies + [0]),
     late: pin.late.map(name => option_leaf(named, name)),

@@ -18,6 +18,11 @@ test "a menu puts the usual answers first" {
     == ["Cod (7 so far)", "Tusk", "Ling,Saithe,Other…"]
 }
 
+test "habits that were saved with their totals still count" {
+  species = prompts.parse(["1) Cod: 0  2) Ling: 0  3) Saithe: 0  4) Tusk: 0"], "Species:")
+  expect first_buttons(after_haul(species, ["tusk: 0", "tusk: 1", "tusk:"]))[1] == "Tusk: 0"
+}
+
 test "options with the same label are both offered" {
   boxes = prompts.parse(["1) Box (25 kg)  2) Box (50 kg)"], "Into:")
   expect first_buttons(after_haul(boxes, [])) == ["Box (25 kg)", "Box (50 kg)", "Other…"]

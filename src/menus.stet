@@ -7,9 +7,10 @@ pub data Option { key: Text, label: Text }
 // Reads a line such as "1) Cod   2) Ling". Returns nothing unless it begins with an option.
 pub fn options_in_line(line: Str) -> List<Option> {
   var options = List<Option>()
-  for cell in cells(line) {
+  row = cells(line)
+  for cell in row {
     // A key by itself takes the next cell as its label. If that's an option, the key was a tally.
-    option = option_at_start(cell)
+    option = if is_tally(cell, row[0]) { none } else { option_at_start(cell) }
     is_label = option is none or is_digits(cell)
     if is_label and edit options.last() is some(last) and last.label.is_empty() {
       last.label = cell
@@ -23,12 +24,38 @@ pub fn options_in_line(line: Str) -> List<Option> {
   options.filter(option => not option.label.is_empty()).flat_map(split_run)
 }
 
+const number_marks = ascii_set("([ ])")
+
+// A number by itself, or in brackets, is only a key if the row's first is written that way too.
+fn is_tally(cell: Str, first: Str) -> Bool {
+  if is_digits(cell) { return not is_digits(first) }
+  cell[0] is '(' | '[' and cell[0] != first[0] and is_digits(cell.trim_chars(number_marks))
+}
+
 // Columns are set apart by two spaces or a border.
 fn cells(line: Str) -> List<Text> {
   var spaced: Text = line
   for border in ["|", "│", "┃", "║"] { spaced = spaced.replace(border, "  ") }
   while spaced.contains("  - ") { spaced = spaced.replace("  - ", " - ") }
-  spaced.split_text("  ").map(cell => copy cell.trim()).filter(cell => not cell.is_empty())
+  var found = List<Text>()
+  for cell in spaced.split_text("  ").map(cell => cell.trim()).filter(cell => not cell.is_empty()) {
+    // The padding in "Cod [  7]" isn't a gap.
+    closes = cell.find_in(brackets) == cell.size - 1 and cell[cell.size - 1] is ')' | ']'
+    if closes and edit found.last() is some(last) and is_open(last) {
+      last.add(" {cell}")
+    } else {
+      found.push(cell)
+    }
+  }
+
+  found
+}
+
+const brackets = ascii_set("()[]")
+
+// Whether the text ends inside parentheses or brackets.
+pub fn is_open(text: Str) -> Bool {
+  text.bytes.last_where(byte => brackets.has(byte)) is some('(' | '[')
 }
 
 // The ways to mark a key. Some are too common in prose to be trusted with a code, as in "GPS:
@@ -82,14 +109,22 @@ pub fn has_letter(text: Str) -> Bool { text.chars.any(char => unicode.is_letter(
 fn split_run(first: Option) -> List<Option> {
   var options: List<Option> = [first]
   while edit options.last() is some(last) and last.key.to_int()?.checked_add(1) is some(next) {
-    (label, some(rest)) = last.label.cut_text(" {next}) ") else break
-    if label.count("(") > label.count(")") { break }
+    (label, rest) = cut_outside_brackets(last.label, " {next}) ") else break
     option = Option { key: "{next}", label: rest }
     last.label = copy label
     options.push(option)
   }
 
   options
+}
+
+fn cut_outside_brackets(text: Str, separator: Str) -> (Str, Str)? {
+  var from = 0
+  loop {
+    at = from + try text[from..].find_bytes(separator)
+    if not is_open(text[..at]) { return (text[..at], text[at + separator.size..]) }
+    from = at + 1
+  }
 }
 
 // Reads the options that a question lists itself.
