@@ -104,6 +104,29 @@ test "a power cut in mid-haul changes no path, and loses no answer" {
   })
 }
 
+test "a narrower range keeps its presses, even after a power cut" {
+  with_machine(() => {
+    first = start([
+      :stdout("Haul 1 started\r\nBoxes (1-40): "),
+      :read_until("\r"),
+      :stdout("12\r\nBoxes (1-30): "),
+      :read_to_end,
+    ])
+    for range in ["1-40", "1-30"] {
+      expect shows(first, "| Boxes ({range}):")
+      press(first, "1331")
+    }
+
+    main_host().power_loss()
+    expect first.wait_for_exit(1s) is not none
+
+    second = start([:stdout("Boxes (5-20): "), :read_to_end])
+    expect shows(second, "| Boxes (5-20):")
+    press(second, "1331")
+    expect [0, 1].map(run => Exec.stdin_of(run)) == ["12\r12\r", "12\r"]
+  })
+}
+
 test "a second copy can't share the folder" {
   with_machine(() => {
     expect shows(start([:stdout(species), :read_to_end]), "| Species:")

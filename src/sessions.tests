@@ -1,4 +1,5 @@
 import ./hauls { Phrases }
+import ./helpers
 
 // A session, its clock, and all that it has typed.
 type Deck { session: Session, now: MonotonicTime, reading: Reading = :lines, typed: Text = "" }
@@ -226,4 +227,64 @@ test "other numbers are part of an option's name" {
   deck.ask("Haul 1 ended\nHaul 2 started\n1) Cod 4-7 kg\n2) Cod 1-2 kg\n3) Cod 2-4 kg\nSize: ")
   deck.press("2")
   expect deck.typed == "3\r3\r3\r1\r"
+}
+
+fn Deck.labels(self) -> List<List<Text>> {
+  if @session.phase is :choosing(choice) { choice.labels() } else { [] }
+}
+
+fn Deck.buttons(self) -> List<Text> { @labels().map(labels => labels.join(",")) }
+
+// Presses whichever buttons show the way to `wanted`, and returns those presses.
+fn Deck.choose(edit self, wanted: Str) -> Text {
+  var presses = ""
+  while helpers.button_for(@labels(), wanted) is some(button) {
+    presses.add("{Int(button) + 1}")
+    @press("{Int(button) + 1}")
+  }
+
+  presses
+}
+
+fn Deck.enter_boxes(edit self, range: Str, presses: Str) {
+  @ask("Boxes ({range}): ")
+  @press(presses)
+}
+
+test "numbers that have gone leave their buttons blank" {
+  var deck = Deck.showing("Haul 1 started\n")
+  deck.enter_boxes("1-40", "1331")
+  deck.enter_boxes("1-20", "")
+  expect deck.buttons() == ["1 to 13", "14 to 20", "Other…"]
+  deck.press("2")
+  expect deck.buttons() == ["14 to 18", "19 to 20", ""]
+  deck.press("3")
+  expect deck.buttons() == ["14 to 18", "19 to 20", ""] and deck.typed == "12\r"
+}
+
+test "a wider range has paths of its own, and leaves the first one's alone" {
+  var deck = Deck.showing("Haul 1 started\n")
+  deck.enter_boxes("1-40", "1331")
+  deck.enter_boxes("1-60", "")
+  _ = deck.choose("60")
+  deck.enter_boxes(each("1-40", "1-30"), "1331")
+  expect deck.typed == "12\r60\r12\r"
+}
+
+test "a range that was already on offer when the haul started keeps its presses" {
+  var deck = Deck.showing("\nBoxes (1-40): ")
+  deck.print("\u{1b}7\u{1b}[HHaul 1 started\u{1b}8")
+  deck.press("1331")
+  deck.enter_boxes("1-30", "1331")
+  expect deck.typed == "12\r12\r"
+}
+
+test "a range's presses aren't kept outside its haul" {
+  var deck = Deck.showing(each("", "Haul 1 started\n"))
+  deck.enter_boxes("1-40", "")
+  deck.ask("Save? (y/n) ")
+  deck.press("1")
+  deck.print(each("\nHaul 1 ended\n", "\nHaul 1 ended\nHaul 2 started\n"))
+  deck.enter_boxes("1-30", "1331")
+  expect deck.typed == "n\r10\r"
 }
