@@ -1,3 +1,4 @@
+import json
 import ./helpers { button_for }
 import ./memory { Memory }
 import ./prompts { Prompt }
@@ -188,4 +189,54 @@ fn catch_fish(prompt: Prompt, edit known: Memory, key: Str) {
 fn next_haul(edit known: Memory, haul: Int) {
   known.note(:ended(haul))
   known.note(:started(haul + 1))
+}
+
+type Bound = Int where -3 <= it <= 12
+data Asking { is_boxes: Bool, has_tenths: Bool, from: Bound, to: Bound }
+
+fn Asking.low(self) -> Int { min(@from, @to) }
+fn Asking.high(self) -> Int { max(@from, @to) }
+
+fn Asking.text(self, units: Int) -> Text {
+  if @has_tenths { (F64(units) / 10.0).to_fixed(1) } else { "{units}" }
+}
+
+fn Asking.prompt(self) -> Prompt {
+  question = if @is_boxes { "Boxes" } else { "Hooks" }
+  prompts.parse([], "{question} ({@text(@low())} to {@text(@high())}):")
+}
+
+fn Asking.holds(self, inner: Asking) -> Bool {
+  (@is_boxes, @has_tenths) == (inner.is_boxes, inner.has_tenths)
+    and @low() <= inner.low()
+    and inner.high() <= @high()
+}
+
+fn restarted(known: Memory) -> Memory {
+  json.decode_saved<Memory>(json.encode(known)) catch _ { panic("what was saved can't be read") }
+}
+
+test "a range offers just its own numbers, by the presses of the first that held it" (
+  habits: List<Bound>,
+  askings: List<Asking>,
+) {
+  untouched = having_learned("boxes", habits.map(number => "{number}"))
+  var known = copy untouched
+  for asking in askings.first_items(8) {
+    first = askings.first_where(earlier => earlier.holds(asking)) else panic("it holds itself")
+    var alone = copy untouched
+    var expected = paths_by_key(first.prompt(), edit alone)
+    for units in -3..=12 {
+      if asking.low() <= units <= asking.high() {
+        expect expected.has(asking.text(units))
+      } else {
+        _ = expected.swap_remove(asking.text(units))
+        expect pick(asking.prompt(), edit known, [asking.text(units)]).presses == []
+      }
+    }
+
+    expect paths_by_key(asking.prompt(), edit known) == expected
+    expect pick(asking.prompt(), edit known, ["Other…", "Spell…", "7", "Done"]).typed == "7"
+    known = restarted(known)
+  }
 }
