@@ -3,16 +3,17 @@
 ## Open questions
 - **Which catch log is it?** SPEC.md doesn't say, so prompts are read by their usual shapes. Try it on the real log before a trip. A menu that's steered by a highlight can only be worked through "Other…" and "Keys…".
 - **What marks a haul?** The log's own "Haul 3 started" and "Haul 3 ended" lines are used, in words that can be set. With a log that prints no such lines, nothing is ever learned.
-- **What counts as the same question?** Its words do, apart from digits and anything in brackets. So "Grade for cod" and "Grade for ling" each have their own paths. So does a question whose range has changed, or a menu in which half of the options or more were replaced.
+- **What counts as the same question?** Its words do, apart from digits and anything in brackets. So "Grade for cod" and "Grade for ling" each have their own paths. So does a menu in which half of the options or more were replaced.
 - **Should Back reach into the log?** It doesn't. At the top of a prompt it does nothing, and an answer that has been sent is corrected through the log's own menus.
 
 ## Rules that must always hold
 1. We can enter every option and every number that the catch log allows, however rare it is.
 2. The presses for an answer stay the same for the whole haul, whatever its running total does, and even if the computer restarts.
-3. A choice that we began for one prompt is never typed into another.
-4. Back undoes our last press, until the answer is sent, and never types anything.
-5. The catch log gets just what we chose, once, as if we'd typed it on a keyboard.
-6. What we enter most takes the fewest presses.
+3. Presses that entered a number never enter another one later in that haul because its range has narrowed.
+4. A choice that we began for one prompt is never typed into another.
+5. Back undoes our last press, until the answer is sent, and never types anything.
+6. The catch log gets just what we chose, once, as if we'd typed it on a keyboard.
+7. What we enter most takes the fewest presses.
 
 ## Other rules
 - The last press sends the answer, with no confirmation.
@@ -24,6 +25,7 @@
 - A total may have a sign, commas or a unit joined to it. `7+ kg`, `< 2 kg`, `2..4 kg` and a label that's just a time, as `06:30` is, aren't totals.
 - An option that leaves a menu in mid-haul leaves a blank place. One that joins goes under "Other…" and "New this haul…".
 - A range steps by the last decimal place of its bounds. A finer number, one of over 15 digits, or an option that has scrolled over 20,000 rows away has to be spelled.
+- Between hauls, each range has paths of its own.
 - Spelling offers ASCII and the Latin-1 letters.
 - Each question's last 500 answers are kept, including any that the log refused. A line that the log reads with its echo off, as for a password, is neither shown nor kept.
 - A haul line doesn't count if it has a question mark or is a menu's option. Nor does the end of a haul with another number, or of one in which nothing was answered.

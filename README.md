@@ -44,6 +44,11 @@ label after a colon, a spaced dash, a row of dots or a gap between columns. Othe
 match, as `Box (25 kg)` and `Box (50 kg)` do, are both offered, but are known by their keys, so
 renumbering them moves them.
 
+**A range that narrows in mid-haul keeps its presses,** even through a restart. It takes those of the
+first range in the haul that held it, for the same question and with the same decimal places. Numbers
+that have gone aren't shown, and a button with nothing left is blank. Any other range, such as a wider
+one, is a new question with paths of its own.
+
 ## How sure it is
 
 **Proved**

@@ -5,7 +5,7 @@ import ./memory { Memory }
 import ./menus { Option }
 import ./numbers { Range }
 import ./prompts { Prompt }
-import ./sheets { Leaf, Page, Sheet }
+import ./sheets { Leaf, Numbers, Page, Sheet }
 import ./totals { name_of }
 
 pub type Layout { top: Sheet, late: List<Leaf> = [], habits: List<Text> }
@@ -18,7 +18,11 @@ pub fn Layout.new(prompt: Prompt, edit known: Memory) -> Layout {
   habits = known.habits(prompt.topic())
   top = match prompt.kind {
     :menu(options) => return menu_layout(by_name(options), prompt.topic(), edit known)
-    :number(range) => Sheet.of_numbers(range, habits, other)
+    :number(offered) => Sheet.of_numbers(
+      Numbers { all: known.pin_range(prompt.topic(), offered), offered },
+      habits,
+      other,
+    )
     :pause => evenly([enter, other])
     :open => open_sheet(habits)
 
@@ -96,7 +100,9 @@ fn tally(habits: [Text], answer: Str) -> Size { habits.count(habit => habit == a
 // Offers numbers if that's what the crew enters here, and otherwise any answer that they've
 // repeated.
 fn open_sheet(habits: [Text]) -> Sheet {
-  if Range.suggested_by(habits) is some(range) { return Sheet.of_numbers(range, habits, other) }
+  if Range.suggested_by(habits) is some(range) {
+    return Sheet.of_numbers(Numbers { all: range, offered: range }, habits, other)
+  }
 
   repeated = Set.of(habits).keys().filter(text => text != "" and tally(habits, text) > 1).sorted()
   leaves = repeated.map(text => Leaf { label: text, action: :send(:line(text, text)) })

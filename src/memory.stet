@@ -1,7 +1,8 @@
-// What the crew usually enters. Button paths come from `learned` and `pins` alone. Until a haul
-// ends, the first is frozen and the second only grows.
+// What the crew usually enters. Button paths come from `learned`, `pins` and `ranges` alone. Until
+// a haul ends, the first is frozen and the others only grow.
 import json { Json }
 import ./hauls { Marker, Tracker }
+import ./numbers { Range }
 
 // Few enough that the buttons follow a change of ground.
 const answers_kept = 500
@@ -10,12 +11,20 @@ const answers_kept = 500
 // and those that have joined it since. Options that come and go then can't move the others.
 pub data Pin { topic: Text, first: List<Text>, late: List<Text> = [] }
 
+// A range that was offered in this haul. Narrower ones for the same question borrow its tree.
+pub data RangePin { topic: Text, range: Range }
+
+fn RangePin.holds(self, topic: Str, range: Range) -> Bool {
+  @topic == topic and @range.holds(range)
+}
+
 pub type Memory {
   pub readonly tracker: Tracker = Tracker {},
 
   // Each topic's answers, oldest first, as they stood when the last haul ended.
   pub readonly learned: Map<Text, List<Text>> = Map(),
   pub readonly pins: List<Pin> = [],
+  pub readonly ranges: List<RangePin> = [],
 
   // The same as `learned`, but up to date.
   gathered: Map<Text, List<Text>> = Map(),
@@ -26,6 +35,8 @@ pub Memory is Json { is_saved = true }
 
 pub spec fn keeps_paths(before: Memory, after: Memory) -> Bool {
   identical(after.learned, before.learned)
+    and after.ranges.size >= before.ranges.size
+    and (every at, pin in before.ranges { after.ranges[at] == pin })
     and after.pins.size >= before.pins.size
     and every at, pin in before.pins {
       after.pins[at].topic == pin.topic
@@ -57,7 +68,21 @@ pub fn Memory.note(edit self, marker: Marker) {
   if @tracker.note(marker) {
     @learned = @gathered
     @pins = []
+    @ranges = []
   }
+}
+
+// Returns the range whose tree this one is offered on, which is the first in the haul to hold it.
+pub fn Memory.pin_range(edit self, topic: Str, range: Range) -> Range {
+  claim result.holds(range)
+  claim if @tracker.haul() is not none {
+    @ranges.first_where(pin => pin.holds(topic, range))?.range == result
+  }
+
+  if @tracker.haul() is none { return range }
+  if @ranges.first_where(pin => pin.holds(topic, range)) is some(pin) { return pin.range }
+  @ranges.push(RangePin { topic, range })
+  range
 }
 
 // Returns the pin for a menu with these options, in which each of them has a place.

@@ -64,6 +64,11 @@ pub fn Range.suggested_by(answers: [Text]) -> Range? {
 
 pub fn Range.count(self) -> Int { @high - @low + 1 }
 
+// Whether `inner` lies inside this range, in the same steps.
+pub fn Range.holds(self, inner: Range) -> Bool {
+  @places == inner.places and @low <= inner.low and inner.high <= @high
+}
+
 // The range's numbers are counted from 0.
 pub fn Range.text_at(self, position: Size) -> Text {
   require position < @count()

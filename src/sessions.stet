@@ -61,6 +61,12 @@ pub fn Session.print(edit self, bytes: [u8], now: MonotonicTime) -> Text {
 
   if edit @phase is :typing(typist) { typist.has_seen_output = true }
   @look(now)
+
+  // A range that stays on offer as a haul starts is the first of that haul.
+  if @phase is :choosing(_) and @seen.prompt.kind is :number(range) {
+    _ = @memory.pin_range(@seen.prompt.topic(), range)
+  }
+
   printed.replies
 }
 

@@ -15,30 +15,40 @@ pub type Action =
   | open(Page)
   | spell(Char)
   | send_spelling
-  | vacant  // It holds the place of an option that isn't on offer.
+  | vacant  // It holds the place of an option or a number that isn't on offer.
 
 pub data Leaf { label: Text, action: Action }
 
 pub const vacancy: Leaf = Leaf { label: "", action: :vacant }
 
-// The tree's leaves are the range's numbers, then `leaves`, and then any vacancies.
-pub data Sheet { tree: Tree, range: Range? = none, leaves: List<Leaf> }
+// Each number in `all` has a leaf, which is vacant unless it's in `offered` too.
+pub data Numbers { all: Range, offered: Range } where all.holds(offered)
+
+// The leaves of the numbers that are on offer.
+fn Numbers.span(self) -> Span {
+  Span { start: @offered.low - @all.low, end: @offered.high - @all.low + 1 }
+}
+
+fn Numbers.text_at(self, leaf: Size) -> Text { @offered.text_at(leaf - @span().start) }
+
+// The tree's leaves are the numbers, then `leaves`, and then any vacancies.
+pub data Sheet { tree: Tree, numbers: Numbers? = none, leaves: List<Leaf> }
 
 pub fn Sheet.ranked(leaves: [Leaf], tallies: [Size]) -> Sheet {
   require leaves.size == tallies.size, leaves.size > 0
-  claim result.range is none and result.tree.leaf_count == result.leaves.size
+  claim result.numbers is none and result.tree.leaf_count == result.leaves.size
   claim every leaf in leaves { result.leaves.has(leaf) }
 
   ranked = ranking.rank(leaves, tallies)
   Sheet { tree: Tree { leaf_count: leaves.size, bands: ranked.bands }, leaves: ranked.items }
 }
 
-pub fn Sheet.of_numbers(range: Range, habits: [Text], last: Leaf) -> Sheet {
-  claim result.range == range and result.tree.leaf_count == range.count() + 1
+pub fn Sheet.of_numbers(numbers: Numbers, habits: [Text], last: Leaf) -> Sheet {
+  claim result.numbers == numbers and result.tree.leaf_count == numbers.all.count() + 1
 
   Sheet {
-    tree: Tree { leaf_count: range.count() + 1, bands: range.bands(habits) },
-    range,
+    tree: Tree { leaf_count: numbers.all.count() + 1, bands: numbers.all.bands(habits) },
+    numbers,
     leaves: [last],
   }
 }
@@ -57,11 +67,12 @@ pub fn Sheet.growing(take leaves: List<Leaf>) -> Sheet {
   Sheet { tree: Tree { leaf_count: 3.pow(growing_levels) - 1, bands }, leaves }
 }
 
-fn Sheet.number_count(self) -> Size { @range?.count() else 0 }
+fn Sheet.number_count(self) -> Size { @numbers?.all.count() else 0 }
 
 pub fn Sheet.action(self, at: Size) -> Action {
-  if @range is some(range) and at < range.count() {
-    text = range.text_at(at)
+  if @numbers is some(numbers) and at < numbers.all.count() {
+    if not numbers.span().has(at) { return :vacant }
+    text = numbers.text_at(at)
     return :send(:line(text, text))
   }
 
@@ -71,9 +82,9 @@ pub fn Sheet.action(self, at: Size) -> Action {
 // Says what's on offer within a span. Its numbers take one label between them.
 pub fn Sheet.labels(self, span: Span) -> List<Text> {
   var labels = List<Text>()
-  if @range is some(range) and span.start < range.count() {
-    low = range.text_at(span.start)
-    high = range.text_at(min(span.end, range.count()) - 1)
+  if @numbers is some(numbers) and span.overlap(numbers.span()) is some(shown) {
+    low = numbers.text_at(shown.start)
+    high = numbers.text_at(shown.end - 1)
     labels.push(if low == high { low } else { "{low} to {high}" })
   }
 

@@ -9,6 +9,11 @@ pub fn Span.size(self) -> Int { @end - @start }
 
 pub fn Span.has(self, leaf: Int) -> Bool { @start <= leaf < @end }
 
+pub fn Span.overlap(self, other: Span) -> Span? {
+  (start, end) = (max(@start, other.start), min(@end, other.end))
+  if start < end { Span { start, end } } else { none }
+}
+
 // Adds `weight` to each leaf of a span. Heavier leaves end up nearer the root.
 pub data Band { span: Span, weight: F64 }
 
