@@ -288,3 +288,66 @@ test "a range's presses aren't kept outside its haul" {
   deck.enter_boxes("1-30", "1331")
   expect deck.typed == "n\r10\r"
 }
+
+const products = "1) Cod     gutted\n2) Cod     whole\n3) Ling    gutted\nProduct: "
+
+test "look-alikes show their further columns, and one keeps its presses when the other leaves" {
+  var deck = Deck.showing("Haul 1 started\n" + products)
+  expect deck.buttons() == ["Cod gutted", "Cod whole", "Ling,Other…"]
+  deck.press("1")
+  deck.ask(products)
+  deck.press("2")
+  deck.ask("1) Cod     whole\n2) Ling    gutted\nProduct: ")
+  expect deck.buttons() == ["", "Cod", "Ling,Other…"]
+  deck.press("2")
+  expect deck.typed == "1\r2\r1\r"
+}
+
+test "an option keeps its presses when its look-alike joins, and when that one is left alone" {
+  var deck = Deck.showing("Haul 1 started\n1) Cod     whole\n2) Ling    gutted\nProduct: ")
+  deck.press("1")
+  deck.ask(products)
+  deck.press("1")
+  deck.ask(products)
+  deck.press("331")  // Other…, New this haul…, and the first there.
+  deck.ask("1) Ling    gutted\n2) Cod     gutted\nProduct: ")
+  deck.press("331")
+  expect deck.typed == "1\r2\r1\r2\r"
+}
+
+test "look-alikes with nothing else to show have their keys" {
+  var deck = Deck.showing("Haul 1 started\n1) Cod\n2) Cod\n3) Ling\nProduct: ")
+  expect deck.buttons() == ["1) Cod", "2) Cod", "Ling,Other…"]
+  key = each("1", "2")
+  deck.press(key)
+  expect deck.typed == "{key}\r"
+}
+
+test "look-alikes are learned apart by their words, and not by their totals or keys" {
+  var deck = Deck.showing("Haul 1 started\n")
+  for total in 0..3 {
+    deck.ask("1) Cod  fillet  0\n2) Cod  gutted  0\n3) Cod  roe  0\n4) Cod  whole  {total}\n> ")
+    deck.press("32")
+  }
+
+  deck.ask("Haul 1 ended\nHaul 2 started\n")
+  deck.ask("1) Cod  whole  0\n2) Cod  fillet  0\n3) Cod  gutted  0\n4) Cod  roe  0\n> ")
+  expect deck.buttons()[1] == "Cod whole 0"
+  deck.press("2")
+  expect deck.typed == "4\r4\r4\r1\r"
+}
+
+test "a further column discards a half-made choice only if it changes what a button means" {
+  var deck = Deck.showing("1) Cod  gutted\n2) Cod  whole\n3) Ling  62.1N 7.4W  04:15\nProduct: ")
+  deck.press("3")
+  is_swap = each(true, false)
+  deck.print(
+    if is_swap {
+      "{clear}1) Cod  whole\n2) Cod  gutted\n3) Ling  62.1N 7.4W  04:15\nProduct: "
+    } else {
+      "{clear}1) Cod  gutted\n2) Cod  whole\n3) Ling  62.2N 7.5W  04:16\nProduct: "
+    }
+  )
+  deck.press("1")
+  expect deck.typed == if is_swap { "" } else { "3\r" }
+}
