@@ -135,7 +135,7 @@ const names: List<Text> = ["Cod", "Cod 2-4 kg", "Cod (4-7 kg)", "Ling (gutted)",
 
 type Row = Int where 0 <= it < 6
 
-// The presses that type each key, found by trying every path of the prompt's first page.
+// The presses that type each key, found by trying every path that doesn't spell or send a key.
 fn paths_by_key(prompt: Prompt, edit known: Memory) -> Map<Text, List<Button>> {
   var paths = Map<Text, List<Button>>()
   var open = List<(Choice, List<Button>)>()
@@ -145,7 +145,7 @@ fn paths_by_key(prompt: Prompt, edit known: Memory) -> Map<Text, List<Button>> {
       var choice = copy from
       if choice.press(button) is some(:line(key, _)) {
         paths[key] = presses + [button]
-      } else if choice.trail.size > from.trail.size and choice.here.page is :top {
+      } else if choice.trail.size > from.trail.size and choice.here.page is not :spelling | :keys {
         open.push((choice, presses + [button]))
       }
     }
@@ -238,5 +238,51 @@ test "a range offers just its own numbers, by the presses of the first that held
     expect paths_by_key(asking.prompt(), edit known) == expected
     expect pick(asking.prompt(), edit known, ["Other…", "Spell…", "7", "Done"]).typed == "7"
     known = restarted(known)
+  }
+}
+
+table Product | species: Str | cut: Str {
+  plain_cod   | "Cod"        | ""
+  gutted_cod  | "Cod"        | "gutted"
+  whole_cod   | "Cod"        | "whole"
+  large_cod   | "Cod"        | "whole   4-7 kg"
+  gutted_ling | "Ling"       | "gutted"
+  whole_ling  | "Ling"       | "whole"
+}
+
+type Change = toggles(Product) | lands(Product) | reorders | restarts
+
+test "each product keeps one path all haul, whatever its look-alikes and totals do" (
+  first: Product,
+  changes: List<Change>,
+) {
+  var known = having_learned("product", []), totals = [0; 6]
+  var listed: List<Product> = [first], paths = Map<Product, List<Button>>()
+  others = List.filled_by(12, at => "{at + 10}) Fish {at}")
+  for change in [Change.reorders] + changes.first_items(12) {
+    match change {
+      // One that has never had a look-alike stays. If it went and another came, that couldn't be
+      // told from a change in its column.
+      :toggles(product) => match listed.find(product) {
+        some(at) => if paths.count((seen, _) => seen.species == product.species) > 1 {
+          _ = listed.remove(at)
+        }
+        none => listed.insert(0, product)
+      }
+      :lands(product) => totals[Int(product)] += 1
+      :reorders => listed.reverse()
+      :restarts => known = restarted(known)
+    }
+
+    rows = List.filled_by(listed.size, at => {
+      product = listed[at]
+      "{at + 1}) {product.species}   {product.cut}   {totals[Int(product)]} kg"
+    })
+
+    found = paths_by_key(prompts.parse(rows + others, "Product:"), edit known)
+    for at, product in listed {
+      presses = found.get("{at + 1}") else panic("the product has no path")
+      expect presses == paths.get_or_insert(product, presses)
+    }
   }
 }

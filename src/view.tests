@@ -29,3 +29,47 @@ test "any size of terminal can be drawn" {
   size = (each(1, 10, 21, 22, 300), each(1, 2, 6, 8, 90))
   expect draw(choosing_species(), :lines, size).text().starts_with("H")
 }
+
+table Row        | text: Str {
+  cod            | "Cod"
+  gutted         | "Cod     gutted"
+  whole          | "Cod     whole"
+  run_together   | "Cod whole"
+  totaled        | "Cod: 3"
+  graded         | "Cod     [A]"
+  other          | "Other…"
+  long_gutted    | "Greenland halibut, frozen at sea     gutted"
+  long_whole     | "Greenland halibut, frozen at sea     whole"
+  long_by_itself | "Greenland halibut, frozen at sea in blocks"
+}
+
+// The rows of text on each choosing button of a terminal that's 80 by 24.
+fn button_rows(session: Session) -> List<List<Text>> {
+  screen = draw(session, :lines, (80, 24)).text()
+  List.filled_by(3, button => screen.lines()[17..].filter_map(line => {
+    var text = ""
+    for at, char in line.char_list() {
+      if at / 23 == button { text.push_char(char) }
+    }
+
+    if text.is_blank() { none } else { copy text.trim() }
+  }))
+}
+
+test "no two options are drawn alike" (first: Row, second: Row, rest: List<Row>) {
+  now = Clock.monotonic()
+  var session = Session(Screen(80, 15, Phrases {}), Memory(), now)
+  for at, row in [first, second] + rest.first_items(16) {
+    _ = session.print("{at + 1}) {row.text}\r\n", now)
+  }
+
+  _ = session.print("Product: ", now)
+  _ = session.tick(:lines, now + 1s)
+  :choosing(choice) = session.phase else panic("the menu isn't on offer")
+  labels = choice.labels().flat_map(shown => shown)
+  expect Set.of(labels).size == labels.size
+
+  // Nor may two be cut short to the same words.
+  cut_short = button_rows(session).flat_map(rows => rows).filter(row => row.ends_with("…"))
+  expect Set.of(cut_short).size == cut_short.size
+}
