@@ -10,19 +10,22 @@
 1. We can enter every option and every number that the catch log allows, however rare it is.
 2. The presses for an answer stay the same for the whole haul, whatever its running total does, and even if the computer restarts.
 3. Presses that entered a number never enter another one later in that haul because its range has narrowed.
-4. A choice that we began for one prompt is never typed into another.
-5. Back undoes our last press, until the answer is sent, and never types anything.
-6. The catch log gets just what we chose, once, as if we'd typed it on a keyboard.
-7. What we enter most takes the fewest presses.
+4. We can tell any two options apart by what the buttons show.
+5. A choice that we began for one prompt is never typed into another.
+6. Back undoes our last press, until the answer is sent, and never types anything.
+7. The catch log gets just what we chose, once, as if we'd typed it on a keyboard.
+8. What we enter most takes the fewest presses.
 
 ## Other rules
 - The last press sends the answer, with no confirmation.
 - A prompt is offered once it has stood for 150 ms. A line that doesn't look like a question is offered after 3 s, and only through "Other…".
 - A press is dropped while nothing is on offer, and so are those that follow until the crew pauses for half a second.
-- A prompt has changed if its question, its options, its menu's heading or its row has. A clock in the heading doesn't count. A discarded choice is announced for at least a second.
+- A prompt has changed if its question, its options, its menu's heading or its row has. A clock in the heading doesn't count, nor does a further column unless it changes a button. A discarded choice is announced for at least a second.
 - The log's output is read before each press is applied. A change that the log prints only after that can't be seen, as it couldn't by a keyboard user.
 - Options are known by name, whatever its case, so renumbering doesn't move them. Those that take equally many presses are in alphabetical order.
 - A total may have a sign, commas or a unit joined to it. `7+ kg`, `< 2 kg`, `2..4 kg` and a label that's just a time, as `06:30` is, aren't totals.
+- A key is shown in front, as in `2) Cod`. It's shown too if two labels would be cut short to the same words, or an option is itself called "Other…".
+- A number by itself in a row is a key only if the row's first key is written that way.
 - An option that leaves a menu in mid-haul leaves a blank place. One that joins goes under "Other…" and "New this haul…".
 - A range steps by the last decimal place of its bounds. A finer number, one of over 15 digits, or an option that has scrolled over 20,000 rows away has to be spelled.
 - Between hauls, each range has paths of its own.

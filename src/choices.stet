@@ -30,6 +30,16 @@ pub fn Choice.labels(self) -> List<List<Text>> {
   sheet.tree.split(@here.span).map(part => sheet.labels(part))
 }
 
+// What each label on this page types, if it types a line.
+pub fn Choice.keys(self) -> Map<Text, Text> {
+  var keys = Map<Text, Text>()
+  for leaf in @layout.sheet(@here.page).leaves {
+    if leaf.action is :send(:line(key, _)) { keys[leaf.label] = key }
+  }
+
+  keys
+}
+
 // Returns the answer if this press finishes it.
 pub fn Choice.press(edit self, button: Button) -> Answer? {
   claim if button is :back { result is none }

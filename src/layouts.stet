@@ -58,10 +58,39 @@ fn evenly(leaves: [Leaf]) -> Sheet { Sheet.ranked(leaves, List<Size>.filled(leav
 fn by_name(options: [Option]) -> Map<Text, Option> {
   var counts = Map<Text, Int>()
   for option in options { counts.increment(name_of(option.label)) }
-  Map.of(options, option => {
-    name = name_of(option.label)
-    (if counts.get(name) == 1 { name } else { "{name}\n{option.key}" }, option)
+  labels = button_labels(options)
+  Map.of_pairs(List.filled_by(options.size, at => {
+    name = name_of(options[at].label)
+    (
+      if counts.get(name) == 1 { name } else { "{name}\n{options[at].key}" },
+      Option { ..options[at], label: labels[at] },
+    )
+  }))
+}
+
+// Options that share a name show their further columns, and those that would still look alike show
+// their keys too.
+fn button_labels(options: [Option]) -> List<Text> {
+  names = counts_of(options.map(option => name_of(option.label)))
+  labels = options.map(option => {
+    is_alone = names.get(name_of(option.label)) == 1
+    if is_alone { copy option.label } else { ([option.label] + option.columns).join(" ") }
   })
+
+  shown = counts_of(labels + [other.label])
+  List.filled_by(labels.size, at => {
+    if shown.get(labels[at]) == 1 {
+      copy labels[at]
+    } else {
+      menus.keyed(options[at].key, labels[at])
+    }
+  })
+}
+
+fn counts_of(texts: [Text]) -> Map<Text, Int> {
+  var counts = Map<Text, Int>()
+  for text in texts { counts.increment(text) }
+  counts
 }
 
 spec fn types(leaf: Leaf, option: Option) -> Bool {

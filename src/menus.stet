@@ -1,44 +1,68 @@
 // Finds the options in a catch log's menus and questions.
 import unicode
 
-// `key` is what a keyboard user would type for the option.
-pub data Option { key: Text, label: Text }
+// `key` is what a keyboard user would type for the option. `columns` are the rest of its row, up to
+// the next option.
+pub data Option { key: Text, label: Text, columns: List<Text> = [] }
+
+// The key goes first, where it can't be cut off.
+pub fn keyed(key: Str, label: Str) -> Text { "{key}) {label.trim_prefix("{key}) ")}" }
+
+const gap = "  "
 
 // Reads a line such as "1) Cod   2) Ling". Returns nothing unless it begins with an option.
 pub fn options_in_line(line: Str) -> List<Option> {
-  var options = List<Option>()
   row = cells(line)
-  for cell in row {
+  var options = List<Option>(), at = 0
+  while row.get(at) is some(cell) {
+    var option = option_in(cell, row[0])
+    at += 1
+
     // A key by itself takes the next cell as its label. If that's an option, the key was a tally.
-    option = if is_tally(cell, row[0]) { none } else { option_at_start(cell) }
-    is_label = option is none or is_digits(cell)
-    if is_label and edit options.last() is some(last) and last.label.is_empty() {
-      last.label = cell
-    } else if option is some(found) {
+    if edit option is some(found) and found.label.is_empty() and row.get(at) is some(next) {
+      if is_digits(next) or option_in(next, row[0]) is none {
+        found.label = next
+        at += 1
+      }
+    }
+
+    if option is some(found) and not found.label.is_empty() {
       options.push(found)
-    } else if options.is_empty() {
+    } else if edit options.last() is some(last) {
+      last.label.add(gap + cell)
+    } else if option is none {
       return []
     }
   }
 
-  options.filter(option => not option.label.is_empty()).flat_map(split_run)
+  options.flat_map(split_run).map(split_columns)
+}
+
+fn split_columns(option: Option) -> Option {
+  parts = option.label.trim().split_text(gap).map(part => copy part)
+  Option { key: option.key, label: parts[0], columns: parts[1..] }
 }
 
 const number_marks = ascii_set("([ ])")
 
 // A number by itself, or in brackets, is only a key if the row's first is written that way too.
-fn is_tally(cell: Str, first: Str) -> Bool {
-  if is_digits(cell) { return not is_digits(first) }
-  cell[0] is '(' | '[' and cell[0] != first[0] and is_digits(cell.trim_chars(number_marks))
+fn option_in(cell: Str, first: Str) -> Option? {
+  is_tally = if cell[0] is '(' | '[' {
+    cell[0] != first[0] and is_digits(cell.trim_chars(number_marks))
+  } else {
+    is_digits(cell) and not is_digits(first)
+  }
+
+  if is_tally { none } else { option_at_start(cell) }
 }
 
 // Columns are set apart by two spaces or a border.
 fn cells(line: Str) -> List<Text> {
   var spaced: Text = line
-  for border in ["|", "│", "┃", "║"] { spaced = spaced.replace(border, "  ") }
+  for border in ["|", "│", "┃", "║"] { spaced = spaced.replace(border, gap) }
   while spaced.contains("  - ") { spaced = spaced.replace("  - ", " - ") }
   var found = List<Text>()
-  for cell in spaced.split_text("  ").map(cell => cell.trim()).filter(cell => not cell.is_empty()) {
+  for cell in spaced.split_text(gap).map(cell => cell.trim()).filter(cell => not cell.is_empty()) {
     // The padding in "Cod [  7]" isn't a gap.
     closes = cell.find_in(brackets) == cell.size - 1 and cell[cell.size - 1] is ')' | ']'
     if closes and edit found.last() is some(last) and is_open(last) {

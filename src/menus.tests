@@ -25,6 +25,17 @@ expect in_line("HAD - Haddock") == "HAD=Haddock"
 expect in_line("HAD  -  Haddock") == "HAD=Haddock"
 expect in_line("[A]dd fish  [Q]uit") == "A=Add fish; Q=Quit"
 
+test "an option's further columns run up to the next option" {
+  line = each(
+    "1) Cod   gutted   12   [A]   2) Cod   whole",
+    "1) Cod | gutted | 12 | [A] | 2) Cod | whole",
+  )
+  expect options_in_line(line).map(option => option.columns.join(",")) == ["gutted,12,[A]", "whole"]
+}
+
+expect options_in_line("1) Cod   gutted 2) Cod   whole").map(option => option.columns.join(","))
+  == ["gutted", "whole"]
+
 test "prose has no options" {
   expect in_line(each("", "GPS: lost", "12 fish logged", "3.4 kg", "04:15  Haul 2", "17")) == ""
 }

@@ -2,6 +2,7 @@
 // the raw output, which may be colored, wrapped, erased or drawn in any order.
 import extra/tui { Dimension }
 import ./hauls { Marker, Phrases }
+import ./menus { Option }
 import ./prompts { Prompt }
 
 // A menu may be taller than the screen. This holds the FAO's whole list of species, one to a row.
@@ -11,6 +12,12 @@ const scrollback_rows = 20_000
 // Rows are counted from the first that the log printed. `blank_row` is the cursor's, if it stands
 // below the line and not at its end.
 pub data Sighting { prompt: Prompt, line: Line, blank_row: Int? }
+
+pub fn Sighting.without_columns(self) -> Sighting {
+  :menu(options) = @prompt.kind else return self
+  bare = options.map(option => Option { ..option, columns: [] })
+  Sighting { ..self, prompt: Prompt { ..@prompt, kind: :menu(bare) } }
+}
 
 // A line as it was printed, and the first of the rows that it wraps onto.
 pub data Line { text: Text, row: Int }

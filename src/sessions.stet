@@ -77,13 +77,24 @@ pub fn Session.resize(edit self, columns: Dimension, rows: Dimension, now: Monot
 
 fn Session.look(edit self, now: MonotonicTime) {
   sighting = @screen.sighting()
-  if sighting != @seen {
+  if @has_changed_to(sighting) {
     @seen = sighting
     @withdraw(now)
   } else if @phase is :waiting(until) {
     // The log may have taken an answer and drawn the very same prompt again.
+    @seen = sighting
     @phase = :waiting(min(until, now + @patience()))
   }
+}
+
+// A menu's further columns may hold a clock or a gauge, so they only count if they change a button.
+fn Session.has_changed_to(self, sighting: Sighting) -> Bool {
+  if sighting == @seen { return false }
+  if sighting.without_columns() != @seen.without_columns() { return true }
+
+  var trial = copy @memory
+  before = Layout(@seen.prompt, edit trial)
+  Layout(sighting.prompt, edit trial) != before
 }
 
 fn Session.patience(self) -> Duration {

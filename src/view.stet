@@ -1,6 +1,7 @@
 // Draws the catch log's own screen, with a panel below it that says what each button does.
 import extra/tui { Frame, Style }
 import ./choices { Choice }
+import ./menus
 import ./sessions { Reading, Session }
 
 const back_columns = 10
@@ -22,9 +23,14 @@ pub fn draw(session: Session, reading: Reading, size: (Int, Int)) -> Frame {
   if columns < 4 or rows < 2 { return frame }
 
   labels = choice.labels()
+  keyed = keyed_labels(choice, labels.flat_map(shown => shown), columns - 2)
   for at, color in colors {
     shown = copy (labels.get(at) else [])
-    frame.put_frame(at * columns, top + 1, button("{at + 1}", color, shown, columns - 1, rows))
+    frame.put_frame(
+      at * columns,
+      top + 1,
+      button("{at + 1}", color, fit(shown, columns - 2, rows - 1, keyed), columns - 1, rows),
+    )
   }
 
   back: List<Text> = if choice.is_half_made() { ["Back"] } else { [] }
@@ -59,28 +65,42 @@ fn spelled(choice: Choice, reading: Reading) -> Text {
   if reading is :hidden_lines { "{"*".repeat(text.char_count())}_" } else { "{text}_" }
 }
 
-fn button(name: Str, color: tui.Color, labels: [Text], columns: Size, rows: Size) -> Frame {
+fn button(name: Str, color: tui.Color, lines: [Text], columns: Size, rows: Size) -> Frame {
   var frame = Frame.new((columns, rows))
-  style = if labels.is_empty() { Style { dim: true } } else { Style { color, reverse: true } }
+  style = if lines.is_empty() { Style { dim: true } } else { Style { color, reverse: true } }
   frame.put(0, 0, " [{name}]".pad_end(columns), style)
-  for at, row in fit(labels, columns - 1, rows - 1) { frame.put(1, at + 1, row, bold) }
+  for at, row in lines { frame.put(1, at + 1, row, bold) }
   frame
+}
+
+// Labels that would look alike if they were cut short, each with its key put in front.
+fn keyed_labels(choice: Choice, labels: [Text], columns: Size) -> Map<Text, Text> {
+  var keyed = Map<Text, Text>()
+  alike =
+    labels.group_by(label => tui.truncate(label, columns)).values().filter(group => group.size > 1)
+  if alike.is_empty() { return keyed }
+
+  keys = choice.keys()
+  for label in alike.flat_map(group => group) {
+    if keys.get(label) is some(key) and key != label { keyed[label] = menus.keyed(key, label) }
+  }
+
+  keyed
 }
 
 // Gives each label a row if there's room, and otherwise packs them. A list that's still too long
 // shows its two ends, which is enough to steer by since rare options are in alphabetical order.
-fn fit(labels: [Text], columns: Size, rows: Size) -> List<Text> {
+fn fit(labels: [Text], columns: Size, rows: Size, keyed: Map<Text, Text> = Map()) -> List<Text> {
   if labels.size <= rows {
     roomy = labels.flat_map(label => wrapped(label, columns))
-    return if roomy.size <= rows {
-      roomy
-    } else {
-      labels.map(label => tui.truncate(label, columns))
-    }
+    if roomy.size <= rows { return roomy }
   }
 
+  cramped = labels.map(label => copy (keyed.get(label) else label))
+  if cramped.size <= rows { return cramped.map(label => tui.truncate(label, columns)) }
+
   var packed = List<Text>()
-  for label in labels {
+  for label in cramped {
     gap = if label.char_count() == 1 { " " } else { ", " }
     if edit packed.last() is some(row) and tui.display_width(row + gap + label) <= columns {
       row.add(gap + label)
@@ -88,7 +108,9 @@ fn fit(labels: [Text], columns: Size, rows: Size) -> List<Text> {
       packed.push(tui.truncate(label, columns))
     }
 
-    if packed.size > rows { return packed[..rows - 1] + ["… {labels[labels.size - 1]}"] }
+    if packed.size > rows {
+      return packed[..rows - 1] + ["… {cramped[cramped.size - 1]}"]
+    }
   }
 
   packed
