@@ -41,8 +41,12 @@ Any other question is spelled at first, and later offers the numbers or words th
 number, with or without words beside it, that stands in brackets or parentheses, or that ends the
 label after a colon, a spaced dash, a row of dots or a gap between columns. Other numbers, as in
 `Cod 2-4 kg` or `Cod 12`, are part of the name, so an option moves if they change. Options whose names
-match, as `Box (25 kg)` and `Box (50 kg)` do, are both offered, but are known by their keys, so
-renumbering them moves them.
+match, as `Box (25 kg)` and `Box (50 kg)` do, are both offered.
+
+**Options that share a name** also show the further columns of their rows, as in "Cod gutted" and "Cod
+whole". They're known and learned by those words, without any total, and keep their presses as their
+look-alikes come and go. Any that would still look alike show their keys too. If the words match as
+well, they're known by their keys, so renumbering them moves them.
 
 **A range that narrows in mid-haul keeps its presses,** even through a restart. It takes those of the
 first range in the haul that held it, for the same question and with the same decimal places. Numbers

@@ -1,6 +1,7 @@
 // Lays out the pages for a prompt, by what the crew has entered there in earlier hauls.
 import unicode
 import extra/tui
+import ./identities { Census, Identity }
 import ./memory { Memory }
 import ./menus { Option }
 import ./numbers { Range }
@@ -17,7 +18,7 @@ const enter: Leaf = Leaf { label: "Enter", action: :send(:line("", "")) }
 pub fn Layout.new(prompt: Prompt, edit known: Memory) -> Layout {
   habits = known.habits(prompt.topic())
   top = match prompt.kind {
-    :menu(options) => return menu_layout(by_name(options), prompt.topic(), edit known)
+    :menu(options) => return menu_layout(by_identity(options), prompt.topic(), edit known)
     :number(offered) => Sheet.of_numbers(
       Numbers { all: known.pin_range(prompt.topic(), offered), offered },
       habits,
@@ -53,19 +54,14 @@ pub fn Layout.sheet(self, page: Page) -> Sheet {
 
 fn evenly(leaves: [Leaf]) -> Sheet { Sheet.ranked(leaves, List<Size>.filled(leaves.size, 0)) }
 
-// Options are known by their labels, so that a renumbered menu keeps its paths. Only those that
-// share a label are told apart by their keys.
-fn by_name(options: [Option]) -> Map<Text, Option> {
-  var counts = Map<Text, Int>()
-  for option in options { counts.increment(name_of(option.label)) }
-  labels = button_labels(options)
-  Map.of_pairs(List.filled_by(options.size, at => {
-    name = name_of(options[at].label)
-    (
-      if counts.get(name) == 1 { name } else { "{name}\n{options[at].key}" },
-      Option { ..options[at], label: labels[at] },
-    )
-  }))
+// Gives each option the label that its button shows.
+fn by_identity(options: [Option]) -> Map<Identity, Option> {
+  var labeled = Map<Identity, Option>()
+  for at, label in button_labels(options) {
+    labeled[Identity(options[at])] = Option { key: options[at].key, label }
+  }
+
+  labeled
 }
 
 // Options that share a name show their further columns, and those that would still look alike show
@@ -97,31 +93,55 @@ spec fn types(leaf: Leaf, option: Option) -> Bool {
   leaf.label == option.label and leaf.action is :send(:line(text, _)) and text == option.key
 }
 
-fn menu_layout(named: Map<Text, Option>, topic: Str, edit known: Memory) -> Layout {
+fn menu_layout(offered: Map<Identity, Option>, topic: Str, edit known: Memory) -> Layout {
   // However rare an option is, a leaf shows its label and types its key.
-  claim every name, option in named {
-    types(option_leaf(named, name), option)
-      and (result.top.leaves + result.late).has(option_leaf(named, name))
+  claim every _, option in offered {
+    (result.top.leaves + result.late).any(leaf => types(leaf, option))
   }
 
-  habits = known.habits(topic)
-  pin = known.pin(topic, named.keys())
-  names = pin.first.sorted()
-  leaves = names.map(name => option_leaf(named, name))
+  pin = known.pin(topic, offered.keys())
+  census = Census(pin.holders)
+  leaves = pin.holders.map(holder => option_leaf(offered, holder, census))
+  prove every holder, option in offered {
+    leaves.has(option_leaf(offered, holder, census))
+      and types(option_leaf(offered, holder, census), option)
+  }
 
-  // An older file's habits may have totals in them.
-  chosen = habits.map(habit => if pin.first.has(habit) { habit } else { name_of(habit) })
-  tallies = names.map(name => tally(chosen, name))
+  placed_layout(leaves, pin.first, known.habits(topic))
+}
+
+// `places` names the first of the leaves. The rest joined later.
+fn placed_layout(leaves: [Leaf], places: [Text], habits: [Text]) -> Layout {
+  require places.size <= leaves.size
+  claim every leaf in leaves { (result.top.leaves + result.late).has(leaf) }
+
+  order = List.filled_by(places.size, at => at).sorted_by(at => places[at][..])
+  tallies = place_tallies(order.map(at => places[at]), habits)
   Layout {
-    top: Sheet.ranked(leaves + [other], tallies + [0]),
-    late: pin.late.map(name => option_leaf(named, name)),
+    top: Sheet.ranked(order.map(at => leaves[at]) + [other], tallies + [0]),
+    late: leaves[places.size..],
     habits,
   }
 }
 
-fn option_leaf(named: Map<Text, Option>, name: Str) -> Leaf {
-  option = named.get(name) else return sheets.vacancy
-  Leaf { label: option.label, action: :send(:line(option.key, name)) }
+fn option_leaf(offered: Map<Identity, Option>, holder: Identity, census: Census) -> Leaf {
+  option = offered.get(holder) else return sheets.vacancy
+  Leaf { label: option.label, action: :send(:line(option.key, census.habit(holder))) }
+}
+
+// A habit that's just a name counts for every option with that name.
+fn place_tallies(places: [Text], habits: [Text]) -> List<Size> {
+  claim result.size == places.size
+
+  names = Set.of(places.map(place => copy identities.name_in(place)))
+
+  // An older file's habits may have totals in them.
+  chosen =
+    habits.map(habit => if names.has(identities.name_in(habit)) { habit } else { name_of(habit) })
+  places.map(place => {
+    name = identities.name_in(place)
+    chosen.count(habit => habit == place or habit == name)
+  })
 }
 
 fn tally(habits: [Text], answer: Str) -> Size { habits.count(habit => habit == answer) }

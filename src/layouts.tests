@@ -1,3 +1,5 @@
+import json
+
 fn after_haul(prompt: Prompt, answers: [Str]) -> Layout {
   var known = Memory()
   known.note(:started(1))
@@ -26,6 +28,39 @@ test "habits that were saved with their totals still count" {
 test "options with the same label are both offered" {
   boxes = prompts.parse(["1) Box (25 kg)  2) Box (50 kg)"], "Into:")
   expect first_buttons(after_haul(boxes, [])) == ["Box (25 kg)", "Box (50 kg)", "Other…"]
+}
+
+test "a file from before options had details keeps its habits and its places" {
+  var known = json.decode_saved<Memory>(
+    `{"tracker":{"current":{"number":2},"is_resumed":false},"learned":{"species":["tusk"]},`
+      + `"pins":[{"topic":"species","first":["cod","ling","saithe","tusk"],"late":[]},`
+      + `{"topic":"product","first":["cod\n1","cod\n2","ling: 0"],"late":["ling: 1"]}],`
+      + `"gathered":{"species":["tusk","tusk"],"product":["ling: 0"]}}`
+  )
+  species = prompts.parse(["1) Cod  2) Saithe  3) Tusk"], "Species:")
+  products = prompts.parse(["1) Cod  whole", "2) Cod  gutted", "3) Ling: 2"], "Product:")
+  for _ in 0..2 {
+    expect first_buttons(Layout(species, edit known)) == ["Cod", "Tusk", "Saithe,Other…"]
+    expect first_buttons(Layout(products, edit known))
+      == ["Cod whole", "Cod gutted", "Ling: 2,Other…"]
+  }
+}
+
+test "habits follow a look-alike from haul to haul, with or without the other" {
+  both = prompts.parse(["1) Angler  2) Bream  3) Cod  gutted  4) Cod  whole"], "Product:")
+  whole = prompts.parse(["1) Angler  2) Bream  3) Brill  4) Cod  whole"], "Product:")
+  expect first_buttons(after_haul(both, ["cod\twhole"]))[1] == "Cod whole"
+  expect first_buttons(after_haul(both, ["cod"]))[..2] == ["Cod gutted", "Cod whole"]
+  expect first_buttons(after_haul(whole, ["cod\twhole"]))[1] == "Cod"
+  expect first_buttons(after_haul(whole, ["cod\tgutted"]))[1] == "Bream"
+}
+
+test "an option with no look-alike stays put, whatever its further columns say" {
+  var known = Memory()
+  for row in ["3) Tusk  in stock", "3) Tusk  4 fish, 12 kg", "7) Tusk"] {
+    species = prompts.parse(["1) Cod", "2) Ling", row], "Species:")
+    expect first_buttons(Layout(species, edit known)) == ["Cod", "Ling", "Tusk,Other…"]
+  }
 }
 
 test "a range closes in on the usual number" {

@@ -2,14 +2,46 @@
 // a haul ends, the first is frozen and the others only grow.
 import json { Json }
 import ./hauls { Marker, Tracker }
+import ./identities { Census, Identity }
 import ./numbers { Range }
 
 // Few enough that the buttons follow a change of ground.
 const answers_kept = 500
 
-// A menu's options by name: those that it had when it was first seen since the last haul ended,
-// and those that have joined it since. Options that come and go then can't move the others.
-pub data Pin { topic: Text, first: List<Text>, late: List<Text> = [] }
+// A menu's places by name: those that it had when it was first seen since the last haul ended, and
+// those that have been added since. Options that come and go then can't move the others.
+pub data Pin {
+  topic: Text,
+  first: List<Text>,
+  late: List<Text> = [],
+
+  // The option in each of those places, as it was last seen. An older file has none.
+  holders: List<Identity> = [],
+}
+
+fn Pin.holders_given(self, options: [Identity]) -> List<Identity> {
+  claim result.size == @first.size + @late.size
+
+  if @holders.size == @first.size + @late.size { return identities.follow(@holders, options) }
+
+  // An older file may have given an option a place for each of its totals. It keeps the first.
+  var holders = (@first + @late).map(place => identities.of_old_place(place, options))
+  var seen = Set<Identity>()
+  for edit holder in holders {
+    if not seen.add(holder) { holder = Identity { name: "", detail: "", key: "" } }
+  }
+
+  identities.follow(holders, options)
+}
+
+// Many menus may share a question such as "Choice:", so they're told apart by their options. A
+// look-alike that joined later counts as one of the first.
+fn Pin.is_for(self, options: [Identity]) -> Bool {
+  holders = @holders_given(options)
+  (offered, names) = (Set.of(options), Set.of(holders[..@first.size].map(holder => holder.name)))
+  common = holders.count(holder => offered.has(holder) and names.has(holder.name))
+  common >= min(@first.size, offered.size) or common * 2 > max(@first.size, offered.size)
+}
 
 // A range that was offered in this haul. Narrower ones for the same question borrow its tree.
 pub data RangePin { topic: Text, range: Range }
@@ -86,24 +118,22 @@ pub fn Memory.pin_range(edit self, topic: Str, range: Range) -> Range {
 }
 
 // Returns the pin for a menu with these options, in which each of them has a place.
-pub fn Memory.pin(edit self, topic: Str, names: [Text]) -> Pin {
-  claim every name in names { result.first.has(name) or result.late.has(name) }
+pub fn Memory.pin(edit self, topic: Str, options: [Identity]) -> Pin {
+  claim every option in options { result.holders.has(option) }
+  claim result.holders.size == result.first.size + result.late.size
   claim @pins.has(result)
 
-  offered = Set.of(names)
-  at = @pins.find_where(pin => pin.topic == topic and is_same_menu(pin.first, offered)) else {
-    fresh = Pin { topic, first: names }
+  census = Census(options)
+  at = @pins.find_where(pin => pin.topic == topic and pin.is_for(options)) else {
+    fresh = Pin { topic, first: options.map(option => census.place(option)), holders: options }
     @pins.push(fresh)
     return fresh
   }
 
-  placed = Set.of(@pins[at].first + @pins[at].late)
-  @pins[at].late.extend(names.filter(name => not placed.has(name)))
+  holders = @pins[at].holders_given(options)
+  placed = Set.of(holders)
+  joined = options.filter(option => not placed.has(option))
+  @pins[at].late.extend(joined.map(option => census.place(option)))
+  @pins[at].holders = holders + joined
   @pins[at]
-}
-
-// Many menus may share a question such as "Choice:", so they're told apart by their options.
-fn is_same_menu(first: [Text], offered: Set<Text>) -> Bool {
-  common = first.count(name => offered.has(name))
-  common == min(first.size, offered.size) or common * 2 > max(first.size, offered.size)
 }

@@ -18,20 +18,28 @@ test "the oldest answers are forgotten" {
   expect memory.habits("hooks") == List.filled_by(500, at => "{at + 3}")
 }
 
+fn named(names: [Text]) -> List<Identity> {
+  names.map(name => Identity { name, detail: "", key: "1" })
+}
+
 test "a menu keeps its first options until the haul ends" {
   var memory = Memory()
   memory.note(:started(1))
   memory.record("choice", "add")
-  _ = memory.pin("choice", ["add", "end"])
-  expect memory.pin("choice", ["add", "undo", "end"])
-    == Pin { topic: "choice", first: ["add", "end"], late: ["undo"] }
+  _ = memory.pin("choice", named(["add", "end"]))
+  expect memory.pin("choice", named(["add", "undo", "end"])) == Pin {
+    topic: "choice",
+    first: ["add\t", "end\t"],
+    late: ["undo\t"],
+    holders: named(["add", "end", "undo"]),
+  }
 
   memory.note(:ended(1))
-  expect memory.pin("choice", ["add", "undo", "end"]).late == []
+  expect memory.pin("choice", named(["add", "undo", "end"])).late == []
 }
 
 test "menus that share a question are pinned apart" {
   var memory = Memory()
-  _ = memory.pin("choice", ["add", "back", "quit"])
-  expect memory.pin("choice", ["cod", "ling", "back", "quit"]).late == []
+  _ = memory.pin("choice", named(["add", "back", "quit"]))
+  expect memory.pin("choice", named(["cod", "ling", "back", "quit"])).late == []
 }

@@ -7,6 +7,17 @@ pub fn name_of(label: Str) -> Text {
   unicode.lower(without_last_total(without_bracketed_totals(label)))
 }
 
+// The same for an option's further columns. Only the last that has a number can be a total by
+// itself.
+pub fn words_of(columns: [Text]) -> Text {
+  var words = columns.map(column => name_of(column))
+  if columns.find_last_where(column => has_digit(column)) is some(at) and is_total(words[at]) {
+    _ = words.remove(at)
+  }
+
+  words.filter(word => word != "").join(" ")
+}
+
 const digits = ascii_set("0123456789")
 const number_bytes = ascii_set("0123456789.,")
 const word_ends = ascii_set(" :=")
@@ -15,12 +26,13 @@ const signs = ascii_set("-+~x")
 // One plain number, with or without words beside it. "2-4 kg", "7+ kg" and "< 2 kg" are sizes.
 fn is_total(text: Str) -> Bool {
   if text.chars.any(char => char is '<' | '>' | '≤' | '≥') { return false }
-  [word] =
-    text.split_in(word_ends).filter(word => word.find_in(digits) is not none) else return false
+  [word] = text.split_in(word_ends).filter(word => has_digit(word)) else return false
   number = word.trim_start_chars(signs)
   unit = number[number.skip(0, number_bytes)..]
   number[0].is_digit() and unit.chars.all(char => unicode.is_letter(char) or char is '%' | '.')
 }
+
+fn has_digit(text: Str) -> Bool { text.find_in(digits) is not none }
 
 fn without_bracketed_totals(label: Str) -> Text {
   var kept = "", opened_at: Size? = none

@@ -36,4 +36,19 @@ test "other numbers are part of it" {
 expect name_of("Cod (3) size 2") == "cod size 2"
 expect name_of("Size 1:1,204") == "size 1"
 
+test "further columns lose their total too" {
+  columns: List<Text> = each(
+    ["Gutted"],
+    ["gutted", "3"],
+    ["gutted: 3"],
+    ["gutted ...", "3 kg"],
+    ["(3)", "gutted"],
+    ["3", "gutted"],
+  )
+  expect words_of(columns) == "gutted"
+}
+
+expect words_of(["25 kg", "3"]) == "25 kg"
+expect words_of(["2-4 kg"]) == "2-4 kg"
+
 test "any text has a name" (label: Text) { _ = name_of(label) }
