@@ -20,7 +20,8 @@ pub fn options_in_line(line: Str) -> List<Option> {
 
     // A key by itself takes the next cell as its label. If that's an option, the key was a tally.
     if edit option is some(found) and found.label.is_empty() and row.get(at) is some(next) {
-      if is_digits(next) or option_in(next, row[0]) is none {
+      if option_in(next, row[0]) is none
+          or (is_digits(next) and not is_between_options(row, at - 1)) {
         found.label = next
         at += 1
       }
@@ -36,6 +37,11 @@ pub fn options_in_line(line: Str) -> List<Option> {
   }
 
   options.flat_map(split_run).map(split_columns)
+}
+
+// Like the 12 in "7  Cod  12  8  Ling".
+fn is_between_options(row: [Text], at: Size) -> Bool {
+  0 < at < row.size - 2 and [row[at - 1], row[at + 2]].all(cell => has_letter(cell))
 }
 
 fn split_columns(option: Option) -> Option {

@@ -20,6 +20,8 @@ expect in_line("1) Cod    12  kg    2) Ling    (4)  kg") == "1=Cod; 2=Ling"
 expect in_line("1) Cod [  7]   2) Ling (total   2)") == "1=Cod [ 7]; 2=Ling (total 2)"
 expect in_line("1) Cod (total 2) 2) Ling") == "1=Cod (total 2); 2=Ling"
 expect in_line("7   Cod   8   Ling") == "7=Cod; 8=Ling"
+expect in_line("7   Cod   12   8   Ling   40") == "7=Cod; 8=Ling"
+expect in_line("7   All   8   10") == "7=All; 8=10"
 expect in_line("1)  10    2)  20") == "1=10; 2=20"
 expect in_line("HAD - Haddock") == "HAD=Haddock"
 expect in_line("HAD  -  Haddock") == "HAD=Haddock"
