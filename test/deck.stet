@@ -158,6 +158,26 @@ fn reach_the_far_ends() {
   deck.wait_for("got <1 123456789012345>")
 }
 
+// Twenty thousand look-alikes are renumbered as their totals rise, and a huge range narrows.
+fn keep_presses_at_full_size() {
+  var deck = Deck.start(
+    "changing",
+    """
+      echo 'Haul 1 started'
+      for round in 1 2; do
+        for at in $(seq 20000); do printf '%d) Cod  L%05d  (%d)\\n' $((at + round)) $at $round; done
+        read -p "Lot $round: " lot
+        read -p "Tag ($round-$((10 ** (16 - round) - 1))): " tag; got="$got $lot $tag"
+      done
+      echo "got <$got>"; read
+      """,
+  )
+  first = (deck.answer("Lot 1", "Cod L00001 (1)"), deck.answer("Tag (1-", "12345678901234"))
+  second = (deck.answer("Lot 2", "Cod L00001 (2)"), deck.answer("Tag (2-", "12345678901234"))
+  error.check(first == second, "a path changed in mid-haul")
+  deck.wait_for("got < 2 12345678901234 3 12345678901234>")
+}
+
 fn resize_and_quit() {
   var deck = Deck.start(
     "resized",
@@ -179,5 +199,6 @@ fn main() {
   fish_two_hauls()
   change_prompt_in_mid_choice()
   reach_the_far_ends()
+  keep_presses_at_full_size()
   resize_and_quit()
 }
