@@ -1,10 +1,7 @@
 # Notes
 
 ## Open questions
-- **Which catch log is it?** SPEC.md doesn't say, so prompts are read by their usual shapes. Try it on the real log before a trip. A menu that's steered by a highlight can only be worked through "Other…" and "Keys…".
-- **What marks a haul?** The log's own "Haul 3 started" and "Haul 3 ended" lines are used, in words that can be set. With a log that prints no such lines, nothing is ever learned.
-- **What counts as the same question?** Its words do, apart from digits and anything in brackets. So "Grade for cod" and "Grade for ling" each have their own paths. So does a menu in which half of the options or more were replaced.
-- **Should Back reach into the log?** It doesn't. At the top of a prompt it does nothing, and an answer that has been sent is corrected through the log's own menus.
+None.
 
 ## Rules that must always hold
 1. We can enter every option and every number that the catch log allows, however rare it is.
@@ -18,11 +15,13 @@
 
 ## Other rules
 - The last press sends the answer, with no confirmation.
+- A question's words are compared without digits or anything in brackets.
 - A prompt is offered once it has stood for 150 ms. A line that doesn't look like a question is offered after 3 s, and only through "Other…".
 - A press is dropped while nothing is on offer, and so are those that follow until the crew pauses for half a second.
 - A prompt has changed if its question, its options, its menu's heading or its row has. A clock in the heading doesn't count, nor does a further column unless it changes a button. A discarded choice is announced for at least a second.
 - The log's output is read before each press is applied. A change that the log prints only after that can't be seen, as it couldn't by a keyboard user.
 - Options are known by name, whatever its case, so renumbering doesn't move them. Those that take equally many presses are in alphabetical order.
+- Of an option's further columns, only the last that has a number can be a total by itself.
 - A total may have a sign, commas or a unit joined to it. `7+ kg`, `< 2 kg`, `2..4 kg` and a label that's just a time, as `06:30` is, aren't totals.
 - A look-alike is known by its further columns, and by its key if those match too. An option that hasn't had a look-alike in this haul is known by its name alone, so it's the same option if its columns change, and what's learned of it counts for any later look-alikes.
 - A key is shown in front, as in `2) Cod`. It's shown too if two labels would be cut short to the same words, or an option is itself called "Other…".

@@ -31,11 +31,18 @@ own options go before the log's name:
 | `--debounce` | `60ms` | A key this soon after another is ignored |
 | `--enter` | `auto` | For a log that reads single keys: `auto` presses Enter if the log still seems to be waiting for it. The others are `always` and `skip` |
 
-It reads menus (`1) Cod`, `a. Ling`, `[A]dd`, `HAD - Haddock`, in rows or columns), choices in a
+Prompts are read by their usual shapes, and hauls by the log's own lines, so try it on your log before
+a trip. It reads menus (`1) Cod`, `a. Ling`, `[A]dd`, `HAD - Haddock`, in rows or columns), choices in a
 question (`[y/N]`, `(A/B/C)`), ranges (`(0.5-60)`, `[-30..-2]`, `between 1 and 5`) and "Press Enter".
-Any other question is spelled at first, and later offers the numbers or words that were usual there.
+Any other question is spelled at first, and later offers the numbers or words that were usual there. A
+menu that's steered by a highlight can only be worked through "Other…" and "Keys…".
+
+Back never reaches into the log. An answer that has been sent is corrected through the log's own menus.
 
 ## What keeps its presses
+
+**A question in other words is another question,** with paths of its own, so "Grade for cod" and "Grade
+for ling" are learned apart. So is a menu with half or more of its options replaced.
 
 **An option is known by its name,** which is its label without any running total. A total is one plain
 number, with or without words beside it, that stands in brackets or parentheses, or that ends the
@@ -57,19 +64,21 @@ one, is a new question with paths of its own.
 
 **Proved**
 - Every leaf of a tree can be reached, whatever has been learned. Each option in a menu's table of
-  names gets a leaf with its label and its key, and a range's tree has room for all of its numbers.
-- The learned answers and pinned menu places that paths are built from stay as they are, until a
-  line is taken as the end of a haul.
+  identities gets a leaf with its label and its key, and a range's tree has room for all of its numbers.
+- The learned answers, pinned ranges and names of menu places that paths are built from stay as they
+  are, until a line is taken as the end of a haul. Which option holds a place is only tested.
+- During a haul, the range whose tree is borrowed is the first pinned one that holds the range asked for.
 - When the prompt that's read from the screen changes, no choice stays open. A press types something
   only from an open choice, which it closes.
 - Back undoes the last step of an unfinished choice, and never types anything.
 
 **Only tested**
-- Reading prompts, option names and haul lines from the screen, and noticing that a prompt changed.
+- Reading prompts, option names, totals and haul lines from the screen, and noticing that a prompt changed.
 - That following the labels types the option or number wanted, by the same presses all haul, even as
-  options come and go or the power fails.
+  totals rise, options and their look-alikes come and go, ranges narrow or the power fails.
+- That any two options can be told apart on the buttons, and that older saved habits open.
 - That no other tree would take fewer presses for a menu, and that recent numbers are quicker.
 - Typing to hotkey prompts and line editors, the pad, the display and saving.
 
 test/deck.stet plays the built program on real terminals, with up to 20,000 options and 15 digits.
-NOTES.md has the finer rules, and the questions that the specification leaves open.
+NOTES.md has the finer rules.

@@ -1,5 +1,5 @@
 // What the crew usually enters. Button paths come from `learned`, `pins` and `ranges` alone. Until
-// a haul ends, the first is frozen and the others only grow.
+// a haul ends, the first is frozen and the others only gain places.
 import json { Json }
 import ./hauls { Marker, Tracker }
 import ./identities { Census, Identity }

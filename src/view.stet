@@ -25,12 +25,8 @@ pub fn draw(session: Session, reading: Reading, size: (Int, Int)) -> Frame {
   labels = choice.labels()
   keyed = keyed_labels(choice, labels.flat_map(shown => shown), columns - 2)
   for at, color in colors {
-    shown = copy (labels.get(at) else [])
-    frame.put_frame(
-      at * columns,
-      top + 1,
-      button("{at + 1}", color, fit(shown, columns - 2, rows - 1, keyed), columns - 1, rows),
-    )
+    lines = fit(copy (labels.get(at) else []), columns - 2, rows - 1, keyed)
+    frame.put_frame(at * columns, top + 1, button("{at + 1}", color, lines, columns - 1, rows))
   }
 
   back: List<Text> = if choice.is_half_made() { ["Back"] } else { [] }
