@@ -41,8 +41,8 @@ Back never reaches into the log. An answer that has been sent is corrected throu
 
 ## What keeps its presses
 
-**A question in other words is another question,** with paths of its own, so "Grade for cod" and "Grade
-for ling" are learned apart. So is a menu with half or more of its options replaced.
+**A question in other words is another question,** and so is a menu with half or more of its options
+replaced. Each has paths of its own, even in mid-haul, as "Grade for cod" and "Grade for ling" do.
 
 **An option is known by its name,** which is its label without any running total. A total is one plain
 number, with or without words beside it, that stands in brackets or parentheses, or that ends the
