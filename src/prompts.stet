@@ -51,6 +51,19 @@ pub fn Prompt.topic(self) -> Text {
   letters.words().list().join(" ")
 }
 
+// Whether the line is the first of a question that takes two, as one that ends with a bare ">"
+// does.
+pub fn Prompt.begins_with(self, line: Str) -> Bool {
+  @question.strip_prefix("{line} ") is some(rest) and not menus.has_letter(rest)
+}
+
+// Whether the line is a row of this prompt's menu.
+pub fn Prompt.has_row(self, line: Str) -> Bool {
+  :menu(options) = @kind else return false
+  first = menus.options_in_line(line).first() else return false
+  options.any(option => option.key == first.key and option.label == first.label)
+}
+
 fn has_key(options: [Option], key: Str) -> Bool {
   options.any(option => option.key.equals_no_case_ascii(key))
 }
@@ -85,7 +98,7 @@ fn menu_in(lines: [Text]) -> (Text, List<Option>) {
 
 fn without_clocks(line: Str) -> Text { line.words().filter(word => not has_time(word)).join(" ") }
 
-fn has_time(word: Str) -> Bool {
+pub fn has_time(word: Str) -> Bool {
   any at in 2..word.size {
     word[at - 2].is_digit() and word[at - 1] == ':' and word[at].is_digit()
   }

@@ -1,6 +1,7 @@
 // The catch log's screen, as a keyboard user would see it. Prompts are read from here and not from
 // the raw output, which may be colored, wrapped, erased or drawn in any order.
 import extra/tui { Dimension }
+import ./contexts
 import ./hauls { Marker, Phrases }
 import ./menus { Option }
 import ./prompts { Prompt }
@@ -8,10 +9,14 @@ import ./prompts { Prompt }
 // A menu may be taller than the screen. This holds the FAO's whole list of species, one to a row.
 const scrollback_rows = 20_000
 
+// How far above a question its context goes. It's not the screen's height, which a resize changes.
+const context_rows = 100
+
 // A prompt and where it stands, so that the same question asked again lower down is a new one.
 // Rows are counted from the first that the log printed. `blank_row` is the cursor's, if it stands
-// below the line and not at its end.
-pub data Sighting { prompt: Prompt, line: Line, blank_row: Int? }
+// below the line and not at its end. `context` is the words around it, so that the same question
+// about another fish is a new one too.
+pub data Sighting { prompt: Prompt, line: Line, blank_row: Int?, context: List<Text> = [] }
 
 pub fn Sighting.without_columns(self) -> Sighting {
   :menu(options) = @prompt.kind else return self
@@ -109,11 +114,25 @@ pub fn Screen.sighting(self) -> Sighting {
   blank_row: Int? = if is_below { cursor.row } else { none }
   if @is_answered and @asked.last() is some(last) and line.continues(last.line) {
     is_echo = line != last.line or blank_row != last.blank_row
-    prompt = Prompt { question: line.text, kind: :unclear }
-    if is_echo { return Sighting { prompt, line, blank_row } }
+    echo = Prompt { question: line.text, kind: :unclear }
+    if is_echo { return Sighting { prompt: echo, line, blank_row } }
   }
 
-  Sighting { prompt: @prompt_at(line), line, blank_row }
+  prompt = @prompt_at(line)
+  Sighting { prompt, line, blank_row, context: @context_of(prompt, line) }
+}
+
+fn Screen.context_of(self, prompt: Prompt, line: Line) -> List<Text> {
+  bottom = @terminal.pane.lines_scrolled + @terminal.pane.rows
+  above = @lines(line.row - context_rows, line.row).filter(text => @is_context(text, prompt))
+  rest = @lines(line.row, bottom).filter(text => @is_context(text, prompt))
+  heading = above.last_where(text => menus.has_letter(text) and not prompt.begins_with(text))
+  contexts.words_in(heading else "", above + rest)
+}
+
+// A menu's rows and a haul's lines have their own rules for what counts as a change.
+fn Screen.is_context(self, text: Str, prompt: Prompt) -> Bool {
+  not prompt.has_row(text) and (@phrases.marker_in(text) is none or contexts.has_serial(text))
 }
 
 // An unanswered menu with no question may only be the part that has been printed so far.

@@ -351,3 +351,87 @@ test "a further column discards a half-made choice only if it changes what a but
   deck.press("1")
   expect deck.typed == if is_swap { "" } else { "3\r" }
 }
+
+test "a weight that's begun for one fish isn't typed for the next" {
+  var deck = Deck.showing("{clear}Fish 12: Cod\nWeight (1-99): ")
+  deck.press("1")
+  deck.print("{clear}Fish 13: Halibut\nWeight (1-99): ")
+  expect deck.session.phase is :discarded(_)
+  deck.press("111")
+  deck.wait(1s)
+  expect deck.typed == "" and deck.buttons() == ["1 to 33", "34 to 66", "67 to 99,Other…"]
+}
+
+// Each kind of prompt. Only the last has lines of its own above its question.
+const questions: List<Text> = [
+  "Weight (1-99): ",
+  "Weight (1-99)\n> ",
+  "Grade (A/B/C/D): ",
+  "Remark: ",
+  "Grades\n1) A  2) B  3) C  4) D\nGrade: ",
+]
+
+// Where a log may put a line, which is the @, on a screen whose prompt is the $.
+const designs: List<Text> = [
+  "@\n$",
+  "@\n\n-----\n$",
+  "@\nLength 71 cm\n$",
+  "Haul 1 started | @\n$",
+  "$\u{1b}7\u{1b}[10;1H@\u{1b}8",
+]
+
+// Begins a choice, has the log change a line in place, and returns whether the choice is still
+// open.
+fn outlives(screen: Str, before: Str, after: Str) -> Bool {
+  var deck = Deck.showing(clear + screen.replace("@", before))
+  deck.press(if screen.contains("Remark") { "1" } else { "3" })
+  expect deck.session.phase is :choosing(begun) and begun.is_half_made()
+  deck.print(clear + screen.replace("@", after))
+  deck.session.phase is :choosing(_)
+}
+
+test "another fish discards a choice at any prompt, wherever it's named" {
+  screen = designs[each(0..designs.size)].replace("$", questions[each(0..questions.size)])
+  expect not outlives(screen, "Fish 12: Cod", each("Fish 13: Cod", "Fish 12: Ling", ""))
+}
+
+test "any number just above a question counts" {
+  expect not outlives("@\n" + questions[each(0..4)], "Hook 112: Cod", "Hook 113: Cod")
+}
+
+test "a line that only looks like an option counts too" {
+  expect not outlives("@\n" + each("Weight (1-99): ", "Grade (A/B/C/D): "), "12: Cod", "13: Cod")
+}
+
+test "a clock or a gauge doesn't keep a question from being answered" {
+  screen = designs[each(0..designs.size)].replace("$", questions[each(0..4)])
+  expect outlives(screen, "04:15:09 62.1N 312 m /", "04:15:10 62.2N 309 m -")
+  expect outlives("@\nFish 12\n" + questions[each(0..questions.size)], "Hooks 1204", "Hooks 1205")
+}
+
+test "another fish discards a choice at a question that's asked again, or below another" {
+  var deck = Deck.showing(each("Weight (1-99): ", "Fish 13: Cod\nLength (1-99): "))
+  deck.press("1111")
+  is_repeat = deck.session.seen.line.row == 0
+  deck.print(if is_repeat { "1\nFish 13: Cod\nWeight (1-99): " } else { "1\nWeight (1-99): " })
+  deck.wait(150ms)
+  deck.press("1")
+  deck.print("\u{1b}7\u{1b}[{if is_repeat { 2 } else { 1 }};6H14\u{1b}8")
+  expect deck.session.phase is :discarded(_)
+}
+
+test "the rest of an answer isn't typed for the next fish" {
+  var deck = Deck.reading_keys("Fish 12: Cod\nHooks (10-11): ")
+  deck.press("1")
+  deck.print("{clear}Fish 13: Cod\nHooks (10-11): ")
+  for _ in 0..20 { deck.wait(300ms) }
+  expect deck.typed == "1"
+}
+
+test "a resize leaves a choice alone, even if its fish scrolls out of view" {
+  var deck = Deck.showing("Fish 12: Cod\n\n\n\nWeight (1-99): ")
+  deck.press("1")
+  deck.session.resize(50, each(2, 20), deck.now)
+  deck.press("111")
+  expect deck.typed == "1\r"
+}

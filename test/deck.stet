@@ -141,6 +141,26 @@ fn change_prompt_in_mid_choice() {
   deck.wait_for("got <n>")
 }
 
+// The log redraws the same question for another fish once the file `next` exists.
+fn change_fish_in_mid_choice() {
+  var deck = Deck.start(
+    "redrawn",
+    """
+      printf '\\033[H\\033[2JFish 12: Cod\\nWeight (1-99): '
+      until [ -e next ]; do sleep 0.05; done
+      printf '\\033[H\\033[2JFish 13: Halibut\\nWeight (1-99): '
+      read weight; echo "got <$weight>"; read
+      """,
+  )
+  deck.wait_for("| Weight")
+  deck.terminal.add("1")
+  deck.wait_for("1 to 11")
+  io.save("next", "")
+  deck.wait_for("Your choice was not sent")
+  _ = deck.answer("Weight", "80")
+  deck.wait_for("got <80>")
+}
+
 fn reach_the_far_ends() {
   var deck = Deck.start(
     "huge",
@@ -198,6 +218,7 @@ fn resize_and_quit() {
 fn main() {
   fish_two_hauls()
   change_prompt_in_mid_choice()
+  change_fish_in_mid_choice()
   reach_the_far_ends()
   keep_presses_at_full_size()
   resize_and_quit()
