@@ -1,6 +1,7 @@
 # Notes
 
 ## Open questions
+- A blank button is to do nothing, but then the rest of a gone number's presses lead to another number, against rule 3. They're dropped until the crew pauses for half a second, so slower presses can still enter another. Should a blank button hold the choice until Back is pressed?
 - Which numbers on the log's screen say what a question is about? The rule below is a guess from the usual shapes. A plain counter on the line just above a question, as in `Hooks 1204`, discards a choice at each tick. Further off, `Hook 112: Cod` can become `Hook 113: Cod` without discarding one.
 
 ## Rules that must always hold
@@ -17,7 +18,7 @@
 - The last press sends the answer, with no confirmation.
 - A question's words are compared without digits or anything in brackets.
 - A prompt is offered once it has stood for 150 ms. A line that doesn't look like a question is offered after 3 s, and only through "Other…".
-- A press is dropped while nothing is on offer, and so are those that follow until the crew pauses for half a second.
+- A press is dropped if nothing is on offer or its button is blank, and so are those that follow until the crew pauses for half a second. Back still works.
 - A prompt has changed if its question, its options, its menu's heading, its row or its context has. A clock in the heading doesn't count, nor does a further column unless it changes a button. A discarded choice is announced for at least a second.
 - A prompt's context is the words below it and up to 100 rows above it, apart from its menu and the haul lines. A number counts after `#`, "fish", "no", "nr", "number", "tag", "record" or "entry". On the nearest line of words above the question any other number counts too, unless it has a ship's unit, as in `62.1N`, `312 m`, `4 kn` or `87%`. A clock never counts.
 - The log's output is read before each press is applied. A change that the log prints only after that can't be seen, as it couldn't by a keyboard user.

@@ -40,6 +40,11 @@ pub fn Choice.keys(self) -> Map<Text, Text> {
   keys
 }
 
+// Whether pressing the button would do nothing.
+pub fn Choice.is_blank(self, button: Button) -> Bool {
+  if button is :back { @trail.is_empty() } else { @step(Int(button)) is :blank }
+}
+
 // Returns the answer if this press finishes it.
 pub fn Choice.press(edit self, button: Button) -> Answer? {
   claim if button is :back { result is none }

@@ -35,7 +35,7 @@ pub type Session {
   pub readonly seen: Sighting,
   pub readonly phase: Phase,
 
-  // Nothing is offered before this, however soon the log is ready.
+  // Nothing is offered or chosen before this, however soon the log is ready.
   held_until: MonotonicTime,
 }
   // No choice outlives the prompt that it was begun for.
@@ -147,18 +147,33 @@ fn Session.offer(edit self) {
   @phase = :choosing(Choice(Layout(@seen.prompt, edit @memory)))
 }
 
-// Returns the keys to type. A press is dropped, and not kept for later, if nothing is on offer.
+// Returns the keys to type. A press is dropped, and not kept for later, if nothing is on offer or
+// its button is blank.
 pub fn Session.press(edit self, button: Button, reading: Reading, now: MonotonicTime) -> List<Key> {
   claim if button is :back { result.is_empty() }
   claim if not result.is_empty() { old @phase is :choosing(_) and @phase is not :choosing(_) }
 
-  :choosing(choice) = edit @phase else {
-    if button is not :back { @held_until = now + path_gap }
+  // A blank button begins a run of dropped presses, which only a pause ends.
+  claim if button is not :back and old @phase is :choosing(choice) and choice.is_blank(button) {
+    result.is_empty() and @held_until == now + path_gap
+  }
+
+  claim if button is not :back and now < old @held_until {
+    result.is_empty() and identical(@phase, old @phase) and @held_until == now + path_gap
+  }
+
+  if button is not :back and not @accepts(button, now) {
+    @held_until = now + path_gap
     return []
   }
 
+  :choosing(choice) = edit @phase else return []
   answer = choice.press(button) else return []
   @send(answer, reading, now)
+}
+
+fn Session.accepts(self, button: Button, now: MonotonicTime) -> Bool {
+  now >= @held_until and @phase is :choosing(choice) and not choice.is_blank(button)
 }
 
 fn Session.send(edit self, answer: Answer, reading: Reading, now: MonotonicTime) -> List<Key> {

@@ -435,3 +435,40 @@ test "a resize leaves a choice alone, even if its fish scrolls out of view" {
   deck.press("111")
   expect deck.typed == "1\r"
 }
+
+test "the presses for a number that has gone enter no other" {
+  var deck = Deck.showing("Haul 1 started\n")
+  deck.enter_boxes("1-40", "")
+  wanted = each(1..=40)
+  presses = deck.choose("{wanted}")
+  (low, high) = each((1, 20), (1, 30), (5, 20), (16, 40), (23, 23))
+  deck.enter_boxes("{low}-{high}", "")
+  for press in presses.chars {
+    deck.press("{press}")
+    deck.wait(400ms)
+  }
+
+  expect deck.typed == "{wanted}\r".repeat(if low <= wanted <= high { 2 } else { 1 })
+}
+
+test "the presses for an option that has gone enter no other" {
+  var deck = Deck.showing("Haul 1 started\n")
+  rows = List.filled_by(26, at => "{at + 1}) Fish {at + 10}\n")
+  deck.ask(rows.join("") + "Species: ")
+  wanted = each(10..19)
+  presses = deck.choose("Fish {wanted}")
+  deck.ask(rows[9..].join("") + "Species: ")
+  deck.press(presses.repeat(2))
+  expect deck.typed == "{wanted - 9}\r"
+}
+
+test "after a blank button, a choice goes on once the crew has paused, and Back works at once" {
+  var deck = Deck.showing("Haul 1 started\n")
+  deck.enter_boxes("1-40", "1331")
+  deck.enter_boxes("1-20", "23")
+  deck.press("4")
+  expect deck.buttons() == ["1 to 13", "14 to 20", "Other…"]
+  deck.wait(500ms)
+  deck.press("1331")
+  expect deck.typed == "12\r12\r"
+}
