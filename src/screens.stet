@@ -19,6 +19,17 @@ const context_rows = 100
 pub data Sighting { prompt: Prompt, line: Line, blank_row: Int?, context: List<Text> = [] }
 
 pub fn Sighting.without_columns(self) -> Sighting {
+  claim result.line == @line and result.blank_row == @blank_row and result.context == @context
+  claim result.prompt.heading == @prompt.heading and result.prompt.question == @prompt.question
+  claim match @prompt.kind {
+    :menu(options) => result.prompt.kind is :menu(kept)
+      and kept.size == options.size
+      and every at, option in options {
+        kept[at].key == option.key and kept[at].label == option.label
+      }
+    else => result == self
+  }
+
   :menu(options) = @prompt.kind else return self
   bare = options.map(option => Option { ..option, columns: [] })
   Sighting { ..self, prompt: Prompt { ..@prompt, kind: :menu(bare) } }

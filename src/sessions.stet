@@ -48,8 +48,15 @@ pub fn Session.new(take screen: Screen, take known: Memory, now: MonotonicTime) 
   Session { screen, memory: known, seen, phase: :waiting(now + silence_limit), held_until: now }
 }
 
+// Whether the screen shows the prompt that was seen, in the same place and context.
+spec fn Session.is_current(self) -> Bool {
+  @screen.sighting().without_columns() == @seen.without_columns()
+}
+
 // Takes the log's output, and returns the terminal's replies to any queries in it.
 pub fn Session.print(edit self, bytes: [u8], now: MonotonicTime) -> Text {
+  claim if @phase is :choosing(_) { @is_current() }
+
   printed = @screen.print(bytes, now)
   for marker in printed.markers {
     was_hauling = @memory.tracker.current is not none
@@ -71,6 +78,8 @@ pub fn Session.print(edit self, bytes: [u8], now: MonotonicTime) -> Text {
 }
 
 pub fn Session.resize(edit self, columns: Dimension, rows: Dimension, now: MonotonicTime) {
+  claim if @phase is :choosing(_) { @is_current() }
+
   @screen.resize(columns, rows)
   if @screen.sighting() != @seen { @look(now) }
 }
