@@ -286,3 +286,13 @@ test "each product keeps one path all haul, whatever its look-alikes and totals 
     }
   }
 }
+
+test "a menu keeps its presses when its options join another menu with the same question" {
+  var known = having_learned("species", [])
+  whole_fish: List<Text> = ["Cod  gutted", "Ling", "Tusk"]
+  offal: List<Text> = ["Cod  liver", "Cod  roe"]
+  _ = paths_by_key(menu_of(whole_fish), edit known)
+  before = paths_by_key(menu_of(offal), edit known)
+  _ = paths_by_key(menu_of(whole_fish + offal), edit known)
+  expect paths_by_key(menu_of(offal), edit known) == before
+}

@@ -43,6 +43,10 @@ fn Pin.is_for(self, options: [Identity]) -> Bool {
   common >= min(@first.size, offered.size) or common * 2 > max(@first.size, offered.size)
 }
 
+fn Pin.began_with(self, places: [Text]) -> Bool {
+  @first.size == places.size and Set.of(@first) == Set.of(places)
+}
+
 // A range that was offered in this haul. Narrower ones for the same question borrow its tree.
 pub data RangePin { topic: Text, range: Range }
 
@@ -117,6 +121,17 @@ pub fn Memory.pin_range(edit self, topic: Str, range: Range) -> Range {
   range
 }
 
+// Which of `pins` is this menu's. An earlier one may come to resemble it as look-alikes join, so
+// the one that was made for these very options goes first.
+pub fn Memory.find_pin(self, topic: Str, options: [Identity]) -> Size? {
+  claim if result is some(at) { at < @pins.size and @pins[at].topic == topic }
+
+  census = Census(options)
+  places = options.map(option => census.place(option))
+  @pins.find_where(pin => pin.topic == topic and pin.began_with(places))
+    else @pins.find_where(pin => pin.topic == topic and pin.is_for(options))
+}
+
 // Returns the pin for a menu with these options, in which each of them has a place.
 pub fn Memory.pin(edit self, topic: Str, options: [Identity]) -> Pin {
   claim every option in options { result.holders.has(option) }
@@ -124,7 +139,7 @@ pub fn Memory.pin(edit self, topic: Str, options: [Identity]) -> Pin {
   claim @pins.has(result)
 
   census = Census(options)
-  at = @pins.find_where(pin => pin.topic == topic and pin.is_for(options)) else {
+  at = @find_pin(topic, options) else {
     fresh = Pin { topic, first: options.map(option => census.place(option)), holders: options }
     @pins.push(fresh)
     return fresh
