@@ -1,5 +1,5 @@
 // What the crew usually enters. Button paths come from `learned`, `pins` and `ranges` alone. Until
-// a haul ends, the first is frozen and the others only gain places.
+// a haul ends, the first is frozen, and the others only gain places and follow their options.
 import json { Json }
 import ./hauls { Marker, Tracker }
 import ./identities { Census, Identity }
@@ -19,10 +19,12 @@ pub data Pin {
   holders: List<Identity> = [],
 }
 
+pub fn Pin.has_holders(self) -> Bool { @holders.size == @first.size + @late.size }
+
 fn Pin.holders_given(self, options: [Identity]) -> List<Identity> {
   claim result.size == @first.size + @late.size
 
-  if @holders.size == @first.size + @late.size { return identities.follow(@holders, options) }
+  if @has_holders() { return identities.follow(@holders, options) }
 
   // An older file may have given an option a place for each of its totals. It keeps the first.
   var holders = (@first + @late).map(place => identities.of_old_place(place, options))
@@ -74,12 +76,29 @@ pub spec fn keeps_paths(before: Memory, after: Memory) -> Bool {
     and after.ranges.size >= before.ranges.size
     and (every at, pin in before.ranges { after.ranges[at] == pin })
     and after.pins.size >= before.pins.size
-    and every at, pin in before.pins {
-      after.pins[at].topic == pin.topic
-        and after.pins[at].first == pin.first
-        and after.pins[at].late.size >= pin.late.size
-        and every slot, name in pin.late { after.pins[at].late[slot] == name }
+    and every at, pin in before.pins { keeps_places(pin, after.pins[at]) }
+}
+
+pub spec fn keeps_places(before: Pin, after: Pin) -> Bool {
+  after.topic == before.topic
+    and after.first == before.first
+    and after.late.size >= before.late.size
+    and (every slot, name in before.late { after.late[slot] == name })
+    and if before.has_holders() {
+      after.has_holders() and identities.keeps_holders(before.holders, after.holders)
     }
+}
+
+// So whatever methods are called in a haul, its last memory keeps the paths of its first.
+pub proof fn paths_stay_kept(first: Memory, second: Memory, third: Memory) {
+  require keeps_paths(first, second), keeps_paths(second, third)
+  claim keeps_paths(first, third)
+
+  prove every at, pin in first.pins { keeps_places(pin, third.pins[at]) } by {
+    if pin.has_holders() {
+      identities.holders_stay_kept(pin.holders, second.pins[at].holders, third.pins[at].holders)
+    }
+  }
 }
 
 pub fn Memory.new() -> Memory { Memory {} }
@@ -135,8 +154,13 @@ pub fn Memory.find_pin(self, topic: Str, options: [Identity]) -> Size? {
 // Returns the pin for a menu with these options, in which each of them has a place.
 pub fn Memory.pin(edit self, topic: Str, options: [Identity]) -> Pin {
   claim every option in options { result.holders.has(option) }
-  claim result.holders.size == result.first.size + result.late.size
-  claim @pins.has(result)
+  claim result.has_holders() and result.topic == topic
+  claim @pins.get((old self).find_pin(topic, options) else old @pins.size) == result
+
+  // An option that can be recognized takes its old place, and not a new one.
+  claim if (old self).find_pin(topic, options) is some(at) and (old @pins)[at].has_holders() {
+    identities.follows((old @pins)[at].holders, options, result.holders)
+  }
 
   census = Census(options)
   at = @find_pin(topic, options) else {
