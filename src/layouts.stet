@@ -16,6 +16,8 @@ const spell: Leaf = Leaf { label: "Spell…", action: :open(:spelling) }
 const enter: Leaf = Leaf { label: "Enter", action: :send(:line("", "")) }
 
 pub fn Layout.new(prompt: Prompt, edit known: Memory) -> Layout {
+  claim memory.keeps_paths(old known, known)
+
   habits = known.habits(prompt.topic())
   top = match prompt.kind {
     :menu(options) => return menu_layout(by_identity(options), prompt.topic(), edit known)

@@ -71,6 +71,13 @@ pub type Memory {
 
 pub Memory is Json { is_saved = true }
 
+// What's saved reads back as it was, so a restart moves nothing.
+pub proof fn saved_memory_reads_back(known: Memory) {
+  claim identical(json.decode_saved<Memory>(json.encode(known)), known)
+
+  maps_go_by_entries()
+}
+
 pub spec fn keeps_paths(before: Memory, after: Memory) -> Bool {
   identical(after.learned, before.learned)
     and after.ranges.size >= before.ranges.size

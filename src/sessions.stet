@@ -2,6 +2,7 @@
 // time and what has happened, and returns the keys to type.
 import extra/tui { Dimension, Key }
 import ./choices { Button, Choice }
+import ./hauls
 import ./layouts { Layout }
 import ./memory { Memory }
 import ./screens { Screen, Sighting }
@@ -42,6 +43,7 @@ pub type Session {
   claim every method {
     if @phase is :choosing(_) { @seen == old @seen }
   }
+  claim every method except [print] { memory.keeps_paths(old @memory, @memory) }
 
 pub fn Session.new(take screen: Screen, take known: Memory, now: MonotonicTime) -> Session {
   seen = screen.sighting()
@@ -56,9 +58,12 @@ spec fn Session.is_current(self) -> Bool {
 // Takes the log's output, and returns the terminal's replies to any queries in it.
 pub fn Session.print(edit self, bytes: [u8], now: MonotonicTime) -> Text {
   claim if @phase is :choosing(_) { @is_current() }
+  claim memory.keeps_paths(old @memory, @memory) or hauls.Tracker.note returned true
 
   printed = @screen.print(bytes, now)
   for marker in printed.markers {
+    invariant memory.keeps_paths(old @memory, @memory) or hauls.Tracker.note returned true
+
     was_hauling = @memory.tracker.current is not none
     @memory.note(marker)
 

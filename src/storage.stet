@@ -29,6 +29,8 @@ fn load(file: Path) -> Memory {
 }
 
 pub fn Storage.resume(self) -> Memory {
+  claim memory.keeps_paths(@saved, result) and result.tracker.current == @saved.tracker.current
+
   var known = @saved
   known.note_restart()
   known
