@@ -1,4 +1,6 @@
 // A choice in the making: where the crew's presses have led so far, and the way back.
+part proofs/presses
+
 import ./layouts { Layout }
 import ./sheets { Answer, Page }
 import ./tree { Span }
@@ -79,17 +81,4 @@ fn Choice.step(self, part: Size) -> Step {
     :open(page) => :moved(start_of(@layout, page))
     :vacant => :blank
   }
-}
-
-// Never called. It states a rule about two presses in a row, which a claim on one can't.
-pub fn back_undoes_any_press(before: Choice, button: Button) -> Bool {
-  require button is not :back
-  claim result
-
-  var choice = copy before
-  _ = choice.press(button)
-  if choice.here == before.here and choice.trail == before.trail { return true }
-
-  _ = choice.press(:back)
-  choice.here == before.here and choice.trail == before.trail
 }

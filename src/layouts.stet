@@ -9,7 +9,7 @@ import ./prompts { Prompt }
 import ./sheets { Leaf, Numbers, Page, Sheet }
 import ./totals { name_of }
 
-pub type Layout { top: Sheet, late: List<Leaf> = [], habits: List<Text> }
+pub type Layout { pub readonly top: Sheet, pub readonly late: List<Leaf> = [], habits: List<Text> }
 
 const other: Leaf = Leaf { label: "Other…", action: :open(:other) }
 const spell: Leaf = Leaf { label: "Spell…", action: :open(:spelling) }

@@ -52,7 +52,7 @@ fn Pin.began_with(self, places: [Text]) -> Bool {
 // A range that was offered in this haul. Narrower ones for the same question borrow its tree.
 pub data RangePin { topic: Text, range: Range }
 
-fn RangePin.holds(self, topic: Str, range: Range) -> Bool {
+pub fn RangePin.holds(self, topic: Str, range: Range) -> Bool {
   @topic == topic and @range.holds(range)
 }
 

@@ -64,6 +64,8 @@ pub fn Range.suggested_by(answers: [Text]) -> Range? {
 
 pub fn Range.count(self) -> Int { @high - @low + 1 }
 
+pub fn Range.has(self, units: Units) -> Bool { @low <= units <= @high }
+
 // Whether `inner` lies inside this range, in the same steps.
 pub fn Range.holds(self, inner: Range) -> Bool {
   @places == inner.places and @low <= inner.low and inner.high <= @high

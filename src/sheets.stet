@@ -79,8 +79,19 @@ pub fn Sheet.action(self, at: Size) -> Action {
   (@leaves.get(at - @number_count()) else return :vacant).action
 }
 
+pub spec fn Sheet.is_vacant(self, at: Int) -> Bool {
+  if @numbers is some(numbers) and at < numbers.all.count() { return not numbers.span().has(at) }
+  leaf = @leaves.get(at - @number_count()) else return true
+  leaf.action is :vacant
+}
+
 // Says what's on offer within a span. Its numbers take one label between them.
 pub fn Sheet.labels(self, span: Span) -> List<Text> {
+  claim every at in span.start..span.end { @is_vacant(at) or not result.is_empty() }
+  claim every at, leaf in @leaves {
+    if span.has(@number_count() + at) and leaf.action is not :vacant { result.has(leaf.label) }
+  }
+
   var labels = List<Text>()
   if @numbers is some(numbers) and span.overlap(numbers.span()) is some(shown) {
     low = numbers.text_at(shown.start)

@@ -71,15 +71,29 @@ fn Tree.weight(self, start: Size, end: Size) -> F64 {
   total
 }
 
-// The parts that someone takes who always presses the button that shows their leaf.
+// The parts that someone takes who always presses the button that shows their leaf. Even a tree
+// with one leaf takes a press.
 pub spec fn route(tree: Tree, from: Span, leaf: Int) -> [Int] {
   decreases from.size()
+  claim result.size >= 1 and every at in result { 0 <= at < 3 }
 
-  if from.size() == 1 { return [] }
-  parts = tree.split(from)
-  at = if parts[0].has(leaf) { 0 } else if parts[1].has(leaf) { 1 } else { parts.size - 1 }
-  [at] + route(tree, parts[at], leaf)
+  at = part_with(tree, from, leaf)
+  part = tree.split(from)[at]
+  if part.size() == 1 { [at] } else { [at] + route(tree, part, leaf) }
 }
+
+pub spec fn part_with(tree: Tree, span: Span, leaf: Int) -> Int {
+  parts = tree.split(span)
+  if parts[0].has(leaf) {
+    0
+  } else if parts.size > 1 and parts[1].has(leaf) {
+    1
+  } else {
+    parts.size - 1
+  }
+}
+
+pub spec fn Tree.route_to(self, leaf: Int) -> [Int] { route(self, @root(), leaf) }
 
 // Where someone ends up who takes these parts in turn.
 pub spec fn follow(tree: Tree, from: Span, presses: [Int]) -> Span {
@@ -93,9 +107,6 @@ pub proof fn every_leaf_is_reachable(tree: Tree, from: Span, leaf: Int) {
   claim follow(tree, from, route(tree, from, leaf)).start == leaf
   claim follow(tree, from, route(tree, from, leaf)).size() == 1
 
-  if from.size() > 1 {
-    parts = tree.split(from)
-    at = if parts[0].has(leaf) { 0 } else if parts[1].has(leaf) { 1 } else { parts.size - 1 }
-    every_leaf_is_reachable(tree, parts[at], leaf)
-  }
+  part = tree.split(from)[part_with(tree, from, leaf)]
+  if part.size() > 1 { every_leaf_is_reachable(tree, part, leaf) }
 }
