@@ -1,6 +1,7 @@
 // Lays out the pages for a prompt, by what the crew has entered there in earlier hauls.
 import unicode
 import extra/tui
+import ./arrangements { Arrangement }
 import ./identities { Census, Identity }
 import ./memory { Memory }
 import ./menus { Option }
@@ -8,6 +9,7 @@ import ./numbers { Range }
 import ./prompts { Prompt }
 import ./sheets { Leaf, Numbers, Page, Sheet }
 import ./totals { name_of }
+import ./tree { Tree }
 
 pub type Layout { pub readonly top: Sheet, pub readonly late: List<Leaf> = [], habits: List<Text> }
 
@@ -17,6 +19,15 @@ const enter: Leaf = Leaf { label: "Enter", action: :send(:line("", "")) }
 
 pub fn Layout.new(prompt: Prompt, edit known: Memory) -> Layout {
   claim memory.keeps_paths(old known, known)
+  claim if prompt.kind is :menu(options) {
+    offered = identities_of(options)
+    number = (old known).pin_number(prompt.topic(), offered)
+    (every option in options { offered.has(Identity(option)) })
+      and memory.has_pinned(old known, known, number, offered)
+      and known.pins.get(number) is some(pin)
+      and pin.topic == prompt.topic()
+      and result.types_keys(Arrangement(pin.first, known.habits(pin.topic)), pin.holders, offered)
+  }
 
   habits = known.habits(prompt.topic())
   top = match prompt.kind {
@@ -36,6 +47,33 @@ pub fn Layout.new(prompt: Prompt, edit known: Memory) -> Layout {
   Layout { top, habits }
 }
 
+pub spec fn Layout.opens_other(self, leaf: Int) -> Bool {
+  @top.numbers is none and @top.leaves.get(leaf) is some(opener) and opener.action is :open(:other)
+}
+
+// Whether the presses that `arrangement` has for `place` lead to a leaf that types `key`.
+pub spec fn Layout.types_at(self, arrangement: Arrangement, place: Int, key: Str) -> Bool {
+  (on_top, late) = (arrangement.leaf_for(place), place - (arrangement.order.size - 1))
+  leaf = if late < 0 { @top.leaves.get(on_top) } else { @late.get(late) }
+  identical(@top.tree, arrangement.tree)
+    and @top.numbers is none
+    and (late < 0 or @opens_other(on_top))
+    and leaf?.action is some(:send(:line(text, _)))
+    and text == key
+}
+
+// The same for each of `holders` that's on offer.
+pub spec fn Layout.types_keys(
+  self,
+  arrangement: Arrangement,
+  holders: [Identity],
+  offered: [Identity],
+) -> Bool {
+  every place, holder in holders {
+    if offered.has(holder) { @types_at(arrangement, place, holder.key) }
+  }
+}
+
 pub fn Layout.sheet(self, page: Page) -> Sheet {
   match page {
     :top => @top
@@ -50,16 +88,30 @@ pub fn Layout.sheet(self, page: Page) -> Sheet {
     }
     :spelling => spelling_sheet(@habits)
     :keys => key_sheet()
-    :late => Sheet.growing(@late)
+    :late => Sheet { tree: sheets.growing_tree, leaves: @late }
   }
 }
 
-fn evenly(leaves: [Leaf]) -> Sheet { Sheet.ranked(leaves, List<Size>.filled(leaves.size, 0)) }
+// Gives each leaf a button of its own.
+fn evenly(leaves: [Leaf]) -> Sheet {
+  require 1 <= leaves.size <= 3
 
-// Gives each option the label that its button shows.
+  Sheet { tree: Tree { leaf_count: leaves.size, bands: [] }, leaves }
+}
+
+// What a menu's options are pinned by.
+pub fn identities_of(options: [Option]) -> List<Identity> { by_identity(options).keys() }
+
+// Gives each option the label that its button shows. Two are only merged if they have the same key.
 fn by_identity(options: [Option]) -> Map<Identity, Option> {
+  claim every option in options { result.get(Identity(option))?.key == option.key }
+  claim every holder, option in result { holder.key == option.key }
+
   var labeled = Map<Identity, Option>()
   for at, label in button_labels(options) {
+    invariant every holder, option in labeled { holder.key == option.key }
+    invariant every option in options[..at] { labeled.has(Identity(option)) }
+
     labeled[Identity(options[at])] = Option { key: options[at].key, label }
   }
 
@@ -69,6 +121,8 @@ fn by_identity(options: [Option]) -> Map<Identity, Option> {
 // Options that share a name show their further columns, and those that would still look alike show
 // their keys too.
 fn button_labels(options: [Option]) -> List<Text> {
+  claim result.size == options.size
+
   names = counts_of(options.map(option => name_of(option.label)))
   labels = options.map(option => {
     is_alone = names.get(name_of(option.label)) == 1
@@ -96,10 +150,27 @@ spec fn types(leaf: Leaf, option: Option) -> Bool {
 }
 
 fn menu_layout(offered: Map<Identity, Option>, topic: Str, edit known: Memory) -> Layout {
+  proved require every holder, option in offered { holder.key == option.key }
+
   // However rare an option is, a leaf shows its label and types its key.
   claim every _, option in offered {
     (result.top.leaves + result.late).any(leaf => types(leaf, option))
   }
+
+  // And that leaf is where the arrangement of the menu's pin has the option's place.
+  claim memory.has_pinned(
+    old known,
+    known,
+    (old known).pin_number(topic, offered.keys()),
+    offered.keys(),
+  )
+  claim known.pins.get((old known).pin_number(topic, offered.keys())) is some(pinned)
+    and pinned.topic == topic
+    and result.types_keys(
+      Arrangement(pinned.first, known.habits(topic)),
+      pinned.holders,
+      offered.keys(),
+    )
 
   pin = known.pin(topic, offered.keys())
   census = Census(pin.holders)
@@ -116,34 +187,20 @@ fn menu_layout(offered: Map<Identity, Option>, topic: Str, edit known: Memory) -
 fn placed_layout(leaves: [Leaf], places: [Text], habits: [Text]) -> Layout {
   require places.size <= leaves.size
   claim every leaf in leaves { (result.top.leaves + result.late).has(leaf) }
-
-  order = List.filled_by(places.size, at => at).sorted_by(at => places[at][..])
-  tallies = place_tallies(order.map(at => places[at]), habits)
-  Layout {
-    top: Sheet.ranked(order.map(at => leaves[at]) + [other], tallies + [0]),
-    late: leaves[places.size..],
-    habits,
+  claim every place, leaf in leaves {
+    if leaf.action is :send(:line(key, _)) {
+      result.types_at(Arrangement(places, habits), place, key)
+    }
   }
+
+  Arrangement { tree: shape, order } = Arrangement(places, habits)
+  top = order.map(place => if place < places.size { leaves[place] } else { other })
+  Layout { top: Sheet { tree: shape, leaves: top }, late: leaves[places.size..], habits }
 }
 
 fn option_leaf(offered: Map<Identity, Option>, holder: Identity, census: Census) -> Leaf {
   option = offered.get(holder) else return sheets.vacancy
   Leaf { label: option.label, action: :send(:line(option.key, census.habit(holder))) }
-}
-
-// A habit that's just a name counts for every option with that name.
-fn place_tallies(places: [Text], habits: [Text]) -> List<Size> {
-  claim result.size == places.size
-
-  names = Set.of(places.map(place => copy identities.name_in(place)))
-
-  // An older file's habits may have totals in them.
-  chosen =
-    habits.map(habit => if names.has(identities.name_in(habit)) { habit } else { name_of(habit) })
-  places.map(place => {
-    name = identities.name_in(place)
-    chosen.count(habit => habit == place or habit == name)
-  })
 }
 
 fn tally(habits: [Text], answer: Str) -> Size { habits.count(habit => habit == answer) }

@@ -147,30 +147,36 @@ pub fn Memory.pin_range(edit self, topic: Str, range: Range) -> Range {
   range
 }
 
-// Which of `pins` is this menu's. An earlier one may come to resemble it as look-alikes join, so
-// the one that was made for these very options goes first.
-pub fn Memory.find_pin(self, topic: Str, options: [Identity]) -> Size? {
-  claim if result is some(at) { at < @pins.size and @pins[at].topic == topic }
+// Which of `pins` is this menu's, or their size if it has none yet. An earlier one may come to
+// resemble it as look-alikes join, so the one that was made for these very options goes first.
+pub fn Memory.pin_number(self, topic: Str, options: [Identity]) -> Size {
+  claim result == @pins.size or @pins.get(result)?.topic == topic
 
   census = Census(options)
   places = options.map(option => census.place(option))
   @pins.find_where(pin => pin.topic == topic and pin.began_with(places))
     else @pins.find_where(pin => pin.topic == topic and pin.is_for(options))
+    else @pins.size
+}
+
+// Whether each option has a place in this pin, which is its old one if it can be recognized.
+pub spec fn has_pinned(before: Memory, after: Memory, number: Int, options: [Identity]) -> Bool {
+  after.pins.get(number) is some(pin)
+    and pin.has_holders()
+    and (every option in options { pin.holders.has(option) })
+    and if before.pins.get(number) is some(earlier) and earlier.has_holders() {
+      identities.follows(earlier.holders, options, pin.holders)
+    }
 }
 
 // Returns the pin for a menu with these options, in which each of them has a place.
 pub fn Memory.pin(edit self, topic: Str, options: [Identity]) -> Pin {
-  claim every option in options { result.holders.has(option) }
-  claim result.has_holders() and result.topic == topic
-  claim @pins.get((old self).find_pin(topic, options) else old @pins.size) == result
-
-  // An option that can be recognized takes its old place, and not a new one.
-  claim if (old self).find_pin(topic, options) is some(at) and (old @pins)[at].has_holders() {
-    identities.follows((old @pins)[at].holders, options, result.holders)
-  }
+  claim result.topic == topic and @pins.get((old self).pin_number(topic, options)) == result
+  claim has_pinned(old self, self, (old self).pin_number(topic, options), options)
 
   census = Census(options)
-  at = @find_pin(topic, options) else {
+  at = @pin_number(topic, options)
+  if at == @pins.size {
     fresh = Pin { topic, first: options.map(option => census.place(option)), holders: options }
     @pins.push(fresh)
     return fresh

@@ -53,18 +53,16 @@ pub fn Sheet.of_numbers(numbers: Numbers, habits: [Text], last: Leaf) -> Sheet {
   }
 }
 
-// Gives more places than any list in memory could fill.
-const growing_levels = 25
+// Gives more places than any list could fill.
+const growing_levels = 31
 
 // For a list that grows. The tree is the same however long the list is, so no leaf ever moves.
-pub fn Sheet.growing(take leaves: List<Leaf>) -> Sheet {
-  var bands = List<Band>()
-  for level in 0..growing_levels {
-    span = Span { start: 3.pow(level) - 1, end: 3.pow(level + 1) - 1 }
-    bands.push(Band { span, weight: 9.0.powi(-level) })
-  }
-
-  Sheet { tree: Tree { leaf_count: 3.pow(growing_levels) - 1, bands }, leaves }
+pub const growing_tree: Tree = Tree {
+  leaf_count: 3.pow(growing_levels) - 1,
+  bands: List.filled_by(growing_levels, level => Band {
+    span: Span { start: 3.pow(level) - 1, end: 3.pow(level + 1) - 1 },
+    weight: 9.0.powi(-level),
+  }),
 }
 
 fn Sheet.number_count(self) -> Size { @numbers?.all.count() else 0 }

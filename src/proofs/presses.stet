@@ -1,9 +1,14 @@
 // Rules about several presses in a row, which a claim on one can't state. Nothing here is ever run.
 part of choices
 
+import ../arrangements { Arrangement }
+import ../identities { Identity, is_recognized }
+import ../menus { Option }
+import ../layouts { identities_of }
 import ../memory { Memory, keeps_paths }
 import ../numbers { Units }
 import ../prompts { Prompt }
+import ../sheets { growing_tree }
 import ../tree
 
 pub fn back_undoes_any_press(before: Choice, button: Button) -> Bool {
@@ -21,6 +26,24 @@ pub fn back_undoes_any_press(before: Choice, button: Button) -> Bool {
 // One of the three choosing buttons.
 type Part = Int where 0 <= it < 3
 
+// Whether the presses go by "Other…", which is `leaf`, to the option that's `late`th to have
+// joined.
+spec fn leads_to_late(layout: Layout, presses: [Int], leaf: Int, late: Int) -> Bool {
+  layout.opens_other(leaf)
+    and presses == layout.top.tree.route_to(leaf) + [2] + growing_tree.route_to(late)
+}
+
+spec fn is_on_the_way(layout: Layout, here: Position, rest: [Int], leaf: Int, late: Int) -> Bool {
+  match here.page {
+    :top => here.span.has(leaf)
+      and rest == tree.route(layout.top.tree, here.span, leaf) + [2] + growing_tree.route_to(late)
+    :other =>
+      here.span.start == 0 and here.span.end == 3 and rest == [2] + growing_tree.route_to(late)
+    :late => here.span.has(late) and rest == tree.route(growing_tree, here.span, late)
+    :spelling | :keys => false
+  }
+}
+
 // The answer that the last of these presses finishes. A blank button ends them, since a Session
 // drops the rest.
 fn answer_to(layout: Layout, presses: [Part]) -> Answer? {
@@ -29,6 +52,14 @@ fn answer_to(layout: Layout, presses: [Part]) -> Answer? {
       if layout.top.is_vacant(leaf) {
         result is none
       } else if layout.top.action(leaf) is :send(answer) {
+        result == answer
+      }
+    }
+  }
+
+  claim every leaf in 0..layout.top.tree.leaf_count {
+    every late, joined in layout.late {
+      if leads_to_late(layout, presses, leaf, late) and joined.action is :send(answer) {
         result == answer
       }
     }
@@ -43,6 +74,14 @@ fn answer_to(layout: Layout, presses: [Part]) -> Answer? {
         choice.here.page is :top
           and choice.here.span.has(leaf)
           and presses[at..] == tree.route(layout.top.tree, choice.here.span, leaf)
+      }
+    }
+
+    invariant every leaf in 0..layout.top.tree.leaf_count {
+      every late, joined in layout.late {
+        if leads_to_late(layout, presses, leaf, late) and joined.action is :send(_) {
+          is_on_the_way(layout, choice.here, presses[at..], leaf, late)
+        }
       }
     }
 
@@ -114,5 +153,61 @@ pub fn narrowing_moves_no_number(
 
   proof_only(
     if keeps_paths(known, later) and presses == before.top.tree.route_to(leaf) { is_right }
+  )
+}
+
+// Whatever has been learned or pinned, each option of a menu has presses that type its key.
+pub fn every_option_can_be_entered(
+  prompt: Prompt,
+  edit known: Memory,
+  option: Option,
+  presses: [Part],
+) -> ProofOnly<Bool> {
+  claim result
+
+  :menu(options) = prompt.kind else return proof_only(true)
+  if not options.has(option) { return proof_only(true) }
+
+  number = known.pin_number(prompt.topic(), identities_of(options))
+  layout = Layout(prompt, edit known)
+  pin = known.pins.get(number) else return proof_only(false)
+  place = pin.holders.find(Identity(option)) else return proof_only(false)
+  arrangement = Arrangement(pin.first, known.habits(prompt.topic()))
+  is_typed = types(answer_to(layout, presses), option.key)
+  prove layout.types_at(arrangement, place, option.key)
+  proof_only(if presses == arrangement.presses_for(place) { is_typed })
+}
+
+// A place has the same presses later in the haul, and they type the key of whichever option is
+// recognized as its holder. `keeps_paths` says that the holder is still the same option.
+pub fn an_option_keeps_its_presses(
+  known: Memory,
+  number: Size,
+  place: Size,
+  prompt: Prompt,
+  later: Memory,
+  option: Option,
+  presses: [Part],
+) -> ProofOnly<Bool> {
+  claim result
+
+  :menu(options) = prompt.kind else return proof_only(true)
+  pin = known.pins.get(number) else return proof_only(true)
+  is_covered = options.has(option)
+    and later.pin_number(prompt.topic(), identities_of(options)) == number
+    and pin.has_holders()
+    and place < pin.holders.size
+  if not is_covered { return proof_only(true) }
+
+  arrangement = Arrangement(pin.first, known.habits(pin.topic))
+  (identity, offered) = (Identity(option), identities_of(options))
+  var latest = copy later
+  layout = Layout(prompt, edit latest)
+  is_typed = types(answer_to(layout, presses), option.key)
+  proof_only(
+    if keeps_paths(known, later) and presses == arrangement.presses_for(place) {
+      holders = later.pins[number].holders
+      if is_recognized(holders[place], holders, identity, offered) { is_typed }
+    }
   )
 }
