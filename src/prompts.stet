@@ -15,16 +15,41 @@ pub data Prompt { heading: Text = "", question: Text, kind: Kind }
 
 // `above` is what was printed between the previous question and this one.
 pub fn parse(above: [Text], question: Str) -> Prompt {
-  // A menu may end with no question. But "2. Weight:" is a question, though it looks like an
-  // option.
-  listed = menus.options_in_line(question).size
-  if listed > 1 or (listed == 1 and question.bytes.last() is not some('?' | ':' | '>')) {
-    return parse(above + [question], "")
+  claim result == asking(above, question) or result == asking(above + [question], "")
+
+  if is_menu_row(question) { asking(above + [question], "") } else { asking(above, question) }
+}
+
+spec fn Prompt.offers_all(self, wanted: [Option]) -> Bool {
+  every option in wanted { @kind is :menu(options) and options.has(option) }
+}
+
+// A menu may end with no question. But "2. Weight:" is a question, though it looks like an option.
+fn is_menu_row(line: Str) -> Bool {
+  listed = menus.options_in_line(line).size
+  listed > 1 or (listed == 1 and line.bytes.last() is not some('?' | ':' | '>'))
+}
+
+// What `parse` returns, once it has decided whether the last line is a question.
+fn asking(above: [Text], question: Str) -> Prompt {
+  // No option in a menu's rows is lost, unless the question is about something else.
+  claim {
+    listed = rows_of(above)
+    menu = listed[menu_top(above, listed)..].flat_map(row => row)
+    if refers_to_menu(stated_kind(question), menu) { result.offers_all(menu) }
   }
 
-  (heading, options) = menu_in(above)
+  // Nor is one that the question lists, though a row may have its key in the other case.
+  claim if result.kind is :menu(offered) and result.question == question {
+    every option in menus.options_in_question(question) { has_key(offered, option.key) }
+  }
+
+  rows = rows_of(above)
+  top = menu_top(above, rows)
+  options = rows[top..].flat_map(row => row)
   if not options.is_empty() and refers_to_menu(stated_kind(question), options) {
     extras = menus.options_in_question(question).filter(extra => not has_key(options, extra.key))
+    heading = above[..top].last_where(line => menus.has_letter(line)) else ""
     return Prompt { heading: without_clocks(heading), question, kind: :menu(options + extras) }
   }
 
@@ -35,6 +60,8 @@ pub fn parse(above: [Text], question: Str) -> Prompt {
 
   without_menu(question)
 }
+
+fn rows_of(lines: [Text]) -> List<List<Option>> { lines.map(line => menus.options_in_line(line)) }
 
 fn without_menu(question: Str) -> Prompt {
   Prompt { question, kind: stated_kind(question) else implied_kind(question) }
@@ -71,12 +98,28 @@ fn has_key(options: [Option], key: Str) -> Bool {
 // This many lines of prose, such as a section's title or a warning, may interrupt a menu.
 const max_gap = 2
 
-// Returns the heading and options of the last menu in the lines. It works upward a block at a time,
-// and stops at one that repeats a key, which belongs to a report or an earlier menu.
-fn menu_in(lines: [Text]) -> (Text, List<Option>) {
-  rows = lines.map(line => menus.options_in_line(line))
-  var options = List<Option>(), keys = Set<Text>(), top = lines.size, end = lines.size, gap = 0
+// Returns the line on which the last menu begins, given the options in each. It works upward a
+// block at a time, and stops at one that repeats a key, which belongs to a report or an earlier
+// menu.
+fn menu_top(lines: [Text], rows: [List<Option>]) -> Size {
+  require rows.size == lines.size
+  claim result <= rows.size
+
+  // It leaves out options that are within two lines of the menu only if their block repeats a key.
+  claim every last in max(result - 3, 0)..result {
+    if not rows[last].is_empty() and is_prose(rows, last + 1, result) {
+      any clash in 0..=last {
+        is_block(rows, clash, last + 1)
+          and any option in rows[clash] { has_row_with(rows, result, option.key) }
+      }
+    }
+  }
+
+  var keys = Set<Text>(), top = lines.size, end = lines.size, gap = 0
   while end > 0 and gap <= max_gap {
+    invariant 0 <= end <= top <= rows.size and gap <= top - end and is_prose(rows, end, top)
+    invariant every key in keys { has_row_with(rows, top, key) }
+
     if rows[end - 1].is_empty() {
       if menus.has_letter(lines[end - 1]) { gap += 1 }
       end -= 1
@@ -87,13 +130,30 @@ fn menu_in(lines: [Text]) -> (Text, List<Option>) {
     block = rows[start..end].flat_map(row => row)
     if block.any(option => keys.has(option.key)) { break }
     keys.extend(block.map(option => option.key))
-    options.extend(block.reversed())
     top = start
     end = start
     gap = 0
   }
 
-  (copy (lines[..top].last_where(line => menus.has_letter(line)) else ""), options.reversed())
+  top
+}
+
+spec fn is_prose(rows: [List<Option>], start: Int, end: Int) -> Bool {
+  every at, row in rows {
+    if start <= at < end { row.is_empty() }
+  }
+}
+
+spec fn is_block(rows: [List<Option>], start: Int, end: Int) -> Bool {
+  every at, row in rows {
+    if start <= at < end { not row.is_empty() }
+  }
+}
+
+spec fn has_row_with(rows: [List<Option>], top: Int, key: Str) -> Bool {
+  any at, row in rows {
+    at >= top and any option in row { option.key == key }
+  }
 }
 
 fn without_clocks(line: Str) -> Text { line.words().filter(word => not has_time(word)).join(" ") }

@@ -472,3 +472,70 @@ test "after a blank button, a choice goes on once the crew has paused, and Back 
   deck.press("1331")
   expect deck.typed == "12\r12\r"
 }
+
+// How a log may write an option, with # for its key and @ for its label.
+table Style   | form: Str {
+  parenthesis | "#) @"
+  period      | "#. @"
+  brackets    | "[#] @"
+  parentheses | "(#) @"
+  colon       | "#: @"
+  dash        | "# - @"
+  equals_sign | "#=@"
+  column      | "#  @"
+}
+
+table Label | text: Str {
+  plain     | "Cod"
+  capitals  | "COD"
+  accented  | "Ýsa"
+  two_words | "Blue ling"
+  sized     | "Cod 2-4 kg"
+  graded    | "Cod (B)"
+  totaled   | "Cod: 12"
+  boxed     | "Box (25 kg)"
+  cut       | "Cod  whole"
+  counted   | "Cod  whole  7"
+  other     | "Other…"
+}
+
+// What comes after an option.
+table Break | text: Str {
+  row       | "\n"
+  column    | "   "
+  border    | " | "
+  blank_row | "\n\n"
+  section   | "\n\n-----\nFlatfish\n"
+}
+
+// Every line that some presses type, short of spelling it or pressing a key.
+fn typable(from: Choice) -> List<Text> {
+  Button.all[..3].flat_map(button => {
+    var choice = copy from
+    if choice.press(button) is some(:line(text, _)) { return List.filled(1, text) }
+    has_moved = choice.trail.size > from.trail.size
+    if has_moved and choice.here.page is not :spelling | :keys { typable(choice) } else { [] }
+  })
+}
+
+test "each option that a log prints is offered once, however the menu is set out" (
+  style: Style,
+  first: Label,
+  rest: List<(Break, Label)>,
+  has_question: Bool,
+  has_letters: Bool,
+) {
+  listed = [(Break.row, first)] + rest.first_items(14)
+  keys = List.filled_by(listed.size, at => {
+    if has_letters and style is not :column { "{Char("aAbBcCdDeEfFgGh"[at])}" } else { "{at + 1}" }
+  })
+
+  var menu = "Species"
+  for at, (gap, label) in listed {
+    menu.add(gap.text + style.form.replace("#", keys[at]).replace("@", label.text))
+  }
+
+  deck = Deck.showing(menu + if has_question { "\nChoice: " } else { "\n" })
+  :choosing(choice) = deck.session.phase else panic("the menu isn't on offer")
+  expect typable(choice).sorted() == keys.sorted()
+}
