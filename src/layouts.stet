@@ -19,6 +19,19 @@ const enter: Leaf = Leaf { label: "Enter", action: :send(:line("", "")) }
 
 pub fn Layout.new(prompt: Prompt, edit known: Memory) -> Layout {
   claim memory.keeps_paths(old known, known)
+
+  // Each option of a menu has a leaf that shows its label and types its key.
+  claim if prompt.kind is :menu(options) {
+    every option in options {
+      any leaf in result.top.leaves + result.late {
+        leaf.action is :send(:line(text, _))
+          and text == option.key
+          and is_label_for(leaf.label, option.key, options)
+      }
+    }
+  }
+
+  // And it has a place in the menu's pin, whose presses type that key.
   claim if prompt.kind is :menu(options) {
     offered = identities_of(options)
     number = (old known).pin_number(prompt.topic(), offered)
@@ -106,10 +119,12 @@ pub fn identities_of(options: [Option]) -> List<Identity> { by_identity(options)
 fn by_identity(options: [Option]) -> Map<Identity, Option> {
   claim every option in options { result.get(Identity(option))?.key == option.key }
   claim every holder, option in result { holder.key == option.key }
+  claim every _, shown in result { is_label_for(shown.label, shown.key, options) }
 
   var labeled = Map<Identity, Option>()
   for at, label in button_labels(options) {
     invariant every holder, option in labeled { holder.key == option.key }
+    invariant every _, shown in labeled { is_label_for(shown.label, shown.key, options) }
     invariant every option in options[..at] { labeled.has(Identity(option)) }
 
     labeled[Identity(options[at])] = Option { key: options[at].key, label }
@@ -118,10 +133,15 @@ fn by_identity(options: [Option]) -> Map<Identity, Option> {
   labeled
 }
 
+spec fn is_label_for(label: Str, key: Str, options: [Option]) -> Bool {
+  any option in options { option.key == key and label.contains(option.label) }
+}
+
 // Options that share a name show their further columns, and those that would still look alike show
 // their keys too.
 fn button_labels(options: [Option]) -> List<Text> {
   claim result.size == options.size
+  claim every at, option in options { result[at].contains(option.label) }
 
   names = counts_of(options.map(option => name_of(option.label)))
   labels = options.map(option => {

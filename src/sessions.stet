@@ -58,6 +58,7 @@ spec fn Session.is_current(self) -> Bool {
 // Takes the log's output, and returns the terminal's replies to any queries in it.
 pub fn Session.print(edit self, bytes: [u8], now: MonotonicTime) -> Text {
   claim if @phase is :choosing(_) { @is_current() }
+  claim @owed() == old @owed() or @owed().is_empty()
   claim memory.keeps_paths(old @memory, @memory) or hauls.Tracker.note returned true
 
   printed = @screen.print(bytes, now)
@@ -84,6 +85,7 @@ pub fn Session.print(edit self, bytes: [u8], now: MonotonicTime) -> Text {
 
 pub fn Session.resize(edit self, columns: Dimension, rows: Dimension, now: MonotonicTime) {
   claim if @phase is :choosing(_) { @is_current() }
+  claim @owed() == old @owed() or @owed().is_empty()
 
   @screen.resize(columns, rows)
   if @screen.sighting() != @seen { @look(now) }
@@ -134,11 +136,19 @@ pub fn Session.deadline(self) -> MonotonicTime? {
   }
 }
 
+// The keys of an answer that are still to be typed.
+spec fn Session.owed(self) -> [Key] {
+  if @phase is :typing(typist) { typist.rest } else { [] }
+}
+
 // Returns the next key of an answer that's being typed, if one is due.
 pub fn Session.tick(edit self, reading: Reading, now: MonotonicTime) -> List<Key> {
   claim if not result.is_empty() {
     old @phase is :typing(typist) and typist.is_still_asked(@seen)
   }
+
+  // No key is typed twice or out of turn, though the rest may be dropped.
+  claim result + @owed() == old @owed() or (result.is_empty() and @owed().is_empty())
 
   if now < (@deadline() else return []) { return [] }
   :typing(typist) = edit @phase else {
@@ -176,6 +186,22 @@ pub fn Session.press(edit self, button: Button, reading: Reading, now: Monotonic
     result.is_empty() and identical(@phase, old @phase) and @held_until == now + path_gap
   }
 
+  // Any other press goes to the open choice.
+  claim before Choice.press(_, pressed) { pressed == button }
+  claim if old @phase is :choosing(choice)
+      and (button is :back or (now >= old @held_until and not choice.is_blank(button))) {
+    Choice.press.calls.size == 1
+  }
+
+  // What's typed is the answer that this press finished.
+  claim before Session.send(_, sent, _, _) {
+    last Choice.press returned finished and finished == sent
+  }
+
+  claim after Choice.press(_, _) returned some(_) { Session.send called }
+  claim every Session.send(_, _, _, _) returned keys { result == keys }
+  claim result.is_empty() or Session.send called
+
   if button is not :back and not @accepts(button, now) {
     @held_until = now + path_gap
     return []
@@ -191,12 +217,23 @@ fn Session.accepts(self, button: Button, now: MonotonicTime) -> Bool {
 }
 
 fn Session.send(edit self, answer: Answer, reading: Reading, now: MonotonicTime) -> List<Key> {
+  claim match answer {
+    :key(key) => result == [key] and @owed().is_empty()
+    :line(text, _) => {
+      chars = text.char_list().map(char => Key.char(char))
+      result + @owed()
+        == if reading is :hotkeys and not chars.is_empty() { chars } else { chars + [:enter] }
+    }
+  }
+
+  claim if reading is :lines | :hidden_lines { @owed().is_empty() }
+
   @screen.note_answered()
   @phase = :waiting(now + silence_limit)
   @memory.record(@seen.prompt.topic(), habit_of(answer, reading))
   match answer {
     :key(key) => [key]
-    :line(text, _) => @start_typing(text.chars.map(char => Key.char(char)), reading, now)
+    :line(text, _) => @start_typing(text.char_list().map(char => Key.char(char)), reading, now)
   }
 }
 

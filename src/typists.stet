@@ -9,7 +9,7 @@ const enter_pause = 300ms
 
 pub type Typist {
   asked: Sighting,
-  rest: List<Key>,
+  pub readonly rest: List<Key>,
   is_one_key: Bool,
   pub readonly deadline: MonotonicTime,
   pub has_seen_output: Bool = false,
