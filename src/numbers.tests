@@ -62,3 +62,9 @@ test "the widest range is still a short walk" {
   expect presses(widest, ["7"], "7") <= 2
   expect presses(widest, ["7"], "-999999999999999") <= 36
 }
+
+test "an answer with more decimal places counts only if it's in the range's steps" {
+  kilos = Range { low: 5, high: 600, places: 1 }
+  expect kilos.position_of("3.40") == 29
+  expect kilos.position_of("3.45") is none
+}

@@ -1,5 +1,6 @@
 import ./hauls { Phrases }
 import ./helpers
+import ./sheets
 
 // A session, its clock, and all that it has typed.
 type Deck { session: Session, now: MonotonicTime, reading: Reading = :lines, typed: Text = "" }
@@ -538,4 +539,67 @@ test "each option that a log prints is offered once, however the menu is set out
   deck = Deck.showing(menu + if has_question { "\nChoice: " } else { "\n" })
   :choosing(choice) = deck.session.phase else panic("the menu isn't on offer")
   expect typable(choice).sorted() == keys.sorted()
+}
+
+test "a key is sent by itself, and isn't learned" {
+  var deck = Deck.showing("Haul 1 started\n" + species)
+  for label in ["Other…", "Keys…", "tab"] {
+    page = deck.page()
+    while deck.page() == page and helpers.button_for(deck.labels(), label) is some(button) {
+      deck.press("{Int(button) + 1}")
+    }
+  }
+
+  deck.print("\nHaul 1 ended\n")
+  expect deck.typed == "\t" and deck.session.memory.learned.is_empty()
+}
+
+fn Deck.page(self) -> sheets.Page? {
+  if @session.phase is :choosing(choice) { choice.here.page } else { none }
+}
+
+test "a discarded choice is announced for a whole second, however often the prompt changes" {
+  var deck = Deck.showing("Fish 12\nWeight (1-99): ")
+  deck.press("1")
+  for fish in 13..=15 {
+    deck.print("{clear}Fish {fish}\nWeight (1-99): ")
+    deck.wait(300ms)
+    expect deck.session.phase is :discarded(_)
+  }
+
+  deck.wait(100ms)
+  expect deck.session.phase is :choosing(_)
+}
+
+type Pause = brief | short | long
+type Happening = presses(Button) | pauses(Pause) | next_fish | ticks
+
+test "an answer is typed only by presses that were all made for the fish on the screen" (
+  happenings: List<Happening>,
+) {
+  var deck = Deck.showing("04:00\nFish 1\nHooks (1-8): "), fish = 1, minute = 10
+  var made = List<Button>()
+  for happening in happenings.first_items(30) {
+    match happening {
+      :presses(button) => {
+        deck.press("{Int(button) + 1}")
+        made.push(button)
+      }
+      :pauses(pause) => deck.wait([100ms, 600ms, 3s][Int(pause)])
+      :next_fish => {
+        fish += 1
+        made.clear()
+      }
+      :ticks => minute += 1
+    }
+
+    // Every answer takes at least two presses.
+    if deck.typed != "" {
+      expect made.count(button => button is not :back) >= 2
+      deck.typed = ""
+      made.clear()
+    }
+
+    deck.print("{clear}04:{minute}\nFish {fish}\nHooks (1-8): ")
+  }
 }

@@ -73,3 +73,17 @@ test "no two options are drawn alike" (first: Row, second: Row, rest: List<Row>)
   cut_short = button_rows(session).flat_map(rows => rows).filter(row => row.ends_with("…"))
   expect Set.of(cut_short).size == cut_short.size
 }
+
+test "a password is spelled in stars" {
+  now = Clock.monotonic()
+  var session = Session(Screen(46, 8, Phrases {}), Memory(), now)
+  _ = session.print("PIN: ", now)
+  _ = session.tick(:lines, now + 1s)
+  _ = session.press(:first, :lines, now + 1s)
+  while session.phase is :choosing(choice) and choice.here.spelled.is_empty() {
+    _ = session.press(:second, :lines, now + 1s)
+  }
+
+  expect status(session, :hidden_lines) == " Between hauls | PIN: *_"
+  expect not status(session, :lines).contains("*")
+}
