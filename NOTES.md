@@ -2,6 +2,7 @@
 
 ## Open questions
 - A blank button is to do nothing, but then the rest of a gone number's presses lead to another number, against rule 3. They're dropped until the crew pauses for half a second, so slower presses can still enter another. Should a blank button hold the choice until Back is pressed?
+- A range takes the presses of the first that held it, so after `1-20` and `1-40`, `1-15` has those of `1-20`. Presses learned at `1-40` then enter another number, against rule 3. Is that accepted?
 - Which numbers on the log's screen say what a question is about? The rule below is a guess from the usual shapes. A plain counter on the line just above a question, as in `Hooks 1204`, discards a choice at each tick. Further off, `Hook 112: Cod` can become `Hook 113: Cod` without discarding one.
 
 ## Rules that must always hold

@@ -37,6 +37,10 @@ question (`[y/N]`, `(A/B/C)`), ranges (`(0.5-60)`, `[-30..-2]`, `between 1 and 5
 Any other question is spelled at first, and later offers the numbers or words that were usual there. A
 menu that's steered by a highlight can only be worked through "Other…" and "Keys…".
 
+A half-made choice is discarded if the prompt changes, or the words around it do, as when `Fish 12: Cod`
+becomes `Fish 13: Cod`. Clocks and the ship's gauges don't count, but a plain counter that ticks on the
+line just above a question does.
+
 Back never reaches into the log. An answer that has been sent is corrected through the log's own menus.
 
 ## What keeps its presses
@@ -57,28 +61,45 @@ well, they're known by their keys, so renumbering them moves them.
 
 **A range that narrows in mid-haul keeps its presses,** even through a restart. It takes those of the
 first range in the haul that held it, for the same question and with the same decimal places. Numbers
-that have gone aren't shown, and a button with nothing left is blank. Any other range, such as a wider
-one, is a new question with paths of its own.
+that have gone aren't shown, and a button with nothing left is blank. After a press on a blank button,
+pause for half a second before going on. Any other range, such as a wider one, is a new question with
+paths of its own.
 
 ## How sure it is
 
-**Proved**
-- Every leaf of a tree can be reached, whatever has been learned. Each option in a menu's table of
-  identities gets a leaf with its label and its key, and a range's tree has room for all of its numbers.
-- The learned answers, pinned ranges and names of menu places that paths are built from stay as they
-  are, until a line is taken as the end of a haul. Which option holds a place is only tested.
-- During a haul, the range whose tree is borrowed is the first pinned one that holds the range asked for.
-- When the prompt that's read from the screen changes, no choice stays open. A press types something
-  only from an open choice, which it closes.
+**Proved**, for calls that return. The claims about runs of presses are in src/proofs/presses.stet.
+- **Every answer can be reached.** Whatever has been learned, each option of a prompt has presses that
+  type its key, and a leaf that shows its label. Each number of a range has presses that type it.
+  Options are merged only if they have the same key. This starts from the options found in each row:
+  none is lost on its way to the prompt, and the menu takes in all rows that are at most two lines
+  apart, up to a block that repeats a key.
+- **No option changes places in mid-haul.** A place is always held by an option of the same name, with
+  the same further columns if it has a look-alike, and the same key if those match too. An option that
+  can be recognized by those takes its old place.
+- **A place keeps its presses all haul,** and they type the key of the option in it, as long as the
+  menu is taken for the same one.
+- **A number keeps its presses when its range narrows.** If it has gone, they type nothing before they
+  meet a blank button. After a blank button, presses are dropped until there's a pause of half a
+  second. This leaves out a range that borrows from another, earlier one.
+- What paths are built from is kept until a line is taken as the end of a haul, and reads back from
+  its saved form as it was.
+- **No choice stays open** once the question, options, heading, row or context that's read from the
+  screen has changed.
+- **The log gets what was chosen.** A press types something only by finishing an open choice, which it
+  closes. What's typed is that answer's keys, in order and once. A log that sees each key may get only
+  the first of them, and gets no more once it's no longer taken to be asking.
 - Back undoes the last step of an unfinished choice, and never types anything.
 
 **Only tested**
-- Reading prompts, option names, totals and haul lines from the screen, and noticing that a prompt changed.
-- That following the labels types the option or number wanted, by the same presses all haul, even as
-  totals rise, options and their look-alikes come and go, ranges narrow or the power fails.
-- That any two options can be told apart on the buttons, and that older saved habits open.
+- Reading the screen: which line is the question, what options a row has, whether the question is
+  about the menu above it, and option names, totals, haul lines and context.
+- Which earlier menu a menu is taken for, and whether a change in a further column matters.
+- How a number is written, and the labels of ranges.
+- That someone who follows the labels makes those presses, that any two options can be told apart on
+  the buttons, and that any answer can be spelled.
+- That memory is saved in time for a power cut, and that older saved habits open.
 - That no other tree would take fewer presses for a menu, and that recent numbers are quicker.
-- Typing to hotkey prompts and line editors, the pad, the display and saving.
+- Telling hotkey prompts from line editors, the pad, the display and the loop that joins them.
 
 test/deck.stet plays the built program on real terminals, with up to 20,000 options and 15 digits.
 NOTES.md has the finer rules.
