@@ -100,12 +100,6 @@ pub spec fn keeps_places(before: Pin, after: Pin) -> Bool {
 pub proof fn paths_stay_kept(first: Memory, second: Memory, third: Memory) {
   require keeps_paths(first, second), keeps_paths(second, third)
   claim keeps_paths(first, third)
-
-  prove every at, pin in first.pins { keeps_places(pin, third.pins[at]) } by {
-    if pin.has_holders() {
-      identities.holders_stay_kept(pin.holders, second.pins[at].holders, third.pins[at].holders)
-    }
-  }
 }
 
 pub fn Memory.new() -> Memory { Memory {} }

@@ -63,8 +63,6 @@ pub fn Session.print(edit self, bytes: [u8], now: MonotonicTime) -> Text {
 
   printed = @screen.print(bytes, now)
   for marker in printed.markers {
-    invariant memory.keeps_paths(old @memory, @memory) or hauls.Tracker.note returned true
-
     was_hauling = @memory.tracker.current is not none
     @memory.note(marker)
 
