@@ -75,7 +75,8 @@ paths of its own.
   apart, up to a block that repeats a key.
 - **No option changes places in mid-haul.** A place is always held by an option of the same name, with
   the same further columns if it has a look-alike, and the same key if those match too. An option that
-  can be recognized by those takes its old place.
+  can be recognized by those takes its old place. For a file that was saved before places had their
+  options, this starts when the menu is next shown.
 - **A place keeps its presses all haul,** and they type the key of the option in it, as long as the
   menu is taken for the same one.
 - **A number keeps its presses when its range narrows.** If it has gone, they type nothing before they

@@ -43,6 +43,7 @@ pub type Session {
   claim every method {
     if @phase is :choosing(_) { @seen == old @seen }
   }
+  claim every method except [press] { @held_until == old @held_until }
   claim every method except [print] { memory.keeps_paths(old @memory, @memory) }
 
 pub fn Session.new(take screen: Screen, take known: Memory, now: MonotonicTime) -> Session {
@@ -172,16 +173,16 @@ fn Session.offer(edit self) {
 // Returns the keys to type. A press is dropped, and not kept for later, if nothing is on offer or
 // its button is blank.
 pub fn Session.press(edit self, button: Button, reading: Reading, now: MonotonicTime) -> List<Key> {
-  claim if button is :back { result.is_empty() }
+  claim if button is :back { result.is_empty() and @held_until == old @held_until }
   claim if not result.is_empty() { old @phase is :choosing(_) and @phase is not :choosing(_) }
 
   // A blank button begins a run of dropped presses, which only a pause ends.
   claim if button is not :back and old @phase is :choosing(choice) and choice.is_blank(button) {
-    result.is_empty() and @held_until == now + path_gap
+    result.is_empty() and @held_until == now + 500ms
   }
 
   claim if button is not :back and now < old @held_until {
-    result.is_empty() and identical(@phase, old @phase) and @held_until == now + path_gap
+    result.is_empty() and identical(@phase, old @phase) and @held_until == now + 500ms
   }
 
   // Any other press goes to the open choice.

@@ -3,9 +3,9 @@ part of choices
 
 import ../arrangements { Arrangement }
 import ../identities { Identity, is_recognized }
-import ../menus { Option }
 import ../layouts { identities_of }
 import ../memory { Memory, keeps_paths }
+import ../menus { Option }
 import ../numbers { Units }
 import ../prompts { Prompt }
 import ../sheets { growing_tree }
