@@ -603,3 +603,11 @@ test "an answer is typed only by presses that were all made for the fish on the 
     deck.print("{clear}04:{minute}\nFish {fish}\nHooks (1-8): ")
   }
 }
+
+test "a hotkey's Enter doesn't answer the next question on its line" {
+  var deck = Deck.reading_keys("Grade (A/B/C): ")
+  deck.press("1")
+  deck.print("A  Discard it? [Y/n] ")
+  deck.wait(300ms)
+  expect deck.typed == "A"
+}
