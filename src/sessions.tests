@@ -611,3 +611,26 @@ test "a hotkey's Enter doesn't answer the next question on its line" {
   deck.wait(300ms)
   expect deck.typed == "A"
 }
+
+// What a log may print when it gets a key, which is the #.
+table Response | form: Str         | is_echo: Bool {
+  itself       | "#"               | true
+  star         | "*"               | true
+  name         | "Cod"             | false
+  working      | "#..."            | false
+  saving       | "Saving"          | false
+  bare_prompt  | "# > "            | false
+  question     | "#  Save? [Y/n] " | false
+}
+
+test "an answer goes on for just as long as the log only echoes it" (responses: [Response; 3]) {
+  var deck = Deck.reading_keys("Tag (100-101):" + each(" ", "\n")), expected = "1"
+  deck.press("1")
+  for at, response in responses {
+    deck.print(response.form.replace("#", "100"[at..at + 1]))
+    deck.wait(300ms)
+    if responses[..at + 1].all(it => it.is_echo) { expected.add("00\r"[at..at + 1]) }
+  }
+
+  expect deck.typed == expected
+}
