@@ -239,7 +239,7 @@ fn Session.send(edit self, answer: Answer, reading: Reading, now: MonotonicTime)
 fn Session.start_typing(edit self, text: [Key], reading: Reading, now: MonotonicTime) -> List<Key> {
   keys = if reading is :hotkeys and not text.is_empty() { copy text } else { text + [:enter] }
   if reading is :lines | :hidden_lines or keys.size == 1 { return keys }
-  @phase = :typing(Typist(@seen, keys[1..], now))
+  @phase = :typing(Typist(@seen, keys[0], keys[1..], now))
   [keys[0]]
 }
 

@@ -1,23 +1,28 @@
 // Types the rest of an answer to a log that sees each key at once. Such a log may act before Enter,
 // and the keys left over would answer its next prompt. So this watches the screen, as a person
 // would.
+import unicode
 import extra/tui { Key }
-import ./screens { Sighting }
+import ./screens { Line, Sighting }
 
 const key_pause = 50ms
 const enter_pause = 300ms
 
 pub type Typist {
   asked: Sighting,
+  typed: Text,
   pub readonly rest: List<Key>,
-  is_one_key: Bool,
   pub readonly deadline: MonotonicTime,
   pub has_seen_output: Bool = false,
 }
 
-// The answer's first key has just been typed.
-pub fn Typist.new(take asked: Sighting, rest: [Key], now: MonotonicTime) -> Typist {
-  Typist { asked, rest, is_one_key: rest.first() == :enter, deadline: now + pause_before(rest) }
+// `first` has just been typed.
+pub fn Typist.new(take asked: Sighting, first: Key, rest: [Key], now: MonotonicTime) -> Typist {
+  Typist { asked, typed: text_of(first), rest, deadline: now + pause_before(rest) }
+}
+
+fn text_of(key: Key) -> Text {
+  if key is :char(char) { "{char}" } else { "" }
 }
 
 fn pause_before(keys: [Key]) -> Duration {
@@ -29,9 +34,20 @@ pub fn Typist.is_done(self) -> Bool { @rest.is_empty() }
 pub fn Typist.is_still_asked(self, seen: Sighting) -> Bool { seen == @asked or @is_echoed(seen) }
 
 fn Typist.is_echoed(self, seen: Sighting) -> Bool {
-  if seen.blank_row is not none { return false }
-  if @asked.blank_row is some(row) { return seen.line.row == row and seen.prompt.kind is :unclear }
-  seen.line != @asked.line and seen.line.continues(@asked.line)
+  if seen.blank_row is not none or seen.line == @asked.line { return false }
+  start = if @asked.blank_row is some(row) { Line { text: "", row } } else { copy @asked.line }
+  seen.line.continues(start) and is_echo_of(seen.line.text[start.text.size..], @typed)
+}
+
+// An echo may lag behind or be masked. Anything more is the log going on to something else.
+fn is_echo_of(shown: Str, typed: Str) -> Bool {
+  (echo, keys) = (unformatted(shown), unformatted(typed))
+  echo.size <= keys.size and every at, char in echo { char == keys[at] or char is '*' | '•' | '●' }
+}
+
+// A form may put in capitals and separators of its own, as in a date.
+fn unformatted(text: Str) -> List<Char> {
+  unicode.lower(text).char_list().filter(char => char is not ' ' | '/' | '-' | ',' | ':')
 }
 
 // Returns none if the log seems to have taken its answer already.
@@ -39,8 +55,10 @@ pub fn Typist.next(edit self, seen: Sighting, now: MonotonicTime) -> Key? {
   claim if result is not none { (old self).is_still_asked(seen) }
 
   // One key that isn't echoed is a hotkey.
-  if @is_done() or not @is_still_asked(seen) or (@is_one_key and seen == @asked) { return none }
+  is_hotkey = @typed.char_count() == 1 and @rest.first() == :enter and seen == @asked
+  if @is_done() or not @is_still_asked(seen) or is_hotkey { return none }
   key = @rest.remove(0)
+  @typed.add(text_of(key))
   @deadline = now + pause_before(@rest)
   key
 }
