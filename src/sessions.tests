@@ -634,3 +634,11 @@ test "an answer goes on for just as long as the log only echoes it" (responses: 
 
   expect deck.typed == expected
 }
+
+test "an answer that has begun to echo isn't finished for the next fish" {
+  var deck = Deck.reading_keys("Fish 12: Cod\nHooks (10-11): ")
+  deck.press("1")
+  deck.print("1\u{1b}7\u{1b}[HFish 13\u{1b}8")
+  for _ in 0..20 { deck.wait(300ms) }
+  expect deck.typed == "1"
+}
