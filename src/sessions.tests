@@ -642,3 +642,20 @@ test "an answer that has begun to echo isn't finished for the next fish" {
   for _ in 0..20 { deck.wait(300ms) }
   expect deck.typed == "1"
 }
+
+test "an answer is typed for as long as its fish is on the screen, whatever else changes" {
+  screen = designs[each(0..designs.size)].replace("$", "Tag (100-101):" + each(" $", "\n$"))
+  (later, is_same_fish) =
+    each(("Fish 13", false), ("", false), ("Fish 12 04:16", true), ("Fish 12", true))
+  changes_at = each(1..=3)
+  var deck = Deck.reading_keys(screen.replace("@", "Fish 12 04:15").replace("$", ""))
+  deck.press("1")
+  for count in 1..=3 {
+    fish = if count < changes_at { "Fish 12 04:15" } else { later }
+    hint = "\u{1b}7\u{1b}[12;1H{"more ".repeat(3 - count)}\u{1b}8"
+    deck.print(clear + screen.replace("@", fish).replace("$", deck.typed) + hint)
+    deck.wait(300ms)
+  }
+
+  expect deck.typed == if is_same_fish { "100\r" } else { "100"[..changes_at] }
+}
