@@ -16,7 +16,15 @@ const context_rows = 100
 // Rows are counted from the first that the log printed. `blank_row` is the cursor's, if it stands
 // below the line and not at its end. `context` is the words around it, so that the same question
 // about another fish is a new one too.
-pub data Sighting { prompt: Prompt, line: Line, blank_row: Int?, context: List<Text> = [] }
+pub data Sighting {
+  prompt: Prompt,
+  line: Line,
+  blank_row: Int?,
+  context: List<Text> = [],
+
+  // The words of the lines that number a fish. Typing may change other lines, such as hints.
+  subject: List<Text>,
+}
 
 pub fn Sighting.without_columns(self) -> Sighting {
   claim result.line == @line and result.blank_row == @blank_row and result.context == @context
@@ -123,20 +131,29 @@ pub fn Screen.sighting(self) -> Sighting {
   line = @question_line(cursor)
   is_below = @text_before(cursor).is_blank() and not @wraps(cursor.row - 1)
   blank_row: Int? = if is_below { cursor.row } else { none }
+  subject = @subject_around(blank_row else line.row)
   if @is_answered and @asked.last() is some(last) and line.continues(last.line) {
     is_echo = line != last.line or blank_row != last.blank_row
     echo = Prompt { question: line.text, kind: :unclear }
-    if is_echo { return Sighting { prompt: echo, line, blank_row } }
+    if is_echo { return Sighting { prompt: echo, line, blank_row, subject } }
   }
 
   prompt = @prompt_at(line)
-  Sighting { prompt, line, blank_row, context: @context_of(prompt, line) }
+  Sighting { prompt, line, blank_row, context: @context_of(prompt, line), subject }
 }
 
+// `row` is where the answer's own line begins, which is left out.
+fn Screen.subject_around(self, row: Int) -> List<Text> {
+  lines = @lines(row - context_rows, row) + @lines(row, @bottom())[1..]
+  numbered = lines.filter(text => contexts.has_serial(text) and menus.options_in_line(text) == [])
+  contexts.words_in("", numbered)
+}
+
+fn Screen.bottom(self) -> Int { @terminal.pane.lines_scrolled + @terminal.pane.rows }
+
 fn Screen.context_of(self, prompt: Prompt, line: Line) -> List<Text> {
-  bottom = @terminal.pane.lines_scrolled + @terminal.pane.rows
   above = @lines(line.row - context_rows, line.row).filter(text => @is_context(text, prompt))
-  rest = @lines(line.row, bottom).filter(text => @is_context(text, prompt))
+  rest = @lines(line.row, @bottom()).filter(text => @is_context(text, prompt))
   heading = above.last_where(text => menus.has_letter(text) and not prompt.begins_with(text))
   contexts.words_in(heading else "", above + rest)
 }

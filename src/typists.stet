@@ -36,7 +36,9 @@ pub fn Typist.is_still_asked(self, seen: Sighting) -> Bool { seen == @asked or @
 fn Typist.is_echoed(self, seen: Sighting) -> Bool {
   if seen.blank_row is not none or seen.line == @asked.line { return false }
   start = if @asked.blank_row is some(row) { Line { text: "", row } } else { copy @asked.line }
-  seen.line.continues(start) and is_echo_of(seen.line.text[start.text.size..], @typed)
+  seen.subject == @asked.subject
+    and seen.line.continues(start)
+    and is_echo_of(seen.line.text[start.text.size..], @typed)
 }
 
 // An echo may lag behind or be masked. Anything more is the log going on to something else.
