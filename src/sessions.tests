@@ -659,3 +659,12 @@ test "an answer is typed for as long as its fish is on the screen, whatever else
 
   expect deck.typed == if is_same_fish { "100\r" } else { "100"[..changes_at] }
 }
+
+test "an answer isn't joined to what's left of one that an alarm cut short" {
+  var deck = Deck.reading_keys("Hooks (10-11): ")
+  deck.press("1")
+  deck.print("1\nNo GPS fix\nHooks (10-11): 1")
+  deck.wait(3s)
+  deck.press("1")
+  expect deck.typed == "1"
+}
