@@ -668,3 +668,25 @@ test "an answer isn't joined to what's left of one that an alarm cut short" {
   deck.press("1")
   expect deck.typed == "1"
 }
+
+test "a question's answers are offered just when nothing stands in its field" {
+  (question, answer) = each(
+    ("Hooks (10-11): ", "11"),
+    ("Weight (0.5-0.6)? ", "0.5"),
+    ("Hold (-2..-1)\n> ", "-2"),
+    ("Save? [y/N] ", "y"),
+    ("State (gutted/whole): ", "whole"),
+    ("1) Cod  12) Ling\nSpecies: ", "12"),
+  )
+  size = each(0..=answer.size)
+  var deck = Deck.reading_keys(question + answer[..size])
+  deck.wait(3s)
+  :choosing(choice) = deck.session.phase else panic("nothing is on offer")
+  expect typable(choice).size == if size == 0 { 2 } else { 0 }
+}
+
+test "a question's last word isn't taken for an answer" {
+  question =
+    each("Enter boxes 1-2", "Boxes (1-2) for haul 2", "Weight (1-2): kg", "Boxes (1-2): 2\n")
+  expect Deck.showing(question).buttons() == ["1", "2", "Other…"]
+}
