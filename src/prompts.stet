@@ -91,6 +91,22 @@ pub fn Prompt.has_row(self, line: Str) -> Bool {
   options.any(option => option.key == first.key and option.label == first.label)
 }
 
+const question_ends = ascii_set("?:>)]=")
+const signed_number_bytes = ascii_set("-0123456789.")
+
+// Whether an answer, or the start of one, already stands after the question.
+pub fn Prompt.is_filled_in(self) -> Bool {
+  end = @question.bytes.find_last_where(byte => question_ends.has(byte)) else return false
+  field = @question[end + 1..].trim()
+  if field.is_empty() or range_in(field) is not none { return false }
+  match @kind {
+    :number(_) => field.bytes.all(byte => signed_number_bytes.has(byte))
+    :menu(options) => options.any(option => option.key.starts_with(field))
+    :open => @question[end] is not ')' | ']'
+    :pause | :unclear => false
+  }
+}
+
 fn has_key(options: [Option], key: Str) -> Bool {
   options.any(option => option.key.equals_no_case_ascii(key))
 }
@@ -191,7 +207,7 @@ fn implied_kind(question: Str) -> Kind {
     return :pause
   }
 
-  is_question = question.bytes.last() is some('?' | ':' | '>' | ')' | ']' | '=')
+  is_question = (question.bytes.last() is some(last) and question_ends.has(last))
     or lower.words().first() is some("enter" | "type" | "choose" | "select")
   if not is_question { return :unclear }
   if range_in(question) is some(range) { :number(range) } else { :open }

@@ -138,7 +138,9 @@ pub fn Screen.sighting(self) -> Sighting {
     if is_echo { return Sighting { prompt: echo, line, blank_row, subject } }
   }
 
-  prompt = @prompt_at(line)
+  // Another answer would be joined to one that's there.
+  var prompt = @prompt_at(line)
+  if not is_below and prompt.is_filled_in() { prompt.kind = :unclear }
   Sighting { prompt, line, blank_row, context: @context_of(prompt, line), subject }
 }
 

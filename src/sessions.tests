@@ -690,3 +690,7 @@ test "a question's last word isn't taken for an answer" {
     each("Enter boxes 1-2", "Boxes (1-2) for haul 2", "Weight (1-2): kg", "Boxes (1-2): 2\n")
   expect Deck.showing(question).buttons() == ["1", "2", "Other…"]
 }
+
+test "an open question isn't offered with text in its field either" {
+  expect Deck.showing(each("Tag: A7", "Enter tag: A7")).session.seen.prompt.kind is :unclear
+}
