@@ -694,3 +694,15 @@ test "a question's last word isn't taken for an answer" {
 test "an open question isn't offered with text in its field either" {
   expect Deck.showing(each("Tag: A7", "Enter tag: A7")).session.seen.prompt.kind is :unclear
 }
+
+test "what's learned of two twins doesn't answer two questions at once" {
+  var deck = Deck.showing("Haul 1 started\n")
+  for _ in 0..2 {
+    deck.ask("1) Cod\n2) Cod\nSpecies: ")
+    deck.press("2")
+  }
+
+  deck.ask("Haul 1 ended\nSpecies (name): ")
+  deck.press("1")
+  expect deck.typed == "2\r2\rcod\r"
+}
