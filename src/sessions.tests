@@ -706,3 +706,19 @@ test "what's learned of two twins doesn't answer two questions at once" {
   deck.press("1")
   expect deck.typed == "2\r2\rcod\r"
 }
+
+test "whatever was chosen from a menu, an open question types just one plain line" (
+  chosen: Label,
+  others: [Label; 2],
+) {
+  var deck = Deck.showing("Haul 1 started\n")
+  for _ in 0..2 {
+    deck.ask("1) {chosen.text}\n2) {others[0].text}\n3) {others[1].text}\nSpecies: ")
+    deck.press("1")
+  }
+
+  deck.ask("Haul 1 ended\nSpecies (name): ")
+  :choosing(choice) = deck.session.phase else panic("nothing is on offer")
+  lines = typable(choice)
+  expect lines.size == 2 and not lines.join("").chars.any(char => char.is_unsafe_to_print())
+}
