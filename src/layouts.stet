@@ -51,7 +51,9 @@ pub fn Layout.new(prompt: Prompt, edit known: Memory) -> Layout {
       other,
     )
     :pause => evenly([enter, other])
-    :open => open_sheet(habits)
+
+    // A menu with the same words may have left habits that hold more than a name.
+    :open => open_sheet(habits.map(habit => copy identities.name_in(habit)))
 
     // The log may only be busy, so one impatient press mustn't type anything.
     :unclear => evenly([other])
