@@ -722,3 +722,17 @@ test "whatever was chosen from a menu, an open question types just one plain lin
   lines = typable(choice)
   expect lines.size == 2 and not lines.join("").chars.any(char => char.is_unsafe_to_print())
 }
+
+test "slow presses for a number that has gone stop short of another, which one more press enters" {
+  var deck = Deck.showing("Haul 1 started\n")
+  deck.enter_boxes("1-40", "")
+  presses = deck.choose("4")
+  deck.enter_boxes("5-20", "")
+  for press in presses.chars {
+    deck.press("{press}")
+    deck.wait(700ms)
+  }
+
+  expect deck.typed == "4\r"
+  expect deck.choose("11").size == 1 and deck.typed == "4\r11\r"
+}
