@@ -444,9 +444,10 @@ test "the presses for a number that has gone enter no other" {
   presses = deck.choose("{wanted}")
   (low, high) = each((1, 20), (1, 30), (5, 20), (16, 40), (23, 23))
   deck.enter_boxes("{low}-{high}", "")
-  for press in presses.chars {
+  pauses = each([400ms, 400ms], [1m, 1m], [400ms, 700ms], [700ms, 400ms])
+  for at, press in presses.char_list() {
     deck.press("{press}")
-    deck.wait(400ms)
+    deck.wait(pauses[at % 2])
   }
 
   expect deck.typed == "{wanted}\r".repeat(if low <= wanted <= high { 2 } else { 1 })
