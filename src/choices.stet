@@ -47,6 +47,20 @@ pub fn Choice.is_blank(self, button: Button) -> Bool {
   if button is :back { @trail.is_empty() } else { @step(Int(button)) is :blank }
 }
 
+// Whether pressing the button would finish the answer.
+pub fn Choice.is_final(self, button: Button) -> Bool {
+  button is not :back and @step(Int(button)) is :finished(_)
+}
+
+// Follows a path on through a blank button, as if its answer were still on offer. `stray` is where
+// it had got to before this press. Returns none once the path has ended.
+pub fn Choice.stray_after(self, stray: Span?, button: Button) -> Span? {
+  if button is :back { return none }
+  if stray is none and not (@here.page is :top and @is_blank(button)) { return none }
+  span = try @layout.top.tree.split(stray else @here.span).get(Int(button))
+  if span.size() > 1 { span } else { none }
+}
+
 // Returns the answer if this press finishes it.
 pub fn Choice.press(edit self, button: Button) -> Answer? {
   claim if button is :back { result is none }

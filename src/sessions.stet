@@ -7,6 +7,7 @@ import ./layouts { Layout }
 import ./memory { Memory }
 import ./screens { Screen, Sighting }
 import ./sheets { Answer }
+import ./tree { Span }
 import ./typists { Typist }
 
 // How the log is reading its terminal. With `keys`, it sees each key at once and may or may not
@@ -38,6 +39,9 @@ pub type Session {
 
   // Nothing is offered or chosen before this, however soon the log is ready.
   held_until: MonotonicTime,
+
+  // The answers that have gone, and that the latest presses may be meant for.
+  stray: Span? = none,
 }
   // No choice outlives the prompt that it was begun for.
   claim every method {
@@ -167,11 +171,12 @@ pub fn Session.tick(edit self, reading: Reading, now: MonotonicTime) -> List<Key
 
 fn Session.offer(edit self) {
   @screen.note_asked(@seen)
+  @stray = none
   @phase = :choosing(Choice(Layout(@seen.prompt, edit @memory)))
 }
 
-// Returns the keys to type. A press is dropped, and not kept for later, if nothing is on offer or
-// its button is blank.
+// Returns the keys to type. A press is dropped, and not kept for later, if nothing is on offer,
+// its button is blank, or it would finish one answer on the way to another that has gone.
 pub fn Session.press(edit self, button: Button, reading: Reading, now: MonotonicTime) -> List<Key> {
   claim if button is :back { result.is_empty() and @held_until == old @held_until }
   claim if not result.is_empty() { old @phase is :choosing(_) and @phase is not :choosing(_) }
@@ -185,10 +190,15 @@ pub fn Session.press(edit self, button: Button, reading: Reading, now: Monotonic
     result.is_empty() and identical(@phase, old @phase) and @held_until == now + 500ms
   }
 
+  // However slow they are, the presses for an answer that has gone type nothing.
+  claim if old @stray is not none { result.is_empty() }
+  claim if old @phase is :choosing(choice) { @stray == choice.stray_after(old @stray, button) }
+
   // Any other press goes to the open choice.
   claim before Choice.press(_, pressed) { pressed == button }
   claim if old @phase is :choosing(choice)
-      and (button is :back or (now >= old @held_until and not choice.is_blank(button))) {
+      and (button is :back or (now >= old @held_until and not choice.is_blank(button)))
+      and (old @stray is none or not choice.is_final(button)) {
     Choice.press.calls.size == 1
   }
 
@@ -201,7 +211,9 @@ pub fn Session.press(edit self, button: Button, reading: Reading, now: Monotonic
   claim every Session.send(_, _, _, _) returned keys { result == keys }
   claim result.is_empty() or Session.send called
 
-  if button is not :back and not @accepts(button, now) {
+  is_accepted = button is :back or @accepts(button, now)
+  if @phase is :choosing(open) { @stray = open.stray_after(@stray, button) }
+  if not is_accepted {
     @held_until = now + path_gap
     return []
   }
@@ -212,7 +224,10 @@ pub fn Session.press(edit self, button: Button, reading: Reading, now: Monotonic
 }
 
 fn Session.accepts(self, button: Button, now: MonotonicTime) -> Bool {
-  now >= @held_until and @phase is :choosing(choice) and not choice.is_blank(button)
+  now >= @held_until
+    and @phase is :choosing(choice)
+    and not choice.is_blank(button)
+    and (@stray is none or not choice.is_final(button))
 }
 
 fn Session.send(edit self, answer: Answer, reading: Reading, now: MonotonicTime) -> List<Key> {
