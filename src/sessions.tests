@@ -737,3 +737,10 @@ test "slow presses for a number that has gone stop short of another, which one m
   expect deck.typed == "4\r"
   expect deck.choose("11").size == 1 and deck.typed == "4\r11\r"
 }
+
+test "a haul's menu doesn't take the places of one from between hauls" {
+  var deck = Deck.showing("b) Begin  q) Quit  r) Report  s) Setup\nChoice: ")
+  deck.press("1")
+  deck.ask("Haul 1 started\na) Add fish  e) End  q) Quit  r) Report  s) Setup\nChoice: ")
+  expect deck.buttons()[0] == "Add fish"
+}
