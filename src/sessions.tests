@@ -744,3 +744,33 @@ test "a haul's menu doesn't take the places of one from between hauls" {
   deck.ask("Haul 1 started\na) Add fish  e) End  q) Quit  r) Report  s) Setup\nChoice: ")
   expect deck.buttons()[0] == "Add fish"
 }
+
+fn menu_with(is_listed: [Bool]) -> Text {
+  var menu = "0) Back\n"
+  for at, name in ["Cod", "Haddock", "Ling", "Saithe", "Skate", "Tusk"] {
+    if is_listed[at] { menu.add("{at + 1}) {name}\n") }
+  }
+
+  menu + "Species: "
+}
+
+test "a haul's buttons are the same whatever was on offer before it" (
+  before: [Bool; 6],
+  during: [Bool; 6],
+) {
+  var deck = Deck.showing(menu_with(before))
+  deck.ask("Haul 1 started\n" + menu_with(during))
+  expect deck.buttons() == Deck.showing("Haul 1 started\n" + menu_with(during)).buttons()
+}
+
+test "a menu that's on offer as a haul starts has that haul's buttons" (
+  before: [Bool; 6],
+  during: [Bool; 6],
+) {
+  var deck = Deck.showing(menu_with(before))
+  deck.print("{clear}\nSpecies\n{menu_with(during)}")
+  deck.wait(150ms)
+  deck.print("\u{1b}7\u{1b}[HHaul 1 started\u{1b}8")
+  deck.wait(150ms)
+  expect deck.buttons() == Deck.showing("Haul 1 started\n" + menu_with(during)).buttons()
+}
