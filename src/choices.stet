@@ -10,7 +10,7 @@ pub type Button = first | second | third | back
 pub data Position { page: Page, span: Span, spelled: Text = "" }
 
 pub type Choice {
-  layout: Layout,
+  pub readonly layout: Layout,
   pub readonly here: Position,
   pub readonly trail: List<Position> = [],
 }

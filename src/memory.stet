@@ -1,5 +1,5 @@
-// What the crew usually enters. Button paths come from `learned`, `pins` and `ranges` alone. Until
-// a haul ends, the first is frozen, and the others only gain places and follow their options.
+// What the crew usually enters. Button paths come from `learned`, `pins` and `ranges` alone. During
+// a haul, the first is frozen, and the others only gain places and follow their options.
 import json { Json }
 import ./hauls { Marker, Tracker }
 import ./identities { Census, Identity }
@@ -8,7 +8,7 @@ import ./numbers { Range }
 // Few enough that the buttons follow a change of ground.
 const answers_kept = 500
 
-// A menu's places by name: those that it had when it was first seen since the last haul ended, and
+// A menu's places by name: those that it had when it was first seen in this haul, and
 // those that have been added since. Options that come and go then can't move the others.
 pub data Pin {
   topic: Text,
@@ -119,10 +119,14 @@ pub fn Memory.record(edit self, topic: Str, habit: Text?) {
 
 // This is the only place where anything is relearned.
 pub fn Memory.note(edit self, marker: Marker) {
-  claim keeps_paths(old self, self) or (marker is :ended(_) and @tracker.haul() is none)
+  claim keeps_paths(old self, self)
+    or (marker is :ended(_) and @tracker.haul() is none)
+    or (old @tracker.haul() is none and identical(@learned, old @learned))
 
-  if @tracker.note(marker) {
-    @learned = @gathered
+  is_starting = marker is :started(_) and @tracker.haul() is none
+  has_ended = @tracker.note(marker)
+  if has_ended { @learned = @gathered }
+  if is_starting or has_ended {
     @pins = []
     @ranges = []
   }

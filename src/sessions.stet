@@ -64,7 +64,9 @@ spec fn Session.is_current(self) -> Bool {
 pub fn Session.print(edit self, bytes: [u8], now: MonotonicTime) -> Text {
   claim if @phase is :choosing(_) { @is_current() }
   claim @owed() == old @owed() or @owed().is_empty()
-  claim memory.keeps_paths(old @memory, @memory) or hauls.Tracker.note returned true
+  claim memory.keeps_paths(old @memory, @memory)
+    or hauls.Tracker.note returned true
+    or old @memory.tracker.current is none
 
   printed = @screen.print(bytes, now)
   for marker in printed.markers {
@@ -78,9 +80,9 @@ pub fn Session.print(edit self, bytes: [u8], now: MonotonicTime) -> Text {
   if edit @phase is :typing(typist) { typist.has_seen_output = true }
   @look(now)
 
-  // A range that stays on offer as a haul starts is the first of that haul.
-  if @phase is :choosing(_) and @seen.prompt.kind is :number(range) {
-    _ = @memory.pin_range(@seen.prompt.topic(), range)
+  // A prompt that stays on offer as a haul starts is the first of that haul.
+  if not printed.markers.is_empty() and @phase is :choosing(choice) {
+    if Layout(@seen.prompt, edit @memory) != choice.layout { @withdraw(now) }
   }
 
   printed.replies
