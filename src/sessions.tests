@@ -774,3 +774,50 @@ test "a menu that's on offer as a haul starts has that haul's buttons" (
   deck.wait(150ms)
   expect deck.buttons() == Deck.showing("Haul 1 started\n" + menu_with(during)).buttons()
 }
+
+fn Deck.restart(edit self) {
+  var known = @session.memory
+  known.note_restart()
+  @session = Session(Screen(40, 12, Phrases {}), known, @now)
+}
+
+fn Deck.haul(self) -> Int? { @session.memory.tracker.haul()?.number }
+
+// The log prints `text`, and the crew enter a tusk.
+fn Deck.land_tusk(edit self, text: Str) {
+  @ask(text + species)
+  expect @choose("Tusk") != ""
+}
+
+fn Deck.turn_page(edit self, text: Str) {
+  @ask("{text}Press Enter")
+  expect @choose("Enter") != ""
+}
+
+test "a haul goes on through a report of two pages, even after a restart" {
+  var deck = Deck.showing("")
+  deck.land_tusk("Haul 2 started\n")
+  deck.restart()
+  deck.turn_page("Haul 1 started\n")
+  deck.ask("Haul 1 ended\n{species}")
+  expect deck.choose("Tusk") == "32"
+}
+
+test "a haul goes on through a report that comes before its first answer" {
+  expect Deck.showing("Haul 2 started\nHaul 1 started\nHaul 1 ended\n").haul() == 2
+}
+
+test "a haul goes on if the one before it is said to have ended only afterward" {
+  var deck = Deck.showing("")
+  deck.land_tusk("Haul 1 started\n")
+  deck.print("{clear}Haul 2 started\nHaul 1 ended\n")
+  expect deck.haul() == 2
+}
+
+test "a haul goes on no longer than its trip, even if nothing was answered in it" {
+  var deck = Deck.showing("Haul 40 started\n")
+  deck.restart()
+  deck.land_tusk("")
+  deck.land_tusk("Haul 1 started\n")
+  expect deck.haul() == 1
+}
