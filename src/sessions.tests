@@ -821,3 +821,35 @@ test "a haul goes on no longer than its trip, even if nothing was answered in it
   deck.land_tusk("Haul 1 started\n")
   expect deck.haul() == 1
 }
+
+type Doing = lands | restarts | reads_report | pages_through_report | sees_start_again
+
+test "the crew's haul is the log's, and is learned from just when it ends" (
+  trip: [(List<Doing>, Bool); 2],
+) {
+  var deck = Deck.showing("Haul 5 started\n"), landed = 0
+  for at, (doings, is_end_first) in trip {
+    (haul, learned) = (5 + at, landed)
+    for doing in doings.first_items(6) + [:lands] {
+      match doing {
+        :lands => {
+          deck.land_tusk("")
+          landed += 1
+        }
+        :restarts => deck.restart()
+        :reads_report => deck.ask("Haul 2 started\nHaul 2 ended\n")
+        :pages_through_report => {
+          deck.turn_page("Haul 2 started\n")
+          deck.ask("Haul 2 ended\n")
+        }
+        :sees_start_again => deck.ask("Haul {haul} started\n")
+      }
+
+      expect deck.haul() == haul and deck.session.memory.habits("species").size == learned
+    }
+
+    (end, start) = ("Haul {haul} ended\n", "Haul {haul + 1} started\n")
+    deck.ask(if is_end_first { end + start } else { start + end })
+    expect deck.haul() == haul + 1 and deck.session.memory.habits("species").size == landed
+  }
+}
