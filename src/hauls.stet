@@ -59,27 +59,49 @@ pub fn Tracker.haul(self) -> Haul? { @next_haul() else @current }
 
 // An announcement of an earlier haul is part of a report, even if its end is on a later page.
 fn Tracker.next_haul(self) -> Haul? {
-  is_earlier = @announced?.number is some(given) and @current?.number is some(now) and given < now
-  if is_earlier and not @is_resumed { none } else { @announced }
+  if is_earlier(@announced, @current) and not @is_resumed { none } else { @announced }
 }
 
-pub fn Tracker.note_answer(edit self) {
+fn is_earlier(one: Haul?, other: Haul?) -> Bool {
+  one?.number is some(first) and other?.number is some(second) and first < second
+}
+
+pub fn Tracker.note_restart(edit self) {
+  claim @haul() == (old self).haul()
+
+  self = Tracker { current: @haul(), is_resumed: @haul() is not none }
+}
+
+// An answer that's bare, as Enter is by itself, may only turn a page of a report.
+pub fn Tracker.note_answer(edit self, is_bare: Bool = false) {
+  claim @haul() == (old self).haul() and (@current is none) == (@haul() is none)
+
+  if is_bare and (is_earlier(@announced, @current) or is_earlier(@current, @announced)) { return }
   if @next_haul() is some(haul) { self = Tracker { current: haul } } else { @announced = none }
 }
 
 // Returns true if the marker ends the current haul.
 pub fn Tracker.note(edit self, marker: Marker) -> Bool {
-  claim if result { marker is :ended(_) and @haul() is none } else { @current == old @current }
+  claim if result { marker is :ended(_) and @current is none } else { @current == old @current }
+
+  // A haul is ended by its own number, and by no other.
+  claim if marker is :ended(some(given)) and (old @current)?.number is some(own) {
+    result == (given == own)
+  }
 
   match marker {
     :started(number) => {
-      @announced = Haul { number }
+      is_report = @current is none and is_earlier(Haul { number }, @announced)
+      if not is_report { @announced = Haul { number } }
       false
     }
     :ended(number) => {
       has_ended = @is_ended_by(number)
       if has_ended {
-        self = Tracker {}
+        // The next haul's line may have been drawn first.
+        self = Tracker {
+          announced: if is_earlier(@current, @announced) { @announced } else { none },
+        }
       } else if number is none or @announced?.number == number {
         @announced = none
       }

@@ -104,13 +104,15 @@ pub proof fn paths_stay_kept(first: Memory, second: Memory, third: Memory) {
 
 pub fn Memory.new() -> Memory { Memory {} }
 
-pub fn Memory.note_restart(edit self) { @tracker.is_resumed = @tracker.current is not none }
+pub fn Memory.note_restart(edit self) { @tracker.note_restart() }
 
 pub fn Memory.habits(self, topic: Str) -> List<Text> { copy (@learned.get(topic) else return []) }
 
 // Notes that the crew answered. `habit` is what to learn from that, if anything.
 pub fn Memory.record(edit self, topic: Str, habit: Text?) {
-  @tracker.note_answer()
+  claim (@tracker.current is none) == ((old @tracker).haul() is none)
+
+  @tracker.note_answer(is_bare: habit is none or habit == "")
   answer = habit else return
   edit answers = @gathered.get_or_insert(topic, [])
   answers.push(answer)
@@ -120,8 +122,11 @@ pub fn Memory.record(edit self, topic: Str, habit: Text?) {
 // This is the only place where anything is relearned.
 pub fn Memory.note(edit self, marker: Marker) {
   claim keeps_paths(old self, self)
-    or (marker is :ended(_) and @tracker.haul() is none)
+    or (marker is :ended(_) and @tracker.current is none)
     or (old @tracker.haul() is none and identical(@learned, old @learned))
+  claim if old @tracker.current is not none and @tracker.current is none {
+    identical(@learned, old @gathered)
+  }
 
   is_starting = marker is :started(_) and @tracker.haul() is none
   has_ended = @tracker.note(marker)

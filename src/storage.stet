@@ -29,7 +29,7 @@ fn load(file: Path) -> Memory {
 }
 
 pub fn Storage.resume(self) -> Memory {
-  claim memory.keeps_paths(@saved, result) and result.tracker.current == @saved.tracker.current
+  claim memory.keeps_paths(@saved, result) and result.tracker.haul() == @saved.tracker.haul()
 
   var known = @saved
   known.note_restart()
