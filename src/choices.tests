@@ -296,3 +296,11 @@ test "a menu keeps its presses when its options join another menu with the same 
   _ = paths_by_key(menu_of(whole_fish + offal), edit known)
   expect paths_by_key(menu_of(offal), edit known) == before
 }
+
+test "a menu that loses an option isn't taken for an earlier one that it then resembles" {
+  var known = having_learned("species", [])
+  _ = paths_by_key(menu_of(["Cod", "Ling", "Tusk"]), edit known)
+  var before = paths_by_key(menu_of(["Cod", "Haddock", "Ling", "Saithe"]), edit known)
+  _ = before.swap_remove("4")
+  expect paths_by_key(menu_of(["Cod", "Haddock", "Ling"]), edit known) == before
+}
