@@ -304,3 +304,23 @@ test "a menu that loses an option isn't taken for an earlier one that it then re
   _ = before.swap_remove("4")
   expect paths_by_key(menu_of(["Cod", "Haddock", "Ling"]), edit known) == before
 }
+
+test "among menus that share a question, one that comes again or shrinks keeps its presses" (
+  showings: List<[Bool; 5]>,
+) {
+  var known = having_learned("species", []), earlier = List<Map<Text, List<Button>>>()
+  for is_listed in showings.first_items(8) {
+    rows = [0, 1, 2, 3, 4].filter(at => is_listed[at]).map(at => "{at}) Fish {at}")
+    if rows.is_empty() { continue }
+
+    paths = paths_by_key(prompts.parse(rows, "Species:"), edit known)
+    wider = earlier.filter(other => paths.all((key, _) => other.has(key)))
+    expect wider.all(other => other.size > paths.size or other == paths)
+    if not wider.is_empty() {
+      expect paths.all((key, presses) => earlier.any(other => other.get(key) == presses))
+    }
+
+    earlier.push(paths)
+    known = restarted(known)
+  }
+}
