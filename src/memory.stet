@@ -1,6 +1,7 @@
 // What the crew usually enters. Button paths come from `learned`, `pins` and `ranges` alone. During
 // a haul, the first is frozen, and the others only gain places and follow their options.
 import json { Json }
+import xxh
 import ./hauls { Marker, Tracker }
 import ./identities { Census, Identity }
 import ./numbers { Range }
@@ -17,6 +18,15 @@ pub data Pin {
 
   // The option in each of those places, as it was last seen. An older file has none.
   holders: List<Identity> = [],
+
+  // A fingerprint of each set of options that has been shown in those places.
+  showings: List<u64> = [],
+}
+
+// It's the same in whatever order the options come.
+fn fingerprint(options: [Identity]) -> u64 {
+  census = Census(options)
+  xxh.xxh64(options.map(option => census.habit(option)).sorted().join("\r"))
 }
 
 pub fn Pin.has_holders(self) -> Bool { @holders.size == @first.size + @late.size }
@@ -43,6 +53,10 @@ fn Pin.is_for(self, options: [Identity]) -> Bool {
   (offered, names) = (Set.of(options), Set.of(holders[..@first.size].map(holder => holder.name)))
   common = holders.count(holder => offered.has(holder) and names.has(holder.name))
   common >= min(@first.size, offered.size) or common * 2 > max(@first.size, offered.size)
+}
+
+fn Pin.has_places_for(self, options: [Identity]) -> Bool {
+  Set.of(@holders_given(options)).has_all(Set.of(options))
 }
 
 fn Pin.began_with(self, places: [Text]) -> Bool {
@@ -151,13 +165,17 @@ pub fn Memory.pin_range(edit self, topic: Str, range: Range) -> Range {
 }
 
 // Which of `pins` is this menu's, or their size if it has none yet. An earlier one may come to
-// resemble it as look-alikes join, so the one that was made for these very options goes first.
+// resemble it as options join, so the one that has shown these very options goes first. An older
+// file only says which each began with.
 pub fn Memory.pin_number(self, topic: Str, options: [Identity]) -> Size {
   claim result == @pins.size or @pins.get(result)?.topic == topic
 
   census = Census(options)
   places = options.map(option => census.place(option))
-  @pins.find_where(pin => pin.topic == topic and pin.began_with(places))
+  showing = fingerprint(options)
+  @pins.find_where(pin => pin.topic == topic and pin.showings.has(showing))
+    else @pins.find_where(pin => pin.topic == topic and pin.began_with(places))
+    else @pins.find_where(pin => pin.topic == topic and pin.has_places_for(options))
     else @pins.find_where(pin => pin.topic == topic and pin.is_for(options))
     else @pins.size
 }
@@ -180,7 +198,13 @@ pub fn Memory.pin(edit self, topic: Str, options: [Identity]) -> Pin {
   census = Census(options)
   at = @pin_number(topic, options)
   if at == @pins.size {
-    fresh = Pin { topic, first: options.map(option => census.place(option)), holders: options }
+    fresh = Pin {
+      topic,
+      first: options.map(option => census.place(option)),
+      holders: options,
+      showings: [fingerprint(options)],
+    }
+
     @pins.push(fresh)
     return fresh
   }
@@ -190,5 +214,6 @@ pub fn Memory.pin(edit self, topic: Str, options: [Identity]) -> Pin {
   joined = options.filter(option => not placed.has(option))
   @pins[at].late.extend(joined.map(option => census.place(option)))
   @pins[at].holders = holders + joined
+  @pins[at].showings.push_unique(fingerprint(options))
   @pins[at]
 }

@@ -32,6 +32,7 @@ test "a menu keeps its first options until the haul ends" {
     first: ["add\t", "end\t"],
     late: ["undo\t"],
     holders: named(["add", "end", "undo"]),
+    showings: [fingerprint(named(["add", "end"])), fingerprint(named(["add", "end", "undo"]))],
   }
 
   memory.note(:ended(1))
