@@ -853,3 +853,11 @@ test "the crew's haul is the log's, and is learned from just when it ends" (
     expect deck.haul() == haul + 1 and deck.session.memory.habits("species").size == landed
   }
 }
+
+test "a menu with no question is read whole when it's redrawn with another row or a total" {
+  var deck = Deck.reading_keys("{clear}1) Cod\n2) Ling\n")
+  deck.press("2")
+  deck.print("{clear}1) Cod\n2) Ling" + each("\n3) Tusk\n", " (1)\n"))
+  deck.wait(3s)
+  expect deck.buttons()[0] == "Cod"
+}
