@@ -861,3 +861,23 @@ test "a menu with no question is read whole when it's redrawn with another row o
   deck.wait(3s)
   expect deck.buttons()[0] == "Cod"
 }
+
+test "each menu that a log shows is offered whole, whatever it showed before" (
+  showings: List<(Label, u8)>,
+  has_question: Bool,
+  has_letters: Bool,
+  is_redrawn: Bool,
+) {
+  var deck = Deck.showing("")
+  for (label, size) in showings.first_items(5) {
+    keys =
+      (if has_letters { "abcd" } else { "1234" })[..size % 4 + 1].char_list().map(key => "{key}")
+    deck.print(if is_redrawn { clear } else if has_question { "x\n" } else { "" })
+    deck.print(keys.map(key => "{key}) {label.text}\n").join(""))
+    if has_question { deck.print("Choice: ") }
+    deck.wait(3s)
+    :choosing(choice) = deck.session.phase else panic("the menu isn't on offer")
+    expect typable(choice).sorted() == keys
+    _ = deck.session.send(:line(keys[0], none), :lines, deck.now)
+  }
+}
