@@ -39,6 +39,21 @@ pub fn options_in_line(line: Str) -> List<Option> {
   options.flat_map(split_run).map(split_columns)
 }
 
+// Whether every line is a row of options, whose keys count on from each row to the next.
+pub fn is_one_list(lines: [Text]) -> Bool {
+  rows = lines.map(line => options_in_line(line))
+  every at in 1..rows.size {
+    rows[at - 1].last() is some(last)
+      and rows[at].first() is some(next)
+      and is_next_key(last.key, next.key)
+  }
+}
+
+fn is_next_key(key: Str, next: Str) -> Bool {
+  if key.size == 1 and next.size == 1 { return Int(key[0]) + 1 == next[0] }
+  key.to_int()?.checked_add(1) is some(number) and next.to_int() == number
+}
+
 // Like the 12 in "7  Cod  12  8  Ling".
 fn is_between_options(row: [Text], at: Size) -> Bool {
   0 < at < row.size - 2 and [row[at - 1], row[at + 2]].all(cell => has_letter(cell))

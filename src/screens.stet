@@ -133,7 +133,9 @@ pub fn Screen.sighting(self) -> Sighting {
   blank_row: Int? = if is_below { cursor.row } else { none }
   subject = @subject_around(blank_row else line.row)
   if @is_answered and @asked.last() is some(last) and line.continues(last.line) {
-    is_echo = line != last.line or blank_row != last.blank_row
+    // An echo can't be on a menu's last row if the cursor was below it, but a total can.
+    is_menu_row = last.prompt.question == "" and is_below
+    is_echo = (line != last.line and not is_menu_row) or blank_row != last.blank_row
     echo = Prompt { question: line.text, kind: :unclear }
     if is_echo { return Sighting { prompt: echo, line, blank_row, subject } }
   }
@@ -172,14 +174,21 @@ fn Screen.finished(self) -> [Sighting] {
 }
 
 fn Screen.prompt_at(self, line: Line) -> Prompt {
-  previous = @finished()
-      .last_where(earlier => earlier.line.row < line.row and @is_standing(earlier.line))
+  previous = @finished().last_where(earlier => @stands_above(earlier, line))
     else return prompts.parse(@lines(@top_when_answered, line.row), line.text)
 
   // After a mistake or an interruption, a log may ask again without repeating its menu.
   prompt = prompts.parse(@lines(previous.line.row, line.row)[1..], line.text)
   is_repeat = prompt.question == previous.prompt.question and prompt.kind is not :menu(_)
   if is_repeat { previous.prompt } else { prompt }
+}
+
+fn Screen.stands_above(self, earlier: Sighting, line: Line) -> Bool {
+  if earlier.line.row >= line.row or not @is_standing(earlier.line) { return false }
+
+  // A menu with no question may only have gained rows.
+  earlier.prompt.question != ""
+    or not menus.is_one_list(@lines(earlier.line.row, line.row) + [line.text])
 }
 
 fn Screen.is_standing(self, line: Line) -> Bool {
