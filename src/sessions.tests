@@ -881,3 +881,12 @@ test "each menu that a log shows is offered whole, whatever it showed before" (
     _ = deck.session.send(:line(keys[0], none), :lines, deck.now)
   }
 }
+
+test "a menu that's printed once keeps its presses, as the shell's select does it" {
+  var deck = Deck.showing("Haul 1 started\n" + species)
+  deck.press("2")
+  deck.enter_boxes("1-2", "1")
+  deck.ask("Species: ")
+  deck.press("2")
+  expect deck.typed == "l\r1\rl\r"
+}
