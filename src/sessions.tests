@@ -890,3 +890,30 @@ test "a menu that's printed once keeps its presses, as the shell's select does i
   deck.press("2")
   expect deck.typed == "l\r1\rl\r"
 }
+
+table Topic | menu: Str              | question: Str {
+  fish      | "1) Tusk  2) Cod\n"    | "Species: "
+  grade     | "1) Small\n2) Large\n" | "Grade (1-2): "
+  hold      | "f) Fore  a) Aft\n"    | "Which hold?\n"
+  boxes     | ""                     | "Boxes (1-2): "
+  remark    | ""                     | "Remark: "
+}
+
+test "a question has the same buttons each time, whether or not its menu is printed again" (
+  askings: List<(Topic, Bool)>,
+) {
+  var deck = Deck.showing("Haul 1 started\n"), first = Map<Topic, List<Text>>()
+  for (topic, is_reprinted) in askings.first_items(10) {
+    deck.ask((if is_reprinted or not first.has(topic) { topic.menu } else { "" }) + topic.question)
+    expect deck.buttons() == first.get_or_insert(topic, deck.buttons())
+    deck.press("2")
+  }
+}
+
+test "a report that was taken for a menu isn't kept for its question" {
+  var deck = Deck.showing("1. Cod 3.4\n2. Ling 5.0\nRemark: ")
+  _ = deck.session.send(:line("seal", "seal"), :lines, deck.now)
+  deck.enter_boxes("1-2", "1")
+  deck.ask("Remark: ")
+  expect deck.buttons() == ["Spell…", "Enter"]
+}
