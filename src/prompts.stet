@@ -91,6 +91,10 @@ pub fn Prompt.has_row(self, line: Str) -> Bool {
   options.any(option => option.key == first.key and option.label == first.label)
 }
 
+pub fn Prompt.has_option(self, key: Str) -> Bool {
+  @kind is :menu(options) and has_key(options, key)
+}
+
 const question_ends = ascii_set("?:>)]=")
 const signed_number_bytes = ascii_set("-0123456789.")
 

@@ -12,6 +12,9 @@ const scrollback_rows = 20_000
 // How far above a question its context goes. It's not the screen's height, which a resize changes.
 const context_rows = 100
 
+// More menus than a log asks about for one fish.
+const menus_kept = 16
+
 // A prompt and where it stands, so that the same question asked again lower down is a new one.
 // Rows are counted from the first that the log printed. `blank_row` is the cursor's, if it stands
 // below the line and not at its end. `context` is the words around it, so that the same question
@@ -60,6 +63,9 @@ pub type Screen {
   asked: List<Sighting> = [],
   is_answered: Bool = false,
   top_when_answered: Int = 0,
+
+  // The latest questions that were answered from a menu, which a log may print only once.
+  chosen_from: List<Sighting> = [],
 }
 
 pub fn Screen.new(columns: Dimension, rows: Dimension, take phrases: Phrases) -> Screen {
@@ -108,10 +114,13 @@ pub fn Screen.resize(edit self, columns: Dimension, rows: Dimension) {
 
   // Lines that wrap differently now have moved all that's below them.
   shift = @cursor().row - before
-  for edit earlier in @asked {
-    earlier.line.row += shift
-    earlier.blank_row = earlier.blank_row.map(row => row + shift)
-  }
+  for edit earlier in @asked { earlier.move_down(shift) }
+  for edit earlier in @chosen_from { earlier.move_down(shift) }
+}
+
+fn Sighting.move_down(edit self, rows: Int) {
+  @line.row += rows
+  @blank_row = @blank_row.map(row => row + rows)
 }
 
 pub fn Screen.note_asked(edit self, sighting: Sighting) {
@@ -121,9 +130,18 @@ pub fn Screen.note_asked(edit self, sighting: Sighting) {
   @is_answered = false
 }
 
-pub fn Screen.note_answered(edit self) {
+// `text` is the line that was typed, if any.
+pub fn Screen.note_answered(edit self, text: Str = "") {
   @is_answered = true
   @top_when_answered = @terminal.pane.lines_scrolled
+
+  // A bare ">" doesn't say which question it is.
+  last = @asked.last() else return
+  if menus.has_letter(last.prompt.question) and last.prompt.has_option(text) {
+    @chosen_from.retain(earlier => earlier.prompt.question != last.prompt.question)
+    if @chosen_from.size == menus_kept { _ = @chosen_from.remove(0) }
+    @chosen_from.push(last)
+  }
 }
 
 pub fn Screen.sighting(self) -> Sighting {
@@ -177,10 +195,13 @@ fn Screen.prompt_at(self, line: Line) -> Prompt {
   previous = @finished().last_where(earlier => @stands_above(earlier, line))
     else return prompts.parse(@lines(@top_when_answered, line.row), line.text)
 
-  // After a mistake or an interruption, a log may ask again without repeating its menu.
   prompt = prompts.parse(@lines(previous.line.row, line.row)[1..], line.text)
-  is_repeat = prompt.question == previous.prompt.question and prompt.kind is not :menu(_)
-  if is_repeat { previous.prompt } else { prompt }
+  if prompt.kind is :menu(_) { return prompt }
+
+  // After a mistake, or for the next fish, a log may ask again without repeating its menu.
+  if prompt.question == previous.prompt.question { return previous.prompt }
+  same = @chosen_from.first_where(earlier => earlier.prompt.question == prompt.question)
+  if same is some(earlier) and @stands_above(earlier, line) { earlier.prompt } else { prompt }
 }
 
 fn Screen.stands_above(self, earlier: Sighting, line: Line) -> Bool {

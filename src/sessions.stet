@@ -244,7 +244,7 @@ fn Session.send(edit self, answer: Answer, reading: Reading, now: MonotonicTime)
 
   claim if reading is :lines | :hidden_lines { @owed().is_empty() }
 
-  @screen.note_answered()
+  @screen.note_answered(if answer is :line(text, _) { text } else { "" })
   @phase = :waiting(now + silence_limit)
   @memory.record(@seen.prompt.topic(), habit_of(answer, reading))
   match answer {
