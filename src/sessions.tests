@@ -917,3 +917,7 @@ test "a report that was taken for a menu isn't kept for its question" {
   deck.ask("Remark: ")
   expect deck.buttons() == ["Spell…", "Enter"]
 }
+
+test "a gauge just above a menu leaves a choice alone" {
+  expect outlives(species.replace("Fish 1", "@"), "Depth 312 m", "Depth 309 m")
+}
