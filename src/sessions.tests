@@ -369,6 +369,7 @@ const questions: List<Text> = [
   "Weight (1-99)\n> ",
   "Grade (A/B/C/D): ",
   "Remark: ",
+  "1) A  2) B  3) C  4) D\nGrade: ",
   "Grades\n1) A  2) B  3) C  4) D\nGrade: ",
 ]
 
@@ -397,7 +398,11 @@ test "another fish discards a choice at any prompt, wherever it's named" {
 }
 
 test "any number just above a question counts" {
-  expect not outlives("@\n" + questions[each(0..4)], "Hook 112: Cod", "Hook 113: Cod")
+  expect not outlives(
+    "@\n" + questions[each(0..questions.size - 1)],
+    "Hook 112: Cod",
+    "Hook 113: Cod",
+  )
 }
 
 test "a line that only looks like an option counts too" {
@@ -405,7 +410,7 @@ test "a line that only looks like an option counts too" {
 }
 
 test "a clock or a gauge doesn't keep a question from being answered" {
-  screen = designs[each(0..designs.size)].replace("$", questions[each(0..4)])
+  screen = designs[each(0..designs.size)].replace("$", questions[each(0..questions.size)])
   expect outlives(screen, "04:15:09 62.1N 312 m /", "04:15:10 62.2N 309 m -")
   expect outlives("@\nFish 12\n" + questions[each(0..questions.size)], "Hooks 1204", "Hooks 1205")
 }
