@@ -2,7 +2,6 @@
 // and gauges are left out, since no choice could be finished if each of their ticks discarded it.
 import unicode
 import ./menus
-import ./prompts
 
 // `heading` is the nearest line above the question, whose numbers are taken to matter.
 pub fn words_in(heading: Str, others: [Text]) -> List<Text> {
@@ -30,13 +29,18 @@ fn telling_words(line: Str, is_heading: Bool) -> List<Text> {
     (before, after) = (words.get(at - 1) else "", words.get(at + 1) else "")
     is_serial = serial_words.has(before) or before.ends_with("#")
     is_gauge = gauge_units.has(after) or after.starts_with("°") or after.starts_with("'")
-    is_telling_number = word[0].is_digit()
-      and not prompts.has_time(word)
-      and (is_serial or (is_heading and not is_gauge))
+    is_telling_number =
+      word[0].is_digit() and not has_time(word) and (is_serial or (is_heading and not is_gauge))
     if menus.has_letter(word) or is_telling_number { telling.push(word) }
   }
 
   telling
+}
+
+fn has_time(word: Str) -> Bool {
+  any at in 2..word.size {
+    word[at - 2].is_digit() and word[at - 1] == ':' and word[at].is_digit()
+  }
 }
 
 type Class = word | number | other

@@ -1,5 +1,6 @@
 // Works out what a catch log is asking, from the text that it has printed.
 import unicode
+import ./contexts
 import ./menus { Option }
 import ./numbers { Range }
 
@@ -10,7 +11,7 @@ pub type Kind =
   | open     // It doesn't say what it accepts.
   | unclear  // It may not be a question at all.
 
-// `heading` is the line above a menu, without any clock that ticks there.
+// `heading` is the words above a menu, without any clock or gauge that ticks there.
 pub data Prompt { heading: Text = "", question: Text, kind: Kind }
 
 // `above` is what was printed between the previous question and this one.
@@ -49,8 +50,9 @@ fn asking(above: [Text], question: Str) -> Prompt {
   options = rows[top..].flat_map(row => row)
   if not options.is_empty() and refers_to_menu(stated_kind(question), options) {
     extras = menus.options_in_question(question).filter(extra => not has_key(options, extra.key))
-    heading = above[..top].last_where(line => menus.has_letter(line)) else ""
-    return Prompt { heading: without_clocks(heading), question, kind: :menu(options + extras) }
+    title = above[..top].last_where(line => menus.has_letter(line)) else ""
+    heading = contexts.words_in(title, []).join(" ")
+    return Prompt { heading, question, kind: :menu(options + extras) }
   }
 
   // A bare "> " asks the question on the line above it.
@@ -173,14 +175,6 @@ spec fn is_block(rows: [List<Option>], start: Int, end: Int) -> Bool {
 spec fn has_row_with(rows: [List<Option>], top: Int, key: Str) -> Bool {
   any at, row in rows {
     at >= top and any option in row { option.key == key }
-  }
-}
-
-fn without_clocks(line: Str) -> Text { line.words().filter(word => not has_time(word)).join(" ") }
-
-pub fn has_time(word: Str) -> Bool {
-  any at in 2..word.size {
-    word[at - 2].is_digit() and word[at - 1] == ':' and word[at].is_digit()
   }
 }
 

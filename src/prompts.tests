@@ -52,7 +52,7 @@ test "other lines" {
 
 expect from_screen("Fish #12 weight [3.4]:").topic() == "fish weight"
 expect from_screen("Species:").topic() == from_screen("Species [Cod]:").topic()
-expect from_screen("Grade, fish 7  04:15:09\n1) A\n>").heading == "Grade, fish 7"
+expect from_screen("Grade, fish 7  04:15:09\n1) A\n>").heading == "grade fish 7"
 
 test "any text can be read" (above: List<Text>, question: Text) {
   _ = parse(above, question).topic()
