@@ -57,3 +57,12 @@ expect from_screen("Grade, fish 7  04:15:09\n1) A\n>").heading == "grade fish 7"
 test "any text can be read" (above: List<Text>, question: Text) {
   _ = parse(above, question).topic()
 }
+
+test "a range is told from a menu" {
+  expect kind_of("1. Cod 3.4\n2. Ling 5.0\nBoxes, between 1 and 60?") == "1 to 60"
+  expect kind_of("Size (1=small 1-2 kg, 2=large 3-7 kg):") == "small 1-2 kg,large 3-7 kg"
+  expect kind_of("Weight (1-99)\n\n>") == "1 to 99"
+  expect kind_of("a) Prime\nb) Bruised\nGrade for cod 2-4 kg:") == "Prime,Bruised"
+  expect kind_of("Weight (0 - 99 kg, b=back):") == "0 to 99"
+  expect from_screen("No such fish\n\n>").question == ">"
+}
