@@ -66,3 +66,12 @@ test "a range is told from a menu" {
   expect kind_of("Weight (0 - 99 kg, b=back):") == "0 to 99"
   expect from_screen("No such fish\n\n>").question == ">"
 }
+
+test "each way to write a range is read in each setting" {
+  range = each("1-3", "1..3", "1 to 3", "1–3", "between 1 and 3")
+  question = each("Boxes (#):", "Boxes [#]?", "Enter boxes #", "Boxes, #:").replace("#", range)
+  expect kind_of(each("", "Logged\n", "1. Cod 3.4\n2. Ling 5.0\n") + question) == "1 to 3"
+  expect kind_of(question + each("\n>", "\n\n>", "\n-----\n>")) == "1 to 3"
+  expect kind_of("1) Cod  2) Ling  3) Tusk\n{question}") == "Cod,Ling,Tusk"
+  expect kind_of("Size (s=small, l=large {range} kg):") == "small,large {range} kg"
+}
