@@ -56,11 +56,17 @@ fn asking(above: [Text], question: Str) -> Prompt {
   }
 
   // A bare "> " asks the question on the line above it.
-  if not menus.has_letter(question) and above.last() is some(line) and menus.has_letter(line) {
+  if not menus.has_letter(question) and question_above(above) is some(line) {
     return without_menu("{line} {question}")
   }
 
   without_menu(question)
+}
+
+// Words that are further off than the last line have to look like a question.
+fn question_above(above: [Text]) -> Text? {
+  at = try above.find_last_where(line => menus.has_letter(line))
+  if at == above.size - 1 or implied_kind(above[at]) is not :unclear { above[at] } else { none }
 }
 
 fn rows_of(lines: [Text]) -> List<List<Option>> { lines.map(line => menus.options_in_line(line)) }
@@ -178,15 +184,23 @@ spec fn has_row_with(rows: [List<Option>], top: Int, key: Str) -> Bool {
   }
 }
 
-// What the question says that it accepts, in parentheses or brackets.
+// What the question says that it accepts, in parentheses or brackets, or as its last words.
 fn stated_kind(question: Str) -> Kind? {
   for aside in reverse menus.asides(question) {
-    if range_in(aside) is some(range) { return :number(range) }
-    if not menus.options_in_question("({aside})").is_empty() { break }
+    listed = menus.options_in_question("({aside})")
+    has_sizes =
+      listed.any(option => option.label != option.key and range_in(option.label) is not none)
+    if not has_sizes and range_in(aside) is some(range) { return :number(range) }
+    if not listed.is_empty() { break }
   }
 
   options = menus.options_in_question(question)
-  if options.is_empty() { none } else { :menu(options) }
+  if not options.is_empty() { return :menu(options) }
+
+  // With more words after it, a range may be a size, as in "Grade for cod 2-4 kg:".
+  :number(range) = implied_kind(question) else return none
+  last = try question.trim_end_chars(question_ends).trim_end().bytes.last()
+  if last.is_digit() { :number(range) } else { none }
 }
 
 // "Species (1-12):" is about the menu above it, but "Save? (y/n)" below a numbered report isn't.
