@@ -70,3 +70,10 @@ test "each haul line counts once, even if it's cleared at once or drawn in place
   expect screen.show("Haul 2 ended") + screen.show("? n\r\n") == []
   expect screen.show("\u{1b}[?1049h\u{1b}[2;1HHaul 2 started\u{1b}[4;1H> ") == [:started(2)]
 }
+
+test "a question is read up to the cursor, however wide its letters are" {
+  var screen = small_screen()
+  question = each("Fjo\u{308}ldi a\u{301} y\u{301}su (1-2):", "重量 (1-2):")
+  _ = screen.show("{question} ___\u{1b}[3D")
+  expect screen.sighting().prompt.question == question
+}
