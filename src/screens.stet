@@ -241,8 +241,9 @@ fn Screen.question_line(self, cursor: Cursor) -> Line {
 fn Screen.text_before(self, cursor: Cursor) -> Text {
   var text = ""
   is_at_edge = cursor.column >= @terminal.pane.columns - 1
-  for at, char in @row_text(cursor.row).char_list() {
-    if at < cursor.column or is_at_edge { text.push_char(char) }
+  for char in @row_text(cursor.row).chars {
+    if not is_at_edge and tui.display_width("{text}{char}") > cursor.column { break }
+    text.push_char(char)
   }
 
   text
