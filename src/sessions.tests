@@ -926,3 +926,13 @@ test "a report that was taken for a menu isn't kept for its question" {
 test "a gauge just above a menu leaves a choice alone" {
   expect outlives(species.replace("Fish 1", "@"), "Depth 312 m", "Depth 309 m")
 }
+
+test "a menu that's redrawn for a taller terminal keeps its top rows" {
+  menu = "{clear}1) Cod\n2) Ling\n3) Tusk\nSpecies: "
+  var deck = Deck.showing("Loading\n".repeat(20) + menu)
+  deck.press("1")
+  deck.session.resize(40, 14, deck.now)
+  deck.print(menu)
+  deck.wait(150ms)
+  expect deck.buttons() == ["Cod", "Ling", "Tusk,Other…"]
+}
