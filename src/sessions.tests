@@ -936,3 +936,15 @@ test "a menu that's redrawn for a taller terminal keeps its top rows" {
   deck.wait(150ms)
   expect deck.buttons() == ["Cod", "Ling", "Tusk,Other…"]
 }
+
+test "a menu that's redrawn after any resize is offered whole" {
+  size = each(3, 18)
+  menu = clear + List.filled_by(size, at => "{at + 1}) Cod {at}\n").join("") + "Species: "
+  var deck = Deck.showing("{"Loading ".repeat(each(1, 7))}\n".repeat(20) + menu)
+  deck.press("111")
+  deck.session.resize(each(30, 40, 70), each(6, 12, 14, 30), deck.now)
+  deck.print(menu)
+  deck.wait(1s)
+  :choosing(choice) = deck.session.phase else panic("the menu isn't on offer")
+  expect typable(choice).size == size
+}
