@@ -108,8 +108,9 @@ fn Screen.markers_in_view(self) -> List<Marker> {
 }
 
 pub fn Screen.resize(edit self, columns: Dimension, rows: Dimension) {
-  before = @cursor().row
+  (before, old_top) = (@cursor().row, @terminal.pane.lines_scrolled)
   @terminal.pane.resize(columns, rows)
+  @top_when_answered -= max(old_top - @terminal.pane.lines_scrolled, 0)
   @visible_markers = @markers_in_view()
 
   // Lines that wrap differently now have moved all that's below them.
