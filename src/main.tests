@@ -156,3 +156,34 @@ test "the crew can go on logging with a full disk" {
     expect shows(app, "CAN'T SAVE HABITS")
   })
 }
+
+// The log is silent for `quiet`, and then repaints for 100 ms. Returns what it got from Tusk's two
+// presses, which are 140 ms apart.
+fn typed_during_repaint(quiet: Duration, has_bounce: Bool) -> Text {
+  var steps: List<ScriptStep> = [
+    :stdout("Press Enter"),
+    :read_until("\r"),
+    :stdout("\r\n{species}"),
+    :sleep(quiet),
+  ]
+  for _ in 0..20 { steps.extend([:stdout("\u{1b}[m"), :sleep(5ms)]) }
+  app = start(steps + [:read_to_end])
+  expect shows(app, "| Press Enter")
+  press(app, "14")
+  for key in ["3", "2"] {
+    app.type_text(key)
+    _ = tasks.sleep(20ms)
+    if has_bounce { app.type_text(key) }
+    _ = tasks.sleep(120ms)
+  }
+
+  _ = tasks.sleep(1s)
+  Exec.stdin_of(0)
+}
+
+test "a press isn't lost because the one before it came during a repaint" {
+  sim.set_max_delay(0ms)  // A delay could bring the presses together.
+  with_machine(() => {
+    expect typed_during_repaint(595ms, has_bounce: false) == "\r4\r"
+  })
+}
