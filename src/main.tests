@@ -187,3 +187,10 @@ test "a press isn't lost because the one before it came during a repaint" {
     expect typed_during_repaint(595ms, has_bounce: false) == "\r4\r"
   })
 }
+
+test "each press counts once, whenever the log repaints" {
+  sim.set_max_delay(0ms)  // A delay could make a bounce look like a press.
+  quiet = 483ms + 20ms * each(0..15)
+  has_bounce = each(true, false)
+  with_machine(() => { expect typed_during_repaint(quiet, has_bounce) == "\r4\r" })
+}
