@@ -52,9 +52,11 @@ pub fn FrontEnd.run(edit self, window: terminal.Screen) -> u8 {
     if not events.output.is_empty() { @log.write(@session.print(events.output, now)) }
     if events.exit_code is some(code) { return code }
 
-    for input in @pad.feed(events.keys else return interrupted, now) {
-      :press(button) = input else return interrupted
-      @type_keys(@session.press(button, @log.reading(), now))
+    for arrival in events.arrivals {
+      for input in @pad.feed(arrival.keys else return interrupted, arrival.time) {
+        :press(button) = input else return interrupted
+        @type_keys(@session.press(button, @log.reading(), now))
+      }
     }
 
     // This goes last, so that no press is applied to a prompt that hasn't been drawn.
@@ -73,12 +75,14 @@ pub fn FrontEnd.finish(edit self) -> Text {
 }
 
 // `keys` is none once the pad's terminal has closed.
-data Events { output: List<u8>, keys: List<u8>?, is_resized: Bool, exit_code: u8? }
+data Arrival { keys: List<u8>?, time: MonotonicTime }
+
+data Events { output: List<u8>, arrivals: List<Arrival>, is_resized: Bool, exit_code: u8? }
 
 fn FrontEnd.wait(self, window: terminal.Screen) -> Events {
   deadline = [@session.deadline(), @pad.deadline].filter_map(time => time).min()
   patience = deadline.map(time => max(time - Clock.monotonic(), 1ms)) else forever
-  (first_output, keys, is_resized, exit_code, _) = tasks.race(
+  (first_output, first_arrival, is_resized, exit_code, _) = tasks.race(
     () => @log.read(),
     read_keys,
     () => window.wait_for_resize(),
@@ -86,17 +90,29 @@ fn FrontEnd.wait(self, window: terminal.Screen) -> Events {
     () => tasks.sleep(patience),
   )
 
+  // The pad is still read meanwhile. If a press were timed late, the next would seem a bounce.
   var output = first_output
-  @log.drain(edit output)
-  Events { output, keys, is_resized, exit_code }
+  (_, later) = tasks.race(() => @log.drain(edit output), read_keys_until_canceled)
+  Events { output, arrivals: [first_arrival] + later, is_resized, exit_code }
 }
 
-fn read_keys() -> List<u8>? {
-  match Stdin.read(4096) {
+fn read_keys_until_canceled() -> List<Arrival> {
+  var arrivals = List<Arrival>()
+  while not tasks.is_canceled() and arrivals.all(arrival => arrival.keys is not none) {
+    arrivals.push(read_keys())
+  }
+
+  arrivals
+}
+
+fn read_keys() -> Arrival {
+  keys: List<u8>? = match Stdin.read(4096) {
     :ok(bytes) => bytes
     :timed_out | :canceled => List<u8>()
     :closed | :failed(_) | :malformed => none
   }
+
+  Arrival { keys, time: Clock.monotonic() }
 }
 
 fn FrontEnd.type_keys(self, keys: [tui.Key]) { @log.write(@session.screen.encode(keys)) }
