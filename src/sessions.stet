@@ -70,6 +70,11 @@ pub fn Session.print(edit self, bytes: [u8], now: MonotonicTime) -> Text {
 
   printed = @screen.print(bytes, now)
   for marker in printed.markers {
+    invariant if old @memory.tracker.current is not none {
+      hauls.Tracker.note returned true
+        or (@memory.tracker.current is not none and memory.keeps_paths(old @memory, @memory))
+    }
+
     was_hauling = @memory.tracker.current is not none
     @memory.note(marker)
 
