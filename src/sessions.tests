@@ -692,9 +692,17 @@ test "a question's answers are offered just when nothing stands in its field" {
 }
 
 test "a question's last word isn't taken for an answer" {
-  question =
-    each("Enter boxes 1-2", "Boxes (1-2) for haul 2", "Weight (1-2): kg", "Boxes (1-2): 2\n")
+  question = each(
+    "Enter boxes 1-2",
+    "Boxes (1-2) for haul 2",
+    "Weight (1-2): kg",
+    "Boxes (1-2): 2\n",
+    "Boxes (1-2)... ",
+    "Boxes (1-2) - ",
+    "Boxes (1-2) at 04:15 ",
+  )
   expect Deck.showing(question).buttons() == ["1", "2", "Other…"]
+  expect Deck.showing("Enter the time as hh:mm ").buttons() == ["Spell…", "Enter"]
 }
 
 test "an open question isn't offered with text in its field either" {
