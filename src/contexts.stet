@@ -37,7 +37,7 @@ fn telling_words(line: Str, is_heading: Bool) -> List<Text> {
   telling
 }
 
-fn has_time(word: Str) -> Bool {
+pub fn has_time(word: Str) -> Bool {
   any at in 2..word.size {
     word[at - 2].is_digit() and word[at - 1] == ':' and word[at].is_digit()
   }

@@ -111,10 +111,16 @@ pub fn Prompt.is_filled_in(self) -> Bool {
   end = @question.bytes.find_last_where(byte => question_ends.has(byte)) else return false
   field = @question[end + 1..].trim()
   if field.is_empty() or range_in(field) is not none { return false }
+
+  // A question may itself end in dots, a dash or a time.
+  is_set_off = @question[end] is not ')' | ']' and @question[end + 1] == ' '
   match @kind {
     :number(_) => field.bytes.all(byte => signed_number_bytes.has(byte))
+      and (is_set_off
+        or (field.find_in(digits) is not none
+          and not contexts.has_time(@question.cut_last(' ').1 else "")))
     :menu(options) => options.any(option => option.key.starts_with(field))
-    :open => @question[end] is not ')' | ']'
+    :open => is_set_off
     :pause | :unclear => false
   }
 }
