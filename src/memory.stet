@@ -9,8 +9,8 @@ import ./numbers { Range }
 // Few enough that the buttons follow a change of ground.
 const answers_kept = 500
 
-// A menu's places by name: those that it had when it was first seen in this haul, and
-// those that have been added since. Options that come and go then can't move the others.
+// A menu's places by name: those that it had when it was first seen in this haul, and those that
+// have been added since. Options that come and go then can't move the others.
 pub data Pin {
   topic: Text,
   first: List<Text>,

@@ -114,11 +114,10 @@ pub fn Prompt.is_filled_in(self) -> Bool {
 
   // A question may itself end in dots, a dash or a time.
   is_set_off = @question[end] is not ')' | ']' and @question[end + 1] == ' '
+  is_time = @question.words().last() is some(word) and contexts.has_time(word)
   match @kind {
     :number(_) => field.bytes.all(byte => signed_number_bytes.has(byte))
-      and (is_set_off
-        or (field.find_in(digits) is not none
-          and not contexts.has_time(@question.cut_last(' ').1 else "")))
+      and (is_set_off or (field.find_in(digits) is not none and not is_time))
     :menu(options) => options.any(option => option.key.starts_with(field))
     :open => is_set_off
     :pause | :unclear => false

@@ -197,7 +197,7 @@ pub fn Session.press(edit self, button: Button, reading: Reading, now: Monotonic
     result.is_empty() and identical(@phase, old @phase) and @held_until == now + 500ms
   }
 
-  // However slow they are, the presses for an answer that has gone type nothing.
+  // However long the pause, nothing is typed while a path through a blank button has presses left.
   claim if old @stray is not none { result.is_empty() }
   claim if old @phase is :choosing(choice) { @stray == choice.stray_after(old @stray, button) }
 
