@@ -1,9 +1,13 @@
 # Notes
 
 ## Open questions
-- A blank button is to do nothing, but then the rest of a gone number's presses lead to another number, against rule 3. They're dropped until the crew pauses for half a second, so slower presses can still enter another. Should a blank button hold the choice until Back is pressed?
 - A range takes the presses of the first that held it, so after `1-20` and `1-40`, `1-15` has those of `1-20`. Presses learned at `1-40` then enter another number, against rule 3. Is that accepted?
-- Which numbers on the log's screen say what a question is about? The rule below is a guess from the usual shapes. A plain counter on the line just above a question, as in `Hooks 1204`, discards a choice at each tick. Further off, `Hook 112: Cod` can become `Hook 113: Cod` without discarding one.
+- Which numbers on the log's screen say what a question is about? The rule below is a guess from the usual shapes. A plain counter on the line just above a question, as in `Hooks 1204`, discards a choice at each tick, and so does a clock in the question itself. If either ticks each second, only the shortest answers can be entered, against rule 1. Further off, `Hook 112: Cod` can become `Hook 113: Cod` without discarding one, against rule 5. A setting could name the words that count.
+- Does the pad repeat a key that's held? If so, the first repeat counts as a press, and can answer the next prompt, against rule 7. Ruling that out would delay each press of the same button by about 60 ms.
+- Does the log number its hauls? If not, a report such as `Haul ended 03:00` ends the haul and moves the buttons, against rule 2. After a restart, so does a numbered report that asks for more than Enter between a haul's two lines. The alternative is for the crew to end each haul from the pad.
+- `Box (25 kg)` and `Box (50 kg)` are known only by their keys, since their sizes count as totals. If the first leaves and the second takes its key, the presses for 25 kg enter 50 kg. Should a number that tells look-alikes apart be part of their names?
+- Does the log fill in a default, as in `Boxes (1-40): 12`? The crew then have to accept or erase it through "Other…" and "Keys…". It could be erased for them, if Backspace is safe in that log.
+- Does the log read a PIN key by key, and show stars? That PIN is kept in memory.json and offered like any other answer. A setting could name the questions not to learn.
 
 ## Rules that must always hold
 1. We can enter every option and every number that the catch log allows, however rare it is.
@@ -18,24 +22,25 @@
 ## Other rules
 - The last press sends the answer, with no confirmation.
 - A question's words are compared without digits or anything in brackets.
-- A prompt is offered once it has stood for 150 ms. A line that doesn't look like a question is offered after 3 s, and only through "Other…".
-- A press is dropped if nothing is on offer or its button is blank, and so are those that follow until the crew pauses for half a second. Back still works.
-- A prompt has changed if its question, its options, its menu's heading, its row or its context has. A clock in the heading doesn't count, nor does a further column unless it changes a button. A discarded choice is announced for at least a second.
-- A prompt's context is the words below it and up to 100 rows above it, apart from its menu and the haul lines. A number counts after `#`, "fish", "no", "nr", "number", "tag", "record" or "entry". On the nearest line of words above the question any other number counts too, unless it has a ship's unit, as in `62.1N`, `312 m`, `4 kn` or `87%`. A clock never counts.
+- A prompt is offered once it has stood for 150 ms. A line that doesn't look like a question is offered after 3 s, and only through "Other…". So is a question that has text in its field, or follows an answer on the same line.
+- A press is dropped if nothing is on offer or its button is blank, and so are those that follow until the crew pauses for half a second. Back still works. After that pause the choice goes on, but a last press is dropped if a path through the blank button would still be going.
+- A prompt has changed if its question, its options, its menu's heading, its row or its context has. A clock or a gauge in the heading doesn't count, nor does a further column unless it changes a button. A discarded choice is announced for at least a second.
+- A prompt's context is the words below it and up to 100 rows above it, apart from its menu and the haul lines. A number counts after `#`, "fish", "no", "nr", "number", "tag", "record" or "entry". On the nearest line of words above the question any other number counts too, unless it has a ship's unit, as in `62.1N`, `312 m`, `4 kn` or `87%`. A clock counts only in the question itself.
 - The log's output is read before each press is applied. A change that the log prints only after that can't be seen, as it couldn't by a keyboard user.
+- A log that sees each key gets the rest of an answer only while it shows nothing new, or an echo of what was typed, and the lines that number its fish stay the same. An echo may be in stars or capitals, or have separators of its own.
+- A question that's asked again without its menu keeps that menu, if it comes straight after, or is one of the last 16 whose menus the crew chose from and hasn't been erased from the screen.
 - Options are known by name, whatever its case, so renumbering doesn't move them. Those that take equally many presses are in alphabetical order.
 - Of an option's further columns, only the last that has a number can be a total by itself.
 - A total may have a sign, commas or a unit joined to it. `7+ kg`, `< 2 kg`, `2..4 kg` and a label that's just a time, as `06:30` is, aren't totals.
 - A look-alike is known by its further columns, and by its key if those match too. An option that hasn't had a look-alike in this haul is known by its name alone, so it's the same option if its columns change, and what's learned of it counts for any later look-alikes.
 - A key is shown in front, as in `2) Cod`. It's shown too if two labels would be cut short to the same words, or an option is itself called "Other…".
 - A number by itself in a row is a key only if the row's first key is written that way.
-- Where menus share a question, one that's shown as it was first seen has its own paths. Otherwise it takes those of the earliest that it resembles, counting any look-alikes that have joined that one.
+- Where menus share a question, one that's shown again keeps its paths. Otherwise it takes those of the earliest that has had all its options, or else of the earliest that it resembles, counting any look-alikes that have joined that one.
 - An option that leaves a menu in mid-haul leaves a blank place. One that joins goes under "Other…" and "New this haul…".
 - A range steps by the last decimal place of its bounds. A finer number, one of over 15 digits, or an option that has scrolled over 20,000 rows away has to be spelled.
-- Between hauls, each range has paths of its own.
+- Between hauls, each range has paths of its own. No menu that's shown then holds places in the next haul.
 - Spelling offers ASCII and the Latin-1 letters.
 - Each question's last 500 answers are kept, including any that the log refused. A line that the log reads with its echo off, as for a password, is neither shown nor kept.
-- A haul line doesn't count if it has a question mark or is a menu's option. Nor does the end of a haul with another number, or of one in which nothing was answered.
-- A held button counts twice at most: for its press, and for the keyboard's first repeat.
+- A haul line doesn't count if it has a question mark or is a menu's option. Nor does the end of a haul with another number, or of one in which nothing was answered, unless there has been a restart. The start of a haul with a lower number is part of a report, except after a restart.
 - If habits can't be saved, a warning shows and logging goes on, but a restart then goes back to the last save.
 - It exits with 2 if it can't start, as when its saved file is damaged or another copy is using the folder. It leaves that file alone.

@@ -37,9 +37,14 @@ question (`[y/N]`, `(A/B/C)`), ranges (`(0.5-60)`, `[-30..-2]`, `between 1 and 5
 Any other question is spelled at first, and later offers the numbers or words that were usual there. A
 menu that's steered by a highlight can only be worked through "Other…" and "Keys…".
 
+Some shapes get the wrong buttons, and their answers have to be spelled. `Weight (kg/box):` is read as
+two choices. An open question just below a numbered list is taken to be about that list. A menu is
+lost if the log only prints a complaint and a bare `>`, and kept if it asks something else in the same
+words, as with `Input:`.
+
 A half-made choice is discarded if the prompt changes, or the words around it do, as when `Fish 12: Cod`
 becomes `Fish 13: Cod`. Clocks and the ship's gauges don't count, but a plain counter that ticks on the
-line just above a question does.
+line just above a question does, and so does a clock in the question itself.
 
 Back never reaches into the log. An answer that has been sent is corrected through the log's own menus.
 
@@ -62,8 +67,9 @@ well, they're known by their keys, so renumbering them moves them.
 **A range that narrows in mid-haul keeps its presses,** even through a restart. It takes those of the
 first range in the haul that held it, for the same question and with the same decimal places. Numbers
 that have gone aren't shown, and a button with nothing left is blank. After a press on a blank button,
-pause for half a second before going on. Any other range, such as a wider one, is a new question with
-paths of its own.
+pause for half a second before going on. You may then have to repeat the last press, since the presses
+for a number that has gone never enter another. Any other range, such as a wider one, is a new question
+with paths of its own.
 
 ## How sure it is
 
@@ -82,8 +88,9 @@ paths of its own.
 - **A number keeps its presses when its range narrows.** If it has gone, they type nothing before they
   meet a blank button. After a blank button, presses are dropped until there's a pause of half a
   second. This leaves out a range that borrows from another, earlier one.
-- What paths are built from is kept until a line is taken as the end of a haul, and reads back from
-  its saved form as it was.
+- From a haul's first answer, what paths are built from is kept until a line is taken as its end. It
+  reads back from its saved form as it was. Of the ends that give a number, a numbered haul is ended
+  by its own and by no other, and what has been gathered is then learned.
 - **No choice stays open** once the question, options, heading, row or context that's read from the
   screen has changed.
 - **The log gets what was chosen.** A press types something only by finishing an open choice, which it
@@ -94,6 +101,8 @@ paths of its own.
 **Only tested**
 - Reading the screen: which line is the question, what options a row has, whether the question is
   about the menu above it, and option names, totals, haul lines and context.
+- That slow presses for a number that has gone enter no other.
+- Telling a report from the haul that's under way, and an echo from the log's other output.
 - Which earlier menu a menu is taken for, and whether a change in a further column matters.
 - How a number is written, and the labels of ranges.
 - That someone who follows the labels makes those presses, that any two options can be told apart on
