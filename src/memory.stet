@@ -138,6 +138,10 @@ pub fn Memory.note(edit self, marker: Marker) {
   claim keeps_paths(old self, self)
     or (marker is :ended(_) and @tracker.current is none)
     or (old @tracker.haul() is none and identical(@learned, old @learned))
+  claim if marker is :ended(some(given)) and (old @tracker.current)?.number is some(own) {
+    (@tracker.current is none) == (given == own)
+  }
+
   claim if old @tracker.current is not none and @tracker.current is none {
     identical(@learned, old @gathered)
   }
