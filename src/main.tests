@@ -194,3 +194,33 @@ test "each press counts once, whenever the log repaints" {
   has_bounce = each(true, false)
   with_machine(() => { expect typed_during_repaint(quiet, has_bounce) == "\r4\r" })
 }
+
+// Holds a button down, on a pad that repeats its key after `delay` and then every 33 ms.
+fn hold(app: HostProcess, key: Str, time: Duration, delay: Duration = 500ms) {
+  release = Clock.monotonic() + time
+  app.type_text(key)
+  _ = tasks.sleep(delay)
+  while Clock.monotonic() < release {
+    app.type_text(key)
+    _ = tasks.sleep(33ms)
+  }
+}
+
+test "a held button doesn't answer the next question" {
+  sim.set_max_delay(0ms)  // A delay could make a repeat look like a press.
+  delay = each(250ms, 500ms, 660ms)
+  with_machine(() => {
+    app = start([
+      :stdout("Grade (A/B/C): "),
+      :read_until("\r"),
+      :stdout("B\r\nDiscard it? (n/y) "),
+      :read_to_end,
+    ])
+    expect shows(app, "| Grade")
+    hold(app, "2", 1500ms, delay)
+    _ = tasks.sleep(1s)
+    expect Exec.stdin_of(0) == "B\r"
+    press(app, "1")
+    expect Exec.stdin_of(0) == "B\rn\r"
+  })
+}
