@@ -224,3 +224,42 @@ test "a held button doesn't answer the next question" {
     expect Exec.stdin_of(0) == "B\rn\r"
   })
 }
+
+type Touch = taps | bounces | chatters | holds_briefly | holds | holds_long
+
+fn touch_button(app: HostProcess, key: Str, touch: Touch) {
+  match touch {
+    :taps => app.type_text(key)
+    :bounces | :chatters => for _ in 0..if touch is :bounces { 2 } else { 6 } {
+      app.type_text(key)
+      _ = tasks.sleep(10ms)
+    }
+    :holds_briefly => hold(app, key, 330ms, delay: 250ms)
+    :holds => hold(app, key, 1s)
+    :holds_long => hold(app, key, 1300ms, delay: 660ms)
+  }
+}
+
+test "a button counts once, however it's touched" (touches: [Touch; 7], has_long_keys: Bool) {
+  sim.set_max_delay(0ms)  // A delay could make a repeat look like a press.
+  keys = if has_long_keys {
+    ["\u{1b}OP", "\u{1b}OQ", "\u{1b}OR", "\u{1b}"]
+  } else {
+    ["1", "2", "3", "4"]
+  }
+
+  with_machine(() => {
+    app = start(
+      [:stdout("Boxes (1-40): "), :read_until("\r"), :stdout("\r\nSure? (y/n) "), :read_to_end],
+      if has_long_keys { "--keys f1,f2,f3,escape" } else { "" },
+    )
+    expect shows(app, "| Boxes")
+
+    // 1331 is 12, and Back undoes one press on the way. The last press answers the next question.
+    for at, button in "1334311".bytes {
+      touch_button(app, keys[button - '1'], touches[at])
+      _ = tasks.sleep(if at < 5 { 150ms } else { 300ms })
+      expect Exec.stdin_of(0) == if at < 5 { "" } else if at == 5 { "12\r" } else { "12\rn\r" }
+    }
+  })
+}
