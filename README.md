@@ -46,6 +46,11 @@ A half-made choice is discarded if the prompt changes, or the words around it do
 becomes `Fish 13: Cod`. Clocks and the ship's gauges don't count, but a plain counter that ticks on the
 line just above a question does, and so does a clock in the question itself.
 
+A button that's held down counts once. To tell its repeats from a press, the same button waits for the
+debounce time if it comes again within a second, and is ignored if its keys go on for longer than that.
+So `--debounce` has to be longer than the gap between the pad's repeats. A button that's let go just as
+it begins to repeat still counts twice.
+
 Back never reaches into the log. An answer that has been sent is corrected through the log's own menus.
 
 ## What keeps its presses
@@ -92,7 +97,7 @@ with paths of its own.
   reads back from its saved form as it was. Of the ends that give a number, a numbered haul is ended
   by its own and by no other, and what has been gathered is then learned.
 - **No choice stays open** once the question, options, heading, row or context that's read from the
-  screen has changed.
+  screen has changed. A press that has waited moves no choice but the one that it's marked as made for.
 - **The log gets what was chosen.** A press types something only by finishing an open choice, which it
   closes. What's typed is that answer's keys, in order and once. A log that sees each key may get only
   the first of them, and gets no more once it's no longer taken to be asking.
@@ -109,6 +114,7 @@ with paths of its own.
   the buttons, and that any answer can be spelled.
 - That memory is saved in time for a power cut, and that older saved habits open.
 - That no other tree would take fewer presses for a menu, and that recent numbers are quicker.
+- Telling a held button from a press, and marking each press with the prompt that was on offer.
 - Telling hotkey prompts from line editors, the pad, the display and the loop that joins them.
 
 test/deck.stet plays the built program on real terminals, with up to 20,000 options and 15 digits.

@@ -53,9 +53,9 @@ pub fn FrontEnd.run(edit self, window: terminal.Screen) -> u8 {
     if events.exit_code is some(code) { return code }
 
     for arrival in events.arrivals {
-      for input in @pad.feed(arrival.keys else return interrupted, arrival.time) {
-        :press(button) = input else return interrupted
-        @type_keys(@session.press(button, @log.reading(), now))
+      for input in @pad.feed(arrival.keys else return interrupted, @session.stamp(arrival.time)) {
+        :press(press) = input else return interrupted
+        @type_keys(@session.press(press.button, press.made, @log.reading(), now))
       }
     }
 
@@ -80,7 +80,7 @@ data Arrival { keys: List<u8>?, time: MonotonicTime }
 data Events { output: List<u8>, arrivals: List<Arrival>, is_resized: Bool, exit_code: u8? }
 
 fn FrontEnd.wait(self, window: terminal.Screen) -> Events {
-  deadline = [@session.deadline(), @pad.deadline].filter_map(time => time).min()
+  deadline = [@session.deadline(), @pad.deadline()].filter_map(time => time).min()
   patience = deadline.map(time => max(time - Clock.monotonic(), 1ms)) else forever
   (first_output, first_arrival, is_resized, exit_code, _) = tasks.race(
     () => @log.read(),
@@ -93,7 +93,11 @@ fn FrontEnd.wait(self, window: terminal.Screen) -> Events {
   // The pad is still read meanwhile. If a press were timed late, the next would seem a bounce.
   var output = first_output
   (_, later) = tasks.race(() => @log.drain(edit output), read_keys_until_canceled)
-  Events { output, arrivals: [first_arrival] + later, is_resized, exit_code }
+
+  // A read that was canceled may have left keys waiting, so only the last shows a silent pad.
+  heard = ([first_arrival] + later).filter(arrival => arrival.keys?.size != 0)
+  silence = Arrival { keys: List<u8>(), time: Clock.monotonic() }
+  Events { output, arrivals: heard + [silence], is_resized, exit_code }
 }
 
 fn read_keys_until_canceled() -> List<Arrival> {

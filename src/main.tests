@@ -26,10 +26,10 @@ fn shows(app: HostProcess, text: Str) -> Bool {
   })
 }
 
-fn press(app: HostProcess, keys: Str) {
+fn press(app: HostProcess, keys: Str, gap: Duration = 300ms) {
   for key in keys.chars {
     app.type_text("{key}")
-    _ = tasks.sleep(300ms)
+    _ = tasks.sleep(gap)
   }
 }
 
@@ -261,5 +261,42 @@ test "a button counts once, however it's touched" (touches: [Touch; 7], has_long
       _ = tasks.sleep(if at < 5 { 150ms } else { 300ms })
       expect Exec.stdin_of(0) == if at < 5 { "" } else if at == 5 { "12\r" } else { "12\rn\r" }
     }
+  })
+}
+
+test "quick presses of one button each count, and a held Back undoes one" {
+  sim.set_max_delay(0ms)  // A delay could make a bounce look like a press.
+  (has_bounce, path) = (each(true, false), each("1331", "133431"))
+  with_machine(() => {
+    app = start([:stdout("Boxes (1-40): "), :read_to_end])
+    expect shows(app, "| Boxes")
+    for key in path.chars {
+      if key == '4' { hold(app, "4", 1s) } else { app.type_text("{key}") }
+      _ = tasks.sleep(10ms)
+      if has_bounce { app.type_text("{key}") }
+      _ = tasks.sleep(140ms)
+    }
+
+    expect Exec.stdin_of(0) == "12\r"
+  })
+}
+
+test "a press that's waiting to be judged doesn't reach the next question" {
+  sim.set_max_delay(0ms)  // A delay could move the question out of that wait.
+  with_machine(() => {
+    app = start([
+      :stdout("Press Enter"),
+      :read_until("\r"),
+      :stdout("\r\nBoxes (1-40): "),
+      :sleep(1220ms),
+      :stdout("\r\nDelete haul? (y/n) "),
+      :read_to_end,
+    ])
+    expect shows(app, "| Press Enter")
+    press(app, "14")
+    press(app, "1333", gap: 200ms)  // The last comes 1200 ms after the log got its Enter.
+    expect shows(app, "Your choice was not sent")
+    expect shows(app, "| Delete haul?") and not shows(app, "Back")
+    expect Exec.stdin_of(0) == "\r"
   })
 }

@@ -22,6 +22,9 @@ pub type Phase =
   | choosing(Choice)
   | typing(Typist)
 
+// When a press was made, and which offer was open then. The pad may only pass it on later.
+pub data Stamp { time: MonotonicTime, offer: Int? }
+
 const settling_time = 150ms
 const discard_pause = 1s
 
@@ -42,10 +45,20 @@ pub type Session {
 
   // The answers that have gone, and that the latest presses may be meant for.
   stray: Span? = none,
+
+  // Each time that a prompt is offered, it gets the next number.
+  last_offer: Int = 0,
+  last_answered_offer: Int = 0,
 }
   // No choice outlives the prompt that it was begun for.
   claim every method {
     if @phase is :choosing(_) { @seen == old @seen }
+  }
+
+  // Nor does an offer's number.
+  claim every method {
+    @last_offer >= old @last_offer
+      and if @open_offer() == old @last_offer { old @phase is :choosing(_) }
   }
   claim every method except [press] { @held_until == old @held_until }
   claim every method except [print] { memory.keeps_paths(old @memory, @memory) }
@@ -179,32 +192,54 @@ pub fn Session.tick(edit self, reading: Reading, now: MonotonicTime) -> List<Key
 fn Session.offer(edit self) {
   @screen.note_asked(@seen)
   @stray = none
+  @last_offer += 1
   @phase = :choosing(Choice(Layout(@seen.prompt, edit @memory)))
 }
 
-// Returns the keys to type. A press is dropped, and not kept for later, if nothing is on offer,
-// its button is blank, or it would finish one answer on the way to another that has gone.
-pub fn Session.press(edit self, button: Button, reading: Reading, now: MonotonicTime) -> List<Key> {
+fn Session.open_offer(self) -> Int? {
+  if @phase is :choosing(_) { @last_offer } else { none }
+}
+
+pub fn Session.stamp(self, time: MonotonicTime) -> Stamp { Stamp { time, offer: @open_offer() } }
+
+// Returns the keys to type. A press is dropped, and not kept for later, if it wasn't made at the
+// open offer, its button is blank, or it would finish one answer on the way to another that has
+// gone.
+pub fn Session.press(
+  edit self,
+  button: Button,
+  made: Stamp,
+  reading: Reading,
+  now: MonotonicTime,
+) -> List<Key> {
   claim if button is :back { result.is_empty() and @held_until == old @held_until }
   claim if not result.is_empty() { old @phase is :choosing(_) and @phase is not :choosing(_) }
 
-  // A blank button begins a run of dropped presses, which only a pause ends.
-  claim if button is not :back and old @phase is :choosing(choice) and choice.is_blank(button) {
-    result.is_empty() and @held_until == now + 500ms
+  // A press moves no choice but the one that it was made for.
+  claim if made.offer != old @last_offer {
+    result.is_empty() and (identical(@phase, old @phase) or @phase is :discarded(_))
   }
 
-  claim if button is not :back and now < old @held_until {
-    result.is_empty() and identical(@phase, old @phase) and @held_until == now + 500ms
+  // A blank button begins a run of dropped presses, which only a pause ends.
+  claim if button is not :back and old @phase is :choosing(choice) and choice.is_blank(button) {
+    result.is_empty() and @held_until == made.time + 500ms
+  }
+
+  claim if button is not :back and made.time < old @held_until {
+    result.is_empty() and identical(@phase, old @phase) and @held_until == made.time + 500ms
   }
 
   // However long the pause, nothing is typed while a path through a blank button has presses left.
   claim if old @stray is not none { result.is_empty() }
-  claim if old @phase is :choosing(choice) { @stray == choice.stray_after(old @stray, button) }
+  claim if old @phase is :choosing(choice) and made.offer == old @last_offer {
+    @stray == choice.stray_after(old @stray, button)
+  }
 
   // Any other press goes to the open choice.
   claim before Choice.press(_, pressed) { pressed == button }
   claim if old @phase is :choosing(choice)
-      and (button is :back or (now >= old @held_until and not choice.is_blank(button)))
+      and made.offer == old @last_offer
+      and (button is :back or (made.time >= old @held_until and not choice.is_blank(button)))
       and (old @stray is none or not choice.is_final(button)) {
     Choice.press.calls.size == 1
   }
@@ -218,10 +253,13 @@ pub fn Session.press(edit self, button: Button, reading: Reading, now: Monotonic
   claim every Session.send(_, _, _, _) returned keys { result == keys }
   claim result.is_empty() or Session.send called
 
-  is_accepted = button is :back or @accepts(button, now)
-  if @phase is :choosing(open) { @stray = open.stray_after(@stray, button) }
+  is_for_offer = made.offer == @open_offer()
+  is_accepted = is_for_offer and (button is :back or @accepts(button, made.time))
+  if is_for_offer and @phase is :choosing(open) { @stray = open.stray_after(@stray, button) }
   if not is_accepted {
-    @held_until = now + path_gap
+    if button is :back { return [] }
+    if @has_lost(made) { @phase = :discarded(now + max(discard_pause, @patience())) }
+    @held_until = made.time + path_gap
     return []
   }
 
@@ -230,8 +268,17 @@ pub fn Session.press(edit self, button: Button, reading: Reading, now: Monotonic
   @send(answer, reading, now)
 }
 
-fn Session.accepts(self, button: Button, now: MonotonicTime) -> Bool {
-  now >= @held_until
+// Whether a press would have counted, had its offer not been withdrawn. Even if it was a choice's
+// first, the crew must be told, or their next presses would answer another prompt.
+fn Session.has_lost(self, made: Stamp) -> Bool {
+  made.offer is some(offer)
+    and made.offer != @open_offer()
+    and offer > @last_answered_offer
+    and made.time >= @held_until
+}
+
+fn Session.accepts(self, button: Button, time: MonotonicTime) -> Bool {
+  time >= @held_until
     and @phase is :choosing(choice)
     and not choice.is_blank(button)
     and (@stray is none or not choice.is_final(button))
@@ -251,6 +298,7 @@ fn Session.send(edit self, answer: Answer, reading: Reading, now: MonotonicTime)
 
   @screen.note_answered(if answer is :line(text, _) { text } else { "" })
   @phase = :waiting(now + silence_limit)
+  @last_answered_offer = @last_offer
   @memory.record(@seen.prompt.topic(), habit_of(answer, reading))
   match answer {
     :key(key) => [key]

@@ -22,9 +22,11 @@ fn Deck.wait(edit self, time: Duration) {
 
 // The buttons are 1, 2 and 3, and 4 for Back.
 fn Deck.press(edit self, buttons: Str) {
-  for byte in buttons.bytes {
-    @enter(@session.press(Button.all[byte - '1'], @reading, @now))
-  }
+  for byte in buttons.bytes { @pass_on(Button.all[byte - '1'], @session.stamp(@now)) }
+}
+
+fn Deck.pass_on(edit self, button: Button, made: Stamp) {
+  @enter(@session.press(button, made, @reading, @now))
 }
 
 fn Deck.enter(edit self, keys: [Key]) { @typed.add(@session.screen.encode(keys).utf8_lossy()) }
@@ -955,4 +957,44 @@ test "a menu that's redrawn after any resize is offered whole" {
   deck.wait(1s)
   :choosing(choice) = deck.session.phase else panic("the menu isn't on offer")
   expect typable(choice).size == size
+}
+
+test "a press that's passed on late counts only for the prompt that it was made at" {
+  var deck = Deck.showing(each("", "Saving...", "Save? (y/n) ", species))
+  made = deck.session.stamp(deck.now)
+  deck.print("\nSave? (y/n) ")
+  deck.wait(each(60ms, 400ms))
+  deck.pass_on(each(Button.all), made)
+  deck.wait(1s)
+  expect deck.typed == ""
+  expect deck.session.phase is :choosing(choice) and not choice.is_half_made()
+}
+
+test "a choice is discarded even if its only press was still being judged" {
+  var deck = Deck.showing(species)
+  made = deck.session.stamp(deck.now)
+  deck.print("\nDelete the haul? (n/y) ")
+  deck.wait(each(60ms, 400ms))
+  deck.pass_on(:third, made)
+  deck.wait(600ms)
+  deck.press("2")
+  expect deck.typed == "" and deck.session.phase is :discarded(_)
+}
+
+test "the time that a press takes to be judged isn't a pause" {
+  var deck = Deck.showing("Press Enter")
+  deck.press("3")
+  deck.wait(470ms)
+  made = deck.session.stamp(deck.now)
+  deck.wait(60ms)
+  deck.pass_on(:first, made)
+  expect deck.typed == ""
+}
+
+test "a press that's read along with an answer's last doesn't cut that answer short" {
+  var deck = Deck.reading_keys("Hooks (10-11): ")
+  made = deck.session.stamp(deck.now)
+  for _ in 0..2 { deck.pass_on(:first, made) }
+  for _ in 0..2 { deck.wait(300ms) }
+  expect deck.typed == "10\r"
 }

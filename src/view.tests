@@ -79,9 +79,9 @@ test "a password is spelled in stars" {
   var session = Session(Screen(46, 8, Phrases {}), Memory(), now)
   _ = session.print("PIN: ", now)
   _ = session.tick(:lines, now + 1s)
-  _ = session.press(:first, :lines, now + 1s)
+  _ = session.press(:first, session.stamp(now + 1s), :lines, now + 1s)
   while session.phase is :choosing(choice) and choice.here.spelled.is_empty() {
-    _ = session.press(:second, :lines, now + 1s)
+    _ = session.press(:second, session.stamp(now + 1s), :lines, now + 1s)
   }
 
   expect status(session, :hidden_lines) == " Between hauls | PIN: *_"
