@@ -998,3 +998,26 @@ test "a press that's read along with an answer's last doesn't cut that answer sh
   for _ in 0..2 { deck.wait(300ms) }
   expect deck.typed == "10\r"
 }
+
+test "a live reading doesn't block an answer" {
+  reading = each("Scale: 3.# kg", "Sea 4.# C", "Depth: 31#", "Hooks 120#")
+  menu = List.filled_by(15, at => "{at + 1}) Kind {at + 30}{if at % 3 == 2 { "\n" } else { "  " }}")
+  (prompt, key) = each(("Weight (1-99): ", "42"), (menu.join("") + "Species: ", "13"))
+  var deck = Deck.showing(reading.replace("#", "0") + "\n" + prompt)
+  for tick in 1..=6 {
+    if helpers.button_for(deck.labels(), if key == "42" { key } else { "Kind 42" })
+        is some(button) {
+      deck.press("{Int(button) + 1}")
+    }
+
+    if deck.typed != "" { break }
+    deck.print("\u{1b}7\u{1b}[H{reading.replace("#", "{tick}")}\u{1b}8")
+    deck.wait(600ms)
+  }
+
+  expect deck.typed == "{key}\r"
+}
+
+test "a weight that's begun for one hook isn't typed for the next" {
+  expect not outlives("@\nLength 71 cm\nWeight (1-99): ", "Hook 112: Cod", "Hook 113: Cod")
+}
