@@ -1021,3 +1021,28 @@ test "a live reading doesn't block an answer" {
 test "a weight that's begun for one hook isn't typed for the next" {
   expect not outlives("@\nLength 71 cm\nWeight (1-99): ", "Hook 112: Cod", "Hook 113: Cod")
 }
+
+// A line with a number, which is the %.
+table Numbered | form: Str           | is_subject: Bool {
+  fish         | "Fish %: Cod"       | true
+  hook         | "HOOK %: Cod"       | true
+  box          | "Box: % m"          | true
+  sign         | "Cod #%"            | true
+  scale        | "Scale: 3.% kg"     | false
+  sea          | "Sea -% C"          | false
+  depth        | "Depth: %"          | false
+  hooks        | "Hooks %"           | false
+  icebox       | "Icebox %"          | false
+  tub          | "Tub %"             | false
+  beside_fish  | "Fish 7: Cod, % cm" | false
+}
+
+test "a number discards a choice just if it follows a subject word, wherever it stands" (
+  line: Numbered,
+  number: u8,
+) {
+  screen = designs[each(0..designs.size)].replace("$", questions[each(0..questions.size)])
+  (before, after) =
+    (line.form.replace("%", "{number}"), line.form.replace("%", "{Int(number) + 1}"))
+  expect outlives(screen, before, after) == not line.is_subject
+}
