@@ -2,7 +2,6 @@
 
 ## Open questions
 - A range takes the presses of the first that held it, so after `1-20` and `1-40`, `1-15` has those of `1-20`. Presses learned at `1-40` then enter another number, against rule 3. Is that accepted?
-- Which numbers on the log's screen say what a question is about? The rule below is a guess from the usual shapes. A plain counter on the line just above a question, as in `Hooks 1204`, discards a choice at each tick, and so does a clock in the question itself. If either ticks each second, only the shortest answers can be entered, against rule 1. Further off, `Hook 112: Cod` can become `Hook 113: Cod` without discarding one, against rule 5. A setting could name the words that count.
 - Two kinds of hold still give an extra press, against rule 9. One is let go after just one or two repeats, which look like a press with a bounce. In the other a glove lands on two buttons, and the pad repeats the second. Should any button wait to be judged if it was in the last run?
 - Does the log number its hauls? If not, a report such as `Haul ended 03:00` ends the haul and moves the buttons, against rule 2. After a restart, so does a numbered report that asks for more than Enter between a haul's two lines. The alternative is for the crew to end each haul from the pad.
 - `Box (25 kg)` and `Box (50 kg)` are known only by their keys, since their sizes count as totals. If the first leaves and the second takes its key, the presses for 25 kg enter 50 kg. Should a number that tells look-alikes apart be part of their names?
@@ -19,6 +18,7 @@
 7. The catch log gets just what we chose, once, as if we'd typed it on a keyboard.
 8. What we enter most takes the fewest presses.
 9. A button that we hold down counts as one press.
+10. A reading whose number ticks never stops us answering.
 
 ## Other rules
 - The last press sends the answer, with no confirmation.
@@ -26,8 +26,9 @@
 - A prompt is offered once it has stood for 150 ms. A line that doesn't look like a question is offered after 3 s, and only through "Other…". So is a question that has text in its field, or follows an answer on the same line.
 - A press is dropped if nothing is on offer or its button is blank, and so are those that follow until the crew pauses for half a second. Back still works. After that pause the choice goes on, but a last press is dropped if a path through the blank button would still be going.
 - A press that waits to be judged counts only for the prompt that was on offer when it began. If that has gone, its choice is announced as discarded, even if it was the first press.
-- A prompt has changed if its question, its options, its menu's heading, its row or its context has. A clock or a gauge in the heading doesn't count, nor does a further column unless it changes a button. A discarded choice is announced for at least a second.
-- A prompt's context is the words below it and up to 100 rows above it, apart from its menu and the haul lines. A number counts after `#`, "fish", "no", "nr", "number", "tag", "record" or "entry". On the nearest line of words above the question any other number counts too, unless it has a ship's unit, as in `62.1N`, `312 m`, `4 kn` or `87%`. A clock counts only in the question itself.
+- A prompt has changed if its question, its options, its menu's heading, its row or its context has. The heading is read as the context is, and a further column doesn't count unless it changes a button. A discarded choice is announced for at least a second.
+- A prompt's context is the words below it and up to 100 rows above it, apart from its menu and the haul lines. Marks between a subject word and its number don't matter, so the number in `Box: 12.4 kg` counts. A clock counts only in the question itself.
+- A line between a menu and a bare `>` is the question if it ends with `?` or `:`, so any change in it counts.
 - The log's output is read before each press is applied. A change that the log prints only after that can't be seen, as it couldn't by a keyboard user.
 - A log that sees each key gets the rest of an answer only while it shows nothing new, or an echo of what was typed, and the lines that number its fish stay the same. An echo may be in stars or capitals, or have separators of its own.
 - A question that's asked again without its menu keeps that menu, if it comes straight after, or is one of the last 16 whose menus the crew chose from and hasn't been erased from the screen.

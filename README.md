@@ -43,8 +43,9 @@ lost if the log only prints a complaint and a bare `>`, and kept if it asks some
 words, as with `Input:`.
 
 A half-made choice is discarded if the prompt changes, or the words around it do, as when `Fish 12: Cod`
-becomes `Fish 13: Cod`. Clocks and the ship's gauges don't count, but a plain counter that ticks on the
-line just above a question does, and so does a clock in the question itself.
+becomes `Fish 13: Cod`. Outside the question and its options, **a number counts only after `#` or a
+subject word,** however near it is. Those words are fish, hook, box, no, nr, number, tag, record and
+entry. So `Scale: 3.4 kg` can tick freely, but `Tub 3` can also become `Tub 4` unnoticed.
 
 A button that's held down counts once. To tell its repeats from a press, the same button waits for the
 debounce time if it comes again within a second, and is ignored if its keys go on for longer than that.

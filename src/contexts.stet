@@ -3,39 +3,27 @@
 import unicode
 import ./menus
 
-// `heading` is the nearest line above the question, whose numbers are taken to matter.
-pub fn words_in(heading: Str, others: [Text]) -> List<Text> {
-  telling_words(heading, is_heading: true)
-    + others.flat_map(line => telling_words(line, is_heading: false))
-}
-
-// Whether the line has a number such as the 12 in "Fish 12".
-pub fn has_serial(line: Str) -> Bool {
-  telling_words(line, is_heading: false).any(word => not menus.has_letter(word))
-}
-
-// A number after one of these says which fish it is, wherever it stands.
-const serial_words: List<Text> = ["fish", "no", "nr", "number", "tag", "record", "entry"]
-
-// A number before one of these comes from the ship's instruments.
-const gauge_units: List<Text> = [
-  "n", "s", "e", "w", "m", "fm", "kn", "kt", "kts", "knots", "rpm", "%", "'",
+// A number after one of these says what a question is about. Any other is taken for a reading.
+const subject_words: List<Text> = [
+  "fish", "no", "nr", "number", "tag", "record", "entry", "hook", "box",
 ]
 
-fn telling_words(line: Str, is_heading: Bool) -> List<Text> {
+pub fn words_in(line: Str) -> List<Text> {
   words = words_and_numbers(unicode.lower(line))
   var telling = List<Text>()
   for at, word in words {
-    (before, after) = (words.get(at - 1) else "", words.get(at + 1) else "")
-    is_serial = serial_words.has(before) or before.ends_with("#")
-    is_gauge = gauge_units.has(after) or after.starts_with("°") or after.starts_with("'")
-    is_telling_number =
-      word[0].is_digit() and not has_time(word) and (is_serial or (is_heading and not is_gauge))
-    if menus.has_letter(word) or is_telling_number { telling.push(word) }
+    before = words.get(at - 1) else ""
+    is_serial = word[0].is_digit()
+      and not has_time(word)
+      and (subject_words.has(before) or before.ends_with("#"))
+    if menus.has_letter(word) or is_serial { telling.push(word) }
   }
 
   telling
 }
+
+// Whether the line has a number such as the 12 in "Fish 12".
+pub fn has_serial(line: Str) -> Bool { words_in(line).any(word => not menus.has_letter(word)) }
 
 pub fn has_time(word: Str) -> Bool {
   any at in 2..word.size {

@@ -51,7 +51,7 @@ fn asking(above: [Text], question: Str) -> Prompt {
   if not options.is_empty() and refers_to_menu(stated_kind(question), options) {
     extras = menus.options_in_question(question).filter(extra => not has_key(options, extra.key))
     title = above[..top].last_where(line => menus.has_letter(line)) else ""
-    heading = contexts.words_in(title, []).join(" ")
+    heading = contexts.words_in(title).join(" ")
     return Prompt { heading, question, kind: :menu(options + extras) }
   }
 
@@ -86,10 +86,12 @@ pub fn Prompt.topic(self) -> Text {
   letters.words().list().join(" ")
 }
 
-// Whether the line is the first of a question that takes two, as one that ends with a bare ">"
-// does.
-pub fn Prompt.begins_with(self, line: Str) -> Bool {
-  @question.strip_prefix("{line} ") is some(rest) and not menus.has_letter(rest)
+// Whether the nearest line of words above is the real question, between a menu and a bare ">".
+pub fn Prompt.is_asked_by(self, line: Str) -> Bool {
+  @question != ""
+    and not menus.has_letter(@question)
+    and not @has_row(line)
+    and line.bytes.last() is some('?' | ':')
 }
 
 // Whether the line is a row of this prompt's menu.

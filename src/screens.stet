@@ -169,16 +169,19 @@ pub fn Screen.sighting(self) -> Sighting {
 fn Screen.subject_around(self, row: Int) -> List<Text> {
   lines = @lines(row - context_rows, row) + @lines(row, @bottom())[1..]
   numbered = lines.filter(text => contexts.has_serial(text) and menus.options_in_line(text) == [])
-  contexts.words_in("", numbered)
+  numbered.flat_map(text => contexts.words_in(text))
 }
 
 fn Screen.bottom(self) -> Int { @terminal.pane.lines_scrolled + @terminal.pane.rows }
 
 fn Screen.context_of(self, prompt: Prompt, line: Line) -> List<Text> {
-  above = @lines(line.row - context_rows, line.row).filter(text => @is_context(text, prompt))
-  rest = @lines(line.row, @bottom()).filter(text => @is_context(text, prompt))
-  heading = above.last_where(text => menus.has_letter(text) and not prompt.begins_with(text))
-  contexts.words_in(heading else "", above + rest)
+  above = @lines(line.row - context_rows, line.row)
+  around = (above + @lines(line.row, @bottom())).filter(text => @is_context(text, prompt))
+  words = around.flat_map(text => contexts.words_in(text))
+
+  // Any change in a question counts.
+  nearest = above.last_where(text => menus.has_letter(text)) else ""
+  if prompt.is_asked_by(nearest) { words + [nearest] } else { words }
 }
 
 // A menu's rows and a haul's lines have their own rules for what counts as a change.

@@ -399,7 +399,7 @@ test "another fish discards a choice at any prompt, wherever it's named" {
   expect not outlives(screen, "Fish 12: Cod", each("Fish 13: Cod", "Fish 12: Ling", ""))
 }
 
-test "any number just above a question counts" {
+test "a hook just above a question counts" {
   expect not outlives(
     "@\n" + questions[each(0..questions.size - 1)],
     "Hook 112: Cod",
@@ -408,7 +408,7 @@ test "any number just above a question counts" {
 }
 
 test "a line that only looks like an option counts too" {
-  expect not outlives("@\n" + each("Weight (1-99): ", "Grade (A/B/C/D): "), "12: Cod", "13: Cod")
+  expect not outlives("@\n" + each("Weight (1-99): ", "Grade (A/B/C/D): "), "12: Cod", "12: Ling")
 }
 
 test "a clock or a gauge doesn't keep a question from being answered" {
@@ -1045,4 +1045,27 @@ test "a number discards a choice just if it follows a subject word, wherever it 
   (before, after) =
     (line.form.replace("%", "{number}"), line.form.replace("%", "{Int(number) + 1}"))
   expect outlives(screen, before, after) == not line.is_subject
+}
+
+test "another hook, fish or species discards a choice, one line up or three" {
+  (before, after) = each(
+    ("Hook 112: Cod", "Hook 113: Cod"),
+    ("Fish 12: Cod", "Fish 13: Cod"),
+    ("Species: Cod", "Species: Ling"),
+  )
+  expect not outlives("@\n{each("", "Length 71 cm\nGutted\n")}Weight (1-99): ", before, after)
+}
+
+// Where a log may put a question, which is the @.
+const question_places: List<Text> = [
+  "@ ",
+  "@\n> ",
+  "1) A  2) B  3) C  4) D\n@ ",
+  "1) A  2) B  3) C  4) D\n@\n> ",
+]
+
+test "any number in the question itself counts, though not one in a reading above a bare >" {
+  screen = question_places[each(0..question_places.size)]
+  expect not outlives(screen, "Grade for lot 12 (1-4)?", "Grade for lot 13 (1-4)?")
+  expect outlives("1) A  2) B  3) C  4) D\n@\n> ", "Scale (3.4 kg)", "Scale (3.5 kg)")
 }
