@@ -29,6 +29,7 @@ own options go before the log's name:
 | `--haul-starts`, `--haul-ends` | `haul # started`, `haul # ended` | How the log's lines about a haul begin, with `#` for its number, if any. **Nothing is learned unless both match.** The status line shows whether a haul is under way |
 | `--state` | `$XDG_STATE_HOME/gloves` or `~/.local/state/gloves` | The folder for what is learned |
 | `--debounce` | `60ms` | A key this soon after another is ignored |
+| `--subject` | | More subject words, as in `tub,string`. See below |
 | `--enter` | `auto` | For a log that reads single keys: `auto` presses Enter if the log still seems to be waiting for it. The others are `always` and `skip` |
 
 Prompts are read by their usual shapes, and hauls by the log's own lines, so try it on your log before
@@ -45,7 +46,8 @@ words, as with `Input:`.
 A half-made choice is discarded if the prompt changes, or the words around it do, as when `Fish 12: Cod`
 becomes `Fish 13: Cod`. Outside the question and its options, **a number counts only after `#` or a
 subject word,** however near it is. Those words are fish, hook, box, no, nr, number, tag, record and
-entry. So `Scale: 3.4 kg` can tick freely, but `Tub 3` can also become `Tub 4` unnoticed.
+entry. So `Scale: 3.4 kg` can tick freely, but `Tub 3` can also become `Tub 4` unnoticed, unless you
+pass `--subject tub`.
 
 A button that's held down counts once. To tell its repeats from a press, the same button waits for the
 debounce time if it comes again within a second, and is ignored if its keys go on for longer than that.

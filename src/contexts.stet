@@ -8,14 +8,33 @@ const subject_words: List<Text> = [
   "fish", "no", "nr", "number", "tag", "record", "entry", "hook", "box",
 ]
 
-pub fn words_in(line: Str) -> List<Text> {
-  words = words_and_numbers(unicode.lower(line))
+// Whole words, which match whatever their case.
+pub type Words { folded: List<Text> = [] }
+
+pub fn Words.new() -> Words { Words {} }
+
+// Reads a list such as "tub,string".
+pub fn Words.parse(text: Str) -> Words? {
+  if not text.split(',').all(is_word) { return none }
+  Words { folded: text.split(',').map(entry => unicode.fold_simple(entry)) }
+}
+
+fn is_word(text: Str) -> Bool {
+  text != "" and text.chars.all(char => unicode.is_letter(char))
+}
+
+// What the owner has said about this log's words.
+pub data Vocabulary { subjects: Words = Words() }
+
+fn Vocabulary.is_subject(self, word: Str) -> Bool {
+  word.ends_with("#") or subject_words.has(word) or @subjects.folded.has(word)
+}
+
+pub fn Vocabulary.words_in(self, line: Str) -> List<Text> {
+  words = words_and_numbers(unicode.fold_simple(line))
   var telling = List<Text>()
   for at, word in words {
-    before = words.get(at - 1) else ""
-    is_serial = word[0].is_digit()
-      and not has_time(word)
-      and (subject_words.has(before) or before.ends_with("#"))
+    is_serial = word[0].is_digit() and not has_time(word) and at > 0 and @is_subject(words[at - 1])
     if menus.has_letter(word) or is_serial { telling.push(word) }
   }
 
@@ -23,7 +42,9 @@ pub fn words_in(line: Str) -> List<Text> {
 }
 
 // Whether the line has a number such as the 12 in "Fish 12".
-pub fn has_serial(line: Str) -> Bool { words_in(line).any(word => not menus.has_letter(word)) }
+pub fn Vocabulary.has_serial(self, line: Str) -> Bool {
+  @words_in(line).any(word => not menus.has_letter(word))
+}
 
 pub fn has_time(word: Str) -> Bool {
   any at in 2..word.size {

@@ -3,6 +3,7 @@ import tasks
 import terminal
 import extra/tui
 import ./catch_log { CatchLog, EnterRule }
+import ./contexts { Vocabulary }
 import ./hauls { Phrases }
 import ./pads { Pad }
 import ./screens
@@ -10,7 +11,13 @@ import ./sessions { Session }
 import ./storage { Storage }
 import ./view
 
-pub data Setup { command: Command, enter: EnterRule, pad: Pad, phrases: Phrases }
+pub data Setup {
+  command: Command,
+  enter: EnterRule,
+  pad: Pad,
+  phrases: Phrases,
+  vocabulary: Vocabulary,
+}
 
 const interrupted: u8 = 130
 
@@ -28,7 +35,7 @@ pub fn FrontEnd.start(setup: Setup, take store: Storage, size: (Int, Int)) -> Fr
     log: CatchLog.start(setup.command, setup.enter, columns, rows),
     pad: setup.pad,
     session: Session(
-      screens.Screen(columns, rows, setup.phrases),
+      screens.Screen(columns, rows, setup.phrases, setup.vocabulary),
       store.resume(),
       Clock.monotonic(),
     ),

@@ -4,6 +4,7 @@ import io
 import settings
 import terminal
 import ./catch_log { EnterRule }
+import ./contexts { Vocabulary, Words }
 import ./front_end { FrontEnd, Setup }
 import ./hauls { Phrases }
 import ./menus
@@ -19,6 +20,7 @@ data Options {
   enter: EnterRule = :auto,  // press Enter for a log that reads single keys
   haul_starts: Phrase = "haul # started",  // how the log's line at the start of a haul begins
   haul_ends: Phrase = "haul # ended",  // the same for its end, where # is the haul's number
+  subject: Text?,  // more words, as in tub,string, whose number says what a question is about
   state: cli.File?,  // the folder for what is learned, in place of ~/.local/state/gloves
   program: cli.Setting,
   arguments: cli.Rest,
@@ -33,6 +35,9 @@ fn default_state_folder() -> Path {
     else settings.path("HOME/.local/state/gloves")
     else fail settings.invalid("HOME", "it isn't set, so pass --state")
 }
+
+// Returns none if the setting is given, and isn't a list of words.
+fn words_of(setting: Text?) -> Words? { Words.parse(setting else return Words()) }
 
 fn run(setup: Setup, state_folder: Path?) -> u8 {
   folder = state_folder else default_state_folder()
@@ -56,11 +61,16 @@ fn main() -> u8 {
     cli.invalid("gloves", "--keys needs four different keys, as in f1,f2,f3,escape")
   )
 
+  subjects = words_of(options.subject) else return cli.report(
+    cli.invalid("gloves", "--subject needs words of letters, as in tub,string")
+  )
+
   setup = Setup {
     command: exec.any_program(options.program.setting(), options.arguments.texts()),
     enter: options.enter,
     pad: Pad(keys, options.debounce),
     phrases: Phrases { starts: options.haul_starts, ends: options.haul_ends },
+    vocabulary: Vocabulary { subjects },
   }
 
   run(setup, options.state?.path()) catch e { io.report(2, "gloves: {e}") }

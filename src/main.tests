@@ -300,3 +300,33 @@ test "a press that's waiting to be judged doesn't reach the next question" {
     expect Exec.stdin_of(0) == "\r"
   })
 }
+
+// Makes one press at a form, which the log then redraws. Returns whether the choice is still open.
+fn outlives(options: Str, before: Str, after: Str) -> Bool {
+  clear = "\u{1b}[H\u{1b}[2J"
+  app = start([:stdout(before), :sleep(1s), :stdout(clear + after), :read_to_end], options)
+  expect shows(app, "[1]")
+  press(app, "1")
+  expect shows(app, "Back")
+  _ = tasks.sleep(3s)
+  shows(app, "Back")
+}
+
+const weight = "\r\nWeight (1-99): "
+
+test "another tub discards a choice only if tubs are a subject" {
+  options = each("", "--subject TUB")
+  with_machine(() => {
+    expect outlives(options, "Tub 3{weight}", "Tub 4{weight}") == (options == "")
+  })
+}
+
+test "the log isn't started with a bad list of words" {
+  options = each("--subject 12", "--subject tub,")
+  with_machine(() => {
+    app = start([], options)
+    expect app.wait_for_exit(1s) == 2
+    expect shows(app, "needs words of letters")
+    expect Exec.calls.is_empty()
+  })
+}

@@ -1,6 +1,6 @@
 // Works out what a catch log is asking, from the text that it has printed.
 import unicode
-import ./contexts
+import ./contexts { Vocabulary }
 import ./menus { Option }
 import ./numbers { Range }
 
@@ -15,10 +15,15 @@ pub type Kind =
 pub data Prompt { heading: Text = "", question: Text, kind: Kind }
 
 // `above` is what was printed between the previous question and this one.
-pub fn parse(above: [Text], question: Str) -> Prompt {
-  claim result == asking(above, question) or result == asking(above + [question], "")
+pub fn parse(above: [Text], question: Str, vocabulary: Vocabulary = Vocabulary {}) -> Prompt {
+  claim result == asking(above, question, vocabulary)
+    or result == asking(above + [question], "", vocabulary)
 
-  if is_menu_row(question) { asking(above + [question], "") } else { asking(above, question) }
+  if is_menu_row(question) {
+    asking(above + [question], "", vocabulary)
+  } else {
+    asking(above, question, vocabulary)
+  }
 }
 
 spec fn Prompt.offers_all(self, wanted: [Option]) -> Bool {
@@ -32,7 +37,7 @@ fn is_menu_row(line: Str) -> Bool {
 }
 
 // What `parse` returns, once it has decided whether the last line is a question.
-fn asking(above: [Text], question: Str) -> Prompt {
+fn asking(above: [Text], question: Str, vocabulary: Vocabulary) -> Prompt {
   // No option in a menu's rows is lost, unless the question is about something else.
   claim {
     listed = rows_of(above)
@@ -51,7 +56,7 @@ fn asking(above: [Text], question: Str) -> Prompt {
   if not options.is_empty() and refers_to_menu(stated_kind(question), options) {
     extras = menus.options_in_question(question).filter(extra => not has_key(options, extra.key))
     title = above[..top].last_where(line => menus.has_letter(line)) else ""
-    heading = contexts.words_in(title).join(" ")
+    heading = vocabulary.words_in(title).join(" ")
     return Prompt { heading, question, kind: :menu(options + extras) }
   }
 

@@ -1,6 +1,6 @@
 fn from_screen(screen: Str) -> Prompt {
   lines = screen.lines().map(line => copy line)
-  parse(lines[..lines.size - 1], lines[lines.size - 1])
+  parse(lines[..lines.size - 1], lines[lines.size - 1], Vocabulary {})
 }
 
 fn kind_of(screen: Str) -> Text {
@@ -55,7 +55,7 @@ expect from_screen("Species:").topic() == from_screen("Species [Cod]:").topic()
 expect from_screen("Grade, fish 7  04:15:09\n1) A\n>").heading == "grade fish 7"
 
 test "any text can be read" (above: List<Text>, question: Text) {
-  _ = parse(above, question).topic()
+  _ = parse(above, question, Vocabulary {}).topic()
 }
 
 test "a range is told from a menu" {

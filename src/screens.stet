@@ -1,7 +1,7 @@
 // The catch log's screen, as a keyboard user would see it. Prompts are read from here and not from
 // the raw output, which may be colored, wrapped, erased or drawn in any order.
 import extra/tui { Dimension }
-import ./contexts
+import ./contexts { Vocabulary }
 import ./hauls { Marker, Phrases }
 import ./menus { Option }
 import ./prompts { Prompt }
@@ -57,6 +57,7 @@ pub fn Line.continues(self, earlier: Line) -> Bool {
 pub type Screen {
   terminal: tui.HeadlessTerminal,
   phrases: Phrases,
+  vocabulary: Vocabulary,
   visible_markers: List<Marker> = [],
 
   // The latest two questions. What's above an earlier question isn't part of the current one.
@@ -68,10 +69,15 @@ pub type Screen {
   chosen_from: List<Sighting> = [],
 }
 
-pub fn Screen.new(columns: Dimension, rows: Dimension, take phrases: Phrases) -> Screen {
+pub fn Screen.new(
+  columns: Dimension,
+  rows: Dimension,
+  take phrases: Phrases,
+  take vocabulary: Vocabulary = Vocabulary {},
+) -> Screen {
   var terminal = tui.HeadlessTerminal.new(columns, rows, tui.PauseOptions {})
   terminal.pane = tui.Pane.new(columns, rows, scrollback_rows)
-  Screen { terminal, phrases }
+  Screen { terminal, phrases, vocabulary }
 }
 
 pub fn Screen.frame(self) -> tui.Frame { @terminal.pane.frame(0) }
@@ -168,8 +174,9 @@ pub fn Screen.sighting(self) -> Sighting {
 // `row` is where the answer's own line begins, which is left out.
 fn Screen.subject_around(self, row: Int) -> List<Text> {
   lines = @lines(row - context_rows, row) + @lines(row, @bottom())[1..]
-  numbered = lines.filter(text => contexts.has_serial(text) and menus.options_in_line(text) == [])
-  numbered.flat_map(text => contexts.words_in(text))
+  numbered =
+    lines.filter(text => @vocabulary.has_serial(text) and menus.options_in_line(text) == [])
+  numbered.flat_map(text => @vocabulary.words_in(text))
 }
 
 fn Screen.bottom(self) -> Int { @terminal.pane.lines_scrolled + @terminal.pane.rows }
@@ -177,7 +184,7 @@ fn Screen.bottom(self) -> Int { @terminal.pane.lines_scrolled + @terminal.pane.r
 fn Screen.context_of(self, prompt: Prompt, line: Line) -> List<Text> {
   above = @lines(line.row - context_rows, line.row)
   around = (above + @lines(line.row, @bottom())).filter(text => @is_context(text, prompt))
-  words = around.flat_map(text => contexts.words_in(text))
+  words = around.flat_map(text => @vocabulary.words_in(text))
 
   // Any change in a question counts.
   nearest = above.last_where(text => menus.has_letter(text)) else ""
@@ -186,7 +193,7 @@ fn Screen.context_of(self, prompt: Prompt, line: Line) -> List<Text> {
 
 // A menu's rows and a haul's lines have their own rules for what counts as a change.
 fn Screen.is_context(self, text: Str, prompt: Prompt) -> Bool {
-  not prompt.has_row(text) and (@phrases.marker_in(text) is none or contexts.has_serial(text))
+  not prompt.has_row(text) and (@phrases.marker_in(text) is none or @vocabulary.has_serial(text))
 }
 
 // An unanswered menu with no question may only be the part that has been printed so far.
@@ -197,9 +204,9 @@ fn Screen.finished(self) -> [Sighting] {
 
 fn Screen.prompt_at(self, line: Line) -> Prompt {
   previous = @finished().last_where(earlier => @stands_above(earlier, line))
-    else return prompts.parse(@lines(@top_when_answered, line.row), line.text)
+    else return prompts.parse(@lines(@top_when_answered, line.row), line.text, @vocabulary)
 
-  prompt = prompts.parse(@lines(previous.line.row, line.row)[1..], line.text)
+  prompt = prompts.parse(@lines(previous.line.row, line.row)[1..], line.text, @vocabulary)
   if prompt.kind is :menu(_) { return prompt }
 
   // After a mistake, or for the next fish, a log may ask again without repeating its menu.
