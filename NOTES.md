@@ -28,6 +28,7 @@
 - A press that waits to be judged counts only for the prompt that was on offer when it began. If that has gone, its choice is announced as discarded, even if it was the first press.
 - A prompt has changed if its question, its options, its menu's heading, its row or its context has. The heading is read as the context is, and a further column doesn't count unless it changes a button. A discarded choice is announced for at least a second.
 - A prompt's context is the words below it and up to 100 rows above it, apart from its menu and the haul lines. Marks between a subject word and its number don't matter, so the number in `Box: 12.4 kg` counts. A clock counts only in the question itself.
+- A haul line is context only if it has a number that counts, as in `Haul 1 started | Fish 12`. `--ignore` hides neither the haul nor that number, but does hide a reading on that line.
 - A line between a menu and a bare `>` is the question if it ends with `?` or `:`, so any change in it counts.
 - The log's output is read before each press is applied. A change that the log prints only after that can't be seen, as it couldn't by a keyboard user.
 - A log that sees each key gets the rest of an answer only while it shows nothing new, or an echo of what was typed, and the lines that number its fish stay the same. An echo may be in stars or capitals, or have separators of its own.

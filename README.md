@@ -30,6 +30,7 @@ own options go before the log's name:
 | `--state` | `$XDG_STATE_HOME/gloves` or `~/.local/state/gloves` | The folder for what is learned |
 | `--debounce` | `60ms` | A key this soon after another is ignored |
 | `--subject` | | More subject words, as in `tub,string`. See below |
+| `--ignore` | | Words, as in `wind,gps`, from which nothing counts to the end of the line |
 | `--enter` | `auto` | For a log that reads single keys: `auto` presses Enter if the log still seems to be waiting for it. The others are `always` and `skip` |
 
 Prompts are read by their usual shapes, and hauls by the log's own lines, so try it on your log before
@@ -47,7 +48,9 @@ A half-made choice is discarded if the prompt changes, or the words around it do
 becomes `Fish 13: Cod`. Outside the question and its options, **a number counts only after `#` or a
 subject word,** however near it is. Those words are fish, hook, box, no, nr, number, tag, record and
 entry. So `Scale: 3.4 kg` can tick freely, but `Tub 3` can also become `Tub 4` unnoticed, unless you
-pass `--subject tub`.
+pass `--subject tub`. A reading in words, such as `Wind NNE`, discards a choice when it changes, unless
+you pass `--ignore wind`. That never hides a haul line, or a change in the question or its options. Both
+settings take whole words of letters, in any case.
 
 A button that's held down counts once. To tell its repeats from a press, the same button waits for the
 debounce time if it comes again within a second, and is ignored if its keys go on for longer than that.

@@ -23,28 +23,44 @@ fn is_word(text: Str) -> Bool {
   text != "" and text.chars.all(char => unicode.is_letter(char))
 }
 
-// What the owner has said about this log's words.
-pub data Vocabulary { subjects: Words = Words() }
-
-fn Vocabulary.is_subject(self, word: Str) -> Bool {
-  word.ends_with("#") or subject_words.has(word) or @subjects.folded.has(word)
+// A word of a line may have a sign joined to it, as in "GPS#" or "'Wind'".
+fn Words.has(self, word: Str) -> Bool {
+  @folded.any(entry => word.replace("°", "'").trim_chars(word_marks) == entry)
 }
 
+const word_marks = ascii_set("#%'")
+
+// What the owner has said about this log's words.
+pub data Vocabulary { subjects: Words = Words(), ignored: Words = Words() }
+
+// The words and numbers that count, up to any word that's ignored.
 pub fn Vocabulary.words_in(self, line: Str) -> List<Text> {
+  var words = @telling_words(line)
+  if words.find_where(word => @ignored.has(word)) is some(at) { words.truncate(at) }
+  words
+}
+
+// Numbers such as the 12 in "Fish 12", even if they follow a word that's ignored.
+pub fn Vocabulary.serials_in(self, line: Str) -> List<Text> {
+  @telling_words(line).filter(is_number)
+}
+
+fn Vocabulary.telling_words(self, line: Str) -> List<Text> {
   words = words_and_numbers(unicode.fold_simple(line))
   var telling = List<Text>()
   for at, word in words {
-    is_serial = word[0].is_digit() and not has_time(word) and at > 0 and @is_subject(words[at - 1])
+    is_serial = is_number(word) and not has_time(word) and at > 0 and @is_subject(words[at - 1])
     if menus.has_letter(word) or is_serial { telling.push(word) }
   }
 
   telling
 }
 
-// Whether the line has a number such as the 12 in "Fish 12".
-pub fn Vocabulary.has_serial(self, line: Str) -> Bool {
-  @words_in(line).any(word => not menus.has_letter(word))
+fn Vocabulary.is_subject(self, word: Str) -> Bool {
+  word.ends_with("#") or subject_words.has(word) or @subjects.has(word)
 }
+
+pub fn is_number(word: Str) -> Bool { word.get(0) is some('0'..='9') }
 
 pub fn has_time(word: Str) -> Bool {
   any at in 2..word.size {

@@ -13,7 +13,8 @@ expect telling("Hooks 1204  Hdg 270") == "hooks hdg"
 expect telling("Fish:12 (#40, tag no. 7)") == "fish 12 40 tag no 7"
 expect telling("Last fish 04:15") == "last fish"
 
-expect plain.has_serial("Haul 3 started | Fish 12") and not plain.has_serial("Haul 3 started")
+expect plain.serials_in("Haul 3 started | Fish 12") == ["12"]
+expect plain.serials_in("Haul 3 started") == []
 
 test "any text can be read" (line: Text) { _ = telling(line) }
 
@@ -25,4 +26,13 @@ test "more subject words match whole, whatever their case" {
 test "each entry of a list is one word of letters" {
   expect Words.parse(each("", "tub,", "wind,,gps", "12", "tub3", "wind, gps", "sea temp", "#"))
     is none
+}
+
+test "nothing counts from an ignored word on, which matches whole and whatever its case" {
+  vocabulary = Vocabulary { ignored: listed("wind,GPS,box") }
+  expect telling(
+    "Fish 12: Cod  {each("WIND", "Wind:", "gps#2", "'Wind'", "Wind°", "Box 3")} NNE tag 7",
+    vocabulary,
+  ) == "fish 12 cod"
+  expect telling("Windlass upwind tag 7", vocabulary) == "windlass upwind tag 7"
 }

@@ -21,6 +21,7 @@ data Options {
   haul_starts: Phrase = "haul # started",  // how the log's line at the start of a haul begins
   haul_ends: Phrase = "haul # ended",  // the same for its end, where # is the haul's number
   subject: Text?,  // more words, as in tub,string, whose number says what a question is about
+  ignore: Text?,  // words, as in wind,gps, from which the rest of a line never discards a choice
   state: cli.File?,  // the folder for what is learned, in place of ~/.local/state/gloves
   program: cli.Setting,
   arguments: cli.Rest,
@@ -65,12 +66,15 @@ fn main() -> u8 {
     cli.invalid("gloves", "--subject needs words of letters, as in tub,string")
   )
 
+  ignored = words_of(options.ignore)
+    else return cli.report(cli.invalid("gloves", "--ignore needs words of letters, as in wind,gps"))
+
   setup = Setup {
     command: exec.any_program(options.program.setting(), options.arguments.texts()),
     enter: options.enter,
     pad: Pad(keys, options.debounce),
     phrases: Phrases { starts: options.haul_starts, ends: options.haul_ends },
-    vocabulary: Vocabulary { subjects },
+    vocabulary: Vocabulary { subjects, ignored },
   }
 
   run(setup, options.state?.path()) catch e { io.report(2, "gloves: {e}") }

@@ -322,11 +322,21 @@ test "another tub discards a choice only if tubs are a subject" {
 }
 
 test "the log isn't started with a bad list of words" {
-  options = each("--subject 12", "--subject tub,")
+  options = each("--subject 12", "--subject tub,", "--ignore wind,,gps")
   with_machine(() => {
     app = start([], options)
     expect app.wait_for_exit(1s) == 2
     expect shows(app, "needs words of letters")
     expect Exec.calls.is_empty()
   })
+}
+
+test "an ignored wind leaves a choice alone, but hides no other fish or question" {
+  form = "Fish 12: Cod   Wind NNE 20 kn{weight}"
+  (before, after, stays) = each(
+    (form, form.replace("NNE", "NE"), true),
+    (form, form.replace("12", "13"), false),
+    ("Wind force (0-12): ", "Wind speed (0-80): ", false),
+  )
+  with_machine(() => { expect outlives("--ignore wind", before, after) == stays })
 }

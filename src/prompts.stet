@@ -55,7 +55,7 @@ fn asking(above: [Text], question: Str, vocabulary: Vocabulary) -> Prompt {
   options = rows[top..].flat_map(row => row)
   if not options.is_empty() and refers_to_menu(stated_kind(question), options) {
     extras = menus.options_in_question(question).filter(extra => not has_key(options, extra.key))
-    title = above[..top].last_where(line => menus.has_letter(line)) else ""
+    title = above[..top].last_where(line => vocabulary.words_in(line).any(menus.has_letter)) else ""
     heading = vocabulary.words_in(title).join(" ")
     return Prompt { heading, question, kind: :menu(options + extras) }
   }

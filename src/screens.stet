@@ -175,25 +175,31 @@ pub fn Screen.sighting(self) -> Sighting {
 fn Screen.subject_around(self, row: Int) -> List<Text> {
   lines = @lines(row - context_rows, row) + @lines(row, @bottom())[1..]
   numbered =
-    lines.filter(text => @vocabulary.has_serial(text) and menus.options_in_line(text) == [])
-  numbered.flat_map(text => @vocabulary.words_in(text))
+    lines.filter(text => @vocabulary.serials_in(text) != [] and menus.options_in_line(text) == [])
+  numbered.flat_map(text => {
+    words = @words_in(text)
+    if words.any(contexts.is_number) { words } else { [] }
+  })
 }
 
 fn Screen.bottom(self) -> Int { @terminal.pane.lines_scrolled + @terminal.pane.rows }
 
+// A menu's rows have their own rules for what counts as a change.
 fn Screen.context_of(self, prompt: Prompt, line: Line) -> List<Text> {
   above = @lines(line.row - context_rows, line.row)
-  around = (above + @lines(line.row, @bottom())).filter(text => @is_context(text, prompt))
-  words = around.flat_map(text => @vocabulary.words_in(text))
+  around = (above + @lines(line.row, @bottom())).filter(text => not prompt.has_row(text))
+  words = around.flat_map(text => @words_in(text))
 
   // Any change in a question counts.
   nearest = above.last_where(text => menus.has_letter(text)) else ""
   if prompt.is_asked_by(nearest) { words + [nearest] } else { words }
 }
 
-// A menu's rows and a haul's lines have their own rules for what counts as a change.
-fn Screen.is_context(self, text: Str, prompt: Prompt) -> Bool {
-  not prompt.has_row(text) and (@phrases.marker_in(text) is none or @vocabulary.has_serial(text))
+// So does a haul's line, unless it numbers a fish too. That number is never ignored.
+fn Screen.words_in(self, text: Str) -> List<Text> {
+  if @phrases.marker_in(text) is none { return @vocabulary.words_in(text) }
+  serials = @vocabulary.serials_in(text)
+  if serials.is_empty() { [] } else { @vocabulary.words_in(text) + serials }
 }
 
 // An unanswered menu with no question may only be the part that has been printed so far.

@@ -1,3 +1,4 @@
+import ./contexts { Vocabulary, Words }
 import ./hauls { Phrases }
 import ./helpers
 import ./sheets
@@ -5,9 +6,9 @@ import ./sheets
 // A session, its clock, and all that it has typed.
 type Deck { session: Session, now: MonotonicTime, reading: Reading = :lines, typed: Text = "" }
 
-fn Deck.showing(text: Str) -> Deck {
+fn Deck.showing(text: Str, vocabulary: Vocabulary = Vocabulary {}) -> Deck {
   now = Clock.monotonic()
-  var deck = Deck { session: Session(Screen(40, 12, Phrases {}), Memory(), now), now }
+  var deck = Deck { session: Session(Screen(40, 12, Phrases {}, vocabulary), Memory(), now), now }
   deck.print(text)
   deck.wait(150ms)
   deck
@@ -386,8 +387,8 @@ const designs: List<Text> = [
 
 // Begins a choice, has the log change a line in place, and returns whether the choice is still
 // open.
-fn outlives(screen: Str, before: Str, after: Str) -> Bool {
-  var deck = Deck.showing(clear + screen.replace("@", before))
+fn outlives(screen: Str, before: Str, after: Str, vocabulary: Vocabulary = Vocabulary {}) -> Bool {
+  var deck = Deck.showing(clear + screen.replace("@", before), vocabulary)
   deck.press(if screen.contains("Remark") { "1" } else { "3" })
   expect deck.session.phase is :choosing(begun) and begun.is_half_made()
   deck.print(clear + screen.replace("@", after))
@@ -1068,4 +1069,46 @@ test "any number in the question itself counts, though not one in a reading abov
   screen = question_places[each(0..question_places.size)]
   expect not outlives(screen, "Grade for lot 12 (1-4)?", "Grade for lot 13 (1-4)?")
   expect outlives("1) A  2) B  3) C  4) D\n@\n> ", "Scale (3.4 kg)", "Scale (3.5 kg)")
+}
+
+fn ignoring(words: Str) -> Vocabulary {
+  Vocabulary { ignored: Words.parse(words) else panic("bad words") }
+}
+
+test "an ignored word hides the rest of its line and no more, wherever it stands" {
+  screen = designs[each(0..designs.size)].replace("$", questions[each(0..questions.size)])
+  wind = ignoring("wind")
+  expect not outlives(screen, "Fish 12 Wind NNE", "Fish 12 Wind NE")
+  expect outlives(screen, "Fish 12 Wind NNE", "Fish 12 Wind NE", wind)
+  expect outlives("Deck\n" + screen, "Wind NNE", "", wind)
+  expect not outlives(screen, "Fish 12 Wind NNE", "Fish 13 Wind NNE", wind)
+  expect not outlives(screen, "Wind NNE\nFish 12", "Wind NNE\nFish 13", wind)
+}
+
+test "an ignored word hides no change in a question or an option" {
+  (screen, wind) = (question_places[each(0..question_places.size)], ignoring("wind"))
+  expect not outlives(screen, "Wind force (1-4):", "Wind speed (1-4):", wind)
+  expect not outlives("1) A  2) B  3) C  4) @\nWhy: ", "Wind rose", "Wind fell", wind)
+}
+
+test "an ignored word hides no haul, nor a fish's number on its line" {
+  vocabulary = ignoring(each("haul", "started,ended"))
+  var deck = Deck.showing("Haul 1 started\n", vocabulary)
+  deck.land_tusk("")
+  expect deck.haul() == 1
+  deck.ask("Haul 1 ended\n")
+  expect deck.session.memory.habits("species").size == 1
+  expect not outlives("Haul 1 started | @\nWeight (1-99): ", "Fish 12", "Fish 13", vocabulary)
+}
+
+test "an ignored word doesn't cut an answer short" {
+  form = each("Fish 12  Wind @", "Wind @ #3", "@ Wind #3") + "\nHooks (10-11): "
+  var deck = Deck { ..Deck.showing(form.replace("@", "NNE"), ignoring("wind")), reading: :keys }
+  deck.press("1")
+  for _ in 0..2 {
+    deck.print(clear + form.replace("@", "NE") + deck.typed)
+    deck.wait(300ms)
+  }
+
+  expect deck.typed == "10\r"
 }
