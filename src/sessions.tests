@@ -1,3 +1,4 @@
+import json
 import ./contexts { Vocabulary, Words }
 import ./hauls { Phrases }
 import ./helpers
@@ -1111,4 +1112,36 @@ test "an ignored word doesn't cut an answer short" {
   }
 
   expect deck.typed == "10\r"
+}
+
+// Follows the labels to `wanted`, and stops once it has been chosen.
+fn Deck.pick(edit self, wanted: Str) {
+  loop {
+    labels = @labels()
+    button = helpers.button_for(labels, wanted) else panic("no button leads there")
+    @press("{Int(button) + 1}")
+    if labels[Int(button)] == [wanted] { return }
+  }
+}
+
+fn Deck.spell(edit self, text: Str) {
+  if helpers.button_for(@labels(), "Spell…") is none { @pick("Other…") }
+  @pick("Spell…")
+  for char in text.chars { @pick("{char}") }
+  @pick("Done")
+}
+
+test "a PIN that's read key by key isn't kept or offered" {
+  var deck = Deck.reading_keys("Haul 1 started\nPIN: ")
+  deck.spell("4711")
+  for _ in 0..4 {
+    deck.print("*")
+    deck.wait(300ms)
+  }
+
+  deck.print("\nHaul 1 ended\nHaul 2 started\nPIN: ")
+  deck.wait(150ms)
+  expect deck.typed == "4711\r"
+  expect deck.buttons() == ["Spell…", "Enter"]
+  expect not json.encode(deck.session.memory).contains("4711")
 }
