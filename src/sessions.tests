@@ -1145,3 +1145,29 @@ test "a PIN that's read key by key isn't kept or offered" {
   expect deck.buttons() == ["Spell…", "Enter"]
   expect not json.encode(deck.session.memory).contains("4711")
 }
+
+// Ways to ask for a secret, which is named by the @.
+table Asking  | form: Str {
+  plain       | "@: "
+  sentence    | "Enter the skipper's @ "
+  numbered    | "@2? "
+  bracketed   | "Code (@): "
+  two_lines   | "@\n> "
+  unmarked    | "@ "
+  half_filled | "@: **"
+  with_enter  | "Type your @ and press Enter: "
+  below_list  | "1. Anna\n2. Jon\n@: "
+}
+
+test "whatever secret is spelled, the same is remembered" (asking: Asking, one: u16, other: u16) {
+  question = asking.form.replace("@", each("PIN", "pin", "Password", "PASSCODE"))
+  reading = each(Reading.lines, Reading.keys)
+  memories = [one, other].map(secret => {
+    var deck = Deck { ..Deck.showing("Haul 1 started\n" + question), reading }
+    deck.wait(3s)
+    deck.spell("{secret}")
+    json.encode(deck.session.memory)
+  })
+
+  expect memories[0] == memories[1]
+}
