@@ -7,6 +7,7 @@
 - `Box (25 kg)` and `Box (50 kg)` are known only by their keys, since their sizes count as totals. If the first leaves and the second takes its key, the presses for 25 kg enter 50 kg. Should a number that tells look-alikes apart be part of their names?
 - Does the log fill in a default, as in `Boxes (1-40): 12`? The crew then have to accept or erase it through "Other…" and "Keys…". It could be erased for them, if Backspace is safe in that log.
 - Does the log read a PIN key by key, and show stars? That PIN is kept in memory.json and offered like any other answer. A setting could name the questions not to learn.
+- `PIN (4-6 digits):` is read as a range, and ranges are learned, so a PIN that's spelled there is shown and kept. Should anything that's spelled at a question with such a word be secret?
 
 ## Rules that must always hold
 1. We can enter every option and every number that the catch log allows, however rare it is.
@@ -44,7 +45,8 @@
 - A range steps by the last decimal place of its bounds. A finer number, one of over 15 digits, or an option that has scrolled over 20,000 rows away has to be spelled.
 - Between hauls, each range has paths of its own. No menu that's shown then holds places in the next haul.
 - Spelling offers ASCII and the Latin-1 letters.
-- Each question's last 500 answers are kept, including any that the log refused. A line that the log reads with its echo off, as for a password, is neither shown nor kept.
+- Each question's last 500 answers are kept, including any that the log refused.
+- What's spelled for a PIN is secret even if its question has no colon, has stars in its field, says "press Enter" or stands below a numbered list.
 - A haul line doesn't count if it has a question mark or is a menu's option. Nor does the end of a haul with another number, or of one in which nothing was answered, unless there has been a restart. The start of a haul with a lower number is part of a report, except after a restart.
 - If habits can't be saved, a warning shows and logging goes on, but a restart then goes back to the last save.
 - It exits with 2 if it can't start, as when its saved file is damaged or another copy is using the folder. It leaves that file alone.

@@ -57,6 +57,11 @@ debounce time if it comes again within a second, and is ignored if its keys go o
 So `--debounce` has to be longer than the gap between the pad's repeats. A button that's let go just as
 it begins to repeat still counts twice.
 
+**A secret is neither shown nor kept.** That's a line that the log reads with its echo off, or the answer
+to an open question with the word "PIN", "password" or "passcode". The log's own screen is shown as it
+is, so it must not echo the secret. One that an older version saved is no longer offered there, but
+stays in memory.json until you remove it.
+
 Back never reaches into the log. An answer that has been sent is corrected through the log's own menus.
 
 ## What keeps its presses
@@ -107,6 +112,7 @@ with paths of its own.
 - **The log gets what was chosen.** A press types something only by finishing an open choice, which it
   closes. What's typed is that answer's keys, in order and once. A log that sees each key may get only
   the first of them, and gets no more once it's no longer taken to be asking.
+- An answer that's taken for a secret adds nothing to the habits.
 - Back undoes the last step of an unfinished choice, and never types anything.
 
 **Only tested**
@@ -115,6 +121,7 @@ with paths of its own.
 - That slow presses for a number that has gone enter no other.
 - Telling a report from the haul that's under way, and an echo from the log's other output.
 - Which earlier menu a menu is taken for, and whether a change in a further column matters.
+- Which questions ask for a secret, that it isn't shown, and that a saved one isn't offered.
 - How a number is written, and the labels of ranges.
 - That someone who follows the labels makes those presses, that any two options can be told apart on
   the buttons, and that any answer can be spelled.

@@ -42,7 +42,8 @@ pub fn Layout.new(prompt: Prompt, edit known: Memory) -> Layout {
       and result.types_keys(Arrangement(pin.first, known.habits(pin.topic)), pin.holders, offered)
   }
 
-  habits = known.habits(prompt.topic())
+  // An older file may hold a secret.
+  habits = if prompt.asks_for_secret() { List<Text>() } else { known.habits(prompt.topic()) }
   top = match prompt.kind {
     :menu(options) => return menu_layout(by_identity(options), prompt.topic(), edit known)
     :number(offered) => Sheet.of_numbers(

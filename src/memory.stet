@@ -125,6 +125,7 @@ pub fn Memory.habits(self, topic: Str) -> List<Text> { copy (@learned.get(topic)
 // Notes that the crew answered. `habit` is what to learn from that, if anything.
 pub fn Memory.record(edit self, topic: Str, habit: Text?) {
   claim (@tracker.current is none) == ((old @tracker).haul() is none)
+  claim if habit is none { identical(@gathered, old @gathered) }
 
   @tracker.note_answer(is_bare: habit is none or habit == "")
   answer = habit else return

@@ -82,13 +82,23 @@ fn without_menu(question: Str) -> Prompt {
 
 // Names the question without the parts that vary, so that "Fish 12 weight [3.4]:" and "Fish 13
 // weight [5.0]:" are learned together.
-pub fn Prompt.topic(self) -> Text {
+pub fn Prompt.topic(self) -> Text { lower_words(menus.without_asides(@question)).join(" ") }
+
+fn lower_words(text: Str) -> List<Text> {
   var letters = ""
-  for char in unicode.lower(menus.without_asides(@question)).chars {
+  for char in unicode.lower(text).chars {
     letters.push_char(if unicode.is_letter(char) { char } else { ' ' })
   }
 
-  letters.words().list().join(" ")
+  letters.words().map(word => copy word)
+}
+
+// It goes by the question alone, since an open one is still open when it has stars in its field,
+// or happens to stand below a numbered list.
+pub fn Prompt.asks_for_secret(self) -> Bool {
+  @kind is not :number(_)
+    and lower_words(@question).any(word => word is "pin" | "password" | "passcode")
+    and without_menu(@question).kind is not :menu(_) | :number(_)
 }
 
 // Whether the nearest line of words above is the real question, between a menu and a bare ">".

@@ -295,11 +295,18 @@ fn Session.send(edit self, answer: Answer, reading: Reading, now: MonotonicTime)
   }
 
   claim if reading is :lines | :hidden_lines { @owed().is_empty() }
+  claim before Memory.record(_, _, kept) { kept is none or not (old self).is_secret(reading) }
+
+  habit: Text? = if answer is :line(_, learned) and not @is_secret(reading) {
+    learned
+  } else {
+    none
+  }
 
   @screen.note_answered(if answer is :line(text, _) { text } else { "" })
   @phase = :waiting(now + silence_limit)
   @last_answered_offer = @last_offer
-  @memory.record(@seen.prompt.topic(), habit_of(answer, reading))
+  @memory.record(@seen.prompt.topic(), habit)
   match answer {
     :key(key) => [key]
     :line(text, _) => @start_typing(text.char_list().map(char => Key.char(char)), reading, now)
@@ -313,6 +320,10 @@ fn Session.start_typing(edit self, text: [Key], reading: Reading, now: Monotonic
   [keys[0]]
 }
 
-fn habit_of(answer: Answer, reading: Reading) -> Text? {
-  if answer is :line(_, habit) and reading is not :hidden_lines { habit } else { none }
+// Whether the answer that's being chosen must be neither shown nor kept.
+pub fn Session.is_secret(self, reading: Reading) -> Bool {
+  is_from_menu = @seen.prompt.kind is :menu(_)
+    and @phase is :choosing(choice)
+    and choice.here.page is not :spelling
+  reading is :hidden_lines or (@seen.prompt.asks_for_secret() and not is_from_menu)
 }

@@ -1171,3 +1171,29 @@ test "whatever secret is spelled, the same is remembered" (asking: Asking, one: 
 
   expect memories[0] == memories[1]
 }
+
+test "a secret that an older file holds is never offered" (asking: Asking) {
+  question = asking.form.replace("@", "PIN")
+  var fresh = Deck.showing(question), deck = Deck.showing("")
+  saved = `{"learned": {"@": ["4711", "4711"]}}`.replace("@", fresh.session.seen.prompt.topic())
+  deck.session = Session(Screen(40, 12, Phrases {}), json.decode_saved<Memory>(saved), deck.now)
+  deck.print(question)
+  deck.wait(3s)
+  fresh.wait(3s)
+  expect deck.buttons() == fresh.buttons()
+}
+
+test "menus, ranges and other words aren't taken for secrets" {
+  (question, wanted) = each(
+    ("Pin bones out? (y/n) ", "y"),
+    ("1) Left  2) Right\nPin: ", "Right"),
+    ("Pin (1-9): ", "7"),
+    ("Shipping mark: ", "4711"),
+    ("Pins: ", "4711"),
+  )
+  var deck = Deck.showing("Haul 1 started\n" + question)
+  topic = deck.session.seen.prompt.topic()
+  if wanted == "4711" { deck.spell(wanted) } else { deck.pick(wanted) }
+  deck.print("\nHaul 1 ended\n")
+  expect deck.session.memory.habits(topic).size == 1
+}

@@ -49,16 +49,17 @@ fn status(session: Session, reading: Reading) -> Text {
   doing: Text = match session.phase {
     :waiting(_) | :typing(_) => "Waiting for the log…"
     :discarded(_) => "THE PROMPT CHANGED. Your choice was not sent."
-    :choosing(choice) => "{session.seen.prompt.question} {spelled(choice, reading)}"
+    :choosing(choice) =>
+      "{session.seen.prompt.question} {spelled(choice, session.is_secret(reading))}"
   }
 
   " {haul} | {doing}"
 }
 
-fn spelled(choice: Choice, reading: Reading) -> Text {
+fn spelled(choice: Choice, is_secret: Bool) -> Text {
   if choice.here.page is not :spelling { return "" }
   text = choice.here.spelled
-  if reading is :hidden_lines { "{"*".repeat(text.char_count())}_" } else { "{text}_" }
+  if is_secret { "{"*".repeat(text.char_count())}_" } else { "{text}_" }
 }
 
 fn button(name: Str, color: tui.Color, lines: [Text], columns: Size, rows: Size) -> Frame {

@@ -75,15 +75,16 @@ test "no two options are drawn alike" (first: Row, second: Row, rest: List<Row>)
 }
 
 test "a password is spelled in stars" {
+  question = each("PIN:", "Code:")
   now = Clock.monotonic()
   var session = Session(Screen(46, 8, Phrases {}), Memory(), now)
-  _ = session.print("PIN: ", now)
+  _ = session.print("{question} ", now)
   _ = session.tick(:lines, now + 1s)
   _ = session.press(:first, session.stamp(now + 1s), :lines, now + 1s)
   while session.phase is :choosing(choice) and choice.here.spelled.is_empty() {
     _ = session.press(:second, session.stamp(now + 1s), :lines, now + 1s)
   }
 
-  expect status(session, :hidden_lines) == " Between hauls | PIN: *_"
-  expect not status(session, :lines).contains("*")
+  expect status(session, :hidden_lines) == " Between hauls | {question} *_"
+  expect status(session, :lines).contains("*") == (question == "PIN:")
 }
