@@ -8,6 +8,7 @@
 - Does the log fill in a default, as in `Boxes (1-40): 12`? The crew then have to accept or erase it through "Other…" and "Keys…". It could be erased for them, if Backspace is safe in that log.
 - Does the log read a PIN key by key, and show stars? That PIN is kept in memory.json and offered like any other answer. A setting could name the questions not to learn.
 - `PIN (4-6 digits):` is read as a range, and ranges are learned, so a PIN that's spelled there is shown and kept. Should anything that's spelled at a question with such a word be secret?
+- Can the log ask something between `Haul 2 started` and `Haul 1 ended`? If haul 1 had answers and haul 2 has had none but Enter, a key or a secret, that end still relearns, so buttons that were already shown move, against rule 2. Ignoring that end would mean that such a log never learns.
 
 ## Rules that must always hold
 1. We can enter every option and every number that the catch log allows, however rare it is.

@@ -66,6 +66,20 @@ fn is_earlier(one: Haul?, other: Haul?) -> Bool {
   one?.number is some(first) and other?.number is some(second) and first < second
 }
 
+// Whether the line is only this haul's start again, an earlier haul's start or another haul's end.
+pub spec fn Haul.outlasts(self, marker: Marker) -> Bool {
+  match marker {
+    :started(number) =>
+      number == @number or (number is some(given) and @number is some(own) and given < own)
+    :ended(number) => number is not none and number != @number
+  }
+}
+
+// The haul whose start line has come between hauls, until its first answer.
+pub spec fn Tracker.unanswered(self) -> Haul? {
+  if @current is none { @announced } else { none }
+}
+
 pub fn Tracker.note_restart(edit self) {
   claim @haul() == (old self).haul()
 
@@ -88,6 +102,8 @@ pub fn Tracker.note(edit self, marker: Marker) -> Bool {
   claim if marker is :ended(some(given)) and (old @current)?.number is some(own) {
     result == (given == own)
   }
+
+  claim if old @current is none { not result }
 
   match marker {
     :started(number) => {

@@ -137,8 +137,12 @@ pub fn Memory.record(edit self, topic: Str, habit: Text?) {
 // This is the only place where anything is relearned.
 pub fn Memory.note(edit self, marker: Marker) {
   claim keeps_paths(old self, self)
-    or (marker is :ended(_) and @tracker.current is none)
+    or (marker is :ended(_) and old @tracker.current is not none and @tracker.current is none)
     or (old @tracker.haul() is none and identical(@learned, old @learned))
+  claim if (old @tracker).unanswered() is some(haul) and haul.outlasts(marker) {
+    @tracker.unanswered() == haul
+  }
+
   claim if marker is :ended(some(given)) and (old @tracker.current)?.number is some(own) {
     (@tracker.current is none) == (given == own)
   }

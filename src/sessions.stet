@@ -81,8 +81,24 @@ pub fn Session.print(edit self, bytes: [u8], now: MonotonicTime) -> Text {
     or hauls.Tracker.note returned true
     or old @memory.tracker.current is none
 
+  // Before its first answer too, a haul goes on and keeps its paths.
+  claim if (old @memory.tracker).unanswered() is some(haul) {
+    every Screen.print(_, _, _) returned shown {
+      if every marker in shown.markers { haul.outlasts(marker) } {
+        @memory.tracker.unanswered() == haul and memory.keeps_paths(old @memory, @memory)
+      }
+    }
+  }
+
+  claim Screen.print.calls.size == 1
+
   printed = @screen.print(bytes, now)
-  for marker in printed.markers {
+  for at, marker in printed.markers {
+    invariant if (old @memory.tracker).unanswered() is some(haul)
+        and (every earlier in printed.markers[..at] { haul.outlasts(earlier) }) {
+      @memory.tracker.unanswered() == haul and memory.keeps_paths(old @memory, @memory)
+    }
+
     invariant if old @memory.tracker.current is not none {
       hauls.Tracker.note returned true
         or (@memory.tracker.current is not none and memory.keeps_paths(old @memory, @memory))

@@ -1197,3 +1197,10 @@ test "menus, ranges and other words aren't taken for secrets" {
   deck.print("\nHaul 1 ended\n")
   expect deck.session.memory.habits(topic).size == 1
 }
+
+test "a range keeps its presses from the haul's start line, even if it wasn't answered" {
+  var deck = Deck.showing("Haul 2 started\nBoxes (1-40): ")
+  deck.ask("Haul 1 ended\nBoxes (1-30): ")
+  deck.press("1331")
+  expect deck.typed == "12\r"
+}
