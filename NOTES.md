@@ -1,12 +1,8 @@
 # Notes
 
 ## Open questions
-- A range takes the presses of the first that held it, so after `1-20` and `1-40`, `1-15` has those of `1-20`. Presses learned at `1-40` then enter another number, against rule 3. Is that accepted?
 - Two kinds of hold still give an extra press, against rule 9. One is let go after just one or two repeats, which look like a press with a bounce. In the other a glove lands on two buttons, and the pad repeats the second. Should any button wait to be judged if it was in the last run?
-- Does the log number its hauls? If not, a report such as `Haul ended 03:00` ends the haul and moves the buttons, against rule 2. After a restart, so does a numbered report that asks for more than Enter between a haul's two lines. The alternative is for the crew to end each haul from the pad.
-- `Box (25 kg)` and `Box (50 kg)` are known only by their keys, since their sizes count as totals. If the first leaves and the second takes its key, the presses for 25 kg enter 50 kg. Should a number that tells look-alikes apart be part of their names?
-- Does the log fill in a default, as in `Boxes (1-40): 12`? The crew then have to accept or erase it through "Other…" and "Keys…". It could be erased for them, if Backspace is safe in that log.
-- Does the log read a PIN key by key, and show stars? That PIN is kept in memory.json and offered like any other answer. A setting could name the questions not to learn.
+- A reading that's taken for an option, as `GPS - 62.1N` is beside a menu, or for the question, as a line just above a bare `>` is with no menu, still discards a choice at each tick, against rule 10. `--ignore` may not hide those. Should it keep such a line from being read as one?
 - `PIN (4-6 digits):` is read as a range, and ranges are learned, so a PIN that's spelled there is shown and kept. Should anything that's spelled at a question with such a word be secret?
 - Can the log ask something between `Haul 2 started` and `Haul 1 ended`? If haul 1 had answers and haul 2 has had none but Enter, a key or a secret, that end still relearns, so buttons that were already shown move, against rule 2. Ignoring that end would mean that such a log never learns.
 

@@ -87,6 +87,18 @@ pause for half a second before going on. You may then have to repeat the last pr
 for a number that has gone never enter another. Any other range, such as a wider one, is a new question
 with paths of its own.
 
+## Other limits
+
+- A range takes the presses of the first that held it. So after `1-20` and `1-40`, `1-15` has those of
+  `1-20`, and presses learned at `1-40` enter another number there.
+- Where hauls aren't numbered, a report such as `Haul ended 03:00` can end one, and move the buttons.
+  After a restart, so can a numbered report that asks for more than Enter between a haul's two lines.
+- `Box (25 kg)` and `Box (50 kg)` are known by their keys. If the first leaves and the second takes its
+  key, the presses for 25 kg enter 50 kg.
+- A clock in the question itself counts as a change, so each tick discards a half-made choice.
+- A filled-in default, as in `Boxes (1-40): 12`, is never erased unasked. Accept or erase it through
+  "Other…" and "Keys…".
+
 ## How sure it is
 
 **Proved**, for calls that return. The claims about runs of presses are in src/proofs/presses.stet.
