@@ -116,10 +116,10 @@ with paths of its own.
 - **A number keeps its presses when its range narrows.** If it has gone, they type nothing before they
   meet a blank button. After a blank button, presses are dropped until there's a pause of half a
   second. This leaves out a range that borrows from another, earlier one.
-- From a haul's start line, what paths are built from is kept while that haul is under way. The
-  exception is when the haul before it ends only after that line, and is learned from then. What's kept
-  reads back from its saved form as it was. Of the ends that give a number, no other than its own ends
-  a numbered haul. Once it has had an answer, its own does, and what has been gathered is then learned.
+- From a haul's start line, what paths are built from is kept while that haul is under way, and reads
+  back from its saved form as it was. The exception is when the haul before it ends only after that
+  line, and is learned from then. Of the ends that give a number, a numbered haul that has had answers
+  is ended by its own and by no other, and what has been gathered is then learned.
 - **No choice stays open** once the question, options, heading, row or context that's read from the
   screen has changed. A press that has waited moves no choice but the one that it's marked as made for.
 - **The log gets what was chosen.** A press types something only by finishing an open choice, which it

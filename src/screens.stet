@@ -195,7 +195,7 @@ fn Screen.context_of(self, prompt: Prompt, line: Line) -> List<Text> {
   if prompt.is_asked_by(nearest) { words + [nearest] } else { words }
 }
 
-// So does a haul's line, unless it numbers a fish too. That number is never ignored.
+// A haul's line counts only if it numbers a fish too, and no ignored word hides that number.
 fn Screen.words_in(self, text: Str) -> List<Text> {
   if @phrases.marker_in(text) is none { return @vocabulary.words_in(text) }
   serials = @vocabulary.serials_in(text)
