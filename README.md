@@ -52,10 +52,9 @@ pass `--subject tub`. A reading in words, such as `Wind NNE`, discards a choice 
 you pass `--ignore wind`. That never hides a haul line, or a change in the question or its options. Both
 settings take whole words of letters, in any case.
 
-A button that's held down counts once. To tell its repeats from a press, the same button waits for the
-debounce time if it comes again within a second, and is ignored if its keys go on for longer than that.
-So `--debounce` has to be longer than the gap between the pad's repeats. A button that's let go just as
-it begins to repeat still counts twice.
+A button that's held down counts once. To tell its repeats from a press, any button that the last press
+touched waits for the debounce time if it comes again within a second, and is ignored if its keys go on
+for longer than that. So `--debounce` has to be longer than the gap between the pad's repeats.
 
 **A secret is neither shown nor kept.** That's a line that the log reads with its echo off, or the answer
 to an open question with the word "PIN", "password" or "passcode". The log's own screen is shown as it
@@ -98,6 +97,11 @@ with paths of its own.
 - A clock in the question itself counts as a change, so each tick discards a half-made choice.
 - A filled-in default, as in `Boxes (1-40): 12`, is never erased unasked. Accept or erase it through
   "Other…" and "Keys…".
+- A button that's let go just as it begins to repeat counts twice.
+- A reading that's taken for an option, as `GPS - 62.1N` is beside a menu, or for the question, as a line
+  just above a bare `>` is, discards a choice at each tick. `--ignore` doesn't hide it.
+- If a haul's end comes after the next one's start, and before that one's first real answer, it's learned
+  from then. Buttons that were already shown can move.
 
 ## How sure it is
 

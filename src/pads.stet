@@ -27,6 +27,9 @@ pub type Input = press(Press) | quit
 // A button that's held down has begun to repeat its key by this time.
 const repeat_window = 1s
 
+// A run's first key, and all the buttons that it has had.
+data Run { press: Press, buttons: List<Button> }
+
 // A contact that bounces, a glove that lands on two buttons and a button that's held down all send
 // keys faster than anyone presses them. Such a run of keys is at most one press.
 pub type Pad {
@@ -40,10 +43,12 @@ pub type Pad {
   // An Esc by itself could be the start of another key, so it has to be read again at this time.
   flush_at: MonotonicTime? = none,
   last_key: MonotonicTime? = none,
-  last_press: Press? = none,
 
-  // The first key of a run that may be a held button's repeats, until that run has ended.
-  doubtful: Press? = none,
+  // The last run that counted as a press.
+  counted: Run? = none,
+
+  // A run that may be a held button's repeats, until it has ended.
+  doubtful: Run? = none,
 }
 
 pub fn Pad.new(take keys: PadKeys, debounce: Duration) -> Pad {
@@ -103,12 +108,17 @@ fn Pad.note_key(edit self, key: Press, batch_size: Size) -> List<Press> {
   var presses = List<Press>()
   if not @continues_run(key, batch_size) {
     if @end_run() is some(press) { presses.push(press) }
+    run = Run { press: key, buttons: [key.button] }
     if @may_be_repeat(key) {
-      @doubtful = key
+      @doubtful = run
     } else {
-      @last_press = key
+      @counted = run
       presses.push(key)
     }
+  } else if edit @doubtful is some(run) {
+    run.buttons.push_unique(key.button)
+  } else if edit @counted is some(run) {
+    run.buttons.push_unique(key.button)
   }
 
   @last_key = key.made.time
@@ -117,19 +127,20 @@ fn Pad.note_key(edit self, key: Press, batch_size: Size) -> List<Press> {
 
 fn Pad.continues_run(self, key: Press, batch_size: Size) -> Bool {
   // Repeats pile up while this program is busy, so the gap before them is shared between them.
-  gaps = if @doubtful?.button == key.button { batch_size } else { 1 }
+  gaps = if @doubtful?.press.button == key.button { batch_size } else { 1 }
   @last_key is some(previous) and key.made.time - previous < @debounce * gaps
 }
 
+// If a glove is held on several buttons, the pad may repeat any of them.
 fn Pad.may_be_repeat(self, key: Press) -> Bool {
-  last = @last_press else return false
-  key.button == last.button and key.made.time - last.made.time <= repeat_window
+  last = @counted else return false
+  last.buttons.has(key.button) and key.made.time - last.press.made.time <= repeat_window
 }
 
 // Returns the press that was in doubt, unless its run was a hold.
 fn Pad.end_run(edit self) -> Press? {
-  press = try @doubtful.take()
-  if (try @last_key) - press.made.time > @debounce { return none }
-  @last_press = press
-  press
+  run = try @doubtful.take()
+  if (try @last_key) - run.press.made.time > @debounce { return none }
+  @counted = run
+  run.press
 }

@@ -36,11 +36,34 @@ test "an arrow may arrive in pieces, and Esc by itself" {
   ]) == ["", "", "second@0", "", "back@500"]
 }
 
-test "only the same button waits to be judged, and only within a second" {
+test "after one button, only the same one waits to be judged, and only within a second" {
   expect inputs("1,2,3,4", [(0, "1"), (1000, "1"), (1059, ""), (1060, "")])
     == ["first@0", "", "", "first@1000"]
   expect inputs("1,2,3,4", [(0, "1"), (1001, "1"), (1061, "2")])
     == ["first@0", "first@1001", "second@1061"]
+}
+
+test "any button of the last press's run waits to be judged, within a second of that press" {
+  expect inputs("1,2,3,4", [(0, "1"), (20, "2"), (1000, "2"), (1060, "")])
+    == ["first@0", "", "", "second@1000"]
+  expect inputs("1,2,3,4", [(0, "1"), (20, "2"), (1001, "2")]) == ["first@0", "", "second@1001"]
+  expect inputs("1,2,3,4", [(0, "12"), (100, "3"), (200, "2")])
+    == ["first@0", "third@100", "second@200"]
+}
+
+test "a glove that's held on two buttons is one press, even if that press had to wait" {
+  (before, held) = (each("1", "3"), each("1", "2"))
+  settled = inputs("1,2,3,4", [
+    (0, before),
+    (200, "1"),
+    (220, "2"),
+    (400, ""),
+    (720, held),
+    (753, held),
+    (786, held),
+    (999, ""),
+  ])
+  expect settled[1..].join("") == "first@200"
 }
 
 test "a press that has waited goes before the next" {
