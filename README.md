@@ -56,10 +56,10 @@ A button that's held down counts once. To tell its repeats from a press, any but
 touched waits for the debounce time if it comes again within a second, and is ignored if its keys go on
 for longer than that. So `--debounce` has to be longer than the gap between the pad's repeats.
 
-**A secret is neither shown nor kept.** That's a line that the log reads with its echo off, or the answer
-to an open question with the word "PIN", "password" or "passcode". The log's own screen is shown as it
-is, so it must not echo the secret. One that an older version saved is no longer offered there, but
-stays in memory.json until you remove it.
+**A secret is neither shown nor kept.** That's a line that the log reads with its echo off, or anything
+that's spelled at a question with the word "PIN", "password" or "passcode". The log's own screen is shown
+as it is, so it must not echo the secret. One that an older version saved is no longer offered at an open
+question, but stays in memory.json until you remove it.
 
 Back never reaches into the log. An answer that has been sent is corrected through the log's own menus.
 

@@ -340,3 +340,20 @@ test "an ignored wind leaves a choice alone, but hides no other fish or question
   )
   with_machine(() => { expect outlives("--ignore wind", before, after) == stays })
 }
+
+test "a glove that's held on two buttons answers one question" {
+  sim.set_max_delay(0ms)  // A delay could make a repeat look like a press.
+  with_machine(() => {
+    app = start([
+      :stdout("Grade (A/B/C): "),
+      :read_until("\r"),
+      :stdout("A\r\nDiscard it? (n/y) "),
+      :read_to_end,
+    ])
+    expect shows(app, "| Grade")
+    press(app, "1", gap: 20ms)
+    hold(app, "2", 1500ms)
+    _ = tasks.sleep(1s)
+    expect Exec.stdin_of(0) == "A\r"
+  })
+}

@@ -11,8 +11,17 @@ pub type Kind =
   | open     // It doesn't say what it accepts.
   | unclear  // It may not be a question at all.
 
-// `heading` is the words above a menu, without any clock or gauge that ticks there.
-pub data Prompt { heading: Text = "", question: Text, kind: Kind }
+pub data Prompt {
+  // The words above a menu, without any clock or gauge that ticks there.
+  heading: Text = "",
+
+  // The line that really asks, if it stands between a menu and a bare ">".
+  lead_in: Text? = none,
+  question: Text,
+  kind: Kind,
+}
+
+fn Prompt.wording(self) -> Text { @lead_in else @question }
 
 // `above` is what was printed between the previous question and this one.
 pub fn parse(above: [Text], question: Str, vocabulary: Vocabulary = Vocabulary {}) -> Prompt {
@@ -57,7 +66,13 @@ fn asking(above: [Text], question: Str, vocabulary: Vocabulary) -> Prompt {
     extras = menus.options_in_question(question).filter(extra => not has_key(options, extra.key))
     title = above[..top].last_where(line => vocabulary.words_in(line).any(menus.has_letter)) else ""
     heading = vocabulary.words_in(title).join(" ")
-    return Prompt { heading, question, kind: :menu(options + extras) }
+    var prompt = Prompt { heading, question, kind: :menu(options + extras) }
+    below = above[(rows.find_last_where(row => not row.is_empty()) else -1) + 1..]
+    if below.last_where(line => menus.has_letter(line)) is some(line) and prompt.is_asked_by(line) {
+      prompt.lead_in = line
+    }
+
+    return prompt
   }
 
   // A bare "> " asks the question on the line above it.
@@ -93,11 +108,15 @@ fn lower_words(text: Str) -> List<Text> {
   letters.words().map(word => copy word)
 }
 
+pub fn Prompt.names_secret(self) -> Bool {
+  lower_words(@wording()).any(word => word is "pin" | "password" | "passcode")
+}
+
 // It goes by the question alone, since an open one is still open when it has stars in its field,
 // or happens to stand below a numbered list.
 pub fn Prompt.asks_for_secret(self) -> Bool {
   @kind is not :number(_)
-    and lower_words(@question).any(word => word is "pin" | "password" | "passcode")
+    and @names_secret()
     and without_menu(@question).kind is not :menu(_) | :number(_)
 }
 

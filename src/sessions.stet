@@ -338,8 +338,8 @@ fn Session.start_typing(edit self, text: [Key], reading: Reading, now: Monotonic
 
 // Whether the answer that's being chosen must be neither shown nor kept.
 pub fn Session.is_secret(self, reading: Reading) -> Bool {
-  is_from_menu = @seen.prompt.kind is :menu(_)
-    and @phase is :choosing(choice)
-    and choice.here.page is not :spelling
-  reading is :hidden_lines or (@seen.prompt.asks_for_secret() and not is_from_menu)
+  is_spelled = @phase is :choosing(choice) and choice.here.page is :spelling
+  reading is :hidden_lines
+    or (is_spelled and @seen.prompt.names_secret())
+    or (@seen.prompt.kind is not :menu(_) and @seen.prompt.asks_for_secret())
 }

@@ -3,6 +3,7 @@ import ./contexts { Vocabulary, Words }
 import ./hauls { Phrases }
 import ./helpers
 import ./sheets
+import ./view
 
 // A session, its clock, and all that it has typed.
 type Deck { session: Session, now: MonotonicTime, reading: Reading = :lines, typed: Text = "" }
@@ -1124,11 +1125,33 @@ fn Deck.pick(edit self, wanted: Str) {
   }
 }
 
-fn Deck.spell(edit self, text: Str) {
+fn Deck.begin_spelling(edit self, text: Str) {
   if helpers.button_for(@labels(), "Spell…") is none { @pick("Other…") }
   @pick("Spell…")
   for char in text.chars { @pick("{char}") }
+}
+
+fn Deck.spell(edit self, text: Str) {
+  @begin_spelling(text)
   @pick("Done")
+}
+
+fn Deck.status(self) -> Text {
+  view.draw(@session, @reading, (80, 24)).text().lines()[view.log_rows(24)].trim()
+}
+
+test "a PIN is neither shown nor kept, though its question is read as a range" {
+  var deck = Deck.reading_keys("Haul 1 started\nPIN (4-6 digits): ")
+  deck.begin_spelling("4711")
+  expect deck.status() == "Haul 1 | PIN (4-6 digits): ****_"
+  deck.pick("Done")
+  for _ in 0..4 {
+    deck.print("*")
+    deck.wait(300ms)
+  }
+
+  expect deck.typed == "4711\r"
+  expect not json.encode(deck.session.memory).contains("4711")
 }
 
 test "a PIN that's read key by key isn't kept or offered" {
@@ -1157,6 +1180,9 @@ table Asking  | form: Str {
   half_filled | "@: **"
   with_enter  | "Type your @ and press Enter: "
   below_list  | "1. Anna\n2. Jon\n@: "
+  after_list  | "1. Anna\n2. Jon\n@:\n> "
+  with_range  | "@ (4-6 digits): "
+  with_menu   | "@ (skipper/mate): "
 }
 
 test "whatever secret is spelled, the same is remembered" (asking: Asking, one: u16, other: u16) {
