@@ -28,10 +28,21 @@ fn Words.has(self, word: Str) -> Bool {
   @folded.any(entry => word.replace("°", "'").trim_chars(word_marks) == entry)
 }
 
+pub fn Words.has_one_in(self, line: Str) -> Bool {
+  words_and_numbers(unicode.fold_simple(line)).any(word => @has(word))
+}
+
 const word_marks = ascii_set("#%'")
 
+// The words of the questions that are learned for each species, and of those that ask for it.
+pub data Learning { following: Words, leading: Words }
+
 // What the owner has said about this log's words.
-pub data Vocabulary { subjects: Words = Words(), ignored: Words = Words() }
+pub data Vocabulary {
+  subjects: Words = Words(),
+  ignored: Words = Words(),
+  learning: Learning? = none,
+}
 
 // The words and numbers that count, up to any word that's ignored.
 pub fn Vocabulary.words_in(self, line: Str) -> List<Text> {

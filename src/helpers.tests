@@ -1,5 +1,6 @@
 // Helpers that several modules' tests share.
 import ./choices { Button }
+import ./contexts { Learning, Vocabulary, Words }
 import ./tree { Tree }
 
 pub fn depth_of(tree: Tree, leaf: Int) -> Int {
@@ -22,3 +23,10 @@ fn leads_to(label: Str, wanted: Str) -> Bool {
   number = wanted.to_float() else return false
   low.to_float() is some(from) and high.to_float() is some(to) and from <= number <= to
 }
+
+// What `--learn grade,weight --by species` says.
+pub fn by_species() -> Vocabulary {
+  Vocabulary { learning: Learning { following: words("grade,weight"), leading: words("species") } }
+}
+
+fn words(text: Str) -> Words { Words.parse(text) else panic("bad words") }

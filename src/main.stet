@@ -4,7 +4,7 @@ import io
 import settings
 import terminal
 import ./catch_log { EnterRule }
-import ./contexts { Vocabulary, Words }
+import ./contexts { Learning, Vocabulary, Words }
 import ./front_end { FrontEnd, Setup }
 import ./hauls { Phrases }
 import ./menus
@@ -22,10 +22,12 @@ data Options {
   haul_ends: Phrase = "haul # ended",  // the same for its end, where # is the haul's number
   subject: Text?,  // more words, as in tub,string, whose number says what a question is about
   ignore: Text?,  // words, as in wind,gps, from which the rest of a line never discards a choice
+  learn: Text?,  // words, as in grade,weight, of the questions to learn for each species
+  by: Text?,  // words, as in species, of the questions that ask for the species
   state: cli.File?,  // the folder for what is learned, in place of ~/.local/state/gloves
   program: cli.Setting,
   arguments: cli.Rest,
-}
+} where (learn is none) == (by is none), "--learn and --by need each other"
 
 Options is cli.Cli {
   enter as "--enter", state as "--state FOLDER", program as "PROGRAM", arguments as "ARGUMENT"
@@ -69,12 +71,20 @@ fn main() -> u8 {
   ignored = words_of(options.ignore)
     else return cli.report(cli.invalid("gloves", "--ignore needs words of letters, as in wind,gps"))
 
+  following = words_of(options.learn) else return cli.report(
+    cli.invalid("gloves", "--learn needs words of letters, as in grade,weight")
+  )
+
+  leading = words_of(options.by)
+    else return cli.report(cli.invalid("gloves", "--by needs words of letters, as in species"))
+
+  learning = options.learn.map(_ => Learning { following, leading })
   setup = Setup {
     command: exec.any_program(options.program.setting(), options.arguments.texts()),
     enter: options.enter,
     pad: Pad(keys, options.debounce),
     phrases: Phrases { starts: options.haul_starts, ends: options.haul_ends },
-    vocabulary: Vocabulary { subjects, ignored },
+    vocabulary: Vocabulary { subjects, ignored, learning },
   }
 
   run(setup, options.state?.path()) catch e { io.report(2, "gloves: {e}") }

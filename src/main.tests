@@ -322,11 +322,27 @@ test "another tub discards a choice only if tubs are a subject" {
 }
 
 test "the log isn't started with a bad list of words" {
-  options = each("--subject 12", "--subject tub,", "--ignore wind,,gps")
+  options = each(
+    "--subject 12",
+    "--subject tub,",
+    "--ignore wind,,gps",
+    "--learn grade,,weight --by species",
+    "--learn grade --by species2",
+  )
   with_machine(() => {
     app = start([], options)
     expect app.wait_for_exit(1s) == 2
     expect shows(app, "needs words of letters")
+    expect Exec.calls.is_empty()
+  })
+}
+
+test "the log isn't started with just one of --learn and --by" {
+  options = each("--by species", "--learn grade,weight")
+  with_machine(() => {
+    app = start([], options)
+    expect app.wait_for_exit(1s) == 2
+    expect shows(app, "--learn and --by need each other")
     expect Exec.calls.is_empty()
   })
 }

@@ -11,6 +11,13 @@ pub type Kind =
   | open     // It doesn't say what it accepts.
   | unclear  // It may not be a question at all.
 
+// What a question has to do with the species.
+pub type Role =
+  | leads    // Its answer is the species.
+  | follows  // It's learned for each species.
+  | neither
+  | unknown  // The owner hasn't said which questions are which.
+
 pub data Prompt {
   // The words above a menu, without any clock or gauge that ticks there.
   heading: Text = "",
@@ -19,6 +26,7 @@ pub data Prompt {
   lead_in: Text? = none,
   question: Text,
   kind: Kind,
+  role: Role = :unknown,
 }
 
 fn Prompt.wording(self) -> Text { @lead_in else @question }
@@ -106,6 +114,32 @@ fn lower_words(text: Str) -> List<Text> {
   }
 
   letters.words().map(word => copy word)
+}
+
+pub fn Prompt.with_role(take self, vocabulary: Vocabulary) -> Prompt {
+  learning = vocabulary.learning else return self
+  words = outside_brackets(@wording())
+  @role = if learning.following.has_one_in(words) {
+    :follows
+  } else if learning.leading.has_one_in(words) {
+    :leads
+  } else {
+    :neither
+  }
+
+  self
+}
+
+// Unlike a topic, whose form is saved, this allows for brackets inside brackets.
+fn outside_brackets(text: Str) -> Text {
+  var outside = "", depth = 0
+  for char in text.chars {
+    if char is '(' | '[' { depth += 1 }
+    outside.push_char(if depth == 0 { char } else { ' ' })
+    if char is ')' | ']' and depth > 0 { depth -= 1 }
+  }
+
+  outside
 }
 
 pub fn Prompt.names_secret(self) -> Bool {

@@ -1,3 +1,5 @@
+import ./helpers
+
 fn from_screen(screen: Str) -> Prompt {
   lines = screen.lines().map(line => copy line)
   parse(lines[..lines.size - 1], lines[lines.size - 1], Vocabulary {})
@@ -75,3 +77,50 @@ test "each way to write a range is read in each setting" {
   expect kind_of("1) Cod  2) Ling  3) Tusk\n{question}") == "Cod,Ling,Tusk"
   expect kind_of("Size (s=small, l=large {range} kg):") == "small,large {range} kg"
 }
+
+fn role_of(screen: Str) -> Role {
+  var above = screen.lines().map(line => copy line)
+  question = above.pop() else panic("the screen is blank")
+  parse(above, question).with_role(helpers.by_species()).role
+}
+
+test "a question with a word to learn follows, even if it has a word to learn by" {
+  expect role_of(
+    each(
+      "Grade (A/B/C):",
+      "Fish 12 WEIGHT(kg)now?",
+      "2) Weight:",
+      "Weight for this species:",
+      "Weight (1-99)\n>",
+      "1) Small  2) Large\nGrade?\n>",
+    )
+  ) is :follows
+}
+
+test "any other question with a word to learn by leads" {
+  expect role_of(
+    each(
+      "Species code:",
+      "Species (by weight):",
+      "Grades\n1) Cod  2) Ling\nSPECIES:",
+      "1) Cod  2) Ling\nSpecies:\n>",
+    )
+  ) is :leads
+}
+
+test "words in brackets, a heading, an option or the context give a question no role" {
+  expect role_of(
+    each(
+      "Keep? (y/n)",
+      "Upgrade weights of subspecies:",
+      "Sort by (species/weight):",
+      "Box [last: Cod (B), weight 4.5]:",
+      "Species\n1) Cod  2) Ling\nChoice:",
+      "Weight:\n1) 5  2) 10\n>",
+      "1) Species  2) Weight\n>",
+      "Species: Cod\nLength (1-99):",
+    )
+  ) is :neither
+}
+
+expect parse([], "Species:").with_role(Vocabulary {}).role is :unknown

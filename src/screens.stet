@@ -161,12 +161,12 @@ pub fn Screen.sighting(self) -> Sighting {
     // An echo can't be on a menu's last row if the cursor was below it, but a total can.
     is_menu_row = last.prompt.question == "" and is_below
     is_echo = (line != last.line and not is_menu_row) or blank_row != last.blank_row
-    echo = Prompt { question: line.text, kind: :unclear }
+    echo = Prompt { question: line.text, kind: :unclear }.with_role(@vocabulary)
     if is_echo { return Sighting { prompt: echo, line, blank_row, subject } }
   }
 
   // Another answer would be joined to one that's there.
-  var prompt = @prompt_at(line)
+  var prompt = @prompt_at(line).with_role(@vocabulary)
   if not is_below and prompt.is_filled_in() { prompt.kind = :unclear }
   Sighting { prompt, line, blank_row, context: @context_of(prompt, line), subject }
 }
