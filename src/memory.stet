@@ -2,9 +2,11 @@
 // a haul, the first is frozen, and the others only gain places and follow their options.
 import json { Json }
 import xxh
+import ./fish { Species }
 import ./hauls { Marker, Tracker }
 import ./identities { Census, Identity }
 import ./numbers { Range }
+import ./prompts { Prompt }
 
 // Few enough that the buttons follow a change of ground.
 const answers_kept = 500
@@ -80,6 +82,9 @@ pub type Memory {
 
   // The same as `learned`, but up to date.
   gathered: Map<Text, List<Text>> = Map(),
+
+  // It's forgotten whenever the tracker's `current` changes.
+  last_species: Species? = none,
 }
   claim every method except [note] { keeps_paths(old self, self) }
 
@@ -118,16 +123,42 @@ pub proof fn paths_stay_kept(first: Memory, second: Memory, third: Memory) {
 
 pub fn Memory.new() -> Memory { Memory {} }
 
-pub fn Memory.note_restart(edit self) { @tracker.note_restart() }
+pub fn Memory.note_restart(edit self) {
+  @last_species = @species()
+  @tracker.note_restart()
+}
+
+// Another haul's start line only hides the species at first, since it may be part of a report.
+pub fn Memory.species(self) -> Species? {
+  if @tracker.haul() == @tracker.current { @last_species } else { none }
+}
+
+pub fn Memory.note_asked(edit self, prompt: Prompt) {
+  if prompt.role is :leads { @last_species = @last_species?.as_shown_in(prompt) }
+}
 
 pub fn Memory.habits(self, topic: Str) -> List<Text> { copy (@learned.get(topic) else return []) }
 
-// Notes that the crew answered. `habit` is what to learn from that, if anything.
+// Notes that the crew typed `text`. `habit` is what to learn from that, if anything may be kept.
+pub fn Memory.note_answered(edit self, prompt: Prompt, text: Str, habit: Text?) {
+  @record(prompt.topic(), habit)
+  match prompt.role {
+    :leads => @last_species = Species.of_answer(prompt, text, habit)
+    :follows | :neither => {}
+
+    // It may have been another species, which a later run mustn't take for this one.
+    :unknown => @last_species = none
+  }
+}
+
+// Counts an answer for one topic.
 pub fn Memory.record(edit self, topic: Str, habit: Text?) {
   claim (@tracker.current is none) == ((old @tracker).haul() is none)
   claim if habit is none { identical(@gathered, old @gathered) }
 
+  haul = @tracker.current
   @tracker.note_answer(is_bare: habit is none or habit == "")
+  if @tracker.current != haul { @last_species = none }
   answer = habit else return
   edit answers = @gathered.get_or_insert(topic, [])
   answers.push(answer)
@@ -153,7 +184,11 @@ pub fn Memory.note(edit self, marker: Marker) {
 
   is_starting = marker is :started(_) and @tracker.haul() is none
   has_ended = @tracker.note(marker)
-  if has_ended { @learned = @gathered }
+  if has_ended {
+    @learned = @gathered
+    @last_species = none
+  }
+
   if is_starting or has_ended {
     @pins = []
     @ranges = []

@@ -29,6 +29,10 @@ pub data Prompt {
   role: Role = :unknown,
 }
 
+pub fn Prompt.options(self) -> [Option] {
+  if @kind is :menu(options) { options } else { [] }
+}
+
 fn Prompt.wording(self) -> Text { @lead_in else @question }
 
 // `above` is what was printed between the previous question and this one.

@@ -207,6 +207,7 @@ pub fn Session.tick(edit self, reading: Reading, now: MonotonicTime) -> List<Key
 
 fn Session.offer(edit self) {
   @screen.note_asked(@seen)
+  @memory.note_asked(@seen.prompt)
   @stray = none
   @last_offer += 1
   @phase = :choosing(Choice(Layout(@seen.prompt, edit @memory)))
@@ -319,10 +320,11 @@ fn Session.send(edit self, answer: Answer, reading: Reading, now: MonotonicTime)
     none
   }
 
-  @screen.note_answered(if answer is :line(text, _) { text } else { "" })
+  line: Str = if answer is :line(text, _) { text } else { "" }
+  @screen.note_answered(line)
   @phase = :waiting(now + silence_limit)
   @last_answered_offer = @last_offer
-  @memory.record(@seen.prompt.topic(), habit)
+  @memory.note_answered(@seen.prompt, line, habit)
   match answer {
     :key(key) => [key]
     :line(text, _) => @start_typing(text.char_list().map(char => Key.char(char)), reading, now)

@@ -1,7 +1,7 @@
 import json
 import ./contexts { Vocabulary, Words }
 import ./hauls { Phrases }
-import ./helpers
+import ./helpers { by_species }
 import ./sheets
 import ./view
 
@@ -793,10 +793,10 @@ test "a menu that's on offer as a haul starts has that haul's buttons" (
   expect deck.buttons() == Deck.showing("Haul 1 started\n" + menu_with(during)).buttons()
 }
 
-fn Deck.restart(edit self) {
+fn Deck.restart(edit self, vocabulary: Vocabulary = Vocabulary {}) {
   var known = @session.memory
   known.note_restart()
-  @session = Session(Screen(40, 12, Phrases {}), known, @now)
+  @session = Session(Screen(40, 12, Phrases {}, vocabulary), known, @now)
 }
 
 fn Deck.haul(self) -> Int? { @session.memory.tracker.haul()?.number }
@@ -1229,4 +1229,102 @@ test "a range keeps its presses from the haul's start line, even if it wasn't an
   deck.ask("Haul 1 ended\nBoxes (1-30): ")
   deck.press("1331")
   expect deck.typed == "12\r"
+}
+
+const which_fish = "1) Cod  2) Halibut  3) Ling\nSpecies: "
+
+fn Deck.answer(edit self, question: Str, wanted: Str) {
+  @ask(question)
+  @pick(wanted)
+}
+
+fn Deck.species(self) -> Text? { @session.memory.species().map(it => it.name) }
+
+test "the species is an option's name, or any other answer's text" {
+  (question, label, name) = each(
+    (which_fish, "Halibut", "Halibut"),
+    ("a) HALIBUT (5)  b) Cod: 10\nSpecies:\n> ", "HALIBUT (5)", "HALIBUT"),
+    ("1) Cod  gutted\n2) Cod  whole\nSpecies: ", "Cod whole", "Cod"),
+    ("1) Cod\n2) Cod\nSpecies: ", "2) Cod", "Cod"),
+    ("Species code (1-20): ", "12", "12"),
+  )
+  var deck = Deck.showing("Haul 1 started\n", by_species())
+  deck.answer(question, label)
+  expect deck.species() == name
+  deck.ask(question)
+  deck.spell("Hal(2)")
+  expect deck.species() == "Hal(2)"
+}
+
+test "the species is named as the log last showed it" {
+  var deck = Deck.showing("Haul 1 started\n", by_species())
+  deck.answer(which_fish, "Halibut")
+  deck.ask("1) HALIBUT: 1  2) COD: 0\nSpecies: ")
+  expect deck.species() == "HALIBUT"
+}
+
+type NonAnswer = enter_alone | key | hidden_line | pin
+
+test "there's no species after Enter alone, a key or a secret" {
+  var deck = Deck.showing("Haul 1 started\n", by_species())
+  deck.answer(which_fish, "Halibut")
+  given = each(NonAnswer.all)
+  deck.ask(if given is :pin { "Species PIN: " } else { "Species code: " })
+  if given is :hidden_line { deck.reading = :hidden_lines }
+  match given {
+    :enter_alone => deck.pick("Enter")
+    :key => {
+      deck.answer(which_fish, "Other…")
+      for label in ["Keys…", "tab"] { deck.pick(label) }
+    }
+    :hidden_line | :pin => deck.spell("QZX")
+  }
+
+  expect deck.species() is none
+  expect not json.encode(deck.session.memory).upper_ascii().contains("QZX")
+}
+
+test "a choice that's undone or discarded leaves the species alone" {
+  var deck = Deck.showing("Haul 1 started\n", by_species())
+  deck.answer(which_fish, "Halibut")
+  deck.ask(which_fish)
+  deck.press(each("3", "34"))
+  deck.ask("Keep? (y/n) ")
+  deck.wait(1s)
+  deck.pick("y")
+  expect deck.species() == "Halibut"
+}
+
+test "the species lasts through restarts and reports, until a haul begins or ends" {
+  (before, lines, lasts) = each(
+    ("Haul 2 started\n", "", true),
+    ("Haul 2 started\n", "Haul 2 started\n", true),
+    ("Haul 2 started\n", "Haul 1 ended\n", true),
+    ("Haul 2 started\n", "Haul 1 started\nHaul 1 ended\n", true),
+    ("Haul 2 started\n", "Haul 40 started\nHaul 40 ended\n", true),
+    ("Haul started\n", "Haul started\nHaul ended\n", true),
+    ("", "Haul 1 started\nHaul 1 ended\n", true),
+    ("", "Haul 1 started\n", false),
+    ("Haul 2 started\n", "Haul 2 ended\n", false),
+    ("Haul 2 started\n", "Haul 3 started\n", false),
+    ("Haul 2 started\n", "Haul 3 started\nHaul 2 ended\n", false),
+    ("Haul started\n", "Haul ended\nHaul started\n", false),
+  )
+  var deck = Deck.showing(before, by_species())
+  deck.answer(which_fish, "Halibut")
+  if each(true, false) { deck.restart(by_species()) }
+  deck.ask(lines)
+  expect (deck.species() == "Halibut") == lasts
+  if each(true, false) { deck.restart(by_species()) }
+  deck.answer("Keep? (y/n) ", "y")
+  expect (deck.species() == "Halibut") == lasts
+}
+
+test "an answer in a run without the settings may be the next species, so the last is forgotten" {
+  var deck = Deck.showing("Haul 1 started\n", by_species())
+  deck.answer(which_fish, "Halibut")
+  deck.restart()
+  deck.answer(which_fish, "Cod")
+  deck.restart(by_species())
+  expect deck.species() is none
 }

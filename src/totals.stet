@@ -3,9 +3,9 @@ import unicode
 import ./menus
 
 // What an option is known by, for its path and for learning.
-pub fn name_of(label: Str) -> Text {
-  unicode.lower(without_last_total(without_bracketed_totals(label)))
-}
+pub fn name_of(label: Str) -> Text { unicode.lower(without_totals(label)) }
+
+pub fn without_totals(label: Str) -> Text { without_last_total(without_bracketed_totals(label)) }
 
 // The same for an option's further columns. Only the last that has a number can be a total by
 // itself.

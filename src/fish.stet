@@ -1,0 +1,28 @@
+// The species that the crew last entered, which later questions are learned by.
+import unicode
+import ./identities
+import ./prompts { Prompt }
+import ./totals { name_of, without_totals }
+
+// `name` is as the log showed it, or as the crew entered it.
+pub data Species { name: Text }
+
+// What it's known by.
+pub fn Species.key(self) -> Text { unicode.lower(@name) }
+
+// `text` is what was typed, and `habit` is what's learned from it. A key or a secret has none.
+pub fn Species.of_answer(prompt: Prompt, text: Str, habit: Text?) -> Species? {
+  learned = identities.name_in(try habit)
+  options = prompt.options()
+  chosen = options.find_where(option => option.key == text and name_of(option.label) == learned)
+  name: Text = if chosen is some(at) { without_totals(options[at].label) } else { text }
+  if name.is_empty() { none } else { Species { name } }
+}
+
+pub fn Species.as_shown_in(self, prompt: Prompt) -> Species {
+  claim result.key() == @key()
+
+  key = @key()
+  option = prompt.options().first_where(it => name_of(it.label) == key) else return self
+  Species { name: without_totals(option.label) }
+}
