@@ -10,6 +10,12 @@ pub data Species { name: Text }
 // What it's known by.
 pub fn Species.key(self) -> Text { unicode.lower(@name) }
 
+// Each species makes a question another topic. No question's own topic has a tab, so none of them
+// can clash. Topics are saved in this form.
+pub fn Species.topic(self, prompt: Prompt) -> Text {
+  "{prompts.topic_of(prompt.wording())}\t{@key()}"
+}
+
 // `text` is what was typed, and `habit` is what's learned from it. A key or a secret has none.
 pub fn Species.of_answer(prompt: Prompt, text: Str, habit: Text?) -> Species? {
   learned = identities.name_in(try habit)

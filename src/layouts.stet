@@ -34,23 +34,22 @@ pub fn Layout.new(prompt: Prompt, edit known: Memory) -> Layout {
   // And it has a place in the menu's pin, whose presses type that key.
   claim if prompt.kind is :menu(options) {
     offered = identities_of(options)
-    number = (old known).pin_number(prompt.topic(), offered)
+    number = (old known).pin_number((old known).topic_for(prompt), offered)
     (every option in options { offered.has(Identity(option)) })
       and memory.has_pinned(old known, known, number, offered)
       and known.pins.get(number) is some(pin)
-      and pin.topic == prompt.topic()
+      and pin.topic == (old known).topic_for(prompt)
       and result.types_keys(Arrangement(pin.first, known.habits(pin.topic)), pin.holders, offered)
   }
 
+  topic = known.topic_for(prompt)
+
   // An older file may hold a secret.
-  habits = if prompt.asks_for_secret() { List<Text>() } else { known.habits(prompt.topic()) }
+  habits = if prompt.asks_for_secret() { List<Text>() } else { known.habits(topic) }
   top = match prompt.kind {
-    :menu(options) => return menu_layout(by_identity(options), prompt.topic(), edit known)
-    :number(offered) => Sheet.of_numbers(
-      Numbers { all: known.pin_range(prompt.topic(), offered), offered },
-      habits,
-      other,
-    )
+    :menu(options) => return menu_layout(by_identity(options), topic, edit known)
+    :number(offered) =>
+      Sheet.of_numbers(Numbers { all: known.pin_range(topic, offered), offered }, habits, other)
     :pause => evenly([enter, other])
 
     // A menu with the same words may have left habits that hold more than a name.

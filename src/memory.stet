@@ -1,5 +1,6 @@
 // What the crew usually enters. Button paths come from `learned`, `pins` and `ranges` alone. During
 // a haul, the first is frozen, and the others only gain places and follow their options.
+// The species only says which topic to look up in them.
 import json { Json }
 import xxh
 import ./fish { Species }
@@ -10,6 +11,8 @@ import ./prompts { Prompt }
 
 // Few enough that the buttons follow a change of ground.
 const answers_kept = 500
+
+const answers_for_own_paths = 5
 
 // A menu's places by name: those that it had when it was first seen in this haul, and those that
 // have been added since. Options that come and go then can't move the others.
@@ -133,6 +136,19 @@ pub fn Memory.species(self) -> Species? {
   if @tracker.haul() == @tracker.current { @last_species } else { none }
 }
 
+// The species, if it has paths of its own for this prompt.
+pub fn Memory.species_for(self, prompt: Prompt) -> Species? {
+  if prompt.role is not :follows { return none }
+  species = try @species()
+  answers = try @learned.get(species.topic(prompt))
+  if answers.size >= answers_for_own_paths { species } else { none }
+}
+
+// The topic that this prompt's paths come from.
+pub fn Memory.topic_for(self, prompt: Prompt) -> Text {
+  @species_for(prompt)?.topic(prompt) else prompt.topic()
+}
+
 pub fn Memory.note_asked(edit self, prompt: Prompt) {
   if prompt.role is :leads { @last_species = @last_species?.as_shown_in(prompt) }
 }
@@ -144,7 +160,8 @@ pub fn Memory.note_answered(edit self, prompt: Prompt, text: Str, habit: Text?) 
   @record(prompt.topic(), habit)
   match prompt.role {
     :leads => @last_species = Species.of_answer(prompt, text, habit)
-    :follows | :neither => {}
+    :follows => if @species() is some(species) { @record(species.topic(prompt), habit) }
+    :neither => {}
 
     // It may have been another species, which a later run mustn't take for this one.
     :unknown => @last_species = none

@@ -33,7 +33,7 @@ pub fn Prompt.options(self) -> [Option] {
   if @kind is :menu(options) { options } else { [] }
 }
 
-fn Prompt.wording(self) -> Text { @lead_in else @question }
+pub fn Prompt.wording(self) -> Text { @lead_in else @question }
 
 // `above` is what was printed between the previous question and this one.
 pub fn parse(above: [Text], question: Str, vocabulary: Vocabulary = Vocabulary {}) -> Prompt {
@@ -109,7 +109,9 @@ fn without_menu(question: Str) -> Prompt {
 
 // Names the question without the parts that vary, so that "Fish 12 weight [3.4]:" and "Fish 13
 // weight [5.0]:" are learned together.
-pub fn Prompt.topic(self) -> Text { lower_words(menus.without_asides(@question)).join(" ") }
+pub fn Prompt.topic(self) -> Text { topic_of(@question) }
+
+pub fn topic_of(question: Str) -> Text { lower_words(menus.without_asides(question)).join(" ") }
 
 fn lower_words(text: Str) -> List<Text> {
   var letters = ""

@@ -1328,3 +1328,125 @@ test "an answer in a run without the settings may be the next species, so the la
   deck.restart(by_species())
   expect deck.species() is none
 }
+
+const which_grade = "Grade (A/B/C/D/E/F): "
+const what_weight = "Weight (0.5-99.9): "
+
+table Catch | label: Str | grade: Str | weight: Str | kept: Str {
+  cod       | "Cod"      | "B"        | "4.5"       | "y"
+  halibut   | "Halibut"  | "F"        | "30.0"      | "n"
+  ling      | "Ling"     | "A"        | "9.0"       | "y"
+}
+
+// Enters an answer that's typed as it's labeled, and returns the presses that it took.
+fn Deck.presses_for(edit self, question: Str, wanted: Str) -> Text {
+  @ask(question)
+  @typed = ""
+  presses = @choose(wanted)
+  expect @typed == "{wanted}\r"
+  presses
+}
+
+// Returns the presses for its grade and its weight.
+fn Deck.land(edit self, caught: Catch) -> (Text, Text) {
+  @answer(which_fish, caught.label)
+  presses = (@presses_for(which_grade, caught.grade), @presses_for(what_weight, caught.weight))
+  @answer("Keep? (y/n) ", caught.kept)
+  presses
+}
+
+fn Deck.in_second_haul(vocabulary: Vocabulary = by_species()) -> Deck {
+  var deck = Deck.showing("Haul 1 started\n", vocabulary)
+  for (caught, count) in [(Catch.cod, 10), (Catch.halibut, 5), (Catch.ling, 4)] {
+    for _ in 0..count { _ = deck.land(caught) }
+  }
+
+  deck.ask("Haul 1 ended\nHaul 2 started\n")
+  deck
+}
+
+test "each species has its own grade and weight, under its name" {
+  var deck = Deck.in_second_haul()
+  expect deck.land(:cod) == ("1", "2") and deck.land(:halibut) == ("1", "2")
+  deck.ask(what_weight)
+  expect deck.status() == "Haul 2 | Halibut | Weight (0.5-99.9):"
+  expect deck.presses_for(which_grade, "B") == "22"
+  expect deck.presses_for(what_weight, "0.5") == "1111111"
+}
+
+test "a question that doesn't follow is offered as it is without the settings" {
+  var deck = Deck.in_second_haul(), plain = Deck.in_second_haul(Vocabulary {})
+  for caught in Catch.all {
+    _ = deck.land(caught)
+    for question in [which_fish, "Keep? (y/n) "] {
+      deck.ask(question)
+      plain.ask(question)
+      expect deck.buttons() == plain.buttons() and deck.status() == plain.status()
+    }
+  }
+}
+
+test "a species has the paths for all fish until a haul ends with five answers for it" {
+  var deck = Deck.in_second_haul()
+  for _ in 0..3 {
+    expect deck.land(:ling) == ("31", "22")
+    deck.ask(what_weight)
+    expect deck.status() == "Haul 2 | Weight (0.5-99.9):"
+  }
+
+  deck.ask("Haul 2 ended\nHaul 3 started\n")
+  expect deck.land(:ling) == ("1", "2")
+  deck.ask(what_weight)
+  expect deck.status() == "Haul 3 | Ling | Weight (0.5-99.9):"
+}
+
+test "a species keeps its own presses as its menus and ranges change" {
+  var deck = Deck.in_second_haul()
+  menu = "1) HALIBUT (5)  2) Ling (4)  3) Cod (10)\nSpecies: "
+  deck.answer(menu, "HALIBUT (5)")
+  expect deck.presses_for(which_grade, "F") == "1"
+  expect deck.presses_for(what_weight, "30.0") == "2"
+  expect deck.presses_for("Too heavy for this box\nWeight (0.5-32.0): ", "30.0") == "2"
+  deck.answer(menu, "HALIBUT (5)")
+  deck.ask("Grade (A/B/C/D/E): ")
+  expect deck.status() == "Haul 2 | HALIBUT | Grade (A/B/C/D/E):"
+  expect deck.buttons()[0] == "" and deck.choose("A") == "21"
+  deck.answer(menu, "Cod (10)")
+  expect deck.presses_for(which_grade, "B") == "1"
+}
+
+test "a run without the settings has the paths for all fish, and keeps each species' own" {
+  var deck = Deck.in_second_haul()
+  deck.restart()
+  expect deck.land(:halibut) == ("2", "31")
+  deck.ask("Haul 2 ended\nHaul 3 started\n")
+  deck.restart(by_species())
+  expect deck.land(:halibut) == ("1", "2")
+}
+
+test "spelled species are learned apart at an open question, whatever their case" {
+  var deck = Deck.showing("Haul 1 started\n", by_species())
+  for (code, weight, count) in [("HAL", "30", 3), ("hal", "30", 2), ("COD", "4", 5)] {
+    for _ in 0..count {
+      deck.ask("Species code: ")
+      deck.spell(code)
+      deck.ask("Weight for this species: ")
+      deck.spell(weight)
+    }
+  }
+
+  deck.ask("Haul 1 ended\nHaul 2 started\n")
+  for (code, buttons) in [
+    ("HAL", "0 to 29|30|31 to 300,Other…"),
+    ("COD", "0 to 3|4|5 to 40,Other…"),
+  ] {
+    deck.answer("Species code: ", code)
+    deck.ask("Weight for this species: ")
+    expect deck.buttons().join("|") == buttons
+    expect deck.status() == "Haul 2 | {code} | Weight for this species:"
+  }
+
+  deck.answer("Species code: ", "Enter")
+  deck.ask("Weight for this species: ")
+  expect deck.status() == "Haul 2 | Weight for this species:"
+}

@@ -49,11 +49,16 @@ fn status(session: Session, reading: Reading) -> Text {
   doing: Text = match session.phase {
     :waiting(_) | :typing(_) => "Waiting for the log…"
     :discarded(_) => "THE PROMPT CHANGED. Your choice was not sent."
-    :choosing(choice) =>
-      "{session.seen.prompt.question} {spelled(choice, session.is_secret(reading))}"
+    :choosing(choice) => "{question(session)} {spelled(choice, session.is_secret(reading))}"
   }
 
   " {haul} | {doing}"
+}
+
+fn question(session: Session) -> Text {
+  prompt = session.seen.prompt
+  species = session.memory.species_for(prompt) else return prompt.question
+  "{species.name} | {prompt.question}"
 }
 
 fn spelled(choice: Choice, is_secret: Bool) -> Text {

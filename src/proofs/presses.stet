@@ -130,8 +130,8 @@ pub fn narrowing_moves_no_number(
   claim result
 
   (:number(wide), :number(narrow)) = (first.kind, second.kind) else return proof_only(true)
-  topic = first.topic()
-  is_covered = second.topic() == topic
+  topic = known.topic_for(first)
+  is_covered = later.topic_for(second) == topic
     and wide.holds(narrow)
     and wide.has(units)
     and known.tracker.haul() is not none
@@ -168,11 +168,12 @@ pub fn every_option_can_be_entered(
   :menu(options) = prompt.kind else return proof_only(true)
   if not options.has(option) { return proof_only(true) }
 
-  number = known.pin_number(prompt.topic(), identities_of(options))
+  topic = known.topic_for(prompt)
+  number = known.pin_number(topic, identities_of(options))
   layout = Layout(prompt, edit known)
   pin = known.pins.get(number) else return proof_only(false)
   place = pin.holders.find(Identity(option)) else return proof_only(false)
-  arrangement = Arrangement(pin.first, known.habits(prompt.topic()))
+  arrangement = Arrangement(pin.first, known.habits(topic))
   is_typed = types(answer_to(layout, presses), option.key)
   prove layout.types_at(arrangement, place, option.key)
   proof_only(if presses == arrangement.presses_for(place) { is_typed })
@@ -194,7 +195,7 @@ pub fn an_option_keeps_its_presses(
   :menu(options) = prompt.kind else return proof_only(true)
   pin = known.pins.get(number) else return proof_only(true)
   is_covered = options.has(option)
-    and later.pin_number(prompt.topic(), identities_of(options)) == number
+    and later.pin_number(later.topic_for(prompt), identities_of(options)) == number
     and pin.has_holders()
     and place < pin.holders.size
   if not is_covered { return proof_only(true) }
