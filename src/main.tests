@@ -373,3 +373,58 @@ test "a glove that's held on two buttons answers one question" {
     expect Exec.stdin_of(0) == "A\r"
   })
 }
+
+const by_species = "--learn grade,weight --by species"
+
+const fish_questions: List<Text> = [
+  "1) Cod  2) Halibut  3) Ling\r\nSpecies: ",
+  "Grade (A/B/C/D/E/F): ",
+  "Weight (0.5-99.9): ",
+]
+
+// A log that waits for a line after each of these.
+fn asking(questions: [Text]) -> List<ScriptStep> {
+  var steps = List<ScriptStep>()
+  for question in questions { steps.extend([:stdout("\r\n{question}"), :read_until("\r")]) }
+  steps + [:read_to_end]
+}
+
+// A file from haul 2, after ten cod, five halibut and four ling. `more` is any further topics.
+fn saved_in_second_haul(more: Str = "") -> Text {
+  grades = `"b",`.repeat(10) + `"f",`.repeat(5) + `"a","a","a","a"`
+  weights = `"4.5",`.repeat(10) + `"30.0",`.repeat(5) + `"9.0","9.0","9.0","9.0"`
+  (
+    `{"tracker":{"current":{"number":2},"is_resumed":false},`
+      + `"learned":{@},"pins":[],"ranges":[],"gathered":{@}}`
+  ).replace("@", "\"grade\":[{grades}],\"weight\":[{weights}]{more}")
+}
+
+test "a file from before species were learned has the habits of all fish" {
+  with_machine(() => {
+    write_file("state/memory.json", saved_in_second_haul())
+    app = start(asking(fish_questions), by_species)
+    expect shows(app, "Haul 2 | Species:")
+    press(app, "2231", gap: 600ms)
+    expect Exec.stdin_of(0) == "2\rF\r30.0\r"
+  })
+}
+
+test "the species outlasts a power cut, but not its haul" {
+  with_machine(() => {
+    own = `,"grade\thalibut":["f","f","f","f","f"],"weight\thalibut":["30.0","30.0","30.0","30.0","30.0"]`
+    write_file("state/memory.json", saved_in_second_haul(own))
+    first = start(asking(fish_questions[..2]), by_species)
+    expect shows(first, "Haul 2 | Species:")
+    press(first, "21", gap: 600ms)
+    main_host().power_loss()
+    expect first.wait_for_exit(1s) is not none
+
+    next_haul = "Haul 2 ended\r\nHaul 3 started\r\n"
+    second = start(asking([fish_questions[2], next_haul + fish_questions[1]]), by_species)
+    expect shows(second, "Haul 2 | Halibut | Weight (0.5-99.9):")
+    press(second, "2")
+    expect shows(second, "Haul 3 | Grade")
+    press(second, "1")
+    expect [0, 1].map(run => Exec.stdin_of(run)) == ["2\rF\r", "30.0\rB\r"]
+  })
+}

@@ -1415,6 +1415,43 @@ test "a species keeps its own presses as its menus and ranges change" {
   expect deck.presses_for(which_grade, "B") == "1"
 }
 
+test "five hundred cod push out no halibut" {
+  var deck = Deck.in_second_haul()
+  for _ in 0..500 {
+    deck.print("{clear}\u{1b}[3J")  // A short scrollback is quicker to read.
+    _ = deck.land(:cod)
+  }
+
+  deck.ask("Haul 2 ended\nHaul 3 started\n")
+  expect deck.land(:halibut) == ("1", "2")
+  expect deck.session.memory.habits("grade\tcod").size == 500
+}
+
+test "a secret isn't kept under a species" {
+  var deck = Deck.in_second_haul()
+  deck.answer(which_fish, "Halibut")
+  (question, reading) =
+    each((what_weight, Reading.hidden_lines), ("Weight PIN (4-6):", Reading.lines))
+  deck.reading = reading
+  deck.ask(question)
+  deck.begin_spelling("QZX")
+  expect deck.status().ends_with(" ***_")
+  deck.pick("Done")
+  expect deck.typed.ends_with("QZX\r") and not json.encode(deck.session.memory).contains("QZX")
+}
+
+test "menus that share a bare > are counted apart for a species" {
+  var deck = Deck.showing("Haul 1 started\n", by_species())
+  (grade, weight) = ("1) Best  2) Fair\nGrade:\n> ", "1) Heavy  2) Light\nWeight:\n> ")
+  deck.answer(which_fish, "Ling")
+  for _ in 0..5 { deck.answer(grade, "Fair") }
+  deck.answer("Haul 1 ended\nHaul 2 started\n" + which_fish, "Ling")
+  deck.ask(grade)
+  expect deck.status() == "Haul 2 | Ling | >"
+  deck.ask(weight)
+  expect deck.status() == "Haul 2 | >"
+}
+
 test "a run without the settings has the paths for all fish, and keeps each species' own" {
   var deck = Deck.in_second_haul()
   deck.restart()
