@@ -16,6 +16,11 @@ pub fn Species.topic(self, prompt: Prompt) -> Text {
   "{prompts.topic_of(prompt.wording())}\t{@key()}"
 }
 
+pub proof fn topics_differ(one: Species, asked: Prompt, other: Species, prompt: Prompt) {
+  claim one.topic(asked) != prompt.topic()
+  claim if one.key() != other.key() { one.topic(asked) != other.topic(prompt) }
+}
+
 // `text` is what was typed, and `habit` is what's learned from it. A key or a secret has none.
 pub fn Species.of_answer(prompt: Prompt, text: Str, habit: Text?) -> Species? {
   learned = identities.name_in(try habit)

@@ -90,6 +90,7 @@ pub type Memory {
   last_species: Species? = none,
 }
   claim every method except [note] { keeps_paths(old self, self) }
+  claim every method except [note, note_answered] { has_same_species(old self, self) }
 
 pub Memory is Json { is_saved = true }
 
@@ -122,6 +123,18 @@ pub spec fn keeps_places(before: Pin, after: Pin) -> Bool {
 pub proof fn paths_stay_kept(first: Memory, second: Memory, third: Memory) {
   require keeps_paths(first, second), keeps_paths(second, third)
   claim keeps_paths(first, third)
+}
+
+pub spec fn has_same_species(one: Memory, other: Memory) -> Bool {
+  one.species()?.key() == other.species()?.key()
+}
+
+// Whatever fish came between, a species has the same topic for a question all haul.
+pub proof fn topics_stay_put(before: Memory, first: Prompt, after: Memory, second: Prompt) {
+  require keeps_paths(before, after), has_same_species(before, after)
+  require second.role == first.role, second.topic() == first.topic()
+  require prompts.topic_of(second.wording()) == prompts.topic_of(first.wording())
+  claim after.topic_for(second) == before.topic_for(first)
 }
 
 pub fn Memory.new() -> Memory { Memory {} }
@@ -157,6 +170,21 @@ pub fn Memory.habits(self, topic: Str) -> List<Text> { copy (@learned.get(topic)
 
 // Notes that the crew typed `text`. `habit` is what to learn from that, if anything may be kept.
 pub fn Memory.note_answered(edit self, prompt: Prompt, text: Str, habit: Text?) {
+  claim if habit is none {
+    identical(@gathered, old @gathered)
+      and (@last_species is none or @last_species == old @last_species)
+  }
+
+  claim if prompt.role is :follows | :neither { @species() == (old self).species() }
+
+  // No other species gains or loses an answer.
+  claim every other: Species {
+    every asked: Prompt {
+      other.key() == (old self).species()?.key()
+        or @gathered.get(other.topic(asked)) == (old @gathered).get(other.topic(asked))
+    }
+  }
+
   @record(prompt.topic(), habit)
   match prompt.role {
     :leads => @last_species = Species.of_answer(prompt, text, habit)
@@ -172,6 +200,9 @@ pub fn Memory.note_answered(edit self, prompt: Prompt, text: Str, habit: Text?) 
 pub fn Memory.record(edit self, topic: Str, habit: Text?) {
   claim (@tracker.current is none) == ((old @tracker).haul() is none)
   claim if habit is none { identical(@gathered, old @gathered) }
+  claim every other: Text {
+    other == topic or @gathered.get(other) == (old @gathered).get(other)
+  }
 
   haul = @tracker.current
   @tracker.note_answer(is_bare: habit is none or habit == "")
@@ -196,7 +227,7 @@ pub fn Memory.note(edit self, marker: Marker) {
   }
 
   claim if old @tracker.current is not none and @tracker.current is none {
-    identical(@learned, old @gathered)
+    identical(@learned, old @gathered) and @species() is none
   }
 
   is_starting = marker is :started(_) and @tracker.haul() is none

@@ -111,7 +111,11 @@ fn without_menu(question: Str) -> Prompt {
 // weight [5.0]:" are learned together.
 pub fn Prompt.topic(self) -> Text { topic_of(@question) }
 
-pub fn topic_of(question: Str) -> Text { lower_words(menus.without_asides(question)).join(" ") }
+pub fn topic_of(question: Str) -> Text {
+  claim not result.has('\t')
+
+  lower_words(menus.without_asides(question)).join(" ")
+}
 
 fn lower_words(text: Str) -> List<Text> {
   var letters = ""

@@ -312,6 +312,10 @@ fn Session.send(edit self, answer: Answer, reading: Reading, now: MonotonicTime)
   }
 
   claim if reading is :lines | :hidden_lines { @owed().is_empty() }
+  claim before Memory.note_answered(_, _, _, kept) {
+    kept is none or not (old self).is_secret(reading)
+  }
+
   claim before Memory.record(_, _, kept) { kept is none or not (old self).is_secret(reading) }
 
   habit: Text? = if answer is :line(_, learned) and not @is_secret(reading) {
