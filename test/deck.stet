@@ -14,10 +14,16 @@ const button_columns = 23
 
 type Deck { child: exec.Child, terminal: net.ConnId, pane: tui.Pane }
 
-fn Deck.start(name: Str, script: [u8]) -> Deck {
+fn Deck.start(name: Str, script: [u8], learns_species: Bool = false) -> Deck {
   io.save("log.sh", script)
   program = Env.get("PROGRAM") else fail error.other("PROGRAM isn't set")
-  command: Command = "{program} --state={exec.any_argument(name)} --debounce 0s bash log.sh records"
+  state = exec.any_argument(name)
+  command: Command = if learns_species {
+    "{program} --state={state} --debounce 0s --learn weight --by species bash log.sh records"
+  } else {
+    "{program} --state={state} --debounce 0s bash log.sh records"
+  }
+
   options = exec.Start {
     input: :terminal,
     output: :terminal,
@@ -198,6 +204,33 @@ fn keep_presses_at_full_size() {
   deck.wait_for("got < 2 12345678901234 3 12345678901234>")
 }
 
+// One of twenty thousand species learns a weight of fifteen digits, though another's is commoner.
+fn learn_a_species_at_full_size() {
+  var deck = Deck.start(
+    "species",
+    """
+      weigh() \{ read -p "Weight $1 (0-999999999999999): " weight; }
+      echo 'Haul 1 started'
+      read -p 'Species (Angler/Cod): '; for at in 1 2 3 4 5; do weigh $at; done
+      read -p 'Species (Angler/Cod): '; for at in 1 2 3 4 5 6; do weigh $at; done
+      printf 'Haul 1 ended\\nHaul 2 started\\n'
+      for at in $(seq 19999); do printf '%d) Fish %05d\\n' $at $at; done
+      echo '20000) ANGLER (5)'; read -p 'Species: '
+      weigh 1; echo "got <$weight>"; read
+      """,
+    learns_species: true,
+  )
+  for (species, weight, count) in [("Angler", "123456789012345", 5), ("Cod", "7", 6)] {
+    _ = deck.answer("Species", species)
+    for at in 1..=count { _ = deck.answer("Weight {at}", weight) }
+  }
+
+  _ = deck.answer("Species:", "ANGLER (5)")
+  presses = deck.answer("ANGLER | Weight", "123456789012345")
+  error.check(presses.size == 1, "a species' usual weight isn't quickest")
+  deck.wait_for("got <123456789012345>")
+}
+
 fn resize_and_quit() {
   var deck = Deck.start(
     "resized",
@@ -221,5 +254,6 @@ fn main() {
   change_fish_in_mid_choice()
   reach_the_far_ends()
   keep_presses_at_full_size()
+  learn_a_species_at_full_size()
   resize_and_quit()
 }
