@@ -31,6 +31,7 @@ own options go before the log's name:
 | `--debounce` | `60ms` | A key this soon after another is ignored |
 | `--subject` | | More subject words, as in `tub,string`. See below |
 | `--ignore` | | Words, as in `wind,gps`, from which nothing counts to the end of the line |
+| `--learn`, `--by` | | Words of the questions to learn for each species, as in `grade,weight`, and of those that ask for it, as in `species`. Give both or neither |
 | `--enter` | `auto` | For a log that reads single keys: `auto` presses Enter if the log still seems to be waiting for it. The others are `always` and `skip` |
 
 Prompts are read by their usual shapes, and hauls by the log's own lines, so try it on your log before
@@ -63,10 +64,28 @@ question, but stays in memory.json until you remove it.
 
 Back never reaches into the log. An answer that has been sent is corrected through the log's own menus.
 
+## Learning each species
+
+With `--learn grade,weight --by species`, a halibut's weight is narrowed around other halibut's. A
+question with a `--learn` word *follows*, and any other with a `--by` word *leads*. Both settings take
+words as `--ignore` does. Words in brackets, a heading or the context don't count.
+
+**The species is the last answer sent to a leading question.** An option is known by its name, so
+look-alikes are one species. Any other answer is known by its text, whatever its case. After Enter alone,
+a key from "Keys…" or a secret, there's none. It lasts through other questions and a restart, until a
+haul begins or ends.
+
+An answer to a following question counts for all fish, and for the species, which keeps its own last 500.
+**If a species has five answers to a question when a haul ends, it gets paths of its own there,** built
+from those answers alone. The status line names it while they're on offer, as in
+`Haul 2 | Halibut | Weight (0.5-99.9):`. Otherwise the question has the paths for all fish. A run without
+the settings has only those, but keeps what was learned for each species.
+
 ## What keeps its presses
 
 **A question in other words is another question,** and so is a menu with half or more of its options
-replaced. Each has paths of its own, even in mid-haul, as "Grade for cod" and "Grade for ling" do.
+replaced. Each has paths of its own, even in mid-haul, as "Grade for cod" and "Grade for ling" do. A
+species with paths of its own makes another question too, so the rules below hold for each species.
 
 **An option is known by its name,** which is its label without any running total. A total is one plain
 number, with or without words beside it, that stands in brackets or parentheses, or that ends the
@@ -97,6 +116,8 @@ with paths of its own.
 - A clock in the question itself counts as a change, so each tick discards a half-made choice.
 - A filled-in default, as in `Boxes (1-40): 12`, is never erased unasked. Accept or erase it through
   "Other…" and "Keys…".
+- Changing `--learn` or `--by` in mid-haul, or leaving them out, may move buttons.
+- A PIN that's chosen from a range or a menu, and not spelled, is shown and kept.
 - A button that's let go just as it begins to repeat counts twice.
 - A reading that's taken for an option, as `GPS - 62.1N` is beside a menu, or for the question, as a line
   just above a bare `>` is, discards a choice at each tick. `--ignore` doesn't hide it.
@@ -120,6 +141,10 @@ with paths of its own.
 - **A number keeps its presses when its range narrows.** If it has gone, they type nothing before they
   meet a blank button. After a blank button, presses are dropped until there's a pause of half a
   second. This leaves out a range that borrows from another, earlier one.
+- **Those two rules hold for each species,** whatever fish came between: all haul, its paths for a
+  question come from the same answers.
+- **An answer for one species changes no other species' own answers.** Answering a question that doesn't
+  lead leaves the species alone, given the settings, and so does a restart. Relearning forgets it.
 - From a haul's start line, what paths are built from is kept while that haul is under way, and reads
   back from its saved form as it was. The exception is when the haul before it ends only after that
   line, and is learned from then. Of the ends that give a number, a numbered haul that has had answers
@@ -129,7 +154,7 @@ with paths of its own.
 - **The log gets what was chosen.** A press types something only by finishing an open choice, which it
   closes. What's typed is that answer's keys, in order and once. A log that sees each key may get only
   the first of them, and gets no more once it's no longer taken to be asking.
-- An answer that's taken for a secret adds nothing to the habits.
+- An answer that's taken for a secret adds nothing to any habits, and doesn't become the species.
 - Back undoes the last step of an unfinished choice, and never types anything.
 
 **Only tested**
@@ -138,6 +163,9 @@ with paths of its own.
 - That slow presses for a number that has gone enter no other.
 - Telling a report from the haul that's under way, and an echo from the log's other output.
 - Which earlier menu a menu is taken for, and whether a change in a further column matters.
+- Which questions lead or follow, which species an answer names, and that a haul's start forgets it
+  while a report doesn't.
+- That a species gets its own paths at five answers, and that they're those of its answers alone.
 - Which questions ask for a secret, that it isn't shown, and that a saved one isn't offered.
 - How a number is written, and the labels of ranges.
 - That someone who follows the labels makes those presses, that any two options can be told apart on
