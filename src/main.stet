@@ -27,7 +27,7 @@ data Options {
   state: cli.File?,  // the folder for what is learned, in place of ~/.local/state/gloves
   program: cli.Setting,
   arguments: cli.Rest,
-} where (learn is none) == (by is none), "--learn and --by need each other"
+}
 
 Options is cli.Cli {
   enter as "--enter", state as "--state FOLDER", program as "PROGRAM", arguments as "ARGUMENT"
@@ -77,6 +77,10 @@ fn main() -> u8 {
 
   leading = words_of(options.by)
     else return cli.report(cli.invalid("gloves", "--by needs words of letters, as in species"))
+
+  if (options.learn is none) != (options.by is none) {
+    return cli.report(cli.invalid("gloves", "--learn and --by need each other"))
+  }
 
   learning = options.learn.map(_ => Learning { following, leading })
   setup = Setup {
