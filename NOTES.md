@@ -1,8 +1,9 @@
 # Notes
 
 ## Open questions
-- Is an option's key that option, if it's spelled at a leading menu? It's taken as "any other answer", so a spelled `2` is the species `2` and not Halibut. The crew mostly spell at a menu when it's really a list above an open question.
-- A PIN that's chosen by narrowing a range, as at `PIN (0000-9999):`, isn't spelled, so it's shown and kept. Should it be secret too? `Pin (1-9):` would then never be learned.
+- What if a question first names a way out in mid-haul, as `u to undo` may from the second fish on? A place among the first buttons would move other answers, so rule 2 wins and it goes under "Other…" and "New this haul…", as a new option does. An open question may have no "Other…", and there it takes a spare button, or has to be spelled if there's none.
+- Is `0` already offered by a range that types `0.0` or `00`? It's taken not to be, since the log would get other keys, so `(0.0-99.9, 0 to cancel)` has a "cancel" button.
+- Is `-1` a whole number? It's taken for one, so `-1 to cancel` is a way out.
 
 ## Rules that must always hold
 1. We can enter every option and every number that the catch log allows, however rare it is.
@@ -17,6 +18,7 @@
 10. A reading whose number ticks never stops us answering.
 11. Once a species has paths of its own, what we enter for other species never changes them.
 12. A secret is never kept or shown, as a species or under one.
+13. The log gets just the key that the question names for the way out that we chose.
 
 ## Other rules
 - The last press sends the answer, with no confirmation.
@@ -28,7 +30,7 @@
 - A prompt has changed if its question, its options, its menu's heading, its row or its context has. The heading is read as the context is, and a further column doesn't count unless it changes a button. A discarded choice is announced for at least a second.
 - A prompt's context is the words below it and up to 100 rows above it, apart from its menu and the haul lines. Marks between a subject word and its number don't matter, so the number in `Box: 12.4 kg` counts. A clock counts only in the question itself.
 - A haul line is context only if it has a number that counts, as in `Haul 1 started | Fish 12`. `--ignore` hides neither the haul nor that number, but does hide a reading on that line.
-- A line between a menu and a bare `>` is the question if it ends with `?` or `:`, so any change in it counts, and its words say whether it leads, follows or asks for a PIN.
+- A line between a menu and a bare `>` is the question if it ends with `?` or `:`, apart from any ways out, so any change in it counts, and its words say whether it leads, follows or asks for a PIN.
 - The log's output is read before each press is applied. A change that the log prints only after that can't be seen, as it couldn't by a keyboard user.
 - A log that sees each key gets the rest of an answer only while it shows nothing new, or an echo of what was typed, and the lines that number its fish stay the same. An echo may be in stars or capitals, or have separators of its own.
 - A question that's asked again without its menu keeps that menu, if it comes straight after, or is one of the last 16 whose menus the crew chose from and hasn't been erased from the screen.
@@ -42,6 +44,13 @@
 - An option that leaves a menu in mid-haul leaves a blank place. One that joins goes under "Other…" and "New this haul…".
 - A range steps by the last decimal place of its bounds. A finer number, one of over 15 digits, or an option that has scrolled over 20,000 rows away has to be spelled.
 - Between hauls, each range has paths of its own. No menu that's shown then holds places in the next haul.
+- A way out is known by its words, as an option is by its name. It keeps its presses if its key changes in mid-haul, and leaves a blank place if it goes. Two with the same words show their keys, and of two with the same key only the first is offered.
+- An option whose key is a way out's in the other case is taken to be that way out.
+- If a range narrows past the number that is a way out's key, the way out takes that number's presses.
+- At a range, a way out takes one press if it's the commonest answer and at least a third of them all. Its answers don't make an open question offer numbers.
+- "Press Enter" offers its ways out too. A line that's only offered through "Other…" offers none.
+- A way out's key leaves no species however it's entered: by its own button, as an option or a number, or spelled.
+- A PIN word in a way out, as in `Code (0 to reset PIN):`, still makes the question ask for a secret.
 - Spelling offers ASCII and the Latin-1 letters.
 - Each question's last 500 answers are kept for all fish, and as many for each species. They include any that the log refused, and Enter alone. Those count toward a species' five too, but a key or a secret doesn't.
 - There's no species from another haul's start line on, but it comes back if that line turns out to be part of a report. The haul's own start line, printed again, leaves it alone, and so does any start line in an unnumbered haul.
