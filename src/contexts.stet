@@ -19,7 +19,7 @@ pub fn Words.parse(text: Str) -> Words? {
   Words { folded: text.split(',').map(entry => unicode.fold_simple(entry)) }
 }
 
-fn is_word(text: Str) -> Bool {
+pub fn is_word(text: Str) -> Bool {
   text != "" and text.chars.all(char => unicode.is_letter(char))
 }
 

@@ -135,7 +135,7 @@ fn option_at_start(cell: Str) -> Option? {
   none
 }
 
-fn is_digits(text: Str) -> Bool {
+pub fn is_digits(text: Str) -> Bool {
   not text.is_empty() and text.bytes.all(byte => byte.is_digit())
 }
 

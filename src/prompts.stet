@@ -3,6 +3,7 @@ import unicode
 import ./contexts { Vocabulary }
 import ./menus { Option }
 import ./numbers { Range }
+import ./ways_out
 
 pub type Kind =
   | menu(List<Option>)
@@ -54,7 +55,7 @@ spec fn Prompt.offers_all(self, wanted: [Option]) -> Bool {
 // A menu may end with no question. But "2. Weight:" is a question, though it looks like an option.
 fn is_menu_row(line: Str) -> Bool {
   listed = menus.options_in_line(line).size
-  listed > 1 or (listed == 1 and line.bytes.last() is not some('?' | ':' | '>'))
+  listed > 1 or (listed == 1 and ways_out.without(line).bytes.last() is not some('?' | ':' | '>'))
 }
 
 // What `parse` returns, once it has decided whether the last line is a question.
@@ -68,14 +69,14 @@ fn asking(above: [Text], question: Str, vocabulary: Vocabulary) -> Prompt {
 
   // Nor is one that the question lists, though a row may have its key in the other case.
   claim if result.kind is :menu(offered) and result.question == question {
-    every option in menus.options_in_question(question) { has_key(offered, option.key) }
+    every option in listed_in(question) { has_key(offered, option.key) }
   }
 
   rows = rows_of(above)
   top = menu_top(above, rows)
   options = rows[top..].flat_map(row => row)
   if not options.is_empty() and refers_to_menu(stated_kind(question), options) {
-    extras = menus.options_in_question(question).filter(extra => not has_key(options, extra.key))
+    extras = listed_in(question).filter(extra => not has_key(options, extra.key))
     title = above[..top].last_where(line => vocabulary.words_in(line).any(menus.has_letter)) else ""
     heading = vocabulary.words_in(title).join(" ")
     var prompt = Prompt { heading, question, kind: :menu(options + extras) }
@@ -102,6 +103,10 @@ fn question_above(above: [Text]) -> Text? {
 }
 
 fn rows_of(lines: [Text]) -> List<List<Option>> { lines.map(line => menus.options_in_line(line)) }
+
+fn listed_in(question: Str) -> List<Option> {
+  menus.options_in_question(ways_out.without(question))
+}
 
 fn without_menu(question: Str) -> Prompt {
   Prompt { question, kind: stated_kind(question) else implied_kind(question) }
@@ -169,7 +174,7 @@ pub fn Prompt.is_asked_by(self, line: Str) -> Bool {
   @question != ""
     and not menus.has_letter(@question)
     and not @has_row(line)
-    and line.bytes.last() is some('?' | ':')
+    and ways_out.without(line).bytes.last() is some('?' | ':')
 }
 
 // Whether the line is a row of this prompt's menu.
@@ -271,7 +276,8 @@ spec fn has_row_with(rows: [List<Option>], top: Int, key: Str) -> Bool {
 
 // What the question says that it accepts, in parentheses or brackets, or as its last words.
 fn stated_kind(question: Str) -> Kind? {
-  for aside in reverse menus.asides(question) {
+  rest = ways_out.without(question)
+  for aside in reverse menus.asides(rest) {
     listed = menus.options_in_question("({aside})")
     has_sizes =
       listed.any(option => option.label != option.key and range_in(option.label) is not none)
@@ -279,12 +285,12 @@ fn stated_kind(question: Str) -> Kind? {
     if not listed.is_empty() { break }
   }
 
-  options = menus.options_in_question(question)
+  options = listed_in(question)
   if not options.is_empty() { return :menu(options) }
 
   // With more words after it, a range may be a size, as in "Grade for cod 2-4 kg:".
-  :number(range) = implied_kind(question) else return none
-  last = try question.trim_end_chars(question_ends).trim_end().bytes.last()
+  :number(range) = implied_kind(rest) else return none
+  last = try rest.trim_end_chars(question_ends).trim_end().bytes.last()
   if last.is_digit() { :number(range) } else { none }
 }
 
@@ -299,7 +305,8 @@ fn refers_to_menu(stated: Kind?, options: [Option]) -> Bool {
 }
 
 fn implied_kind(question: Str) -> Kind {
-  lower = question.lower_ascii()
+  rest = ways_out.without(question)
+  lower = rest.lower_ascii()
   if ["press enter", "press return", "any key"].any(words => lower.contains(words)) {
     return :pause
   }
@@ -307,7 +314,7 @@ fn implied_kind(question: Str) -> Kind {
   is_question = (question.bytes.last() is some(last) and question_ends.has(last))
     or lower.words().first() is some("enter" | "type" | "choose" | "select")
   if not is_question { return :unclear }
-  if range_in(question) is some(range) { :number(range) } else { :open }
+  if range_in(rest) is some(range) { :number(range) } else { :open }
 }
 
 const digits = ascii_set("0123456789")

@@ -124,3 +124,27 @@ test "words in brackets, a heading, an option or the context give a question no 
 }
 
 expect parse([], "Species:").with_role(Vocabulary {}).role is :unknown
+
+test "the rest of a question is read as if it stood alone" {
+  above = each("", "1. Cod 3.4\n2. Ling 5.0\n")
+  question = each(
+    "Keep? (y/n#)",
+    "Keep (yes/no#)?",
+    "Grade (A, B, C#):",
+    "Weight (0.5-99.9#):",
+    "Size (1=small, 2=large#):",
+    "Boxes 1-5@:",
+    "(K)eep or (r)elease?@",
+    "Bait@:",
+    "Press Enter@",
+  )
+  alone = kind_of(above + question.replace("#", "").replace("@", ""))
+  named = kind_of(above + question.replace("#", ", q to quit").replace("@", " [q to quit]"))
+  expect named.trim_suffix(",quit") == alone
+}
+
+test "a way out's bracket ends a question, as any does" {
+  expect kind_of("Bait (x to go back)") == "open"
+  expect kind_of("Boxes 1-5 (0 to cancel)") == "1 to 5"
+  expect kind_of("Sending (q to quit)...") == "unclear"
+}

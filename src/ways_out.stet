@@ -1,0 +1,58 @@
+// Finds the ways out that a question names, as in "Weight (0.5-99.9, 0 to cancel):".
+import ./contexts
+import ./menus { Option }
+
+// Each is an option, whose key is empty if it's Enter alone.
+pub fn named_in(question: Str) -> List<Option> { separate(question).1 }
+
+// The rest of the question, as it would be written without them.
+pub fn without(question: Str) -> Text { separate(question).0 }
+
+fn separate(question: Str) -> (Text, List<Option>) {
+  var rest = "", found = List<Option>()
+
+  // For each bracket that's open, where its latest part begins in `rest`.
+  var starts = List<Size>()
+  for char in question.chars {
+    if char is ',' | ';' | ')' | ']'
+        and starts.last() is some(start)
+        and way_out_in(rest[start..]) is some(way_out) {
+      if not found.any(earlier => earlier.key == way_out.key) { found.push(way_out) }
+
+      // One separator goes with it, or the brackets if it's all that they hold.
+      rest.truncate(start)
+      if char is ',' | ';' { continue }
+      if rest.pop() is some('(' | '[') {
+        _ = starts.pop()
+        rest.truncate(rest.trim_end().size)
+        continue
+      }
+    }
+
+    rest.push_char(char)
+    match char {
+      '(' | '[' => starts.push(rest.size)
+      ',' | ';' => if edit starts.last() is some(start) { start = rest.size }
+      ')' | ']' => _ = starts.pop()
+      else => {}
+    }
+  }
+
+  (rest, found)
+}
+
+// One letter after "to" is the end of a range, as in "A to F".
+fn way_out_in(part: Str) -> Option? {
+  words = part.words().map(word => copy word)
+  [key, link, _, ..] = words else return none
+  label = words[2..].join(" ")
+  if link.lower_ascii() != "to" or not words[2..].all(word => contexts.is_word(word)) {
+    return none
+  }
+
+  if label.char_count() < 2 { return none }
+  if key.lower_ascii() == "enter" { return Option { key: "", label } }
+
+  is_letter = key.char_count() == 1 and menus.has_letter(key)
+  if is_letter or menus.is_digits(key.trim_prefix("-")) { Option { key, label } } else { none }
+}
