@@ -185,10 +185,10 @@ pub fn Memory.note_answered(edit self, prompt: Prompt, text: Str, habit: Text?) 
     }
   }
 
-  @record(prompt.topic(), habit)
+  @record(prompt.topic(), habit, text == "")
   match prompt.role {
     :leads => @last_species = Species.of_answer(prompt, text, habit)
-    :follows => if @species() is some(species) { @record(species.topic(prompt), habit) }
+    :follows => if @species() is some(species) { @record(species.topic(prompt), habit, text == "") }
     :neither => {}
 
     // It may have been another species, which a later run mustn't take for this one.
@@ -196,8 +196,8 @@ pub fn Memory.note_answered(edit self, prompt: Prompt, text: Str, habit: Text?) 
   }
 }
 
-// Counts an answer for one topic.
-pub fn Memory.record(edit self, topic: Str, habit: Text?) {
+// Counts an answer for one topic. At a menu, Enter alone may have a name for its habit.
+pub fn Memory.record(edit self, topic: Str, habit: Text?, is_enter: Bool = false) {
   claim (@tracker.current is none) == ((old @tracker).haul() is none)
   claim if habit is none { identical(@gathered, old @gathered) }
   claim every other: Text {
@@ -205,7 +205,7 @@ pub fn Memory.record(edit self, topic: Str, habit: Text?) {
   }
 
   haul = @tracker.current
-  @tracker.note_answer(is_bare: habit is none or habit == "")
+  @tracker.note_answer(is_bare: is_enter or habit is none or habit == "")
   if @tracker.current != haul { @last_species = none }
   answer = habit else return
   edit answers = @gathered.get_or_insert(topic, [])

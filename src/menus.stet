@@ -6,7 +6,10 @@ import unicode
 pub data Option { key: Text, label: Text, columns: List<Text> = [] }
 
 // The key goes first, where it can't be cut off.
-pub fn keyed(key: Str, label: Str) -> Text { "{key}) {label.trim_prefix("{key}) ")}" }
+pub fn keyed(key: Str, label: Str) -> Text {
+  mark = if key == "" { "Enter) " } else { "{key}) " }
+  "{mark}{label.trim_prefix(mark)}"
+}
 
 const gap = "  "
 

@@ -36,16 +36,34 @@ pub fn Prompt.options(self) -> [Option] {
 
 pub fn Prompt.wording(self) -> Text { @lead_in else @question }
 
+pub fn Prompt.ways_out(self) -> List<Option> { ways_out.named_in(@wording()) }
+
 // `above` is what was printed between the previous question and this one.
 pub fn parse(above: [Text], question: Str, vocabulary: Vocabulary = Vocabulary {}) -> Prompt {
-  claim result == asking(above, question, vocabulary)
-    or result == asking(above + [question], "", vocabulary)
+  claim result == asking(above, question, vocabulary).with_ways_out()
+    or result == asking(above + [question], "", vocabulary).with_ways_out()
 
-  if is_menu_row(question) {
+  prompt = if is_menu_row(question) {
     asking(above + [question], "", vocabulary)
   } else {
     asking(above, question, vocabulary)
   }
+
+  prompt.with_ways_out()
+}
+
+// At a menu, each is one more option, unless its key is there already.
+fn Prompt.with_ways_out(self) -> Prompt {
+  claim result.offers_all(@options())
+  claim if @kind is :menu(_) {
+    every way_out in @ways_out() { has_key(result.options(), way_out.key) }
+  } else {
+    result == self
+  }
+
+  :menu(options) = @kind else return self
+  extras = @ways_out().filter(way_out => not has_key(options, way_out.key))
+  Prompt { ..self, kind: :menu(options + extras) }
 }
 
 spec fn Prompt.offers_all(self, wanted: [Option]) -> Bool {
@@ -58,7 +76,7 @@ fn is_menu_row(line: Str) -> Bool {
   listed > 1 or (listed == 1 and ways_out.without(line).bytes.last() is not some('?' | ':' | '>'))
 }
 
-// What `parse` returns, once it has decided whether the last line is a question.
+// The prompt without its ways out, once `parse` has decided whether the last line is a question.
 fn asking(above: [Text], question: Str, vocabulary: Vocabulary) -> Prompt {
   // No option in a menu's rows is lost, unless the question is about something else.
   claim {

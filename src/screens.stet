@@ -144,7 +144,7 @@ pub fn Screen.note_answered(edit self, text: Str = "") {
 
   // A bare ">" doesn't say which question it is.
   last = @asked.last() else return
-  if menus.has_letter(last.prompt.question) and last.prompt.has_option(text) {
+  if menus.has_letter(last.prompt.question) and text != "" and last.prompt.has_option(text) {
     @chosen_from.retain(earlier => earlier.prompt.question != last.prompt.question)
     if @chosen_from.size == menus_kept { _ = @chosen_from.remove(0) }
     @chosen_from.push(last)

@@ -316,7 +316,7 @@ fn Session.send(edit self, answer: Answer, reading: Reading, now: MonotonicTime)
     kept is none or not (old self).is_secret(reading)
   }
 
-  claim before Memory.record(_, _, kept) { kept is none or not (old self).is_secret(reading) }
+  claim before Memory.record(_, _, kept, _) { kept is none or not (old self).is_secret(reading) }
 
   habit: Text? = if answer is :line(_, learned) and not @is_secret(reading) {
     learned

@@ -1487,3 +1487,68 @@ test "spelled species are learned apart at an open question, whatever their case
   deck.ask("Weight for this species: ")
   expect deck.status() == "Haul 2 | Weight for this species:"
 }
+
+const species_or_finish = "1) Cod  2) Halibut  3) Ling\nSpecies (1-3, 0 to finish): "
+
+// Returns the presses for a label, which have to type `key` and Enter.
+fn Deck.presses_to_send(edit self, question: Str, label: Str, key: Str) -> Text {
+  @ask(question)
+  @typed = ""
+  presses = @choose(label)
+  expect @typed == "{key}\r"
+  presses
+}
+
+test "at a menu, a way out is one more option" {
+  var deck = Deck.showing("Haul 1 started\n")
+  question = species_or_finish + each("", "\n> ")
+  for (label, key, presses) in [
+    ("Cod", "1", "1"),
+    ("finish", "0", "2"),
+    ("Halibut", "2", "31"),
+    ("Ling", "3", "32"),
+  ] {
+    expect deck.presses_to_send(question, label, key) == presses
+  }
+}
+
+test "a way out that's an option already gets no second button" {
+  (key, named) = each(("0", "0"), ("Q", "q"))
+  deck = Deck.showing("1) Cod  2) Halibut  3) Ling  {key}) Done\nSpecies ({named} to finish): ")
+  expect deck.buttons() == ["Cod", "Done", "Halibut,Ling,Other…"]
+}
+
+test "a way out is offered with the choices that its question lists" {
+  var deck = Deck.showing("Keep? (y/n, q to quit) ")
+  expect deck.buttons() == ["n", "quit", "y,Other…"]
+  for (label, key) in [("n", "n"), ("quit", "q"), ("y", "y")] {
+    _ = deck.presses_to_send("Keep? (y/n, q to quit) ", label, key)
+  }
+}
+
+test "a menu's way out is learned, and kept if the menu isn't printed again" {
+  question = "Species (Enter to skip): "
+  var deck = Deck.showing("Haul 1 started\n")
+  expect deck.presses_to_send("1) Cod  2) Halibut  3) Ling\n" + question, "skip", "") == "32"
+  expect deck.presses_to_send(question, "skip", "") == "32"
+  deck.ask("Haul 1 ended\nHaul 2 started\n1) Cod  2) Halibut  3) Ling\n" + question)
+  expect deck.choose("skip") == "2"
+}
+
+test "ways out with the same words show their keys" {
+  deck = Deck.showing("Keep? (y/n, Enter to skip, s to skip) ")
+  labels = deck.labels().flat_map(shown => shown)
+  expect labels.has("Enter) skip") and labels.has("s) skip")
+}
+
+test "a way out that only turns a report's page doesn't begin that haul" {
+  var deck = Deck.showing("")
+  deck.land_tusk("Haul 2 started\n")
+  _ = deck.presses_to_send(
+    "Haul 40 started\n1. Cod 3.4\n2. Ling 5.0\nMore (Enter to go on): ",
+    "go on",
+    "",
+  )
+  deck.ask("Haul 40 ended\n")
+  expect deck.haul() == 2
+}
