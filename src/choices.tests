@@ -324,3 +324,43 @@ test "among menus that share a question, one that comes again or shrinks keeps i
     known = restarted(known)
   }
 }
+
+test "with nothing learned, a lone way out at any range takes at most three presses" {
+  var known = Memory()
+  for high in List.filled_by(300, at => at + 1) + List.filled_by(45, at => 2.pow(at + 5) + at) {
+    outcome = pick(prompts.parse([], "Hooks (1-{high}, 0 to cancel):"), edit known, ["cancel"])
+    expect outcome.typed == "0" and outcome.presses.size <= 3
+  }
+}
+
+test "a way out that's mostly chosen takes one press" (others: List<u8>, is_recent: Bool) {
+  (label, key) = each(("cancel", "0"), ("skip", ""), ("quit", "q"))
+
+  // Only the last 500 answers are kept, and it has to be most of those.
+  rest = others.first_items(249)
+    .map(it => if it < 200 { "{it + 1}" } else { copy ["0", "", "q"][it % 3] })
+  usual = List<Text>.filled(rest.size + 1, key)
+  var known = having_learned("hooks", if is_recent { rest + usual } else { usual + rest })
+  prompt = prompts.parse([], "Hooks (1-200, 0 to cancel, Enter to skip, q to quit):")
+  outcome = pick(prompt, edit known, [label])
+  expect outcome.typed == key and outcome.presses.size == 1
+}
+
+test "a number that's entered more than a way out takes no more presses" {
+  (weights, skips) = (each(3, 11, 18), each(1, 2, 9, 10))
+  var known = having_learned(
+    "weight",
+    List<Text>.filled(weights, "4.5") + List<Text>.filled(min(skips, weights - 1), ""),
+  )
+  prompt = prompts.parse([], "Weight (0.5-99.9, Enter to skip):")
+  expect pick(prompt, edit known, ["4.5"]).presses.size
+    <= pick(prompt, edit known, ["skip"]).presses.size
+}
+
+test "a way out isn't taken for a number that's typed another way" {
+  var known = having_learned("weight", ["0", "0", "0"])
+  prompt = prompts.parse([], "Weight (0.0-99.9, 0 to cancel):")
+  expect pick(prompt, edit known, ["cancel"]) == Outcome { presses: [:third], typed: "0" }
+  zero = pick(prompt, edit known, ["0.0"])
+  expect zero.typed == "0.0" and zero.presses.size > 1
+}

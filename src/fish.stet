@@ -23,6 +23,8 @@ pub proof fn topics_differ(one: Species, asked: Prompt, other: Species, prompt: 
 
 // `text` is what was typed, and `habit` is what's learned from it. A key or a secret has none.
 pub fn Species.of_answer(prompt: Prompt, text: Str, habit: Text?) -> Species? {
+  if prompt.has_way_out(text) { return none }
+
   learned = identities.name_in(try habit)
   options = prompt.options()
   chosen = options.find_where(option => option.key == text and name_of(option.label) == learned)

@@ -7,9 +7,10 @@ import ./memory { Memory }
 import ./menus { Option }
 import ./numbers { Range }
 import ./prompts { Prompt }
-import ./sheets { Leaf, Numbers, Page, Sheet }
+import ./sheets { Leaf, Numbers, Page, Sheet, tally }
 import ./totals { name_of }
 import ./tree { Tree }
+import ./ways_out { Exits }
 
 pub type Layout { pub readonly top: Sheet, pub readonly late: List<Leaf> = [], habits: List<Text> }
 
@@ -46,10 +47,13 @@ pub fn Layout.new(prompt: Prompt, edit known: Memory) -> Layout {
 
   // An older file may hold a secret.
   habits = if prompt.asks_for_secret() { List<Text>() } else { known.habits(topic) }
+  named = by_identity(prompt.ways_out())
   top = match prompt.kind {
     :menu(options) => return menu_layout(by_identity(options), topic, edit known)
-    :number(offered) =>
-      Sheet.of_numbers(Numbers { all: known.pin_range(topic, offered), offered }, habits, other)
+    :number(offered) => {
+      pin = known.pin_range(topic, offered, named.keys())
+      return range_layout(Numbers { all: pin.range, offered }, pin.exits, named, habits)
+    }
     :pause => evenly([enter, other])
 
     // A menu with the same words may have left habits that hold more than a name.
@@ -225,13 +229,57 @@ fn option_leaf(offered: Map<Identity, Option>, holder: Identity, census: Census)
   Leaf { label: option.label, action: :send(:line(option.key, census.habit(holder))) }
 }
 
-fn tally(habits: [Text], answer: Str) -> Size { habits.count(habit => habit == answer) }
+// A way out is learned by its key, as it was when it had to be spelled.
+fn way_out_leaf(way_out: Option?) -> Leaf {
+  Option { key, label, .. } = way_out else return sheets.vacancy
+  Leaf { label, action: :send(:line(key, key)) }
+}
+
+// `named` is the ways out that the question names now.
+fn range_layout(
+  numbers: Numbers,
+  exits: Exits,
+  named: Map<Identity, Option>,
+  habits: [Text],
+) -> Layout {
+  Numbers { all, offered, .. } = numbers
+  held = exits.holders.map(holder => {
+    way_out = try named.get(holder)
+    if offered.writes(way_out.key) { none } else { copy way_out }
+  })
+
+  on_top = places_where(exits.first, key => not all.writes(key))
+    .sorted_by(place => tally(habits, exits.first[place]))
+
+  var stand_ins = List<Option>(), late = List<Leaf>()
+  for place, way_out in held {
+    if on_top.has(place) { continue }
+    if way_out is some(it) and all.writes(it.key) and offered.position_of(it.key) is none {
+      stand_ins.push(it)
+      late.push(sheets.vacancy)
+    } else {
+      late.push(way_out_leaf(way_out))
+    }
+  }
+
+  top = Sheet {
+    tree: sheets.range_tree(all, on_top.map(place => exits.first[place]), habits),
+    numbers: Numbers { all, offered, stand_ins },
+    leaves: [other] + on_top.map(place => way_out_leaf(held[place])),
+  }
+
+  Layout { top, late, habits }
+}
+
+fn places_where(keys: [Text], is_wanted: fn(Str) -> Bool) -> List<Size> {
+  List.filled_by(keys.size, place => Size(place)).filter(place => is_wanted(keys[place]))
+}
 
 // Offers numbers if that's what the crew enters here, and otherwise any answer that they've
 // repeated.
 fn open_sheet(habits: [Text]) -> Sheet {
   if Range.suggested_by(habits) is some(range) {
-    return Sheet.of_numbers(Numbers { all: range, offered: range }, habits, other)
+    return range_layout(Numbers { all: range, offered: range }, Exits {}, Map(), habits).top
   }
 
   repeated = Set.of(habits).keys().filter(text => text != "" and tally(habits, text) > 1).sorted()

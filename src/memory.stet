@@ -8,6 +8,7 @@ import ./hauls { Marker, Tracker }
 import ./identities { Census, Identity }
 import ./numbers { Range }
 import ./prompts { Prompt }
+import ./ways_out { Exits }
 
 // Few enough that the buttons follow a change of ground.
 const answers_kept = 500
@@ -69,7 +70,7 @@ fn Pin.began_with(self, places: [Text]) -> Bool {
 }
 
 // A range that was offered in this haul. Narrower ones for the same question borrow its tree.
-pub data RangePin { topic: Text, range: Range }
+pub data RangePin { topic: Text, range: Range, exits: Exits = Exits {} }
 
 pub fn RangePin.holds(self, topic: Str, range: Range) -> Bool {
   @topic == topic and @range.holds(range)
@@ -104,9 +105,15 @@ pub proof fn saved_memory_reads_back(known: Memory) {
 pub spec fn keeps_paths(before: Memory, after: Memory) -> Bool {
   identical(after.learned, before.learned)
     and after.ranges.size >= before.ranges.size
-    and (every at, pin in before.ranges { after.ranges[at] == pin })
+    and (every at, pin in before.ranges { keeps_range(pin, after.ranges[at]) })
     and after.pins.size >= before.pins.size
     and every at, pin in before.pins { keeps_places(pin, after.pins[at]) }
+}
+
+pub spec fn keeps_range(before: RangePin, after: RangePin) -> Bool {
+  after.topic == before.topic
+    and after.range == before.range
+    and ways_out.keeps_places(before.exits, after.exits)
 }
 
 pub spec fn keeps_places(before: Pin, after: Pin) -> Bool {
@@ -176,6 +183,9 @@ pub fn Memory.note_answered(edit self, prompt: Prompt, text: Str, habit: Text?) 
   }
 
   claim if prompt.role is :follows | :neither { @species() == (old self).species() }
+  claim every way_out in prompt.ways_out() {
+    if prompt.role is :leads and text == way_out.key { @species() is none }
+  }
 
   // No other species gains or loses an answer.
   claim every other: Species {
@@ -244,16 +254,22 @@ pub fn Memory.note(edit self, marker: Marker) {
 }
 
 // Returns the range whose tree this one is offered on, which is the first in the haul to hold it.
-pub fn Memory.pin_range(edit self, topic: Str, range: Range) -> Range {
-  claim result.holds(range)
+// `named` is the question's ways out.
+pub fn Memory.pin_range(edit self, topic: Str, range: Range, named: [Identity]) -> RangePin {
+  claim result.holds(topic, range) and result.exits.has_all(named)
   claim if @tracker.haul() is not none {
-    @ranges.first_where(pin => pin.holds(topic, range))?.range == result
+    @ranges.first_where(pin => pin.holds(topic, range)) == result
   }
 
-  if @tracker.haul() is none { return range }
-  if @ranges.first_where(pin => pin.holds(topic, range)) is some(pin) { return pin.range }
-  @ranges.push(RangePin { topic, range })
-  range
+  fresh = RangePin { topic, range, exits: Exits(named) }
+  if @tracker.haul() is none { return fresh }
+  if @ranges.find_where(pin => pin.holds(topic, range)) is some(at) {
+    @ranges[at].exits = @ranges[at].exits.admitting(named)
+    return @ranges[at]
+  }
+
+  @ranges.push(fresh)
+  fresh
 }
 
 // Which of `pins` is this menu's, or their size if it has none yet. An earlier one may come to

@@ -87,6 +87,11 @@ pub fn Range.position_of(self, text: Str) -> Size? {
   if @low <= units <= @high { units - @low } else { none }
 }
 
+// Whether one of its numbers is typed just so. "0" isn't, if they have a decimal place.
+pub fn Range.writes(self, text: Str) -> Bool {
+  @position_of(text) is some(position) and @text_at(position) == text
+}
+
 // How an answer's weight is shared between itself and the numbers within some percent of it.
 table Spread | percent: Int | share: F64 {
   exact      | 0            | 0.4

@@ -38,6 +38,8 @@ pub fn Prompt.wording(self) -> Text { @lead_in else @question }
 
 pub fn Prompt.ways_out(self) -> List<Option> { ways_out.named_in(@wording()) }
 
+pub fn Prompt.has_way_out(self, key: Str) -> Bool { has_key(@ways_out(), key) }
+
 // `above` is what was printed between the previous question and this one.
 pub fn parse(above: [Text], question: Str, vocabulary: Vocabulary = Vocabulary {}) -> Prompt {
   claim result == asking(above, question, vocabulary).with_ways_out()

@@ -1552,3 +1552,91 @@ test "a way out that only turns a report's page doesn't begin that haul" {
   deck.ask("Haul 40 ended\n")
   expect deck.haul() == 2
 }
+
+test "after a way out at a leading question, there's no species" {
+  var deck = Deck.showing("Haul 1 started\n", by_species())
+  for (label, weight) in [("Halibut", "30.0"), ("finish", "1.0")] {
+    for _ in 0..5 {
+      deck.answer(species_or_finish, label)
+      deck.answer(what_weight, weight)
+    }
+  }
+
+  deck.answer("Haul 1 ended\nHaul 2 started\n" + species_or_finish, "Halibut")
+  deck.ask(what_weight)
+  expect deck.status() == "Haul 2 | Halibut | Weight (0.5-99.9):"
+  deck.answer(species_or_finish, "finish")
+  deck.ask(what_weight)
+  expect deck.status() == "Haul 2 | Weight (0.5-99.9):"
+}
+
+test "a way out's key leaves no species, however it's entered" {
+  (question, label) = each(
+    ("1) Cod  2) Ling  0) Done\nNext species (0 to finish): ", "Done"),
+    ("1) Cod  2) Ling\nSpecies? (0 to finish)\n> ", "finish"),
+    ("Species code (0-20, 0 to finish): ", "0"),
+  )
+  var deck = Deck.showing("Haul 1 started\n", by_species())
+  deck.answer(which_fish, "Halibut")
+  deck.ask(question)
+  if each(true, false) { deck.pick(label) } else { deck.spell("0") }
+  expect deck.typed == "2\r0\r" and deck.species() is none
+}
+
+const weight_or_cancel = "Weight (0.5-99.9, 0 to cancel): "
+
+test "at a range, a way out is offered beside the numbers" {
+  var deck = Deck.showing(each("", "Haul 1 started\n"))
+  expect deck.presses_to_send(weight_or_cancel, "cancel", "0").size <= 3
+  for weight in ["0.5", "99.9"] { _ = deck.presses_for(weight_or_cancel, weight) }
+  deck.answer(weight_or_cancel, "Other…")
+  expect deck.buttons() == ["Spell…", "Keys…", ""]
+}
+
+test "a range may have several ways out" {
+  question = "Weight (0.5-99.9; Enter to skip) [q to end haul]: "
+  var deck = Deck.showing("")
+  _ = deck.presses_to_send(question, "skip", "")
+  _ = deck.presses_to_send(question, "end haul", "q")
+}
+
+test "a way out that's mostly chosen takes one press in the next haul" {
+  question = "Weight (0.5-99.9, Enter to skip): "
+  var deck = Deck.showing("Haul 1 started\n")
+  for _ in 0..2 { _ = deck.presses_for(question, "4.5") }
+  for _ in 0..18 { expect deck.presses_to_send(question, "skip", "").size == 3 }
+  deck.ask("Haul 1 ended\nHaul 2 started\n")
+  expect deck.presses_to_send(question, "skip", "").size == 1
+  for weight in ["0.5", "4.5", "99.9"] { _ = deck.presses_for(question, weight) }
+}
+
+test "a range isn't a way out, and a number gets no second button" {
+  expect Deck.showing("Boxes (1 to 40): ").buttons() == ["1 to 13", "14 to 27", "28 to 40,Other…"]
+  expect Deck.showing("Grade (A to F): ").buttons() == ["Spell…", "Enter"]
+  var deck = Deck.showing("Boxes (0-40, 0 to cancel): ")
+  expect deck.buttons() == Deck.showing("Boxes (0-40): ").buttons()
+  expect deck.choose("0") == "1111"
+}
+
+test "a way out keeps its presses as its range narrows, even past its key" {
+  var deck = Deck.showing("Haul 1 started\n")
+  expect deck.presses_for("Boxes (0-40, 0 to cancel): ", "0") == "1111"
+  expect deck.presses_to_send("Boxes (1-30, 0 to cancel): ", "cancel", "0") == "1111"
+
+  presses = deck.presses_to_send("Hooks (1-40, 41 to cancel): ", "cancel", "41")
+  expect deck.presses_to_send("Hooks (1-30, 31 to cancel): ", "cancel", "31") == presses
+}
+
+test "a way out that's first named in mid-haul moves nothing, even in an older file" {
+  var deck = Deck.showing("Haul 1 started\n")
+  deck.enter_boxes("1-40", "1331")
+  if each(true, false) {
+    saved = `{"tracker":{"current":{"number":1}},"ranges":[{"topic":"boxes","range":{"low":1,"high":40}}]}`
+    deck.session = Session(Screen(40, 12, Phrases {}), json.decode_saved<Memory>(saved), deck.now)
+  }
+
+  deck.enter_boxes("1-40, u to undo", "1331")
+  deck.enter_boxes("1-40, u to undo", "")
+  for label in ["Other…", "New this haul…", "undo"] { deck.pick(label) }
+  expect deck.typed == "12\r12\ru\r"
+}

@@ -1,5 +1,6 @@
 // A sheet is one tree together with what its leaves do.
 import extra/tui
+import ./menus { Option }
 import ./numbers { Range }
 import ./ranking
 import ./tree { Band, Span, Tree }
@@ -21,8 +22,14 @@ pub data Leaf { label: Text, action: Action }
 
 pub const vacancy: Leaf = Leaf { label: "", action: :vacant }
 
-// Each number in `all` has a leaf, which is vacant unless it's in `offered` too.
-pub data Numbers { all: Range, offered: Range } where all.holds(offered)
+// Each number in `all` has a leaf, which is vacant unless it's in `offered` too, or is the key of
+// one of `stand_ins`. Those are ways out, which keep the presses that their keys had as numbers.
+pub data Numbers { all: Range, offered: Range, stand_ins: List<Option> = [] }
+  where all.holds(offered)
+
+fn Numbers.stand_in(self, leaf: Int) -> Option? {
+  @stand_ins.first_where(way_out => @all.position_of(way_out.key) == leaf)
+}
 
 // The leaves of the numbers that are on offer.
 fn Numbers.span(self) -> Span {
@@ -43,14 +50,44 @@ pub fn Sheet.ranked(leaves: [Leaf], tallies: [Size]) -> Sheet {
   Sheet { tree: Tree { leaf_count: leaves.size, bands: ranked.bands }, leaves: ranked.items }
 }
 
-pub fn Sheet.of_numbers(numbers: Numbers, habits: [Text], last: Leaf) -> Sheet {
-  claim result.numbers == numbers and result.tree.leaf_count == numbers.all.count() + 1
+pub fn tally(habits: [Text], answer: Str) -> Size { habits.count(habit => habit == answer) }
 
-  Sheet {
-    tree: Tree { leaf_count: numbers.all.count() + 1, bands: numbers.all.bands(habits) },
-    numbers,
-    leaves: [last],
+// What a way out weighs, as a share of all the numbers. The least puts it within three presses. The
+// most leaves the usual number a button of its own.
+const least_share = 0.0625
+const most_share = 0.2
+
+// Its leaves are the numbers, "Other…", and then a way out for each of `keys`, commonest last.
+pub fn range_tree(all: Range, keys: [Text], habits: [Text]) -> Tree {
+  claim result.leaf_count == all.count() + 1 + keys.size
+
+  var shape = Tree {
+    leaf_count: all.count() + 1 + keys.size,
+    bands: all.bands(habits.filter(habit => not keys.has(habit))),
   }
+
+  numbers = shape.weight(0, all.count())
+  for at, key in keys {
+    leaf = all.count() + 1 + at
+    share = F64(tally(habits, key)) / F64(max(habits.size, 1))
+
+    // A last leaf that weighs as much as the rest always has a button of its own.
+    weight = if at == keys.size - 1 and is_usual(habits, key) {
+      shape.weight(0, leaf)
+    } else {
+      numbers * share.clamp(least_share, most_share)
+    }
+
+    shape.bands.push(Band { span: Span { start: leaf, end: leaf + 1 }, weight })
+  }
+
+  shape
+}
+
+// Whether it's the commonest answer, and would get its share of the three buttons' use.
+fn is_usual(habits: [Text], answer: Str) -> Bool {
+  count = tally(habits, answer)
+  count > 0 and count * 3 >= habits.size and habits.all(habit => tally(habits, habit) <= count)
 }
 
 // Gives more places than any list could fill.
@@ -69,8 +106,12 @@ fn Sheet.number_count(self) -> Size { @numbers?.all.count() else 0 }
 
 pub fn Sheet.action(self, at: Size) -> Action {
   if @numbers is some(numbers) and at < numbers.all.count() {
-    if not numbers.span().has(at) { return :vacant }
-    text = numbers.text_at(at)
+    text = if numbers.span().has(at) {
+      numbers.text_at(at)
+    } else {
+      (numbers.stand_in(at) else return :vacant).key
+    }
+
     return :send(:line(text, text))
   }
 
@@ -78,7 +119,10 @@ pub fn Sheet.action(self, at: Size) -> Action {
 }
 
 pub spec fn Sheet.is_vacant(self, at: Int) -> Bool {
-  if @numbers is some(numbers) and at < numbers.all.count() { return not numbers.span().has(at) }
+  if @numbers is some(numbers) and at < numbers.all.count() {
+    return not numbers.span().has(at) and numbers.stand_in(at) is none
+  }
+
   leaf = @leaves.get(at - @number_count()) else return true
   leaf.action is :vacant
 }
@@ -95,6 +139,14 @@ pub fn Sheet.labels(self, span: Span) -> List<Text> {
     low = numbers.text_at(shown.start)
     high = numbers.text_at(shown.end - 1)
     labels.push(if low == high { low } else { "{low} to {high}" })
+  }
+
+  if @numbers is some(numbers) {
+    for way_out in numbers.stand_ins {
+      if numbers.all.position_of(way_out.key) is some(at) and span.has(at) {
+        labels.push(way_out.label)
+      }
+    }
   }
 
   for at, leaf in @leaves {

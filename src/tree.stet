@@ -61,7 +61,7 @@ fn Tree.cut(self, start: Size, latest: Size, target: F64) -> Size {
   if low - 1 > start and is_shorter_nearer { low - 1 } else { low }
 }
 
-fn Tree.weight(self, start: Size, end: Size) -> F64 {
+pub fn Tree.weight(self, start: Size, end: Size) -> F64 {
   var total = 0.0
   for band in @bands {
     overlap = min(end, band.span.end) - max(start, band.span.start)

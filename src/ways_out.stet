@@ -1,5 +1,7 @@
-// Finds the ways out that a question names, as in "Weight (0.5-99.9, 0 to cancel):".
+// Finds the ways out that a question names, as in "Weight (0.5-99.9, 0 to cancel):", and follows
+// them through a haul.
 import ./contexts
+import ./identities { Identity }
 import ./menus { Option }
 
 // Each is an option, whose key is empty if it's Enter alone.
@@ -55,4 +57,30 @@ fn way_out_in(part: Str) -> Option? {
 
   is_letter = key.char_count() == 1 and menus.has_letter(key)
   if is_letter or menus.is_digits(key.trim_prefix("-")) { Option { key, label } } else { none }
+}
+
+// The ways out that a question with no menu has named in this haul, each as it was last seen.
+// `first` is the keys of those that it began with. Its tree is built for just those, so the ones
+// that come and go can't move any other answer.
+pub data Exits { first: List<Text> = [], holders: List<Identity> = [] }
+  where first.size <= holders.size
+
+pub fn Exits.new(named: [Identity]) -> Exits {
+  Exits { first: named.map(way_out => way_out.key), holders: named }
+}
+
+pub spec fn Exits.has_all(self, named: [Identity]) -> Bool {
+  every way_out in named { @holders.has(way_out) }
+}
+
+pub spec fn keeps_places(before: Exits, after: Exits) -> Bool {
+  after.first == before.first and identities.keeps_holders(before.holders, after.holders)
+}
+
+// Gives each of `named` its old place if it can be recognized, and otherwise a new one.
+pub fn Exits.admitting(self, named: [Identity]) -> Exits {
+  claim result.has_all(named) and keeps_places(self, result)
+
+  holders = identities.follow(@holders, named)
+  Exits { first: @first, holders: holders + named.filter(way_out => not holders.has(way_out)) }
 }
