@@ -48,22 +48,23 @@ pub fn Layout.new(prompt: Prompt, edit known: Memory) -> Layout {
   // An older file may hold a secret.
   habits = if prompt.asks_for_secret() { List<Text>() } else { known.habits(topic) }
   named = by_identity(prompt.ways_out())
-  top = match prompt.kind {
-    :menu(options) => return menu_layout(by_identity(options), topic, edit known)
+  match prompt.kind {
+    :menu(options) => menu_layout(by_identity(options), topic, edit known)
     :number(offered) => {
       pin = known.pin_range(topic, offered, named.keys())
-      return range_layout(Numbers { all: pin.range, offered }, pin.exits, named, habits)
+      range_layout(Numbers { all: pin.range, offered }, pin.exits, named, habits)
     }
-    :pause => evenly([enter, other])
+    :pause => list_layout([enter], [other], known.pin_exits(topic, named.keys()), named, habits)
 
     // A menu with the same words may have left habits that hold more than a name.
-    :open => open_sheet(habits.map(habit => copy identities.name_in(habit)))
+    :open => {
+      names = habits.map(habit => copy identities.name_in(habit))
+      Layout { ..open_layout(known.pin_exits(topic, named.keys()), named, names), habits }
+    }
 
     // The log may only be busy, so one impatient press mustn't type anything.
-    :unclear => evenly([other])
+    :unclear => Layout { top: evenly([other]), habits }
   }
-
-  Layout { top, habits }
 }
 
 pub spec fn Layout.opens_other(self, leaf: Int) -> Bool {
@@ -276,17 +277,64 @@ fn places_where(keys: [Text], is_wanted: fn(Str) -> Bool) -> List<Size> {
 }
 
 // Offers numbers if that's what the crew enters here, and otherwise any answer that they've
-// repeated.
-fn open_sheet(habits: [Text]) -> Sheet {
-  if Range.suggested_by(habits) is some(range) {
-    return range_layout(Numbers { all: range, offered: range }, Exits {}, Map(), habits).top
+// repeated. A way out's key counts as neither.
+fn open_layout(exits: Exits, named: Map<Identity, Option>, habits: [Text]) -> Layout {
+  entered: List<Text> = habits.map(habit => if exits.first.has(habit) { "" } else { habit })
+  if Range.suggested_by(entered) is some(range) {
+    return range_layout(Numbers { all: range, offered: range }, exits, named, habits)
   }
 
-  repeated = Set.of(habits).keys().filter(text => text != "" and tally(habits, text) > 1).sorted()
-  leaves = repeated.map(text => Leaf { label: text, action: :send(:line(text, text)) })
-  tallies = repeated.map(text => tally(habits, text))
-  blanks = tally(habits, "")
-  Sheet.ranked(leaves + [spell, enter], tallies + [habits.size - tallies.sum() - blanks, blanks])
+  repeated = Set.of(entered).keys().filter(text => text != "" and tally(habits, text) > 1).sorted()
+  words = repeated.map(text => Leaf { label: text, action: :send(:line(text, text)) })
+  list_layout(words, [spell, enter], exits, named, habits)
+}
+
+// Ranks the ways out between `before` and `after`, which between them offer Enter.
+fn list_layout(
+  before: [Leaf],
+  after: [Leaf],
+  exits: Exits,
+  named: Map<Identity, Option>,
+  habits: [Text],
+) -> Layout {
+  held = exits.holders.map(holder => {
+    Option { key, label, .. } = try named.get(holder)
+    if key == "" { return none }
+    is_alike = (before + after).any(leaf => leaf.label == label)
+    Option { key, label: if is_alike { menus.keyed(key, label) } else { label } }
+  })
+
+  on_top = places_where(exits.first, key => key != "")
+  var leaves = copy before, late = List<Leaf>()
+  for place, way_out in held {
+    if on_top.has(place) { continue }
+
+    // Its key may have been learned as a word.
+    leaf = way_out_leaf(way_out)
+    if leaves.find_where(word => word.action == leaf.action) is some(at) {
+      leaves[at] = leaf
+      late.push(sheets.vacancy)
+    } else {
+      late.push(leaf)
+    }
+  }
+
+  leaves.extend(on_top.map(place => way_out_leaf(held[place])) + after)
+  answers =
+    before.map(habit_of) + on_top.map(place => some(exits.first[place])) + after.map(habit_of)
+  unlisted = habits.count(habit => not answers.has(habit))
+  top = Sheet.ranked(
+    leaves,
+    answers.map(answer => answer.map(it => tally(habits, it)) else unlisted),
+  )
+  match top.on_spare_button(late) {
+    some(wider) => Layout { top: wider, habits }
+    none => Layout { top, late, habits }
+  }
+}
+
+fn habit_of(leaf: Leaf) -> Text? {
+  if leaf.action is :send(:line(_, habit)) { habit } else { none }
 }
 
 // ASCII, and the Latin-1 letters that North Atlantic names need.

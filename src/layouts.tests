@@ -86,3 +86,27 @@ test "an option that comes or goes in mid-haul moves no other" {
   expect first_buttons(changed, :other) == ["Spell…", "Keys…", "New this haul…"]
   expect first_buttons(changed, :late) == ["Angler", "", ""]
 }
+
+test "an open question learns a way out under its own words" {
+  bait = prompts.parse([], "Bait (0 to go back):")
+  expect first_buttons(after_haul(bait, ["0", "0"])) == ["go back", "Spell…", "Enter"]
+  expect first_buttons(after_haul(bait, ["go back", "go back", "0"]))
+    == ["go back", "0) go back", "Spell…,Enter"]
+}
+
+test "an open question that offers numbers offers its ways out, unless they're among them" {
+  hooks = prompts.parse([], "Hooks (0 to cancel, 999 to quit, Enter to skip):")
+  expect first_buttons(after_haul(hooks, ["8", "8", "8", "999"]))
+    == ["0 to 7", "8", "9 to 80,Other…,skip,quit"]
+}
+
+test "a way out that's first named in mid-haul takes the button that its key had as a word" {
+  var known = Memory()
+  known.note(:started(1))
+  for _ in 0..2 { known.record("bait", "x") }
+  known.note(:ended(1))
+  known.note(:started(2))
+  expect first_buttons(Layout(prompts.parse([], "Bait:"), edit known)) == ["x", "Spell…", "Enter"]
+  expect first_buttons(Layout(prompts.parse([], "Bait (x to go back):"), edit known))
+    == ["go back", "Spell…", "Enter"]
+}

@@ -1,6 +1,6 @@
-// What the crew usually enters. Button paths come from `learned`, `pins` and `ranges` alone. During
-// a haul, the first is frozen, and the others only gain places and follow their options.
-// The species only says which topic to look up in them.
+// What the crew usually enters. Button paths come from `learned`, `pins`, `ranges` and `exits`
+// alone. During a haul, the first is frozen, and the others only gain places and follow their
+// options. The species only says which topic to look up in them.
 import json { Json }
 import xxh
 import ./fish { Species }
@@ -84,6 +84,9 @@ pub type Memory {
   pub readonly pins: List<Pin> = [],
   pub readonly ranges: List<RangePin> = [],
 
+  // By topic, for the questions in this haul that were neither menus nor ranges.
+  pub readonly exits: Map<Text, Exits> = Map(),
+
   // The same as `learned`, but up to date.
   gathered: Map<Text, List<Text>> = Map(),
 
@@ -106,6 +109,9 @@ pub spec fn keeps_paths(before: Memory, after: Memory) -> Bool {
   identical(after.learned, before.learned)
     and after.ranges.size >= before.ranges.size
     and (every at, pin in before.ranges { keeps_range(pin, after.ranges[at]) })
+    and (every topic, exits in before.exits {
+      after.exits.get(topic) is some(later) and ways_out.keeps_places(exits, later)
+    })
     and after.pins.size >= before.pins.size
     and every at, pin in before.pins { keeps_places(pin, after.pins[at]) }
 }
@@ -250,6 +256,7 @@ pub fn Memory.note(edit self, marker: Marker) {
   if is_starting or has_ended {
     @pins = []
     @ranges = []
+    @exits = Map()
   }
 }
 
@@ -270,6 +277,17 @@ pub fn Memory.pin_range(edit self, topic: Str, range: Range, named: [Identity]) 
 
   @ranges.push(fresh)
   fresh
+}
+
+// Returns the places for the ways out of a question that's neither a menu nor a range.
+pub fn Memory.pin_exits(edit self, topic: Str, named: [Identity]) -> Exits {
+  claim result.has_all(named)
+  claim if @tracker.haul() is not none { @exits.get(topic) == result }
+
+  if @tracker.haul() is none { return Exits(named) }
+  exits = @exits.get(topic)?.admitting(named) else Exits(named)
+  @exits[topic] = exits
+  exits
 }
 
 // Which of `pins` is this menu's, or their size if it has none yet. An earlier one may come to

@@ -1640,3 +1640,42 @@ test "a way out that's first named in mid-haul moves nothing, even in an older f
   for label in ["Other…", "New this haul…", "undo"] { deck.pick(label) }
   expect deck.typed == "12\r12\ru\r"
 }
+
+test "at an open question, a way out is offered beside the other answers" {
+  question = each("Bait (x to go back): ", "Bait (x to go back) ", "Bait (x to go back):\n> ")
+  var deck = Deck.showing(question)
+  expect deck.buttons() == ["go back", "Spell…", "Enter"]
+  expect deck.choose("go back") == "1" and deck.typed == "x\r"
+}
+
+test "Enter gets no second button" {
+  expect Deck.showing("Bait (Enter to skip): ").buttons() == ["Spell…", "Enter"]
+  expect Deck.showing("Press Enter (Enter to go on, q to quit) ").buttons()
+    == ["Enter", "quit", "Other…"]
+}
+
+test "a way out isn't offered where its key would join what's in the field" {
+  var deck =
+    Deck.showing(each("Weight (1-99, q to quit): ", "Bait (q to quit): ") + each("q", "12"))
+  deck.wait(3s)
+  expect deck.buttons() == ["Other…"]
+}
+
+test "a PIN is still secret if its question names a way out" {
+  var deck =
+    Deck.showing("Haul 1 started\n" + each("PIN (0 to cancel): ", "Code (0 to reset PIN): "))
+  expect deck.buttons()[1..] == ["Spell…", "Enter"]
+  deck.spell("4711")
+  expect not json.encode(deck.session.memory).contains("4711")
+}
+
+test "an open question keeps its presses as a way out comes and goes" {
+  var deck = Deck.showing("Haul 1 started\nBait: ")
+  deck.restart()
+  deck.ask("Bait (x to go back): ")
+  expect deck.buttons() == ["Spell…", "Enter", "go back"]
+  deck.pick("Enter")
+  deck.ask("Haul 1 ended\nHaul 2 started\nBait (x to go back): ")
+  deck.ask("Bait: ")
+  expect deck.buttons() == ["", "Spell…", "Enter"]
+}

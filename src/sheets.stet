@@ -50,6 +50,14 @@ pub fn Sheet.ranked(leaves: [Leaf], tallies: [Size]) -> Sheet {
   Sheet { tree: Tree { leaf_count: leaves.size, bands: ranked.bands }, leaves: ranked.items }
 }
 
+// A ranked sheet with an even number of leaves has a button to spare. This puts `more` behind it.
+// They weigh nothing and a vacancy follows them, so no leaf moves however many are added.
+pub fn Sheet.on_spare_button(self, more: [Leaf]) -> Sheet? {
+  if more.all(leaf => leaf.action is :vacant) or @leaves.size % 2 == 1 { return none }
+  leaves = @leaves + more
+  Sheet { tree: Tree { leaf_count: leaves.size + 1, bands: @tree.bands }, leaves }
+}
+
 pub fn tally(habits: [Text], answer: Str) -> Size { habits.count(habit => habit == answer) }
 
 // What a way out weighs, as a share of all the numbers. The least puts it within three presses. The
