@@ -364,3 +364,63 @@ test "a way out isn't taken for a number that's typed another way" {
   zero = pick(prompt, edit known, ["0.0"])
   expect zero.typed == "0.0" and zero.presses.size > 1
 }
+
+table Exit | text: Str       | key: Str | label: Str {
+  cancel   | "0 to cancel"   | "0"      | "cancel"
+  finish   | "12 to finish"  | "12"     | "finish"
+  skip     | "Enter to skip" | ""       | "skip"
+  quit     | "q to quit"     | "q"      | "quit"
+  back     | "x to go back"  | "x"      | "go back"
+}
+
+// A question, and one that it may narrow to.
+table Form | wide: Str             | narrow: Str {
+  range    | "Bait (0-12#):"       | "Bait (1-9#):"
+  menu     | "Bait (a/b/c#):"      | "Bait (a/b#):"
+  open     | "Bait (kind#):"       | "Bait (sort#):"
+  pause    | "Bait (press Enter#)" | "Bait (press Return#)"
+}
+
+data Showing { is_narrow: Bool, exits: List<Exit> }
+
+const baits: List<Text> = [
+  "0", "1", "12", "", "q", "x", "a", "squid", "herring", "mackerel", "saury",
+]
+
+test "whatever ways out come and go, each answer keeps its presses and types its own key" (
+  form: Form,
+  habits: List<u8>,
+  first: List<Exit>,
+  later: List<Showing>,
+) {
+  var known = having_learned("bait", habits.map(at => baits[at % baits.size]))
+  var presses_for = Map<Text, List<Button>>(), key_for = Map<List<Button>, Text>()
+  for at, showing in [Showing { is_narrow: false, exits: first }] + later.first_items(6) {
+    wording = if showing.is_narrow { form.narrow } else { form.wide }
+    prompt =
+      prompts.parse([], wording.replace("#", showing.exits.map(exit => ", {exit.text}").join("")))
+    paths = paths_by_key(prompt, edit known)
+    for key, presses in paths {
+      expect presses == presses_for.get_or_insert(key, presses)
+      expect key == key_for.get_or_insert(presses, key)
+    }
+
+    // Its button types its key, and it only lacks one if that key is offered in another way.
+    for exit in showing.exits {
+      if pick_option(prompt, edit known, exit.label).typed is some(key) {
+        expect key == exit.key
+      } else if at == 0 or form is not :open {
+        expect paths.has(exit.key) and exit is :cancel | :finish | :skip
+      }
+
+      if at == 0 and exit is :quit | :back {
+        expect pick(prompt, edit known, [exit.label]).typed == exit.key
+      }
+    }
+
+    var fresh = Memory()
+    alone = paths_by_key(prompts.parse([], wording.replace("#", "")), edit fresh)
+    if form is not :open { expect alone.all((key, _) => paths.has(key)) }
+    known = restarted(known)
+  }
+}

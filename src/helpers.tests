@@ -3,14 +3,18 @@ import ./choices { Button }
 import ./contexts { Learning, Vocabulary, Words }
 import ./tree { Tree }
 
-pub fn depth_of(tree: Tree, leaf: Int) -> Int {
-  var span = tree.root(), depth = 0
+pub fn depth_of(tree: Tree, leaf: Int) -> Int { parts_to(tree, leaf).size }
+
+pub fn parts_to(tree: Tree, leaf: Int) -> List<Int> {
+  var span = tree.root(), taken = List<Int>()
   while span.size() > 1 {
-    span = tree.split(span).first_where(part => part.has(leaf)) else panic("no part has the leaf")
-    depth += 1
+    parts = tree.split(span)
+    at = parts.find_where(part => part.has(leaf)) else panic("no part has the leaf")
+    taken.push(at)
+    span = parts[at]
   }
 
-  depth
+  taken
 }
 
 // Returns the button that someone would press who wants this label, or this number.

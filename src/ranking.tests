@@ -54,3 +54,16 @@ test "a commoner item never takes more presses" (first: u16, rest: List<u16>) {
     }
   }
 }
+
+test "leaves that weigh nothing take the spare button of an even list, and move no other" (
+  pairs: List<(u8, u8)>,
+  added: u8,
+) {
+  tallies = ([(0, 0)] + pairs).flat_map(((a, b)) => [Size(a), Size(b)])
+  bands = rank(tallies, tallies).bands
+  (shape, wider) =
+    (Tree { leaf_count: tallies.size, bands }, Tree { leaf_count: tallies.size + added + 2, bands })
+  for leaf in 0..tallies.size {
+    expect helpers.parts_to(wider, leaf) == helpers.parts_to(shape, leaf)
+  }
+}
