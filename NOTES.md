@@ -44,7 +44,8 @@
 - An option that leaves a menu in mid-haul leaves a blank place. One that joins goes under "Other…" and "New this haul…".
 - A range steps by the last decimal place of its bounds. A finer number, one of over 15 digits, or an option that has scrolled over 20,000 rows away has to be spelled.
 - Between hauls, each range has paths of its own. No menu that's shown then holds places in the next haul.
-- A way out is known by its words, as an option is by its name. It keeps its presses if its key changes in mid-haul, and leaves a blank place if it goes. Two with the same words show their keys, and of two with the same key only the first is offered.
+- A way out is known by its words, as an option is by its name. It keeps its presses if its key changes in mid-haul, and leaves a blank place if it goes. Except at a menu, one with new words takes such a place if it has the same key.
+- Two ways out with the same words show their keys. Of two with the same key, only the first is offered.
 - An option whose key is a way out's in the other case is taken to be that way out.
 - If a range narrows past the number that is a way out's key, the way out takes that number's presses.
 - At a range, a way out takes one press if it's the commonest answer and at least a third of them all. Its answers don't make an open question offer numbers.

@@ -244,8 +244,8 @@ fn range_layout(
   habits: [Text],
 ) -> Layout {
   Numbers { all, offered, .. } = numbers
-  held = exits.holders.map(holder => {
-    way_out = try named.get(holder)
+  held = exits.occupants(named.keys()).map(occupant => {
+    way_out = try named.get(try occupant)
     if offered.writes(way_out.key) { none } else { copy way_out }
   })
 
@@ -297,8 +297,8 @@ fn list_layout(
   named: Map<Identity, Option>,
   habits: [Text],
 ) -> Layout {
-  held = exits.holders.map(holder => {
-    Option { key, label, .. } = try named.get(holder)
+  held = exits.occupants(named.keys()).map(occupant => {
+    Option { key, label, .. } = try named.get(try occupant)
     if key == "" { return none }
     is_alike = (before + after).any(leaf => leaf.label == label)
     Option { key, label: if is_alike { menus.keyed(key, label) } else { label } }

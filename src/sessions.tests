@@ -1679,3 +1679,12 @@ test "an open question keeps its presses as a way out comes and goes" {
   deck.ask("Bait: ")
   expect deck.buttons() == ["", "Spell…", "Enter"]
 }
+
+test "a way out keeps its presses when it's reworded" {
+  form = each("Weight (0.5-99.9, #): ", "Bait (#): ")
+  var deck = Deck.showing("Haul 1 started\n")
+  presses = deck.presses_to_send(form.replace("#", "0 to cancel"), "cancel", "0")
+  expect deck.presses_to_send(form.replace("#", "0 to give up"), "give up", "0") == presses
+  both = form.replace("#", "g to give up, 0 to cancel")
+  expect deck.presses_to_send(both, "cancel", "0") == presses
+}

@@ -69,8 +69,22 @@ pub fn Exits.new(named: [Identity]) -> Exits {
   Exits { first: named.map(way_out => way_out.key), holders: named }
 }
 
+// One of `named` that has new words borrows the place of one that has gone, if it has its key.
+fn Exits.has_place_for(self, way_out: Identity, named: [Identity]) -> Bool {
+  @holders.has(way_out)
+    or @holders.any(holder => holder.key == way_out.key and not named.has(holder))
+}
+
 pub spec fn Exits.has_all(self, named: [Identity]) -> Bool {
-  every way_out in named { @holders.has(way_out) }
+  every way_out in named { @has_place_for(way_out, named) }
+}
+
+// Which of `named` is in each place now.
+pub fn Exits.occupants(self, named: [Identity]) -> List<Identity?> {
+  @holders.map(holder => {
+    if named.has(holder) { return holder }
+    named.first_where(way_out => way_out.key == holder.key and not @holders.has(way_out))
+  })
 }
 
 pub spec fn keeps_places(before: Exits, after: Exits) -> Bool {
@@ -81,6 +95,7 @@ pub spec fn keeps_places(before: Exits, after: Exits) -> Bool {
 pub fn Exits.admitting(self, named: [Identity]) -> Exits {
   claim result.has_all(named) and keeps_places(self, result)
 
-  holders = identities.follow(@holders, named)
-  Exits { first: @first, holders: holders + named.filter(way_out => not holders.has(way_out)) }
+  followed = Exits { first: @first, holders: identities.follow(@holders, named) }
+  joined = named.filter(way_out => not followed.has_place_for(way_out, named))
+  Exits { first: @first, holders: followed.holders + joined }
 }
