@@ -43,6 +43,42 @@ pub fn Layout.new(prompt: Prompt, edit known: Memory) -> Layout {
       and result.types_keys(Arrangement(pin.first, known.habits(pin.topic)), pin.holders, offered)
   }
 
+  // A range's tree is that of its pin.
+  claim if prompt.kind is :number(offered) {
+    topic = (old known).topic_for(prompt)
+    result.top.numbers is some(numbers)
+      and numbers.offered == offered
+      and result.top.tree.leaf_count > numbers.all.count()
+      and if known.tracker.haul() is not none {
+        known.ranges.first_where(it => it.holds(topic, offered)) is some(pin)
+          and numbers.all == pin.range
+          and identical(
+            result.top.tree,
+            numbers_tree(pin.range, pin.exits.first, known.habits(topic)),
+          )
+      }
+  }
+
+  // At a range, each way out is one of the numbers, or has a leaf that types its key.
+  claim if prompt.kind is :number(range) {
+    every way_out in prompt.ways_out() {
+      range.writes(way_out.key) or result.has_way_out(way_out.key)
+    }
+  }
+
+  // And whatever is offered beside the numbers shows the words that the question has for its key.
+  claim if prompt.kind is :number(_) {
+    (every leaf in result.top.leaves + result.late {
+      if leaf.action is :send(answer) {
+        answer is :line(key, _) and is_label_for(leaf.label, key, prompt.ways_out())
+      }
+    })
+      and result.top.numbers is some(numbers)
+      and every shown in numbers.stand_ins {
+        is_label_for(shown.label, shown.key, prompt.ways_out())
+      }
+  }
+
   topic = known.topic_for(prompt)
 
   // An older file may hold a secret.
@@ -65,6 +101,11 @@ pub fn Layout.new(prompt: Prompt, edit known: Memory) -> Layout {
     // The log may only be busy, so one impatient press mustn't type anything.
     :unclear => Layout { top: evenly([other]), habits }
   }
+}
+
+spec fn Layout.has_way_out(self, key: Str) -> Bool {
+  (any leaf in @top.leaves + @late { leaf.action is :send(:line(text, _)) and text == key })
+    or (@top.numbers is some(numbers) and any shown in numbers.stand_ins { shown.key == key })
 }
 
 pub spec fn Layout.opens_other(self, leaf: Int) -> Bool {
@@ -243,17 +284,34 @@ fn range_layout(
   named: Map<Identity, Option>,
   habits: [Text],
 ) -> Layout {
+  proved require every holder, way_out in named { holder.key == way_out.key }
+  proved require exits.has_all(named.keys())
+  claim identical(result.top.tree, numbers_tree(numbers.all, exits.first, habits))
+  claim result.top.numbers is some(shown)
+    and shown.all == numbers.all
+    and shown.offered == numbers.offered
+    and every way_out in shown.stand_ins { is_named(way_out, named) }
+  claim every leaf in result.top.leaves + result.late {
+    if leaf.action is :send(_) {
+      any _, way_out in named { types(leaf, way_out) }
+    }
+  }
+
+  claim every _, way_out in named {
+    numbers.offered.writes(way_out.key) or result.has_way_out(way_out.key)
+  }
+
   Numbers { all, offered, .. } = numbers
-  held = exits.occupants(named.keys()).map(occupant => {
-    way_out = try named.get(try occupant)
-    if offered.writes(way_out.key) { none } else { copy way_out }
-  })
-
-  on_top = places_where(exits.first, key => not all.writes(key))
-    .sorted_by(place => tally(habits, exits.first[place]))
-
+  held = unoffered(exits, named, offered)
+  on_top = places_on_top(all, exits.first, habits)
   var stand_ins = List<Option>(), late = List<Leaf>()
   for place, way_out in held {
+    invariant every done in 0..place {
+      if held[done] is some(it) {
+        on_top.has(done) or stand_ins.has(it) or late.has(way_out_leaf(it))
+      }
+    }
+
     if on_top.has(place) { continue }
     if way_out is some(it) and all.writes(it.key) and offered.position_of(it.key) is none {
       stand_ins.push(it)
@@ -264,12 +322,50 @@ fn range_layout(
   }
 
   top = Sheet {
-    tree: sheets.range_tree(all, on_top.map(place => exits.first[place]), habits),
+    tree: numbers_tree(all, exits.first, habits),
     numbers: Numbers { all, offered, stand_ins },
     leaves: [other] + on_top.map(place => way_out_leaf(held[place])),
   }
 
+  prove every place in on_top { top.leaves.has(way_out_leaf(held[place])) }
   Layout { top, late, habits }
+}
+
+// The way out in each place, unless it's one of the numbers.
+fn unoffered(exits: Exits, named: Map<Identity, Option>, offered: Range) -> List<Option?> {
+  proved require every holder, way_out in named { holder.key == way_out.key }
+  proved require exits.has_all(named.keys())
+  claim result.size == exits.holders.size
+  claim every held in result {
+    if held is some(way_out) { is_named(way_out, named) }
+  }
+
+  claim every _, way_out in named {
+    offered.writes(way_out.key) or any held in result { held is some(it) and it.key == way_out.key }
+  }
+
+  exits.occupants(named.keys()).map(occupant => {
+    way_out = try named.get(try occupant)
+    if offered.writes(way_out.key) { none } else { copy way_out }
+  })
+}
+
+// The ways out that have leaves after the numbers, commonest last.
+fn places_on_top(all: Range, first: [Text], habits: [Text]) -> List<Size> {
+  claim every place in result { place < first.size }
+
+  places_where(first, key => not all.writes(key)).sorted_by(place => tally(habits, first[place]))
+}
+
+// It's told only the keys that the question began with, so no later way out can move a number.
+pub fn numbers_tree(all: Range, first: [Text], habits: [Text]) -> Tree {
+  claim result.leaf_count > all.count()
+
+  sheets.range_tree(all, places_on_top(all, first, habits).map(place => first[place]), habits)
+}
+
+spec fn is_named(way_out: Option, named: Map<Identity, Option>) -> Bool {
+  any _, shown in named { shown == way_out }
 }
 
 fn places_where(keys: [Text], is_wanted: fn(Str) -> Bool) -> List<Size> {
@@ -279,6 +375,9 @@ fn places_where(keys: [Text], is_wanted: fn(Str) -> Bool) -> List<Size> {
 // Offers numbers if that's what the crew enters here, and otherwise any answer that they've
 // repeated. A way out's key counts as neither.
 fn open_layout(exits: Exits, named: Map<Identity, Option>, habits: [Text]) -> Layout {
+  proved require every holder, way_out in named { holder.key == way_out.key }
+  proved require exits.has_all(named.keys())
+
   entered: List<Text> = habits.map(habit => if exits.first.has(habit) { "" } else { habit })
   if Range.suggested_by(entered) is some(range) {
     return range_layout(Numbers { all: range, offered: range }, exits, named, habits)

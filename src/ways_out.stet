@@ -81,6 +81,15 @@ pub spec fn Exits.has_all(self, named: [Identity]) -> Bool {
 
 // Which of `named` is in each place now.
 pub fn Exits.occupants(self, named: [Identity]) -> List<Identity?> {
+  claim result.size == @holders.size
+  claim if @has_all(named) {
+    every way_out in named {
+      any occupant in result {
+        occupant is some(it) and it.key == way_out.key and named.has(it)
+      }
+    }
+  }
+
   @holders.map(holder => {
     if named.has(holder) { return holder }
     named.first_where(way_out => way_out.key == holder.key and not @holders.has(way_out))

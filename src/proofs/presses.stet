@@ -118,7 +118,8 @@ pub fn every_number_can_be_entered(
 }
 
 // Later in the haul, those presses type the same number in a narrower range, or nothing if it has
-// gone. The exception is a range that an earlier one holds, without holding the wider one too.
+// gone, unless it's now a way out's key. The exception is a range that an earlier one holds,
+// without holding the wider one too.
 pub fn narrowing_moves_no_number(
   first: Prompt,
   edit known: Memory,
@@ -148,7 +149,9 @@ pub fn narrowing_moves_no_number(
   is_right = if narrow.has(units) {
     types(answer, narrow.text_at(units - narrow.low))
   } else {
-    answer is none
+    answer is none or second.ways_out().any(way_out => {
+      wide.position_of(way_out.key) == units - wide.low and types(answer, way_out.key)
+    })
   }
 
   proof_only(
