@@ -79,6 +79,15 @@ pub fn Layout.new(prompt: Prompt, edit known: Memory) -> Layout {
       }
   }
 
+  // The same at other questions, which also offer Enter and words that are typed as they're shown.
+  claim if prompt.kind is :open | :pause {
+    every leaf in result.top.leaves + result.late {
+      if leaf.action is :send(:line(key, _)) {
+        leaf == enter or leaf.label == key or is_label_for(leaf.label, key, prompt.ways_out())
+      }
+    }
+  }
+
   topic = known.topic_for(prompt)
 
   // An older file may hold a secret.
@@ -377,6 +386,11 @@ fn places_where(keys: [Text], is_wanted: fn(Str) -> Bool) -> List<Size> {
 fn open_layout(exits: Exits, named: Map<Identity, Option>, habits: [Text]) -> Layout {
   proved require every holder, way_out in named { holder.key == way_out.key }
   proved require exits.has_all(named.keys())
+  claim every leaf in result.top.leaves + result.late {
+    if leaf.action is :send(:line(key, _)) {
+      leaf == enter or leaf.label == key or shows_one_of(leaf, named)
+    }
+  }
 
   entered: List<Text> = habits.map(habit => if exits.first.has(habit) { "" } else { habit })
   if Range.suggested_by(entered) is some(range) {
@@ -396,6 +410,10 @@ fn list_layout(
   named: Map<Identity, Option>,
   habits: [Text],
 ) -> Layout {
+  claim every leaf in result.top.leaves + result.late {
+    leaf.action is :vacant or before.has(leaf) or after.has(leaf) or shows_one_of(leaf, named)
+  }
+
   held = exits.occupants(named.keys()).map(occupant => {
     Option { key, label, .. } = try named.get(try occupant)
     if key == "" { return none }
@@ -403,9 +421,19 @@ fn list_layout(
     Option { key, label: if is_alike { menus.keyed(key, label) } else { label } }
   })
 
+  prove every way_out in held {
+    way_out is none or shows_one_of(way_out_leaf(way_out), named)
+  }
+
   on_top = places_where(exits.first, key => key != "")
   var leaves = copy before, late = List<Leaf>()
   for place, way_out in held {
+    invariant every leaf in leaves {
+      leaf.action is :vacant or before.has(leaf) or shows_one_of(leaf, named)
+    }
+
+    invariant every leaf in late { leaf.action is :vacant or shows_one_of(leaf, named) }
+
     if on_top.has(place) { continue }
 
     // Its key may have been learned as a word.
@@ -429,6 +457,14 @@ fn list_layout(
   match top.on_spare_button(late) {
     some(wider) => Layout { top: wider, habits }
     none => Layout { top, late, habits }
+  }
+}
+
+spec fn shows_one_of(leaf: Leaf, named: Map<Identity, Option>) -> Bool {
+  any _, way_out in named {
+    leaf.action is :send(:line(key, _))
+      and key == way_out.key
+      and leaf.label.contains(way_out.label)
   }
 }
 

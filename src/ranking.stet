@@ -11,6 +11,7 @@ pub fn rank<T: Copy + Equal>(items: [T], tallies: [Size]) -> Ranking<T> {
   require items.size == tallies.size
   claim result.items.size == items.size
   claim every item in items { result.items.has(item) }
+  claim every item in result.items { items.has(item) }
 
   // Items that were never chosen weigh at most one use between them.
   depths = huffman_depths(tallies.map(count => count * tallies.size + 1))

@@ -45,6 +45,7 @@ pub fn Sheet.ranked(leaves: [Leaf], tallies: [Size]) -> Sheet {
   require leaves.size == tallies.size, leaves.size > 0
   claim result.numbers is none and result.tree.leaf_count == result.leaves.size
   claim every leaf in leaves { result.leaves.has(leaf) }
+  claim every leaf in result.leaves { leaves.has(leaf) }
 
   ranked = ranking.rank(leaves, tallies)
   Sheet { tree: Tree { leaf_count: leaves.size, bands: ranked.bands }, leaves: ranked.items }
