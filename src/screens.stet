@@ -138,13 +138,13 @@ pub fn Screen.note_asked(edit self, sighting: Sighting) {
 }
 
 // `text` is the line that was typed, if any.
-pub fn Screen.note_answered(edit self, text: Str = "") {
+pub fn Screen.note_answered(edit self, text: Str? = none) {
   @is_answered = true
   @top_when_answered = @terminal.pane.lines_scrolled
 
   // A bare ">" doesn't say which question it is.
   last = @asked.last() else return
-  if menus.has_letter(last.prompt.question) and text != "" and last.prompt.has_option(text) {
+  if menus.has_letter(last.prompt.question) and text is some(key) and last.prompt.has_option(key) {
     @chosen_from.retain(earlier => earlier.prompt.question != last.prompt.question)
     if @chosen_from.size == menus_kept { _ = @chosen_from.remove(0) }
     @chosen_from.push(last)

@@ -324,11 +324,11 @@ fn Session.send(edit self, answer: Answer, reading: Reading, now: MonotonicTime)
     none
   }
 
-  line: Str = if answer is :line(text, _) { text } else { "" }
+  line: Str? = if answer is :line(text, _) { text } else { none }
   @screen.note_answered(line)
   @phase = :waiting(now + silence_limit)
   @last_answered_offer = @last_offer
-  @memory.note_answered(@seen.prompt, line, habit)
+  @memory.note_answered(@seen.prompt, line else "", habit)
   match answer {
     :key(key) => [key]
     :line(text, _) => @start_typing(text.char_list().map(char => Key.char(char)), reading, now)

@@ -1530,6 +1530,7 @@ test "a menu's way out is learned, and kept if the menu isn't printed again" {
   question = "Species (Enter to skip): "
   var deck = Deck.showing("Haul 1 started\n")
   expect deck.presses_to_send("1) Cod  2) Halibut  3) Ling\n" + question, "skip", "") == "32"
+  deck.answer("Keep? (y/n) ", "y")
   expect deck.presses_to_send(question, "skip", "") == "32"
   deck.ask("Haul 1 ended\nHaul 2 started\n1) Cod  2) Halibut  3) Ling\n" + question)
   expect deck.choose("skip") == "2"
