@@ -231,6 +231,29 @@ fn learn_a_species_at_full_size() {
   deck.wait_for("got <123456789012345>")
 }
 
+// The widest range has two ways out, which a line editor reads, and so does the longest menu.
+fn leave_at_full_size() {
+  var deck = Deck.start(
+    "leaving",
+    """
+      tag() \{
+        read -e -p "Tag $1 (1-999999999999999; Enter to skip) [0 to cancel]: " tag; got="$got<$tag>"
+      }
+      echo 'Haul 1 started'; tag 1; tag 2; tag 3; tag 4
+      printf 'Haul 1 ended\\nHaul 2 started\\n'; tag 5
+      for at in $(seq 19999); do printf '%d) Fish %05d\\n' $at $at; done
+      read -p 'Species (q to abandon): ' species; echo "got $got<$species>"; read
+      """,
+  )
+  for at, wanted in ["cancel", "skip", "999999999999999", "skip"] {
+    _ = deck.answer("Tag {at + 1}", wanted)
+  }
+
+  error.check(deck.answer("Tag 5", "skip").size == 1, "the usual way out isn't quickest")
+  _ = deck.answer("Species", "abandon")
+  deck.wait_for("got <0><><999999999999999><><><q>")
+}
+
 fn resize_and_quit() {
   var deck = Deck.start(
     "resized",
@@ -255,5 +278,6 @@ fn main() {
   reach_the_far_ends()
   keep_presses_at_full_size()
   learn_a_species_at_full_size()
+  leave_at_full_size()
   resize_and_quit()
 }
