@@ -11,7 +11,7 @@ tree. Three buttons choose, and the fourth goes back. The finished answer is typ
 
 When a haul ends, the trees are rebuilt so that common options, and numbers near recent ones, take
 the fewest presses. "Other…" leads to spelling an answer, to keys such as Tab and the arrows, and to
-any option that has joined a menu during the haul.
+any option or way out that has joined a question during the haul.
 
 ## Running it
 
@@ -39,6 +39,12 @@ a trip. It reads menus (`1) Cod`, `a. Ling`, `[A]dd`, `HAD - Haddock`, in rows o
 question (`[y/N]`, `(A/B/C)`), ranges (`(0.5-60)`, `[-30..-2]`, `between 1 and 5`) and "Press Enter".
 Any other question is spelled at first, and later offers the numbers or words that were usual there. A
 menu that's steered by a highlight can only be worked through "Other…" and "Keys…".
+
+**A way out gets a button,** as "cancel" does at `Weight (0.5-99.9, 0 to cancel):`. It stands in the
+question's parentheses or square brackets, alone or set off by commas or semicolons. It's a key (one
+letter, a whole number or `Enter`), the word `to`, and words that have at least two letters and nothing
+else. It's offered and learned with the other answers, unless its key is one of them already. **Other
+wordings have to be spelled,** as in `(1-9, 0=cancel)`, `(1-9 or 0 to cancel)` and `(* to cancel)`.
 
 Some shapes get the wrong buttons, and their answers have to be spelled. `Weight (kg/box):` is read as
 two choices. An open question just below a numbered list is taken to be about that list. A menu is
@@ -72,8 +78,8 @@ words as `--ignore` does. Words in brackets, a heading or the context don't coun
 
 **The species is the last answer sent to a leading question.** An option is known by its name, so
 look-alikes are one species. Any other answer is known by its text, whatever its case. After Enter alone,
-a key from "Keys…" or a secret, there's none. It lasts through other questions and a restart, until a
-haul begins or ends.
+a way out, a key from "Keys…" or a secret, there's none. It lasts through other questions and a restart,
+until a haul begins or ends.
 
 An answer to a following question counts for all fish, and for the species, which keeps its own last 500.
 **If a species has five answers to a question when a haul ends, it gets paths of its own there,** built
@@ -105,6 +111,10 @@ pause for half a second before going on. You may then have to repeat the last pr
 for a number that has gone never enter another. Any other range, such as a wider one, is a new question
 with paths of its own.
 
+**A way out moves no other answer** as it comes and goes. So one that a question didn't name when it was
+first asked in the haul is behind "Other…" and "New this haul…". At an open question that has no
+"Other…", it takes a spare button, or has to be spelled if there's none.
+
 ## Other limits
 
 - A range takes the presses of the first that held it. So after `1-20` and `1-40`, `1-15` has those of
@@ -117,6 +127,7 @@ with paths of its own.
 - A filled-in default, as in `Boxes (1-40): 12`, is never erased unasked. Accept or erase it through
   "Other…" and "Keys…".
 - Changing `--learn` or `--by` in mid-haul, or leaving them out, may move buttons.
+- A key that's spelled at a leading menu is known by its text, so a spelled `2` isn't Halibut.
 - A PIN that's chosen from a range or a menu, and not spelled, is shown and kept.
 - A button that's let go just as it begins to repeat counts twice.
 - A reading that's taken for an option, as `GPS - 62.1N` is beside a menu, or for the question, as a line
@@ -140,9 +151,13 @@ with paths of its own.
   menu is taken for the same one.
 - **A number keeps its presses when its range narrows.** If it has gone, they type nothing before they
   meet a blank button. After a blank button, presses are dropped until there's a pause of half a
-  second. This leaves out a range that borrows from another, earlier one.
+  second. That holds whatever ways out come and go, except that a way out whose key is the number that
+  has gone may take its presses. This leaves out a range that borrows from another, earlier one.
 - **Those two rules hold for each species,** whatever fish came between: all haul, its paths for a
   question come from the same answers.
+- **A way out's button types the key that was found with its words.** At a menu, each that was found is
+  an option, unless one has its key in either case. At a range, each has a leaf or is one of the
+  numbers. Sending its key at a leading question leaves no species.
 - **An answer for one species changes no other species' own answers.** Answering a question that doesn't
   lead leaves the species alone, given the settings, and so does a restart. Relearning forgets it.
 - From a haul's start line, what paths are built from is kept while that haul is under way, and reads
@@ -160,6 +175,9 @@ with paths of its own.
 **Only tested**
 - Reading the screen: which line is the question, what options a row has, whether the question is
   about the menu above it, and option names, totals, haul lines and context.
+- Finding the ways out, and reading the rest of the question without them. That an open question or
+  "Press Enter" offers them. Away from a menu, the presses that reach one, how few they are, and that
+  they stay the same all haul, as an open question's other answers do.
 - That slow presses for a number that has gone enter no other.
 - Telling a report from the haul that's under way, and an echo from the log's other output.
 - Which earlier menu a menu is taken for, and whether a change in a further column matters.
