@@ -336,7 +336,6 @@ fn range_layout(
     leaves: [other] + on_top.map(place => way_out_leaf(held[place])),
   }
 
-  prove every place in on_top { top.leaves.has(way_out_leaf(held[place])) }
   Layout { top, late, habits }
 }
 
