@@ -217,7 +217,7 @@ pub fn Prompt.is_filled_in(self) -> Bool {
   field = @question[end + 1..].trim()
   if field.is_empty() or range_in(field) is not none { return false }
 
-  if @ways_out().any(way_out => way_out.key.starts_with(field)) { return true }
+  if @ways_out().any(way_out => way_out.key == field) { return true }
 
   // A question may itself end in dots, a dash or a time.
   is_set_off = @question[end] is not ')' | ']' and @question[end + 1] == ' '

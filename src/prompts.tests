@@ -148,3 +148,5 @@ test "a way out's bracket ends a question, as any does" {
   expect kind_of("Boxes 1-5 (0 to cancel)") == "1 to 5"
   expect kind_of("Sending (q to quit)...") == "unclear"
 }
+
+expect not parse([], "Weight (1-99, -1 to cancel) -").is_filled_in()
