@@ -40,7 +40,7 @@
 - A look-alike is known by its further columns, and by its key if those match too. An option that hasn't had a look-alike in this haul is known by its name alone, so it's the same option if its columns change, and what's learned of it counts for any later look-alikes.
 - A key is shown in front, as in `2) Cod`. It's shown too if two labels would be cut short to the same words, or an option is itself called "Other…".
 - A number by itself in a row is a key only if the row's first key is written that way.
-- Where menus share a question, one that's shown again keeps its paths. Otherwise it takes those of the earliest that has had all its options, or else of the earliest that it resembles, counting any look-alikes that have joined that one.
+- Where menus share a question, one that's shown again keeps its paths. Otherwise it takes those of the earliest that has had all its options, or else of the earliest that it resembles, counting any look-alikes that have joined that one. Ways out don't count in this.
 - An option that leaves a menu in mid-haul leaves a blank place. One that joins goes under "Other…" and "New this haul…".
 - A range steps by the last decimal place of its bounds. A finer number, one of over 15 digits, or an option that has scrolled over 20,000 rows away has to be spelled.
 - Between hauls, each range has paths of its own. No menu that's shown then holds places in the next haul.

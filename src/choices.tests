@@ -424,3 +424,17 @@ test "whatever ways out come and go, each answer keeps its presses and types its
     known = restarted(known)
   }
 }
+
+test "a menu is the same one however many of its ways out change" {
+  var known = having_learned("bait", [])
+  before = paths_by_key(prompts.parse([], "Bait (a/b/c, 12 to finish, q to quit):"), edit known)
+  after = paths_by_key(prompts.parse([], "Bait (a/b, x to go back):"), edit known)
+  for key in ["a", "b"] { expect after.get(key) == before.get(key) }
+}
+
+test "menus aren't taken for one because they share their ways out" {
+  question = "Choice (b to go back, h to get help, q to quit):"
+  var known = having_learned("choice", [])
+  _ = paths_by_key(prompts.parse(["1) Add  2) End"], question), edit known)
+  expect pick(prompts.parse(["1) Cod  2) Ling"], question), edit known, ["Cod"]).typed == "1"
+}

@@ -4,13 +4,14 @@ import ./menus { Option }
 import ./totals
 
 // `detail` is the words of the further columns.
-pub data Identity { name: Text, detail: Text, key: Text }
+pub data Identity { name: Text, detail: Text, key: Text, is_way_out: Bool = false }
 
 pub fn Identity.new(option: Option) -> Identity {
   Identity {
     name: totals.name_of(option.label),
     detail: totals.words_of(option.columns),
     key: option.key,
+    is_way_out: option.is_way_out,
   }
 }
 

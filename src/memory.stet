@@ -29,10 +29,16 @@ pub data Pin {
   showings: List<u64> = [],
 }
 
+// Ways out come and go, and many menus share them, so they don't say which menu this is.
+fn without_ways_out(options: [Identity]) -> List<Identity> {
+  options.filter(option => not option.is_way_out)
+}
+
 // It's the same in whatever order the options come.
 fn fingerprint(options: [Identity]) -> u64 {
-  census = Census(options)
-  xxh.xxh64(options.map(option => census.habit(option)).sorted().join("\r"))
+  listed = without_ways_out(options)
+  census = Census(listed)
+  xxh.xxh64(listed.map(option => census.habit(option)).sorted().join("\r"))
 }
 
 pub fn Pin.has_holders(self) -> Bool { @holders.size == @first.size + @late.size }
@@ -56,9 +62,10 @@ fn Pin.holders_given(self, options: [Identity]) -> List<Identity> {
 // look-alike that joined later counts as one of the first.
 fn Pin.is_for(self, options: [Identity]) -> Bool {
   holders = @holders_given(options)
-  (offered, names) = (Set.of(options), Set.of(holders[..@first.size].map(holder => holder.name)))
+  first = without_ways_out(holders[..@first.size])
+  (offered, names) = (Set.of(options), Set.of(first.map(holder => holder.name)))
   common = holders.count(holder => offered.has(holder) and names.has(holder.name))
-  common >= min(@first.size, offered.size) or common * 2 > max(@first.size, offered.size)
+  common >= min(first.size, offered.size) or common * 2 > max(first.size, offered.size)
 }
 
 fn Pin.has_places_for(self, options: [Identity]) -> Bool {
@@ -296,13 +303,14 @@ pub fn Memory.pin_exits(edit self, topic: Str, named: [Identity]) -> Exits {
 pub fn Memory.pin_number(self, topic: Str, options: [Identity]) -> Size {
   claim result == @pins.size or @pins.get(result)?.topic == topic
 
-  census = Census(options)
-  places = options.map(option => census.place(option))
+  listed = without_ways_out(options)
+  census = Census(listed)
+  places = listed.map(option => census.place(option))
   showing = fingerprint(options)
   @pins.find_where(pin => pin.topic == topic and pin.showings.has(showing))
     else @pins.find_where(pin => pin.topic == topic and pin.began_with(places))
-    else @pins.find_where(pin => pin.topic == topic and pin.has_places_for(options))
-    else @pins.find_where(pin => pin.topic == topic and pin.is_for(options))
+    else @pins.find_where(pin => pin.topic == topic and pin.has_places_for(listed))
+    else @pins.find_where(pin => pin.topic == topic and pin.is_for(listed))
     else @pins.size
 }
 

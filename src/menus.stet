@@ -3,7 +3,7 @@ import unicode
 
 // `key` is what a keyboard user would type for the option. `columns` are the rest of its row, up to
 // the next option.
-pub data Option { key: Text, label: Text, columns: List<Text> = [] }
+pub data Option { key: Text, label: Text, columns: List<Text> = [], is_way_out: Bool = false }
 
 // The key goes first, where it can't be cut off.
 pub fn keyed(key: Str, label: Str) -> Text {

@@ -53,10 +53,14 @@ fn way_out_in(part: Str) -> Option? {
   }
 
   if label.char_count() < 2 { return none }
-  if key.lower_ascii() == "enter" { return Option { key: "", label } }
+  if key.lower_ascii() == "enter" { return Option { key: "", label, is_way_out: true } }
 
   is_letter = key.char_count() == 1 and menus.has_letter(key)
-  if is_letter or menus.is_digits(key.trim_prefix("-")) { Option { key, label } } else { none }
+  if is_letter or menus.is_digits(key.trim_prefix("-")) {
+    Option { key, label, is_way_out: true }
+  } else {
+    none
+  }
 }
 
 // The ways out that a question with no menu has named in this haul, each as it was last seen.
