@@ -153,7 +153,7 @@ pub spec fn keeps_holders(before: [Identity], after: [Identity]) -> Bool {
   after.size >= before.size and every at, holder in before {
     after[at].name == holder.name
       and (holder.has_own_name(before) or after[at].detail == holder.detail)
-      and (holder.has_own_detail(before) or after[at].key == holder.key)
+      and (holder.has_own_detail(before) or after[at] == holder)
   }
 }
 

@@ -296,6 +296,7 @@ fn range_layout(
   proved require every holder, way_out in named { holder.key == way_out.key }
   proved require exits.has_all(named.keys())
   claim identical(result.top.tree, numbers_tree(numbers.all, exits.first, habits))
+  claim result.top.tree.leaf_count > numbers.all.count()
   claim result.top.numbers is some(shown)
     and shown.all == numbers.all
     and shown.offered == numbers.offered
