@@ -138,37 +138,39 @@ first asked in the haul is behind "Other…" and "New this haul…". At an open 
 ## How sure it is
 
 **Proved**, for calls that return. The claims about runs of presses are in src/proofs/presses.stet.
+The proofs start from the prompt as it was read, and reading it is only tested. So presses are proved to
+stay the same only while a prompt is taken for the same question, with the same menu or a range inside
+the first.
 - **Every answer can be reached.** Whatever has been learned, each option of a prompt has presses that
-  type its key, and a leaf that shows its label. Each number of a range has presses that type it.
-  Options are merged only if they have the same key. This starts from the options found in each row:
-  none is lost on its way to the prompt, and the menu takes in all rows that are at most two lines
-  apart, up to a block that repeats a key.
-- **No option changes places in mid-haul.** A place is always held by an option of the same name, with
-  the same further columns if it has a look-alike, and the same key if those match too. An option that
-  can be recognized by those takes its old place. For a file that was saved before places had their
-  options, this starts when the menu is next shown.
-- **A place keeps its presses all haul,** and they type the key of the option in it, as long as the
-  menu is taken for the same one.
+  type its key, and a button with its label. Each number of a range has presses that type it.
+  Options are merged only if they have the same key. If a question is taken to be about the menu above
+  it, no option that was found in the menu's rows is lost. The menu takes in all rows that are at most
+  two lines apart, up to a block that repeats a key.
+- **An option keeps its presses all haul,** they type its key, and no other option takes them. It's
+  recognized by its name, by its further columns too if it has a look-alike, and by its key if those
+  match. With a file from an older version, this may start only when the menu is next shown.
 - **A number keeps its presses when its range narrows.** If it has gone, they type nothing before they
-  meet a blank button. After a blank button, presses are dropped until there's a pause of half a
-  second. That holds whatever ways out come and go, except that a way out whose key is the number that
-  has gone may take its presses. This leaves out a range that borrows from another, earlier one.
+  meet a blank button, unless it's now a way out's key. After a blank button, presses are dropped until
+  there's a pause of half a second. This leaves out a narrower range that takes its presses from some
+  other, earlier range.
 - **Those two rules hold for each species,** whatever fish came between: all haul, its paths for a
   question come from the same answers.
-- **A way out's button types the key that was found with its words.** At a menu, each that was found is
-  an option, unless one has its key in either case. At a range, each has a leaf or is one of the
-  numbers. Sending its key at a leading question leaves no species.
+- **At a menu or a range, a way out's button types the key that was found with its words.** Each way
+  out that was found there has a button, unless its key is one of the numbers, or an option's key in
+  either case. At an open question the proof is weaker: it also lets a button that says "finish" type
+  the word `finish`.
+- Sending a way out's key at a leading question leaves no species.
 - **An answer for one species changes no other species' own answers.** Answering a question that doesn't
   lead leaves the species alone, given the settings, and so does a restart. Relearning forgets it.
-- From a haul's start line, what paths are built from is kept while that haul is under way, and reads
-  back from its saved form as it was. The exception is when the haul before it ends only after that
-  line, and is learned from then. Of the ends that give a number, a numbered haul that has had answers
-  is ended by its own and by no other, and what has been gathered is then learned.
+- **Nothing is relearned from a haul's start line until a line is taken for its end,** and what's saved
+  reads back as it was. The exception is when the haul before it ends late, and is learned from then.
+  Once a numbered haul has had answers, an end line with its number ends it and they're learned. One
+  with another number doesn't.
 - **No choice stays open** once the question, options, heading, row or context that's read from the
   screen has changed. A press that has waited moves no choice but the one that it's marked as made for.
 - **The log gets what was chosen.** A press types something only by finishing an open choice, which it
   closes. What's typed is that answer's keys, in order and once. A log that sees each key may get only
-  the first of them, and gets no more once it's no longer taken to be asking.
+  the first few, and gets no more once it's no longer taken to be asking.
 - An answer that's taken for a secret adds nothing to any habits, and doesn't become the species.
 - Back undoes the last step of an unfinished choice, and never types anything.
 
@@ -180,9 +182,11 @@ first asked in the haul is behind "Other…" and "New this haul…". At an open 
   they stay the same all haul, as an open question's other answers do.
 - That slow presses for a number that has gone enter no other.
 - Telling a report from the haul that's under way, and an echo from the log's other output.
-- Which earlier menu a menu is taken for, and whether a change in a further column matters.
+- Which earlier question or menu a prompt is taken for, even if just its ways out differ. That a
+  question keeps a menu that isn't printed again, and whether a change in a further column matters.
 - Which questions lead or follow, which species an answer names, and that a haul's start forgets it
   while a report doesn't.
+- That the answer that's sent is the one that's learned from, and that sets the species.
 - That a species gets its own paths at five answers, and that they're those of its answers alone.
 - Which questions ask for a secret, that it isn't shown, and that a saved one isn't offered.
 - How a number is written, and the labels of ranges.
@@ -194,4 +198,4 @@ first asked in the haul is behind "Other…" and "New this haul…". At an open 
 - Telling hotkey prompts from line editors, the pad, the display and the loop that joins them.
 
 test/deck.stet plays the built program on real terminals, with up to 20,000 options and 15 digits.
-NOTES.md has the finer rules.
+NOTES.md has the finer rules, and REVIEWS.md the bugs that reviews have found.
