@@ -1689,3 +1689,30 @@ test "a way out keeps its presses when it's reworded" {
   both = form.replace("#", "g to give up, 0 to cancel")
   expect deck.presses_to_send(both, "cancel", "0") == presses
 }
+
+const ling_first = "1) Ling  2) Cod  3) Halibut\n"
+
+test "a menu that's printed once is kept, though its question changes a little" {
+  (first, second) = each(
+    ("Fish 1 species (1-3): ", "Fish 2 species (1-3): "),
+    ("Species (1-3) [1]: ", "Species (1-3) [2]: "),
+    ("Species (1-3, 0 to finish): ", "Species (1-3, 0 to finish, u to undo): "),
+    ("Species:\n> ", "Species:\n> "),
+  )
+  var deck = Deck.showing("Haul 1 started\n")
+  for question in [ling_first + first, second] {
+    expect deck.presses_to_send(question, "Cod", "2") == "1"
+    deck.answer(what_weight, "4.5")
+  }
+}
+
+test "a kept menu's way out stays put, and one that its question gains is new this haul" {
+  var deck = Deck.showing("Haul 1 started\n{ling_first}Species (1-3, 0 to finish): ")
+  expect deck.buttons() == ["Cod", "finish", "Halibut,Ling,Other…"]
+  deck.pick("Cod")
+  deck.answer(what_weight, "4.5")
+  deck.ask("Species (1-3, 0 to finish, u to undo): ")
+  expect deck.buttons() == ["Cod", "finish", "Halibut,Ling,Other…"]
+  for label in ["Other…", "New this haul…", "undo"] { deck.pick(label) }
+  expect deck.typed == "2\r4.5\ru\r"
+}
