@@ -1716,3 +1716,61 @@ test "a kept menu's way out stays put, and one that its question gains is new th
   for label in ["Other…", "New this haul…", "undo"] { deck.pick(label) }
   expect deck.typed == "2\r4.5\ru\r"
 }
+
+// Ways to ask for a species. The # is the fish's number, the % and the $ are the last fish's key
+// and name, and the @ is any ways out.
+table Wording | form: Str {
+  numbered    | "Fish # species (1-3)@: "
+  counted     | "Species (1-3, fish # of 99)@? "
+  last_key    | "Species (1-3) [%]@: "
+  last_name   | "Species (1-3) [$]@: "
+  said        | "Species (1-3, default $)@: "
+  in_round    | "Species (1-3) ($)@: "
+  rangeless   | "Species #@: "
+  listed      | "Species (1/2/3) [%]@: "
+  own_line    | "Species #@:\n"
+  above       | "Fish # species@:\n> "
+  range_above | "Species (1-3) [%]@:\n> "
+  unmarked    | "Fish # species (1-3)\n> "
+}
+
+table Leaving | text: Str {
+  stays       | ""
+  finishes    | " (0 to finish)"
+  undoes      | " [0 to finish, u to undo]"
+}
+
+// What the log asks between two fish.
+table Between | question: Str                         | answer: Str {
+  weight      | "Logged\nWeight (0.5-99.9): "         | "4.5"
+  same_range  | "Boxes (1-3): "                       | "2"
+  own_menu    | "1) Small  2) Large  3) Roe\nGrade: " | "Roe"
+  below       | "Hooks (1-3):\n> "                    | "3"
+}
+
+data Landing { caught: Catch, leaving: Leaving, is_reordered: Bool, then: List<Between> }
+
+fn Wording.asked(self, number: Int, key: Int, name: Str, leaving: Leaving) -> Text {
+  @form.replace("#", "{number}").replace("%", "{key}").replace("$", name).replace("@", leaving.text)
+}
+
+fn listing(names: [Text]) -> Text {
+  List.filled_by(names.size, at => "{at + 1}) {names[at]}").join("  ") + "\n"
+}
+
+test "a fish keeps its presses and sends its latest key, however its question varies" (
+  wording: Wording,
+  landings: List<Landing>,
+) {
+  var deck = Deck.showing("Haul 1 started\n"), paths = Map<Catch, Text>()
+  var names: List<Text> = ["Ling", "Cod", "Halibut"], last = 0
+  for at, landing in landings.first_items(6) {
+    if landing.is_reordered { names = names[1..] + names[..1] }
+    menu = if at == 0 or landing.is_reordered { listing(names) } else { "" }
+    question = wording.asked(at + 8, last + 1, names[last], landing.leaving)
+    last = names.find(landing.caught.label) else panic("it's on the menu")
+    presses = deck.presses_to_send(menu + question, landing.caught.label, "{last + 1}")
+    expect presses == paths.get_or_insert(landing.caught, presses)
+    for between in landing.then.first_items(3) { deck.answer(between.question, between.answer) }
+  }
+}
