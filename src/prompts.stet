@@ -1,4 +1,6 @@
 // Works out what a catch log is asking, from the text that it has printed.
+part repeats
+
 import unicode
 import ./contexts { Vocabulary }
 import ./menus { Option }
@@ -96,10 +98,9 @@ fn asking(above: [Text], question: Str, vocabulary: Vocabulary) -> Prompt {
   top = menu_top(above, rows)
   options = rows[top..].flat_map(row => row)
   if not options.is_empty() and refers_to_menu(stated_kind(question), options) {
-    extras = listed_in(question).filter(extra => not has_key(options, extra.key))
     title = above[..top].last_where(line => vocabulary.words_in(line).any(menus.has_letter)) else ""
     heading = vocabulary.words_in(title).join(" ")
-    var prompt = Prompt { heading, question, kind: :menu(options + extras) }
+    var prompt = Prompt { heading, question, kind: :menu(with_listed(options, question)) }
     below = above[(rows.find_last_where(row => not row.is_empty()) else -1) + 1..]
     if below.last_where(line => menus.has_letter(line)) is some(line) and prompt.is_asked_by(line) {
       prompt.lead_in = line
@@ -126,6 +127,10 @@ fn rows_of(lines: [Text]) -> List<List<Option>> { lines.map(line => menus.option
 
 fn listed_in(question: Str) -> List<Option> {
   menus.options_in_question(ways_out.without(question))
+}
+
+fn with_listed(options: [Option], question: Str) -> List<Option> {
+  options + listed_in(question).filter(extra => not has_key(options, extra.key))
 }
 
 fn without_menu(question: Str) -> Prompt {

@@ -54,6 +54,16 @@ pub fn Line.continues(self, earlier: Line) -> Bool {
   @row == earlier.row and @text.starts_with(earlier.text)
 }
 
+// A menu, where its question was last asked, and how that question reads by itself.
+data Listing { prompt: Prompt, line: Line, question: Text }
+
+// Questions that differ a little may still have menus of their own, as "Hold 1:" and "Hold 2:" do.
+fn Listing.replaces(self, earlier: Listing) -> Bool {
+  @question == earlier.question
+    or (earlier.prompt.is_asked_again(earlier.question, @question)
+      and earlier.prompt.shares_option_with(@prompt))
+}
+
 pub type Screen {
   terminal: tui.HeadlessTerminal,
   phrases: Phrases,
@@ -65,8 +75,8 @@ pub type Screen {
   is_answered: Bool = false,
   top_when_answered: Int = 0,
 
-  // The latest questions that were answered from a menu, which a log may print only once.
-  chosen_from: List<Sighting> = [],
+  // The latest menus, which a log may print only once.
+  listings: List<Listing> = [],
 }
 
 pub fn Screen.new(
@@ -122,7 +132,7 @@ pub fn Screen.resize(edit self, columns: Dimension, rows: Dimension) {
   // Lines that wrap differently now have moved all that's below them.
   shift = @cursor().row - before
   for edit earlier in @asked { earlier.move_down(shift) }
-  for edit earlier in @chosen_from { earlier.move_down(shift) }
+  for edit earlier in @listings { earlier.line.row += shift }
 }
 
 fn Sighting.move_down(edit self, rows: Int) {
@@ -135,20 +145,33 @@ pub fn Screen.note_asked(edit self, sighting: Sighting) {
   above = @finished().filter(earlier => earlier.line.row < sighting.line.row)
   @asked = above.last_items(1) + [sighting]
   @is_answered = false
+  @keep_menu(sighting, is_sure: sighting.prompt.points_to_menu())
 }
 
 // `text` is the line that was typed, if any.
 pub fn Screen.note_answered(edit self, text: Str? = none) {
+  if @asked.last() is some(last) and text is some(key) and last.prompt.has_option(key) {
+    @keep_menu(last, is_sure: true)
+  }
+
   @is_answered = true
   @top_when_answered = @terminal.pane.lines_scrolled
+}
+
+// Unless it's sure to be a menu, and not a report, it only takes the place of an earlier one.
+fn Screen.keep_menu(edit self, seen: Sighting, is_sure: Bool) {
+  if not seen.prompt.has_printed_menu() { return }
 
   // A bare ">" doesn't say which question it is.
-  last = @asked.last() else return
-  if menus.has_letter(last.prompt.question) and text is some(key) and last.prompt.has_option(key) {
-    @chosen_from.retain(earlier => earlier.prompt.question != last.prompt.question)
-    if @chosen_from.size == menus_kept { _ = @chosen_from.remove(0) }
-    @chosen_from.push(last)
-  }
+  question = seen.prompt.question_alone(@lines_for(seen.line))
+  if not menus.has_letter(question) { return }
+
+  listing = Listing { prompt: seen.prompt, line: seen.line, question }
+  count = @listings.size
+  @listings.retain(earlier => not listing.replaces(earlier))
+  if not is_sure and @listings.size == count { return }
+  if @listings.size == menus_kept { _ = @listings.remove(0) }
+  @listings.push(listing)
 }
 
 pub fn Screen.sighting(self) -> Sighting {
@@ -208,17 +231,46 @@ fn Screen.finished(self) -> [Sighting] {
   if is_unfinished { @asked[..@asked.size - 1] } else { @asked[..] }
 }
 
-fn Screen.prompt_at(self, line: Line) -> Prompt {
-  previous = @finished().last_where(earlier => @stands_above(earlier, line))
-    else return prompts.parse(@lines(@top_when_answered, line.row), line.text, @vocabulary)
+fn Screen.previous(self, line: Line) -> read Sighting? {
+  @finished().last_where(earlier => @stands_above(earlier, line))
+}
 
-  prompt = prompts.parse(@lines(previous.line.row, line.row)[1..], line.text, @vocabulary)
-  if prompt.kind is :menu(_) { return prompt }
+// What was printed between the previous question and this one.
+fn Screen.lines_for(self, line: Line) -> List<Text> {
+  previous = @previous(line) else return @lines(@top_when_answered, line.row)
+  @lines(previous.line.row, line.row)[1..]
+}
+
+fn Screen.prompt_at(self, line: Line) -> Prompt {
+  prompt = prompts.parse(@lines_for(line), line.text, @vocabulary)
+  if prompt.has_printed_menu() { return prompt }
 
   // After a mistake, or for the next fish, a log may ask again without repeating its menu.
-  if prompt.question == previous.prompt.question { return previous.prompt }
-  same = @chosen_from.first_where(earlier => earlier.prompt.question == prompt.question)
-  if same is some(earlier) and @stands_above(earlier, line) { earlier.prompt } else { prompt }
+  prompt.with_menu_of(@menu_for(prompt.question, line) else return prompt, line.text)
+}
+
+// A menu that was asked for in the very same words goes first, and otherwise the latest.
+fn Screen.menu_for(self, question: Str, line: Line) -> Prompt? {
+  same = @listings.last_where(it => it.question == question and @still_shows(it, line))
+  if same is some(listing) { return listing.prompt }
+
+  if @previous(line) is some(previous) and previous.prompt.has_printed_menu() {
+    earlier = previous.prompt
+    if [earlier.question, earlier.wording()].any(it => earlier.is_asked_again(it, question)) {
+      return previous.prompt
+    }
+  }
+
+  if prompts.topic_of(question) == "" { return none }
+  (try @listings.last_where(it => {
+    it.prompt.is_asked_again(it.question, question) and @still_shows(it, line)
+  })).prompt
+}
+
+// A long menu may have scrolled away, and a log may erase a question but leave its menu.
+fn Screen.still_shows(self, listing: Listing, line: Line) -> Bool {
+  (listing.line.row < line.row and @is_standing(listing.line))
+    or listing.prompt.is_printed_in(@lines(@terminal.pane.lines_scrolled, line.row))
 }
 
 fn Screen.stands_above(self, earlier: Sighting, line: Line) -> Bool {

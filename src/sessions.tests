@@ -1774,3 +1774,53 @@ test "a fish keeps its presses and sends its latest key, however its question va
     for between in landing.then.first_items(3) { deck.answer(between.question, between.answer) }
   }
 }
+
+test "another question doesn't get a menu that was printed once" {
+  (first, second, buttons) = each(
+    ("Species (1-3): ", "Species (1-2): ", "1|2|Other…"),
+    ("Species (1-3): ", "Species code (1-3): ", "1|2|3,Other…"),
+    ("Species (wet fish): ", "Species (bait): ", "Spell…|Enter"),
+    ("Species (1/2/3): ", "Species (y/n): ", "n|y|Other…"),
+    ("Species: ", "Species: 2\n", "Other…"),
+    ("Species (1-3): ", "Species (1-3): 7", "Other…"),
+    ("Species:\n> ", "Remark:\n> ", "Spell…|Enter"),
+    ("Species (1-3): ", "{clear}Species (1-3): ", "1|2|3,Other…"),
+  )
+  var deck = Deck.showing("Haul 1 started\n")
+  deck.answer(ling_first + first, "Cod")
+  if each(true, false) { deck.answer(what_weight, "4.5") }
+  deck.ask(second)
+  deck.wait(3s)
+  expect deck.buttons().join("|") == buttons
+}
+
+test "questions that differ by a number keep menus of their own, if those share no option" {
+  var deck = Deck.showing("Haul 1 started\n")
+  deck.answer("1) Fore  2) Aft\nHold 1 (1-2): ", "Aft")
+  deck.answer("1) Port  2) Starboard\nHold 2 (1-2): ", "Port")
+  _ = deck.presses_to_send("Hold 1 (1-2): ", "Aft", "2")
+  _ = deck.presses_to_send("Hold 2 (1-2): ", "Port", "1")
+}
+
+test "a menu is kept though its default was taken, or its question was erased" {
+  var deck = Deck.showing("Haul 1 started\n{ling_first}Species (1-3) [1]: ")
+  _ = deck.session.send(:line("", ""), :lines, deck.now)
+  deck.answer(each("", "\u{1b}[A\u{1b}[K") + what_weight, "4.5")
+  expect deck.presses_to_send("Species (1-3) [2]: ", "Cod", "2") == "1"
+}
+
+test "a menu is kept for a question that stood above it" {
+  var deck = Deck.showing("Haul 1 started\n")
+  deck.answer("Which species?\n{ling_first}> ", "Cod")
+  deck.answer(what_weight, "4.5")
+  expect deck.presses_to_send("Which species?\n> ", "Cod", "2") == "1"
+}
+
+test "a menu that was printed later is the one that's kept, even if nothing was chosen from it" {
+  var deck = Deck.showing("Haul 1 started\n")
+  deck.answer(ling_first + "Species: ", "Cod")
+  deck.ask("1) Cod  2) Halibut  3) Ling\nSpecies: ")
+  deck.spell("x")
+  deck.answer(what_weight, "4.5")
+  expect deck.presses_to_send("Species: ", "Cod", "1") == "1"
+}
