@@ -1824,3 +1824,28 @@ test "a menu that was printed later is the one that's kept, even if nothing was 
   deck.answer(what_weight, "4.5")
   expect deck.presses_to_send("Species: ", "Cod", "1") == "1"
 }
+
+const four_fish = "1) Ling  2) Cod  3) Halibut  4) Tusk\nSpecies (1-4): "
+
+test "a menu that's shorter than its range is still its question's menu" {
+  var deck = Deck.showing("Haul 1 started\n")
+  deck.answer(four_fish, "Cod")
+  deck.answer(which_grade, "B")
+  before = each("", clear, "restart")
+  for (label, key, presses) in [("Cod", "1", "1"), ("Halibut", "2", "2"), ("Tusk", "3", "32")] {
+    if before == "restart" { deck.restart() } else { deck.print(before) }
+    deck.ask("1) Cod  2) Halibut  3) Tusk\nSpecies (1-4): ")
+    expect deck.buttons() == ["Cod", "Halibut", "Tusk,Other…"]
+    deck.typed = ""
+    expect deck.choose(label) == presses and deck.typed == "{key}\r"
+  }
+}
+
+test "a range that has never had a menu doesn't take a report for one" {
+  var deck = Deck.showing("Haul 1 started\n")
+  deck.answer(ling_first + "Species (1-3): ", "Cod")
+  deck.answer(each("Boxes? (y/n) ", "Keep? (y/n) "), "y")
+  if each(true, false) { deck.restart() }
+  deck.ask("1. Cod 4.5 kg\n2. Ling 3.0 kg\nBoxes (1-40): ")
+  expect deck.buttons() == ["1 to 13", "14 to 27", "28 to 40,Other…"]
+}
