@@ -1849,3 +1849,49 @@ test "a range that has never had a menu doesn't take a report for one" {
   deck.ask("1. Cod 4.5 kg\n2. Ling 3.0 kg\nBoxes (1-40): ")
   expect deck.buttons() == ["1 to 13", "14 to 27", "28 to 40,Other…"]
 }
+
+type Interlude = nothing | grades | clears | restarts | ends_haul
+
+// Which fish are open, and whether they're numbered afresh or keep their first keys.
+data Opening { is_open: [Bool; 4], is_renumbered: Bool, before: Interlude, is_wider: Bool }
+
+test "the buttons are those of the latest menu, whatever range its question gives" (
+  openings: List<Opening>,
+) {
+  fish: List<Text> = ["Ling", "Cod", "Halibut", "Tusk"]
+  var deck = Deck.showing("Haul 1 started\n"), haul = 1
+  var paths = Map<Text, Text>()
+  deck.answer(four_fish, "Cod")
+  for opening in openings.first_items(5) {
+    match opening.before {
+      :nothing => {}
+      :grades => deck.answer(which_grade, "B")
+      :clears => deck.print(clear)
+      :restarts => deck.restart()
+      :ends_haul => {
+        deck.ask("Haul {haul} ended\nHaul {haul + 1} started\n")
+        haul += 1
+      }
+    }
+
+    open = [0, 1, 2, 3].filter(at => opening.is_open[at] or at == 1)
+    keys =
+      List.filled_by(open.size, at => "{1 + if opening.is_renumbered { at } else { open[at] }}")
+    question = "Species (1-{if opening.is_wider { 9 } else { 4 }}): "
+    var menu = List.filled_by(open.size, at => "{keys[at]}) {fish[open[at]]}\n").join("")
+    for at, key in keys {
+      deck.ask(menu + question)
+      :choosing(choice) = deck.session.phase else panic("nothing is on offer")
+      expect typable(choice).sorted() == keys
+
+      // One that has opened in mid-haul is behind "Other…".
+      (name, presses) = (fish[open[at]], deck.choose(fish[open[at]]))
+      expect presses == "" or deck.typed.ends_with("\r{key}\r")
+      if haul == 1 {
+        expect presses != "" and presses == paths.get_or_insert(name, presses)
+      }
+
+      menu = ""
+    }
+  }
+}
