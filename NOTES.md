@@ -1,9 +1,7 @@
 # Notes
 
 ## Open questions
-- What if a question first names a way out in mid-haul, as `u to undo` may from the second fish on? A place among the first buttons would move other answers, so rule 2 wins and it goes under "Other…" and "New this haul…", as a new option does. An open question may have no "Other…", and there it takes a spare button, or has to be spelled if there's none.
-- Is `0` already offered by a range that types `0.0` or `00`? It's taken not to be, since the log would get other keys, so `(0.0-99.9, 0 to cancel)` has a "cancel" button.
-- Is `-1` a whole number? It's taken for one, so `-1 to cancel` is a way out.
+- Is a numbered report a menu, if it's printed just above a question that has had one? It's taken for one, unless it doesn't fill the range, the question's own menu is still on the screen, and each row has one of that menu's names and a number that's no total, as `1. Cod 4.5 kg` does. There rule 2 keeps the menu.
 
 ## Rules that must always hold
 1. We can enter every option and every number that the catch log allows, however rare it is.
@@ -36,6 +34,7 @@
 - A question that's asked again without its menu keeps that menu, if it comes straight after, or the menu is one of the last 16 and it or its question hasn't been erased from the screen. A list only counts among those if the crew chose from it, the question's range or choices fit it, or it replaced one that did.
 - For that, its words and its range or choices have to be the same, but its other numbers, its default and its ways out may differ. A default is anything in square brackets, or a part of its parentheses that has a number, an option's name or the word "default" or "Enter". It may stand above a bare `>`.
 - Of several such menus it keeps the latest. But `Hold 1:` and `Hold 2:` each keep their own, if those share no option.
+- A question has had a menu once a printed list has been offered as one for its words, in any haul. A later list is its menu if any of its keys is in the range. In a file from an older version, that's a question with a numbered menu in this haul, or whose answers are mostly names.
 - Options are known by name, whatever its case, so renumbering doesn't move them. Those that take equally many presses are in alphabetical order.
 - Of an option's further columns, only the last that has a number can be a total by itself.
 - A total may have a sign, commas or a unit joined to it. `7+ kg`, `< 2 kg`, `2..4 kg` and a label that's just a time, as `06:30` is, aren't totals.
@@ -47,6 +46,7 @@
 - A range steps by the last decimal place of its bounds. A finer number, one of over 15 digits, or an option that has scrolled over 20,000 rows away has to be spelled.
 - Between hauls, each range has paths of its own. No menu that's shown then holds places in the next haul.
 - A way out is known by its words, as an option is by its name. It keeps its presses if its key changes in mid-haul, and leaves a blank place if it goes. Except at a menu, one with new words takes such a place if it has the same key.
+- A range that types `0.0` or `00` doesn't offer `0`, so `(0.0-99.9, 0 to cancel)` has a "cancel" button. `-1` is a whole number, so `-1 to cancel` is a way out.
 - Two ways out with the same words show their keys. Of two with the same key, only the first is offered.
 - An option whose key is a way out's in the other case is taken to be that way out.
 - If a range narrows past the number that is a way out's key, the way out takes that number's presses.

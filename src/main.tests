@@ -428,3 +428,19 @@ test "the species outlasts a power cut, but not its haul" {
     expect [0, 1].map(run => Exec.stdin_of(run)) == ["2\rF\r", "30.0\rB\r"]
   })
 }
+
+test "a question is known to have a menu after a power cut, though its range is now too wide" {
+  with_machine(() => {
+    first =
+      start(asking(["Haul 1 started\r\n1) Ling  2) Cod  3) Halibut  4) Tusk\r\nSpecies (1-4): "]))
+    expect shows(first, "| Species")
+    press(first, "1")
+    main_host().power_loss()
+    expect first.wait_for_exit(1s) is not none
+
+    second = start(asking(["1) Cod  2) Halibut  3) Tusk\r\nSpecies (1-4): "]))
+    expect shows(second, "| Species")
+    press(second, "32")
+    expect [0, 1].map(run => Exec.stdin_of(run)) == ["2\r", "3\r"]
+  })
+}

@@ -6,6 +6,7 @@ import xxh
 import ./fish { Species }
 import ./hauls { Marker, Tracker }
 import ./identities { Census, Identity }
+import ./menus
 import ./numbers { Range }
 import ./prompts { Prompt }
 import ./ways_out { Exits }
@@ -94,6 +95,9 @@ pub type Memory {
   // By topic, for the questions in this haul that were neither menus nor ranges.
   pub readonly exits: Map<Text, Exits> = Map(),
 
+  // The topics of the questions that have had a printed menu, in any haul.
+  pub readonly had_menus: List<Text> = [],
+
   // The same as `learned`, but up to date.
   gathered: Map<Text, List<Text>> = Map(),
 
@@ -162,6 +166,18 @@ pub fn Memory.new() -> Memory { Memory {} }
 pub fn Memory.note_restart(edit self) {
   @last_species = @species()
   @tracker.note_restart()
+  if @had_menus.is_empty() { @had_menus = @menus_in_older_file() }
+}
+
+// An older file only shows them by this haul's numbered menus, and by answers that are names.
+fn Memory.menus_in_older_file(self) -> List<Text> {
+  pinned = @pins.filter(pin => without_ways_out(pin.holders).any(it => menus.is_digits(it.key)))
+  named = @gathered.filter_map((topic, answers) => {
+    names = answers.count(answer => answer.size > 1 and menus.has_letter(answer))
+    if names * 2 > answers.size { copy topic } else { none }
+  })
+
+  Set.of(pinned.map(pin => copy pin.topic) + named).keys()
 }
 
 // Another haul's start line only hides the species at first, since it may be part of a report.
@@ -184,6 +200,7 @@ pub fn Memory.topic_for(self, prompt: Prompt) -> Text {
 
 pub fn Memory.note_asked(edit self, prompt: Prompt) {
   if prompt.role is :leads { @last_species = @last_species?.as_shown_in(prompt) }
+  if prompt.has_printed_menu() { @had_menus.push_unique(prompts.topic_of(prompt.wording())) }
 }
 
 pub fn Memory.habits(self, topic: Str) -> List<Text> { copy (@learned.get(topic) else return []) }

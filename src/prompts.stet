@@ -42,15 +42,21 @@ pub fn Prompt.ways_out(self) -> List<Option> { ways_out.named_in(@wording()) }
 
 pub fn Prompt.has_way_out(self, key: Str) -> Bool { has_key(@ways_out(), key) }
 
-// `above` is what was printed between the previous question and this one.
-pub fn parse(above: [Text], question: Str, vocabulary: Vocabulary = Vocabulary {}) -> Prompt {
-  claim result == asking(above, question, vocabulary).with_ways_out()
-    or result == asking(above + [question], "", vocabulary).with_ways_out()
+// `above` is what was printed between the previous question and this one. `had_menus` is the topics
+// of the questions that have had a menu.
+pub fn parse(
+  above: [Text],
+  question: Str,
+  vocabulary: Vocabulary = Vocabulary {},
+  had_menus: [Text] = [],
+) -> Prompt {
+  claim result == asking(above, question, vocabulary, had_menus).with_ways_out()
+    or result == asking(above + [question], "", vocabulary, had_menus).with_ways_out()
 
   prompt = if is_menu_row(question) {
-    asking(above + [question], "", vocabulary)
+    asking(above + [question], "", vocabulary, had_menus)
   } else {
-    asking(above, question, vocabulary)
+    asking(above, question, vocabulary, had_menus)
   }
 
   prompt.with_ways_out()
@@ -81,12 +87,13 @@ fn is_menu_row(line: Str) -> Bool {
 }
 
 // The prompt without its ways out, once `parse` has decided whether the last line is a question.
-fn asking(above: [Text], question: Str, vocabulary: Vocabulary) -> Prompt {
+fn asking(above: [Text], question: Str, vocabulary: Vocabulary, had_menus: [Text]) -> Prompt {
   // No option in a menu's rows is lost, unless the question is about something else.
   claim {
     listed = rows_of(above)
     menu = listed[menu_top(above, listed)..].flat_map(row => row)
-    if refers_to_menu(stated_kind(question), menu) { result.offers_all(menu) }
+    had_menu = had_menus.has(topic_asked(above, question))
+    if refers_to_menu(stated_kind(question), menu, had_menu) { result.offers_all(menu) }
   }
 
   // Nor is one that the question lists, though a row may have its key in the other case.
@@ -97,7 +104,8 @@ fn asking(above: [Text], question: Str, vocabulary: Vocabulary) -> Prompt {
   rows = rows_of(above)
   top = menu_top(above, rows)
   options = rows[top..].flat_map(row => row)
-  if not options.is_empty() and refers_to_menu(stated_kind(question), options) {
+  had_menu = had_menus.has(topic_asked(above, question))
+  if not options.is_empty() and refers_to_menu(stated_kind(question), options, had_menu) {
     title = above[..top].last_where(line => vocabulary.words_in(line).any(menus.has_letter)) else ""
     heading = vocabulary.words_in(title).join(" ")
     var prompt = Prompt { heading, question, kind: :menu(with_listed(options, question)) }
@@ -121,6 +129,12 @@ fn asking(above: [Text], question: Str, vocabulary: Vocabulary) -> Prompt {
 fn question_above(above: [Text]) -> Text? {
   at = try above.find_last_where(line => menus.has_letter(line))
   if at == above.size - 1 or implied_kind(above[at]) is not :unclear { above[at] } else { none }
+}
+
+// The topic of a menu's wording, whose last line may have no words, as in "Species:" / "(1-4) >".
+fn topic_asked(above: [Text], question: Str) -> Text {
+  line = above.last_where(it => menus.has_letter(it)) else ""
+  topic_of(if Prompt { question, kind: :open }.is_asked_by(line) { line } else { question })
 }
 
 fn rows_of(lines: [Text]) -> List<List<Option>> { lines.map(line => menus.options_in_line(line)) }
@@ -322,10 +336,12 @@ fn stated_kind(question: Str) -> Kind? {
 }
 
 // "Species (1-12):" is about the menu above it, but "Save? (y/n)" below a numbered report isn't.
-fn refers_to_menu(stated: Kind?, options: [Option]) -> Bool {
+// A question that has had a menu may keep its range when options close.
+fn refers_to_menu(stated: Kind?, options: [Option], had_menu: Bool = false) -> Bool {
   match stated {
-    some(:number(range)) =>
-      has_key(options, range.text_at(0)) and has_key(options, range.text_at(range.count() - 1))
+    some(:number(range)) => (has_key(options, range.text_at(0))
+        and has_key(options, range.text_at(range.count() - 1)))
+      or (had_menu and options.any(option => range.writes(option.key)))
     some(:menu(listed)) => listed.any(option => has_key(options, option.key))
     else => true
   }

@@ -21,8 +21,24 @@ fn is_printed(option: Option, listed: [Option]) -> Bool {
 // Whether the question's range or choices show that it's about its menu, which may otherwise be a
 // report.
 pub fn Prompt.points_to_menu(self) -> Bool {
+  // `parse` has already judged a question that isn't above a bare ">".
   stated = stated_kind(@wording())
-  stated is not none and refers_to_menu(stated, @options())
+  stated is not none and (@lead_in is none or refers_to_menu(stated, @options()))
+}
+
+pub fn Prompt.falls_short_of_range(self) -> Bool {
+  not refers_to_menu(stated_kind(@question), @printed_options())
+}
+
+// Whether each row only tells of one of the earlier menu's options, as "1. Cod 4.5 kg" does.
+pub fn Prompt.is_report_on(self, earlier: Prompt) -> Bool {
+  names = Set.of(earlier.printed_options().map(option => name_of(option.label)))
+  @printed_options().all(row => {
+    told = name_of(row.label)
+    not names.has(told)
+      and told.find_in(digits) is not none
+      and names.any(name => told.contains(name))
+  })
 }
 
 // How this menu's question would be read without the menu. `above` is as for `parse`.

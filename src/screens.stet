@@ -174,7 +174,8 @@ fn Screen.keep_menu(edit self, seen: Sighting, is_sure: Bool) {
   @listings.push(listing)
 }
 
-pub fn Screen.sighting(self) -> Sighting {
+// `had_menus` is the topics of the questions that have had a menu.
+pub fn Screen.sighting(self, had_menus: [Text] = []) -> Sighting {
   cursor = @cursor()
   line = @question_line(cursor)
   is_below = @text_before(cursor).is_blank() and not @wraps(cursor.row - 1)
@@ -189,7 +190,7 @@ pub fn Screen.sighting(self) -> Sighting {
   }
 
   // Another answer would be joined to one that's there.
-  var prompt = @prompt_at(line).with_role(@vocabulary)
+  var prompt = @prompt_at(line, had_menus).with_role(@vocabulary)
   if not is_below and prompt.is_filled_in() { prompt.kind = :unclear }
   Sighting { prompt, line, blank_row, context: @context_of(prompt, line), subject }
 }
@@ -241,12 +242,15 @@ fn Screen.lines_for(self, line: Line) -> List<Text> {
   @lines(previous.line.row, line.row)[1..]
 }
 
-fn Screen.prompt_at(self, line: Line) -> Prompt {
-  prompt = prompts.parse(@lines_for(line), line.text, @vocabulary)
-  if prompt.has_printed_menu() { return prompt }
+fn Screen.prompt_at(self, line: Line, had_menus: [Text]) -> Prompt {
+  prompt = prompts.parse(@lines_for(line), line.text, @vocabulary, had_menus)
+  has_rows = prompt.has_printed_menu()
+  if has_rows and not prompt.falls_short_of_range() { return prompt }
 
   // After a mistake, or for the next fish, a log may ask again without repeating its menu.
-  prompt.with_menu_of(@menu_for(prompt.question, line) else return prompt, line.text)
+  earlier = @menu_for(prompt.question, line) else return prompt
+  if has_rows and not prompt.is_report_on(earlier) { return prompt }
+  prompt.with_menu_of(earlier, line.text)
 }
 
 // A menu that was asked for in the very same words goes first, and otherwise the latest.

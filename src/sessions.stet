@@ -64,13 +64,13 @@ pub type Session {
   claim every method except [print] { memory.keeps_paths(old @memory, @memory) }
 
 pub fn Session.new(take screen: Screen, take known: Memory, now: MonotonicTime) -> Session {
-  seen = screen.sighting()
+  seen = screen.sighting(known.had_menus)
   Session { screen, memory: known, seen, phase: :waiting(now + silence_limit), held_until: now }
 }
 
 // Whether the screen shows the prompt that was seen, in the same place and context.
 spec fn Session.is_current(self) -> Bool {
-  @screen.sighting().without_columns() == @seen.without_columns()
+  @screen.sighting(@memory.had_menus).without_columns() == @seen.without_columns()
 }
 
 // Takes the log's output, and returns the terminal's replies to any queries in it.
@@ -127,11 +127,11 @@ pub fn Session.resize(edit self, columns: Dimension, rows: Dimension, now: Monot
   claim @owed() == old @owed() or @owed().is_empty()
 
   @screen.resize(columns, rows)
-  if @screen.sighting() != @seen { @look(now) }
+  if @screen.sighting(@memory.had_menus) != @seen { @look(now) }
 }
 
 fn Session.look(edit self, now: MonotonicTime) {
-  sighting = @screen.sighting()
+  sighting = @screen.sighting(@memory.had_menus)
   if @has_changed_to(sighting) {
     @seen = sighting
     @withdraw(now)

@@ -1895,3 +1895,39 @@ test "the buttons are those of the latest menu, whatever range its question give
     }
   }
 }
+
+test "a report of the catch doesn't take the place of a menu that's still on the screen" {
+  var deck = Deck.showing("Haul 1 started\n")
+  deck.answer(four_fish, "Cod")
+  deck.answer(what_weight, "4.5")
+  expect deck.presses_to_send("1. Cod 4.5 kg\n2. Ling 3.0 kg\nSpecies (1-4): ", "Cod", "2") == "1"
+}
+
+test "a short menu may have all new options, and a number that it lacks can be spelled" {
+  var deck = Deck.showing("Haul 1 started\n")
+  deck.answer(four_fish, "Cod")
+  deck.ask("1) Skate  2) Saithe\nSpecies (1-4): ")
+  expect deck.buttons() == ["Saithe", "Skate", "Other…"]
+  deck.spell("4")
+  expect deck.typed == "2\r4\r"
+}
+
+test "an older file shows which questions have had a menu" {
+  saved = each(
+    `{"gathered": {"species": ["cod", "2", "ling"], "boxes": ["2", "q", "q", "12"]}}`,
+    `{"pins": [{"topic": "species", "first": ["cod\t"], "holders": [{"name": "cod", "detail": "", "key": "2"}]}]}`,
+  )
+  var deck = Deck.showing("")
+  deck.session = Session(Screen(40, 12, Phrases {}), json.decode_saved<Memory>(saved), deck.now)
+  deck.restart()
+  _ = deck.presses_to_send("1) Cod  2) Halibut\nSpecies (1-4): ", "Cod", "1")
+  _ = deck.presses_for("1. Cod 4.5 kg\n2. Ling 3.0 kg\nBoxes (1-40): ", "40")
+}
+
+test "a range beside a bare > has had a menu just if the question above it has" {
+  var deck = Deck.showing("Haul 1 started\n")
+  deck.answer("1) Add  2) End\n> ", "Add")
+  deck.answer(ling_first + "Species:\n(1-3) > ", "Cod")
+  _ = deck.presses_to_send("1) Cod  2) Halibut\nSpecies:\n(1-3) > ", "Cod", "1")
+  _ = deck.presses_for("1. Cod 4.5 kg\n2. Ling 3.0 kg\nBoxes:\n(1-40) > ", "40")
+}
