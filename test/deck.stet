@@ -271,6 +271,25 @@ fn resize_and_quit() {
   error.check(io.exists("hung-up"), "the log had no chance to save")
 }
 
+// Each time that it's hung up, it adds a line to the file `saved`.
+const saving_log = """
+  trap 'sleep 0.1; seq 3000; echo saved >> saved; exit' HUP
+  echo ready; while true; do sleep 0.05; done
+  """
+
+fn quit_while_the_log_saves() {
+  io.save("inner.sh", saving_log)
+  for script in ["bash inner.sh; echo Goodbye", saving_log] {
+    io.remove("saved")
+    var deck = Deck.start("saving", script)
+    deck.wait_for("ready")
+    deck.terminal.add("\u{3}")
+    ending = tasks.limit_waits(4s, () => exec.wait_for_end(deck.child))
+    error.check(ending is :exited(130), "Ctrl-C didn't quit soon, with 130")
+    error.check(io.exists("saved"), "the log was killed before it saved")
+  }
+}
+
 fn main() {
   fish_two_hauls()
   change_prompt_in_mid_choice()
@@ -280,4 +299,5 @@ fn main() {
   learn_a_species_at_full_size()
   leave_at_full_size()
   resize_and_quit()
+  quit_while_the_log_saves()
 }
