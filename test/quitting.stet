@@ -1,0 +1,140 @@
+// Quits the built program in each way, with real logs that are started in each way.
+import error
+import exec
+import io
+import net
+import tasks
+
+// The log's arguments are the name for its files, and the work that it does on a hangup. It adds a
+// line to NAME.hangups before that, and one to NAME.saved after it.
+const log = """
+  on_hangup() \{ echo >> $name.hangups; eval "$work"; echo >> $name.saved; exit; }
+  name=$1 work=$2
+  trap on_hangup HUP
+  echo $$ > $name.pid; echo ready
+  for _ in $(seq 1200); do sleep 0.05; done
+  """
+
+// The @ is the log.
+table Launch | script: Str {
+  alone      | "exec @"
+  scripted   | "@; echo Goodbye"
+  nested     | "(@; echo Goodbye); echo Goodbye"
+  trapping   | "trap : HUP; @; echo Goodbye"
+  redirected | "@ < /dev/null > /dev/null 2>&1; echo Goodbye"
+  own_group  | "set -m; @; echo Goodbye"
+  background | "set -m; @ & sleep 60"
+  orphaned   | "set -m; (@ &); sleep 60"
+}
+
+// `least` and `most` are how long quitting may take.
+table Work | command: Str                  | finishes: Bool | least: Duration | most: Duration {
+  brief    | "sleep 0.1; seq 3000"         | true           | 100ms           | 4s
+  wordy    | "seq 200000"                  | true           | 0s              | 4s
+  slow     | "sleep 3.5"                   | true           | 3.5s            | 9s
+  stuck    | "read -t 60 <> <(:)"          | false          | 5s              | 9s
+  endless  | "timeout --foreground 60 yes" | false          | 5s              | 9s
+}
+
+table Quit | code: Int {
+  ctrl_c   | 130
+  sigterm  | 143
+  closing  | 129
+}
+
+type Run { child: exec.Child, terminal: net.ConnId }
+
+// Returns once NAME.pid says that the log is ready.
+fn Run.start(name: Str, script: Str) -> Run {
+  io.save("./{name}.sh", script)
+  program = Env.get("PROGRAM") else fail error.other("PROGRAM isn't set")
+  (state, file) = (exec.any_argument(name), exec.any_argument("{name}.sh"))
+  options = exec.Start {
+    input: :terminal,
+    output: :terminal,
+    error: :inherit,
+    rows: 24,
+    columns: 80,
+    input_permit: exec.any_input(),
+  }
+
+  :started(child) = exec.start("{program} --state={state} bash {file}", options)
+    else fail error.other("the program didn't start")
+  terminal = Exec.stream(child, :input) else panic("its input is a terminal")
+  deadline = Clock.monotonic() + 30s
+  while not io.exists("./{name}.pid") {
+    error.check(Clock.monotonic() < deadline, "the log didn't start")
+    _ = tasks.sleep(20ms)
+  }
+
+  _ = tasks.sleep(200ms)
+  Run { child, terminal }
+}
+
+// Returns how long it took.
+fn Run.quit(self, way: Quit) -> Duration {
+  start = Clock.monotonic()
+  match way {
+    :ctrl_c => @terminal.add("\u{3}")
+    :sigterm => _ = Exec.signal(@child, :term, false)
+    :closing => Net.close(@terminal)
+  }
+
+  code = match tasks.limit_waits(30s, () => exec.wait_for_end(@child)) {
+    :exited(code) => code
+    :killed(signal) => 128 + signal
+    :gone | :timed_out => fail error.other("the program didn't quit")
+  }
+
+  error.check(code == way.code, "the exit code was {code}")
+  Clock.monotonic() - start
+}
+
+fn lines_in(file: Path) -> Int {
+  text = io.read_text(file) catch io.Error { reason: :missing, .. } { "" }
+  text.count("\n")
+}
+
+// One that has ended is a zombie until something reaps it.
+fn is_running(name: Str) -> Bool {
+  pid = io.read_text("./{name}.pid")
+  stat = io.read_text("/proc/{pid.trim()}/stat") catch io.Error { reason: :missing, .. } {
+    return false
+  }
+
+  not stat.contains(") Z ")
+}
+
+fn try_quitting(launch: Launch, work: Work, way: Quit) {
+  name = "{launch.name}-{work.name}-{way.name}"
+  run = Run.start(name, launch.script.replace("@", "bash log.sh {name} '{work.command}'"))
+  time = run.quit(way)
+  Console.print("{name} took {time}")
+  saves = lines_in("./{name}.saved")
+  error.check(saves == if work.finishes { 1 } else { 0 }, "it saved {saves} times")
+  error.check(lines_in("./{name}.hangups") == 1, "it wasn't hung up just once")
+  error.check(work.least <= time <= work.most, "quitting took {time}")
+  error.check(not is_running(name), "the log is still running")
+}
+
+fn leave_a_daemon_alone() {
+  run = Run.start("daemon", "setsid bash -c 'echo $$ > daemon.pid; exec sleep 5' & sleep 60")
+  time = run.quit(:ctrl_c)
+  error.check(time < 4s and is_running("daemon"), "quitting didn't leave a daemon alone")
+}
+
+fn main() {
+  io.save("log.sh", log)
+  leave_a_daemon_alone()
+  for launch in Launch.all {
+    for way in Quit.all { try_quitting(launch, :brief, way) }
+    try_quitting(launch, :wordy, :ctrl_c)
+  }
+
+  // These take seconds each, so they run side by side.
+  for work in [Work.slow, Work.stuck] {
+    _ = tasks.map(Launch.all, launch => try_quitting(launch, work, Quit.all[Int(launch) % 3]))
+  }
+
+  try_quitting(:scripted, :endless, :ctrl_c)
+}
