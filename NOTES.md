@@ -62,4 +62,5 @@
 - What's spelled for a PIN is secret even if its question has no colon, has stars in its field, says "press Enter", or is read as a range or a menu.
 - A haul line doesn't count if it has a question mark or is a menu's option. Nor does the end of a haul with another number, or of one in which nothing was answered, unless there has been a restart. The start of a haul with a lower number is part of a report, except after a restart.
 - If habits can't be saved, a warning shows and logging goes on, but a restart then goes back to the last save.
+- On quitting, the log's first process is hung up at once, and the rest on its terminal when that ends, or after a quarter of a second. The five seconds run from then. What they print isn't shown or learned from. A daemon, which has left the terminal's session, is left alone.
 - It exits with 2 if it can't start, as when its saved file is damaged or another copy is using the folder. It leaves that file alone.

@@ -20,8 +20,11 @@ It needs Linux. To build it and try it on the demo log, with the keys 1 to 4 as 
     stet build
     tmp/main --state tmp/habits demo/catch-log tmp/catch.csv
 
-Ctrl-C hangs up the log and quits. Otherwise it ends when the log does, with the log's exit code. Its
-own options go before the log's name:
+It ends when the log does, with the log's exit code. Ctrl-C, SIGTERM or closing the terminal hangs up
+the log. **The log and all that it started on its terminal then have five seconds to finish,** however
+much they print. `gloves` quits as soon as they have, or else kills what's left.
+
+Its own options go before the log's name:
 
 | Option | Default | What it sets |
 |-|-|-|

@@ -3,6 +3,7 @@ import error
 import exec
 import net
 import tasks
+import ./processes { Pid }
 import ./sessions { Reading }
 
 const chunk_bytes = 4096
@@ -10,6 +11,12 @@ const chunk_bytes = 4096
 // Output with no longer gap than this is read as one piece, so a redraw isn't seen half done.
 const burst_gap = 10ms
 const burst_limit = 100ms
+
+// How long quitting waits for a script to end on a hangup, for the log to save, and for a kill.
+const script_limit = 250ms
+const saving_limit = 5s
+const killing_limit = 1s
+const poll_gap = 20ms
 
 // Whether Enter follows an answer, if the log sees each key at once.
 pub type EnterRule = auto | always | skip
@@ -96,5 +103,48 @@ pub fn CatchLog.wait_for_exit(self) -> u8? {
   }
 }
 
-// Ends the log as closing its terminal would, and gives it time to save.
-pub fn CatchLog.hang_up(self) { _ = exec.stop(@child, :hup, 5s) }
+// Ends the log as closing its terminal would, and gives it and all that it started there time to
+// save. It does nothing if the log has already been seen to exit.
+pub fn CatchLog.hang_up(self) {
+  session = Pid.of(Exec.pid(@child)) else return
+  _ = tasks.uncanceled(forever, () => tasks.race(() => @end(session), () => @discard_output()))
+}
+
+fn CatchLog.end(self, session: Pid) {
+  // Nothing that's started from now on is hung up, since it may be doing the saving.
+  others = processes.in_session(session).filter(member => member.pid != session)
+  _ = Exec.signal(@child, :hup, false)
+  _ = Exec.signal(@child, :cont, false)
+
+  // If that ends a script, the kernel hangs up the foreground. A second hangup could spoil a save.
+  is_passed_on = becomes_true(script_limit, () => Exec.has_ended(@child))
+  for member in others {
+    if not (is_passed_on and member.is_in_foreground) { member.signal(:hup) }
+    member.signal(:cont)
+  }
+
+  if becomes_true(saving_limit, () => Exec.has_ended(@child) and processes.are_gone(session)) {
+    return
+  }
+
+  // One may start another just as it's killed.
+  _ = Exec.signal(@child, :kill, true)
+  _ = becomes_true(killing_limit, () => {
+    for member in processes.in_session(session) { member.signal(:kill) }
+    processes.are_gone(session)
+  })
+}
+
+// A log that prints would otherwise block, once its terminal's buffer was full.
+fn CatchLog.discard_output(self) {
+  while not tasks.is_canceled() { _ = @read() }
+}
+
+fn becomes_true(limit: Duration, condition: fn() -> Bool) -> Bool {
+  deadline = Clock.monotonic() + limit
+  while not condition() {
+    if Clock.monotonic() >= deadline or tasks.sleep(poll_gap) is not :woke { return false }
+  }
+
+  true
+}

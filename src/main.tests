@@ -444,3 +444,20 @@ test "a question is known to have a menu after a power cut, though its range is 
     expect [0, 1].map(run => Exec.stdin_of(run)) == ["2\r", "3\r"]
   })
 }
+
+test "a log that ignores the hangup is killed after five seconds" {
+  with_machine(() => {
+    Exec.register_once("log", Script {
+      steps: [:stdout(species), :sleep(1h)],
+      ignores_signals: true,
+    })
+
+    app = start_command("--state state log", has_terminal: true)
+    expect shows(app, "| Species:")
+    code = each(130, 143)
+    if code == 130 { app.type_text("\u{3}") } else { app.signal(:term) }
+    _ = tasks.sleep(5s)
+    expect not Exec.signals.has(:kill)
+    expect app.wait_for_exit(2s) == code and Exec.signals.has(:kill)
+  })
+}
