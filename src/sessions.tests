@@ -1931,3 +1931,30 @@ test "a range beside a bare > has had a menu just if the question above it has" 
   _ = deck.presses_to_send("1) Cod  2) Halibut\nSpecies:\n(1-3) > ", "Cod", "1")
   _ = deck.presses_for("1. Cod 4.5 kg\n2. Ling 3.0 kg\nBoxes:\n(1-40) > ", "40")
 }
+
+const length_form = "Length in cm (10-99, Enter to repeat): "
+
+test "a form that takes two digits and is drawn again empty gets no Enter" {
+  var deck = Deck.reading_keys(clear + length_form)
+  for length in ["45", "62"] {
+    deck.pick(length)
+    deck.print(length[..1])
+    deck.wait(50ms)
+    deck.print(length[1..] + clear + length_form)
+    for pause in [300ms, 3s] { deck.wait(pause) }
+  }
+
+  expect deck.typed == "4562"
+}
+
+test "a form that's drawn again with all that has been typed gets its Enter" {
+  form = "{clear}Length in cm (10-99): "
+  var deck = Deck.reading_keys(form)
+  deck.pick("45")
+  for _ in 0..2 {
+    deck.print(form + deck.typed)
+    deck.wait(300ms)
+  }
+
+  expect deck.typed == "45\r"
+}
