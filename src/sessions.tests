@@ -1958,3 +1958,53 @@ test "a form that's drawn again with all that has been typed gets its Enter" {
 
   expect deck.typed == "45\r"
 }
+
+// How a form empties its field, if it has this many characters in it.
+type Erasing = clears | rewrites_line | backspaces
+
+fn Erasing.output(self, screen: Str, count: Int) -> Text {
+  match self {
+    :clears => clear + screen
+    :rewrites_line => "\r\u{1b}[K{screen.cut_last('\n').1 else screen}"
+    :backspaces => "\u{8} \u{8}".repeat(count)
+  }
+}
+
+type Room = Int where 2 <= it <= 5
+
+// A log that reads key by key. It takes its answer once it has `room` digits, or gets Enter. If it
+// `redraws`, it empties its field for each key, and then takes that long to fill it in again.
+data Field { room: Room, erasing: Erasing, is_masked: Bool, is_below: Bool, redraws: Pause? }
+
+test "a form gets an answer's keys until it has taken the answer, and none after that" (
+  field: Field,
+  answers: List<u16>,
+) {
+  screen = "Tag (10-9999):{if field.is_below { "\n" } else { " " }}"
+  var deck = Deck.reading_keys(clear + screen)
+  for number in answers.first_items(3) {
+    answer = "{number % 9990 + 10}"
+    deck.typed = ""
+    deck.pick(answer)
+    var read = 0
+    for _ in 0..400 {
+      if read < deck.typed.size {
+        read += 1
+        shown = if field.is_masked { "*".repeat(read) } else { deck.typed[..read] }
+        if deck.typed.ends_with("\r") or read == field.room {
+          deck.print(field.erasing.output(screen, read - 1))
+        } else if field.redraws is some(pause) {
+          deck.print(field.erasing.output(screen, read - 1))
+          deck.wait([0ms, 10ms, 80ms][Int(pause)])
+          deck.print(shown)
+        } else {
+          deck.print(shown[read - 1..])
+        }
+      }
+
+      deck.wait(10ms)
+    }
+
+    expect deck.typed == if answer.size < field.room { "{answer}\r" } else { answer[..field.room] }
+  }
+}
