@@ -132,6 +132,9 @@ first asked in the haul is behind "Other…" and "New this haul…". At an open 
 - Changing `--learn` or `--by` in mid-haul, or leaving them out, may move buttons.
 - A key that's spelled at a leading menu is known by its text, so a spelled `2` isn't Halibut.
 - A PIN that's chosen from a range or a menu, and not spelled, is shown and kept.
+- With `--enter auto`, no Enter follows once the log has shown an echo of the answer and erased it. But
+  the screen can't tell if a log takes its answer without Enter and is slow to move on, or draws the same
+  form again before any echo could be seen. Such a log gets an Enter too many, so pass `--enter skip`.
 - A button that's let go just as it begins to repeat counts twice.
 - A reading that's taken for an option, as `GPS - 62.1N` is beside a menu, or for the question, as a line
   just above a bare `>` is, discards a choice at each tick. `--ignore` doesn't hide it.

@@ -111,8 +111,8 @@ pub fn Session.print(edit self, bytes: [u8], now: MonotonicTime) -> Text {
     if was_hauling and @memory.tracker.current is none { @withdraw(now) }
   }
 
-  if edit @phase is :typing(typist) { typist.has_seen_output = true }
   @look(now)
+  if edit @phase is :typing(typist) { typist.watch(@seen) }
 
   // A prompt that stays on offer as a haul starts is the first of that haul.
   if not printed.markers.is_empty() and @phase is :choosing(choice) {

@@ -271,6 +271,25 @@ fn resize_and_quit() {
   error.check(io.exists("hung-up"), "the log had no chance to save")
 }
 
+// The form takes two digits without Enter, and is drawn again empty.
+fn fill_in_a_form_twice() {
+  var deck = Deck.start(
+    "form",
+    """
+      stty -icanon -echo
+      draw() \{ printf '\\033[H\\033[2JLength in cm (10-99, Enter to repeat): '; }
+      draw
+      for fish in 1 2; do
+        for digit in 1 2; do read -rsN1 key; printf %s "$key"; got=$got$key; sleep 0.02; done
+        draw
+      done
+      read -t 1 && got=$got-Enter; echo; echo "got <$got>"; read
+      """,
+  )
+  for length in ["45", "62"] { _ = deck.answer("Length", length) }
+  deck.wait_for("got <4562>")
+}
+
 // Each time that it's hung up, it adds a line to the file `saved`.
 const saving_log = """
   trap 'sleep 0.1; seq 3000; echo saved >> saved; exit' HUP
@@ -298,6 +317,7 @@ fn main() {
   keep_presses_at_full_size()
   learn_a_species_at_full_size()
   leave_at_full_size()
+  fill_in_a_form_twice()
   resize_and_quit()
   quit_while_the_log_saves()
 }
