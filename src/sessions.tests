@@ -2008,3 +2008,40 @@ test "a form gets an answer's keys until it has taken the answer, and none after
     expect deck.typed == if answer.size < field.room { "{answer}\r" } else { answer[..field.room] }
   }
 }
+
+test "a PIN is secret above a > with a way out beside it" {
+  question = "PIN:\n(0 to cancel) > "
+  var deck = Deck.reading_keys("Haul 1 started\n" + question)
+  for _ in 0..2 {
+    deck.begin_spelling("4711")
+    expect deck.status().ends_with("> ****_")
+    deck.pick("Done")
+    for _ in 0..4 { deck.wait(300ms) }
+    deck.ask(question)
+  }
+
+  deck.ask("Haul 1 ended\nHaul 2 started\n" + question)
+  expect deck.buttons() == ["cancel", "Spell…", "Enter"]
+  deck.pick("cancel")
+  expect deck.typed == "4711\r4711\r0"
+  expect not json.encode(deck.session.memory).contains("4711")
+}
+
+test "ways out beside a > belong to the question above it" {
+  var deck = Deck.showing("Haul 1 started\n")
+  weight = "Weight (0.5-99.9):\n(0 to cancel) > "
+  for number in ["0.5", "99.9"] { _ = deck.presses_for(weight, number) }
+  _ = deck.presses_to_send(weight, "cancel", "0")
+  deck.ask("Keep? (y/n)\n[q to quit] > ")
+  expect deck.buttons() == ["n", "quit", "y,Other…"]
+}
+
+test "a species is chosen above a > with a way out beside it" {
+  var deck = Deck.showing("Haul 1 started\n", by_species())
+  for _ in 0..5 { _ = deck.land(:halibut) }
+  deck.ask("Haul 1 ended\nHaul 2 started\n")
+  _ = deck.land(:halibut)
+  deck.answer(ling_first + "Species:\n(0 to finish) > ", "Cod")
+  deck.ask(what_weight)
+  expect deck.status() == "Haul 2 | Weight (0.5-99.9):"
+}
