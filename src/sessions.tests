@@ -2045,3 +2045,44 @@ test "a species is chosen above a > with a way out beside it" {
   deck.ask(what_weight)
   expect deck.status() == "Haul 2 | Weight (0.5-99.9):"
 }
+
+// Where a log may put a question, which is the #, and its ways out, which are the @.
+table Placing | form: Str {
+  before      | "#\n@ > "
+  after       | "#\n> @ "
+  with_colon  | "#\n@: "
+  spaced      | "#\n\n@ > "
+  own_line    | "#\n@\n> "
+}
+
+table Query  | menu: Str                       | question: Str {
+  pin        | ""                              | "PIN:"
+  listed_pin | "1. Anna\n2. Jon\n"             | "Password?"
+  weight     | ""                              | "Weight (0.5-99.9):"
+  keep       | ""                              | "Keep? (y/n)"
+  grade      | "a) Best  b) Fair\n"            | "Grade:"
+  species    | "1) Ling  2) Cod  3) Halibut\n" | "Species (1-3):"
+  code       | ""                              | "Species code:"
+  pause      | ""                              | "Press Enter:"
+}
+
+test "a question is offered, kept secret and learned alike, whichever line has its ways out" (
+  placing: Placing,
+  askings: List<(Query, Leaving, Bool)>,
+) {
+  var plain = Deck.showing("Haul 1 started\n", by_species()), moved = copy plain
+  for (query, leaving, is_printed) in askings.first_items(4) {
+    menu = if is_printed { query.menu } else { "" }
+    plain.ask("{menu}{query.question}{leaving.text}\n> ")
+    moved.ask(menu + placing.form.replace("#", query.question).replace("@", leaving.text.trim()))
+    expect moved.buttons() == plain.buttons()
+
+    plain.begin_spelling("4711")
+    moved.begin_spelling("4711")
+    expect moved.status().contains("4711") == (query is not :pin | :listed_pin)
+
+    plain.pick("Done")
+    moved.pick("Done")
+    expect moved.session.memory == plain.session.memory
+  }
+}
