@@ -29,6 +29,7 @@
 - A prompt's context is the words below it and up to 100 rows above it, apart from its menu and the haul lines. Marks between a subject word and its number don't matter, so the number in `Box: 12.4 kg` counts. A clock counts only in the question itself.
 - A haul line is context only if it has a number that counts, as in `Haul 1 started | Fish 12`. `--ignore` hides neither the haul nor that number, but does hide a reading on that line.
 - A line between a menu and a bare `>` is the question if it ends with `?` or `:`, apart from any ways out, so any change in it counts, and its words say whether it leads, follows or asks for a PIN.
+- Ways out on a line of their own, between a question and its `>`, belong to that question too.
 - The log's output is read before each press is applied. A change that the log prints only after that can't be seen, as it couldn't by a keyboard user.
 - A log that sees each key gets the rest of an answer only while it shows nothing new, or an echo of what was typed, and the lines that number its fish stay the same. An echo may be in stars or capitals, or have separators of its own. If it has erased its echo, and that isn't back 300 ms after the last key, it gets neither Enter nor any further keys.
 - A question that's asked again without its menu keeps that menu, if it comes straight after, or the menu is one of the last 16 and it or its question hasn't been erased from the screen. A list only counts among those if the crew chose from it, the question's range or choices fit it, or it replaced one that did.

@@ -46,8 +46,9 @@ menu that's steered by a highlight can only be worked through "Other…" and "Ke
 **A way out gets a button,** as "cancel" does at `Weight (0.5-99.9, 0 to cancel):`. It stands in the
 question's parentheses or square brackets, alone or set off by commas or semicolons. It's a key (one
 letter, a whole number or `Enter`), the word `to`, and words that have at least two letters and nothing
-else. It's offered and learned with the other answers, unless its key is one of them already. **Other
-wordings have to be spelled,** as in `(1-9, 0=cancel)`, `(1-9 or 0 to cancel)` and `(* to cancel)`.
+else. It's offered and learned with the other answers, unless its key is one of them already. A `>` with
+only ways out beside it counts as a bare `>`, and they belong to the question above it. **Other wordings
+have to be spelled,** as in `(1-9, 0=cancel)`, `(1-9 or 0 to cancel)` and `(* to cancel)`.
 
 Some shapes get the wrong buttons, and their answers have to be spelled. `Weight (kg/box):` is read as
 two choices. An open question just below a numbered list is taken to be about that list. A menu is

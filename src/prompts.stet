@@ -36,7 +36,18 @@ pub fn Prompt.options(self) -> [Option] {
   if @kind is :menu(options) { options } else { [] }
 }
 
-pub fn Prompt.wording(self) -> Text { @lead_in else @question }
+pub fn Prompt.wording(self) -> Text {
+  if @lead_in is some(line) { "{line} {@question}" } else { @question }
+}
+
+// Whether the line has no words of its own, as ">" and "(0 to cancel) >" haven't.
+fn is_bare(line: Str) -> Bool { not menus.has_letter(ways_out.without(line)) }
+
+// The last line that has words, with any ways out that stand by themselves below it.
+fn last_wording(lines: [Text]) -> Text {
+  at = lines.find_last_where(line => not is_bare(line)) else 0
+  lines[at..].filter(line => menus.has_letter(line)).join(" ")
+}
 
 pub fn Prompt.ways_out(self) -> List<Option> { ways_out.named_in(@wording()) }
 
@@ -110,15 +121,13 @@ fn asking(above: [Text], question: Str, vocabulary: Vocabulary, had_menus: [Text
     heading = vocabulary.words_in(title).join(" ")
     var prompt = Prompt { heading, question, kind: :menu(with_listed(options, question)) }
     below = above[(rows.find_last_where(row => not row.is_empty()) else -1) + 1..]
-    if below.last_where(line => menus.has_letter(line)) is some(line) and prompt.is_asked_by(line) {
-      prompt.lead_in = line
-    }
-
+    line = last_wording(below)
+    if prompt.is_asked_by(line) { prompt.lead_in = line }
     return prompt
   }
 
   // A bare "> " asks the question on the line above it.
-  if not menus.has_letter(question) and question_above(above) is some(line) {
+  if is_bare(question) and question_above(above) is some(line) {
     return without_menu("{line} {question}")
   }
 
@@ -128,12 +137,13 @@ fn asking(above: [Text], question: Str, vocabulary: Vocabulary, had_menus: [Text
 // Words that are further off than the last line have to look like a question.
 fn question_above(above: [Text]) -> Text? {
   at = try above.find_last_where(line => menus.has_letter(line))
-  if at == above.size - 1 or implied_kind(above[at]) is not :unclear { above[at] } else { none }
+  line = last_wording(above)
+  if at == above.size - 1 or implied_kind(line) is not :unclear { line } else { none }
 }
 
 // The topic of a menu's wording, whose last line may have no words, as in "Species:" / "(1-4) >".
 fn topic_asked(above: [Text], question: Str) -> Text {
-  line = above.last_where(it => menus.has_letter(it)) else ""
+  line = last_wording(above)
   topic_of(if Prompt { question, kind: :open }.is_asked_by(line) { line } else { question })
 }
 
@@ -211,7 +221,7 @@ pub fn Prompt.asks_for_secret(self) -> Bool {
 // Whether the nearest line of words above is the real question, between a menu and a bare ">".
 pub fn Prompt.is_asked_by(self, line: Str) -> Bool {
   @question != ""
-    and not menus.has_letter(@question)
+    and is_bare(@question)
     and not @has_row(line)
     and ways_out.without(line).bytes.last() is some('?' | ':')
 }

@@ -43,13 +43,9 @@ pub fn Prompt.is_report_on(self, earlier: Prompt) -> Bool {
 
 // How this menu's question would be read without the menu. `above` is as for `parse`.
 pub fn Prompt.question_alone(self, above: [Text]) -> Text {
-  if @question == "" or menus.has_letter(@question) { return @question }
-  line = above.last_where(it => menus.has_letter(it) and menus.options_in_line(it).is_empty())
-  if line is some(words) and implied_kind(words) is not :unclear {
-    "{words} {@question}"
-  } else {
-    @question
-  }
+  if @lead_in is not none or @question == "" or not is_bare(@question) { return @wording() }
+  line = last_wording(above.filter(it => menus.options_in_line(it).is_empty()))
+  if implied_kind(line) is :unclear { @question } else { "{line} {@question}" }
 }
 
 // Whether `later` differs from `earlier`, which had this menu, only in its default, its ways out or
@@ -107,7 +103,7 @@ pub fn Prompt.is_printed_in(self, lines: [Text]) -> Bool {
 // its last line.
 pub fn Prompt.with_menu_of(self, earlier: Prompt, line: Str) -> Prompt {
   var prompt = Prompt { ..self, heading: earlier.heading }
-  if not menus.has_letter(earlier.question) and not menus.has_letter(line) {
+  if is_bare(earlier.question) and is_bare(line) {
     above = @question.trim_suffix(line).trim()
     prompt.lead_in = earlier.lead_in.map(words => if above == "" { copy words } else { copy above })
     prompt.question = line
