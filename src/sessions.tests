@@ -2086,3 +2086,30 @@ test "a question is offered, kept secret and learned alike, whichever line has i
     expect moved.session.memory == plain.session.memory
   }
 }
+
+test "the presses for a number that has gone don't choose a new way out with its key" {
+  discard = "Boxes (1-40, 0 to discard haul): "
+  var deck = Deck.showing("Haul 1 started\n")
+  presses = List.filled_by(41, boxes => deck.presses_for("Boxes (0-40): ", "{boxes}"))
+  deck.typed = ""
+  deck.ask(discard)
+  deck.press(presses[0])
+  expect presses[0] == "1111" and deck.typed == ""
+
+  deck.press("444")
+  deck.wait(500ms)
+  for boxes in 1..=40 {
+    expect deck.presses_for(discard, "{boxes}") == presses[boxes]
+  }
+
+  deck.typed = ""
+  deck.answer(discard, "Other…")
+  for label in ["New this haul…", "discard haul"] { deck.pick(label) }
+  expect deck.typed == "0\r"
+}
+
+test "they do choose one whose key the wider range named from the first" {
+  var deck = Deck.showing("Haul 1 started\n")
+  for range in ["0-40", "1-40"] { deck.enter_boxes("{range}, 0 to cancel", "1111") }
+  expect deck.typed == "0\r0\r"
+}
