@@ -118,8 +118,9 @@ pub fn every_number_can_be_entered(
 }
 
 // Later in the haul, those presses type the same number in a narrower range, or nothing if it has
-// gone, unless it's now a way out's key. The exception is a range that an earlier one holds,
-// without holding the wider one too.
+// gone. They may only type a way out's key if the wider range named one with that key when it was
+// first asked. This leaves out a range that an earlier one holds, without holding the wider one
+// too.
 pub fn narrowing_moves_no_number(
   first: Prompt,
   edit known: Memory,
@@ -140,6 +141,8 @@ pub fn narrowing_moves_no_number(
     and known.ranges.all(pin => pin.holds(topic, wide) or not pin.holds(topic, narrow))
   if not is_covered { return proof_only(true) }
 
+  first_keys = known.ranges.first_where(pin => pin.holds(topic, wide))?.exits.first
+    else first.ways_out().map(way_out => way_out.key)
   before = Layout(first, edit known)
   var latest = copy later
   after = Layout(second, edit latest)
@@ -150,7 +153,9 @@ pub fn narrowing_moves_no_number(
     types(answer, narrow.text_at(units - narrow.low))
   } else {
     answer is none or second.ways_out().any(way_out => {
-      wide.position_of(way_out.key) == units - wide.low and types(answer, way_out.key)
+      wide.position_of(way_out.key) == units - wide.low
+        and first_keys.has(way_out.key)
+        and types(answer, way_out.key)
     })
   }
 
