@@ -50,7 +50,7 @@
 - A range that types `0.0` or `00` doesn't offer `0`, so `(0.0-99.9, 0 to cancel)` has a "cancel" button. `-1` is a whole number, so `-1 to cancel` is a way out.
 - Two ways out with the same words show their keys. Of two with the same key, only the first is offered.
 - An option whose key is a way out's in the other case is taken to be that way out.
-- If a range narrows past the number that is a way out's key, the way out takes that number's presses.
+- If a range narrows past the number that is a way out's key, the way out takes that number's presses only if the wider range named a way out with that key when it was first asked in the haul. Otherwise they type nothing, and the way out is new this haul.
 - At a range, a way out takes one press if it's the commonest answer and at least a third of them all. Its answers don't make an open question offer numbers.
 - "Press Enter" offers its ways out too. A line that's only offered through "Other…" offers none.
 - A way out's key leaves no species however it's entered: by its own button, as an option or a number, or spelled.

@@ -157,9 +157,10 @@ the first.
   recognized by its name, by its further columns too if it has a look-alike, and by its key if those
   match. With a file from an older version, this may start only when the menu is next shown.
 - **A number keeps its presses when its range narrows.** If it has gone, they type nothing before they
-  meet a blank button, unless it's now a way out's key. After a blank button, presses are dropped until
-  there's a pause of half a second. This leaves out a narrower range that takes its presses from some
-  other, earlier range.
+  meet a blank button. The one exception is a way out whose key is that number, where the wider range
+  already named one with that key when it was first asked in the haul. After a blank button, presses are
+  dropped until there's a pause of half a second. This leaves out a narrower range that takes its presses
+  from some other, earlier range.
 - **Those two rules hold for each species,** whatever fish came between: all haul, its paths for a
   question come from the same answers.
 - **At a menu or a range, a way out's button types the key that was found with its words.** Each way

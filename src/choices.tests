@@ -401,8 +401,11 @@ test "whatever ways out come and go, each answer keeps its presses and types its
       prompts.parse([], wording.replace("#", showing.exits.map(exit => ", {exit.text}").join("")))
     paths = paths_by_key(prompt, edit known)
     for key, presses in paths {
-      expect presses == presses_for.get_or_insert(key, presses)
-      expect key == key_for.get_or_insert(presses, key)
+      // Once its number has gone, a key that wasn't named at first is another answer.
+      has_gone = form is :range and showing.is_narrow and key is "0" | "12"
+      answer = if has_gone and not first.any(exit => exit.key == key) { "new {key}" } else { key }
+      expect presses == presses_for.get_or_insert(answer, presses)
+      expect answer == key_for.get_or_insert(presses, answer)
     }
 
     // Its button types its key, and it only lacks one if that key is offered in another way.

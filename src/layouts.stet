@@ -52,10 +52,23 @@ pub fn Layout.new(prompt: Prompt, edit known: Memory) -> Layout {
       and if known.tracker.haul() is not none {
         known.ranges.first_where(it => it.holds(topic, offered)) is some(pin)
           and numbers.all == pin.range
+          and (every way_out in numbers.stand_ins { pin.exits.first.has(way_out.key) })
           and identical(
             result.top.tree,
             numbers_tree(pin.range, pin.exits.first, known.habits(topic)),
           )
+      }
+  }
+
+  // A pin begins only with ways out that its question named when it was first asked.
+  claim if prompt.kind is :number(offered) and known.tracker.haul() is not none {
+    topic = (old known).topic_for(prompt)
+    known.ranges.first_where(it => it.holds(topic, offered)) is some(pin)
+      and match (old known).ranges.first_where(it => it.holds(topic, offered)) {
+        some(earlier) => pin.exits.first == earlier.exits.first
+        none => every key in pin.exits.first {
+          any way_out in prompt.ways_out() { way_out.key == key }
+        }
       }
   }
 
@@ -300,7 +313,10 @@ fn range_layout(
   claim result.top.numbers is some(shown)
     and shown.all == numbers.all
     and shown.offered == numbers.offered
-    and every way_out in shown.stand_ins { is_named(way_out, named) }
+    and every way_out in shown.stand_ins {
+      is_named(way_out, named) and exits.first.has(way_out.key)
+    }
+
   claim every leaf in result.top.leaves + result.late {
     if leaf.action is :send(_) {
       any _, way_out in named { types(leaf, way_out) }
@@ -323,7 +339,12 @@ fn range_layout(
     }
 
     if on_top.has(place) { continue }
-    if way_out is some(it) and all.writes(it.key) and offered.position_of(it.key) is none {
+
+    // Only if the range began with this way out's key did that number's presses already choose one.
+    if way_out is some(it)
+        and exits.first.has(it.key)
+        and all.writes(it.key)
+        and offered.position_of(it.key) is none {
       stand_ins.push(it)
       late.push(sheets.vacancy)
     } else {

@@ -290,6 +290,10 @@ pub fn Memory.pin_range(edit self, topic: Str, range: Range, named: [Identity]) 
   claim result.holds(topic, range) and result.exits.has_all(named)
   claim if @tracker.haul() is not none {
     @ranges.first_where(pin => pin.holds(topic, range)) == result
+      and match (old @ranges).first_where(pin => pin.holds(topic, range)) {
+        some(earlier) => result.exits.first == earlier.exits.first
+        none => result.exits.first == named.map(way_out => way_out.key)
+      }
   }
 
   fresh = RangePin { topic, range, exits: Exits(named) }

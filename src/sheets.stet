@@ -23,7 +23,8 @@ pub data Leaf { label: Text, action: Action }
 pub const vacancy: Leaf = Leaf { label: "", action: :vacant }
 
 // Each number in `all` has a leaf, which is vacant unless it's in `offered` too, or is the key of
-// one of `stand_ins`. Those are ways out, which keep the presses that their keys had as numbers.
+// one of `stand_ins`. Those are ways out whose keys were named while they were still numbers, and
+// keep those presses.
 pub data Numbers { all: Range, offered: Range, stand_ins: List<Option> = [] }
   where all.holds(offered)
 

@@ -141,26 +141,72 @@ pub fn narrowing_moves_no_number(
     and known.ranges.all(pin => pin.holds(topic, wide) or not pin.holds(topic, narrow))
   if not is_covered { return proof_only(true) }
 
-  first_keys = known.ranges.first_where(pin => pin.holds(topic, wide))?.exits.first
-    else first.ways_out().map(way_out => way_out.key)
+  // The keys of the ways out that the wider range named when it was first asked in the haul.
+  named_now = first.ways_out().map(way_out => way_out.key)
+  named_first =
+    copy (known.ranges.first_where(pin => pin.holds(topic, wide))?.exits.first else named_now)
   before = Layout(first, edit known)
+  at = known.ranges.find_where(pin => pin.holds(topic, wide)) else return proof_only(false)
+  prove every key in known.ranges[at].exits.first { named_first.has(key) }
+  prove every pin in known.ranges[..at] { not pin.holds(topic, narrow) }
   var latest = copy later
   after = Layout(second, edit latest)
+  prove if keeps_paths(known, later) { keeps_paths(known, latest) } by {
+    memory.paths_stay_kept(known, later, latest)
+  }
+
+  prove if keeps_paths(known, later) {
+    latest.ranges.find_where(pin => pin.holds(topic, narrow)) == at
+  }
+
+  prove if keeps_paths(known, later) {
+    after.top.numbers is some(numbers)
+      and every way_out in numbers.stand_ins { named_first.has(way_out.key) }
+  }
+
   leaf = leaf_of(before, units)
   _ = after.top.action(leaf)
   answer = answer_to(after, presses)
+  prove if keeps_paths(known, later) {
+    identical(after.top.tree, before.top.tree) and after.top.numbers?.all == before.top.numbers?.all
+  }
+
+  prove if keeps_paths(known, later)
+      and presses == before.top.tree.route_to(leaf)
+      and not narrow.has(units) {
+    answer is none
+      or (after.top.numbers is some(numbers) and any way_out in numbers.stand_ins {
+        numbers.all.position_of(way_out.key) == leaf
+          and answer is some(:line(key, _))
+          and key == way_out.key
+      })
+  }
+
   is_right = if narrow.has(units) {
     types(answer, narrow.text_at(units - narrow.low))
   } else {
     answer is none or second.ways_out().any(way_out => {
-      wide.position_of(way_out.key) == units - wide.low
-        and first_keys.has(way_out.key)
-        and types(answer, way_out.key)
+      wide.position_of(way_out.key) == units - wide.low and types(answer, way_out.key)
     })
   }
 
+  prove if keeps_paths(known, later)
+      and presses == before.top.tree.route_to(leaf)
+      and narrow.has(units) {
+    is_right
+  }
+
+  prove if keeps_paths(known, later)
+      and presses == before.top.tree.route_to(leaf)
+      and not narrow.has(units) {
+    is_right
+  }
+
+  is_named_first = answer is some(:line(key, _)) and named_first.has(key)
   proof_only(
-    if keeps_paths(known, later) and presses == before.top.tree.route_to(leaf) { is_right }
+    if keeps_paths(known, later) and presses == before.top.tree.route_to(leaf) {
+      is_right and (narrow.has(units) or answer is none or is_named_first)
+    }
   )
 }
 
