@@ -94,6 +94,7 @@ pub fn Session.print(edit self, bytes: [u8], now: MonotonicTime) -> Text {
 
   printed = @screen.print(bytes, now)
   for at, marker in printed.markers {
+    // An unanswered haul goes on for as long as it outlasts each line.
     invariant if (old @memory.tracker).unanswered() is some(haul)
         and (every earlier in printed.markers[..at] { haul.outlasts(earlier) }) {
       @memory.tracker.unanswered() == haul and memory.keeps_paths(old @memory, @memory)

@@ -149,17 +149,20 @@ pub fn narrowing_moves_no_number(
   at = known.ranges.find_where(pin => pin.holds(topic, wide)) else return proof_only(false)
   prove every key in known.ranges[at].exits.first { named_first.has(key) }
   prove every pin in known.ranges[..at] { not pin.holds(topic, narrow) }
+
+  // Both ranges have that pin, and so its tree and its first ways out.
   var latest = copy later
   after = Layout(second, edit latest)
-  prove if keeps_paths(known, later) { keeps_paths(known, latest) } by {
+  spec is_later = keeps_paths(known, later)
+  prove if is_later { keeps_paths(known, latest) } by {
     memory.paths_stay_kept(known, later, latest)
   }
 
-  prove if keeps_paths(known, later) {
+  prove if is_later {
     latest.ranges.find_where(pin => pin.holds(topic, narrow)) == at
   }
 
-  prove if keeps_paths(known, later) {
+  prove if is_later {
     after.top.numbers is some(numbers)
       and every way_out in numbers.stand_ins { named_first.has(way_out.key) }
   }
@@ -167,19 +170,18 @@ pub fn narrowing_moves_no_number(
   leaf = leaf_of(before, units)
   _ = after.top.action(leaf)
   answer = answer_to(after, presses)
-  prove if keeps_paths(known, later) {
+  prove if is_later {
     identical(after.top.tree, before.top.tree) and after.top.numbers?.all == before.top.numbers?.all
   }
 
-  prove if keeps_paths(known, later)
-      and presses == before.top.tree.route_to(leaf)
-      and not narrow.has(units) {
-    answer is none
-      or (after.top.numbers is some(numbers) and any way_out in numbers.stand_ins {
-        numbers.all.position_of(way_out.key) == leaf
-          and answer is some(:line(key, _))
-          and key == way_out.key
-      })
+  // Only a stand-in can take the leaf of a number that has gone.
+  spec is_pressed = is_later and presses == before.top.tree.route_to(leaf)
+  prove if is_pressed and not narrow.has(units) and answer is not none {
+    after.top.numbers is some(numbers) and any way_out in numbers.stand_ins {
+      numbers.all.position_of(way_out.key) == leaf
+        and answer is some(:line(key, _))
+        and key == way_out.key
+    }
   }
 
   is_right = if narrow.has(units) {
@@ -190,18 +192,8 @@ pub fn narrowing_moves_no_number(
     })
   }
 
-  prove if keeps_paths(known, later)
-      and presses == before.top.tree.route_to(leaf)
-      and narrow.has(units) {
-    is_right
-  }
-
-  prove if keeps_paths(known, later)
-      and presses == before.top.tree.route_to(leaf)
-      and not narrow.has(units) {
-    is_right
-  }
-
+  prove if is_pressed and narrow.has(units) { is_right }
+  prove if is_pressed and not narrow.has(units) { is_right }
   is_named_first = answer is some(:line(key, _)) and named_first.has(key)
   proof_only(
     if keeps_paths(known, later) and presses == before.top.tree.route_to(leaf) {
