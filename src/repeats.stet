@@ -27,7 +27,7 @@ pub fn Prompt.points_to_menu(self) -> Bool {
 }
 
 pub fn Prompt.falls_short_of_range(self) -> Bool {
-  not refers_to_menu(stated_kind(@question), @printed_options())
+  not refers_to_menu(stated_kind(@question), @options())
 }
 
 // Whether each row only tells of one of the earlier menu's options, as "1. Cod 4.5 kg" does.

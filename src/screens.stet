@@ -163,7 +163,8 @@ fn Screen.keep_menu(edit self, seen: Sighting, is_sure: Bool) {
   if not seen.prompt.has_printed_menu() { return }
 
   // A bare ">" doesn't say which question it is.
-  question = seen.prompt.question_alone(@lines_for(seen.line))
+  top = max(@top_for(seen.line), seen.line.row - context_rows)
+  question = seen.prompt.question_alone(@lines(top, seen.line.row))
   if not menus.has_letter(question) { return }
 
   listing = Listing { prompt: seen.prompt, line: seen.line, question }
@@ -236,14 +237,13 @@ fn Screen.previous(self, line: Line) -> read Sighting? {
   @finished().last_where(earlier => @stands_above(earlier, line))
 }
 
-// What was printed between the previous question and this one.
-fn Screen.lines_for(self, line: Line) -> List<Text> {
-  previous = @previous(line) else return @lines(@top_when_answered, line.row)
-  @lines(previous.line.row, line.row)[1..]
+// Where what was printed between the previous question and this one begins.
+fn Screen.top_for(self, line: Line) -> Int {
+  @row_below((@previous(line) else return @top_when_answered).line)
 }
 
 fn Screen.prompt_at(self, line: Line, had_menus: [Text]) -> Prompt {
-  prompt = prompts.parse(@lines_for(line), line.text, @vocabulary, had_menus)
+  prompt = prompts.parse(@lines(@top_for(line), line.row), line.text, @vocabulary, had_menus)
   has_rows = prompt.has_printed_menu()
   if has_rows and not prompt.falls_short_of_range() { return prompt }
 
@@ -286,9 +286,13 @@ fn Screen.stands_above(self, earlier: Sighting, line: Line) -> Bool {
 }
 
 fn Screen.is_standing(self, line: Line) -> Bool {
-  var end = line.row + 1
-  while @wraps(end - 1) { end += 1 }
-  @lines(line.row, end).first() is some(text) and text.starts_with(line.text)
+  @lines(line.row, @row_below(line)).first() is some(text) and text.starts_with(line.text)
+}
+
+fn Screen.row_below(self, line: Line) -> Int {
+  var row = line.row + 1
+  while @wraps(row - 1) { row += 1 }
+  row
 }
 
 data Cursor { column: Int, row: Int }

@@ -204,6 +204,27 @@ fn keep_presses_at_full_size() {
   deck.wait_for("got < 2 12345678901234 3 12345678901234>")
 }
 
+// A menu of nearly twenty thousand is printed once for two fish, and then falls short of its range.
+fn keep_a_menu_at_full_size() {
+  var deck = Deck.start(
+    "kept",
+    """
+      menu() \{ for at in $(seq $1 19990); do printf '%d) Fish %05d\\n' $((at - $1 + 1)) $at; done; }
+      ask() \{ read -p "Fish $1 species (1-19990): " key; got="$got $key"; read -p "Box $1 (1-2): "; }
+      echo 'Haul 1 started'; menu 1; ask 1; ask 2; menu 2; ask 3
+      echo "got <$got>"; read
+      """,
+  )
+  var paths = Set<Text>()
+  for fish in 1..=3 {
+    paths.add(deck.answer("Fish {fish} species", "Fish 00007"))
+    _ = deck.answer("Box {fish}", "1")
+  }
+
+  error.check(paths.size == 1, "a path changed in mid-haul")
+  deck.wait_for("got < 7 7 6>")
+}
+
 // One of twenty thousand species learns a weight of fifteen digits, though another's is commoner.
 fn learn_a_species_at_full_size() {
   var deck = Deck.start(
@@ -315,6 +336,7 @@ fn main() {
   change_fish_in_mid_choice()
   reach_the_far_ends()
   keep_presses_at_full_size()
+  keep_a_menu_at_full_size()
   learn_a_species_at_full_size()
   leave_at_full_size()
   fill_in_a_form_twice()
