@@ -54,8 +54,9 @@ pub fn Line.continues(self, earlier: Line) -> Bool {
   @row == earlier.row and @text.starts_with(earlier.text)
 }
 
-// A menu, where its question was last asked, and how that question reads by itself.
-data Listing { prompt: Prompt, line: Line, question: Text }
+// A menu, and how its question reads by itself. `lines` are the last two that asked it, since the
+// latest may be the very one that needs the menu.
+data Listing { prompt: Prompt, question: Text, lines: List<Line> = [] }
 
 // Questions that differ a little may still have menus of their own, as "Hold 1:" and "Hold 2:" do.
 fn Listing.replaces(self, earlier: Listing) -> Bool {
@@ -132,7 +133,9 @@ pub fn Screen.resize(edit self, columns: Dimension, rows: Dimension) {
   // Lines that wrap differently now have moved all that's below them.
   shift = @cursor().row - before
   for edit earlier in @asked { earlier.move_down(shift) }
-  for edit earlier in @listings { earlier.line.row += shift }
+  for edit listing in @listings {
+    for edit line in listing.lines { line.row += shift }
+  }
 }
 
 fn Sighting.move_down(edit self, rows: Int) {
@@ -167,10 +170,13 @@ fn Screen.keep_menu(edit self, seen: Sighting, is_sure: Bool) {
   question = seen.prompt.question_alone(@lines(top, seen.line.row))
   if not menus.has_letter(question) { return }
 
-  listing = Listing { prompt: seen.prompt, line: seen.line, question }
-  count = @listings.size
-  @listings.retain(earlier => not listing.replaces(earlier))
-  if not is_sure and @listings.size == count { return }
+  var listing = Listing { prompt: seen.prompt, question }, replaced = List<Line>()
+  for at in reverse 0..@listings.size {
+    if listing.replaces(@listings[at]) { replaced = @listings.remove(at).lines + replaced }
+  }
+
+  if not is_sure and replaced.is_empty() { return }
+  listing.lines = replaced.filter(line => line.row < seen.line.row).last_items(1) + [seen.line]
   if @listings.size == menus_kept { _ = @listings.remove(0) }
   @listings.push(listing)
 }
@@ -273,7 +279,7 @@ fn Screen.menu_for(self, question: Str, line: Line) -> Prompt? {
 
 // A long menu may have scrolled away, and a log may erase a question but leave its menu.
 fn Screen.still_shows(self, listing: Listing, line: Line) -> Bool {
-  (listing.line.row < line.row and @is_standing(listing.line))
+  listing.lines.any(earlier => earlier.row < line.row and @is_standing(earlier))
     or listing.prompt.is_printed_in(@lines(@terminal.pane.lines_scrolled, line.row))
 }
 

@@ -1769,7 +1769,11 @@ test "a fish keeps its presses and sends its latest key, however its question va
     menu = if at == 0 or landing.is_reordered { listing(names) } else { "" }
     question = wording.asked(at + 8, last + 1, names[last], landing.leaving)
     last = names.find(landing.caught.label) else panic("it's on the menu")
-    presses = deck.presses_to_send(menu + question, landing.caught.label, "{last + 1}")
+    deck.ask(menu + question)
+    deck.print("\u{1b}[m")  // Any output has the prompt read again.
+    deck.typed = ""
+    presses = deck.choose(landing.caught.label)
+    expect deck.typed == "{last + 1}\r"
     expect presses == paths.get_or_insert(landing.caught, presses)
     for between in landing.then.first_items(3) { deck.answer(between.question, between.answer) }
   }
@@ -2112,4 +2116,18 @@ test "they do choose one whose key the wider range named from the first" {
   var deck = Deck.showing("Haul 1 started\n")
   for range in ["0-40", "1-40"] { deck.enter_boxes("{range}, 0 to cancel", "1111") }
   expect deck.typed == "0\r0\r"
+}
+
+test "a kept menu that has scrolled out of view outlasts a redraw and an ignored answer" {
+  var deck = Deck.showing("Haul 1 started\n")
+  deck.answer(ling_first + "Fish 1 species (1-3): ", "Cod")
+  deck.answer("\n".repeat(20) + what_weight, "4.5")
+  deck.ask("Fish 2 species (1-3): ")
+  for _ in 0..2 {
+    deck.print("\u{1b}[m")
+    deck.wait(3s)
+    expect deck.choose("Cod") == "1"
+  }
+
+  expect deck.typed == "2\r4.5\r2\r2\r"
 }
