@@ -15,7 +15,7 @@ any option or way out that has joined a question during the haul.
 
 ## Running it
 
-It needs Linux. To build it and try it on the demo log, with the keys 1 to 4 as the pad:
+It needs Linux, with /proc. To build it and try it on the demo log, with the keys 1 to 4 as the pad:
 
     stet build
     tmp/main --state tmp/habits demo/catch-log tmp/catch.csv
@@ -50,6 +50,11 @@ else. It's offered and learned with the other answers, unless its key is one of 
 only ways out beside it counts as a bare `>`, and they belong to the question above it. **Other wordings
 have to be spelled,** as in `(1-9, 0=cancel)`, `(1-9 or 0 to cancel)` and `(* to cancel)`.
 
+**A menu that's printed once is kept** while it's on the screen, even if its question's default, ways out
+or other numbers change, as in `Fish 2 species (1-3):`. The range has to be the same. **Once a question has
+had a menu, one that's printed with it later is its menu,** even if the range is wider, and even after a
+restart. Numbers with no option have to be spelled.
+
 Some shapes get the wrong buttons, and their answers have to be spelled. `Weight (kg/box):` is read as
 two choices. An open question just below a numbered list is taken to be about that list. A menu is
 lost if the log only prints a complaint and a bare `>`, and kept if it asks something else in the same
@@ -70,7 +75,8 @@ for longer than that. So `--debounce` has to be longer than the gap between the 
 **A secret is neither shown nor kept.** That's a line that the log reads with its echo off, or anything
 that's spelled at a question with the word "PIN", "password" or "passcode". The log's own screen is shown
 as it is, so it must not echo the secret. One that an older version saved is no longer offered at an open
-question, but stays in memory.json until you remove it.
+question with those words, but stays in memory.json until you remove it. If it was spelled beside a `>`
+with a way out, it can still be offered at a `>` that has no question.
 
 Back never reaches into the log. An answer that has been sent is corrected through the log's own menus.
 
@@ -123,6 +129,9 @@ first asked in the haul is behind "Other…" and "New this haul…". At an open 
 
 - A range takes the presses of the first that held it. So after `1-20` and `1-40`, `1-15` has those of
   `1-20`, and presses learned at `1-40` enter another number there.
+- A range that has never had a menu only gets one that has its first and last numbers. A shorter list is
+  taken for a report, and the buttons are plain numbers. One that has had a menu, even a report that was
+  taken for one, can take any later report just above it for its menu.
 - Where hauls aren't numbered, a report such as `Haul ended 03:00` can end one, and move the buttons.
   After a restart, so can a numbered report that asks for more than Enter between a haul's two lines.
 - `Box (25 kg)` and `Box (50 kg)` are known by their keys. If the first leaves and the second takes its
@@ -178,7 +187,8 @@ the first.
   screen has changed. A press that has waited moves no choice but the one that it's marked as made for.
 - **The log gets what was chosen.** A press types something only by finishing an open choice, which it
   closes. What's typed is that answer's keys, in order and once. A log that sees each key may get only
-  the first few, and gets no more once it's no longer taken to be asking.
+  the first few, and gets no more once it's no longer taken to be asking, or an echo that was noticed has
+  gone.
 - An answer that's taken for a secret adds nothing to any habits, and doesn't become the species.
 - Back undoes the last step of an unfinished choice, and never types anything.
 
@@ -189,9 +199,11 @@ the first.
   "Press Enter" offers them. Away from a menu, the presses that reach one, how few they are, and that
   they stay the same all haul, as an open question's other answers do.
 - That slow presses for a number that has gone enter no other.
-- Telling a report from the haul that's under way, and an echo from the log's other output.
+- Telling a report from the haul that's under way, and an echo from the log's other output. That an echo
+  is noticed.
 - Which earlier question or menu a prompt is taken for, even if just its ways out differ. That a
-  question keeps a menu that isn't printed again, and whether a change in a further column matters.
+  question keeps a menu that isn't printed again, that it's known to have had one, and whether a change
+  in a further column matters.
 - Which questions lead or follow, which species an answer names, and that a haul's start forgets it
   while a report doesn't.
 - That the answer that's sent is the one that's learned from, and that sets the species.
@@ -204,6 +216,8 @@ the first.
 - That no other tree would take fewer presses for a menu, and that recent numbers are quicker.
 - Telling a held button from a press, and marking each press with the prompt that was on offer.
 - Telling hotkey prompts from line editors, the pad, the display and the loop that joins them.
+- That quitting gives the log and all that it started time to finish, and then kills them.
 
-test/deck.stet plays the built program on real terminals, with up to 20,000 options and 15 digits.
+test/deck.stet plays the built program on real terminals, with up to 20,000 options and 15 digits, and
+test/quitting.stet quits it there.
 NOTES.md has the finer rules, and REVIEWS.md the bugs that reviews have found.

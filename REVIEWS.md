@@ -1,5 +1,7 @@
 # Reviews
 
+Bugs 1 and 2 of the first review, and 1 to 3 of the second, have since been fixed.
+
 ## 2027-01-08, at 5f28bc1
 
 I played the built program on real terminals, against scripted logs. I tried some 70 wordings of ways
