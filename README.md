@@ -187,8 +187,7 @@ the first.
   screen has changed. A press that has waited moves no choice but the one that it's marked as made for.
 - **The log gets what was chosen.** A press types something only by finishing an open choice, which it
   closes. What's typed is that answer's keys, in order and once. A log that sees each key may get only
-  the first few, and gets no more once it's no longer taken to be asking, or an echo that was noticed has
-  gone.
+  the first few, and gets no more once it's no longer taken to be asking.
 - An answer that's taken for a secret adds nothing to any habits, and doesn't become the species.
 - Back undoes the last step of an unfinished choice, and never types anything.
 
@@ -199,8 +198,8 @@ the first.
   "Press Enter" offers them. Away from a menu, the presses that reach one, how few they are, and that
   they stay the same all haul, as an open question's other answers do.
 - That slow presses for a number that has gone enter no other.
-- Telling a report from the haul that's under way, and an echo from the log's other output. That an echo
-  is noticed.
+- Telling a report from the haul that's under way, and an echo from the log's other output. That nothing
+  more is typed once an echo has been erased.
 - Which earlier question or menu a prompt is taken for, even if just its ways out differ. That a
   question keeps a menu that isn't printed again, that it's known to have had one, and whether a change
   in a further column matters.
