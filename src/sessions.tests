@@ -1118,11 +1118,16 @@ test "an ignored word doesn't cut an answer short" {
 // Follows the labels to `wanted`, and stops once it has been chosen.
 fn Deck.pick(edit self, wanted: Str) {
   loop {
-    labels = @labels()
-    button = helpers.button_for(labels, wanted) else panic("no button leads there")
+    before = @place()
+    button = helpers.button_for(@labels(), wanted) else panic("no button leads there")
     @press("{Int(button) + 1}")
-    if labels[Int(button)] == [wanted] { return }
+    if @place() != before { return }
   }
+}
+
+// A label that's alone on its button may still take more presses, if its neighbors have gone.
+fn Deck.place(self) -> (sheets.Page, Text)? {
+  if @session.phase is :choosing(choice) { (choice.here.page, choice.here.spelled) } else { none }
 }
 
 fn Deck.begin_spelling(edit self, text: Str) {
