@@ -15,6 +15,9 @@ const context_rows = 100
 // More menus than a log asks about for one fish.
 const menus_kept = 16
 
+// The usual ways to clear the screen.
+const clearings: List<Text> = ["\u{1b}[2J", "\u{1b}[H\u{1b}[J"]
+
 // A prompt and where it stands, so that the same question asked again lower down is a new one.
 // Rows are counted from the first that the log printed. `blank_row` is the cursor's, if it stands
 // below the line and not at its end. `context` is the words around it, so that the same question
@@ -74,7 +77,9 @@ pub type Screen {
   // The latest two questions. What's above an earlier question isn't part of the current one.
   asked: List<Sighting> = [],
   is_answered: Bool = false,
-  top_when_answered: Int = 0,
+
+  // The top row at the last answer, or when the screen was last cleared.
+  oldest_menu_row: Int = 0,
 
   // The latest menus, which a log may print only once.
   listings: List<Listing> = [],
@@ -101,7 +106,14 @@ pub fn Screen.encode(self, keys: [tui.Key]) -> List<u8> {
 pub data Printed { replies: Text, markers: List<Marker> }
 
 pub fn Screen.print(edit self, bytes: [u8], now: MonotonicTime) -> Printed {
-  replies = @terminal.push(bytes, now)
+  var replies = "", rest = bytes
+  if clearings.filter_map(code => bytes.find_last_bytes(code)).max() is some(at) {
+    replies = @terminal.push(bytes[..at], now)
+    @oldest_menu_row = @terminal.pane.lines_scrolled
+    rest = bytes[at..]
+  }
+
+  replies.add(@terminal.push(rest, now))
   var markers = @terminal.take_lines().lines().filter_map(line => @phrases.marker_in(line))
 
   // A full-screen log prints no lines, so its markers count when they come into view.
@@ -127,7 +139,7 @@ fn Screen.markers_in_view(self) -> List<Marker> {
 pub fn Screen.resize(edit self, columns: Dimension, rows: Dimension) {
   (before, old_top) = (@cursor().row, @terminal.pane.lines_scrolled)
   @terminal.pane.resize(columns, rows)
-  @top_when_answered -= max(old_top - @terminal.pane.lines_scrolled, 0)
+  @oldest_menu_row -= max(old_top - @terminal.pane.lines_scrolled, 0)
   @visible_markers = @markers_in_view()
 
   // Lines that wrap differently now have moved all that's below them.
@@ -158,7 +170,7 @@ pub fn Screen.note_answered(edit self, text: Str? = none) {
   }
 
   @is_answered = true
-  @top_when_answered = @terminal.pane.lines_scrolled
+  @oldest_menu_row = @terminal.pane.lines_scrolled
 }
 
 // Unless it's sure to be a menu, and not a report, it only takes the place of an earlier one.
@@ -245,7 +257,7 @@ fn Screen.previous(self, line: Line) -> read Sighting? {
 
 // Where what was printed between the previous question and this one begins.
 fn Screen.top_for(self, line: Line) -> Int {
-  @row_below((@previous(line) else return @top_when_answered).line)
+  @row_below((@previous(line) else return @oldest_menu_row).line)
 }
 
 fn Screen.prompt_at(self, line: Line, had_menus: [Text]) -> Prompt {

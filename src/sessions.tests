@@ -2136,3 +2136,11 @@ test "a kept menu that has scrolled out of view outlasts a redraw and an ignored
 
   expect deck.typed == "2\r4.5\r2\r2\r"
 }
+
+test "a row that scrolled off before the screen was cleared doesn't join the next menu" {
+  var deck = Deck.showing("Haul 1 started\n1) Ling\n2) Cod\nSpecies (1-2): ")
+  deck.print("\n".repeat(10))
+  deck.print(each(clear, "\u{1b}[H\u{1b}[J") + "2) Cod\nSpecies (1-2): ")
+  deck.wait(150ms)
+  expect deck.buttons() == ["Cod", "", "Other…"]
+}
