@@ -1,8 +1,5 @@
 # Notes
 
-## Open questions
-- Is a numbered report a menu, if it's printed just above a question that has had one? It's taken for one, unless it doesn't fill the range, the question's own menu is still on the screen, and each row has one of that menu's names and a number that's no total, as `1. Cod 4.5 kg` does. There rule 2 keeps the menu.
-
 ## Rules that must always hold
 1. We can enter every option and every number that the catch log allows, however rare it is.
 2. For one species, the presses for an answer stay the same for the whole haul, whatever fish came between, whatever its running total does, and even if the computer restarts.
@@ -36,6 +33,7 @@
 - For that, its words and its range or choices have to be the same, but its other numbers, its default and its ways out may differ. A default is anything in square brackets, or a part of its parentheses that has a number, an option's name or the word "default" or "Enter". It may stand above a bare `>`.
 - Of several such menus it keeps the latest. But `Hold 1:` and `Hold 2:` each keep their own, if those share no option.
 - A question has had a menu once a printed list has been offered as one for its words, in any haul. A later list is its menu if any of its keys is in the range. In a file from an older version, that's a question with a numbered menu in this haul, or whose answers are mostly names.
+- A numbered report just above a question that has had a menu is taken for its menu. The one exception is a report that doesn't fill the range, while the question's own menu is still on the screen, if each row has one of that menu's names and a number that's no total, as `1. Cod 4.5 kg` does.
 - Options are known by name, whatever its case, so renumbering doesn't move them. Those that take equally many presses are in alphabetical order.
 - Of an option's further columns, only the last that has a number can be a total by itself.
 - A total may have a sign, commas or a unit joined to it. `7+ kg`, `< 2 kg`, `2..4 kg` and a label that's just a time, as `06:30` is, aren't totals.
