@@ -1,43 +1,23 @@
 import json
-import ./helpers { button_for }
+import ./helpers { Outcome, follow_labels, having_learned }
 import ./memory { Memory }
 import ./prompts { Prompt }
 
-data Outcome { presses: List<Button> = [], typed: Text? = none }
-
-// Picks each label in turn, going only by what the buttons show.
-fn pick(prompt: Prompt, edit known: Memory, wanted: [Text]) -> Outcome {
-  var choice = Choice(Layout(prompt, edit known)), outcome = Outcome {}
-  for label in wanted {
-    loop {
-      before = choice.here
-      button = button_for(choice.labels(), label) else return outcome
-      outcome.presses.push(button)
-      if choice.press(button) is some(:line(text, _)) { return Outcome { ..outcome, typed: text } }
-      if choice.here.page != before.page or choice.here.spelled != before.spelled { break }
-    }
-  }
-
-  outcome
+// What comes of choosing these labels when the prompt is first offered.
+fn outcome_at(prompt: Prompt, edit known: Memory, wanted: [Text]) -> Outcome {
+  var choice = Choice(Layout(prompt, edit known))
+  follow_labels(edit choice, wanted)
 }
 
-fn pick_option(prompt: Prompt, edit known: Memory, label: Str) -> Outcome {
-  direct = pick(prompt, edit known, [label])
+// The same for an option, which may have joined in mid-haul.
+fn option_outcome(prompt: Prompt, edit known: Memory, label: Str) -> Outcome {
+  direct = outcome_at(prompt, edit known, [label])
   if direct.typed is not none { return direct }
-  pick(prompt, edit known, ["Other…", "New this haul…", label])
+  outcome_at(prompt, edit known, ["Other…", "New this haul…", label])
 }
 
 fn menu_of(labels: [Text]) -> Prompt {
   prompts.parse(List.filled_by(labels.size, at => "{at + 1}) {labels[at]}"), "Species:")
-}
-
-fn having_learned(topic: Str, habits: [Text]) -> Memory {
-  var known = Memory()
-  known.note(:started(1))
-  for habit in habits { known.record(topic, habit) }
-  known.note(:ended(1))
-  known.note(:started(2))
-  known
 }
 
 type Species = Int where 0 <= it < 12
@@ -48,7 +28,7 @@ test "every option keeps one path all haul, and types its own key" (
   events: List<Event>,
 ) {
   var known = having_learned("species", habits.map(species => "fish {species}"))
-  var paths = Map<Text, List<Button>>()
+  var paths = Map<Text, Text>()
 
   // Fish 0 to 11 may come and go, and the rest keep it the same menu.
   var labels = List.filled_by(20, at => "Fish {at + 6}")
@@ -65,7 +45,7 @@ test "every option keeps one path all haul, and types its own key" (
 
     prompt = menu_of(labels)
     for at, label in labels {
-      outcome = pick_option(prompt, edit known, label)
+      outcome = option_outcome(prompt, edit known, label)
       expect outcome.typed == "{at + 1}"
       expect outcome.presses == paths.get_or_insert(label, outcome.presses)
     }
@@ -74,13 +54,15 @@ test "every option keeps one path all haul, and types its own key" (
 
 test "every number in a range can be entered" (habits: List<u8>, wanted: u8) {
   var known = having_learned("hooks", habits.map(number => "{number}"))
-  expect pick(prompts.parse([], "Hooks (0-255):"), edit known, ["{wanted}"]).typed == "{wanted}"
+  expect outcome_at(prompts.parse([], "Hooks (0-255):"), edit known, ["{wanted}"]).typed
+    == "{wanted}"
 }
 
 test "an answer that isn't listed can be spelled" {
   var known = Memory()
   prompt = prompts.parse([], each("Grade (A/B):", "Hooks (1-9):", "Press Enter", "Working..."))
-  expect pick(prompt, edit known, ["Other…", "Spell…", "Þ", "Space", "7", "Done"]).typed == "Þ 7"
+  expect outcome_at(prompt, edit known, ["Other…", "Spell…", "Þ", "Space", "7", "Done"]).typed
+    == "Þ 7"
 }
 
 test "back steps out of a spelling, and then stays at the top" {
@@ -231,12 +213,12 @@ test "a range offers just its own numbers, by the presses of the first that held
         expect expected.has(asking.text(units))
       } else {
         _ = expected.swap_remove(asking.text(units))
-        expect pick(asking.prompt(), edit known, [asking.text(units)]).presses == []
+        expect outcome_at(asking.prompt(), edit known, [asking.text(units)]).presses == ""
       }
     }
 
     expect paths_by_key(asking.prompt(), edit known) == expected
-    expect pick(asking.prompt(), edit known, ["Other…", "Spell…", "7", "Done"]).typed == "7"
+    expect outcome_at(asking.prompt(), edit known, ["Other…", "Spell…", "7", "Done"]).typed == "7"
     known = restarted(known)
   }
 }
@@ -328,7 +310,8 @@ test "among menus that share a question, one that comes again or shrinks keeps i
 test "with nothing learned, a lone way out at any range takes at most three presses" {
   var known = Memory()
   for high in List.filled_by(300, at => at + 1) + List.filled_by(45, at => 2.pow(at + 5) + at) {
-    outcome = pick(prompts.parse([], "Hooks (1-{high}, 0 to cancel):"), edit known, ["cancel"])
+    outcome =
+      outcome_at(prompts.parse([], "Hooks (1-{high}, 0 to cancel):"), edit known, ["cancel"])
     expect outcome.typed == "0" and outcome.presses.size <= 3
   }
 }
@@ -342,7 +325,7 @@ test "a way out that's mostly chosen takes one press" (others: List<u8>, is_rece
   usual = List<Text>.filled(rest.size + 1, key)
   var known = having_learned("hooks", if is_recent { rest + usual } else { usual + rest })
   prompt = prompts.parse([], "Hooks (1-200, 0 to cancel, Enter to skip, q to quit):")
-  outcome = pick(prompt, edit known, [label])
+  outcome = outcome_at(prompt, edit known, [label])
   expect outcome.typed == key and outcome.presses.size == 1
 }
 
@@ -353,15 +336,16 @@ test "a number that's entered more than a way out takes no more presses" {
     List<Text>.filled(weights, "4.5") + List<Text>.filled(min(skips, weights - 1), ""),
   )
   prompt = prompts.parse([], "Weight (0.5-99.9, Enter to skip):")
-  expect pick(prompt, edit known, ["4.5"]).presses.size
-    <= pick(prompt, edit known, ["skip"]).presses.size
+  expect outcome_at(prompt, edit known, ["4.5"]).presses.size
+    <= outcome_at(prompt, edit known, ["skip"]).presses.size
 }
 
 test "a way out isn't taken for a number that's typed another way" {
   var known = having_learned("weight", ["0", "0", "0"])
   prompt = prompts.parse([], "Weight (0.0-99.9, 0 to cancel):")
-  expect pick(prompt, edit known, ["cancel"]) == Outcome { presses: [:third], typed: "0" }
-  zero = pick(prompt, edit known, ["0.0"])
+  expect outcome_at(prompt, edit known, ["cancel"])
+    == Outcome { presses: "3", typed: "0", is_finished: true }
+  zero = outcome_at(prompt, edit known, ["0.0"])
   expect zero.typed == "0.0" and zero.presses.size > 1
 }
 
@@ -410,14 +394,14 @@ test "whatever ways out come and go, each answer keeps its presses and types its
 
     // Its button types its key, and it only lacks one if that key is offered in another way.
     for exit in showing.exits {
-      if pick_option(prompt, edit known, exit.label).typed is some(key) {
+      if option_outcome(prompt, edit known, exit.label).typed is some(key) {
         expect key == exit.key
       } else if at == 0 or form is not :open {
         expect paths.has(exit.key) and exit is :cancel | :finish | :skip
       }
 
       if at == 0 and exit is :quit | :back {
-        expect pick(prompt, edit known, [exit.label]).typed == exit.key
+        expect outcome_at(prompt, edit known, [exit.label]).typed == exit.key
       }
     }
 
@@ -439,5 +423,5 @@ test "menus aren't taken for one because they share their ways out" {
   question = "Choice (b to go back, h to get help, q to quit):"
   var known = having_learned("choice", [])
   _ = paths_by_key(prompts.parse(["1) Add  2) End"], question), edit known)
-  expect pick(prompts.parse(["1) Cod  2) Ling"], question), edit known, ["Cod"]).typed == "1"
+  expect outcome_at(prompts.parse(["1) Cod  2) Ling"], question), edit known, ["Cod"]).typed == "1"
 }

@@ -1,6 +1,6 @@
-const plain: Vocabulary = Vocabulary {}
+import ./helpers
 
-fn listed(text: Str) -> Words { Words.parse(text) else panic("bad words") }
+const plain: Vocabulary = Vocabulary {}
 
 fn telling(line: Str, vocabulary: Vocabulary = plain) -> Text {
   vocabulary.words_in(line).join(" ")
@@ -19,7 +19,7 @@ expect plain.serials_in("Haul 3 started") == []
 test "any text can be read" (line: Text) { _ = telling(line) }
 
 test "more subject words match whole, whatever their case" {
-  vocabulary = Vocabulary { subjects: listed("TUB,lína") }
+  vocabulary = Vocabulary { subjects: helpers.words("TUB,lína") }
   expect telling("Tub 3 Tubs 4 Stub 5 LÍNA 6 Fish 7", vocabulary) == "tub 3 tubs stub lína 6 fish 7"
 }
 
@@ -29,7 +29,7 @@ test "each entry of a list is one word of letters" {
 }
 
 test "nothing counts from an ignored word on, which matches whole and whatever its case" {
-  vocabulary = Vocabulary { ignored: listed("wind,GPS,box") }
+  vocabulary = Vocabulary { ignored: helpers.words("wind,GPS,box") }
   expect telling(
     "Fish 12: Cod  {each("WIND", "Wind:", "gps#2", "'Wind'", "Wind°", "Box 3")} NNE tag 7",
     vocabulary,

@@ -1,6 +1,7 @@
 // Helpers that several modules' tests share.
-import ./choices { Button }
+import ./choices { Button, Choice }
 import ./contexts { Learning, Vocabulary, Words }
+import ./memory { Memory }
 import ./tree { Tree }
 
 pub fn depth_of(tree: Tree, leaf: Int) -> Int { parts_to(tree, leaf).size }
@@ -28,9 +29,45 @@ fn leads_to(label: Str, wanted: Str) -> Bool {
   low.to_float() is some(from) and high.to_float() is some(to) and from <= number <= to
 }
 
+// `presses` are the buttons' numbers, and `typed` is the line that they finish, if any.
+pub data Outcome { presses: Text = "", typed: Text? = none, is_finished: Bool = false }
+
+// Chooses each label in turn, going only by what the buttons show. It stops at one that isn't
+// shown.
+pub fn follow_labels(edit choice: Choice, wanted: [Text]) -> Outcome {
+  var presses = ""
+  for label in wanted {
+    if button_for(choice.labels(), label) is none { break }
+
+    // A label that's alone on its button may still take more presses, if its neighbors have gone.
+    before = copy choice.here
+    while choice.here.page == before.page and choice.here.spelled == before.spelled {
+      button = button_for(choice.labels(), label) else panic("the label was lost on the way")
+      presses.add("{Int(button) + 1}")
+      match choice.press(button) {
+        some(:line(typed, _)) => return Outcome { presses, typed, is_finished: true }
+        some(:key(_)) => return Outcome { presses, is_finished: true }
+        none => {}
+      }
+    }
+  }
+
+  Outcome { presses }
+}
+
 // What `--learn grade,weight --by species` says.
 pub fn by_species() -> Vocabulary {
   Vocabulary { learning: Learning { following: words("grade,weight"), leading: words("species") } }
 }
 
-fn words(text: Str) -> Words { Words.parse(text) else panic("bad words") }
+pub fn words(text: Str) -> Words { Words.parse(text) else panic("bad words") }
+
+// A memory whose first haul had these answers. The second is under way if it `is_hauling`.
+pub fn having_learned(topic: Str, habits: [Text], is_hauling: Bool = true) -> Memory {
+  var known = Memory()
+  known.note(:started(1))
+  for habit in habits { known.record(topic, habit) }
+  known.note(:ended(1))
+  if is_hauling { known.note(:started(2)) }
+  known
+}

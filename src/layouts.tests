@@ -1,33 +1,32 @@
 import json
-
-fn after_haul(prompt: Prompt, answers: [Str]) -> Layout {
-  var known = Memory()
-  known.note(:started(1))
-  for answer in answers { known.record(prompt.topic(), answer) }
-  known.note(:ended(1))
-  Layout(prompt, edit known)
-}
+import ./helpers { having_learned }
 
 fn first_buttons(layout: Layout, page: Page = :top) -> List<Text> {
   sheet = layout.sheet(page)
   sheet.tree.split(sheet.tree.root()).map(part => sheet.labels(part).join(","))
 }
 
+// The prompt's first buttons between hauls, after one in which it got these answers.
+fn buttons_after(prompt: Prompt, answers: [Text], page: Page = :top) -> List<Text> {
+  var known = having_learned(prompt.topic(), answers, is_hauling: false)
+  first_buttons(Layout(prompt, edit known), page)
+}
+
 test "a menu puts the usual answers first" {
   species = prompts.parse(["1) Tusk  2) Ling  3) Saithe  4) Cod (7 so far)"], "Species:")
-  expect first_buttons(after_haul(species, [])) == ["Cod (7 so far)", "Ling", "Saithe,Tusk,Other…"]
-  expect first_buttons(after_haul(species, ["tusk", "cod", "tusk"]))
+  expect buttons_after(species, []) == ["Cod (7 so far)", "Ling", "Saithe,Tusk,Other…"]
+  expect buttons_after(species, ["tusk", "cod", "tusk"])
     == ["Cod (7 so far)", "Tusk", "Ling,Saithe,Other…"]
 }
 
 test "habits that were saved with their totals still count" {
   species = prompts.parse(["1) Cod: 0  2) Ling: 0  3) Saithe: 0  4) Tusk: 0"], "Species:")
-  expect first_buttons(after_haul(species, ["tusk: 0", "tusk: 1", "tusk:"]))[1] == "Tusk: 0"
+  expect buttons_after(species, ["tusk: 0", "tusk: 1", "tusk:"])[1] == "Tusk: 0"
 }
 
 test "options with the same label are both offered" {
   boxes = prompts.parse(["1) Box (25 kg)  2) Box (50 kg)"], "Into:")
-  expect first_buttons(after_haul(boxes, [])) == ["Box (25 kg)", "Box (50 kg)", "Other…"]
+  expect buttons_after(boxes, []) == ["Box (25 kg)", "Box (50 kg)", "Other…"]
 }
 
 test "a file from before options had details keeps its habits and its places" {
@@ -49,10 +48,10 @@ test "a file from before options had details keeps its habits and its places" {
 test "habits follow a look-alike from haul to haul, with or without the other" {
   both = prompts.parse(["1) Angler  2) Bream  3) Cod  gutted  4) Cod  whole"], "Product:")
   whole = prompts.parse(["1) Angler  2) Bream  3) Brill  4) Cod  whole"], "Product:")
-  expect first_buttons(after_haul(both, ["cod\twhole"]))[1] == "Cod whole"
-  expect first_buttons(after_haul(both, ["cod"]))[..2] == ["Cod gutted", "Cod whole"]
-  expect first_buttons(after_haul(whole, ["cod\twhole"]))[1] == "Cod"
-  expect first_buttons(after_haul(whole, ["cod\tgutted"]))[1] == "Bream"
+  expect buttons_after(both, ["cod\twhole"])[1] == "Cod whole"
+  expect buttons_after(both, ["cod"])[..2] == ["Cod gutted", "Cod whole"]
+  expect buttons_after(whole, ["cod\twhole"])[1] == "Cod"
+  expect buttons_after(whole, ["cod\tgutted"])[1] == "Bream"
 }
 
 test "an option with no look-alike stays put, whatever its further columns say" {
@@ -65,17 +64,16 @@ test "an option with no look-alike stays put, whatever its further columns say" 
 
 test "a range closes in on the usual number" {
   hooks = prompts.parse([], "Hooks (1-999):")
-  expect first_buttons(after_haul(hooks, ["420", "420", "420"]))
-    == ["1 to 419", "420", "421 to 999,Other…"]
+  expect buttons_after(hooks, ["420", "420", "420"]) == ["1 to 419", "420", "421 to 999,Other…"]
 }
 
 test "an open question offers what was entered there before" {
   note = prompts.parse([], "Note:")
-  expect first_buttons(after_haul(note, [])) == ["Spell…", "Enter"]
-  expect first_buttons(after_haul(note, ["seal", "x", "seal"])) == ["seal", "Spell…", "Enter"]
-  expect first_buttons(after_haul(note, ["8", "8"])) == ["0 to 7", "8", "9 to 80,Other…"]
-  expect first_buttons(after_haul(note, ["aaaaaaaa"]), :spelling)[0] == "Done"
-  expect first_buttons(after_haul(note, []), :keys)[0] == "Enter"
+  expect buttons_after(note, []) == ["Spell…", "Enter"]
+  expect buttons_after(note, ["seal", "x", "seal"]) == ["seal", "Spell…", "Enter"]
+  expect buttons_after(note, ["8", "8"]) == ["0 to 7", "8", "9 to 80,Other…"]
+  expect buttons_after(note, ["aaaaaaaa"], :spelling)[0] == "Done"
+  expect buttons_after(note, [], :keys)[0] == "Enter"
 }
 
 test "an option that comes or goes in mid-haul moves no other" {
@@ -89,23 +87,18 @@ test "an option that comes or goes in mid-haul moves no other" {
 
 test "an open question learns a way out under its own words" {
   bait = prompts.parse([], "Bait (0 to go back):")
-  expect first_buttons(after_haul(bait, ["0", "0"])) == ["go back", "Spell…", "Enter"]
-  expect first_buttons(after_haul(bait, ["go back", "go back", "0"]))
+  expect buttons_after(bait, ["0", "0"]) == ["go back", "Spell…", "Enter"]
+  expect buttons_after(bait, ["go back", "go back", "0"])
     == ["go back", "0) go back", "Spell…,Enter"]
 }
 
 test "an open question that offers numbers offers its ways out, unless they're among them" {
   hooks = prompts.parse([], "Hooks (0 to cancel, 999 to quit, Enter to skip):")
-  expect first_buttons(after_haul(hooks, ["8", "8", "8", "999"]))
-    == ["0 to 7", "8", "9 to 80,Other…,skip,quit"]
+  expect buttons_after(hooks, ["8", "8", "8", "999"]) == ["0 to 7", "8", "9 to 80,Other…,skip,quit"]
 }
 
 test "a way out that's first named in mid-haul takes the button that its key had as a word" {
-  var known = Memory()
-  known.note(:started(1))
-  for _ in 0..2 { known.record("bait", "x") }
-  known.note(:ended(1))
-  known.note(:started(2))
+  var known = having_learned("bait", ["x", "x"])
   expect first_buttons(Layout(prompts.parse([], "Bait:"), edit known)) == ["x", "Spell…", "Enter"]
   expect first_buttons(Layout(prompts.parse([], "Bait (x to go back):"), edit known))
     == ["go back", "Spell…", "Enter"]

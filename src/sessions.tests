@@ -1,8 +1,7 @@
 import json
-import ./contexts { Vocabulary, Words }
+import ./contexts { Vocabulary }
 import ./hauls { Phrases }
 import ./helpers { by_species }
-import ./sheets
 import ./view
 
 // A session, its clock, and all that it has typed.
@@ -241,14 +240,35 @@ fn Deck.labels(self) -> List<List<Text>> {
 
 fn Deck.buttons(self) -> List<Text> { @labels().map(labels => labels.join(",")) }
 
+fn Deck.shows(self, wanted: Str) -> Bool { helpers.button_for(@labels(), wanted) is not none }
+
 // Presses whichever buttons show the way to `wanted`, and returns those presses.
-fn Deck.choose(edit self, wanted: Str) -> Text {
-  var presses = ""
-  while helpers.button_for(@labels(), wanted) is some(button) {
-    presses.add("{Int(button) + 1}")
-    @press("{Int(button) + 1}")
+fn Deck.choose(edit self, wanted: Str) -> ignorable Text {
+  var plan = @choice()
+  outcome = helpers.follow_labels(edit plan, [wanted])
+  expect outcome.presses != ""
+  @press(outcome.presses)
+  expect if outcome.is_finished {
+    @session.phase is not :choosing(_)
+  } else {
+    @choice().here == plan.here
   }
 
+  outcome.presses
+}
+
+fn Deck.choice(self) -> Choice {
+  :choosing(choice) = @session.phase else panic("nothing is on offer")
+  choice
+}
+
+// Answers a question by a label, which has to type `key` and Enter, or itself if there's no key.
+// It clears `typed` first.
+fn Deck.presses_for(edit self, question: Str, label: Str, key: Str? = none) -> ignorable Text {
+  @ask(question)
+  @typed = ""
+  presses = @choose(label)
+  expect @typed == "{key else label}\r"
   presses
 }
 
@@ -272,7 +292,7 @@ test "a wider range has paths of its own, and leaves the first one's alone" {
   var deck = Deck.showing("Haul 1 started\n")
   deck.enter_boxes("1-40", "1331")
   deck.enter_boxes("1-60", "")
-  _ = deck.choose("60")
+  deck.choose("60")
   deck.enter_boxes(each("1-40", "1-30"), "1331")
   expect deck.typed == "12\r60\r12\r"
 }
@@ -548,25 +568,14 @@ test "each option that a log prints is offered once, however the menu is set out
   }
 
   deck = Deck.showing(menu + if has_question { "\nChoice: " } else { "\n" })
-  :choosing(choice) = deck.session.phase else panic("the menu isn't on offer")
-  expect typable(choice).sorted() == keys.sorted()
+  expect typable(deck.choice()).sorted() == keys.sorted()
 }
 
 test "a key is sent by itself, and isn't learned" {
   var deck = Deck.showing("Haul 1 started\n" + species)
-  for label in ["Other…", "Keys…", "tab"] {
-    page = deck.page()
-    while deck.page() == page and helpers.button_for(deck.labels(), label) is some(button) {
-      deck.press("{Int(button) + 1}")
-    }
-  }
-
+  for label in ["Other…", "Keys…", "tab"] { deck.choose(label) }
   deck.print("\nHaul 1 ended\n")
   expect deck.typed == "\t" and deck.session.memory.learned.is_empty()
-}
-
-fn Deck.page(self) -> sheets.Page? {
-  if @session.phase is :choosing(choice) { choice.here.page } else { none }
 }
 
 test "a discarded choice is announced for a whole second, however often the prompt changes" {
@@ -692,8 +701,7 @@ test "a question's answers are offered just when nothing stands in its field" {
   size = each(0..=answer.size)
   var deck = Deck.reading_keys(question + answer[..size])
   deck.wait(3s)
-  :choosing(choice) = deck.session.phase else panic("nothing is on offer")
-  expect typable(choice).size == if size == 0 { 2 } else { 0 }
+  expect typable(deck.choice()).size == if size == 0 { 2 } else { 0 }
 }
 
 test "a question's last word isn't taken for an answer" {
@@ -737,8 +745,7 @@ test "whatever was chosen from a menu, an open question types just one plain lin
   }
 
   deck.ask("Haul 1 ended\nSpecies (name): ")
-  :choosing(choice) = deck.session.phase else panic("nothing is on offer")
-  lines = typable(choice)
+  lines = typable(deck.choice())
   expect lines.size == 2 and not lines.join("").chars.any(char => char.is_unsafe_to_print())
 }
 
@@ -804,12 +811,12 @@ fn Deck.haul(self) -> Int? { @session.memory.tracker.haul()?.number }
 // The log prints `text`, and the crew enter a tusk.
 fn Deck.land_tusk(edit self, text: Str) {
   @ask(text + species)
-  expect @choose("Tusk") != ""
+  @choose("Tusk")
 }
 
 fn Deck.turn_page(edit self, text: Str) {
   @ask("{text}Press Enter")
-  expect @choose("Enter") != ""
+  @choose("Enter")
 }
 
 test "a haul goes on through a report of two pages, even after a restart" {
@@ -894,8 +901,7 @@ test "each menu that a log shows is offered whole, whatever it showed before" (
     deck.print(keys.map(key => "{key}) {label.text}\n").join(""))
     if has_question { deck.print("Choice: ") }
     deck.wait(3s)
-    :choosing(choice) = deck.session.phase else panic("the menu isn't on offer")
-    expect typable(choice).sorted() == keys
+    expect typable(deck.choice()).sorted() == keys
     _ = deck.session.send(:line(keys[0], none), :lines, deck.now)
   }
 }
@@ -958,8 +964,7 @@ test "a menu that's redrawn after any resize is offered whole" {
   deck.session.resize(each(30, 40, 70), each(6, 12, 14, 30), deck.now)
   deck.print(menu)
   deck.wait(1s)
-  :choosing(choice) = deck.session.phase else panic("the menu isn't on offer")
-  expect typable(choice).size == size
+  expect typable(deck.choice()).size == size
 }
 
 test "a press that's passed on late counts only for the prompt that it was made at" {
@@ -1073,9 +1078,7 @@ test "any number in the question itself counts, though not one in a reading abov
   expect outlives("1) A  2) B  3) C  4) D\n@\n> ", "Scale (3.4 kg)", "Scale (3.5 kg)")
 }
 
-fn ignoring(words: Str) -> Vocabulary {
-  Vocabulary { ignored: Words.parse(words) else panic("bad words") }
-}
+fn ignoring(words: Str) -> Vocabulary { Vocabulary { ignored: helpers.words(words) } }
 
 test "an ignored word hides the rest of its line and no more, wherever it stands" {
   screen = designs[each(0..designs.size)].replace("$", questions[each(0..questions.size)])
@@ -1115,30 +1118,15 @@ test "an ignored word doesn't cut an answer short" {
   expect deck.typed == "10\r"
 }
 
-// Follows the labels to `wanted`, and stops once it has been chosen.
-fn Deck.pick(edit self, wanted: Str) {
-  loop {
-    before = @place()
-    button = helpers.button_for(@labels(), wanted) else panic("no button leads there")
-    @press("{Int(button) + 1}")
-    if @place() != before { return }
-  }
-}
-
-// A label that's alone on its button may still take more presses, if its neighbors have gone.
-fn Deck.place(self) -> (sheets.Page, Text)? {
-  if @session.phase is :choosing(choice) { (choice.here.page, choice.here.spelled) } else { none }
-}
-
 fn Deck.begin_spelling(edit self, text: Str) {
-  if helpers.button_for(@labels(), "Spell…") is none { @pick("Other…") }
-  @pick("Spell…")
-  for char in text.chars { @pick("{char}") }
+  if not @shows("Spell…") { @choose("Other…") }
+  @choose("Spell…")
+  for char in text.chars { @choose("{char}") }
 }
 
 fn Deck.spell(edit self, text: Str) {
   @begin_spelling(text)
-  @pick("Done")
+  @choose("Done")
 }
 
 fn Deck.status(self) -> Text {
@@ -1149,7 +1137,7 @@ test "a PIN is neither shown nor kept, though its question is read as a range" {
   var deck = Deck.reading_keys("Haul 1 started\nPIN (4-6 digits): ")
   deck.begin_spelling("4711")
   expect deck.status() == "Haul 1 | PIN (4-6 digits): ****_"
-  deck.pick("Done")
+  deck.choose("Done")
   for _ in 0..4 {
     deck.print("*")
     deck.wait(300ms)
@@ -1224,7 +1212,7 @@ test "menus, ranges and other words aren't taken for secrets" {
   )
   var deck = Deck.showing("Haul 1 started\n" + question)
   topic = deck.session.seen.prompt.topic()
-  if wanted == "4711" { deck.spell(wanted) } else { deck.pick(wanted) }
+  if wanted == "4711" { deck.spell(wanted) } else { deck.choose(wanted) }
   deck.print("\nHaul 1 ended\n")
   expect deck.session.memory.habits(topic).size == 1
 }
@@ -1240,7 +1228,7 @@ const which_fish = "1) Cod  2) Halibut  3) Ling\nSpecies: "
 
 fn Deck.answer(edit self, question: Str, wanted: Str) {
   @ask(question)
-  @pick(wanted)
+  @choose(wanted)
 }
 
 fn Deck.species(self) -> Text? { @session.memory.species().map(it => it.name) }
@@ -1277,10 +1265,10 @@ test "there's no species after Enter alone, a key or a secret" {
   deck.ask(if given is :pin { "Species PIN: " } else { "Species code: " })
   if given is :hidden_line { deck.reading = :hidden_lines }
   match given {
-    :enter_alone => deck.pick("Enter")
+    :enter_alone => deck.choose("Enter")
     :key => {
       deck.answer(which_fish, "Other…")
-      for label in ["Keys…", "tab"] { deck.pick(label) }
+      for label in ["Keys…", "tab"] { deck.choose(label) }
     }
     :hidden_line | :pin => deck.spell("QZX")
   }
@@ -1296,7 +1284,7 @@ test "a choice that's undone or discarded leaves the species alone" {
   deck.press(each("3", "34"))
   deck.ask("Keep? (y/n) ")
   deck.wait(1s)
-  deck.pick("y")
+  deck.choose("y")
   expect deck.species() == "Halibut"
 }
 
@@ -1341,15 +1329,6 @@ table Catch | label: Str | grade: Str | weight: Str | kept: Str {
   cod       | "Cod"      | "B"        | "4.5"       | "y"
   halibut   | "Halibut"  | "F"        | "30.0"      | "n"
   ling      | "Ling"     | "A"        | "9.0"       | "y"
-}
-
-// Enters an answer that's typed as it's labeled, and returns the presses that it took.
-fn Deck.presses_for(edit self, question: Str, wanted: Str) -> Text {
-  @ask(question)
-  @typed = ""
-  presses = @choose(wanted)
-  expect @typed == "{wanted}\r"
-  presses
 }
 
 // Returns the presses for its grade and its weight.
@@ -1441,7 +1420,7 @@ test "a secret isn't kept under a species" {
   deck.ask(question)
   deck.begin_spelling("QZX")
   expect deck.status().ends_with(" ***_")
-  deck.pick("Done")
+  deck.choose("Done")
   expect deck.typed.ends_with("QZX\r") and not json.encode(deck.session.memory).contains("QZX")
 }
 
@@ -1495,15 +1474,6 @@ test "spelled species are learned apart at an open question, whatever their case
 
 const species_or_finish = "1) Cod  2) Halibut  3) Ling\nSpecies (1-3, 0 to finish): "
 
-// Returns the presses for a label, which have to type `key` and Enter.
-fn Deck.presses_to_send(edit self, question: Str, label: Str, key: Str) -> Text {
-  @ask(question)
-  @typed = ""
-  presses = @choose(label)
-  expect @typed == "{key}\r"
-  presses
-}
-
 test "at a menu, a way out is one more option" {
   var deck = Deck.showing("Haul 1 started\n")
   question = species_or_finish + each("", "\n> ")
@@ -1513,7 +1483,7 @@ test "at a menu, a way out is one more option" {
     ("Halibut", "2", "31"),
     ("Ling", "3", "32"),
   ] {
-    expect deck.presses_to_send(question, label, key) == presses
+    expect deck.presses_for(question, label, key) == presses
   }
 }
 
@@ -1527,16 +1497,16 @@ test "a way out is offered with the choices that its question lists" {
   var deck = Deck.showing("Keep? (y/n, q to quit) ")
   expect deck.buttons() == ["n", "quit", "y,Other…"]
   for (label, key) in [("n", "n"), ("quit", "q"), ("y", "y")] {
-    _ = deck.presses_to_send("Keep? (y/n, q to quit) ", label, key)
+    deck.presses_for("Keep? (y/n, q to quit) ", label, key)
   }
 }
 
 test "a menu's way out is learned, and kept if the menu isn't printed again" {
   question = "Species (Enter to skip): "
   var deck = Deck.showing("Haul 1 started\n")
-  expect deck.presses_to_send("1) Cod  2) Halibut  3) Ling\n" + question, "skip", "") == "32"
+  expect deck.presses_for("1) Cod  2) Halibut  3) Ling\n" + question, "skip", "") == "32"
   deck.answer("Keep? (y/n) ", "y")
-  expect deck.presses_to_send(question, "skip", "") == "32"
+  expect deck.presses_for(question, "skip", "") == "32"
   deck.ask("Haul 1 ended\nHaul 2 started\n1) Cod  2) Halibut  3) Ling\n" + question)
   expect deck.choose("skip") == "2"
 }
@@ -1550,11 +1520,7 @@ test "ways out with the same words show their keys" {
 test "a way out that only turns a report's page doesn't begin that haul" {
   var deck = Deck.showing("")
   deck.land_tusk("Haul 2 started\n")
-  _ = deck.presses_to_send(
-    "Haul 40 started\n1. Cod 3.4\n2. Ling 5.0\nMore (Enter to go on): ",
-    "go on",
-    "",
-  )
+  deck.presses_for("Haul 40 started\n1. Cod 3.4\n2. Ling 5.0\nMore (Enter to go on): ", "go on", "")
   deck.ask("Haul 40 ended\n")
   expect deck.haul() == 2
 }
@@ -1585,7 +1551,7 @@ test "a way out's key leaves no species, however it's entered" {
   var deck = Deck.showing("Haul 1 started\n", by_species())
   deck.answer(which_fish, "Halibut")
   deck.ask(question)
-  if each(true, false) { deck.pick(label) } else { deck.spell("0") }
+  if each(true, false) { deck.choose(label) } else { deck.spell("0") }
   expect deck.typed == "2\r0\r" and deck.species() is none
 }
 
@@ -1593,8 +1559,8 @@ const weight_or_cancel = "Weight (0.5-99.9, 0 to cancel): "
 
 test "at a range, a way out is offered beside the numbers" {
   var deck = Deck.showing(each("", "Haul 1 started\n"))
-  expect deck.presses_to_send(weight_or_cancel, "cancel", "0").size <= 3
-  for weight in ["0.5", "99.9"] { _ = deck.presses_for(weight_or_cancel, weight) }
+  expect deck.presses_for(weight_or_cancel, "cancel", "0").size <= 3
+  for weight in ["0.5", "99.9"] { deck.presses_for(weight_or_cancel, weight) }
   deck.answer(weight_or_cancel, "Other…")
   expect deck.buttons() == ["Spell…", "Keys…", ""]
 }
@@ -1602,18 +1568,18 @@ test "at a range, a way out is offered beside the numbers" {
 test "a range may have several ways out" {
   question = "Weight (0.5-99.9; Enter to skip) [q to end haul]: "
   var deck = Deck.showing("")
-  _ = deck.presses_to_send(question, "skip", "")
-  _ = deck.presses_to_send(question, "end haul", "q")
+  deck.presses_for(question, "skip", "")
+  deck.presses_for(question, "end haul", "q")
 }
 
 test "a way out that's mostly chosen takes one press in the next haul" {
   question = "Weight (0.5-99.9, Enter to skip): "
   var deck = Deck.showing("Haul 1 started\n")
-  for _ in 0..2 { _ = deck.presses_for(question, "4.5") }
-  for _ in 0..18 { expect deck.presses_to_send(question, "skip", "").size == 3 }
+  for _ in 0..2 { deck.presses_for(question, "4.5") }
+  for _ in 0..18 { expect deck.presses_for(question, "skip", "").size == 3 }
   deck.ask("Haul 1 ended\nHaul 2 started\n")
-  expect deck.presses_to_send(question, "skip", "").size == 1
-  for weight in ["0.5", "4.5", "99.9"] { _ = deck.presses_for(question, weight) }
+  expect deck.presses_for(question, "skip", "").size == 1
+  for weight in ["0.5", "4.5", "99.9"] { deck.presses_for(question, weight) }
 }
 
 test "a range isn't a way out, and a number gets no second button" {
@@ -1627,10 +1593,10 @@ test "a range isn't a way out, and a number gets no second button" {
 test "a way out keeps its presses as its range narrows, even past its key" {
   var deck = Deck.showing("Haul 1 started\n")
   expect deck.presses_for("Boxes (0-40, 0 to cancel): ", "0") == "1111"
-  expect deck.presses_to_send("Boxes (1-30, 0 to cancel): ", "cancel", "0") == "1111"
+  expect deck.presses_for("Boxes (1-30, 0 to cancel): ", "cancel", "0") == "1111"
 
-  presses = deck.presses_to_send("Hooks (1-40, 41 to cancel): ", "cancel", "41")
-  expect deck.presses_to_send("Hooks (1-30, 31 to cancel): ", "cancel", "31") == presses
+  presses = deck.presses_for("Hooks (1-40, 41 to cancel): ", "cancel", "41")
+  expect deck.presses_for("Hooks (1-30, 31 to cancel): ", "cancel", "31") == presses
 }
 
 test "a way out that's first named in mid-haul moves nothing, even in an older file" {
@@ -1643,7 +1609,7 @@ test "a way out that's first named in mid-haul moves nothing, even in an older f
 
   deck.enter_boxes("1-40, u to undo", "1331")
   deck.enter_boxes("1-40, u to undo", "")
-  for label in ["Other…", "New this haul…", "undo"] { deck.pick(label) }
+  for label in ["Other…", "New this haul…", "undo"] { deck.choose(label) }
   expect deck.typed == "12\r12\ru\r"
 }
 
@@ -1680,7 +1646,7 @@ test "an open question keeps its presses as a way out comes and goes" {
   deck.restart()
   deck.ask("Bait (x to go back): ")
   expect deck.buttons() == ["Spell…", "Enter", "go back"]
-  deck.pick("Enter")
+  deck.choose("Enter")
   deck.ask("Haul 1 ended\nHaul 2 started\nBait (x to go back): ")
   deck.ask("Bait: ")
   expect deck.buttons() == ["", "Spell…", "Enter"]
@@ -1689,10 +1655,10 @@ test "an open question keeps its presses as a way out comes and goes" {
 test "a way out keeps its presses when it's reworded" {
   form = each("Weight (0.5-99.9, #): ", "Bait (#): ")
   var deck = Deck.showing("Haul 1 started\n")
-  presses = deck.presses_to_send(form.replace("#", "0 to cancel"), "cancel", "0")
-  expect deck.presses_to_send(form.replace("#", "0 to give up"), "give up", "0") == presses
+  presses = deck.presses_for(form.replace("#", "0 to cancel"), "cancel", "0")
+  expect deck.presses_for(form.replace("#", "0 to give up"), "give up", "0") == presses
   both = form.replace("#", "g to give up, 0 to cancel")
-  expect deck.presses_to_send(both, "cancel", "0") == presses
+  expect deck.presses_for(both, "cancel", "0") == presses
 }
 
 const ling_first = "1) Ling  2) Cod  3) Halibut\n"
@@ -1706,7 +1672,7 @@ test "a menu that's printed once is kept, though its question changes a little" 
   )
   var deck = Deck.showing("Haul 1 started\n")
   for question in [ling_first + first, second] {
-    expect deck.presses_to_send(question, "Cod", "2") == "1"
+    expect deck.presses_for(question, "Cod", "2") == "1"
     deck.answer(what_weight, "4.5")
   }
 }
@@ -1714,11 +1680,11 @@ test "a menu that's printed once is kept, though its question changes a little" 
 test "a kept menu's way out stays put, and one that its question gains is new this haul" {
   var deck = Deck.showing("Haul 1 started\n{ling_first}Species (1-3, 0 to finish): ")
   expect deck.buttons() == ["Cod", "finish", "Halibut,Ling,Other…"]
-  deck.pick("Cod")
+  deck.choose("Cod")
   deck.answer(what_weight, "4.5")
   deck.ask("Species (1-3, 0 to finish, u to undo): ")
   expect deck.buttons() == ["Cod", "finish", "Halibut,Ling,Other…"]
-  for label in ["Other…", "New this haul…", "undo"] { deck.pick(label) }
+  for label in ["Other…", "New this haul…", "undo"] { deck.choose(label) }
   expect deck.typed == "2\r4.5\ru\r"
 }
 
@@ -1807,22 +1773,22 @@ test "questions that differ by a number keep menus of their own, if those share 
   var deck = Deck.showing("Haul 1 started\n")
   deck.answer("1) Fore  2) Aft\nHold 1 (1-2): ", "Aft")
   deck.answer("1) Port  2) Starboard\nHold 2 (1-2): ", "Port")
-  _ = deck.presses_to_send("Hold 1 (1-2): ", "Aft", "2")
-  _ = deck.presses_to_send("Hold 2 (1-2): ", "Port", "1")
+  deck.presses_for("Hold 1 (1-2): ", "Aft", "2")
+  deck.presses_for("Hold 2 (1-2): ", "Port", "1")
 }
 
 test "a menu is kept though its default was taken, or its question was erased" {
   var deck = Deck.showing("Haul 1 started\n{ling_first}Species (1-3) [1]: ")
   _ = deck.session.send(:line("", ""), :lines, deck.now)
   deck.answer(each("", "\u{1b}[A\u{1b}[K") + what_weight, "4.5")
-  expect deck.presses_to_send("Species (1-3) [2]: ", "Cod", "2") == "1"
+  expect deck.presses_for("Species (1-3) [2]: ", "Cod", "2") == "1"
 }
 
 test "a menu is kept for a question that stood above it" {
   var deck = Deck.showing("Haul 1 started\n")
   deck.answer("Which species?\n{ling_first}> ", "Cod")
   deck.answer(what_weight, "4.5")
-  expect deck.presses_to_send("Which species?\n> ", "Cod", "2") == "1"
+  expect deck.presses_for("Which species?\n> ", "Cod", "2") == "1"
 }
 
 test "a menu that was printed later is the one that's kept, even if nothing was chosen from it" {
@@ -1831,7 +1797,7 @@ test "a menu that was printed later is the one that's kept, even if nothing was 
   deck.ask("1) Cod  2) Halibut  3) Ling\nSpecies: ")
   deck.spell("x")
   deck.answer(what_weight, "4.5")
-  expect deck.presses_to_send("Species: ", "Cod", "1") == "1"
+  expect deck.presses_for("Species: ", "Cod", "1") == "1"
 }
 
 const four_fish = "1) Ling  2) Cod  3) Halibut  4) Tusk\nSpecies (1-4): "
@@ -1890,11 +1856,11 @@ test "the buttons are those of the latest menu, whatever range its question give
     var menu = List.filled_by(open.size, at => "{keys[at]}) {fish[open[at]]}\n").join("")
     for at, key in keys {
       deck.ask(menu + question)
-      :choosing(choice) = deck.session.phase else panic("nothing is on offer")
-      expect typable(choice).sorted() == keys
+      expect typable(deck.choice()).sorted() == keys
 
       // One that has opened in mid-haul is behind "Other…".
-      (name, presses) = (fish[open[at]], deck.choose(fish[open[at]]))
+      name = fish[open[at]]
+      presses = if deck.shows(name) { deck.choose(name) } else { "" }
       expect presses == "" or deck.typed.ends_with("\r{key}\r")
       if haul == 1 {
         expect presses != "" and presses == paths.get_or_insert(name, presses)
@@ -1909,7 +1875,7 @@ test "a report of the catch doesn't take the place of a menu that's still on the
   var deck = Deck.showing("Haul 1 started\n")
   deck.answer(four_fish, "Cod")
   deck.answer(what_weight, "4.5")
-  expect deck.presses_to_send("1. Cod 4.5 kg\n2. Ling 3.0 kg\nSpecies (1-4): ", "Cod", "2") == "1"
+  expect deck.presses_for("1. Cod 4.5 kg\n2. Ling 3.0 kg\nSpecies (1-4): ", "Cod", "2") == "1"
 }
 
 test "a short menu may have all new options, and a number that it lacks can be spelled" {
@@ -1929,16 +1895,16 @@ test "an older file shows which questions have had a menu" {
   var deck = Deck.showing("")
   deck.session = Session(Screen(40, 12, Phrases {}), json.decode_saved<Memory>(saved), deck.now)
   deck.restart()
-  _ = deck.presses_to_send("1) Cod  2) Halibut\nSpecies (1-4): ", "Cod", "1")
-  _ = deck.presses_for("1. Cod 4.5 kg\n2. Ling 3.0 kg\nBoxes (1-40): ", "40")
+  deck.presses_for("1) Cod  2) Halibut\nSpecies (1-4): ", "Cod", "1")
+  deck.presses_for("1. Cod 4.5 kg\n2. Ling 3.0 kg\nBoxes (1-40): ", "40")
 }
 
 test "a range beside a bare > has had a menu just if the question above it has" {
   var deck = Deck.showing("Haul 1 started\n")
   deck.answer("1) Add  2) End\n> ", "Add")
   deck.answer(ling_first + "Species:\n(1-3) > ", "Cod")
-  _ = deck.presses_to_send("1) Cod  2) Halibut\nSpecies:\n(1-3) > ", "Cod", "1")
-  _ = deck.presses_for("1. Cod 4.5 kg\n2. Ling 3.0 kg\nBoxes:\n(1-40) > ", "40")
+  deck.presses_for("1) Cod  2) Halibut\nSpecies:\n(1-3) > ", "Cod", "1")
+  deck.presses_for("1. Cod 4.5 kg\n2. Ling 3.0 kg\nBoxes:\n(1-40) > ", "40")
 }
 
 const length_form = "Length in cm (10-99, Enter to repeat): "
@@ -1946,7 +1912,7 @@ const length_form = "Length in cm (10-99, Enter to repeat): "
 test "a form that takes two digits and is drawn again empty gets no Enter" {
   var deck = Deck.reading_keys(clear + length_form)
   for length in ["45", "62"] {
-    deck.pick(length)
+    deck.choose(length)
     deck.print(length[..1])
     deck.wait(50ms)
     deck.print(length[1..] + clear + length_form)
@@ -1959,7 +1925,7 @@ test "a form that takes two digits and is drawn again empty gets no Enter" {
 test "a form that's drawn again with all that has been typed gets its Enter" {
   form = "{clear}Length in cm (10-99): "
   var deck = Deck.reading_keys(form)
-  deck.pick("45")
+  deck.choose("45")
   for _ in 0..2 {
     deck.print(form + deck.typed)
     deck.wait(300ms)
@@ -1994,7 +1960,7 @@ test "a form gets an answer's keys until it has taken the answer, and none after
   for number in answers.first_items(3) {
     answer = "{number % 9990 + 10}"
     deck.typed = ""
-    deck.pick(answer)
+    deck.choose(answer)
     var read = 0
     for _ in 0..400 {
       if read < deck.typed.size {
@@ -2024,14 +1990,14 @@ test "a PIN is secret above a > with a way out beside it" {
   for _ in 0..2 {
     deck.begin_spelling("4711")
     expect deck.status().ends_with("> ****_")
-    deck.pick("Done")
+    deck.choose("Done")
     for _ in 0..4 { deck.wait(300ms) }
     deck.ask(question)
   }
 
   deck.ask("Haul 1 ended\nHaul 2 started\n" + question)
   expect deck.buttons() == ["cancel", "Spell…", "Enter"]
-  deck.pick("cancel")
+  deck.choose("cancel")
   expect deck.typed == "4711\r4711\r0"
   expect not json.encode(deck.session.memory).contains("4711")
 }
@@ -2039,8 +2005,8 @@ test "a PIN is secret above a > with a way out beside it" {
 test "ways out beside a > belong to the question above it" {
   var deck = Deck.showing("Haul 1 started\n")
   weight = "Weight (0.5-99.9):\n(0 to cancel) > "
-  for number in ["0.5", "99.9"] { _ = deck.presses_for(weight, number) }
-  _ = deck.presses_to_send(weight, "cancel", "0")
+  for number in ["0.5", "99.9"] { deck.presses_for(weight, number) }
+  deck.presses_for(weight, "cancel", "0")
   deck.ask("Keep? (y/n)\n[q to quit] > ")
   expect deck.buttons() == ["n", "quit", "y,Other…"]
 }
@@ -2090,8 +2056,8 @@ test "a question is offered, kept secret and learned alike, whichever line has i
     moved.begin_spelling("4711")
     expect moved.status().contains("4711") == (query is not :pin | :listed_pin)
 
-    plain.pick("Done")
-    moved.pick("Done")
+    plain.choose("Done")
+    moved.choose("Done")
     expect moved.session.memory == plain.session.memory
   }
 }
@@ -2113,7 +2079,7 @@ test "the presses for a number that has gone don't choose a new way out with its
 
   deck.typed = ""
   deck.answer(discard, "Other…")
-  for label in ["New this haul…", "discard haul"] { deck.pick(label) }
+  for label in ["New this haul…", "discard haul"] { deck.choose(label) }
   expect deck.typed == "0\r"
 }
 
