@@ -1,41 +1,15 @@
 import json
 import ./contexts { Vocabulary }
-import ./hauls { Phrases }
 import ./helpers { by_species }
-import ./view
-
-// A session, its clock, and all that it has typed.
-type Deck { session: Session, now: MonotonicTime, reading: Reading = :lines, typed: Text = "" }
-
-fn Deck.showing(text: Str, vocabulary: Vocabulary = Vocabulary {}) -> Deck {
-  now = Clock.monotonic()
-  var deck = Deck { session: Session(Screen(40, 12, Phrases {}, vocabulary), Memory(), now), now }
-  deck.print(text)
-  deck.wait(150ms)
-  deck
+import ./session_tests/deck {
+  Catch, Deck, Label, Leaving, Pause, clear, designs, ling_first, species, species_or_finish,
+  typable, what_weight, which_fish, which_grade,
 }
 
-fn Deck.print(edit self, text: Str) { _ = @session.print(text.replace("\n", "\r\n"), @now) }
-
-fn Deck.wait(edit self, time: Duration) {
-  @now = @now + time
-  @enter(@session.tick(@reading, @now))
+// Sends a line with no presses. It's here since only this module may call `send`.
+pub fn send_line(edit session: Session, text: Str, habit: Text?, now: MonotonicTime) {
+  _ = session.send(:line(text, habit), :lines, now)
 }
-
-// The buttons are 1, 2 and 3, and 4 for Back.
-fn Deck.press(edit self, buttons: Str) {
-  for byte in buttons.bytes { @pass_on(Button.all[byte - '1'], @session.stamp(@now)) }
-}
-
-fn Deck.pass_on(edit self, button: Button, made: Stamp) {
-  @enter(@session.press(button, made, @reading, @now))
-}
-
-fn Deck.enter(edit self, keys: [Key]) { @typed.add(@session.screen.encode(keys).utf8_lossy()) }
-
-// Before anything is learned, Cod is 1, Ling is 2, Saithe is 31 and Tusk is 32.
-const species = "Fish 1\nc) Cod  l) Ling  s) Saithe  t) Tusk\nSpecies: "
-const clear = "\u{1b}[H\u{1b}[2J"
 
 test "a finished answer is typed once, however many presses follow" {
   var deck = Deck.showing(species)
@@ -134,8 +108,6 @@ test "a prompt that stays up from one haul to the next gets the new paths" {
   expect deck.typed == "t\rt\r"
 }
 
-fn Deck.reading_keys(text: Str) -> Deck { Deck { ..Deck.showing(text), reading: :keys } }
-
 test "a hotkey gets no Enter, whether the log is quick or slow" {
   var deck = Deck.reading_keys(species)
   deck.press("1")
@@ -169,12 +141,6 @@ test "a log that's known to need no Enter gets none" {
   deck.print("c")
   deck.wait(300ms)
   expect deck.typed == "c"
-}
-
-// The log echoes its last answer, and prints `text`.
-fn Deck.ask(edit self, text: Str) {
-  @print("x\n{text}")
-  @wait(150ms)
 }
 
 // The five species, each in `form` with its total in place of the #.
@@ -232,49 +198,6 @@ test "other numbers are part of an option's name" {
   deck.ask("Haul 1 ended\nHaul 2 started\n1) Cod 4-7 kg\n2) Cod 1-2 kg\n3) Cod 2-4 kg\nSize: ")
   deck.press("2")
   expect deck.typed == "3\r3\r3\r1\r"
-}
-
-fn Deck.labels(self) -> List<List<Text>> {
-  if @session.phase is :choosing(choice) { choice.labels() } else { [] }
-}
-
-fn Deck.buttons(self) -> List<Text> { @labels().map(labels => labels.join(",")) }
-
-fn Deck.shows(self, wanted: Str) -> Bool { helpers.button_for(@labels(), wanted) is not none }
-
-// Presses whichever buttons show the way to `wanted`, and returns those presses.
-fn Deck.choose(edit self, wanted: Str) -> ignorable Text {
-  var plan = @choice()
-  outcome = helpers.follow_labels(edit plan, [wanted])
-  expect outcome.presses != ""
-  @press(outcome.presses)
-  expect if outcome.is_finished {
-    @session.phase is not :choosing(_)
-  } else {
-    @choice().here == plan.here
-  }
-
-  outcome.presses
-}
-
-fn Deck.choice(self) -> Choice {
-  :choosing(choice) = @session.phase else panic("nothing is on offer")
-  choice
-}
-
-// Answers a question by a label, which has to type `key` and Enter, or itself if there's no key.
-// It clears `typed` first.
-fn Deck.presses_for(edit self, question: Str, label: Str, key: Str? = none) -> ignorable Text {
-  @ask(question)
-  @typed = ""
-  presses = @choose(label)
-  expect @typed == "{key else label}\r"
-  presses
-}
-
-fn Deck.enter_boxes(edit self, range: Str, presses: Str) {
-  @ask("Boxes ({range}): ")
-  @press(presses)
 }
 
 test "numbers that have gone leave their buttons blank" {
@@ -398,15 +321,6 @@ const questions: List<Text> = [
   "Grades\n1) A  2) B  3) C  4) D\nGrade: ",
 ]
 
-// Where a log may put a line, which is the @, on a screen whose prompt is the $.
-const designs: List<Text> = [
-  "@\n$",
-  "@\n\n-----\n$",
-  "@\nLength 71 cm\n$",
-  "Haul 1 started | @\n$",
-  "$\u{1b}7\u{1b}[10;1H@\u{1b}8",
-]
-
 // Begins a choice, has the log change a line in place, and returns whether the choice is still
 // open.
 fn outlives(screen: Str, before: Str, after: Str, vocabulary: Vocabulary = Vocabulary {}) -> Bool {
@@ -517,20 +431,6 @@ table Style   | form: Str {
   column      | "#  @"
 }
 
-table Label | text: Str {
-  plain     | "Cod"
-  capitals  | "COD"
-  accented  | "Ýsa"
-  two_words | "Blue ling"
-  sized     | "Cod 2-4 kg"
-  graded    | "Cod (B)"
-  totaled   | "Cod: 12"
-  boxed     | "Box (25 kg)"
-  cut       | "Cod  whole"
-  counted   | "Cod  whole  7"
-  other     | "Other…"
-}
-
 // What comes after an option.
 table Break | text: Str {
   row       | "\n"
@@ -538,16 +438,6 @@ table Break | text: Str {
   border    | " | "
   blank_row | "\n\n"
   section   | "\n\n-----\nFlatfish\n"
-}
-
-// Every line that some presses type, short of spelling it or pressing a key.
-fn typable(from: Choice) -> List<Text> {
-  Button.all[..3].flat_map(button => {
-    var choice = copy from
-    if choice.press(button) is some(:line(text, _)) { return List.filled(1, text) }
-    has_moved = choice.trail.size > from.trail.size
-    if has_moved and choice.here.page is not :spelling | :keys { typable(choice) } else { [] }
-  })
 }
 
 test "each option that a log prints is offered once, however the menu is set out" (
@@ -591,7 +481,6 @@ test "a discarded choice is announced for a whole second, however often the prom
   expect deck.session.phase is :choosing(_)
 }
 
-type Pause = brief | short | long
 type Happening = presses(Button) | pauses(Pause) | next_fish | ticks
 
 test "an answer is typed only by presses that were all made for the fish on the screen" (
@@ -800,25 +689,6 @@ test "a menu that's on offer as a haul starts has that haul's buttons" (
   expect deck.buttons() == Deck.showing("Haul 1 started\n" + menu_with(during)).buttons()
 }
 
-fn Deck.restart(edit self, vocabulary: Vocabulary = Vocabulary {}) {
-  var known = @session.memory
-  known.note_restart()
-  @session = Session(Screen(40, 12, Phrases {}, vocabulary), known, @now)
-}
-
-fn Deck.haul(self) -> Int? { @session.memory.tracker.haul()?.number }
-
-// The log prints `text`, and the crew enter a tusk.
-fn Deck.land_tusk(edit self, text: Str) {
-  @ask(text + species)
-  @choose("Tusk")
-}
-
-fn Deck.turn_page(edit self, text: Str) {
-  @ask("{text}Press Enter")
-  @choose("Enter")
-}
-
 test "a haul goes on through a report of two pages, even after a restart" {
   var deck = Deck.showing("")
   deck.land_tusk("Haul 2 started\n")
@@ -902,7 +772,7 @@ test "each menu that a log shows is offered whole, whatever it showed before" (
     if has_question { deck.print("Choice: ") }
     deck.wait(3s)
     expect typable(deck.choice()).sorted() == keys
-    _ = deck.session.send(:line(keys[0], none), :lines, deck.now)
+    deck.send(keys[0], none)
   }
 }
 
@@ -936,7 +806,7 @@ test "a question has the same buttons each time, whether or not its menu is prin
 
 test "a report that was taken for a menu isn't kept for its question" {
   var deck = Deck.showing("1. Cod 3.4\n2. Ling 5.0\nRemark: ")
-  _ = deck.session.send(:line("seal", "seal"), :lines, deck.now)
+  deck.send("seal", "seal")
   deck.enter_boxes("1-2", "1")
   deck.ask("Remark: ")
   expect deck.buttons() == ["Spell…", "Enter"]
@@ -1118,21 +988,6 @@ test "an ignored word doesn't cut an answer short" {
   expect deck.typed == "10\r"
 }
 
-fn Deck.begin_spelling(edit self, text: Str) {
-  if not @shows("Spell…") { @choose("Other…") }
-  @choose("Spell…")
-  for char in text.chars { @choose("{char}") }
-}
-
-fn Deck.spell(edit self, text: Str) {
-  @begin_spelling(text)
-  @choose("Done")
-}
-
-fn Deck.status(self) -> Text {
-  view.draw(@session, @reading, (80, 24)).text().lines()[view.log_rows(24)].trim()
-}
-
 test "a PIN is neither shown nor kept, though its question is read as a range" {
   var deck = Deck.reading_keys("Haul 1 started\nPIN (4-6 digits): ")
   deck.begin_spelling("4711")
@@ -1195,7 +1050,7 @@ test "a secret that an older file holds is never offered" (asking: Asking) {
   question = asking.form.replace("@", "PIN")
   var fresh = Deck.showing(question), deck = Deck.showing("")
   saved = `{"learned": {"@": ["4711", "4711"]}}`.replace("@", fresh.session.seen.prompt.topic())
-  deck.session = Session(Screen(40, 12, Phrases {}), json.decode_saved<Memory>(saved), deck.now)
+  deck.open_file(saved)
   deck.print(question)
   deck.wait(3s)
   fresh.wait(3s)
@@ -1223,15 +1078,6 @@ test "a range keeps its presses from the haul's start line, even if it wasn't an
   deck.press("1331")
   expect deck.typed == "12\r"
 }
-
-const which_fish = "1) Cod  2) Halibut  3) Ling\nSpecies: "
-
-fn Deck.answer(edit self, question: Str, wanted: Str) {
-  @ask(question)
-  @choose(wanted)
-}
-
-fn Deck.species(self) -> Text? { @session.memory.species().map(it => it.name) }
 
 test "the species is an option's name, or any other answer's text" {
   (question, label, name) = each(
@@ -1320,33 +1166,6 @@ test "an answer in a run without the settings may be the next species, so the la
   deck.answer(which_fish, "Cod")
   deck.restart(by_species())
   expect deck.species() is none
-}
-
-const which_grade = "Grade (A/B/C/D/E/F): "
-const what_weight = "Weight (0.5-99.9): "
-
-table Catch | label: Str | grade: Str | weight: Str | kept: Str {
-  cod       | "Cod"      | "B"        | "4.5"       | "y"
-  halibut   | "Halibut"  | "F"        | "30.0"      | "n"
-  ling      | "Ling"     | "A"        | "9.0"       | "y"
-}
-
-// Returns the presses for its grade and its weight.
-fn Deck.land(edit self, caught: Catch) -> (Text, Text) {
-  @answer(which_fish, caught.label)
-  presses = (@presses_for(which_grade, caught.grade), @presses_for(what_weight, caught.weight))
-  @answer("Keep? (y/n) ", caught.kept)
-  presses
-}
-
-fn Deck.in_second_haul(vocabulary: Vocabulary = by_species()) -> Deck {
-  var deck = Deck.showing("Haul 1 started\n", vocabulary)
-  for (caught, count) in [(Catch.cod, 10), (Catch.halibut, 5), (Catch.ling, 4)] {
-    for _ in 0..count { _ = deck.land(caught) }
-  }
-
-  deck.ask("Haul 1 ended\nHaul 2 started\n")
-  deck
 }
 
 test "each species has its own grade and weight, under its name" {
@@ -1471,8 +1290,6 @@ test "spelled species are learned apart at an open question, whatever their case
   deck.ask("Weight for this species: ")
   expect deck.status() == "Haul 2 | Weight for this species:"
 }
-
-const species_or_finish = "1) Cod  2) Halibut  3) Ling\nSpecies (1-3, 0 to finish): "
 
 test "at a menu, a way out is one more option" {
   var deck = Deck.showing("Haul 1 started\n")
@@ -1604,7 +1421,7 @@ test "a way out that's first named in mid-haul moves nothing, even in an older f
   deck.enter_boxes("1-40", "1331")
   if each(true, false) {
     saved = `{"tracker":{"current":{"number":1}},"ranges":[{"topic":"boxes","range":{"low":1,"high":40}}]}`
-    deck.session = Session(Screen(40, 12, Phrases {}), json.decode_saved<Memory>(saved), deck.now)
+    deck.open_file(saved)
   }
 
   deck.enter_boxes("1-40, u to undo", "1331")
@@ -1661,8 +1478,6 @@ test "a way out keeps its presses when it's reworded" {
   expect deck.presses_for(both, "cancel", "0") == presses
 }
 
-const ling_first = "1) Ling  2) Cod  3) Halibut\n"
-
 test "a menu that's printed once is kept, though its question changes a little" {
   (first, second) = each(
     ("Fish 1 species (1-3): ", "Fish 2 species (1-3): "),
@@ -1703,12 +1518,6 @@ table Wording | form: Str {
   above       | "Fish # species@:\n> "
   range_above | "Species (1-3) [%]@:\n> "
   unmarked    | "Fish # species (1-3)\n> "
-}
-
-table Leaving | text: Str {
-  stays       | ""
-  finishes    | " (0 to finish)"
-  undoes      | " [0 to finish, u to undo]"
 }
 
 // What the log asks between two fish.
@@ -1779,7 +1588,7 @@ test "questions that differ by a number keep menus of their own, if those share 
 
 test "a menu is kept though its default was taken, or its question was erased" {
   var deck = Deck.showing("Haul 1 started\n{ling_first}Species (1-3) [1]: ")
-  _ = deck.session.send(:line("", ""), :lines, deck.now)
+  deck.send("", "")
   deck.answer(each("", "\u{1b}[A\u{1b}[K") + what_weight, "4.5")
   expect deck.presses_for("Species (1-3) [2]: ", "Cod", "2") == "1"
 }
@@ -1893,7 +1702,7 @@ test "an older file shows which questions have had a menu" {
     `{"pins": [{"topic": "species", "first": ["cod\t"], "holders": [{"name": "cod", "detail": "", "key": "2"}]}]}`,
   )
   var deck = Deck.showing("")
-  deck.session = Session(Screen(40, 12, Phrases {}), json.decode_saved<Memory>(saved), deck.now)
+  deck.open_file(saved)
   deck.restart()
   deck.presses_for("1) Cod  2) Halibut\nSpecies (1-4): ", "Cod", "1")
   deck.presses_for("1. Cod 4.5 kg\n2. Ling 3.0 kg\nBoxes (1-40): ", "40")
@@ -2083,7 +1892,7 @@ test "the presses for a number that has gone don't choose a new way out with its
   expect deck.typed == "0\r"
 }
 
-test "they do choose one whose key the wider range named from the first" {
+test "the presses for a number that has gone choose a way out that was named with its key at first" {
   var deck = Deck.showing("Haul 1 started\n")
   for range in ["0-40", "1-40"] { deck.enter_boxes("{range}, 0 to cancel", "1111") }
   expect deck.typed == "0\r0\r"
