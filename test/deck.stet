@@ -5,6 +5,7 @@ import io
 import net
 import tasks
 import extra/tui
+import ./program { Gloves }
 
 const demo_log: [u8] = embed "../demo/catch-log"
 
@@ -15,26 +16,7 @@ const button_columns = 23
 type Deck { child: exec.Child, terminal: net.ConnId, pane: tui.Pane }
 
 fn Deck.start(name: Str, script: [u8], learns_species: Bool = false) -> Deck {
-  io.save("log.sh", script)
-  program = Env.get("PROGRAM") else fail error.other("PROGRAM isn't set")
-  state = exec.any_argument(name)
-  command: Command = if learns_species {
-    "{program} --state={state} --debounce 0s --learn weight --by species bash log.sh records"
-  } else {
-    "{program} --state={state} --debounce 0s bash log.sh records"
-  }
-
-  options = exec.Start {
-    input: :terminal,
-    output: :terminal,
-    error: :inherit,  // A development build's notes would be drawn over the buttons.
-    rows: 24,
-    columns: 80,
-    input_permit: exec.any_input(),
-  }
-
-  :started(child) = exec.start(command, options) else fail error.other("the program didn't start")
-  terminal = Exec.stream(child, :input) else panic("its input is a terminal")
+  Gloves { child, terminal } = take program.start(name, script, learns_species)
   Deck { child, terminal, pane: tui.Pane.new(80, 24, 0) }
 }
 
@@ -311,25 +293,6 @@ fn fill_in_a_form_twice() {
   deck.wait_for("got <4562>")
 }
 
-// Each time that it's hung up, it adds a line to the file `saved`.
-const saving_log = """
-  trap 'sleep 0.1; seq 3000; echo saved >> saved; exit' HUP
-  echo ready; while true; do sleep 0.05; done
-  """
-
-fn quit_while_the_log_saves() {
-  io.save("inner.sh", saving_log)
-  for script in ["bash inner.sh; echo Goodbye", saving_log] {
-    io.remove("saved")
-    var deck = Deck.start("saving", script)
-    deck.wait_for("ready")
-    deck.terminal.add("\u{3}")
-    ending = tasks.limit_waits(4s, () => exec.wait_for_end(deck.child))
-    error.check(ending is :exited(130), "Ctrl-C didn't quit soon, with 130")
-    error.check(io.exists("saved"), "the log was killed before it saved")
-  }
-}
-
 fn main() {
   fish_two_hauls()
   change_prompt_in_mid_choice()
@@ -341,5 +304,4 @@ fn main() {
   leave_at_full_size()
   fill_in_a_form_twice()
   resize_and_quit()
-  quit_while_the_log_saves()
 }

@@ -2,8 +2,8 @@
 import error
 import exec
 import io
-import net
 import tasks
+import ./program { Gloves }
 
 // The log's arguments are the name for its files, and the work that it does on a hangup. It adds a
 // line to NAME.hangups before that, and one to NAME.saved after it.
@@ -42,25 +42,9 @@ table Quit | code: Int {
   closing  | 129
 }
 
-type Run { child: exec.Child, terminal: net.ConnId }
-
 // Returns once NAME.pid says that the log is ready.
-fn Run.start(name: Str, script: Str) -> Run {
-  io.save("./{name}.sh", script)
-  program = Env.get("PROGRAM") else fail error.other("PROGRAM isn't set")
-  (state, file) = (exec.any_argument(name), exec.any_argument("{name}.sh"))
-  options = exec.Start {
-    input: :terminal,
-    output: :terminal,
-    error: :inherit,
-    rows: 24,
-    columns: 80,
-    input_permit: exec.any_input(),
-  }
-
-  :started(child) = exec.start("{program} --state={state} bash {file}", options)
-    else fail error.other("the program didn't start")
-  terminal = Exec.stream(child, :input) else panic("its input is a terminal")
+fn start_log(name: Str, script: Str) -> Gloves {
+  gloves = program.start(name, script)
   deadline = Clock.monotonic() + 30s
   while not io.exists("./{name}.pid") {
     error.check(Clock.monotonic() < deadline, "the log didn't start")
@@ -68,19 +52,19 @@ fn Run.start(name: Str, script: Str) -> Run {
   }
 
   _ = tasks.sleep(200ms)
-  Run { child, terminal }
+  gloves
 }
 
 // Returns how long it took.
-fn Run.quit(self, way: Quit) -> Duration {
+fn quit(gloves: Gloves, way: Quit) -> Duration {
   start = Clock.monotonic()
   match way {
-    :ctrl_c => @terminal.add("\u{3}")
-    :sigterm => _ = Exec.signal(@child, :term, false)
-    :closing => Net.close(@terminal)
+    :ctrl_c => gloves.terminal.add("\u{3}")
+    :sigterm => _ = Exec.signal(gloves.child, :term, false)
+    :closing => Net.close(gloves.terminal)
   }
 
-  code = match tasks.limit_waits(30s, () => exec.wait_for_end(@child)) {
+  code = match tasks.limit_waits(30s, () => exec.wait_for_end(gloves.child)) {
     :exited(code) => code
     :killed(signal) => 128 + signal
     :gone | :timed_out => fail error.other("the program didn't quit")
@@ -107,8 +91,8 @@ fn is_running(name: Str) -> Bool {
 
 fn try_quitting(launch: Launch, work: Work, way: Quit) {
   name = "{launch.name}-{work.name}-{way.name}"
-  run = Run.start(name, launch.script.replace("@", "bash log.sh {name} '{work.command}'"))
-  time = run.quit(way)
+  gloves = start_log(name, launch.script.replace("@", "bash log.sh {name} '{work.command}'"))
+  time = quit(gloves, way)
   Console.print("{name} took {time}")
   saves = lines_in("./{name}.saved")
   error.check(saves == if work.finishes { 1 } else { 0 }, "it saved {saves} times")
@@ -118,8 +102,8 @@ fn try_quitting(launch: Launch, work: Work, way: Quit) {
 }
 
 fn leave_a_daemon_alone() {
-  run = Run.start("daemon", "setsid bash -c 'echo $$ > daemon.pid; exec sleep 5' & sleep 60")
-  time = run.quit(:ctrl_c)
+  gloves = start_log("daemon", "setsid bash -c 'echo $$ > daemon.pid; exec sleep 5' & sleep 60")
+  time = quit(gloves, :ctrl_c)
   error.check(time < 4s and is_running("daemon"), "quitting didn't leave a daemon alone")
 }
 
