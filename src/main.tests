@@ -44,6 +44,61 @@ test "an answer reaches the log, whose last words and exit code are passed on" {
   })
 }
 
+test "--enter says whether a log that reads key by key gets Enter" {
+  (rule, echo, typed) = each(
+    ("auto", "", "B"),
+    ("skip", "", "B"),
+    ("always", "", "B\r"),
+    ("auto", "B", "B\r"),
+    ("skip", "B", "B"),
+    ("always", "B", "B\r"),
+  )
+  with_machine(() => {
+    app = start(
+      [:stdout("Grade (A/B/C): "), :read_until("B"), :stdout(echo), :read_to_end],
+      "--enter {rule}",
+    )
+    expect shows(app, "| Grade")
+    var modes = exec.TerminalModes {}
+    modes.set([:icanon, :echo], false)
+    Exec.terminal = modes
+    press(app, "2", gap: 2s)
+    expect Exec.stdin_of(0) == typed
+  })
+}
+
+test "hauls are followed in the log's own words, if the settings give them" {
+  has_settings = each(true, false)
+  menu = "1) Ling  2) Cod  3) Halibut\r\nSpecies: "
+  next_haul = "09:45 Set 7 aboard\r\n10:30 Set 8 begun\r\n"
+  with_machine(() => {
+    app = start(
+      asking(["06:10 Set 7 begun\r\n" + menu, menu, menu, next_haul + menu]),
+      if has_settings { `--haul-starts "set # begun" --haul-ends "set # aboard"` } else { "" },
+    )
+    for _ in 0..3 {
+      expect shows(app, if has_settings { "Haul 7 | Species:" } else { "Between hauls | Species:" })
+      press(app, "31")
+    }
+
+    expect shows(app, if has_settings { "Haul 8 | Species:" } else { "Between hauls | Species:" })
+    press(app, if has_settings { "2" } else { "31" })
+    expect Exec.stdin_of(0) == "1\r".repeat(4)
+  })
+}
+
+test "with no --state, what's learned is saved in the user's state folder" {
+  (settings, file): (List<Text>, Text) = each(
+    (["XDG_STATE_HOME=/state", "HOME=/crew"], "/state/gloves/memory.json"),
+    (["HOME=/crew"], "/crew/.local/state/gloves/memory.json"),
+  )
+  scenarios.run(main, autostart: false, settings: settings.map(it => it[..]), () => {
+    Exec.register_once("log", Script { steps: [:stdout("Haul 1 started\r\n"), :sleep(1s)] })
+    expect start_command("log", has_terminal: true).wait_for_exit(5s) == 0
+    expect read_file(file) is not none
+  })
+}
+
 test "an alarm in mid-choice isn't answered, even by a press at the same instant" {
   sim.set_max_delay(0ms)  // With a delay, the press could come before the alarm is printed.
   with_machine(() => {

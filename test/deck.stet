@@ -274,6 +274,14 @@ fn resize_and_quit() {
   error.check(io.exists("hung-up"), "the log had no chance to save")
 }
 
+fn pass_on_a_killed_logs_last_words() {
+  deck = Deck.start("killed", "echo 'Disk error'; sleep 0.5; kill -9 $$")
+  var output = List<u8>()
+  while tasks.limit_waits(30s, () => Net.read(deck.terminal, edit output, 4096)) is :ok(_) {}
+  error.check(exec.wait_for_end(deck.child) is :exited(137), "a kill gave the wrong exit code")
+  error.check(output.trim_end().ends_with("Disk error"), "the log's last words were lost")
+}
+
 // The form takes two digits without Enter, and is drawn again empty.
 fn fill_in_a_form_twice() {
   var deck = Deck.start(
@@ -304,4 +312,5 @@ fn main() {
   leave_at_full_size()
   fill_in_a_form_twice()
   resize_and_quit()
+  pass_on_a_killed_logs_last_words()
 }

@@ -181,3 +181,24 @@ test "a report that was taken for a menu isn't kept for its question" {
   deck.ask("Remark: ")
   expect deck.buttons() == ["Spell…", "Enter"]
 }
+
+test "only the last sixteen menus are kept" {
+  (count, buttons) = each((15, "Cod|Halibut|Ling,Other…"), (16, "1|2|3,Other…"))
+  var deck = Deck.showing("Haul 1 started\n")
+  deck.session.resize(40, 60, deck.now)
+  deck.answer(ling_first + "Species (1-3): ", "Cod")
+  for letter in "abcdefghijklmnop"[..count].chars {
+    deck.answer("1) Fore  2) Aft\nHold {letter} (1-2): ", "Aft")
+  }
+
+  deck.ask("Species (1-3): ")
+  expect deck.buttons().join("|") == buttons
+}
+
+test "a menu is lost if the log prints only a complaint and a bare >" {
+  (line, buttons) = each(("> ", "Spell…|Enter"), ("(0 to finish) > ", "finish|Spell…|Enter"))
+  var deck = Deck.showing("Haul 1 started\n")
+  deck.answer("{ling_first}Species:\n{line}", "Cod")
+  deck.ask("No such fish.\n{line}")
+  expect deck.buttons().join("|") == buttons
+}

@@ -1,4 +1,4 @@
-// How numbers keep their presses as a range narrows.
+// How numbers are offered, and keep their presses as a range narrows.
 import ./deck { Deck }
 
 test "numbers that have gone leave their buttons blank" {
@@ -85,4 +85,14 @@ test "after a blank button, a choice goes on once the crew has paused, and Back 
   deck.wait(500ms)
   deck.press("1331")
   expect deck.typed == "12\r12\r"
+}
+
+test "numbers are shown and sent as their range writes them" {
+  var deck = Deck.showing("Haul started\nBearing (000-359): ")
+  expect deck.status() == "Hauling | Bearing (000-359):" and deck.buttons()[0] == "000 to 119"
+  deck.choose("007")
+  deck.ask("Hold (-30..-2): ")
+  expect deck.buttons()[0] == "-30 to -21"
+  deck.choose("-18")
+  expect deck.typed == "007\r-18\r"
 }

@@ -209,6 +209,22 @@ test "menus that share a bare > are counted apart for a species" {
   expect deck.status() == "Haul 2 | >"
 }
 
+test "a question above a bare > is shown and learned by its words only if it has no menu" {
+  (fish, weight) = (ling_first + "Species:\n> ", "Weight (0.5-99.9):\n> ")
+  var deck = Deck.showing("Haul 1 started\n", by_species())
+  for _ in 0..5 {
+    deck.answer(fish, "Ling")
+    deck.answer(weight, "9.0")
+  }
+
+  deck.ask("Haul 1 ended\nHaul 2 started\n" + fish)
+  expect deck.status() == "Haul 2 | >" and deck.choose("Ling") == "2"
+  deck.ask(weight)
+  expect deck.status() == "Haul 2 | Ling | Weight (0.5-99.9): >" and deck.choose("9.0") == "2"
+  expect deck.session.memory.learned.keys() == ["", "weight", "weight\tling"]
+  expect deck.session.memory.had_menus == ["species"]
+}
+
 test "a run without the settings has the paths for all fish, and keeps each species' own" {
   var deck = Deck.in_second_haul()
   deck.restart()
