@@ -3,16 +3,9 @@ part repeats
 
 import unicode
 import ./contexts { Vocabulary }
+import ./kinds { Kind, digits, implied_kind, listed_in, question_ends, range_in, stated_kind }
 import ./menus { Option }
-import ./numbers { Range }
 import ./ways_out
-
-pub type Kind =
-  | menu(List<Option>)
-  | number(Range)
-  | pause    // It only waits for Enter.
-  | open     // It doesn't say what it accepts.
-  | unclear  // It may not be a question at all.
 
 // What a question has to do with the species.
 pub type Role =
@@ -149,10 +142,6 @@ fn topic_asked(above: [Text], question: Str) -> Text {
 
 fn rows_of(lines: [Text]) -> List<List<Option>> { lines.map(line => menus.options_in_line(line)) }
 
-fn listed_in(question: Str) -> List<Option> {
-  menus.options_in_question(ways_out.without(question))
-}
-
 fn with_listed(options: [Option], question: Str) -> List<Option> {
   options + listed_in(question).filter(extra => not has_key(options, extra.key))
 }
@@ -237,7 +226,6 @@ pub fn Prompt.has_option(self, key: Str) -> Bool {
   @kind is :menu(options) and has_key(options, key)
 }
 
-const question_ends = ascii_set("?:>)]=")
 const signed_number_bytes = ascii_set("-0123456789.")
 
 // Whether an answer, or the start of one, already stands after the question.
@@ -325,26 +313,6 @@ spec fn has_row_with(rows: [List<Option>], top: Int, key: Str) -> Bool {
   }
 }
 
-// What the question says that it accepts, in parentheses or brackets, or as its last words.
-fn stated_kind(question: Str) -> Kind? {
-  rest = ways_out.without(question)
-  for aside in reverse menus.asides(rest) {
-    listed = menus.options_in_question("({aside})")
-    has_sizes =
-      listed.any(option => option.label != option.key and range_in(option.label) is not none)
-    if not has_sizes and range_in(aside) is some(range) { return :number(range) }
-    if not listed.is_empty() { break }
-  }
-
-  options = listed_in(question)
-  if not options.is_empty() { return :menu(options) }
-
-  // With more words after it, a range may be a size, as in "Grade for cod 2-4 kg:".
-  :number(range) = implied_kind(rest) else return none
-  last = try rest.trim_end_chars(question_ends).trim_end().bytes.last()
-  if last.is_digit() { :number(range) } else { none }
-}
-
 // "Species (1-12):" is about the menu above it, but "Save? (y/n)" below a numbered report isn't.
 // A question that has had a menu may keep its range when options close.
 fn refers_to_menu(stated: Kind?, options: [Option], had_menu: Bool = false) -> Bool {
@@ -355,39 +323,4 @@ fn refers_to_menu(stated: Kind?, options: [Option], had_menu: Bool = false) -> B
     some(:menu(listed)) => listed.any(option => has_key(options, option.key))
     else => true
   }
-}
-
-fn implied_kind(question: Str) -> Kind {
-  rest = ways_out.without(question)
-  lower = rest.lower_ascii()
-  if ["press enter", "press return", "any key"].any(words => lower.contains(words)) {
-    return :pause
-  }
-
-  is_question = (question.bytes.last() is some(last) and question_ends.has(last))
-    or lower.words().first() is some("enter" | "type" | "choose" | "select")
-  if not is_question { return :unclear }
-  if range_in(rest) is some(range) { :number(range) } else { :open }
-}
-
-const digits = ascii_set("0123456789")
-const number_bytes = ascii_set("0123456789.")
-
-// Finds a range such as "1-99", "0.5..60", "-2 to 12" or "between 1 and 5".
-fn range_in(text: Str) -> Range? {
-  var line: Text = text
-  for link in ["..", "–", " - ", " to ", " and "] { line = line.replace(link, "-") }
-  line.words().filter_map(word => range_of(word.trim_chars(punctuation))).last()
-}
-
-const punctuation = ascii_set("()[],;:?>=")
-
-fn range_of(word: Str) -> Range? {
-  low_end = word.skip(if word.starts_with("-") { 1 } else { 0 }, number_bytes)
-  rest = try word[low_end..].strip_prefix("-")
-  high_end = rest.skip(if rest.starts_with("-") { 1 } else { 0 }, number_bytes)
-
-  // A unit may follow, but not the rest of a date.
-  if rest[high_end..].find_in(digits) is not none { return none }
-  Range.between(try numbers.parse(word[..low_end]), try numbers.parse(rest[..high_end]))
 }
