@@ -164,7 +164,9 @@ fn catch_fish(prompt: Prompt, edit known: Memory, key: Str) {
   paths = paths_by_key(prompt, edit known)
   var choice = Choice(Layout(prompt, edit known))
   for button in paths.get(key) else panic("the option has no path") {
-    if choice.press(button) is some(:line(_, habit)) { known.record(prompt.topic(), habit) }
+    if choice.press(button) is some(:line(_, habit)) {
+      known.record(prompt.question.habit_topic(), habit)
+    }
   }
 }
 

@@ -12,12 +12,10 @@ pub fn Species.key(self) -> Text { unicode.lower(@name) }
 
 // Each species makes a question another topic. No question's own topic has a tab, so none of them
 // can clash. Topics are saved in this form.
-pub fn Species.topic(self, prompt: Prompt) -> Text {
-  "{prompts.topic_of(prompt.wording())}\t{@key()}"
-}
+pub fn Species.topic(self, prompt: Prompt) -> Text { "{prompt.question.topic()}\t{@key()}" }
 
 pub proof fn topics_differ(one: Species, asked: Prompt, other: Species, prompt: Prompt) {
-  claim one.topic(asked) != prompt.topic()
+  claim one.topic(asked) != prompt.question.habit_topic()
   claim if one.key() != other.key() { one.topic(asked) != other.topic(prompt) }
 }
 

@@ -50,7 +50,7 @@ fn Model.layout(edit self, question: Question) -> Layout {
 }
 
 fn Model.answer(edit self, question: Question, text: Str) {
-  topic = prompts.parse([], question.text).topic()
+  topic = prompts.parse([], question.text).question.habit_topic()
   @all.record(topic, text)
   if question is not :length and @kind is some(kind) {
     @apart[Int(kind)].record(topic, text)

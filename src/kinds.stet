@@ -10,6 +10,8 @@ pub type Kind =
   | open     // It doesn't say what it accepts.
   | unclear  // It may not be a question at all.
 
+pub fn kind_of(question: Str) -> Kind { stated_kind(question) else implied_kind(question) }
+
 // What the question says that it accepts, in parentheses or brackets, or as its last words.
 pub fn stated_kind(question: Str) -> Kind? {
   rest = ways_out.without(question)

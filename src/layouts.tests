@@ -8,7 +8,7 @@ fn first_buttons(layout: Layout, page: Page = :top) -> List<Text> {
 
 // The prompt's first buttons between hauls, after one in which it got these answers.
 fn buttons_after(prompt: Prompt, answers: [Text], page: Page = :top) -> List<Text> {
-  var known = having_learned(prompt.topic(), answers, is_hauling: false)
+  var known = having_learned(prompt.question.habit_topic(), answers, is_hauling: false)
   first_buttons(Layout(prompt, edit known), page)
 }
 

@@ -156,8 +156,8 @@ pub spec fn has_same_species(one: Memory, other: Memory) -> Bool {
 // Whatever fish came between, a species has the same topic for a question all haul.
 pub proof fn topics_stay_put(before: Memory, first: Prompt, after: Memory, second: Prompt) {
   require keeps_paths(before, after), has_same_species(before, after)
-  require second.role == first.role, second.topic() == first.topic()
-  require prompts.topic_of(second.wording()) == prompts.topic_of(first.wording())
+  require second.role == first.role, second.question.habit_topic() == first.question.habit_topic()
+  require second.question.topic() == first.question.topic()
   claim after.topic_for(second) == before.topic_for(first)
 }
 
@@ -195,12 +195,12 @@ pub fn Memory.species_for(self, prompt: Prompt) -> Species? {
 
 // The topic that this prompt's paths come from.
 pub fn Memory.topic_for(self, prompt: Prompt) -> Text {
-  @species_for(prompt)?.topic(prompt) else prompt.topic()
+  @species_for(prompt)?.topic(prompt) else prompt.question.habit_topic()
 }
 
 pub fn Memory.note_asked(edit self, prompt: Prompt) {
   if prompt.role is :leads { @last_species = @last_species?.as_shown_in(prompt) }
-  if prompt.has_printed_menu() { @had_menus.push_unique(prompts.topic_of(prompt.wording())) }
+  if prompt.has_printed_menu() { @had_menus.push_unique(prompt.question.topic()) }
 }
 
 pub fn Memory.habits(self, topic: Str) -> List<Text> { copy (@learned.get(topic) else return []) }
@@ -225,7 +225,7 @@ pub fn Memory.note_answered(edit self, prompt: Prompt, text: Str, habit: Text?) 
     }
   }
 
-  @record(prompt.topic(), habit, text == "")
+  @record(prompt.question.habit_topic(), habit, text == "")
   match prompt.role {
     :leads => @last_species = Species.of_answer(prompt, text, habit)
     :follows => if @species() is some(species) { @record(species.topic(prompt), habit, text == "") }

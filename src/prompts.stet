@@ -1,10 +1,10 @@
 // Works out what a catch log is asking, from the text that it has printed.
 part repeats
 
-import unicode
 import ./contexts { Vocabulary }
-import ./kinds { Kind, digits, implied_kind, listed_in, question_ends, range_in, stated_kind }
+import ./kinds { Kind, digits, listed_in, question_ends, range_in, stated_kind }
 import ./menus { Option }
+import ./questions { Question, lower_words }
 import ./ways_out
 
 // What a question has to do with the species.
@@ -17,10 +17,7 @@ pub type Role =
 pub data Prompt {
   // The words above a menu, without any clock or gauge that ticks there.
   heading: Text = "",
-
-  // The line that really asks, if it stands between a menu and a bare ">".
-  lead_in: Text? = none,
-  question: Text,
+  question: Question,
   kind: Kind,
   role: Role = :unknown,
 }
@@ -29,38 +26,25 @@ pub fn Prompt.options(self) -> [Option] {
   if @kind is :menu(options) { options } else { [] }
 }
 
-pub fn Prompt.wording(self) -> Text {
-  if @lead_in is some(line) { "{line} {@question}" } else { @question }
-}
-
-// Whether the line has no words of its own, as ">" and "(0 to cancel) >" haven't.
-fn is_bare(line: Str) -> Bool { not menus.has_letter(ways_out.without(line)) }
-
-// The last line that has words, with any ways out that stand by themselves below it.
-fn last_wording(lines: [Text]) -> Text {
-  at = lines.find_last_where(line => not is_bare(line)) else 0
-  lines[at..].filter(line => menus.has_letter(line)).join(" ")
-}
-
-pub fn Prompt.ways_out(self) -> List<Option> { ways_out.named_in(@wording()) }
+pub fn Prompt.ways_out(self) -> List<Option> { ways_out.named_in(@question.wording()) }
 
 pub fn Prompt.has_way_out(self, key: Str) -> Bool { has_key(@ways_out(), key) }
 
-// `above` is what was printed between the previous question and this one. `had_menus` is the topics
-// of the questions that have had a menu.
+// `above` is what was printed between the previous question and the last `line`. `had_menus` is the
+// topics of the questions that have had a menu.
 pub fn parse(
   above: [Text],
-  question: Str,
+  line: Str,
   vocabulary: Vocabulary = Vocabulary {},
   had_menus: [Text] = [],
 ) -> Prompt {
-  claim result == asking(above, question, vocabulary, had_menus).with_ways_out()
-    or result == asking(above + [question], "", vocabulary, had_menus).with_ways_out()
+  claim result == asking(above, line, vocabulary, had_menus).with_ways_out()
+    or result == asking(above + [line], "", vocabulary, had_menus).with_ways_out()
 
-  prompt = if is_menu_row(question) {
-    asking(above + [question], "", vocabulary, had_menus)
+  prompt = if is_menu_row(line) {
+    asking(above + [line], "", vocabulary, had_menus)
   } else {
-    asking(above, question, vocabulary, had_menus)
+    asking(above, line, vocabulary, had_menus)
   }
 
   prompt.with_ways_out()
@@ -91,53 +75,41 @@ fn is_menu_row(line: Str) -> Bool {
 }
 
 // The prompt without its ways out, once `parse` has decided whether the last line is a question.
-fn asking(above: [Text], question: Str, vocabulary: Vocabulary, had_menus: [Text]) -> Prompt {
+fn asking(above: [Text], line: Str, vocabulary: Vocabulary, had_menus: [Text]) -> Prompt {
   // No option in a menu's rows is lost, unless the question is about something else.
   claim {
     listed = rows_of(above)
     menu = listed[menu_top(above, listed)..].flat_map(row => row)
-    had_menu = had_menus.has(topic_asked(above, question))
-    if refers_to_menu(stated_kind(question), menu, had_menu) { result.offers_all(menu) }
+    had_menu = has_had_menu(above, line, had_menus)
+    if refers_to_menu(stated_kind(line), menu, had_menu) { result.offers_all(menu) }
   }
 
   // Nor is one that the question lists, though a row may have its key in the other case.
-  claim if result.kind is :menu(offered) and result.question == question {
-    every option in listed_in(question) { has_key(offered, option.key) }
+  claim if result.kind is :menu(offered) and result.question.caption() == line {
+    every option in listed_in(line) { has_key(offered, option.key) }
   }
 
   rows = rows_of(above)
   top = menu_top(above, rows)
   options = rows[top..].flat_map(row => row)
-  had_menu = had_menus.has(topic_asked(above, question))
-  if not options.is_empty() and refers_to_menu(stated_kind(question), options, had_menu) {
-    title = above[..top].last_where(line => vocabulary.words_in(line).any(menus.has_letter)) else ""
-    heading = vocabulary.words_in(title).join(" ")
-    var prompt = Prompt { heading, question, kind: :menu(with_listed(options, question)) }
-    below = above[(rows.find_last_where(row => not row.is_empty()) else -1) + 1..]
-    line = last_wording(below)
-    if prompt.is_asked_by(line) { prompt.lead_in = line }
-    return prompt
+  had_menu = has_had_menu(above, line, had_menus)
+  if options.is_empty() or not refers_to_menu(stated_kind(line), options, had_menu) {
+    return without_menu(Question.read(above, line, :by_itself))
   }
 
-  // A bare "> " asks the question on the line above it.
-  if is_bare(question) and question_above(above) is some(line) {
-    return without_menu("{line} {question}")
+  title = above[..top].last_where(text => vocabulary.words_in(text).any(menus.has_letter)) else ""
+  below = above[(rows.find_last_where(row => not row.is_empty()) else -1) + 1..]
+  Prompt {
+    heading: vocabulary.words_in(title).join(" "),
+    question: Question.read(below, line, :below_menu),
+    kind: :menu(with_listed(options, line)),
   }
-
-  without_menu(question)
 }
 
-// Words that are further off than the last line have to look like a question.
-fn question_above(above: [Text]) -> Text? {
-  at = try above.find_last_where(line => menus.has_letter(line))
-  line = last_wording(above)
-  if at == above.size - 1 or implied_kind(line) is not :unclear { line } else { none }
-}
-
-// The topic of a menu's wording, whose last line may have no words, as in "Species:" / "(1-4) >".
-fn topic_asked(above: [Text], question: Str) -> Text {
-  line = last_wording(above)
-  topic_of(if Prompt { question, kind: :open }.is_asked_by(line) { line } else { question })
+// What looks like a row may be the question, as in "2. Weight:" / "(1-40) >", so any line may ask.
+fn has_had_menu(above: [Text], line: Str, had_menus: [Text]) -> Bool {
+  asking_line = Question.read(above, line, :below_menu).lead_in?.text else line
+  had_menus.has(questions.topic_of(asking_line))
 }
 
 fn rows_of(lines: [Text]) -> List<List<Option>> { lines.map(line => menus.options_in_line(line)) }
@@ -146,32 +118,13 @@ fn with_listed(options: [Option], question: Str) -> List<Option> {
   options + listed_in(question).filter(extra => not has_key(options, extra.key))
 }
 
-fn without_menu(question: Str) -> Prompt {
-  Prompt { question, kind: stated_kind(question) else implied_kind(question) }
-}
-
-// Names the question without the parts that vary, so that "Fish 12 weight [3.4]:" and "Fish 13
-// weight [5.0]:" are learned together.
-pub fn Prompt.topic(self) -> Text { topic_of(@question) }
-
-pub fn topic_of(question: Str) -> Text {
-  claim not result.has('\t')
-
-  lower_words(menus.without_asides(question)).join(" ")
-}
-
-fn lower_words(text: Str) -> List<Text> {
-  var letters = ""
-  for char in unicode.lower(text).chars {
-    letters.push_char(if unicode.is_letter(char) { char } else { ' ' })
-  }
-
-  letters.words().map(word => copy word)
+fn without_menu(question: Question) -> Prompt {
+  Prompt { question, kind: kinds.kind_of(question.caption()) }
 }
 
 pub fn Prompt.with_role(take self, vocabulary: Vocabulary) -> Prompt {
   learning = vocabulary.learning else return self
-  words = outside_brackets(@wording())
+  words = outside_brackets(@question.wording())
   @role = if learning.following.has_one_in(words) {
     :follows
   } else if learning.leading.has_one_in(words) {
@@ -196,7 +149,7 @@ fn outside_brackets(text: Str) -> Text {
 }
 
 pub fn Prompt.names_secret(self) -> Bool {
-  lower_words(@wording()).any(word => word is "pin" | "password" | "passcode")
+  lower_words(@question.wording()).any(word => word is "pin" | "password" | "passcode")
 }
 
 // It goes by the question alone, since an open one is still open when it has stars in its field,
@@ -204,15 +157,7 @@ pub fn Prompt.names_secret(self) -> Bool {
 pub fn Prompt.asks_for_secret(self) -> Bool {
   @kind is not :number(_)
     and @names_secret()
-    and without_menu(@question).kind is not :menu(_) | :number(_)
-}
-
-// Whether the nearest line of words above is the real question, between a menu and a bare ">".
-pub fn Prompt.is_asked_by(self, line: Str) -> Bool {
-  @question != ""
-    and is_bare(@question)
-    and not @has_row(line)
-    and ways_out.without(line).bytes.last() is some('?' | ':')
+    and kinds.kind_of(@question.caption()) is not :menu(_) | :number(_)
 }
 
 // Whether the line is a row of this prompt's menu.
@@ -230,15 +175,16 @@ const signed_number_bytes = ascii_set("-0123456789.")
 
 // Whether an answer, or the start of one, already stands after the question.
 pub fn Prompt.is_filled_in(self) -> Bool {
-  end = @question.bytes.find_last_where(byte => question_ends.has(byte)) else return false
-  field = @question[end + 1..].trim()
+  caption = @question.caption()
+  end = caption.bytes.find_last_where(byte => question_ends.has(byte)) else return false
+  field = caption[end + 1..].trim()
   if field.is_empty() or range_in(field) is not none { return false }
 
   if @ways_out().any(way_out => way_out.key == field) { return true }
 
   // A question may itself end in dots, a dash or a time.
-  is_set_off = @question[end] is not ')' | ']' and @question[end + 1] == ' '
-  is_time = @question.words().last() is some(word) and contexts.has_time(word)
+  is_set_off = caption[end] is not ')' | ']' and caption[end + 1] == ' '
+  is_time = caption.words().last() is some(word) and contexts.has_time(word)
   match @kind {
     :number(_) => field.bytes.all(byte => signed_number_bytes.has(byte))
       and (is_set_off or (field.find_in(digits) is not none and not is_time))

@@ -52,12 +52,15 @@ test "other lines" {
   expect kind_of(each("Saving...", "Sending records 1-40")) == "unclear"
 }
 
-expect from_screen("Fish #12 weight [3.4]:").topic() == "fish weight"
-expect from_screen("Species:").topic() == from_screen("Species [Cod]:").topic()
+expect from_screen("Fish #12 weight [3.4]:").question.habit_topic() == "fish weight"
+
+expect from_screen("Species:").question.habit_topic()
+  == from_screen("Species [Cod]:").question.habit_topic()
+
 expect from_screen("Grade, fish 7  04:15:09\n1) A\n>").heading == "grade fish 7"
 
 test "any text can be read" (above: List<Text>, question: Text) {
-  _ = parse(above, question, Vocabulary {}).topic()
+  _ = parse(above, question, Vocabulary {}).question.habit_topic()
 }
 
 test "a range is told from a menu" {
@@ -66,7 +69,7 @@ test "a range is told from a menu" {
   expect kind_of("Weight (1-99)\n\n>") == "1 to 99"
   expect kind_of("a) Prime\nb) Bruised\nGrade for cod 2-4 kg:") == "Prime,Bruised"
   expect kind_of("Weight (0 - 99 kg, b=back):") == "0 to 99"
-  expect from_screen("No such fish\n\n>").question == ">"
+  expect from_screen("No such fish\n\n>").question.caption() == ">"
 }
 
 test "each way to write a range is read in each setting" {

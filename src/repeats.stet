@@ -5,12 +5,12 @@ import ./totals { name_of }
 
 // The options in the menu's rows, which the question doesn't name itself.
 fn Prompt.printed_options(self) -> List<Option> {
-  listed = listed_in(@question)
+  listed = listed_in(@question.caption())
   @options().filter(option => is_printed(option, listed))
 }
 
 pub fn Prompt.has_printed_menu(self) -> Bool {
-  listed = listed_in(@question)
+  listed = listed_in(@question.caption())
   @options().any(option => is_printed(option, listed))
 }
 
@@ -22,12 +22,12 @@ fn is_printed(option: Option, listed: [Option]) -> Bool {
 // report.
 pub fn Prompt.points_to_menu(self) -> Bool {
   // `parse` has already judged a question that isn't above a bare ">".
-  stated = stated_kind(@wording())
-  stated is not none and (@lead_in is none or refers_to_menu(stated, @options()))
+  stated = stated_kind(@question.wording())
+  stated is not none and (not @question.is_below_menu() or refers_to_menu(stated, @options()))
 }
 
 pub fn Prompt.falls_short_of_range(self) -> Bool {
-  not refers_to_menu(stated_kind(@question), @options())
+  not refers_to_menu(stated_kind(@question.caption()), @options())
 }
 
 // Whether each row only tells of one of the earlier menu's options, as "1. Cod 4.5 kg" does.
@@ -41,20 +41,14 @@ pub fn Prompt.is_report_on(self, earlier: Prompt) -> Bool {
   })
 }
 
-// How this menu's question would be read without the menu. `above` is as for `parse`.
-pub fn Prompt.question_alone(self, above: [Text]) -> Text {
-  if @lead_in is not none or @question == "" or not is_bare(@question) { return @wording() }
-  line = last_wording(above.filter(it => menus.options_in_line(it).is_empty()))
-  if implied_kind(line) is :unclear { @question } else { "{line} {@question}" }
-}
-
 // Whether `later` differs from `earlier`, which had this menu, only in its default, its ways out or
 // numbers other than its range.
 pub fn Prompt.is_asked_again(self, earlier: Str, later: Str) -> Bool {
   if later == earlier { return true }
 
-  (first, second) = (without_menu(earlier), without_menu(later))
-  first.topic() == second.topic()
+  (first, second) =
+    (without_menu(Question { line: earlier }), without_menu(Question { line: later }))
+  first.question.topic() == second.question.topic()
     and accepts_same(first.kind, second.kind)
     and first.is_filled_in() == second.is_filled_in()
     and @remarks_in(earlier) == @remarks_in(later)
@@ -99,16 +93,9 @@ pub fn Prompt.is_printed_in(self, lines: [Text]) -> Bool {
   @printed_options().all(option => shown.has(option))
 }
 
-// This question, as it would be read if the earlier one's menu had been printed again. `line` is
-// its last line.
-pub fn Prompt.with_menu_of(self, earlier: Prompt, line: Str) -> Prompt {
-  var prompt = Prompt { ..self, heading: earlier.heading }
-  if is_bare(earlier.question) and is_bare(line) {
-    above = @question.trim_suffix(line).trim()
-    prompt.lead_in = earlier.lead_in.map(words => if above == "" { copy words } else { copy above })
-    prompt.question = line
-  }
-
-  prompt.kind = :menu(with_listed(earlier.printed_options(), prompt.question))
-  prompt.with_ways_out()
+// This prompt, as it would be read if the earlier one's menu had been printed again.
+pub fn Prompt.with_menu_of(self, earlier: Prompt) -> Prompt {
+  question = @question.as_repeat_of(earlier.question)
+  options = with_listed(earlier.printed_options(), question.caption())
+  Prompt { heading: earlier.heading, question, kind: :menu(options), role: @role }.with_ways_out()
 }

@@ -5,6 +5,7 @@ import ./contexts { Vocabulary }
 import ./hauls { Marker, Phrases }
 import ./menus { Option }
 import ./prompts { Prompt }
+import ./questions { Question }
 
 // A menu may be taller than the screen. This holds the FAO's whole list of species, one to a row.
 const scrollback_rows = 20_000
@@ -179,7 +180,7 @@ fn Screen.keep_menu(edit self, seen: Sighting, is_sure: Bool) {
 
   // A bare ">" doesn't say which question it is.
   top = max(@top_for(seen.line), seen.line.row - context_rows)
-  question = seen.prompt.question_alone(@lines(top, seen.line.row))
+  question = seen.prompt.question.wording_without_menu(@lines(top, seen.line.row))
   if not menus.has_letter(question) { return }
 
   var listing = Listing { prompt: seen.prompt, question }, replaced = List<Line>()
@@ -202,9 +203,9 @@ pub fn Screen.sighting(self, had_menus: [Text] = []) -> Sighting {
   subject = @subject_around(blank_row else line.row)
   if @is_answered and @asked.last() is some(last) and line.continues(last.line) {
     // An echo can't be on a menu's last row if the cursor was below it, but a total can.
-    is_menu_row = last.prompt.question == "" and is_below
+    is_menu_row = last.prompt.question.is_missing() and is_below
     is_echo = (line != last.line and not is_menu_row) or blank_row != last.blank_row
-    echo = Prompt { question: line.text, kind: :unclear }.with_role(@vocabulary)
+    echo = Prompt { question: Question { line: line.text }, kind: :unclear }.with_role(@vocabulary)
     if is_echo { return Sighting { prompt: echo, line, blank_row, subject } }
   }
 
@@ -233,9 +234,10 @@ fn Screen.context_of(self, prompt: Prompt, line: Line) -> List<Text> {
   around = (above + @lines(line.row, @bottom())).filter(text => not prompt.has_row(text))
   words = around.flat_map(text => @words_in(text))
 
-  // Any change in a question counts.
+  // Any change counts in a line that could be the question of a bare ">".
   nearest = above.last_where(text => menus.has_letter(text)) else ""
-  if prompt.is_asked_by(nearest) { words + [nearest] } else { words }
+  could_ask = Question.read([nearest], prompt.question.caption(), :below_menu).lead_in is not none
+  if could_ask and not prompt.has_row(nearest) { words + [nearest] } else { words }
 }
 
 // A haul's line counts only if it numbers a fish too, and no ignored word hides that number.
@@ -247,7 +249,8 @@ fn Screen.words_in(self, text: Str) -> List<Text> {
 
 // An unanswered menu with no question may only be the part that has been printed so far.
 fn Screen.finished(self) -> [Sighting] {
-  is_unfinished = not @is_answered and @asked.last() is some(last) and last.prompt.question == ""
+  is_unfinished =
+    not @is_answered and @asked.last() is some(last) and last.prompt.question.is_missing()
   if is_unfinished { @asked[..@asked.size - 1] } else { @asked[..] }
 }
 
@@ -266,9 +269,9 @@ fn Screen.prompt_at(self, line: Line, had_menus: [Text]) -> Prompt {
   if has_rows and not prompt.falls_short_of_range() { return prompt }
 
   // After a mistake, or for the next fish, a log may ask again without repeating its menu.
-  earlier = @menu_for(prompt.question, line) else return prompt
+  earlier = @menu_for(prompt.question.caption(), line) else return prompt
   if has_rows and not prompt.is_report_on(earlier) { return prompt }
-  prompt.with_menu_of(earlier, line.text)
+  prompt.with_menu_of(earlier)
 }
 
 // A menu that was asked for in the very same words goes first, and otherwise the latest.
@@ -278,12 +281,14 @@ fn Screen.menu_for(self, question: Str, line: Line) -> Prompt? {
 
   if @previous(line) is some(previous) and previous.prompt.has_printed_menu() {
     earlier = previous.prompt
-    if [earlier.question, earlier.wording()].any(it => earlier.is_asked_again(it, question)) {
+    if [earlier.question.caption(), earlier.question.wording()].any(
+      it => earlier.is_asked_again(it, question)
+    ) {
       return previous.prompt
     }
   }
 
-  if prompts.topic_of(question) == "" { return none }
+  if questions.topic_of(question) == "" { return none }
   (try @listings.last_where(it => {
     it.prompt.is_asked_again(it.question, question) and @still_shows(it, line)
   })).prompt
@@ -299,7 +304,7 @@ fn Screen.stands_above(self, earlier: Sighting, line: Line) -> Bool {
   if earlier.line.row >= line.row or not @is_standing(earlier.line) { return false }
 
   // A menu with no question may only have gained rows.
-  earlier.prompt.question != ""
+  not earlier.prompt.question.is_missing()
     or not menus.is_one_list(@lines(earlier.line.row, line.row) + [line.text])
 }
 

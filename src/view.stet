@@ -57,8 +57,9 @@ fn status(session: Session, reading: Reading) -> Text {
 
 fn question(session: Session) -> Text {
   prompt = session.seen.prompt
-  species = session.memory.species_for(prompt) else return prompt.question
-  "{species.name} | {prompt.question}"
+  caption = prompt.question.caption()
+  species = session.memory.species_for(prompt) else return caption
+  "{species.name} | {caption}"
 }
 
 fn spelled(choice: Choice, is_secret: Bool) -> Text {

@@ -72,7 +72,10 @@ test "whatever secret is spelled, the same is remembered" (asking: Asking, one: 
 test "a secret that an older file holds is never offered" (asking: Asking) {
   question = asking.form.replace("@", "PIN")
   var fresh = Deck.showing(question), deck = Deck.showing("")
-  saved = `{"learned": {"@": ["4711", "4711"]}}`.replace("@", fresh.session.seen.prompt.topic())
+  saved = `{"learned": {"@": ["4711", "4711"]}}`.replace(
+    "@",
+    fresh.session.seen.prompt.question.habit_topic(),
+  )
   deck.open_file(saved)
   deck.print(question)
   deck.wait(3s)
@@ -128,7 +131,7 @@ test "menus, ranges and other words aren't taken for secrets" {
     ("Pins: ", "4711"),
   )
   var deck = Deck.showing("Haul 1 started\n" + question)
-  topic = deck.session.seen.prompt.topic()
+  topic = deck.session.seen.prompt.question.habit_topic()
   if wanted == "4711" { deck.spell(wanted) } else { deck.choose(wanted) }
   deck.print("\nHaul 1 ended\n")
   expect deck.session.memory.habits(topic).size == 1
