@@ -1,5 +1,5 @@
 import json
-import ./helpers { Outcome, follow_labels, having_learned }
+import ./helpers { Outcome, follow_labels, having_learned, prompt_of }
 import ./memory { Memory }
 import ./prompts { Prompt }
 
@@ -17,7 +17,7 @@ fn option_outcome(prompt: Prompt, edit known: Memory, label: Str) -> Outcome {
 }
 
 fn menu_of(labels: [Text]) -> Prompt {
-  prompts.parse(List.filled_by(labels.size, at => "{at + 1}) {labels[at]}"), "Species:")
+  prompt_of(List.filled_by(labels.size, at => "{at + 1}) {labels[at]}"), "Species:")
 }
 
 type Species = Int where 0 <= it < 12
@@ -54,20 +54,19 @@ test "every option keeps one path all haul, and types its own key" (
 
 test "every number in a range can be entered" (habits: List<u8>, wanted: u8) {
   var known = having_learned("hooks", habits.map(number => "{number}"))
-  expect outcome_at(prompts.parse([], "Hooks (0-255):"), edit known, ["{wanted}"]).typed
-    == "{wanted}"
+  expect outcome_at(prompt_of([], "Hooks (0-255):"), edit known, ["{wanted}"]).typed == "{wanted}"
 }
 
 test "an answer that isn't listed can be spelled" {
   var known = Memory()
-  prompt = prompts.parse([], each("Grade (A/B):", "Hooks (1-9):", "Press Enter", "Working..."))
+  prompt = prompt_of([], each("Grade (A/B):", "Hooks (1-9):", "Press Enter", "Working..."))
   expect outcome_at(prompt, edit known, ["Other…", "Spell…", "Þ", "Space", "7", "Done"]).typed
     == "Þ 7"
 }
 
 test "back steps out of a spelling, and then stays at the top" {
   var known = Memory()
-  var choice = Choice(Layout(prompts.parse([], "Note:"), edit known))
+  var choice = Choice(Layout(prompt_of([], "Note:"), edit known))
   top = choice.labels()
   _ = choice.press(:first)
   while choice.here.spelled.size < 2 { _ = choice.press(:second) }
@@ -78,7 +77,7 @@ test "back steps out of a spelling, and then stays at the top" {
 
 test "a blank button does nothing" {
   var known = Memory()
-  var choice = Choice(Layout(prompts.parse([], "Note:"), edit known))
+  var choice = Choice(Layout(prompt_of([], "Note:"), edit known))
   expect choice.press(:third) is none
   expect not choice.is_half_made()
 }
@@ -146,7 +145,7 @@ test "a menu with running totals has the paths of one without them, in every hau
   for (row, total, ends_haul) in catches.first_items(10) {
     labels[row] = names[row] + (total.map(it => setting.form.replace("#", it.text)) else "")
     rows = List.filled_by(labels.size, at => "{at + 1}) {labels[at]}")
-    prompt = prompts.parse(if is_one_row { [rows.join("   ")] } else { rows }, "Species:")
+    prompt = prompt_of(if is_one_row { [rows.join("   ")] } else { rows }, "Species:")
     expect paths_by_key(prompt, edit totaled) == paths_by_key(menu_of(names), edit plain)
 
     catch_fish(prompt, edit totaled, "{row + 1}")
@@ -187,7 +186,7 @@ fn Asking.text(self, units: Int) -> Text {
 
 fn Asking.prompt(self) -> Prompt {
   question = if @is_boxes { "Boxes" } else { "Hooks" }
-  prompts.parse([], "{question} ({@text(@low())} to {@text(@high())}):")
+  prompt_of([], "{question} ({@text(@low())} to {@text(@high())}):")
 }
 
 fn Asking.holds(self, inner: Asking) -> Bool {
@@ -263,7 +262,7 @@ test "each product keeps one path all haul, whatever its look-alikes and totals 
       "{at + 1}) {product.species}   {product.cut}   {totals[Int(product)]} kg"
     })
 
-    found = paths_by_key(prompts.parse(rows + others, "Product:"), edit known)
+    found = paths_by_key(prompt_of(rows + others, "Product:"), edit known)
     for at, product in listed {
       presses = found.get("{at + 1}") else panic("the product has no path")
       expect presses == paths.get_or_insert(product, presses)
@@ -297,7 +296,7 @@ test "among menus that share a question, one that comes again or shrinks keeps i
     rows = [0, 1, 2, 3, 4].filter(at => is_listed[at]).map(at => "{at}) Fish {at}")
     if rows.is_empty() { continue }
 
-    paths = paths_by_key(prompts.parse(rows, "Species:"), edit known)
+    paths = paths_by_key(prompt_of(rows, "Species:"), edit known)
     wider = earlier.filter(other => paths.all((key, _) => other.has(key)))
     expect wider.all(other => other.size > paths.size or other == paths)
     if not wider.is_empty() {
@@ -312,8 +311,7 @@ test "among menus that share a question, one that comes again or shrinks keeps i
 test "with nothing learned, a lone way out at any range takes at most three presses" {
   var known = Memory()
   for high in List.filled_by(300, at => at + 1) + List.filled_by(45, at => 2.pow(at + 5) + at) {
-    outcome =
-      outcome_at(prompts.parse([], "Hooks (1-{high}, 0 to cancel):"), edit known, ["cancel"])
+    outcome = outcome_at(prompt_of([], "Hooks (1-{high}, 0 to cancel):"), edit known, ["cancel"])
     expect outcome.typed == "0" and outcome.presses.size <= 3
   }
 }
@@ -326,7 +324,7 @@ test "a way out that's mostly chosen takes one press" (others: List<u8>, is_rece
     .map(it => if it < 200 { "{it + 1}" } else { copy ["0", "", "q"][it % 3] })
   usual = List<Text>.filled(rest.size + 1, key)
   var known = having_learned("hooks", if is_recent { rest + usual } else { usual + rest })
-  prompt = prompts.parse([], "Hooks (1-200, 0 to cancel, Enter to skip, q to quit):")
+  prompt = prompt_of([], "Hooks (1-200, 0 to cancel, Enter to skip, q to quit):")
   outcome = outcome_at(prompt, edit known, [label])
   expect outcome.typed == key and outcome.presses.size == 1
 }
@@ -337,14 +335,14 @@ test "a number that's entered more than a way out takes no more presses" {
     "weight",
     List<Text>.filled(weights, "4.5") + List<Text>.filled(min(skips, weights - 1), ""),
   )
-  prompt = prompts.parse([], "Weight (0.5-99.9, Enter to skip):")
+  prompt = prompt_of([], "Weight (0.5-99.9, Enter to skip):")
   expect outcome_at(prompt, edit known, ["4.5"]).presses.size
     <= outcome_at(prompt, edit known, ["skip"]).presses.size
 }
 
 test "a way out isn't taken for a number that's typed another way" {
   var known = having_learned("weight", ["0", "0", "0"])
-  prompt = prompts.parse([], "Weight (0.0-99.9, 0 to cancel):")
+  prompt = prompt_of([], "Weight (0.0-99.9, 0 to cancel):")
   expect outcome_at(prompt, edit known, ["cancel"])
     == Outcome { presses: "3", typed: "0", is_finished: true }
   zero = outcome_at(prompt, edit known, ["0.0"])
@@ -384,7 +382,7 @@ test "whatever ways out come and go, each answer keeps its presses and types its
   for at, showing in [Showing { is_narrow: false, exits: first }] + later.first_items(6) {
     wording = if showing.is_narrow { form.narrow } else { form.wide }
     prompt =
-      prompts.parse([], wording.replace("#", showing.exits.map(exit => ", {exit.text}").join("")))
+      prompt_of([], wording.replace("#", showing.exits.map(exit => ", {exit.text}").join("")))
     paths = paths_by_key(prompt, edit known)
     for key, presses in paths {
       // Once its number has gone, a key that wasn't named at first is another answer.
@@ -408,7 +406,7 @@ test "whatever ways out come and go, each answer keeps its presses and types its
     }
 
     var fresh = Memory()
-    alone = paths_by_key(prompts.parse([], wording.replace("#", "")), edit fresh)
+    alone = paths_by_key(prompt_of([], wording.replace("#", "")), edit fresh)
     if form is not :open { expect alone.all((key, _) => paths.has(key)) }
     known = restarted(known)
   }
@@ -416,14 +414,14 @@ test "whatever ways out come and go, each answer keeps its presses and types its
 
 test "a menu is the same one however many of its ways out change" {
   var known = having_learned("bait", [])
-  before = paths_by_key(prompts.parse([], "Bait (a/b/c, 12 to finish, q to quit):"), edit known)
-  after = paths_by_key(prompts.parse([], "Bait (a/b, x to go back):"), edit known)
+  before = paths_by_key(prompt_of([], "Bait (a/b/c, 12 to finish, q to quit):"), edit known)
+  after = paths_by_key(prompt_of([], "Bait (a/b, x to go back):"), edit known)
   for key in ["a", "b"] { expect after.get(key) == before.get(key) }
 }
 
 test "menus aren't taken for one because they share their ways out" {
   question = "Choice (b to go back, h to get help, q to quit):"
   var known = having_learned("choice", [])
-  _ = paths_by_key(prompts.parse(["1) Add  2) End"], question), edit known)
-  expect outcome_at(prompts.parse(["1) Cod  2) Ling"], question), edit known, ["Cod"]).typed == "1"
+  _ = paths_by_key(prompt_of(["1) Add  2) End"], question), edit known)
+  expect outcome_at(prompt_of(["1) Cod  2) Ling"], question), edit known, ["Cod"]).typed == "1"
 }

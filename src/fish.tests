@@ -1,7 +1,7 @@
 // Compares what's learned for each species with memories that know nothing of species.
 import json
 import ./hauls { Marker }
-import ./helpers
+import ./helpers { prompt_of }
 import ./layouts { Layout }
 import ./memory { Memory }
 
@@ -27,7 +27,7 @@ type Event =
   | next_haul
 
 fn asked(above: [Text], question: Str) -> Prompt {
-  prompts.parse(above, question).with_role(helpers.by_species())
+  prompt_of(above, question).with_role(helpers.by_species())
 }
 
 // `all` gets every answer, and each of `apart` gets just one species'.
@@ -46,11 +46,11 @@ fn Model.owner(self, question: Question) -> Kind? {
 
 fn Model.layout(edit self, question: Question) -> Layout {
   edit known = if @owner(question) is some(kind) { @apart[Int(kind)] } else { @all }
-  Layout(prompts.parse([], question.text), edit known)
+  Layout(prompt_of([], question.text), edit known)
 }
 
 fn Model.answer(edit self, question: Question, text: Str) {
-  topic = prompts.parse([], question.text).question.habit_topic()
+  topic = prompt_of([], question.text).question.habit_topic()
   @all.record(topic, text)
   if question is not :length and @kind is some(kind) {
     @apart[Int(kind)].record(topic, text)

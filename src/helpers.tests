@@ -2,6 +2,9 @@
 import ./choices { Button, Choice }
 import ./contexts { Learning, Vocabulary, Words }
 import ./memory { Memory }
+import ./menu_rules
+import ./passages { Passage }
+import ./prompts { Prompt }
 import ./tree { Tree }
 
 pub fn depth_of(tree: Tree, leaf: Int) -> Int { parts_to(tree, leaf).size }
@@ -70,4 +73,9 @@ pub fn having_learned(topic: Str, habits: [Text], is_hauling: Bool = true) -> Me
   known.note(:ended(1))
   if is_hauling { known.note(:started(2)) }
   known
+}
+
+// Reads a prompt with no settings, when no question has had a menu.
+pub fn prompt_of(above: [Text], line: Str) -> Prompt {
+  menu_rules.prompt_in(Passage(above, line), Vocabulary {}, had_menus: [])
 }

@@ -1,8 +1,8 @@
-import ./helpers
+import ./helpers { prompt_of }
 
 fn from_screen(screen: Str) -> Prompt {
   lines = screen.lines().map(line => copy line)
-  parse(lines[..lines.size - 1], lines[lines.size - 1], Vocabulary {})
+  prompt_of(lines[..lines.size - 1], lines[lines.size - 1])
 }
 
 fn kind_of(screen: Str) -> Text {
@@ -60,7 +60,7 @@ expect from_screen("Species:").question.habit_topic()
 expect from_screen("Grade, fish 7  04:15:09\n1) A\n>").heading == "grade fish 7"
 
 test "any text can be read" (above: List<Text>, question: Text) {
-  _ = parse(above, question, Vocabulary {}).question.habit_topic()
+  _ = prompt_of(above, question).question.habit_topic()
 }
 
 test "a range is told from a menu" {
@@ -84,7 +84,7 @@ test "each way to write a range is read in each setting" {
 fn role_of(screen: Str) -> Role {
   var above = screen.lines().map(line => copy line)
   question = above.pop() else panic("the screen is blank")
-  parse(above, question).with_role(helpers.by_species()).role
+  prompt_of(above, question).with_role(helpers.by_species()).role
 }
 
 test "a question with a word to learn follows, even if it has a word to learn by" {
@@ -126,7 +126,7 @@ test "words in brackets, a heading, an option or the context give a question no 
   ) is :neither
 }
 
-expect parse([], "Species:").with_role(Vocabulary {}).role is :unknown
+expect prompt_of([], "Species:").with_role(Vocabulary {}).role is :unknown
 
 test "the rest of a question is read as if it stood alone" {
   above = each("", "1. Cod 3.4\n2. Ling 5.0\n")
@@ -152,4 +152,4 @@ test "a way out's bracket ends a question, as any does" {
   expect kind_of("Sending (q to quit)...") == "unclear"
 }
 
-expect not parse([], "Weight (1-99, -1 to cancel) -").is_filled_in()
+expect not prompt_of([], "Weight (1-99, -1 to cancel) -").is_filled_in()

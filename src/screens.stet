@@ -3,7 +3,9 @@
 import extra/tui { Dimension }
 import ./contexts { Vocabulary }
 import ./hauls { Marker, Phrases }
+import ./menu_rules { is_asked_again }
 import ./menus { Option }
+import ./passages { Passage }
 import ./prompts { Prompt }
 import ./questions { Question }
 
@@ -65,8 +67,8 @@ data Listing { prompt: Prompt, question: Text, lines: List<Line> = [] }
 // Questions that differ a little may still have menus of their own, as "Hold 1:" and "Hold 2:" do.
 fn Listing.replaces(self, earlier: Listing) -> Bool {
   @question == earlier.question
-    or (earlier.prompt.is_asked_again(earlier.question, @question)
-      and earlier.prompt.shares_option_with(@prompt))
+    or (is_asked_again(earlier.question, @question, earlier.prompt.options())
+      and menu_rules.share_an_option(earlier.prompt, @prompt))
 }
 
 pub type Screen {
@@ -161,7 +163,7 @@ pub fn Screen.note_asked(edit self, sighting: Sighting) {
   above = @finished().filter(earlier => earlier.line.row < sighting.line.row)
   @asked = above.last_items(1) + [sighting]
   @is_answered = false
-  @keep_menu(sighting, is_sure: sighting.prompt.points_to_menu())
+  @keep_menu(sighting, is_sure: menu_rules.points_to_menu(sighting.prompt))
 }
 
 // `text` is the line that was typed, if any.
@@ -195,7 +197,7 @@ fn Screen.keep_menu(edit self, seen: Sighting, is_sure: Bool) {
 }
 
 // `had_menus` is the topics of the questions that have had a menu.
-pub fn Screen.sighting(self, had_menus: [Text] = []) -> Sighting {
+pub fn Screen.sighting(self, had_menus: [Text]) -> Sighting {
   cursor = @cursor()
   line = @question_line(cursor)
   is_below = @text_before(cursor).is_blank() and not @wraps(cursor.row - 1)
@@ -264,14 +266,15 @@ fn Screen.top_for(self, line: Line) -> Int {
 }
 
 fn Screen.prompt_at(self, line: Line, had_menus: [Text]) -> Prompt {
-  prompt = prompts.parse(@lines(@top_for(line), line.row), line.text, @vocabulary, had_menus)
+  passage = Passage(@lines(@top_for(line), line.row), line.text)
+  prompt = menu_rules.prompt_in(passage, @vocabulary, had_menus)
   has_rows = prompt.has_printed_menu()
-  if has_rows and not prompt.falls_short_of_range() { return prompt }
+  if has_rows and not menu_rules.falls_short_of_range(prompt) { return prompt }
 
   // After a mistake, or for the next fish, a log may ask again without repeating its menu.
   earlier = @menu_for(prompt.question.caption(), line) else return prompt
-  if has_rows and not prompt.is_report_on(earlier) { return prompt }
-  prompt.with_menu_of(earlier)
+  if has_rows and not menu_rules.is_report_on(prompt, earlier) { return prompt }
+  menu_rules.with_menu_of(prompt, earlier)
 }
 
 // A menu that was asked for in the very same words goes first, and otherwise the latest.
@@ -282,7 +285,7 @@ fn Screen.menu_for(self, question: Str, line: Line) -> Prompt? {
   if @previous(line) is some(previous) and previous.prompt.has_printed_menu() {
     earlier = previous.prompt
     if [earlier.question.caption(), earlier.question.wording()].any(
-      it => earlier.is_asked_again(it, question)
+      it => is_asked_again(it, question, earlier.options())
     ) {
       return previous.prompt
     }
@@ -290,14 +293,14 @@ fn Screen.menu_for(self, question: Str, line: Line) -> Prompt? {
 
   if questions.topic_of(question) == "" { return none }
   (try @listings.last_where(it => {
-    it.prompt.is_asked_again(it.question, question) and @still_shows(it, line)
+    is_asked_again(it.question, question, it.prompt.options()) and @still_shows(it, line)
   })).prompt
 }
 
 // A long menu may have scrolled away, and a log may erase a question but leave its menu.
 fn Screen.still_shows(self, listing: Listing, line: Line) -> Bool {
   listing.lines.any(earlier => earlier.row < line.row and @is_standing(earlier))
-    or listing.prompt.is_printed_in(@lines(@terminal.pane.lines_scrolled, line.row))
+    or menu_rules.is_printed_in(listing.prompt, @lines(@terminal.pane.lines_scrolled, line.row))
 }
 
 fn Screen.stands_above(self, earlier: Sighting, line: Line) -> Bool {

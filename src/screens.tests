@@ -5,9 +5,9 @@ fn Screen.show(edit self, text: Str) -> List<Marker> { @print(text, Clock.monoto
 // Prints a prompt, and returns its options' labels or else its kind.
 fn Screen.ask(edit self, text: Str) -> Text {
   _ = @show(text.replace("\n", "\r\n"))
-  seen = @sighting()
+  seen = @sighting([])
   @note_asked(seen)
-  expect @sighting() == seen
+  expect @sighting([]) == seen
 
   :menu(options) = seen.prompt.kind else return "{seen.prompt.kind}"
   options.map(option => option.label).join(",")
@@ -20,7 +20,7 @@ test "colors, erased text and wrapping don't change a prompt" {
   expect screen.ask(
     "wait\r\u{1b}[K1) \u{1b}[1mCod\u{1b}[m\n2) Ling\nWhich species came over the rail? "
   ) == "Cod,Ling"
-  expect screen.sighting().prompt.question.caption() == "Which species came over the rail?"
+  expect screen.sighting([]).prompt.question.caption() == "Which species came over the rail?"
 }
 
 test "a menu that's taller than the screen is read whole" {
@@ -75,5 +75,5 @@ test "a question is read up to the cursor, however wide its letters are" {
   var screen = small_screen()
   question = each("Fjo\u{308}ldi a\u{301} y\u{301}su (1-2):", "重量 (1-2):")
   _ = screen.show("{question} ___\u{1b}[3D")
-  expect screen.sighting().prompt.question.caption() == question
+  expect screen.sighting([]).prompt.question.caption() == question
 }
