@@ -4,53 +4,20 @@ import extra/tui { Dimension }
 import ./contexts { Vocabulary }
 import ./hauls { Marker, Phrases }
 import ./menu_rules { is_asked_again }
-import ./menus { Option }
 import ./passages { Passage }
 import ./prompts { Prompt }
 import ./questions { Question }
+import ./sightings { Sighting, context_of, context_rows, subject_around }
+import ./menus
 
 // A menu may be taller than the screen. This holds the FAO's whole list of species, one to a row.
 const scrollback_rows = 20_000
-
-// How far above a question its context goes. It's not the screen's height, which a resize changes.
-const context_rows = 100
 
 // More menus than a log asks about for one fish.
 const menus_kept = 16
 
 // The usual ways to clear the screen.
 const clearings: List<Text> = ["\u{1b}[2J", "\u{1b}[H\u{1b}[J"]
-
-// A prompt and where it stands, so that the same question asked again lower down is a new one.
-// Rows are counted from the first that the log printed. `blank_row` is the cursor's, if it stands
-// below the line and not at its end. `context` is the words around it, so that the same question
-// about another fish is a new one too.
-pub data Sighting {
-  prompt: Prompt,
-  line: Line,
-  blank_row: Int?,
-  context: List<Text> = [],
-
-  // The words of the lines that number a fish. Typing may change other lines, such as hints.
-  subject: List<Text>,
-}
-
-pub fn Sighting.without_columns(self) -> Sighting {
-  claim result.line == @line and result.blank_row == @blank_row and result.context == @context
-  claim result.prompt.heading == @prompt.heading and result.prompt.question == @prompt.question
-  claim match @prompt.kind {
-    :menu(options) => result.prompt.kind is :menu(kept)
-      and kept.size == options.size
-      and every at, option in options {
-        kept[at].key == option.key and kept[at].label == option.label
-      }
-    else => result == self
-  }
-
-  :menu(options) = @prompt.kind else return self
-  bare = options.map(option => Option { ..option, columns: [] })
-  Sighting { ..self, prompt: Prompt { ..@prompt, kind: :menu(bare) } }
-}
 
 // A line as it was printed, and the first of the rows that it wraps onto.
 pub data Line { text: Text, row: Int }
@@ -128,6 +95,8 @@ pub fn Screen.print(edit self, bytes: [u8], now: MonotonicTime) -> Printed {
   Printed { replies, markers }
 }
 
+pub fn Screen.is_haul_line(self, text: Str) -> Bool { @phrases.marker_in(text) is not none }
+
 fn Screen.markers_in_view(self) -> List<Marker> {
   frame = @frame()
   var markers = List<Marker>()
@@ -151,11 +120,6 @@ pub fn Screen.resize(edit self, columns: Dimension, rows: Dimension) {
   for edit listing in @listings {
     for edit line in listing.lines { line.row += shift }
   }
-}
-
-fn Sighting.move_down(edit self, rows: Int) {
-  @line.row += rows
-  @blank_row = @blank_row.map(row => row + rows)
 }
 
 pub fn Screen.note_asked(edit self, sighting: Sighting) {
@@ -202,7 +166,7 @@ pub fn Screen.sighting(self, had_menus: [Text]) -> Sighting {
   line = @question_line(cursor)
   is_below = @text_before(cursor).is_blank() and not @wraps(cursor.row - 1)
   blank_row: Int? = if is_below { cursor.row } else { none }
-  subject = @subject_around(blank_row else line.row)
+  subject = subject_around(self, @vocabulary, blank_row else line.row)
   if @is_answered and @asked.last() is some(last) and line.continues(last.line) {
     // An echo can't be on a menu's last row if the cursor was below it, but a total can.
     is_menu_row = last.prompt.question.is_missing() and is_below
@@ -214,40 +178,16 @@ pub fn Screen.sighting(self, had_menus: [Text]) -> Sighting {
   // Another answer would be joined to one that's there.
   var prompt = @prompt_at(line, had_menus).with_role(@vocabulary)
   if not is_below and prompt.is_filled_in() { prompt.kind = :unclear }
-  Sighting { prompt, line, blank_row, context: @context_of(prompt, line), subject }
+  Sighting {
+    prompt,
+    line,
+    blank_row,
+    context: context_of(self, @vocabulary, prompt, line),
+    subject,
+  }
 }
 
-// `row` is where the answer's own line begins, which is left out.
-fn Screen.subject_around(self, row: Int) -> List<Text> {
-  lines = @lines(row - context_rows, row) + @lines(row, @bottom())[1..]
-  numbered =
-    lines.filter(text => @vocabulary.serials_in(text) != [] and menus.options_in_line(text) == [])
-  numbered.flat_map(text => {
-    words = @words_in(text)
-    if words.any(contexts.is_number) { words } else { [] }
-  })
-}
-
-fn Screen.bottom(self) -> Int { @terminal.pane.lines_scrolled + @terminal.pane.rows }
-
-// A menu's rows have their own rules for what counts as a change.
-fn Screen.context_of(self, prompt: Prompt, line: Line) -> List<Text> {
-  above = @lines(line.row - context_rows, line.row)
-  around = (above + @lines(line.row, @bottom())).filter(text => not prompt.has_row(text))
-  words = around.flat_map(text => @words_in(text))
-
-  // Any change counts in a line that could be the question of a bare ">".
-  nearest = above.last_where(text => menus.has_letter(text)) else ""
-  could_ask = Question.read([nearest], prompt.question.caption(), :below_menu).lead_in is not none
-  if could_ask and not prompt.has_row(nearest) { words + [nearest] } else { words }
-}
-
-// A haul's line counts only if it numbers a fish too, and no ignored word hides that number.
-fn Screen.words_in(self, text: Str) -> List<Text> {
-  if @phrases.marker_in(text) is none { return @vocabulary.words_in(text) }
-  serials = @vocabulary.serials_in(text)
-  if serials.is_empty() { [] } else { @vocabulary.words_in(text) + serials }
-}
+pub fn Screen.bottom_row(self) -> Int { @terminal.pane.lines_scrolled + @terminal.pane.rows }
 
 // An unanswered menu with no question may only be the part that has been printed so far.
 fn Screen.finished(self) -> [Sighting] {
@@ -352,7 +292,7 @@ fn Screen.text_before(self, cursor: Cursor) -> Text {
   text
 }
 
-fn Screen.lines(self, start: Int, end: Int) -> List<Text> {
+pub fn Screen.lines(self, start: Int, end: Int) -> List<Text> {
   var text = ""
   for row in max(start, @oldest_row())..end { text.add(@row_text(row)) }
   text.lines().map(line => copy line.trim())

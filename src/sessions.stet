@@ -5,8 +5,9 @@ import ./choices { Button, Choice }
 import ./hauls
 import ./layouts { Layout }
 import ./memory { Memory }
-import ./screens { Screen, Sighting }
+import ./screens { Screen }
 import ./sheets { Answer }
+import ./sightings { Sighting }
 import ./tree { Span }
 import ./typists { Typist }
 

@@ -3,7 +3,8 @@
 // would.
 import unicode
 import extra/tui { Key }
-import ./screens { Line, Sighting }
+import ./screens { Line }
+import ./sightings { Sighting }
 
 const key_pause = 50ms
 const enter_pause = 300ms
