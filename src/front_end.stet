@@ -35,7 +35,8 @@ pub fn FrontEnd.start(setup: Setup, take store: Storage, size: (Int, Int)) -> Fr
     log: CatchLog.start(setup.command, setup.enter, columns, rows),
     pad: setup.pad,
     session: Session(
-      screens.Screen(columns, rows, setup.phrases, setup.vocabulary),
+      screens.Screen(columns, rows, setup.phrases),
+      setup.vocabulary,
       store.resume(),
       Clock.monotonic(),
     ),

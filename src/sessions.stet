@@ -2,6 +2,8 @@
 // time and what has happened, and returns the keys to type.
 import extra/tui { Dimension, Key }
 import ./choices { Button, Choice }
+import ./contexts { Vocabulary }
+import ./dialogues { Dialogue }
 import ./hauls
 import ./layouts { Layout }
 import ./memory { Memory }
@@ -37,6 +39,7 @@ const silence_limit = 3s
 
 pub type Session {
   pub readonly screen: Screen,
+  dialogue: Dialogue,
   pub readonly memory: Memory,
   pub readonly seen: Sighting,
   pub readonly phase: Phase,
@@ -64,14 +67,29 @@ pub type Session {
   claim every method except [press] { @held_until == old @held_until }
   claim every method except [print] { memory.keeps_paths(old @memory, @memory) }
 
-pub fn Session.new(take screen: Screen, take known: Memory, now: MonotonicTime) -> Session {
-  seen = screen.sighting(known.had_menus)
-  Session { screen, memory: known, seen, phase: :waiting(now + silence_limit), held_until: now }
+pub fn Session.new(
+  take screen: Screen,
+  take vocabulary: Vocabulary,
+  take known: Memory,
+  now: MonotonicTime,
+) -> Session {
+  dialogue = Dialogue(vocabulary)
+  seen = dialogue.sighting(screen, known.had_menus)
+  Session {
+    screen,
+    dialogue,
+    memory: known,
+    seen,
+    phase: :waiting(now + silence_limit),
+    held_until: now,
+  }
 }
+
+fn Session.sighting(self) -> Sighting { @dialogue.sighting(@screen, @memory.had_menus) }
 
 // Whether the screen shows the prompt that was seen, in the same place and context.
 spec fn Session.is_current(self) -> Bool {
-  @screen.sighting(@memory.had_menus).without_columns() == @seen.without_columns()
+  @sighting().without_columns() == @seen.without_columns()
 }
 
 // Takes the log's output, and returns the terminal's replies to any queries in it.
@@ -94,6 +112,7 @@ pub fn Session.print(edit self, bytes: [u8], now: MonotonicTime) -> Text {
   claim Screen.print.calls.size == 1
 
   printed = @screen.print(bytes, now)
+  @dialogue.note_printed(printed)
   for at, marker in printed.markers {
     // An unanswered haul goes on for as long as it outlasts each line.
     invariant if (old @memory.tracker).unanswered() is some(haul)
@@ -128,12 +147,12 @@ pub fn Session.resize(edit self, columns: Dimension, rows: Dimension, now: Monot
   claim if @phase is :choosing(_) { @is_current() }
   claim @owed() == old @owed() or @owed().is_empty()
 
-  @screen.resize(columns, rows)
-  if @screen.sighting(@memory.had_menus) != @seen { @look(now) }
+  @dialogue.note_resized(@screen.resize(columns, rows))
+  if @sighting() != @seen { @look(now) }
 }
 
 fn Session.look(edit self, now: MonotonicTime) {
-  sighting = @screen.sighting(@memory.had_menus)
+  sighting = @sighting()
   if @has_changed_to(sighting) {
     @seen = sighting
     @withdraw(now)
@@ -208,7 +227,7 @@ pub fn Session.tick(edit self, reading: Reading, now: MonotonicTime) -> List<Key
 }
 
 fn Session.offer(edit self) {
-  @screen.note_asked(@seen)
+  @dialogue.note_asked(@screen, @seen)
   @memory.note_asked(@seen.prompt)
   @stray = none
   @last_offer += 1
@@ -327,7 +346,7 @@ fn Session.send(edit self, answer: Answer, reading: Reading, now: MonotonicTime)
   }
 
   line: Str? = if answer is :line(text, _) { text } else { none }
-  @screen.note_answered(line)
+  @dialogue.note_answered(@screen, line)
   @phase = :waiting(now + silence_limit)
   @last_answered_offer = @last_offer
   @memory.note_answered(@seen.prompt, line else "", habit)

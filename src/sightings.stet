@@ -9,7 +9,7 @@ import ./screens { Line, Screen }
 pub const context_rows = 100
 
 // A prompt and where it stands, so that the same question asked again lower down is a new one.
-// Rows are counted from the first that the log printed. `blank_row` is the cursor's, if it stands
+// `blank_row` is the cursor's, if it stands
 // below the line and not at its end. `context` is the words around it, so that the same question
 // about another fish is a new one too.
 pub data Sighting {

@@ -1,10 +1,11 @@
+import ./contexts { Vocabulary }
 import ./hauls { Phrases }
 import ./memory { Memory }
 import ./screens { Screen }
 
 fn choosing_species() -> Session {
   now = Clock.monotonic()
-  var session = Session(Screen(46, 8, Phrases {}), Memory(), now)
+  var session = Session(Screen(46, 8, Phrases {}), Vocabulary {}, Memory(), now)
   _ = session.print("Haul 2 started\r\n1) Cod  2) Ling  3) Saithe  4) Tusk\r\nSpecies: ", now)
   _ = session.tick(:lines, now + 1s)
   session
@@ -58,7 +59,7 @@ fn button_rows(session: Session) -> List<List<Text>> {
 
 test "no two options are drawn alike" (first: Row, second: Row, rest: List<Row>) {
   now = Clock.monotonic()
-  var session = Session(Screen(80, 15, Phrases {}), Memory(), now)
+  var session = Session(Screen(80, 15, Phrases {}), Vocabulary {}, Memory(), now)
   for at, row in [first, second] + rest.first_items(16) {
     _ = session.print("{at + 1}) {row.text}\r\n", now)
   }
@@ -77,7 +78,7 @@ test "no two options are drawn alike" (first: Row, second: Row, rest: List<Row>)
 test "a password is spelled in stars" {
   question = each("PIN:", "Code:")
   now = Clock.monotonic()
-  var session = Session(Screen(46, 8, Phrases {}), Memory(), now)
+  var session = Session(Screen(46, 8, Phrases {}), Vocabulary {}, Memory(), now)
   _ = session.print("{question} ", now)
   _ = session.tick(:lines, now + 1s)
   _ = session.press(:first, session.stamp(now + 1s), :lines, now + 1s)

@@ -16,7 +16,7 @@ pub data Deck { session: Session, now: MonotonicTime, reading: Reading = :lines,
 
 pub fn Deck.showing(text: Str, vocabulary: Vocabulary = Vocabulary {}) -> Deck {
   now = Clock.monotonic()
-  var deck = Deck { session: Session(Screen(40, 12, Phrases {}, vocabulary), Memory(), now), now }
+  var deck = Deck { session: Session(Screen(40, 12, Phrases {}), vocabulary, Memory(), now), now }
   deck.print(text)
   deck.wait(150ms)
   deck
@@ -27,12 +27,13 @@ pub fn Deck.reading_keys(text: Str) -> Deck { Deck { ..Deck.showing(text), readi
 pub fn Deck.restart(edit self, vocabulary: Vocabulary = Vocabulary {}) {
   var known = @session.memory
   known.note_restart()
-  @session = Session(Screen(40, 12, Phrases {}, vocabulary), known, @now)
+  @session = Session(Screen(40, 12, Phrases {}), vocabulary, known, @now)
 }
 
 // Starts again from this text of a memory.json.
 pub fn Deck.open_file(edit self, saved: Str) {
-  @session = Session(Screen(40, 12, Phrases {}), json.decode_saved<Memory>(saved), @now)
+  @session =
+    Session(Screen(40, 12, Phrases {}), Vocabulary {}, json.decode_saved<Memory>(saved), @now)
 }
 
 pub fn Deck.print(edit self, text: Str) { _ = @session.print(text.replace("\n", "\r\n"), @now) }
