@@ -1,22 +1,17 @@
 // Lays out the pages for a prompt, by what the crew has entered there in earlier hauls.
-import unicode
-import extra/tui
 import ./arrangements { Arrangement }
 import ./identities { Census, Identity }
+import ./keyboards
+import ./labels { by_identity, identities_of, is_label_for }
 import ./memory { Memory }
 import ./menus { Option }
 import ./numbers { Range }
 import ./prompts { Prompt }
-import ./sheets { Leaf, Numbers, Page, Sheet, tally }
-import ./totals { name_of }
+import ./sheets { Leaf, Numbers, Page, Sheet, enter, other, spell, tally }
 import ./tree { Tree }
 import ./ways_out { Exits }
 
 pub type Layout { pub readonly top: Sheet, pub readonly late: List<Leaf> = [], habits: List<Text> }
-
-const other: Leaf = Leaf { label: "Other…", action: :open(:other) }
-const spell: Leaf = Leaf { label: "Spell…", action: :open(:spelling) }
-const enter: Leaf = Leaf { label: "Enter", action: :send(:line("", "")) }
 
 pub fn Layout.new(prompt: Prompt, edit known: Memory) -> Layout {
   claim memory.keeps_paths(old known, known)
@@ -169,8 +164,8 @@ pub fn Layout.sheet(self, page: Page) -> Sheet {
         if @late.all(leaf => leaf.action is :vacant) { sheets.vacancy } else { late },
       ])
     }
-    :spelling => spelling_sheet(@habits)
-    :keys => key_sheet()
+    :spelling => keyboards.spelling_sheet(@habits)
+    :keys => keyboards.key_sheet()
     :late => Sheet { tree: sheets.growing_tree, leaves: @late }
   }
 }
@@ -180,59 +175,6 @@ fn evenly(leaves: [Leaf]) -> Sheet {
   require 1 <= leaves.size <= 3
 
   Sheet { tree: Tree { leaf_count: leaves.size, bands: [] }, leaves }
-}
-
-// What a menu's options are pinned by.
-pub fn identities_of(options: [Option]) -> List<Identity> { by_identity(options).keys() }
-
-// Gives each option the label that its button shows. Two are only merged if they have the same key.
-fn by_identity(options: [Option]) -> Map<Identity, Option> {
-  claim every option in options { result.get(Identity(option))?.key == option.key }
-  claim every holder, option in result { holder.key == option.key }
-  claim every _, shown in result { is_label_for(shown.label, shown.key, options) }
-
-  var labeled = Map<Identity, Option>()
-  for at, label in button_labels(options) {
-    invariant every holder, option in labeled { holder.key == option.key }
-    invariant every _, shown in labeled { is_label_for(shown.label, shown.key, options) }
-    invariant every option in options[..at] { labeled.has(Identity(option)) }
-
-    labeled[Identity(options[at])] = Option { key: options[at].key, label }
-  }
-
-  labeled
-}
-
-spec fn is_label_for(label: Str, key: Str, options: [Option]) -> Bool {
-  any option in options { option.key == key and label.contains(option.label) }
-}
-
-// Options that share a name show their further columns, and those that would still look alike show
-// their keys too.
-fn button_labels(options: [Option]) -> List<Text> {
-  claim result.size == options.size
-  claim every at, option in options { result[at].contains(option.label) }
-
-  names = counts_of(options.map(option => name_of(option.label)))
-  labels = options.map(option => {
-    is_alone = names.get(name_of(option.label)) == 1
-    if is_alone { copy option.label } else { ([option.label] + option.columns).join(" ") }
-  })
-
-  shown = counts_of(labels + [other.label])
-  List.filled_by(labels.size, at => {
-    if shown.get(labels[at]) == 1 {
-      copy labels[at]
-    } else {
-      menus.keyed(options[at].key, labels[at])
-    }
-  })
-}
-
-fn counts_of(texts: [Text]) -> Map<Text, Int> {
-  var counts = Map<Text, Int>()
-  for text in texts { counts.increment(text) }
-  counts
 }
 
 spec fn types(leaf: Leaf, option: Option) -> Bool {
@@ -491,43 +433,4 @@ spec fn shows_one_of(leaf: Leaf, named: Map<Identity, Option>) -> Bool {
 
 fn habit_of(leaf: Leaf) -> Text? {
   if leaf.action is :send(:line(_, habit)) { habit } else { none }
-}
-
-// ASCII, and the Latin-1 letters that North Atlantic names need.
-const alphabet: List<Char> = List
-  .filled_by(256, code => Char(u8(code)))
-  .filter(char => char is ' '..='~' or (char >= 'À' and unicode.is_letter(char)))
-
-// How often a character is taken to be used before anything is learned.
-table head_start(char: Char) -> Size {
-  '0'..='9' or '.'        => 12
-  'a'..='z' or ' ' or '-' => 2
-  'A'..='Z'               => 1
-  else                    => 0
-}
-
-fn spelling_sheet(habits: [Text]) -> Sheet {
-  used = habits.join("")
-  leaves = alphabet.map(char => Leaf {
-    label: if char == ' ' { "Space" } else { "{char}" },
-    action: :spell(char),
-  })
-
-  tallies = alphabet.map(char => Size(head_start(char) + used.count("{char}")))
-
-  // This much weight always gives Done a button of its own.
-  Sheet.ranked(
-    [Leaf { label: "Done", action: :send_spelling }] + leaves,
-    [Size(tallies.sum())] + tallies,
-  )
-}
-
-// For a screen that's steered by keys, and not by typing a line.
-fn key_sheet() -> Sheet {
-  common: List<tui.Key> = [:down, :up, :tab, :escape]
-  rare: List<tui.Key> = [:char(' '), :left, :right, :backspace, :page_down, :page_up]
-  keys = common + rare + List.filled_by(12, at => tui.Key.function(at + 1))
-  leaves = keys.map(key => Leaf { label: "{tui.Keystroke { key }}", action: :send(:key(key)) })
-  tallies = keys.map(key => Size(if common.has(key) { 1 } else { 0 }))
-  Sheet.ranked([enter] + leaves, [Size(common.size)] + tallies)
 }

@@ -20,6 +20,9 @@ pub type Action =
 
 pub data Leaf { label: Text, action: Action }
 
+pub const other: Leaf = Leaf { label: "Other…", action: :open(:other) }
+pub const spell: Leaf = Leaf { label: "Spell…", action: :open(:spelling) }
+pub const enter: Leaf = Leaf { label: "Enter", action: :send(:line("", "")) }
 pub const vacancy: Leaf = Leaf { label: "", action: :vacant }
 
 // Each number in `all` has a leaf, which is vacant unless it's in `offered` too, or is the key of

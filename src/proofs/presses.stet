@@ -3,7 +3,7 @@ part of choices
 
 import ../arrangements { Arrangement }
 import ../identities { Identity, is_recognized }
-import ../layouts { identities_of }
+import ../labels { identities_of }
 import ../memory { Memory, keeps_paths }
 import ../menus { Option }
 import ../numbers { Units }
