@@ -6,6 +6,7 @@ import ./labels { by_identity, identities_of, is_label_for }
 import ./memory { Memory }
 import ./menus { Option }
 import ./numbers { Range }
+import ./placements { Placement, leaf_for }
 import ./prompts { Prompt }
 import ./sheets { Leaf, Numbers, Page, Sheet, enter, other, spell, tally }
 import ./tree { Tree }
@@ -235,12 +236,6 @@ fn option_leaf(offered: Map<Identity, Option>, holder: Identity, census: Census)
   Leaf { label: option.label, action: :send(:line(option.key, census.habit(holder))) }
 }
 
-// A way out is learned by its key, as it was when it had to be spelled.
-fn way_out_leaf(way_out: Option?) -> Leaf {
-  Option { key, label, .. } = way_out else return sheets.vacancy
-  Leaf { label, action: :send(:line(key, key)) }
-}
-
 // `named` is the ways out that the question names now.
 fn range_layout(
   numbers: Numbers,
@@ -270,34 +265,18 @@ fn range_layout(
   }
 
   Numbers { all, offered, .. } = numbers
-  held = unoffered(exits, named, offered)
-  on_top = places_on_top(all, exits.first, habits)
-  var stand_ins = List<Option>(), late = List<Leaf>()
-  for place, way_out in held {
-    invariant every done in 0..place {
-      if held[done] is some(it) {
-        on_top.has(done) or stand_ins.has(it) or late.has(way_out_leaf(it))
-      }
-    }
 
-    if on_top.has(place) { continue }
-
-    // Only if the range began with this way out's key did that number's presses already choose one.
-    if way_out is some(it)
-        and exits.first.has(it.key)
-        and all.writes(it.key)
-        and offered.position_of(it.key) is none {
-      stand_ins.push(it)
-      late.push(sheets.vacancy)
-    } else {
-      late.push(way_out_leaf(way_out))
-    }
-  }
+  // Only if the range began with a way out's key did that number's presses already choose one.
+  Placement { on_top, stand_ins, late } = Placement(
+    unoffered(exits, named, offered),
+    places_after_numbers(all, exits.first, habits),
+    it => exits.first.has(it.key) and all.writes(it.key) and offered.position_of(it.key) is none,
+  )
 
   top = Sheet {
     tree: numbers_tree(all, exits.first, habits),
     numbers: Numbers { all, offered, stand_ins },
-    leaves: [other] + on_top.map(place => way_out_leaf(held[place])),
+    leaves: [other] + on_top,
   }
 
   Layout { top, late, habits }
@@ -316,32 +295,31 @@ fn unoffered(exits: Exits, named: Map<Identity, Option>, offered: Range) -> List
     offered.writes(way_out.key) or any held in result { held is some(it) and it.key == way_out.key }
   }
 
-  exits.occupants(named.keys()).map(occupant => {
-    way_out = try named.get(try occupant)
-    if offered.writes(way_out.key) { none } else { copy way_out }
-  })
+  placements.held(exits, named, key => offered.writes(key))
 }
 
 // The ways out that have leaves after the numbers, commonest last.
-fn places_on_top(all: Range, first: [Text], habits: [Text]) -> List<Size> {
+fn places_after_numbers(all: Range, first: [Text], habits: [Text]) -> List<Size> {
   claim every place in result { place < first.size }
 
-  places_where(first, key => not all.writes(key)).sorted_by(place => tally(habits, first[place]))
+  placements
+    .places_on_top(first, key => all.writes(key))
+    .sorted_by(place => tally(habits, first[place]))
 }
 
 // It's told only the keys that the question began with, so no later way out can move a number.
 pub fn numbers_tree(all: Range, first: [Text], habits: [Text]) -> Tree {
   claim result.leaf_count > all.count()
 
-  sheets.range_tree(all, places_on_top(all, first, habits).map(place => first[place]), habits)
+  sheets.range_tree(
+    all,
+    places_after_numbers(all, first, habits).map(place => first[place]),
+    habits,
+  )
 }
 
 spec fn is_named(way_out: Option, named: Map<Identity, Option>) -> Bool {
   any _, shown in named { shown == way_out }
-}
-
-fn places_where(keys: [Text], is_wanted: fn(Str) -> Bool) -> List<Size> {
-  List.filled_by(keys.size, place => Size(place)).filter(place => is_wanted(keys[place]))
 }
 
 // Offers numbers if that's what the crew enters here, and otherwise any answer that they've
@@ -377,44 +355,32 @@ fn list_layout(
     leaf.action is :vacant or before.has(leaf) or after.has(leaf) or shows_one_of(leaf, named)
   }
 
-  held = exits.occupants(named.keys()).map(occupant => {
-    Option { key, label, .. } = try named.get(try occupant)
-    if key == "" { return none }
+  held = placements.held(exits, named, is_enter).map(way_out => {
+    Option { key, label, .. } = way_out else return none
     is_alike = (before + after).any(leaf => leaf.label == label)
     Option { key, label: if is_alike { menus.keyed(key, label) } else { label } }
   })
 
-  prove every way_out in held {
-    way_out is none or shows_one_of(way_out_leaf(way_out), named)
-  }
+  prove every way_out in held { way_out is none or shows_one_of(leaf_for(way_out), named) }
 
-  on_top = places_where(exits.first, key => key != "")
-  var leaves = copy before, late = List<Leaf>()
-  for place, way_out in held {
-    invariant every leaf in leaves {
-      leaf.action is :vacant or before.has(leaf) or shows_one_of(leaf, named)
-    }
+  // A way out stands in for its key if that has been learned as a word.
+  places = placements.places_on_top(exits.first, is_enter)
+  Placement { on_top, stand_ins, late } =
+    Placement(held, places, it => before.any(word => word.action == leaf_for(it).action))
+  words = before.map(word => {
+    stand_in = stand_ins.first_where(it => leaf_for(it).action == word.action)
+    if stand_in is some(it) { leaf_for(it) } else { copy word }
+  })
 
-    invariant every leaf in late { leaf.action is :vacant or shows_one_of(leaf, named) }
+  prove every leaf in words { before.has(leaf) or shows_one_of(leaf, named) }
+  prove every leaf in on_top { leaf.action is :vacant or shows_one_of(leaf, named) }
+  prove every leaf in late { leaf.action is :vacant or shows_one_of(leaf, named) }
 
-    if on_top.has(place) { continue }
-
-    // Its key may have been learned as a word.
-    leaf = way_out_leaf(way_out)
-    if leaves.find_where(word => word.action == leaf.action) is some(at) {
-      leaves[at] = leaf
-      late.push(sheets.vacancy)
-    } else {
-      late.push(leaf)
-    }
-  }
-
-  leaves.extend(on_top.map(place => way_out_leaf(held[place])) + after)
   answers =
-    before.map(habit_of) + on_top.map(place => some(exits.first[place])) + after.map(habit_of)
+    before.map(habit_of) + places.map(place => some(exits.first[place])) + after.map(habit_of)
   unlisted = habits.count(habit => not answers.has(habit))
   top = Sheet.ranked(
-    leaves,
+    words + on_top + after,
     answers.map(answer => answer.map(it => tally(habits, it)) else unlisted),
   )
   match top.on_spare_button(late) {
@@ -422,6 +388,8 @@ fn list_layout(
     none => Layout { top, late, habits }
   }
 }
+
+fn is_enter(key: Str) -> Bool { key == "" }
 
 spec fn shows_one_of(leaf: Leaf, named: Map<Identity, Option>) -> Bool {
   any _, way_out in named {
