@@ -2,6 +2,16 @@
 // numbers.
 part of layouts
 
+// Each leaf that types a line is Enter, a word that's typed as it's shown, or a way out that shows
+// the words that the question has for its key.
+spec fn Layout.types_what_it_shows(self, named: [Option]) -> Bool {
+  every leaf in @top.leaves + @late {
+    if leaf.action is :send(:line(key, _)) {
+      leaf == enter or leaf.label == key or is_label_for(leaf.label, key, named)
+    }
+  }
+}
+
 // Offers numbers if that's what the crew enters here, and otherwise any answer that they've
 // repeated. A way out's key counts as neither.
 fn open_layout(exits: Exits, named: Map<Identity, Option>, habits: [Text]) -> Layout {

@@ -1,6 +1,34 @@
 // Lays out a menu, in the places that it has had since it was first seen in the haul.
 part of layouts
 
+// Each option has a leaf that shows its label and types its key.
+spec fn Layout.offers_each(self, options: [Option]) -> Bool {
+  every option in options {
+    any leaf in @top.leaves + @late {
+      leaf.action is :send(:line(text, _))
+        and text == option.key
+        and is_label_for(leaf.label, option.key, options)
+    }
+  }
+}
+
+// Each option has a place in the menu's pin, whose presses type its key.
+spec fn Layout.has_menu_places(
+  self,
+  options: [Option],
+  topic: Str,
+  before: Memory,
+  after: Memory,
+) -> Bool {
+  offered = identities_of(options)
+  number = before.pin_number(topic, offered)
+  (every option in options { offered.has(Identity(option)) })
+    and memory.has_pinned(before, after, number, offered)
+    and after.pins.get(number) is some(pin)
+    and pin.topic == topic
+    and @types_keys(Arrangement(pin.first, after.habits(pin.topic)), pin.holders, offered)
+}
+
 fn menu_layout(offered: Map<Identity, Option>, topic: Str, edit known: Memory) -> Layout {
   proved require every holder, option in offered { holder.key == option.key }
 

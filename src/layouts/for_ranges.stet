@@ -1,6 +1,54 @@
 // Lays out a range, on the tree of the first one in the haul that held it.
 part of layouts
 
+// It offers just this range, and during a haul its tree is that of the range's pin.
+spec fn Layout.has_range_tree(self, offered: Range, topic: Str, known: Memory) -> Bool {
+  @top.numbers is some(numbers)
+    and numbers.offered == offered
+    and @top.tree.leaf_count > numbers.all.count()
+    and if known.tracker.haul() is not none {
+      known.ranges.first_where(it => it.holds(topic, offered)) is some(pin)
+        and numbers.all == pin.range
+        and (every way_out in numbers.stand_ins { pin.exits.first.has(way_out.key) })
+        and identical(@top.tree, numbers_tree(pin.range, pin.exits.first, known.habits(topic)))
+    }
+}
+
+// A pin begins only with ways out that its question named when it was first asked.
+spec fn keeps_first_ways_out(
+  offered: Range,
+  named: [Option],
+  topic: Str,
+  before: Memory,
+  after: Memory,
+) -> Bool {
+  if after.tracker.haul() is not none {
+    after.ranges.first_where(it => it.holds(topic, offered)) is some(pin)
+      and match before.ranges.first_where(it => it.holds(topic, offered)) {
+        some(earlier) => pin.exits.first == earlier.exits.first
+        none => every key in pin.exits.first {
+          any way_out in named { way_out.key == key }
+        }
+      }
+  }
+}
+
+// Each way out is one of the numbers, or has a leaf that types its key.
+spec fn Layout.offers_ways_out(self, offered: Range, named: [Option]) -> Bool {
+  every way_out in named { offered.writes(way_out.key) or @has_way_out(way_out.key) }
+}
+
+// Whatever is offered beside the numbers shows the words that the question has for its key.
+spec fn Layout.labels_ways_out(self, named: [Option]) -> Bool {
+  (every leaf in @top.leaves + @late {
+    if leaf.action is :send(answer) {
+      answer is :line(key, _) and is_label_for(leaf.label, key, named)
+    }
+  })
+    and @top.numbers is some(numbers)
+    and every shown in numbers.stand_ins { is_label_for(shown.label, shown.key, named) }
+}
+
 // `named` is the ways out that the question names now.
 fn range_layout(
   numbers: Numbers,
