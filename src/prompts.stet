@@ -22,13 +22,27 @@ pub data Prompt {
 
 // The question as it reads by itself. Its ways out aren't among its options yet.
 pub fn Prompt.without_menu(take question: Question) -> Prompt {
+  claim result.question == old question and result.has_listed_options()
+
   Prompt { kind: kinds.kind_of(question.caption()), question }
 }
 
 // The same with a printed menu, which gains any other options that the question lists.
 pub fn Prompt.with_menu(take heading: Text, take question: Question, printed: [Option]) -> Prompt {
+  claim result.question == old question
+    and result.has_listed_options()
+    and result.offers_all(printed)
+
   extras = listed_in(question.caption()).filter(extra => not has_key(printed, extra.key))
   Prompt { heading, question, kind: :menu(printed + extras) }
+}
+
+// If it's a menu, it has each key that its question lists, though a row may have it in the other
+// case.
+pub spec fn Prompt.has_listed_options(self) -> Bool {
+  if @kind is :menu(offered) {
+    every option in listed_in(@question.caption()) { has_key(offered, option.key) }
+  }
 }
 
 pub fn Prompt.options(self) -> [Option] {
@@ -56,7 +70,7 @@ pub fn Prompt.has_way_out(self, key: Str) -> Bool { has_key(@ways_out(), key) }
 
 // At a menu, each is one more option, unless its key is there already.
 pub fn Prompt.with_ways_out(self) -> Prompt {
-  claim result.offers_all(@options())
+  claim result.question == @question and result.offers_all(@options())
   claim if @kind is :menu(_) {
     every way_out in @ways_out() { has_key(result.options(), way_out.key) }
   } else {
