@@ -1,9 +1,9 @@
 // Decides which presses lead to each of a menu's places. It's told only their names and the habits,
 // so nothing that happens to the options in them can move one.
 import ./identities
+import ./older_files
 import ./ranking
 import ./sheets
-import ./totals { name_of }
 import ./tree { Tree }
 
 // The top page of a menu. `order` has each leaf's place, where the one after the last is "Other…".
@@ -39,10 +39,7 @@ fn place_tallies(places: [Text], habits: [Text]) -> List<Size> {
   claim result.size == places.size
 
   names = Set.of(places.map(place => copy identities.name_in(place)))
-
-  // An older file's habits may have totals in them.
-  chosen =
-    habits.map(habit => if names.has(identities.name_in(habit)) { habit } else { name_of(habit) })
+  chosen = habits.map(habit => older_files.habit_among(names, habit))
   places.map(place => {
     name = identities.name_in(place)
     chosen.count(habit => habit == place or habit == name)

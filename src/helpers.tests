@@ -1,10 +1,12 @@
 // Helpers that several modules' tests share.
 import ./choices { Button, Choice }
 import ./contexts { Learning, Vocabulary, Words }
+import ./layouts { Layout }
 import ./memory { Memory }
 import ./menu_rules
 import ./passages { Passage }
 import ./prompts { Prompt }
+import ./sheets { Page }
 import ./tree { Tree }
 
 pub fn depth_of(tree: Tree, leaf: Int) -> Int { parts_to(tree, leaf).size }
@@ -78,4 +80,15 @@ pub fn having_learned(topic: Str, habits: [Text], is_hauling: Bool = true) -> Me
 // Reads a prompt with no settings, when no question has had a menu.
 pub fn prompt_of(above: [Text], line: Str) -> Prompt {
   menu_rules.prompt_in(Passage(above, line), Vocabulary {}, had_menus: [])
+}
+
+pub fn first_buttons(layout: Layout, page: Page = :top) -> List<Text> {
+  sheet = layout.sheet(page)
+  sheet.tree.split(sheet.tree.root()).map(part => sheet.labels(part).join(","))
+}
+
+// The prompt's first buttons between hauls, after one in which it got these answers.
+pub fn buttons_after(prompt: Prompt, answers: [Text], page: Page = :top) -> List<Text> {
+  var known = having_learned(prompt.question.habit_topic(), answers, is_hauling: false)
+  first_buttons(Layout(prompt, edit known), page)
 }

@@ -186,15 +186,3 @@ fn Census.find(self, holder: Identity, before: Census) -> Size? {
   if before.by_name(holder) is not none and @by_name(holder) is some(at) { return at }
   if before.by_detail(holder) is not none { @by_detail(holder) } else { none }
 }
-
-// For a place that was saved without its option: its label, and any key on a second line.
-pub fn of_old_place(place: Str, offered: [Identity]) -> Identity {
-  (label, key) = place.cut('\n')
-  name = totals.name_of(label)
-  if key is not none
-      and offered.first_where(it => it.name == name and it.key == key) is some(option) {
-    return option
-  }
-
-  Identity { name, detail: "", key: key else "" }
-}

@@ -1,16 +1,4 @@
-import json
-import ./helpers { having_learned, prompt_of }
-
-fn first_buttons(layout: Layout, page: Page = :top) -> List<Text> {
-  sheet = layout.sheet(page)
-  sheet.tree.split(sheet.tree.root()).map(part => sheet.labels(part).join(","))
-}
-
-// The prompt's first buttons between hauls, after one in which it got these answers.
-fn buttons_after(prompt: Prompt, answers: [Text], page: Page = :top) -> List<Text> {
-  var known = having_learned(prompt.question.habit_topic(), answers, is_hauling: false)
-  first_buttons(Layout(prompt, edit known), page)
-}
+import ./helpers { buttons_after, first_buttons, having_learned, prompt_of }
 
 test "a menu puts the usual answers first" {
   species = prompt_of(["1) Tusk  2) Ling  3) Saithe  4) Cod (7 so far)"], "Species:")
@@ -19,30 +7,9 @@ test "a menu puts the usual answers first" {
     == ["Cod (7 so far)", "Tusk", "Ling,Saithe,Other…"]
 }
 
-test "habits that were saved with their totals still count" {
-  species = prompt_of(["1) Cod: 0  2) Ling: 0  3) Saithe: 0  4) Tusk: 0"], "Species:")
-  expect buttons_after(species, ["tusk: 0", "tusk: 1", "tusk:"])[1] == "Tusk: 0"
-}
-
 test "options with the same label are both offered" {
   boxes = prompt_of(["1) Box (25 kg)  2) Box (50 kg)"], "Into:")
   expect buttons_after(boxes, []) == ["Box (25 kg)", "Box (50 kg)", "Other…"]
-}
-
-test "a file from before options had details keeps its habits and its places" {
-  var known = json.decode_saved<Memory>(
-    `{"tracker":{"current":{"number":2},"is_resumed":false},"learned":{"species":["tusk"]},`
-      + `"pins":[{"topic":"species","first":["cod","ling","saithe","tusk"],"late":[]},`
-      + `{"topic":"product","first":["cod\n1","cod\n2","ling: 0"],"late":["ling: 1"]}],`
-      + `"gathered":{"species":["tusk","tusk"],"product":["ling: 0"]}}`
-  )
-  species = prompt_of(["1) Cod  2) Saithe  3) Tusk"], "Species:")
-  products = prompt_of(["1) Cod  whole", "2) Cod  gutted", "3) Ling: 2"], "Product:")
-  for _ in 0..2 {
-    expect first_buttons(Layout(species, edit known)) == ["Cod", "Tusk", "Saithe,Other…"]
-    expect first_buttons(Layout(products, edit known))
-      == ["Cod whole", "Cod gutted", "Ling: 2,Other…"]
-  }
 }
 
 test "habits follow a look-alike from haul to haul, with or without the other" {

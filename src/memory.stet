@@ -6,8 +6,8 @@ import xxh
 import ./fish { Species }
 import ./hauls { Marker, Tracker }
 import ./identities { Census, Identity }
-import ./menus
 import ./numbers { Range }
+import ./older_files
 import ./prompts { Prompt }
 import ./ways_out { Exits }
 
@@ -23,7 +23,7 @@ pub data Pin {
   first: List<Text>,
   late: List<Text> = [],
 
-  // The option in each of those places, as it was last seen. An older file has none.
+  // The option in each of those places, as it was last seen.
   holders: List<Identity> = [],
 
   // A fingerprint of each set of options that has been shown in those places.
@@ -42,21 +42,16 @@ fn fingerprint(options: [Identity]) -> u64 {
   xxh.xxh64(listed.map(option => census.habit(option)).sorted().join("\r"))
 }
 
+// Only one from an older file hasn't, until it's shown again.
 pub fn Pin.has_holders(self) -> Bool { @holders.size == @first.size + @late.size }
 
+// Its holders, with each that's among these options as it is there.
 fn Pin.holders_given(self, options: [Identity]) -> List<Identity> {
   claim result.size == @first.size + @late.size
 
   if @has_holders() { return identities.follow(@holders, options) }
 
-  // An older file may have given an option a place for each of its totals. It keeps the first.
-  var holders = (@first + @late).map(place => identities.of_old_place(place, options))
-  var seen = Set<Identity>()
-  for edit holder in holders {
-    if not seen.add(holder) { holder = Identity { name: "", detail: "", key: "" } }
-  }
-
-  identities.follow(holders, options)
+  identities.follow(older_files.holders_of(@first + @late, options), options)
 }
 
 // Many menus may share a question such as "Choice:", so they're told apart by their options. A
@@ -73,10 +68,6 @@ fn Pin.has_places_for(self, options: [Identity]) -> Bool {
   Set.of(@holders_given(options)).has_all(Set.of(options))
 }
 
-fn Pin.began_with(self, places: [Text]) -> Bool {
-  @first.size == places.size and Set.of(@first) == Set.of(places)
-}
-
 // A range that was offered in this haul. Narrower ones for the same question borrow its tree.
 pub data RangePin { topic: Text, range: Range, exits: Exits = Exits {} }
 
@@ -84,6 +75,7 @@ pub fn RangePin.holds(self, topic: Str, range: Range) -> Bool {
   @topic == topic and @range.holds(range)
 }
 
+// This is what's saved today. older_files.stet lists the earlier forms.
 pub type Memory {
   pub readonly tracker: Tracker = Tracker {},
 
@@ -166,18 +158,7 @@ pub fn Memory.new() -> Memory { Memory {} }
 pub fn Memory.note_restart(edit self) {
   @last_species = @species()
   @tracker.note_restart()
-  if @had_menus.is_empty() { @had_menus = @menus_in_older_file() }
-}
-
-// An older file only shows them by this haul's numbered menus, and by answers that are names.
-fn Memory.menus_in_older_file(self) -> List<Text> {
-  pinned = @pins.filter(pin => without_ways_out(pin.holders).any(it => menus.is_digits(it.key)))
-  named = @gathered.filter_map((topic, answers) => {
-    names = answers.count(answer => answer.size > 1 and menus.has_letter(answer))
-    if names * 2 > answers.size { copy topic } else { none }
-  })
-
-  Set.of(pinned.map(pin => copy pin.topic) + named).keys()
+  if @had_menus.is_empty() { @had_menus = older_files.topics_with_menus(@pins, @gathered) }
 }
 
 // Another haul's start line only hides the species at first, since it may be part of a report.
@@ -319,8 +300,7 @@ pub fn Memory.pin_exits(edit self, topic: Str, named: [Identity]) -> Exits {
 }
 
 // Which of `pins` is this menu's, or their size if it has none yet. An earlier one may come to
-// resemble it as options join, so the one that has shown these very options goes first. An older
-// file only says which each began with.
+// resemble it as options join, so the one that has shown these very options goes first.
 pub fn Memory.pin_number(self, topic: Str, options: [Identity]) -> Size {
   claim result == @pins.size or @pins.get(result)?.topic == topic
 
@@ -329,7 +309,7 @@ pub fn Memory.pin_number(self, topic: Str, options: [Identity]) -> Size {
   places = listed.map(option => census.place(option))
   showing = fingerprint(options)
   @pins.find_where(pin => pin.topic == topic and pin.showings.has(showing))
-    else @pins.find_where(pin => pin.topic == topic and pin.began_with(places))
+    else @pins.find_where(pin => pin.topic == topic and older_files.began_with(pin, places))
     else @pins.find_where(pin => pin.topic == topic and pin.has_places_for(listed))
     else @pins.find_where(pin => pin.topic == topic and pin.is_for(listed))
     else @pins.size

@@ -193,15 +193,3 @@ test "a range beside a bare > has had a menu just if the question above it has" 
   deck.presses_for("1) Cod  2) Halibut\nSpecies:\n(1-3) > ", "Cod", "1")
   deck.presses_for("1. Cod 4.5 kg\n2. Ling 3.0 kg\nBoxes:\n(1-40) > ", "40")
 }
-
-test "an older file shows which questions have had a menu" {
-  saved = each(
-    `{"gathered": {"species": ["cod", "2", "ling"], "boxes": ["2", "q", "q", "12"]}}`,
-    `{"pins": [{"topic": "species", "first": ["cod\t"], "holders": [{"name": "cod", "detail": "", "key": "2"}]}]}`,
-  )
-  var deck = Deck.showing("")
-  deck.open_file(saved)
-  deck.restart()
-  deck.presses_for("1) Cod  2) Halibut\nSpecies (1-4): ", "Cod", "1")
-  deck.presses_for("1. Cod 4.5 kg\n2. Ling 3.0 kg\nBoxes (1-40): ", "40")
-}
