@@ -1,7 +1,7 @@
 // Picks out the words around a question that may say what it's about, such as which fish. Clocks
 // and gauges are left out, since no choice could be finished if each of their ticks discarded it.
 import unicode
-import ./menus
+import ./texts { has_letter, is_word }
 
 // A number after one of these says what a question is about. Any other is taken for a reading.
 const subject_words: List<Text> = [
@@ -17,10 +17,6 @@ pub fn Words.new() -> Words { Words {} }
 pub fn Words.parse(text: Str) -> Words? {
   if not text.split(',').all(is_word) { return none }
   Words { folded: text.split(',').map(entry => unicode.fold_simple(entry)) }
-}
-
-pub fn is_word(text: Str) -> Bool {
-  text != "" and text.chars.all(char => unicode.is_letter(char))
 }
 
 // A word of a line may have a sign joined to it, as in "GPS#" or "'Wind'".
@@ -61,7 +57,7 @@ fn Vocabulary.telling_words(self, line: Str) -> List<Text> {
   var telling = List<Text>()
   for at, word in words {
     is_serial = is_number(word) and not has_time(word) and at > 0 and @is_subject(words[at - 1])
-    if menus.has_letter(word) or is_serial { telling.push(word) }
+    if has_letter(word) or is_serial { telling.push(word) }
   }
 
   telling

@@ -1,6 +1,7 @@
 // Works out what a question accepts, from its words alone.
 import ./menus { Option }
 import ./numbers { Range }
+import ./texts { has_digit }
 import ./ways_out
 
 pub type Kind =
@@ -52,7 +53,6 @@ pub fn listed_in(question: Str) -> List<Option> {
 
 pub const question_ends = ascii_set("?:>)]=")
 
-pub const digits = ascii_set("0123456789")
 const number_bytes = ascii_set("0123456789.")
 
 // Finds a range such as "1-99", "0.5..60", "-2 to 12" or "between 1 and 5".
@@ -70,6 +70,6 @@ fn range_of(word: Str) -> Range? {
   high_end = rest.skip(if rest.starts_with("-") { 1 } else { 0 }, number_bytes)
 
   // A unit may follow, but not the rest of a date.
-  if rest[high_end..].find_in(digits) is not none { return none }
+  if has_digit(rest[high_end..]) { return none }
   Range.between(try numbers.parse(word[..low_end]), try numbers.parse(rest[..high_end]))
 }

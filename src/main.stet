@@ -7,11 +7,11 @@ import ./catch_log { EnterRule }
 import ./contexts { Learning, Vocabulary, Words }
 import ./front_end { FrontEnd, Setup }
 import ./hauls { Phrases }
-import ./menus
 import ./pads { Pad, PadKeys }
 import ./storage { Storage }
+import ./texts { has_letter }
 
-type Phrase = Text where menus.has_letter(it), "needs at least one word"
+type Phrase = Text where has_letter(it), "needs at least one word"
 
 // Runs a keyboard-driven catch log, and lets the crew answer it with four buttons.
 data Options {

@@ -5,13 +5,14 @@
 // 3. A menu that's kept from when it was asked before.
 // `prompt_in` judges the printed list, and then `KeptMenus.complete` may put in a kept menu.
 import ./contexts { Vocabulary }
-import ./kinds { Kind, digits, listed_in, stated_kind }
+import ./kinds { Kind, listed_in, stated_kind }
 import ./menus { Option }
 import ./passages { Passage }
 import ./prompts { Prompt, has_key }
-import ./questions { Question, lower_words, topic_of }
+import ./questions { Question, topic_of }
 import ./screens { Line, Screen }
 import ./sightings { Sighting, context_rows }
+import ./texts { has_digit, has_letter, lower_words }
 import ./totals { name_of }
 import ./ways_out
 
@@ -141,7 +142,7 @@ pub fn KeptMenus.note(edit self, seen: Sighting, screen: Screen, top: Int, is_ch
   // A bare ">" doesn't say which question it is.
   above = screen.lines(max(top, seen.line.row - context_rows), seen.line.row)
   wording = seen.prompt.question.wording_without_menu(above)
-  if not menus.has_letter(wording) { return }
+  if not has_letter(wording) { return }
 
   var listing = Listing { prompt: seen.prompt, wording }, replaced = List<Line>()
   for at in reverse 0..@listings.size {
@@ -180,9 +181,7 @@ fn is_report_on(prompt: Prompt, earlier: Prompt) -> Bool {
   names = printed_names(earlier)
   prompt.printed_options().all(row => {
     told = name_of(row.label)
-    not names.has(told)
-      and told.find_in(digits) is not none
-      and names.any(name => told.contains(name))
+    not names.has(told) and has_digit(told) and names.any(name => told.contains(name))
   })
 }
 
@@ -224,7 +223,7 @@ fn remarks_in(question: Str, options: [Option]) -> List<Text> {
   menus.asides(rest)
     .filter(aside => not rest.contains("[{aside}]"))
     .flat_map(aside => aside.split(',').map(part => copy part))
-    .filter(part => part.find_in(digits) is none and not is_default(part, options))
+    .filter(part => not has_digit(part) and not is_default(part, options))
     .flat_map(part => lower_words(part))
 }
 

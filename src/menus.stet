@@ -1,5 +1,5 @@
 // Finds the options in a catch log's menus and questions.
-import unicode
+import ./texts { has_letter, is_digits }
 
 // `key` is what a keyboard user would type for the option. `columns` are the rest of its row, up to
 // the next option.
@@ -138,10 +138,6 @@ fn option_at_start(cell: Str) -> Option? {
   none
 }
 
-pub fn is_digits(text: Str) -> Bool {
-  not text.is_empty() and text.bytes.all(byte => byte.is_digit())
-}
-
 fn is_short_key(text: Str) -> Bool {
   is_digits(text) or (text.char_count() == 1 and (has_letter(text) or "?*+#".contains(text)))
 }
@@ -150,8 +146,6 @@ fn is_short_key(text: Str) -> Bool {
 fn is_code(text: Str) -> Bool {
   2 <= text.size <= 4 and text.bytes.all(byte => byte is 'A'..='Z' | '0'..='9')
 }
-
-pub fn has_letter(text: Str) -> Bool { text.chars.any(char => unicode.is_letter(char)) }
 
 // Splits "1) Cod 2) Ling", where only the next number shows that another option begins.
 fn split_run(first: Option) -> List<Option> {

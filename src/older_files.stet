@@ -1,5 +1,5 @@
 // Reads what older versions left in memory.json. Today's form is `Memory`, and each older one still
-// opens with the same presses. From the oldest on, they are:
+// opens with the same presses. An older file may have:
 // 1. Habits with running totals in them, read by `habit_among`.
 // 2. Menus with no `holders`, whose places are named by whole labels, read by `holders_of`.
 // 3. Menus with no `showings`, which are recognized by `began_with`.
@@ -11,7 +11,7 @@
 // functions are called for today's files too.
 import ./identities { Identity }
 import ./memory { Pin }
-import ./menus
+import ./texts { has_letter, is_digits }
 import ./totals { name_of }
 
 // What a habit counts as at a menu whose options have these names. An answer that was spelled in
@@ -51,10 +51,9 @@ pub fn began_with(pin: Pin, places: [Text]) -> Bool {
 
 // They only show by this haul's numbered menus, and by answers that are mostly names.
 pub fn topics_with_menus(pins: [Pin], gathered: Map<Text, List<Text>>) -> List<Text> {
-  numbered =
-    pins.filter(pin => pin.holders.any(it => not it.is_way_out and menus.is_digits(it.key)))
+  numbered = pins.filter(pin => pin.holders.any(it => not it.is_way_out and is_digits(it.key)))
   named = gathered.filter_map((topic, answers) => {
-    names = answers.count(answer => answer.size > 1 and menus.has_letter(answer))
+    names = answers.count(answer => answer.size > 1 and has_letter(answer))
     if names * 2 > answers.size { copy topic } else { none }
   })
 

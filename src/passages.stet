@@ -2,6 +2,7 @@
 // menu is for menu_rules.stet to say.
 import ./contexts { Vocabulary }
 import ./menus { Option }
+import ./texts { has_letter }
 import ./ways_out
 
 // `line` is the last, and is empty if the list has no question below it. The list's rows are those
@@ -34,7 +35,7 @@ pub fn Passage.new(take above: List<Text>, line: Str) -> Passage {
 
 // The nearest words above the list, without any clock or gauge that ticks there.
 pub fn Passage.heading(self, vocabulary: Vocabulary) -> Text {
-  title = @above[..@top].last_where(text => vocabulary.words_in(text).any(menus.has_letter)) else ""
+  title = @above[..@top].last_where(text => vocabulary.words_in(text).any(has_letter)) else ""
   vocabulary.words_in(title).join(" ")
 }
 
@@ -76,7 +77,7 @@ fn menu_top(lines: [Text], rows: [List<Option>]) -> Size {
     invariant every key in keys { has_row_with(rows, top, key) }
 
     if rows[end - 1].is_empty() {
-      if menus.has_letter(lines[end - 1]) { gap += 1 }
+      if has_letter(lines[end - 1]) { gap += 1 }
       end -= 1
       continue
     }

@@ -1,8 +1,9 @@
 // What a catch log is asking: its question, and the answers that it accepts.
 import ./contexts { Vocabulary }
-import ./kinds { Kind, digits, listed_in, question_ends, range_in }
+import ./kinds { Kind, listed_in, question_ends, range_in }
 import ./menus { Option }
-import ./questions { Question, lower_words }
+import ./questions { Question }
+import ./texts { has_digit, lower_words }
 import ./ways_out
 
 // What a question has to do with the species.
@@ -151,7 +152,7 @@ pub fn Prompt.is_filled_in(self) -> Bool {
   is_time = caption.words().last() is some(word) and contexts.has_time(word)
   match @kind {
     :number(_) => field.bytes.all(byte => signed_number_bytes.has(byte))
-      and (is_set_off or (field.find_in(digits) is not none and not is_time))
+      and (is_set_off or (has_digit(field) and not is_time))
     :menu(options) => options.any(option => option.key.starts_with(field))
     :open => is_set_off
     :pause | :unclear => false

@@ -1,7 +1,7 @@
 // A question's words: which of the log's lines ask it, and the topics that it's learned under.
-import unicode
 import ./kinds { implied_kind }
 import ./menus
+import ./texts { has_letter, lower_words }
 import ./ways_out
 
 // `line` is the log's last line, or is empty if that's a row of a menu. If it's a bare ">", a line
@@ -31,7 +31,7 @@ pub fn Question.read(above: [Text], line: Str, place: Place) -> Question {
 
   // Any words will do just above the ">". Others could be a title, a reading or a complaint.
   asks = match place {
-    :by_itself => menus.has_letter(above.last() else "") or implied_kind(text) is not :unclear
+    :by_itself => has_letter(above.last() else "") or implied_kind(text) is not :unclear
     :below_menu => ways_out.without(text).bytes.last() is some('?' | ':')
     :above_menu => implied_kind(text) is not :unclear
   }
@@ -40,12 +40,12 @@ pub fn Question.read(above: [Text], line: Str, place: Place) -> Question {
 }
 
 // Whether the line has no words of its own, as ">" and "(0 to cancel) >" haven't.
-fn is_bare(line: Str) -> Bool { not menus.has_letter(ways_out.without(line)) }
+fn is_bare(line: Str) -> Bool { not has_letter(ways_out.without(line)) }
 
 // The last line that has words, with any ways out that stand by themselves below it.
 fn last_wording(lines: [Text]) -> Text {
   at = lines.find_last_where(line => not is_bare(line)) else 0
-  lines[at..].filter(line => menus.has_letter(line)).join(" ")
+  lines[at..].filter(line => has_letter(line)).join(" ")
 }
 
 // A menu may end with no question.
@@ -79,15 +79,6 @@ pub fn topic_of(words: Str) -> Text {
   claim not result.has('\t')
 
   lower_words(menus.without_asides(words)).join(" ")
-}
-
-pub fn lower_words(text: Str) -> List<Text> {
-  var letters = ""
-  for char in unicode.lower(text).chars {
-    letters.push_char(if unicode.is_letter(char) { char } else { ' ' })
-  }
-
-  letters.words().map(word => copy word)
 }
 
 // How a menu's question would be worded if it were asked again without the menu. `above` is what

@@ -4,6 +4,7 @@ import ./menus { Option }
 import ./prompts { Prompt }
 import ./questions { Question }
 import ./screens { Line, Screen }
+import ./texts { has_letter }
 
 // How far above a question its context goes. It's not the screen's height, which a resize changes.
 pub const context_rows = 100
@@ -68,7 +69,7 @@ pub fn context_of(
   words = around.flat_map(text => words_in(screen, vocabulary, text))
 
   // Any change counts in a line that could be the question of a bare ">".
-  nearest = above.last_where(text => menus.has_letter(text)) else ""
+  nearest = above.last_where(text => has_letter(text)) else ""
   could_ask = Question.read([nearest], prompt.question.caption(), :below_menu).lead_in is not none
   if could_ask and not prompt.has_row(nearest) { words + [nearest] } else { words }
 }

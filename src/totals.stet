@@ -1,6 +1,7 @@
 // Tells a running total, as in "Cod: 12", from the name of the option that it stands beside.
 import unicode
 import ./menus
+import ./texts { has_digit, has_letter }
 
 // What an option is known by, for its path and for learning.
 pub fn name_of(label: Str) -> Text { unicode.lower(without_totals(label)) }
@@ -18,7 +19,6 @@ pub fn words_of(columns: [Text]) -> Text {
   words.filter(word => word != "").join(" ")
 }
 
-const digits = ascii_set("0123456789")
 const number_bytes = ascii_set("0123456789.,")
 const word_ends = ascii_set(" :=")
 const signs = ascii_set("-+~x")
@@ -31,8 +31,6 @@ fn is_total(text: Str) -> Bool {
   unit = number[number.skip(0, number_bytes)..]
   number[0].is_digit() and unit.chars.all(char => unicode.is_letter(char) or char is '%' | '.')
 }
-
-fn has_digit(text: Str) -> Bool { text.find_in(digits) is not none }
 
 fn without_bracketed_totals(label: Str) -> Text {
   var kept = "", opened_at: Size? = none
@@ -60,8 +58,7 @@ fn without_last_total(label: Str) -> Text {
 
   // "06:30", "Cod 2..4 kg" and "Cod (2 - 4 kg)" have no total.
   joins_digits = name.bytes.last()?.is_digit() == true and tail.get(0)?.is_digit() == true
-  is_clock_or_range =
-    joins_digits and (lead == ".." or (lead == ":" and not menus.has_letter(name)))
+  is_clock_or_range = joins_digits and (lead == ".." or (lead == ":" and not has_letter(name)))
   if is_clock_or_range or menus.is_open(name) { return label }
   if tail.is_blank() or is_total(tail) { name.trim_end_chars(dots) } else { label }
 }

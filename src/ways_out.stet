@@ -1,8 +1,8 @@
 // Finds the ways out that a question names, as in "Weight (0.5-99.9, 0 to cancel):", and follows
 // them through a haul.
-import ./contexts
 import ./identities { Identity }
 import ./menus { Option }
+import ./texts { has_letter, is_digits, is_word }
 
 // Each is an option, whose key is empty if it's Enter alone.
 pub fn named_in(question: Str) -> List<Option> { separate(question).1 }
@@ -48,15 +48,13 @@ fn way_out_in(part: Str) -> Option? {
   words = part.words().map(word => copy word)
   [key, link, _, ..] = words else return none
   label = words[2..].join(" ")
-  if link.lower_ascii() != "to" or not words[2..].all(word => contexts.is_word(word)) {
-    return none
-  }
+  if link.lower_ascii() != "to" or not words[2..].all(word => is_word(word)) { return none }
 
   if label.char_count() < 2 { return none }
   if key.lower_ascii() == "enter" { return Option { key: "", label, is_way_out: true } }
 
-  is_letter = key.char_count() == 1 and menus.has_letter(key)
-  if is_letter or menus.is_digits(key.trim_prefix("-")) {
+  is_letter = key.char_count() == 1 and has_letter(key)
+  if is_letter or is_digits(key.trim_prefix("-")) {
     Option { key, label, is_way_out: true }
   } else {
     none
