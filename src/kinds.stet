@@ -1,4 +1,5 @@
 // Works out what a question accepts, from its words alone.
+import ./brackets
 import ./menus { Option }
 import ./numbers { Range }
 import ./texts { has_digit }
@@ -16,7 +17,7 @@ pub fn kind_of(question: Str) -> Kind { stated_kind(question) else implied_kind(
 // What the question says that it accepts, in parentheses or brackets, or as its last words.
 pub fn stated_kind(question: Str) -> Kind? {
   rest = ways_out.without(question)
-  for aside in reverse menus.asides(rest) {
+  for aside in reverse brackets.asides(rest) {
     listed = menus.options_in_question("({aside})")
     has_sizes =
       listed.any(option => option.label != option.key and range_in(option.label) is not none)

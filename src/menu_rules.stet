@@ -4,6 +4,7 @@
 //    the list only reports on the options of a menu that's kept for it, it gets that menu.
 // 3. A menu that's kept from when it was asked before.
 // `prompt_in` judges the printed list, and then `KeptMenus.complete` may put in a kept menu.
+import ./brackets
 import ./contexts { Vocabulary }
 import ./kinds { Kind, listed_in, stated_kind }
 import ./menus { Option }
@@ -220,7 +221,7 @@ fn accepts_same(earlier: Kind, later: Kind) -> Bool {
 // The words in parentheses that may make it another question, as in "Grade (wet fish):".
 fn remarks_in(question: Str, options: [Option]) -> List<Text> {
   rest = ways_out.without(question)
-  menus.asides(rest)
+  brackets.asides(rest)
     .filter(aside => not rest.contains("[{aside}]"))
     .flat_map(aside => aside.split(',').map(part => copy part))
     .filter(part => not has_digit(part) and not is_default(part, options))

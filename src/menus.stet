@@ -1,4 +1,5 @@
 // Finds the options in a catch log's menus and questions.
+import ./brackets
 import ./texts { has_letter, is_digits }
 
 // `key` is what a keyboard user would type for the option. `columns` are the rest of its row, up to
@@ -88,8 +89,8 @@ fn cells(line: Str) -> List<Text> {
   var found = List<Text>()
   for cell in spaced.split_text(gap).map(cell => cell.trim()).filter(cell => not cell.is_empty()) {
     // The padding in "Cod [  7]" isn't a gap.
-    closes = cell.find_in(brackets) == cell.size - 1 and cell[cell.size - 1] is ')' | ']'
-    if closes and edit found.last() is some(last) and is_open(last) {
+    closes = cell.find_in(brackets.marks) == cell.size - 1 and cell[cell.size - 1] is ')' | ']'
+    if closes and edit found.last() is some(last) and brackets.is_open(last) {
       last.add(" {cell}")
     } else {
       found.push(cell)
@@ -97,13 +98,6 @@ fn cells(line: Str) -> List<Text> {
   }
 
   found
-}
-
-const brackets = ascii_set("()[]")
-
-// Whether the text ends inside parentheses or brackets.
-pub fn is_open(text: Str) -> Bool {
-  text.bytes.last_where(byte => brackets.has(byte)) is some('(' | '[')
 }
 
 // The ways to mark a key. Some are too common in prose to be trusted with a code, as in "GPS:
@@ -151,7 +145,7 @@ fn is_code(text: Str) -> Bool {
 fn split_run(first: Option) -> List<Option> {
   var options: List<Option> = [first]
   while edit options.last() is some(last) and last.key.to_int()?.checked_add(1) is some(next) {
-    (label, rest) = cut_outside_brackets(last.label, " {next}) ") else break
+    (label, rest) = brackets.cut_outside(last.label, " {next}) ") else break
     option = Option { key: "{next}", label: rest }
     last.label = copy label
     options.push(option)
@@ -160,18 +154,9 @@ fn split_run(first: Option) -> List<Option> {
   options
 }
 
-fn cut_outside_brackets(text: Str, separator: Str) -> (Str, Str)? {
-  var from = 0
-  loop {
-    at = from + try text[from..].find_bytes(separator)
-    if not is_open(text[..at]) { return (text[..at], text[at + separator.size..]) }
-    from = at + 1
-  }
-}
-
 // Reads the options that a question lists itself.
 pub fn options_in_question(question: Str) -> List<Option> {
-  for aside in reverse asides(question) {
+  for aside in reverse brackets.asides(question) {
     listed = listed_options(aside)
     if listed.size >= 2 { return listed }
   }
@@ -201,26 +186,4 @@ fn listed_options(aside: Str) -> List<Option> {
   }
 
   options
-}
-
-// Returns what's inside each pair of parentheses or brackets.
-pub fn asides(text: Str) -> List<Text> { separate_asides(text).1 }
-
-pub fn without_asides(text: Str) -> Text { separate_asides(text).0.words().list().join(" ") }
-
-fn separate_asides(text: Str) -> (Text, List<Text>) {
-  var outside = "", found = List<Text>(), open: Text? = none
-  for char in text.chars {
-    if char is '(' | '[' {
-      open = ""
-    } else if char is ')' | ']' {
-      if open.take() is some(aside) { found.push(aside) }
-    } else if edit open is some(aside) {
-      aside.push_char(char)
-    } else {
-      outside.push_char(char)
-    }
-  }
-
-  (outside, found)
 }

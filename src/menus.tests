@@ -52,8 +52,6 @@ test "a remark isn't a list of options" {
   expect in_question(each("Weight (kg):", "Weight (kg, gutted):", "Depth (m) [40]:")) == ""
 }
 
-expect without_asides("Weight (kg) now [3.4]:") == "Weight now :"
-
 test "any text can be read" (text: Text) {
   expect (options_in_line(text) + options_in_question(text)).all(option => option.key != "")
 }

@@ -1,4 +1,5 @@
 // What a catch log is asking: its question, and the answers that it accepts.
+import ./brackets
 import ./contexts { Vocabulary }
 import ./kinds { Kind, listed_in, question_ends, range_in }
 import ./menus { Option }
@@ -89,7 +90,7 @@ pub spec fn Prompt.offers_all(self, wanted: [Option]) -> Bool {
 
 pub fn Prompt.with_role(take self, vocabulary: Vocabulary) -> Prompt {
   learning = vocabulary.learning else return self
-  words = outside_brackets(@question.wording())
+  words = brackets.outside(@question.wording())
   @role = if learning.following.has_one_in(words) {
     :follows
   } else if learning.leading.has_one_in(words) {
@@ -99,18 +100,6 @@ pub fn Prompt.with_role(take self, vocabulary: Vocabulary) -> Prompt {
   }
 
   self
-}
-
-// Unlike a topic, whose form is saved, this allows for brackets inside brackets.
-fn outside_brackets(text: Str) -> Text {
-  var outside = "", depth = 0
-  for char in text.chars {
-    if char is '(' | '[' { depth += 1 }
-    outside.push_char(if depth == 0 { char } else { ' ' })
-    if char is ')' | ']' and depth > 0 { depth -= 1 }
-  }
-
-  outside
 }
 
 pub fn Prompt.names_secret(self) -> Bool {

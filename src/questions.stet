@@ -1,4 +1,5 @@
 // A question's words: which of the log's lines ask it, and the topics that it's learned under.
+import ./brackets
 import ./kinds { implied_kind }
 import ./menus
 import ./texts { has_letter, lower_words }
@@ -78,7 +79,7 @@ pub fn Question.habit_topic(self) -> Text { topic_of(@caption()) }
 pub fn topic_of(words: Str) -> Text {
   claim not result.has('\t')
 
-  lower_words(menus.without_asides(words)).join(" ")
+  lower_words(brackets.without_asides(words)).join(" ")
 }
 
 // How a menu's question would be worded if it were asked again without the menu. `above` is what

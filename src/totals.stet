@@ -1,12 +1,14 @@
 // Tells a running total, as in "Cod: 12", from the name of the option that it stands beside.
 import unicode
-import ./menus
+import ./brackets
 import ./texts { has_digit, has_letter }
 
 // What an option is known by, for its path and for learning.
 pub fn name_of(label: Str) -> Text { unicode.lower(without_totals(label)) }
 
-pub fn without_totals(label: Str) -> Text { without_last_total(without_bracketed_totals(label)) }
+pub fn without_totals(label: Str) -> Text {
+  without_last_total(brackets.without_innermost(label, is_total))
+}
 
 // The same for an option's further columns. Only the last that has a number can be a total by
 // itself.
@@ -32,20 +34,6 @@ fn is_total(text: Str) -> Bool {
   number[0].is_digit() and unit.chars.all(char => unicode.is_letter(char) or char is '%' | '.')
 }
 
-fn without_bracketed_totals(label: Str) -> Text {
-  var kept = "", opened_at: Size? = none
-  for char in label.chars {
-    if char is '(' | '[' { opened_at = kept.size }
-    if char is ')' | ']' and opened_at.take() is some(at) and is_total(kept[at + 1..]) {
-      kept.truncate(kept[..at].trim_end().size)
-    } else {
-      kept.push_char(char)
-    }
-  }
-
-  kept.trim()
-}
-
 // What may lead from a name to its total.
 const leads: List<Text> = [":", " - ", " – ", " — ", "..", ". ."]
 const dots = ascii_set(". ")
@@ -59,6 +47,6 @@ fn without_last_total(label: Str) -> Text {
   // "06:30", "Cod 2..4 kg" and "Cod (2 - 4 kg)" have no total.
   joins_digits = name.bytes.last()?.is_digit() == true and tail.get(0)?.is_digit() == true
   is_clock_or_range = joins_digits and (lead == ".." or (lead == ":" and not has_letter(name)))
-  if is_clock_or_range or menus.is_open(name) { return label }
+  if is_clock_or_range or brackets.is_open(name) { return label }
   if tail.is_blank() or is_total(tail) { name.trim_end_chars(dots) } else { label }
 }

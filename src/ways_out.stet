@@ -1,47 +1,22 @@
 // Finds the ways out that a question names, as in "Weight (0.5-99.9, 0 to cancel):", and follows
 // them through a haul.
+import ./brackets
 import ./identities { Identity }
 import ./menus { Option }
 import ./texts { has_letter, is_digits, is_word }
 
 // Each is an option, whose key is empty if it's Enter alone.
-pub fn named_in(question: Str) -> List<Option> { separate(question).1 }
-
-// The rest of the question, as it would be written without them.
-pub fn without(question: Str) -> Text { separate(question).0 }
-
-fn separate(question: Str) -> (Text, List<Option>) {
-  var rest = "", found = List<Option>()
-
-  // For each bracket that's open, where its latest part begins in `rest`.
-  var starts = List<Size>()
-  for char in question.chars {
-    if char is ',' | ';' | ')' | ']'
-        and starts.last() is some(start)
-        and way_out_in(rest[start..]) is some(way_out) {
-      if not found.any(earlier => earlier.key == way_out.key) { found.push(way_out) }
-
-      // One separator goes with it, or the brackets if it's all that they hold.
-      rest.truncate(start)
-      if char is ',' | ';' { continue }
-      if rest.pop() is some('(' | '[') {
-        _ = starts.pop()
-        rest.truncate(rest.trim_end().size)
-        continue
-      }
-    }
-
-    rest.push_char(char)
-    match char {
-      '(' | '[' => starts.push(rest.size)
-      ',' | ';' => if edit starts.last() is some(start) { start = rest.size }
-      ')' | ']' => _ = starts.pop()
-      else => {}
-    }
+pub fn named_in(question: Str) -> List<Option> {
+  var named = List<Option>()
+  for way_out in brackets.extract_parts(question, way_out_in).1 {
+    if not named.any(earlier => earlier.key == way_out.key) { named.push(way_out) }
   }
 
-  (rest, found)
+  named
 }
+
+// The rest of the question, as it would be written without them.
+pub fn without(question: Str) -> Text { brackets.extract_parts(question, way_out_in).0 }
 
 // One letter after "to" is the end of a range, as in "A to F".
 fn way_out_in(part: Str) -> Option? {
