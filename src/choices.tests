@@ -40,7 +40,7 @@ test "every option keeps one path all haul, and types its own key" (
         none => labels.insert(0, "Fish {species}")
       }
       :reorders => labels.reverse()
-      :reports_old_haul => known.note(:ended(1))
+      :reports_old_haul => known.track_haul_and_relearn(:ended(1))
     }
 
     prompt = menu_of(labels)
@@ -170,8 +170,8 @@ fn catch_fish(prompt: Prompt, edit known: Memory, key: Str) {
 }
 
 fn next_haul(edit known: Memory, haul: Int) {
-  known.note(:ended(haul))
-  known.note(:started(haul + 1))
+  known.track_haul_and_relearn(:ended(haul))
+  known.track_haul_and_relearn(:started(haul + 1))
 }
 
 type Bound = Int where -3 <= it <= 12

@@ -59,10 +59,10 @@ fn Model.answer(edit self, question: Question, text: Str) {
 }
 
 fn Model.note(edit self, marker: Marker) {
-  @all.note(marker)
+  @all.track_haul_and_relearn(marker)
   @all.record("", none)
   for edit known in @apart {
-    known.note(marker)
+    known.track_haul_and_relearn(marker)
     known.record("", none)
   }
 
@@ -116,10 +116,12 @@ test "a species' paths are those of its answers alone, and stay put all haul" (
         known = json.decode_saved<Memory>(json.encode(known))
         known.note_restart()
       }
-      :reads_report => for marker in [Marker.started(1), Marker.ended(1)] { known.note(marker) }
+      :reads_report => for marker in [Marker.started(1), Marker.ended(1)] {
+        known.track_haul_and_relearn(marker)
+      }
       :next_haul => {
         for marker in [Marker.ended(haul), Marker.started(haul + 1)] {
-          known.note(marker)
+          known.track_haul_and_relearn(marker)
           model.note(marker)
         }
 

@@ -13,13 +13,13 @@ pub fn Phrases.marker_in(self, line: Str) -> Marker? {
   if line.has('?') or not menus.options_in_line(line).is_empty() { return none }
 
   // A time or some decoration may come first.
-  all = words_of(line).filter(word => word != "#")
+  all = phrase_words(line).filter(word => word != "#")
   words = all[try all.find_where(word => word.to_int() is none)..]
   if match_phrase(@starts, words) is some(number) { return :started(number) }
   :ended(try match_phrase(@ends, words))
 }
 
-fn words_of(line: Str) -> List<Text> {
+fn phrase_words(line: Str) -> List<Text> {
   var spaced = ""
   for char in unicode.lower(line).replace("#", " # ").chars {
     spaced.push_char(if unicode.is_letter(char) or char is '0'..='9' | '#' { char } else { ' ' })
@@ -30,7 +30,7 @@ fn words_of(line: Str) -> List<Text> {
 
 fn match_phrase(phrase: Str, words: [Text]) -> Int?? {
   var at = 0, number: Int? = none
-  for wanted in words_of(phrase) {
+  for wanted in phrase_words(phrase) {
     if wanted == "#" {
       number = words.get(at)?.to_int()
       if number is not none { at += 1 }
@@ -86,11 +86,14 @@ pub fn Tracker.note_restart(edit self) {
   self = Tracker { current: @haul(), is_resumed: @haul() is not none }
 }
 
-// An answer that's bare, as Enter is by itself, may only turn a page of a report.
-pub fn Tracker.note_answer(edit self, is_bare: Bool = false) {
+// Some answers, such as Enter by itself, may only turn a page of a report.
+pub fn Tracker.note_answer(edit self, may_turn_page: Bool = false) {
   claim @haul() == (old self).haul() and (@current is none) == (@haul() is none)
 
-  if is_bare and (is_earlier(@announced, @current) or is_earlier(@current, @announced)) { return }
+  if may_turn_page and (is_earlier(@announced, @current) or is_earlier(@current, @announced)) {
+    return
+  }
+
   if @next_haul() is some(haul) { self = Tracker { current: haul } } else { @announced = none }
 }
 

@@ -70,10 +70,10 @@ pub fn words(text: Str) -> Words { Words.parse(text) else panic("bad words") }
 // A memory whose first haul had these answers. The second is under way if it `is_hauling`.
 pub fn having_learned(topic: Str, habits: [Text], is_hauling: Bool = true) -> Memory {
   var known = Memory()
-  known.note(:started(1))
+  known.track_haul_and_relearn(:started(1))
   for habit in habits { known.record(topic, habit) }
-  known.note(:ended(1))
-  if is_hauling { known.note(:started(2)) }
+  known.track_haul_and_relearn(:ended(1))
+  if is_hauling { known.track_haul_and_relearn(:started(2)) }
   known
 }
 

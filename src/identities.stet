@@ -9,7 +9,7 @@ pub data Identity { name: Text, detail: Text, key: Text, is_way_out: Bool = fals
 pub fn Identity.new(option: Option) -> Identity {
   Identity {
     name: totals.name_of(option.label),
-    detail: totals.words_of(option.columns),
+    detail: totals.detail_of(option.columns),
     key: option.key,
     is_way_out: option.is_way_out,
   }

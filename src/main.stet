@@ -40,7 +40,7 @@ fn default_state_folder() -> Path {
 }
 
 // Returns none if the setting is given, and isn't a list of words.
-fn words_of(setting: Text?) -> Words? { Words.parse(setting else return Words()) }
+fn parse_word_setting(setting: Text?) -> Words? { Words.parse(setting else return Words()) }
 
 fn run(setup: Setup, state_folder: Path?) -> u8 {
   folder = state_folder else default_state_folder()
@@ -64,18 +64,18 @@ fn main() -> u8 {
     cli.invalid("gloves", "--keys needs four different keys, as in f1,f2,f3,escape")
   )
 
-  subjects = words_of(options.subject) else return cli.report(
+  subjects = parse_word_setting(options.subject) else return cli.report(
     cli.invalid("gloves", "--subject needs words of letters, as in tub,string")
   )
 
-  ignored = words_of(options.ignore)
+  ignored = parse_word_setting(options.ignore)
     else return cli.report(cli.invalid("gloves", "--ignore needs words of letters, as in wind,gps"))
 
-  following = words_of(options.learn) else return cli.report(
+  following = parse_word_setting(options.learn) else return cli.report(
     cli.invalid("gloves", "--learn needs words of letters, as in grade,weight")
   )
 
-  leading = words_of(options.by)
+  leading = parse_word_setting(options.by)
     else return cli.report(cli.invalid("gloves", "--by needs words of letters, as in species"))
 
   if (options.learn is none) != (options.by is none) {

@@ -96,8 +96,10 @@ pub type Memory {
   // It's forgotten whenever the tracker's `current` changes.
   last_species: Species? = none,
 }
-  claim every method except [note] { keeps_paths(old self, self) }
-  claim every method except [note, note_answered] { has_same_species(old self, self) }
+  claim every method except [track_haul_and_relearn] { keeps_paths(old self, self) }
+  claim every method except [track_haul_and_relearn, note_answered] {
+    has_same_species(old self, self)
+  }
 
 pub Memory is Json { is_saved = true }
 
@@ -226,7 +228,7 @@ pub fn Memory.record(edit self, topic: Str, habit: Text?, is_enter: Bool = false
   }
 
   haul = @tracker.current
-  @tracker.note_answer(is_bare: is_enter or habit is none or habit == "")
+  @tracker.note_answer(may_turn_page: is_enter or habit is none or habit == "")
   if @tracker.current != haul { @last_species = none }
   answer = habit else return
   edit answers = @gathered.get_or_insert(topic, [])
@@ -234,8 +236,8 @@ pub fn Memory.record(edit self, topic: Str, habit: Text?, is_enter: Bool = false
   if answers.size > answers_kept { _ = answers.remove(0) }
 }
 
-// This is the only place where anything is relearned.
-pub fn Memory.note(edit self, marker: Marker) {
+// Takes a haul line, and relearns if it ends the haul. Nothing is relearned anywhere else.
+pub fn Memory.track_haul_and_relearn(edit self, marker: Marker) {
   claim keeps_paths(old self, self)
     or (marker is :ended(_) and old @tracker.current is not none and @tracker.current is none)
     or (old @tracker.haul() is none and identical(@learned, old @learned))

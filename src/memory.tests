@@ -1,20 +1,20 @@
 test "answers are learned only when the haul ends" {
   var memory = Memory()
-  memory.note(:started(1))
+  memory.track_haul_and_relearn(:started(1))
   memory.record("species", "cod")
   memory.record("species", none)
-  memory.note(:ended(7))
+  memory.track_haul_and_relearn(:ended(7))
   expect memory.habits("species") == []
 
-  memory.note(:ended(1))
+  memory.track_haul_and_relearn(:ended(1))
   expect memory.habits("species") == ["cod"]
 }
 
 test "the oldest answers are forgotten" {
   var memory = Memory()
-  memory.note(:started(1))
+  memory.track_haul_and_relearn(:started(1))
   for count in 1..=502 { memory.record("hooks", "{count}") }
-  memory.note(:ended(1))
+  memory.track_haul_and_relearn(:ended(1))
   expect memory.habits("hooks") == List.filled_by(500, at => "{at + 3}")
 }
 
@@ -24,7 +24,7 @@ fn named(names: [Text]) -> List<Identity> {
 
 test "a menu keeps its first options until the haul ends" {
   var memory = Memory()
-  memory.note(:started(1))
+  memory.track_haul_and_relearn(:started(1))
   memory.record("choice", "add")
   _ = memory.pin("choice", named(["add", "end"]))
   expect memory.pin("choice", named(["add", "undo", "end"])) == Pin {
@@ -35,7 +35,7 @@ test "a menu keeps its first options until the haul ends" {
     showings: [fingerprint(named(["add", "end"])), fingerprint(named(["add", "end", "undo"]))],
   }
 
-  memory.note(:ended(1))
+  memory.track_haul_and_relearn(:ended(1))
   expect memory.pin("choice", named(["add", "undo", "end"])).late == []
 }
 

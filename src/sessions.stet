@@ -126,7 +126,7 @@ pub fn Session.print(edit self, bytes: [u8], now: MonotonicTime) -> Text {
     }
 
     was_hauling = @memory.tracker.current is not none
-    @memory.note(marker)
+    @memory.track_haul_and_relearn(marker)
 
     // Old paths mustn't stay on offer into the next haul.
     if was_hauling and @memory.tracker.current is none { @withdraw(now) }

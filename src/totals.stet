@@ -12,7 +12,7 @@ pub fn without_totals(label: Str) -> Text {
 
 // The same for an option's further columns. Only the last that has a number can be a total by
 // itself.
-pub fn words_of(columns: [Text]) -> Text {
+pub fn detail_of(columns: [Text]) -> Text {
   var words = columns.map(column => name_of(column))
   if columns.find_last_where(column => has_digit(column)) is some(at) and is_total(words[at]) {
     _ = words.remove(at)

@@ -45,10 +45,10 @@ test "further columns lose their total too" {
     ["(3)", "gutted"],
     ["3", "gutted"],
   )
-  expect words_of(columns) == "gutted"
+  expect detail_of(columns) == "gutted"
 }
 
-expect words_of(["25 kg", "3"]) == "25 kg"
-expect words_of(["2-4 kg"]) == "2-4 kg"
+expect detail_of(["25 kg", "3"]) == "25 kg"
+expect detail_of(["2-4 kg"]) == "2-4 kg"
 
 test "any text has a name" (label: Text) { _ = name_of(label) }
