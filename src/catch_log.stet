@@ -4,7 +4,7 @@ import exec
 import net
 import tasks
 import ./processes { Pid }
-import ./sessions { Reading }
+import ./sessions { InputMode }
 
 const chunk_bytes = 4096
 
@@ -81,12 +81,14 @@ pub fn CatchLog.write(self, bytes: [u8]) {
 }
 
 // Asks the kernel how the log has set up its terminal. One that has closed reads nothing anyway.
-pub fn CatchLog.reading(self) -> Reading {
+pub fn CatchLog.input_mode(self) -> InputMode {
   :ok(modes) = Exec.modes(@terminal) else return :lines
   if modes.hides_lines() { return :hidden_lines }
   if modes.has(:icanon) { return :lines }
   match @enter {
     :auto => :keys
+
+    // A log that reads lines gets its answer and Enter at once, whatever it shows in between.
     :always => :lines
     :skip => :hotkeys
   }

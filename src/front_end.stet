@@ -63,12 +63,12 @@ pub fn FrontEnd.run(edit self, window: terminal.Screen) -> u8 {
     for arrival in events.arrivals {
       for input in @pad.feed(arrival.keys else return interrupted, @session.stamp(arrival.time)) {
         :press(press) = input else return interrupted
-        @type_keys(@session.press(press.button, press.made, @log.reading(), now))
+        @type_keys(@session.press(press.button, press.made, @log.input_mode(), now))
       }
     }
 
     // This goes last, so that no press is applied to a prompt that hasn't been drawn.
-    @type_keys(@session.tick(@log.reading(), now))
+    @type_keys(@session.tick(@log.input_mode(), now))
   }
 
   interrupted
@@ -137,7 +137,7 @@ fn FrontEnd.resize(edit self, size: (Int, Int)) {
 }
 
 fn FrontEnd.draw(edit self, window: terminal.Screen) {
-  var frame = view.draw(@session, @log.reading(), window.size())
+  var frame = view.draw(@session, @log.input_mode(), window.size())
   if @storage.is_failing { view.warn(edit frame, "CAN'T SAVE HABITS") }
   Stdout.write(@display.draw(frame))
   _ = Stdout.flush()  // If the terminal has gone, the next read says so.

@@ -15,7 +15,7 @@ import ./typists { Typist }
 
 // How the log is reading its terminal. With `keys`, it sees each key at once and may or may not
 // wait for Enter. With `hotkeys`, it's known not to.
-pub type Reading = lines | hidden_lines | keys | hotkeys
+pub type InputMode = lines | hidden_lines | keys | hotkeys
 
 pub type Phase =
   // The log is printing or working. What's on its screen will be offered if it stays until then.
@@ -202,7 +202,7 @@ spec fn Session.owed(self) -> [Key] {
 }
 
 // Returns the next key of an answer that's being typed, if one is due.
-pub fn Session.tick(edit self, reading: Reading, now: MonotonicTime) -> List<Key> {
+pub fn Session.tick(edit self, mode: InputMode, now: MonotonicTime) -> List<Key> {
   claim if not result.is_empty() {
     old @phase is :typing(typist) and typist.is_still_asked(@seen)
   }
@@ -217,7 +217,7 @@ pub fn Session.tick(edit self, reading: Reading, now: MonotonicTime) -> List<Key
   }
 
   // A log that has gone back to reading lines has taken its answer.
-  key = if reading is :keys | :hotkeys { typist.next(@seen, now) } else { none }
+  key = if mode is :keys | :hotkeys { typist.next(@seen, now) } else { none }
   if key is none or typist.is_done() {
     has_responded = key is none and typist.has_seen_output
     @phase = :waiting(now + if has_responded { @patience() } else { silence_limit })
@@ -247,7 +247,7 @@ pub fn Session.press(
   edit self,
   button: Button,
   made: Stamp,
-  reading: Reading,
+  mode: InputMode,
   now: MonotonicTime,
 ) -> List<Key> {
   claim if button is :back { result.is_empty() and @held_until == old @held_until }
@@ -303,7 +303,7 @@ pub fn Session.press(
 
   :choosing(choice) = edit @phase else return []
   answer = choice.press(button) else return []
-  @send(answer, reading, now)
+  @send(answer, mode, now)
 }
 
 // Whether a press would have counted, had its offer not been withdrawn. Even if it was a choice's
@@ -322,28 +322,24 @@ fn Session.accepts(self, button: Button, time: MonotonicTime) -> Bool {
     and (@stray is none or not choice.is_final(button))
 }
 
-fn Session.send(edit self, answer: Answer, reading: Reading, now: MonotonicTime) -> List<Key> {
+fn Session.send(edit self, answer: Answer, mode: InputMode, now: MonotonicTime) -> List<Key> {
   claim match answer {
     :key(key) => result == [key] and @owed().is_empty()
     :line(text, _) => {
       chars = text.char_list().map(char => Key.char(char))
       result + @owed()
-        == if reading is :hotkeys and not chars.is_empty() { chars } else { chars + [:enter] }
+        == if mode is :hotkeys and not chars.is_empty() { chars } else { chars + [:enter] }
     }
   }
 
-  claim if reading is :lines | :hidden_lines { @owed().is_empty() }
+  claim if mode is :lines | :hidden_lines { @owed().is_empty() }
   claim before Memory.note_answered(_, _, _, kept) {
-    kept is none or not (old self).is_secret(reading)
+    kept is none or not (old self).is_secret(mode)
   }
 
-  claim before Memory.record(_, _, kept, _) { kept is none or not (old self).is_secret(reading) }
+  claim before Memory.record(_, _, kept, _) { kept is none or not (old self).is_secret(mode) }
 
-  habit: Text? = if answer is :line(_, learned) and not @is_secret(reading) {
-    learned
-  } else {
-    none
-  }
+  habit: Text? = if answer is :line(_, learned) and not @is_secret(mode) { learned } else { none }
 
   line: Str? = if answer is :line(text, _) { text } else { none }
   @dialogue.note_answered(@screen, line)
@@ -352,21 +348,21 @@ fn Session.send(edit self, answer: Answer, reading: Reading, now: MonotonicTime)
   @memory.note_answered(@seen.prompt, line else "", habit)
   match answer {
     :key(key) => [key]
-    :line(text, _) => @start_typing(text.char_list().map(char => Key.char(char)), reading, now)
+    :line(text, _) => @start_typing(text.char_list().map(char => Key.char(char)), mode, now)
   }
 }
 
-fn Session.start_typing(edit self, text: [Key], reading: Reading, now: MonotonicTime) -> List<Key> {
-  keys = if reading is :hotkeys and not text.is_empty() { copy text } else { text + [:enter] }
-  if reading is :lines | :hidden_lines or keys.size == 1 { return keys }
+fn Session.start_typing(edit self, text: [Key], mode: InputMode, now: MonotonicTime) -> List<Key> {
+  keys = if mode is :hotkeys and not text.is_empty() { copy text } else { text + [:enter] }
+  if mode is :lines | :hidden_lines or keys.size == 1 { return keys }
   @phase = :typing(Typist(@seen, keys[0], keys[1..], now))
   [keys[0]]
 }
 
 // Whether the answer that's being chosen must be neither shown nor kept.
-pub fn Session.is_secret(self, reading: Reading) -> Bool {
+pub fn Session.is_secret(self, mode: InputMode) -> Bool {
   is_spelled = @phase is :choosing(choice) and choice.here.page is :spelling
-  reading is :hidden_lines
+  mode is :hidden_lines
     or (is_spelled and @seen.prompt.names_secret())
     or (@seen.prompt.kind is not :menu(_) and @seen.prompt.asks_for_secret())
 }

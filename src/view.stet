@@ -2,7 +2,7 @@
 import extra/tui { Frame, Style }
 import ./choices { Choice }
 import ./menus
-import ./sessions { Reading, Session }
+import ./sessions { InputMode, Session }
 
 const back_columns = 10
 const colors: List<tui.Color> = [:green, :yellow, :cyan]
@@ -11,11 +11,11 @@ const bold: Style = Style { bold: true }
 // How many of the terminal's rows the catch log gets.
 pub fn log_rows(rows: tui.Dimension) -> tui.Dimension { rows - rows * 3 / 8 }
 
-pub fn draw(session: Session, reading: Reading, size: (Int, Int)) -> Frame {
+pub fn draw(session: Session, mode: InputMode, size: (Int, Int)) -> Frame {
   var frame = Frame.new(size)
   top = log_rows(size.1)
   frame.put_frame(0, 0, session.screen.frame())
-  frame.put(0, top, status(session, reading).pad_end(frame.columns), Style { reverse: true })
+  frame.put(0, top, status(session, mode).pad_end(frame.columns), Style { reverse: true })
 
   :choosing(choice) = session.phase else return frame
   columns = max(frame.columns - back_columns, 0) / 3
@@ -40,7 +40,7 @@ pub fn warn(edit frame: Frame, warning: Str) {
   frame.put(frame.columns - warning.size - 2, log_rows(frame.rows), " {warning} ", style)
 }
 
-fn status(session: Session, reading: Reading) -> Text {
+fn status(session: Session, mode: InputMode) -> Text {
   haul = match session.memory.tracker.haul() {
     some(current) => if current.number is some(number) { "Haul {number}" } else { "Hauling" }
     none => "Between hauls"
@@ -49,7 +49,7 @@ fn status(session: Session, reading: Reading) -> Text {
   doing: Text = match session.phase {
     :waiting(_) | :typing(_) => "Waiting for the log…"
     :discarded(_) => "THE PROMPT CHANGED. Your choice was not sent."
-    :choosing(choice) => "{question(session)} {spelled(choice, session.is_secret(reading))}"
+    :choosing(choice) => "{question(session)} {spelled(choice, session.is_secret(mode))}"
   }
 
   " {haul} | {doing}"

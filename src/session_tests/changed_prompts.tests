@@ -267,7 +267,7 @@ test "an ignored word hides no haul, nor a fish's number on its line" {
 
 test "an ignored word doesn't cut an answer short" {
   form = each("Fish 12  Wind @", "Wind @ #3", "@ Wind #3") + "\nHooks (10-11): "
-  var deck = Deck { ..Deck.showing(form.replace("@", "NNE"), ignoring("wind")), reading: :keys }
+  var deck = Deck { ..Deck.showing(form.replace("@", "NNE"), ignoring("wind")), mode: :keys }
   deck.press("1")
   for _ in 0..2 {
     deck.print(clear + form.replace("@", "NE") + deck.typed)

@@ -8,11 +8,11 @@ import ../hauls { Phrases }
 import ../helpers { by_species }
 import ../memory { Memory }
 import ../screens { Screen }
-import ../sessions { Reading, Session, Stamp }
+import ../sessions { InputMode, Session, Stamp }
 import ../view
 
 // A session, its clock, and all that it has typed.
-pub data Deck { session: Session, now: MonotonicTime, reading: Reading = :lines, typed: Text = "" }
+pub data Deck { session: Session, now: MonotonicTime, mode: InputMode = :lines, typed: Text = "" }
 
 pub fn Deck.showing(text: Str, vocabulary: Vocabulary = Vocabulary {}) -> Deck {
   now = Clock.monotonic()
@@ -22,7 +22,7 @@ pub fn Deck.showing(text: Str, vocabulary: Vocabulary = Vocabulary {}) -> Deck {
   deck
 }
 
-pub fn Deck.reading_keys(text: Str) -> Deck { Deck { ..Deck.showing(text), reading: :keys } }
+pub fn Deck.reading_keys(text: Str) -> Deck { Deck { ..Deck.showing(text), mode: :keys } }
 
 pub fn Deck.restart(edit self, vocabulary: Vocabulary = Vocabulary {}) {
   var known = @session.memory
@@ -40,7 +40,7 @@ pub fn Deck.print(edit self, text: Str) { _ = @session.print(text.replace("\n", 
 
 pub fn Deck.wait(edit self, time: Duration) {
   @now = @now + time
-  @enter(@session.tick(@reading, @now))
+  @enter(@session.tick(@mode, @now))
 }
 
 // The log echoes its last answer, and prints `text`.
@@ -55,7 +55,7 @@ pub fn Deck.press(edit self, buttons: Str) {
 }
 
 pub fn Deck.pass_on(edit self, button: Button, made: Stamp) {
-  @enter(@session.press(button, made, @reading, @now))
+  @enter(@session.press(button, made, @mode, @now))
 }
 
 fn Deck.enter(edit self, keys: [Key]) { @typed.add(@session.screen.encode(keys).utf8_lossy()) }
@@ -79,7 +79,7 @@ pub fn Deck.buttons(self) -> List<Text> { @labels().map(labels => labels.join(",
 pub fn Deck.shows(self, wanted: Str) -> Bool { helpers.button_for(@labels(), wanted) is not none }
 
 pub fn Deck.status(self) -> Text {
-  view.draw(@session, @reading, (80, 24)).text().lines()[view.log_rows(24)].trim()
+  view.draw(@session, @mode, (80, 24)).text().lines()[view.log_rows(24)].trim()
 }
 
 pub fn Deck.haul(self) -> Int? { @session.memory.tracker.haul()?.number }

@@ -1,11 +1,11 @@
 // A PIN or a password is neither shown nor kept.
 import json
-import ../sessions { Reading }
+import ../sessions { InputMode }
 import ./deck { Deck, what_weight, which_fish }
 
 test "a password isn't learned" {
   var deck = Deck.showing("Haul 1 started\nPIN (0-1): ")
-  deck.reading = :hidden_lines
+  deck.mode = :hidden_lines
   deck.press("1")
   deck.print("\nHaul 1 ended\n")
   expect deck.typed == "0\r" and deck.session.memory.learned.is_empty()
@@ -58,9 +58,9 @@ table Asking  | form: Str {
 
 test "whatever secret is spelled, the same is remembered" (asking: Asking, one: u16, other: u16) {
   question = asking.form.replace("@", each("PIN", "pin", "Password", "PASSCODE"))
-  reading = each(Reading.lines, Reading.keys)
+  mode = each(InputMode.lines, InputMode.keys)
   memories = [one, other].map(secret => {
-    var deck = Deck { ..Deck.showing("Haul 1 started\n" + question), reading }
+    var deck = Deck { ..Deck.showing("Haul 1 started\n" + question), mode }
     deck.wait(3s)
     deck.spell("{secret}")
     json.encode(deck.session.memory)
@@ -112,9 +112,9 @@ test "a PIN is secret above a > with a way out beside it" {
 test "a secret isn't kept under a species" {
   var deck = Deck.in_second_haul()
   deck.answer(which_fish, "Halibut")
-  (question, reading) =
-    each((what_weight, Reading.hidden_lines), ("Weight PIN (4-6):", Reading.lines))
-  deck.reading = reading
+  (question, mode) =
+    each((what_weight, InputMode.hidden_lines), ("Weight PIN (4-6):", InputMode.lines))
+  deck.mode = mode
   deck.ask(question)
   deck.begin_spelling("QZX")
   expect deck.status().ends_with(" ***_")

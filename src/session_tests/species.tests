@@ -36,7 +36,7 @@ test "there's no species after Enter alone, a key or a secret" {
   deck.answer(which_fish, "Halibut")
   given = each(NonAnswer.all)
   deck.ask(if given is :pin { "Species PIN: " } else { "Species code: " })
-  if given is :hidden_line { deck.reading = :hidden_lines }
+  if given is :hidden_line { deck.mode = :hidden_lines }
   match given {
     :enter_alone => deck.choose("Enter")
     :key => {

@@ -23,13 +23,13 @@ test "a line editor gets each key, and then Enter" {
 test "typing stops if the log moves on" {
   var deck = Deck.reading_keys("Hooks (10-11): ")
   deck.press("1")
-  if each(true, false) { deck.print("1\nDelete which? ") } else { deck.reading = :lines }
+  if each(true, false) { deck.print("1\nDelete which? ") } else { deck.mode = :lines }
   for _ in 0..20 { deck.wait(300ms) }
   expect deck.typed == "1"
 }
 
 test "a log that's known to need no Enter gets none" {
-  var deck = Deck { ..Deck.showing(species), reading: :hotkeys }
+  var deck = Deck { ..Deck.showing(species), mode: :hotkeys }
   deck.press("1")
   deck.print("c")
   deck.wait(300ms)
