@@ -4,7 +4,7 @@ import ./menus { Option }
 import ./sheets { other }
 import ./totals { name_of }
 
-// What a menu's options are pinned by.
+// What a menu's options hold their places by.
 pub fn identities_of(options: [Option]) -> List<Identity> { by_identity(options).keys() }
 
 // Gives each option the label that its button shows. Two are only merged if they have the same key.

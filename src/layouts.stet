@@ -42,15 +42,15 @@ pub fn Layout.new(prompt: Prompt, edit known: Memory) -> Layout {
   match prompt.kind {
     :menu(options) => menu_layout(by_identity(options), topic, edit known)
     :number(offered) => {
-      pin = known.pin_range(topic, offered, named.keys())
-      range_layout(Numbers { all: pin.range, offered }, pin.exits, named, habits)
+      placed = known.place_range(topic, offered, named.keys())
+      range_layout(Numbers { all: placed.range, offered }, placed.exits, named, habits)
     }
-    :pause => list_layout([enter], [other], known.pin_exits(topic, named.keys()), named, habits)
+    :pause => list_layout([enter], [other], known.place_exits(topic, named.keys()), named, habits)
 
     // A menu with the same words may have left habits that hold more than a name.
     :open => {
       names = habits.map(habit => copy identities.name_in(habit))
-      Layout { ..open_layout(known.pin_exits(topic, named.keys()), named, names), habits }
+      Layout { ..open_layout(known.place_exits(topic, named.keys()), named, names), habits }
     }
 
     // The log may only be busy, so one impatient press mustn't type anything.

@@ -1,4 +1,4 @@
-// What the crew usually enters. Button paths come from `learned`, `pins`, `ranges` and `exits`
+// What the crew usually enters. Button paths come from `learned`, `menus`, `ranges` and `exits`
 // alone. During a haul, the first is frozen, and the others only gain places and follow their
 // options. The species only says which topic to look up in them.
 import json { Json }
@@ -18,7 +18,7 @@ const answers_for_own_paths = 5
 
 // A menu's places by name: those that it had when it was first seen in this haul, and those that
 // have been added since. Options that come and go then can't move the others.
-pub data Pin {
+pub data MenuPlaces {
   topic: Text,
   first: List<Text>,
   late: List<Text> = [],
@@ -43,10 +43,10 @@ fn fingerprint(options: [Identity]) -> u64 {
 }
 
 // Only one from an older file hasn't, until it's shown again.
-pub fn Pin.has_holders(self) -> Bool { @holders.size == @first.size + @late.size }
+pub fn MenuPlaces.has_holders(self) -> Bool { @holders.size == @first.size + @late.size }
 
 // Its holders, with each that's among these options as it is there.
-fn Pin.holders_given(self, options: [Identity]) -> List<Identity> {
+fn MenuPlaces.holders_given(self, options: [Identity]) -> List<Identity> {
   claim result.size == @first.size + @late.size
 
   if @has_holders() { return identities.follow(@holders, options) }
@@ -56,7 +56,7 @@ fn Pin.holders_given(self, options: [Identity]) -> List<Identity> {
 
 // Many menus may share a question such as "Choice:", so they're told apart by their options. A
 // look-alike that joined later counts as one of the first.
-fn Pin.is_for(self, options: [Identity]) -> Bool {
+fn MenuPlaces.is_for(self, options: [Identity]) -> Bool {
   holders = @holders_given(options)
   first = without_ways_out(holders[..@first.size])
   (offered, names) = (Set.of(options), Set.of(first.map(holder => holder.name)))
@@ -64,14 +64,14 @@ fn Pin.is_for(self, options: [Identity]) -> Bool {
   common >= min(first.size, offered.size) or common * 2 > max(first.size, offered.size)
 }
 
-fn Pin.has_places_for(self, options: [Identity]) -> Bool {
+fn MenuPlaces.has_places_for(self, options: [Identity]) -> Bool {
   Set.of(@holders_given(options)).has_all(Set.of(options))
 }
 
 // A range that was offered in this haul. Narrower ones for the same question borrow its tree.
-pub data RangePin { topic: Text, range: Range, exits: Exits = Exits {} }
+pub data RangePlaces { topic: Text, range: Range, exits: Exits = Exits {} }
 
-pub fn RangePin.holds(self, topic: Str, range: Range) -> Bool {
+pub fn RangePlaces.holds(self, topic: Str, range: Range) -> Bool {
   @topic == topic and @range.holds(range)
 }
 
@@ -81,8 +81,8 @@ pub type Memory {
 
   // Each topic's answers, oldest first, as they stood when the last haul ended.
   pub readonly learned: Map<Text, List<Text>> = Map(),
-  pub readonly pins: List<Pin> = [],
-  pub readonly ranges: List<RangePin> = [],
+  pub readonly menus: List<MenuPlaces> = [],
+  pub readonly ranges: List<RangePlaces> = [],
 
   // By topic, for the questions in this haul that were neither menus nor ranges.
   pub readonly exits: Map<Text, Exits> = Map(),
@@ -101,7 +101,10 @@ pub type Memory {
     has_same_species(old self, self)
   }
 
-pub Memory is Json { is_saved = true }
+pub Memory is Json {
+  is_saved = true
+  menus as "pins"  // Saved files have its earlier name.
+}
 
 // What's saved reads back as it was, so a restart moves nothing.
 pub proof fn saved_memory_reads_back(known: Memory) {
@@ -113,21 +116,21 @@ pub proof fn saved_memory_reads_back(known: Memory) {
 pub spec fn keeps_paths(before: Memory, after: Memory) -> Bool {
   identical(after.learned, before.learned)
     and after.ranges.size >= before.ranges.size
-    and (every at, pin in before.ranges { keeps_range(pin, after.ranges[at]) })
+    and (every at, placed in before.ranges { keeps_range(placed, after.ranges[at]) })
     and (every topic, exits in before.exits {
       after.exits.get(topic) is some(later) and ways_out.keeps_places(exits, later)
     })
-    and after.pins.size >= before.pins.size
-    and every at, pin in before.pins { keeps_places(pin, after.pins[at]) }
+    and after.menus.size >= before.menus.size
+    and every at, menu in before.menus { keeps_places(menu, after.menus[at]) }
 }
 
-pub spec fn keeps_range(before: RangePin, after: RangePin) -> Bool {
+pub spec fn keeps_range(before: RangePlaces, after: RangePlaces) -> Bool {
   after.topic == before.topic
     and after.range == before.range
     and ways_out.keeps_places(before.exits, after.exits)
 }
 
-pub spec fn keeps_places(before: Pin, after: Pin) -> Bool {
+pub spec fn keeps_places(before: MenuPlaces, after: MenuPlaces) -> Bool {
   after.topic == before.topic
     and after.first == before.first
     and after.late.size >= before.late.size
@@ -160,7 +163,9 @@ pub fn Memory.new() -> Memory { Memory {} }
 pub fn Memory.note_restart(edit self) {
   @last_species = @species()
   @tracker.note_restart()
-  if @had_menus.is_empty() { @had_menus = older_files.topics_with_menus(@pins, @gathered) }
+  if @had_menus.is_empty() {
+    @had_menus = older_files.topics_with_menus(@menus, @gathered)
+  }
 }
 
 // Another haul's start line only hides the species at first, since it may be part of a report.
@@ -261,7 +266,7 @@ pub fn Memory.track_haul_and_relearn(edit self, marker: Marker) {
   }
 
   if is_starting or has_ended {
-    @pins = []
+    @menus = []
     @ranges = []
     @exits = Map()
   }
@@ -269,19 +274,19 @@ pub fn Memory.track_haul_and_relearn(edit self, marker: Marker) {
 
 // Returns the range whose tree this one is offered on, which is the first in the haul to hold it.
 // `named` is the question's ways out.
-pub fn Memory.pin_range(edit self, topic: Str, range: Range, named: [Identity]) -> RangePin {
+pub fn Memory.place_range(edit self, topic: Str, range: Range, named: [Identity]) -> RangePlaces {
   claim result.holds(topic, range) and result.exits.has_all(named)
   claim if @tracker.haul() is not none {
-    @ranges.first_where(pin => pin.holds(topic, range)) == result
-      and match (old @ranges).first_where(pin => pin.holds(topic, range)) {
+    @ranges.first_where(it => it.holds(topic, range)) == result
+      and match (old @ranges).first_where(it => it.holds(topic, range)) {
         some(earlier) => result.exits.first == earlier.exits.first
         none => result.exits.first == named.map(way_out => way_out.key)
       }
   }
 
-  fresh = RangePin { topic, range, exits: Exits(named) }
+  fresh = RangePlaces { topic, range, exits: Exits(named) }
   if @tracker.haul() is none { return fresh }
-  if @ranges.find_where(pin => pin.holds(topic, range)) is some(at) {
+  if @ranges.find_where(it => it.holds(topic, range)) is some(at) {
     @ranges[at].exits = @ranges[at].exits.admitting(named)
     return @ranges[at]
   }
@@ -291,7 +296,7 @@ pub fn Memory.pin_range(edit self, topic: Str, range: Range, named: [Identity]) 
 }
 
 // Returns the places for the ways out of a question that's neither a menu nor a range.
-pub fn Memory.pin_exits(edit self, topic: Str, named: [Identity]) -> Exits {
+pub fn Memory.place_exits(edit self, topic: Str, named: [Identity]) -> Exits {
   claim result.has_all(named)
   claim if @tracker.haul() is not none { @exits.get(topic) == result }
 
@@ -301,56 +306,56 @@ pub fn Memory.pin_exits(edit self, topic: Str, named: [Identity]) -> Exits {
   exits
 }
 
-// Which of `pins` is this menu's, or their size if it has none yet. An earlier one may come to
+// Which of `menus` is this menu's, or their size if it has none yet. An earlier one may come to
 // resemble it as options join, so the one that has shown these very options goes first.
-pub fn Memory.pin_number(self, topic: Str, options: [Identity]) -> Size {
-  claim result == @pins.size or @pins.get(result)?.topic == topic
+pub fn Memory.menu_number(self, topic: Str, options: [Identity]) -> Size {
+  claim result == @menus.size or @menus.get(result)?.topic == topic
 
   listed = without_ways_out(options)
   census = Census(listed)
   places = listed.map(option => census.place(option))
   showing = fingerprint(options)
-  @pins.find_where(pin => pin.topic == topic and pin.showings.has(showing))
-    else @pins.find_where(pin => pin.topic == topic and older_files.began_with(pin, places))
-    else @pins.find_where(pin => pin.topic == topic and pin.has_places_for(listed))
-    else @pins.find_where(pin => pin.topic == topic and pin.is_for(listed))
-    else @pins.size
+  @menus.find_where(it => it.topic == topic and it.showings.has(showing))
+    else @menus.find_where(it => it.topic == topic and older_files.began_with(it, places))
+    else @menus.find_where(it => it.topic == topic and it.has_places_for(listed))
+    else @menus.find_where(it => it.topic == topic and it.is_for(listed))
+    else @menus.size
 }
 
-// Whether each option has a place in this pin, which is its old one if it can be recognized.
-pub spec fn has_pinned(before: Memory, after: Memory, number: Int, options: [Identity]) -> Bool {
-  after.pins.get(number) is some(pin)
-    and pin.has_holders()
-    and (every option in options { pin.holders.has(option) })
-    and if before.pins.get(number) is some(earlier) and earlier.has_holders() {
-      identities.follows(earlier.holders, options, pin.holders)
+// Whether each option has a place in this menu, which is its old one if it can be recognized.
+pub spec fn has_placed(before: Memory, after: Memory, number: Int, options: [Identity]) -> Bool {
+  after.menus.get(number) is some(menu)
+    and menu.has_holders()
+    and (every option in options { menu.holders.has(option) })
+    and if before.menus.get(number) is some(earlier) and earlier.has_holders() {
+      identities.follows(earlier.holders, options, menu.holders)
     }
 }
 
-// Returns the pin for a menu with these options, in which each of them has a place.
-pub fn Memory.pin(edit self, topic: Str, options: [Identity]) -> Pin {
-  claim result.topic == topic and @pins.get((old self).pin_number(topic, options)) == result
-  claim has_pinned(old self, self, (old self).pin_number(topic, options), options)
+// Returns the places of a menu with these options, where each of them has one.
+pub fn Memory.place_menu(edit self, topic: Str, options: [Identity]) -> MenuPlaces {
+  claim result.topic == topic and @menus.get((old self).menu_number(topic, options)) == result
+  claim has_placed(old self, self, (old self).menu_number(topic, options), options)
 
   census = Census(options)
-  at = @pin_number(topic, options)
-  if at == @pins.size {
-    fresh = Pin {
+  at = @menu_number(topic, options)
+  if at == @menus.size {
+    fresh = MenuPlaces {
       topic,
       first: options.map(option => census.place(option)),
       holders: options,
       showings: [fingerprint(options)],
     }
 
-    @pins.push(fresh)
+    @menus.push(fresh)
     return fresh
   }
 
-  holders = @pins[at].holders_given(options)
+  holders = @menus[at].holders_given(options)
   placed = Set.of(holders)
   joined = options.filter(option => not placed.has(option))
-  @pins[at].late.extend(joined.map(option => census.place(option)))
-  @pins[at].holders = holders + joined
-  @pins[at].showings.push_unique(fingerprint(options))
-  @pins[at]
+  @menus[at].late.extend(joined.map(option => census.place(option)))
+  @menus[at].holders = holders + joined
+  @menus[at].showings.push_unique(fingerprint(options))
+  @menus[at]
 }

@@ -26,8 +26,8 @@ test "a menu keeps its first options until the haul ends" {
   var memory = Memory()
   memory.track_haul_and_relearn(:started(1))
   memory.record("choice", "add")
-  _ = memory.pin("choice", named(["add", "end"]))
-  expect memory.pin("choice", named(["add", "undo", "end"])) == Pin {
+  _ = memory.place_menu("choice", named(["add", "end"]))
+  expect memory.place_menu("choice", named(["add", "undo", "end"])) == MenuPlaces {
     topic: "choice",
     first: ["add\t", "end\t"],
     late: ["undo\t"],
@@ -36,11 +36,11 @@ test "a menu keeps its first options until the haul ends" {
   }
 
   memory.track_haul_and_relearn(:ended(1))
-  expect memory.pin("choice", named(["add", "undo", "end"])).late == []
+  expect memory.place_menu("choice", named(["add", "undo", "end"])).late == []
 }
 
-test "menus that share a question are pinned apart" {
+test "menus that share a question have places of their own" {
   var memory = Memory()
-  _ = memory.pin("choice", named(["add", "back", "quit"]))
-  expect memory.pin("choice", named(["cod", "ling", "back", "quit"])).late == []
+  _ = memory.place_menu("choice", named(["add", "back", "quit"]))
+  expect memory.place_menu("choice", named(["cod", "ling", "back", "quit"])).late == []
 }

@@ -10,7 +10,7 @@
 // A file has no version, and the first three can't be converted until their menu is shown. So these
 // functions are called for today's files too.
 import ./identities { Identity }
-import ./memory { Pin }
+import ./memory { MenuPlaces }
 import ./texts { has_letter, is_digits }
 import ./totals { name_of }
 
@@ -45,17 +45,17 @@ fn holder_of(place: Str, offered: [Identity]) -> Identity {
 }
 
 // Without its showings, a menu's first options are the only ones that it's known to have shown.
-pub fn began_with(pin: Pin, places: [Text]) -> Bool {
-  pin.first.size == places.size and Set.of(pin.first) == Set.of(places)
+pub fn began_with(menu: MenuPlaces, places: [Text]) -> Bool {
+  menu.first.size == places.size and Set.of(menu.first) == Set.of(places)
 }
 
 // They only show by this haul's numbered menus, and by answers that are mostly names.
-pub fn topics_with_menus(pins: [Pin], gathered: Map<Text, List<Text>>) -> List<Text> {
-  numbered = pins.filter(pin => pin.holders.any(it => not it.is_way_out and is_digits(it.key)))
+pub fn topics_with_menus(menus: [MenuPlaces], gathered: Map<Text, List<Text>>) -> List<Text> {
+  numbered = menus.filter(menu => menu.holders.any(it => not it.is_way_out and is_digits(it.key)))
   named = gathered.filter_map((topic, answers) => {
     names = answers.count(answer => answer.size > 1 and has_letter(answer))
     if names * 2 > answers.size { copy topic } else { none }
   })
 
-  Set.of(numbered.map(pin => copy pin.topic) + named).keys()
+  Set.of(numbered.map(menu => copy menu.topic) + named).keys()
 }

@@ -12,7 +12,7 @@ spec fn Layout.offers_each(self, options: [Option]) -> Bool {
   }
 }
 
-// Each option has a place in the menu's pin, whose presses type its key.
+// Each option has a place in the remembered menu, whose presses type its key.
 spec fn Layout.has_menu_places(
   self,
   options: [Option],
@@ -21,12 +21,12 @@ spec fn Layout.has_menu_places(
   after: Memory,
 ) -> Bool {
   offered = identities_of(options)
-  number = before.pin_number(topic, offered)
+  number = before.menu_number(topic, offered)
   (every option in options { offered.has(Identity(option)) })
-    and memory.has_pinned(before, after, number, offered)
-    and after.pins.get(number) is some(pin)
-    and pin.topic == topic
-    and @types_keys(Arrangement(pin.first, after.habits(pin.topic)), pin.holders, offered)
+    and memory.has_placed(before, after, number, offered)
+    and after.menus.get(number) is some(menu)
+    and menu.topic == topic
+    and @types_keys(Arrangement(menu.first, after.habits(menu.topic)), menu.holders, offered)
 }
 
 fn menu_layout(offered: Map<Identity, Option>, topic: Str, edit known: Memory) -> Layout {
@@ -37,30 +37,30 @@ fn menu_layout(offered: Map<Identity, Option>, topic: Str, edit known: Memory) -
     (result.top.leaves + result.late).any(leaf => types(leaf, option))
   }
 
-  // And that leaf is where the arrangement of the menu's pin has the option's place.
-  claim memory.has_pinned(
+  // And that leaf is where the arrangement of the menu's places has the option's place.
+  claim memory.has_placed(
     old known,
     known,
-    (old known).pin_number(topic, offered.keys()),
+    (old known).menu_number(topic, offered.keys()),
     offered.keys(),
   )
-  claim known.pins.get((old known).pin_number(topic, offered.keys())) is some(pinned)
-    and pinned.topic == topic
+  claim known.menus.get((old known).menu_number(topic, offered.keys())) is some(menu)
+    and menu.topic == topic
     and result.types_keys(
-      Arrangement(pinned.first, known.habits(topic)),
-      pinned.holders,
+      Arrangement(menu.first, known.habits(topic)),
+      menu.holders,
       offered.keys(),
     )
 
-  pin = known.pin(topic, offered.keys())
-  census = Census(pin.holders)
-  leaves = pin.holders.map(holder => option_leaf(offered, holder, census))
+  menu = known.place_menu(topic, offered.keys())
+  census = Census(menu.holders)
+  leaves = menu.holders.map(holder => option_leaf(offered, holder, census))
   prove every holder, option in offered {
     leaves.has(option_leaf(offered, holder, census))
       and types(option_leaf(offered, holder, census), option)
   }
 
-  placed_layout(leaves, pin.first, known.habits(topic))
+  placed_layout(leaves, menu.first, known.habits(topic))
 }
 
 // `places` names the first of the leaves. The rest joined later.

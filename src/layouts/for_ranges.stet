@@ -1,20 +1,23 @@
 // Lays out a range, on the tree of the first one in the haul that held it.
 part of layouts
 
-// It offers just this range, and during a haul its tree is that of the range's pin.
+// It offers just this range, and during a haul its tree is that of the first range that held it.
 spec fn Layout.has_range_tree(self, offered: Range, topic: Str, known: Memory) -> Bool {
   @top.numbers is some(numbers)
     and numbers.offered == offered
     and @top.tree.leaf_count > numbers.all.count()
     and if known.tracker.haul() is not none {
-      known.ranges.first_where(it => it.holds(topic, offered)) is some(pin)
-        and numbers.all == pin.range
-        and (every way_out in numbers.stand_ins { pin.exits.first.has(way_out.key) })
-        and identical(@top.tree, numbers_tree(pin.range, pin.exits.first, known.habits(topic)))
+      known.ranges.first_where(it => it.holds(topic, offered)) is some(placed)
+        and numbers.all == placed.range
+        and (every way_out in numbers.stand_ins { placed.exits.first.has(way_out.key) })
+        and identical(
+          @top.tree,
+          numbers_tree(placed.range, placed.exits.first, known.habits(topic)),
+        )
     }
 }
 
-// A pin begins only with ways out that its question named when it was first asked.
+// A range's places begin only with ways out that its question named when it was first asked.
 spec fn keeps_first_ways_out(
   offered: Range,
   named: [Option],
@@ -23,10 +26,10 @@ spec fn keeps_first_ways_out(
   after: Memory,
 ) -> Bool {
   if after.tracker.haul() is not none {
-    after.ranges.first_where(it => it.holds(topic, offered)) is some(pin)
+    after.ranges.first_where(it => it.holds(topic, offered)) is some(placed)
       and match before.ranges.first_where(it => it.holds(topic, offered)) {
-        some(earlier) => pin.exits.first == earlier.exits.first
-        none => every key in pin.exits.first {
+        some(earlier) => placed.exits.first == earlier.exits.first
+        none => every key in placed.exits.first {
           any way_out in named { way_out.key == key }
         }
       }

@@ -98,7 +98,7 @@ fn types(answer: Answer?, wanted: Str) -> Bool { answer is some(:line(text, _)) 
 
 fn leaf_of(layout: Layout, units: Units) -> Int { units - (layout.top.numbers?.all.low else 0) }
 
-// Whatever has been learned or pinned, each number of a range has presses that type it.
+// Whatever has been learned or shown, each number of a range has presses that type it.
 pub fn every_number_can_be_entered(
   prompt: Prompt,
   edit known: Memory,
@@ -138,19 +138,19 @@ pub fn narrowing_moves_no_number(
     and wide.has(units)
     and known.tracker.haul() is not none
     and later.tracker.haul() is not none
-    and known.ranges.all(pin => pin.holds(topic, wide) or not pin.holds(topic, narrow))
+    and known.ranges.all(it => it.holds(topic, wide) or not it.holds(topic, narrow))
   if not is_covered { return proof_only(true) }
 
   // The keys of the ways out that the wider range named when it was first asked in the haul.
   named_now = first.ways_out().map(way_out => way_out.key)
   named_first =
-    copy (known.ranges.first_where(pin => pin.holds(topic, wide))?.exits.first else named_now)
+    copy (known.ranges.first_where(it => it.holds(topic, wide))?.exits.first else named_now)
   before = Layout(first, edit known)
-  at = known.ranges.find_where(pin => pin.holds(topic, wide)) else return proof_only(false)
+  at = known.ranges.find_where(it => it.holds(topic, wide)) else return proof_only(false)
   prove every key in known.ranges[at].exits.first { named_first.has(key) }
-  prove every pin in known.ranges[..at] { not pin.holds(topic, narrow) }
+  prove every placed in known.ranges[..at] { not placed.holds(topic, narrow) }
 
-  // Both ranges have that pin, and so its tree and its first ways out.
+  // Both ranges have those places, and so their tree and first ways out.
   var latest = copy later
   after = Layout(second, edit latest)
   spec is_later = keeps_paths(known, later)
@@ -159,7 +159,7 @@ pub fn narrowing_moves_no_number(
   }
 
   prove if is_later {
-    latest.ranges.find_where(pin => pin.holds(topic, narrow)) == at
+    latest.ranges.find_where(it => it.holds(topic, narrow)) == at
   }
 
   prove if is_later {
@@ -202,7 +202,7 @@ pub fn narrowing_moves_no_number(
   )
 }
 
-// Whatever has been learned or pinned, each option of a menu has presses that type its key.
+// Whatever has been learned or shown, each option of a menu has presses that type its key.
 pub fn every_option_can_be_entered(
   prompt: Prompt,
   edit known: Memory,
@@ -215,11 +215,11 @@ pub fn every_option_can_be_entered(
   if not options.has(option) { return proof_only(true) }
 
   topic = known.topic_for(prompt)
-  number = known.pin_number(topic, identities_of(options))
+  number = known.menu_number(topic, identities_of(options))
   layout = Layout(prompt, edit known)
-  pin = known.pins.get(number) else return proof_only(false)
-  place = pin.holders.find(Identity(option)) else return proof_only(false)
-  arrangement = Arrangement(pin.first, known.habits(topic))
+  menu = known.menus.get(number) else return proof_only(false)
+  place = menu.holders.find(Identity(option)) else return proof_only(false)
+  arrangement = Arrangement(menu.first, known.habits(topic))
   is_typed = types(answer_to(layout, presses), option.key)
   prove layout.types_at(arrangement, place, option.key)
   proof_only(if presses == arrangement.presses_for(place) { is_typed })
@@ -239,21 +239,21 @@ pub fn an_option_keeps_its_presses(
   claim result
 
   :menu(options) = prompt.kind else return proof_only(true)
-  pin = known.pins.get(number) else return proof_only(true)
+  menu = known.menus.get(number) else return proof_only(true)
   is_covered = options.has(option)
-    and later.pin_number(later.topic_for(prompt), identities_of(options)) == number
-    and pin.has_holders()
-    and place < pin.holders.size
+    and later.menu_number(later.topic_for(prompt), identities_of(options)) == number
+    and menu.has_holders()
+    and place < menu.holders.size
   if not is_covered { return proof_only(true) }
 
-  arrangement = Arrangement(pin.first, known.habits(pin.topic))
+  arrangement = Arrangement(menu.first, known.habits(menu.topic))
   (identity, offered) = (Identity(option), identities_of(options))
   var latest = copy later
   layout = Layout(prompt, edit latest)
   is_typed = types(answer_to(layout, presses), option.key)
   proof_only(
     if keeps_paths(known, later) and presses == arrangement.presses_for(place) {
-      holders = later.pins[number].holders
+      holders = later.menus[number].holders
       if is_recognized(holders[place], holders, identity, offered) { is_typed }
     }
   )
