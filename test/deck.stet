@@ -90,6 +90,22 @@ fn Deck.log_fish(edit self, species: Str, grade: Str, weight: Str) -> (Text, Tex
   (for_species, @answer("Weight", weight))
 }
 
+// README.md gives these presses and this record.
+fn follow_the_readme() {
+  var deck = Deck.start("readme", demo_log)
+  presses = [
+    deck.answer("Choice", "Begin haul"),
+    deck.answer("Choice", "Add fish"),
+    deck.answer("Species", "Cod"),
+    deck.answer("Grade", "B"),
+    deck.answer("Weight", "4.5"),
+  ]
+  deck.wait_for("Logged Cod")
+  error.check(presses.join(" ") == "1 1 13 2 112113", "README.md has the wrong presses")
+  error.check(io.read_text("records") == "1,Cod,B,4.5\n", "README.md has the wrong record")
+  io.remove("records")
+}
+
 fn fish_two_hauls() {
   var deck = Deck.start("demo", demo_log)
   _ = deck.answer("Choice", "Begin haul")
@@ -302,6 +318,7 @@ fn fill_in_a_form_twice() {
 }
 
 fn main() {
+  follow_the_readme()
   fish_two_hauls()
   change_prompt_in_mid_choice()
   change_fish_in_mid_choice()
