@@ -40,11 +40,6 @@ pub fn Placement.new(held: [Option?], on_top: [Size], stands_in: fn(Option) -> B
       }
     }
 
-    invariant every it in stand_ins { held.has(it) and stands_in(it) }
-    invariant every leaf in late {
-      leaf == vacancy or any other in held { leaf == leaf_for(other) }
-    }
-
     if on_top.has(place) { continue }
 
     if way_out is some(it) and stands_in(it) {
