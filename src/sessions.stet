@@ -137,7 +137,17 @@ pub fn Session.print(edit self, bytes: [u8], now: MonotonicTime) -> Text {
 
   // A prompt that stays on offer as a haul starts is the first of that haul.
   if not printed.markers.is_empty() and @phase is :choosing(choice) {
-    if Layout(@seen.prompt, edit @memory) != choice.layout { @withdraw(now) }
+    spec tracked = @memory
+    layout = Layout(@seen.prompt, edit @memory)
+
+    // Laying it out keeps whatever paths the haul lines kept.
+    prove if memory.keeps_paths(old @memory, tracked) {
+      memory.keeps_paths(old @memory, @memory)
+    } by {
+      memory.paths_stay_kept(old @memory, tracked, @memory)
+    }
+
+    if layout != choice.layout { @withdraw(now) }
   }
 
   printed.replies
